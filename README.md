@@ -1,0 +1,3 @@
+# Deleted Means Deleted
+
+`dmd` carries a call recording's deletion through to its transcripts, excerpts and working copies.

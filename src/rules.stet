@@ -1,0 +1,88 @@
+// The rules that decide when a recording counts as deleted, and what then becomes of a file.
+// They only see facts that other modules have gathered.
+
+// Why a person has to say whether a recording was deleted.
+pub table Doubt | explanation: Str {
+  moved_away    | "it was moved to somewhere that isn't watched"
+  copy_remains  | "its own file is gone, but another file may be the same recording"
+  came_back     | "it was deleted, and came back during the grace period"
+}
+
+pub type Stage =
+  | live
+  | missing(since: Moment)  // a recording in its grace period
+  | unclear(Doubt)          // a recording that may or may not have been deleted
+  | due                     // a deleted recording, or something that then derived from it
+  | approved                // it's due, and a person has agreed to its erasure
+  | erased                  // any file of it has come back, or come too late
+
+// What one survey shows of a recording.
+pub data Evidence {
+  is_found: Bool,
+  was_moved: Bool,
+  has_lookalike: Bool,
+  is_held: Bool,
+  is_complete: Bool,  // every file in every enrolled folder was seen
+  started: Moment,
+  ended: Moment,
+}
+
+// Returns a recording's stage after a survey. The grace period runs from the end of one survey to
+// the start of another, so a slow survey can't shorten it.
+pub fn next_stage(stage: Stage, seen: Evidence, grace: Duration) -> Stage {
+  spec is_set_off = result is :due and stage is not :due
+
+  claim if seen.is_found or seen.was_moved or not seen.is_complete { not is_set_off }
+  claim is_set_off
+    == (stage is :missing(since)
+      and seen.started - since >= grace
+      and seen.is_complete
+      and not (seen.is_found or seen.was_moved or seen.has_lookalike or seen.is_held))
+
+  // The grace period starts when a complete survey finds no trace, and is never backdated.
+  spec is_absent = seen.is_complete and not (seen.is_found or seen.was_moved or seen.has_lookalike)
+  claim if result is :missing(since) and result != stage { is_absent and since == seen.ended }
+  claim if stage is :live and is_absent { result is :missing(_) }
+  claim if seen.is_found { result is not :missing(_) }
+
+  // No amount of waiting turns a move into a deletion, and no stage is skipped.
+  claim if stage is :unclear(:moved_away) and not seen.is_found { result == stage }
+  claim if result is :approved | :erased { result == stage }
+
+  if stage is :due | :approved | :erased { return stage }
+  if seen.is_found {
+    return if stage is :missing(_) | :unclear(:came_back) { :unclear(:came_back) } else { :live }
+  }
+
+  if seen.was_moved or stage is :unclear(:moved_away) { return :unclear(:moved_away) }
+  if not seen.is_complete { return stage }
+  if seen.has_lookalike { return :unclear(:copy_remains) }
+  :missing(since) = stage else return :missing(since: seen.ended)
+  if seen.started - since >= grace and not seen.is_held { :due } else { stage }
+}
+
+pub data Standing {
+  stage: Stage,
+  is_held: Bool,  // by a hold on it, or on anything that it derives from
+  calls: Size,    // how many calls it derives from
+}
+
+// What to do with an item's files.
+pub type Verdict = leave | hold | ask | quarantine | remove
+
+pub fn verdict(item: Standing) -> Verdict {
+  claim if item.is_held { result is not :remove | :quarantine }
+  claim if item.calls > 1 and result is :remove { item.stage is :approved }
+  claim (result is :remove)
+    == (not item.is_held and (item.stage is :approved or (item.stage is :due and item.calls <= 1)))
+  claim (result is :ask) == (not item.is_held and item.stage is :due and item.calls > 1)
+  claim (result is :quarantine) == (not item.is_held and item.stage is :erased)
+
+  if item.is_held { return :hold }
+  match item.stage {
+    :live | :missing(_) | :unclear(_) => :leave
+    :due => if item.calls > 1 { :ask } else { :remove }
+    :approved => :remove
+    :erased => :quarantine
+  }
+}

@@ -1,0 +1,78 @@
+// The state folder, which has the ledger and a secret key.
+import bytes
+import codec
+import io
+import sha256
+import ./ledger { Ledger, Refusal }
+
+const key_bytes = 32
+
+pub type Store { folder: io.Folder, pub readonly key: List<u8> }
+
+// Opens the state folder, and sets it up first if it's new.
+pub fn Store.create(path: Path) -> Store {
+  io.make_private_folders(path)
+  folder = io.Folder.open_to_edit(path)
+  _lock = folder.lock()
+
+  // The key comes last and only joins an empty ledger, so neither is made again if it's lost.
+  if not folder.exists("key") {
+    empty = encode(Ledger {})
+    if not folder.exists("ledger") or folder.read("ledger") == empty {
+      folder.save("ledger", empty)
+      folder.save("key", Random.bytes(key_bytes))
+    }
+  }
+
+  Store.open(path)
+}
+
+// A missing ledger is never taken for an empty one, which would have no holds.
+pub fn Store.open(path: Path) -> Store {
+  folder = io.Folder.open_to_edit(path)
+  key = folder.read("key")
+  if key.size != key_bytes {
+    fail Refusal { reason: "{folder.name_of("key")} is damaged" }
+  }
+
+  Store { folder, key }
+}
+
+// A public name for this state folder.
+pub fn Store.tag(self) -> Text { codec.hex(sha256.sha256(@key)[..4]) }
+
+pub fn Store.read(self) -> Ledger { @decode(@folder.read("ledger")) }
+
+// A checksum comes first, since a damaged ledger could otherwise read as one with fewer holds.
+fn encode(ledger: Ledger) -> List<u8> {
+  body = bytes.encode(ledger)
+  concat([sha256.sha256(body), body])
+}
+
+fn Store.decode(self, saved: [u8]) -> Ledger {
+  name = @folder.name_of("ledger")
+  if saved.size < 32 or saved[..32] != sha256.sha256(saved[32..]) {
+    fail Refusal { reason: "{name} is damaged" }
+  }
+
+  bytes.try_decode<Ledger>(saved[32..]) else fail Refusal { reason: "{name} is from a newer dmd" }
+}
+
+// One run's turn at the ledger. Other runs that would change it wait until this is dropped.
+pub type Turn { pub ledger: Ledger, saved: List<u8>, _lock: io.Lock }
+
+pub fn Store.take_turn(self) -> Turn {
+  lock = @folder.lock()
+  saved = @folder.read("ledger")
+  Turn { ledger: @decode(saved), saved, _lock: lock }
+}
+
+// The turn's ledger is durable when this returns.
+pub fn Store.save(self, edit turn: Turn) {
+  encoded = encode(turn.ledger)
+
+  // What was read may be from a run that was killed before its last sync.
+  if encoded == turn.saved { return @folder.sync() }
+  @folder.save("ledger", encoded)
+  turn.saved = encoded
+}

@@ -1,0 +1,51 @@
+import server/scenarios { read_file_bytes, remove_file, run_command, write_file }
+import ./main
+import ./scenes { dmd, refused, try_dmd }
+
+with scenarios
+
+fn with_folders(scene: fn()) {
+  scenarios.run(main.main, autostart: false, files: [("calls/a", "a"), ("texts/b", "b")], scene)
+}
+
+test "enrolling a folder again changes nothing" {
+  with_folders(() => {
+    _ = dmd("enroll calls texts")
+    before = dmd("status")
+    expect before.lines().map(line => line.cut(':').1 else "") == [" calls", " texts"]
+    _ = dmd("enroll texts")
+    expect dmd("status") == before
+  })
+}
+
+test "a folder can't hold the state, or belong to two states" {
+  with_folders(() => {
+    expect run_command("--state calls/state enroll calls")
+      == refused("the state folder can't be inside calls")
+    _ = dmd("enroll calls")
+    expect run_command("--state other enroll calls")
+      == refused("calls is enrolled with another state folder")
+  })
+}
+
+test "a lost or damaged ledger or key is never replaced" {
+  with_folders(() => {
+    _ = dmd("enroll calls")
+    file = each("state/ledger", "state/key")
+    write_file(file, "damage")
+    expect try_dmd("enroll texts") == refused("{file} is damaged")
+    write_file(file, "")
+    expect try_dmd("enroll texts") == refused("{file} is damaged")
+    remove_file(file)
+    expect try_dmd("enroll texts") == refused("\"{file}\": no such file or folder")
+    expect read_file_bytes(file) is none
+  })
+}
+
+test "an enrollment that was interrupted can be repeated" {
+  with_folders(() => {
+    _ = simulate(() => try_dmd("enroll calls texts"))
+    _ = dmd("enroll calls texts")
+    expect dmd("status").lines().size == 2
+  })
+}

@@ -1,0 +1,129 @@
+// Looks through a watched folder, without following links, and adds what's there to a survey.
+import file_details
+import io
+import sha256
+import tasks
+import unix { Metadata }
+import ./description
+import ./folders { Root }
+import ./survey { Contents, Identity, Place, Sidecar, Sighting, Survey }
+
+pub type Scanner { key: List<u8> }
+
+pub fn Scanner.new(take key: List<u8>) -> Scanner { Scanner { key } }
+
+// One folder's scan. `tops` has all the watched folders, since one may be inside another.
+pub data Scope { root: read Root, tops: [io.Stat] }
+
+pub fn Scanner.scan(edit self, scope: Scope, edit survey: Survey) {
+  @visit_folder(scope, scope.root.folder, Place { folder: scope.root.id, path: "" }, edit survey)
+}
+
+// Whatever can't be read might be a recording that was moved there, so it counts as a fault.
+fn Scanner.visit(
+  edit self,
+  scope: Scope,
+  parent: io.Folder,
+  name: Str,
+  place: Place,
+  edit survey: Survey,
+) {
+  {
+    details = file_details.metadata_in(parent, name) else return
+    match details.kind {
+      :folder => @visit_folder(scope, parent.subfolder(name), place, edit survey)
+      :file => @visit_file(parent, name, details, place, edit survey)
+
+      // A link is what an archiver leaves in place of something that it has moved.
+      :link => _ = survey.departures.add(place)
+      :pipe | :socket | :char_device | :block_device | :unknown => {}
+    }
+  } catch e {
+    is_reserved_for_root = place.path == "lost+found" and e.reason is :denied
+    if e.reason is not :missing and not is_reserved_for_root {
+      survey.faults.push("can't read {e.unquoted()}")
+    }
+  }
+}
+
+fn Scanner.visit_folder(
+  edit self,
+  scope: Scope,
+  folder: io.Folder,
+  place: Place,
+  edit survey: Survey,
+) fails io.Error {
+  if place.path != "" {
+    stat = folder.stat() else return
+    if scope.tops.any(top => top.is_same_file(stat)) { return }
+
+    // Without a marker of its own, it would look emptied when it's unmounted.
+    if mount_of(folder) != mount_of(scope.root.folder) {
+      return survey.faults.push("{folder.name} is a mount, so enroll and watch it as a folder")
+    }
+  }
+
+  for name in folder.list_names() {
+    if tasks.is_canceled() { fail folder.error(name, :canceled) }
+    path = if place.path == "" { name } else { "{place.path}/{name}" }
+    if path != folders.own_folder {
+      @visit(scope, folder, name, Place { ..place, path }, edit survey)
+    }
+  }
+}
+
+// A bind mount has its disk's device number, and an old kernel doesn't number mounts.
+fn mount_of(folder: io.Folder) -> (Int, Int?) {
+  mount: Int? = match FileInfo.id_of(folder.handle) {
+    :ok(id) => id.mount
+    :unsupported => none
+    :failed(reason) => fail folder.error("", reason)
+  }
+
+  (file_details.metadata_of(folder).device, mount)
+}
+
+fn Scanner.visit_file(
+  edit self,
+  parent: io.Folder,
+  name: Str,
+  details: Metadata,
+  place: Place,
+  edit survey: Survey,
+) {
+  Metadata { kind, size, modified, device, inode, .. } = details
+  stat = io.Stat { kind, size, modified, device, inode }
+  if place.path.strip_suffix(description.suffix) is some(path) {
+    parsed = description.parse(parent.read(name, description.max_bytes)) catch io.Error {
+      reason: :too_large | :changed,
+      ..,
+    } {
+      none
+    }
+
+    survey.sidecars[Place { ..place, path }] = Sidecar { stat, description: parsed }
+
+    // If it's no description, it may be a recording that was given such a name.
+    if parsed is not none { return }
+  }
+
+  survey.files[place] = Sighting { stat, contents: @read_contents(parent, name, stat) }
+}
+
+fn Scanner.read_contents(self, parent: io.Folder, name: Str, stat: io.Stat) -> Contents {
+  has_writer = parent.is_open_for_writing(name) == true
+  file = parent.open(name)
+  identity = match FileInfo.id_of(file.handle) {
+    :ok(id) => id.created.map(created => Identity { inode: stat.inode, created })
+    :unsupported => none
+    :failed(reason) => fail file.error(reason)
+  }
+
+  var hash = sha256.Hmac.new(@key)
+  file.read_with(chunk => hash.add(chunk))
+  Contents {
+    fingerprint: if stat.size == 0 { none } else { hash.digest().to_send() },
+    identity,
+    is_being_written: has_writer or file.stat() != stat,
+  }
+}

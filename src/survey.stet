@@ -1,0 +1,41 @@
+// What one look through the watched folders found.
+import io
+import ./description { Description }
+
+pub data Place { folder: Text, path: Text }  // a folder's id, and a path below it
+
+// A keyed hash of a file's contents.
+pub type Fingerprint = [u8; 32]
+
+// What a file keeps when it's renamed or edited. An inode number alone is soon used again.
+pub data Identity { inode: Int, created: Int }
+
+pub data Contents {
+  fingerprint: Fingerprint?,  // none for an empty file, which could be anything
+  identity: Identity?,        // none if the disk keeps no times of creation
+  is_being_written: Bool,
+}
+
+pub data Sighting { stat: io.Stat, contents: Contents }
+
+// A description file, whose description is none if it isn't valid.
+pub data Sidecar { stat: io.Stat, description: Description? }
+
+pub data Survey {
+  started: Moment,
+  ended: Moment,
+  folders: Map<Text, Text> = Map(),  // the id and name of each folder that was available
+  files: Map<Place, Sighting> = Map(),
+  sidecars: Map<Place, Sidecar> = Map(),  // by the place that they describe, which may be empty
+  departures: Set<Place> = Set(),         // files and folders that are known to have been moved
+  faults: List<Text> = [],                // what couldn't be seen, and why
+}
+
+pub fn Survey.name_of(self, place: Place) -> Text { "{@folders[place.folder]}/{place.path}" }
+
+// Leaves out a folder that turns out not to be ours.
+pub fn Survey.forget(edit self, folder: Str) {
+  @folders.retain((id, _) => id != folder)
+  @files.retain((place, _) => place.folder != folder)
+  @sidecars.retain((place, _) => place.folder != folder)
+}

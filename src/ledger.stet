@@ -1,11 +1,64 @@
 // Everything that the program remembers. It's saved as one value, so it changes all at once.
 import bytes { Bytes }
+import ./description { Description, Id, Kind }
+import ./rules { Stage }
+import ./survey { Contents, Fingerprint, Place }
+
+// One of an item's files, as it was last seen.
+pub data Spot {
+  place: Place,
+  contents: Contents,
+  is_spare: Bool = false,  // an undescribed copy, which was seen together with the item's own file
+}
+
+pub data Item {
+  kind: Kind,
+  stage: Stage = :live,
+  sources: Set<Id> = Set(),
+  fingerprints: List<Fingerprint> = [],  // of every version, since a restore may bring an old one
+  spots: List<Spot> = [],
+}
+
+pub fn Item.is_recording(self) -> Bool { @kind is :recording }
 
 pub data Ledger {
   folders: Map<Text, Text> = Map(),  // each enrolled folder's id, and where it was last seen
+  items: Map<Id, Item> = Map(),
 }
 
 pub Ledger is Bytes { is_saved = true }
 
 // A command that can't be carried out as it was given.
 pub data Refusal { reason: Text }
+
+// A description can't turn a recording into something else, or the reverse.
+pub fn Ledger.accepts(self, description: Description) -> Bool {
+  item = @items.get(description.id) else return true
+  item.is_recording() == (description.kind is :recording)
+}
+
+// Sources are only ever added, so restoring an old description can't hide one.
+pub fn Ledger.learn(edit self, description: Description) {
+  if not @accepts(description) { return }
+  edit item = @items.get_or_insert_by(description.id, () => Item { kind: description.kind })
+  item.sources.extend(description.from)
+}
+
+// Returns `id` and all that it derives from. Descriptions may form a cycle.
+pub fn Ledger.ancestry(self, id: Id) -> Set<Id> {
+  var found = Set<Id>(), pending: List<Id> = [id]
+  _ = found.add(id)
+  while pending.pop() is some(next) {
+    item = @items.get(next) else continue
+    for source in item.sources {
+      if found.add(source) { pending.push(source) }
+    }
+  }
+
+  found
+}
+
+// A source that nothing describes may be another call, so it counts as one.
+pub fn Ledger.calls_of(self, id: Id) -> List<Id> {
+  @ancestry(id).keys().filter(each => @items.get(each)?.is_recording() else true)
+}

@@ -7,11 +7,12 @@ import ./ledger { Refusal }
 pub const own_folder = ".dmd"
 const marker = ".dmd/id"
 
-pub type Root { pub readonly id: Text, pub readonly folder: io.Folder }
+pub type Root { pub readonly id: Text, pub readonly folder: io.Folder, pub readonly stat: io.Stat }
 
 pub fn Root.open(path: Path) -> Root {
   folder = io.Folder.open_to_edit(path)
-  Root { id: folder.read_text(marker, 256).trim(), folder }
+  stat = folder.stat() else fail folder.error("", :missing)
+  Root { id: folder.read_text(marker, 256).trim(), folder, stat }
 }
 
 // Marks a folder as belonging to the state folder with this tag. It can't belong to two, since

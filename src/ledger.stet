@@ -1,8 +1,9 @@
 // Everything that the program remembers. It's saved as one value, so it changes all at once.
 import bytes { Bytes }
 import ./description { Description, Id, Kind }
+import ./record { Entry, Event }
 import ./rules { Stage }
-import ./survey { Contents, Fingerprint, Place }
+import ./survey { Contents, Fingerprint, Place, Survey }
 
 // One of an item's files, as it was last seen.
 pub data Spot {
@@ -20,13 +21,20 @@ pub data Item {
 }
 
 pub fn Item.is_recording(self) -> Bool { @kind is :recording }
+pub fn Item.is_condemned(self) -> Bool { @stage is :due | :approved | :erased }
 
 pub data Ledger {
   folders: Map<Text, Text> = Map(),  // each enrolled folder's id, and where it was last seen
   items: Map<Id, Item> = Map(),
+  record: List<Entry> = [],
+  troubles: List<Text> = [],  // what the latest pass couldn't see or do
+  news: List<Entry> = [],     // to be printed once the ledger is saved
 }
 
-pub Ledger is Bytes { is_saved = true }
+pub Ledger is Bytes {
+  is_saved = true
+  skip news
+}
 
 // A command that can't be carried out as it was given.
 pub data Refusal { reason: Text }
@@ -61,4 +69,17 @@ pub fn Ledger.ancestry(self, id: Id) -> Set<Id> {
 // A source that nothing describes may be another call, so it counts as one.
 pub fn Ledger.calls_of(self, id: Id) -> List<Id> {
   @ancestry(id).keys().filter(each => @items.get(each)?.is_recording() else true)
+}
+
+// Whether a survey saw every file in every enrolled folder.
+pub fn Ledger.is_covered_by(self, survey: Survey) -> Bool {
+  survey.faults.is_empty() and @folders.all((id, _) => survey.folders.has(id))
+}
+
+pub fn Ledger.name_of(self, place: Place) -> Text { "{@folders[place.folder]}/{place.path}" }
+
+pub fn Ledger.note(edit self, at: Moment, event: Event, id: Id) {
+  entry = Entry { at, event, item: id, kind: @items.get(id)?.kind, calls: @calls_of(id).sorted() }
+  if event.is_recorded { @record.push(entry) }
+  @news.push(entry)
 }

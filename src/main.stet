@@ -1,14 +1,18 @@
 // dmd --state FOLDER COMMAND
 //
-// Exits with 0 if it did its job, 1 if it refused or failed, and 2 for a wrong command line.
+// Exits with 0 if it did its job, 1 if it refused or failed, 2 for a wrong command line, and 3 if a
+// sweep met something that it couldn't see or do.
 import cli
 import io
 import printf
 import system
 import ./folders { Root }
 import ./ledger { Refusal }
+import ./pass
+import ./scanning { Scanner }
 import ./status
 import ./store { Store }
+import ./surveying
 
 // Carries a recording's deletion through to all that was made from it.
 data Options {
@@ -17,12 +21,19 @@ data Options {
 }
 
 type Command =
-  | enroll(folders: Folders)  // add folders to those that are watched
-  | status                    // show what's pending, and what needs a person
+  | enroll(folders: Folders)        // add folders to those that are watched
+  | sweep(folders: Folders, Sweep)  // look through the folders once, and do what's due
+  | status                          // show what's pending, and what needs a person
 
 type Folders = List<cli.File> where it.size > 0
+type Period = Duration where it >= 1s, "must be at least 1s"
+
+data Sweep {
+  grace: Period = 72h,  // how long a recording has to stay gone
+}
 
 Options is cli.Cli { state as "--state FOLDER", command as "COMMAND" }
+Sweep is cli.Cli { grace as "--grace DURATION" }
 
 // A restore of a watched folder mustn't turn the ledger back too.
 fn require_apart(state: Path, paths: [Path]) {
@@ -45,13 +56,22 @@ fn enroll(state: Path, paths: [Path]) {
   store.save(edit turn)
 }
 
-fn run(state: Path, command: Command) {
+fn sweep(state: Path, paths: [Path], grace: Duration) -> u8 {
+  store = Store.open(state)
+  var scanner = Scanner(store.key)
+  if pass.run(store, surveying.take_survey(paths, edit scanner), grace) { 0 } else { 3 }
+}
+
+fn run(state: Path, command: Command) -> u8 {
   match command {
     :enroll(given) => enroll(state, given.map(folder => folder.path()))
+    :sweep(given, options) => return sweep(state, given.map(folder => folder.path()), options.grace)
     :status => for line in status.lines(Store.open(state).read()) {
       Console.print(printf.replace_control_chars(line))
     }
   }
+
+  0
 }
 
 pub fn main() -> u8 {
@@ -63,6 +83,4 @@ pub fn main() -> u8 {
       io.Error(failure) => io.report(1, "dmd: {failure}")
     }
   }
-
-  0
 }

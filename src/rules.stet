@@ -3,7 +3,7 @@
 
 // Why a person has to say whether a recording was deleted.
 pub table Doubt | explanation: Str {
-  moved_away    | "it was moved to somewhere that isn't watched"
+  moved_away    | "it can't be found, but it may only have been moved"
   copy_remains  | "its own file is gone, but another file may be the same recording"
   came_back     | "it was deleted, and came back during the grace period"
 }
@@ -46,7 +46,7 @@ pub fn next_stage(stage: Stage, seen: Evidence, grace: Duration) -> Stage {
   claim if seen.is_found { result is not :missing(_) }
 
   // No amount of waiting turns a move into a deletion, and no stage is skipped.
-  claim if stage is :unclear(:moved_away) and not seen.is_found { result == stage }
+  claim if stage is :unclear(:moved_away | :copy_remains) and not seen.is_found { result == stage }
   claim if result is :approved | :erased { result == stage }
 
   if stage is :due | :approved | :erased { return stage }
@@ -54,7 +54,8 @@ pub fn next_stage(stage: Stage, seen: Evidence, grace: Duration) -> Stage {
     return if stage is :missing(_) | :unclear(:came_back) { :unclear(:came_back) } else { :live }
   }
 
-  if seen.was_moved or stage is :unclear(:moved_away) { return :unclear(:moved_away) }
+  if stage is :unclear(:moved_away | :copy_remains) { return stage }
+  if seen.was_moved { return :unclear(:moved_away) }
   if not seen.is_complete { return stage }
   if seen.has_lookalike { return :unclear(:copy_remains) }
   :missing(since) = stage else return :missing(since: seen.ended)

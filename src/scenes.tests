@@ -1,5 +1,8 @@
 // Helpers for the tests that run the real main on a simulated machine.
-import server/scenarios { CommandResult, run_command }
+import io
+import json
+import server/scenarios { CommandResult, main_host, run_command, wait }
+import ./main
 
 pub fn try_dmd(arguments: Str) -> CommandResult { run_command("--state state {arguments}") }
 
@@ -12,4 +15,100 @@ pub fn dmd(arguments: Str) -> Text {
 
 pub fn refused(reason: Str) -> CommandResult {
   CommandResult { exit_code: 1, stderr: "dmd: {reason}\n" }
+}
+
+// Shortens printed entries to "event item", with commas between them.
+pub fn events(printed: Str) -> Text {
+  printed.lines()
+    .map(line => {
+      entry = json.parse(line)
+      "{entry.at("event").text()} {entry.at("item").text()}"
+    })
+    .join(", ")
+}
+
+pub const sweep_command = "sweep calls texts --grace 1h"
+
+pub fn sweep() -> Text { events(dmd(sweep_command)) }
+
+pub fn sweep_after(time: Duration) -> Text {
+  wait(time, jumps: 1)
+  sweep()
+}
+
+// Runs a sweep that has to meet trouble.
+pub fn troubled_sweep_after(time: Duration) -> Text {
+  wait(time, jumps: 1)
+  result = try_dmd(sweep_command)
+  expect result.exit_code == 3
+  events(result.stdout)
+}
+
+// The status, without its list of folders.
+pub fn pending() -> List<Text> {
+  dmd("status").lines().filter(line => not line.starts_with("folder ")).map(line => "{line}")
+}
+
+pub fn on_disk(change: fn(io.Folder) fails io.Error) {
+  main_host().run_function(() => {
+    change(io.Folder.open_to_edit(".")) catch e { panic("the test couldn't change the disk: {e}") }
+  })
+}
+
+pub fn put(path: Str, contents: Str) {
+  on_disk(disk => {
+    disk.make_folders(path.cut_last('/').0)
+    disk.save(path, contents)
+  })
+}
+
+pub fn move(from: Str, to: Str) {
+  on_disk(disk => {
+    disk.make_folders(to.cut_last('/').0)
+    disk.rename(from, to)
+  })
+}
+
+pub fn delete(path: Str) { on_disk(disk => disk.remove(path)) }
+
+pub fn describe(path: Str, id: Str, from: [Str] = []) {
+  kind = if from.is_empty() { "recording" } else { "excerpt" }
+  sources = from.map(source => json.quote(source)).join(",")
+  put("{path}.lineage.json", "\{\"id\":\"{id}\",\"kind\":\"{kind}\",\"from\":[{sources}]}")
+}
+
+pub fn put_item(path: Str, id: Str, from: [Str] = []) {
+  put(path, "the words of {id}")
+  describe(path, id, from)
+}
+
+// The files below a folder, apart from descriptions and the program's own.
+pub fn files_in(folder: Str) -> Text {
+  var names = List<Text>()
+  on_disk(
+    disk => for entry in disk.walk(folder, below => below != ".dmd") {
+      if entry.stat.kind is :file and not entry.name.ends_with(".lineage.json") {
+        names.push(entry.name)
+      }
+    }
+  )
+  names.join(" ")
+}
+
+// Two calls, each with a transcript, and an excerpt of the first one's transcript.
+fn set_up_center() {
+  put_item("calls/a.wav", "a")
+  put_item("calls/b.wav", "b")
+  put_item("texts/a.txt", "a-text", ["a"])
+  put_item("texts/b.txt", "b-text", ["b"])
+  put_item("texts/clips/a.txt", "a-clip", ["a-text"])
+  _ = dmd("enroll calls texts")
+  expect sweep() == ""
+}
+
+pub fn with_center(scene: fn()) {
+  scenarios.run(main.main, autostart: false, () => {
+    set_up_center()
+    scene()
+  })
 }

@@ -2,5 +2,18 @@
 import ./ledger { Ledger }
 
 pub fn lines(ledger: Ledger) -> List<Text> {
-  ledger.folders.map((id, name) => "folder {id}: {name}")
+  var all = ledger.folders.map((id, name) => "folder {id}: {name}")
+  for trouble in ledger.troubles { all.push("trouble: {trouble}") }
+  for id, item in ledger.items {
+    match item.stage {
+      :live | :erased => continue
+      :missing(since) => all.push("missing {id}: since {since}")
+      :unclear(doubt) => all.push("decide {id}: {doubt.explanation}")
+      :due | :approved => all.push("due {id}: it's waiting to be erased")
+    }
+
+    for spot in item.spots { all.push("  seen at {ledger.name_of(spot.place)}") }
+  }
+
+  all
 }

@@ -2,6 +2,7 @@
 import bytes
 import codec
 import io
+import json
 import sha256
 import ./ledger { Ledger, Refusal }
 
@@ -67,12 +68,13 @@ pub fn Store.take_turn(self) -> Turn {
   Turn { ledger: @decode(saved), saved, _lock: lock }
 }
 
-// The turn's ledger is durable when this returns.
+// Makes the turn's ledger durable, and only then prints its news.
 pub fn Store.save(self, edit turn: Turn) {
   encoded = encode(turn.ledger)
 
   // What was read may be from a run that was killed before its last sync.
-  if encoded == turn.saved { return @folder.sync() }
-  @folder.save("ledger", encoded)
+  if encoded == turn.saved { @folder.sync() } else { @folder.save("ledger", encoded) }
   turn.saved = encoded
+  for entry in turn.ledger.news { Console.print(json.encode(entry)) }
+  turn.ledger.news.clear()
 }

@@ -31,7 +31,16 @@ pub data Survey {
   faults: List<Text> = [],                // what couldn't be seen, and why
 }
 
-pub fn Survey.name_of(self, place: Place) -> Text { "{@folders[place.folder]}/{place.path}" }
+// Whether the file at this place was moved, by itself or with a folder above it.
+pub fn Survey.has_departure(self, place: Place) -> Bool {
+  var path: Str = place.path
+  while not @departures.has(Place { ..place, path }) {
+    (parent, some(_)) = path.cut_last('/') else return false
+    path = parent
+  }
+
+  true
+}
 
 // Leaves out a folder that turns out not to be ours.
 pub fn Survey.forget(edit self, folder: Str) {

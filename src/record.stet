@@ -1,0 +1,22 @@
+// What the program reports. An entry has no field that could hold a file's name or contents.
+import json { Json }
+import ./description { Id, Kind }
+
+// Every event is printed, and most also go in the erasure record.
+pub table Event | is_recorded: Bool {
+  moved         | false  // a recording has turned up in another place
+  missing       | false  // a recording's grace period has begun
+  moved_out     | true   // a dependent has left the watched folders, so no erasure can reach it
+  referred      | true   // a person has to decide
+  deleted       | true   // a recording's deletion is final
+}
+
+pub data Entry {
+  at: Moment,
+  event: Event,
+  item: Id,
+  kind: Kind?,
+  calls: List<Id>,  // the calls that it derives from
+}
+
+pub Entry is Json

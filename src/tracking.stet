@@ -1,0 +1,150 @@
+// Brings the ledger up to date with a survey.
+import ./description { Id }
+import ./ledger { Item, Ledger, Spot }
+import ./matching { Match }
+import ./rules { Evidence, Stage }
+import ./survey { Fingerprint, Identity, Survey }
+
+// Returns the survey's files that belong to an item.
+pub fn track(edit ledger: Ledger, survey: Survey, grace: Duration) -> List<Match> {
+  for id, name in survey.folders { ledger.folders[id] = name }
+  for _, sidecar in survey.sidecars {
+    if sidecar.description is some(description) { ledger.learn(description) }
+  }
+
+  matches = matching.match_files(ledger, survey)
+  files = Files.of(matches)
+  is_complete = ledger.is_covered_by(survey)
+  for id in ledger.items.keys() { follow(edit ledger, id, files, survey, is_complete, grace) }
+  learn_versions(edit ledger, matches)
+  matches
+}
+
+// The matched files, with their positions by each thing that they're looked up by.
+type Files {
+  all: [Match],
+  by_owner: Map<Id, List<Size>> = Map(),
+  by_fingerprint: Map<Fingerprint, List<Size>> = Map(),
+  identities: Set<Identity> = Set(),
+}
+
+fn Files.of(all: [Match]) -> Files {
+  var files = Files { all }
+  for at, file in all {
+    for id in file.owners { files.by_owner.get_or_insert(id, []).push(at) }
+    if file.contents.identity is some(identity) { _ = files.identities.add(identity) }
+    if file.contents.fingerprint is some(fingerprint) {
+      files.by_fingerprint.get_or_insert(fingerprint, []).push(at)
+    }
+  }
+
+  files
+}
+
+// Returns where an item is now. An undescribed copy is the item itself only if it appears as the
+// item's own file goes. Otherwise a working copy would make every deletion look like a move.
+fn Files.spots_of(self, id: Id, before: [Spot]) -> List<Spot> {
+  positions = @by_owner.get(id) else return []
+  best = positions.map(at => rank(@all[at], before)).max()
+  positions.map(at => {
+    file = @all[at]
+    own = rank(file, before)
+    Spot { place: file.place, contents: file.contents, is_spare: own != best or own == 0 }
+  })
+}
+
+// How good a file's claim to be the item itself is. A known spare has none.
+fn rank(file: Match, before: [Spot]) -> Int {
+  if file.basis is :described { return 3 }
+  if before.any(spot => not spot.is_spare and is_at(file, spot)) { return 2 }
+  if before.any(spot => is_at(file, spot)) { 0 } else { 1 }
+}
+
+fn is_at(file: Match, spot: Spot) -> Bool {
+  file.place == spot.place
+    or (file.contents.identity is not none and file.contents.identity == spot.contents.identity)
+}
+
+// Whether a recording that wasn't found may have been moved onto a name that's described as
+// something else. A working copy that's described as one has its contents too, and doesn't count.
+fn Files.has_lookalike(self, ledger: Ledger, id: Id, spot: Spot) -> Bool {
+  if spot.contents.identity is some(identity) and @identities.has(identity) { return true }
+  fingerprint = spot.contents.fingerprint else return false
+  positions = @by_fingerprint.get(fingerprint) else return false
+  positions.any(at => @all[at].owners.any(owner => not ledger.ancestry(owner).has(id)))
+}
+
+// A file that went before it was seen whole can't be recognized, so it may be anywhere.
+fn may_have_moved(spot: Spot, survey: Survey) -> Bool {
+  is_unfinished = spot.contents.is_being_written or spot.contents.fingerprint is none
+  survey.has_departure(spot.place) or (is_unfinished and survey.folders.has(spot.place.folder))
+}
+
+fn follow(
+  edit ledger: Ledger,
+  id: Id,
+  files: Files,
+  survey: Survey,
+  is_complete: Bool,
+  grace: Duration,
+) {
+  item = ledger.items[id]
+  own_before = item.spots.filter(spot => not spot.is_spare)
+  found = files.spots_of(id, item.spots)
+  is_found = found.any(spot => not spot.is_spare)
+
+  // A recording that has been described, but never seen, can't have been deleted.
+  is_followed = item.is_recording() and not item.is_condemned() and not own_before.is_empty()
+
+  // Remember what may only be out of sight, and what a lost recording was like.
+  unseen = item.spots.filter(spot => {
+    (not is_complete or (is_followed and not is_found and not spot.is_spare))
+      and not found.any(other => other.place == spot.place)
+  })
+
+  if is_followed {
+    seen = Evidence {
+      is_found,
+      was_moved: not is_found and own_before.any(spot => may_have_moved(spot, survey)),
+      has_lookalike: not is_found
+        and (not found.is_empty() or own_before.any(spot => files.has_lookalike(ledger, id, spot))),
+      is_held: false,
+      is_complete,
+      started: survey.started,
+      ended: survey.ended,
+    }
+
+    stage = rules.next_stage(item.stage, seen, grace)
+    if is_found and not own_before.any(spot => found.any(other => other.place == spot.place)) {
+      ledger.note(survey.ended, :moved, id)
+    }
+
+    advance(edit ledger, id, stage, survey.ended)
+  } else if is_complete
+      and not is_found
+      and own_before.any(spot => survey.has_departure(spot.place)) {
+    ledger.note(survey.ended, :moved_out, id)
+  }
+
+  ledger.items[id].spots = found + unseen
+}
+
+fn advance(edit ledger: Ledger, id: Id, stage: Stage, now: Moment) {
+  if ledger.items[id].stage == stage { return }
+  ledger.items[id].stage = stage
+  match stage {
+    :missing(_) => ledger.note(now, :missing, id)
+    :unclear(_) => ledger.note(now, :referred, id)
+    :due => ledger.note(now, :deleted, id)
+    :live | :approved | :erased => {}
+  }
+}
+
+// The start of a file, such as a bare header, is no version of it: other files begin the same way.
+fn learn_versions(edit ledger: Ledger, matches: [Match]) {
+  for file in matches {
+    if file.basis is not :described or file.contents.is_being_written { continue }
+    fingerprint = file.contents.fingerprint else continue
+    for id in file.owners { ledger.items[id].fingerprints.push_unique(fingerprint) }
+  }
+}

@@ -3,6 +3,7 @@
 import codec
 import io
 import ./ledger { Refusal }
+import ./survey { Place, Survey }
 
 pub const own_folder = ".dmd"
 const marker = ".dmd/id"
@@ -32,3 +33,28 @@ pub fn Root.enroll(path: Path, tag: Str) -> Root {
 
   root
 }
+
+// The folders that a survey found available. They stay open, so that changes go to the very
+// folders that were surveyed.
+pub data Roots { by_id: Map<Text, Root> = Map() }
+
+// Fails unless the place has this file, or nothing if it's none.
+pub fn Roots.check_is(self, place: Place, expected: io.Stat?) {
+  folder = @by_id[place.folder].folder
+  if folder.stat(place.path) != expected { fail folder.error(place.path, :changed) }
+}
+
+// Fails unless a file and its description are still what they were judged by.
+pub fn Roots.check_unchanged(self, place: Place, survey: Survey) {
+  folder = @by_id[place.folder].folder
+  if folder.is_open_for_writing(place.path) == true { fail folder.error(place.path, :busy) }
+  @check_is(place.sidecar(), survey.sidecars.get(place)?.stat)
+  @check_is(place, survey.files[place].stat)
+}
+
+// It isn't durable until its parent is synced.
+pub fn Roots.remove(self, place: Place) {
+  @by_id[place.folder].folder.remove(place.path, durable: false)
+}
+
+pub fn Roots.sync(self, place: Place) { @by_id[place.folder].folder.sync(place.path) }

@@ -2,7 +2,7 @@
 import bytes { Bytes }
 import ./description { Description, Id, Kind }
 import ./record { Entry, Event }
-import ./rules { Stage }
+import ./rules { Stage, Standing, Verdict }
 import ./survey { Contents, Fingerprint, Place, Survey }
 
 // One of an item's files, as it was last seen.
@@ -18,6 +18,7 @@ pub data Item {
   sources: Set<Id> = Set(),
   fingerprints: List<Fingerprint> = [],  // of every version, since a restore may bring an old one
   spots: List<Spot> = [],
+  had_files: Bool = false,  // whether there has been anything to remove since it fell due
 }
 
 pub fn Item.is_recording(self) -> Bool { @kind is :recording }
@@ -69,6 +70,39 @@ pub fn Ledger.ancestry(self, id: Id) -> Set<Id> {
 // A source that nothing describes may be another call, so it counts as one.
 pub fn Ledger.calls_of(self, id: Id) -> List<Id> {
   @ancestry(id).keys().filter(each => @items.get(each)?.is_recording() else true)
+}
+
+pub fn Ledger.verdict(self, id: Id) -> Verdict {
+  rules.verdict(Standing { stage: @items[id].stage, is_held: false, calls: @calls_of(id).size })
+}
+
+// The live items that derive from a deleted recording.
+pub fn Ledger.orphans(self) -> List<Id> {
+  @items.keys().filter(id => @items[id].stage is :live and not @deleted_calls_of(id).is_empty())
+}
+
+fn Ledger.deleted_calls_of(self, id: Id) -> List<Id> {
+  @calls_of(id).filter(call => @items.get(call)?.is_condemned() == true)
+}
+
+// Carries the deletions that have just become final through to their dependents.
+pub fn Ledger.condemn_orphans(edit self, now: Moment) {
+  for id in @orphans() {
+    @items[id].stage = :due
+    if @calls_of(id).size > 1 and not @items[id].spots.is_empty() { @note(now, :referred, id) }
+  }
+}
+
+// From here on, only the item's id, kind, sources and fingerprints are kept.
+pub fn Ledger.close(edit self, id: Id, now: Moment) {
+  item = @items[id]
+  if item.had_files {
+    @note(now, :erased, id)
+  } else if not item.is_recording() {
+    @note(now, :not_found, id)
+  }
+
+  @items[id] = Item { ..item, stage: :erased, spots: [], had_files: false }
 }
 
 // Whether a survey saw every file in every enrolled folder.

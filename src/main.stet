@@ -4,6 +4,7 @@
 // sweep met something that it couldn't see or do.
 import cli
 import io
+import json
 import printf
 import system
 import ./folders { Root }
@@ -24,6 +25,7 @@ type Command =
   | enroll(folders: Folders)        // add folders to those that are watched
   | sweep(folders: Folders, Sweep)  // look through the folders once, and do what's due
   | status                          // show what's pending, and what needs a person
+  | record                          // print the erasure record
 
 type Folders = List<cli.File> where it.size > 0
 type Period = Duration where it >= 1s, "must be at least 1s"
@@ -59,13 +61,15 @@ fn enroll(state: Path, paths: [Path]) {
 fn sweep(state: Path, paths: [Path], grace: Duration) -> u8 {
   store = Store.open(state)
   var scanner = Scanner(store.key)
-  if pass.run(store, surveying.take_survey(paths, edit scanner), grace) { 0 } else { 3 }
+  (roots, survey) = surveying.take_survey(paths, edit scanner)
+  if pass.run(store, roots, survey, grace) { 0 } else { 3 }
 }
 
 fn run(state: Path, command: Command) -> u8 {
   match command {
     :enroll(given) => enroll(state, given.map(folder => folder.path()))
     :sweep(given, options) => return sweep(state, given.map(folder => folder.path()), options.grace)
+    :record => for entry in Store.open(state).read().record { Console.print(json.encode(entry)) }
     :status => for line in status.lines(Store.open(state).read()) {
       Console.print(printf.replace_control_chars(line))
     }

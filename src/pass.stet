@@ -1,13 +1,16 @@
 // Acts on one survey.
 import system
 import ./description
+import ./erasing
+import ./folders { Roots }
 import ./ledger { Ledger }
+import ./planning
 import ./store { Store }
 import ./survey { Survey }
 import ./tracking
 
 // Returns whether the pass was free of trouble.
-pub fn run(store: Store, take survey: Survey, grace: Duration) -> Bool {
+pub fn run(store: Store, roots: Roots, take survey: Survey, grace: Duration) -> Bool {
   var turn = store.take_turn()
   for id, name in copy survey.folders {
     if turn.ledger.folders.has(id) { continue }
@@ -15,8 +18,17 @@ pub fn run(store: Store, take survey: Survey, grace: Duration) -> Bool {
     survey.faults.push("{name} isn't enrolled")
   }
 
-  _ = tracking.track(edit turn.ledger, survey, grace)
-  troubles = troubles_in(turn.ledger, survey)
+  matches = tracking.track(edit turn.ledger, survey, grace)
+  is_complete = turn.ledger.is_covered_by(survey)
+  plan = planning.plan(turn.ledger, matches, is_complete)
+  var troubles = troubles_in(turn.ledger, survey) + plan.troubles
+
+  // What's about to go is saved first, so that after a crash it's still finished and recognized.
+  store.save(edit turn)
+  emptied = erasing.remove_files(plan.removals, roots, survey, edit troubles)
+  if is_complete {
+    erasing.close_items(edit turn.ledger, emptied, roots, survey, edit troubles)
+  }
 
   known = Set.of(turn.ledger.troubles)
   for trouble in troubles {

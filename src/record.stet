@@ -9,6 +9,8 @@ pub table Event | is_recorded: Bool {
   moved_out     | true   // a dependent has left the watched folders, so no erasure can reach it
   referred      | true   // a person has to decide
   deleted       | true   // a recording's deletion is final
+  erased        | true   // its files were removed, and none is left
+  not_found     | true   // it had no file in the watched folders to remove
 }
 
 pub data Entry {

@@ -87,3 +87,38 @@ pub fn verdict(item: Standing) -> Verdict {
     :erased => :quarantine
   }
 }
+
+pub data FileFacts {
+  is_certain: Bool,        // its description or its exact contents say what it is
+  may_be_last_copy: Bool,  // of some other item that has to stay
+  is_being_written: Bool,
+  is_complete: Bool,  // so no description that's out of sight can name another call
+}
+
+pub type Action = leave | report_conflict | wait_for_writer | quarantine | remove
+
+// Decides about one file, given the verdict on each item that it may be. When in doubt it
+// quarantines, since that can be undone.
+pub fn action(owners: [Verdict], file: FileFacts) -> Action {
+  claim if result is :remove | :quarantine {
+    not owners.is_empty() and every owner in owners { owner is :remove | :quarantine }
+  }
+
+  spec is_free = not (owners.is_empty() or file.may_be_last_copy or file.is_being_written)
+  claim (result is :remove)
+    == (is_free
+      and file.is_certain
+      and file.is_complete
+      and every owner in owners { owner is :remove })
+  claim if is_free and every owner in owners { owner is :quarantine } { result is :quarantine }
+
+  if owners.any(owner => owner is :hold | :ask) or owners.all(owner => owner is :leave) {
+    return :leave
+  }
+
+  if owners.has(:leave) or file.may_be_last_copy { return :report_conflict }
+  if file.is_being_written { return :wait_for_writer }
+  if owners.has(:quarantine) { return :quarantine }
+  if not file.is_complete { return :leave }
+  if file.is_certain { :remove } else { :quarantine }
+}

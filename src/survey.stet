@@ -4,6 +4,14 @@ import ./description { Description }
 
 pub data Place { folder: Text, path: Text }  // a folder's id, and a path below it
 
+pub fn Place.sidecar(self) -> Place { Place { ..self, path: @path + description.suffix } }
+
+// The top of a watched folder has an empty path.
+pub fn Place.parent(self) -> Place {
+  (before, name) = @path.cut_last('/')
+  Place { ..self, path: if name is none { "" } else { before } }
+}
+
 // A keyed hash of a file's contents.
 pub type Fingerprint = [u8; 32]
 
@@ -33,13 +41,7 @@ pub data Survey {
 
 // Whether the file at this place was moved, by itself or with a folder above it.
 pub fn Survey.has_departure(self, place: Place) -> Bool {
-  var path: Str = place.path
-  while not @departures.has(Place { ..place, path }) {
-    (parent, some(_)) = path.cut_last('/') else return false
-    path = parent
-  }
-
-  true
+  place.path != "" and (@departures.has(place) or @has_departure(place.parent()))
 }
 
 // Leaves out a folder that turns out not to be ours.

@@ -17,6 +17,11 @@ pub fn track(edit ledger: Ledger, survey: Survey, grace: Duration) -> List<Match
   is_complete = ledger.is_covered_by(survey)
   for id in ledger.items.keys() { follow(edit ledger, id, files, survey, is_complete, grace) }
   learn_versions(edit ledger, matches)
+  ledger.condemn_orphans(survey.ended)
+  for id, _ in files.by_owner {
+    if ledger.items[id].stage is :due | :approved { ledger.items[id].had_files = true }
+  }
+
   matches
 }
 
@@ -96,12 +101,6 @@ fn follow(
   // A recording that has been described, but never seen, can't have been deleted.
   is_followed = item.is_recording() and not item.is_condemned() and not own_before.is_empty()
 
-  // Remember what may only be out of sight, and what a lost recording was like.
-  unseen = item.spots.filter(spot => {
-    (not is_complete or (is_followed and not is_found and not spot.is_spare))
-      and not found.any(other => other.place == spot.place)
-  })
-
   if is_followed {
     seen = Evidence {
       is_found,
@@ -126,7 +125,12 @@ fn follow(
     ledger.note(survey.ended, :moved_out, id)
   }
 
-  ledger.items[id].spots = found + unseen
+  // Remember what may only be out of sight, and what a lost recording was like.
+  is_sought = is_followed and not is_found and not ledger.items[id].is_condemned()
+  ledger.items[id].spots = found + item.spots.filter(spot => {
+    (not is_complete or (is_sought and not spot.is_spare))
+      and not found.any(other => other.place == spot.place)
+  })
 }
 
 fn advance(edit ledger: Ledger, id: Id, stage: Stage, now: Moment) {

@@ -1,0 +1,91 @@
+// Removes what's due, and closes each item once nothing of it is left.
+import ./description { Id }
+import ./folders { Roots }
+import ./ledger { Ledger }
+import ./matching { Match }
+import ./survey { Place, Survey }
+
+// Returns the places that are durably empty.
+pub fn remove_files(
+  files: [Match],
+  roots: Roots,
+  survey: Survey,
+  edit troubles: List<Text>,
+) -> Set<Place> {
+  var removed = List<Place>()
+  for file in files {
+    {
+      roots.check_unchanged(file.place, survey)
+      roots.remove(file.place)
+      removed.push(file.place)
+    } catch e {
+      troubles.push("can't remove {e.unquoted()}")
+    }
+  }
+
+  synced(removed, roots, edit troubles)
+}
+
+// One sync covers all of a folder's removals. Returns the places whose folder was synced.
+fn synced(places: [Place], roots: Roots, edit troubles: List<Text>) -> Set<Place> {
+  var durable = Set<Place>()
+  for parent, children in places.group_by(place => place.parent()) {
+    {
+      roots.sync(parent)
+      durable.extend(children)
+    } catch e {
+      troubles.push("can't sync {e.unquoted()}")
+    }
+  }
+
+  durable
+}
+
+// Records the erasure of each item that has no file left, once its descriptions have gone too.
+pub fn close_items(
+  edit ledger: Ledger,
+  emptied: Set<Place>,
+  roots: Roots,
+  survey: Survey,
+  edit troubles: List<Text>,
+) {
+  var finished = Set<Id>()
+  for id, item in ledger.items {
+    if item.stage is :due | :approved and item.spots.all(spot => emptied.has(spot.place)) {
+      _ = finished.add(id)
+    }
+  }
+
+  unfinished = remove_descriptions(ledger, finished, roots, survey, edit troubles)
+  for id in finished.difference(unfinished) { ledger.close(id, Clock.now()) }
+}
+
+// A description's name may say who called. One for a file that has never been seen is left, since
+// it's how that file will be recognized when a slow job writes it. Returns the items that still
+// have one to remove.
+fn remove_descriptions(
+  ledger: Ledger,
+  ids: Set<Id>,
+  roots: Roots,
+  survey: Survey,
+  edit troubles: List<Text>,
+) -> Set<Id> {
+  var owners = Map<Place, Id>(), removed = List<Place>()
+  for place, sidecar in survey.sidecars {
+    id = sidecar.description?.id else continue
+    if not ids.has(id) or ledger.verdict(id) is not :remove { continue }
+    if ledger.items[id].fingerprints.is_empty() { continue }
+    owners[place.sidecar()] = id
+    {
+      roots.check_is(place, none)
+      roots.check_is(place.sidecar(), sidecar.stat)
+      roots.remove(place.sidecar())
+      removed.push(place.sidecar())
+    } catch e {
+      troubles.push("can't remove {e.unquoted()}")
+    }
+  }
+
+  gone = synced(removed, roots, edit troubles)
+  Set.of(owners.filter_map((place, id) => if gone.has(place) { none } else { id }))
+}

@@ -1,7 +1,7 @@
 // Everything that the program remembers. It's saved as one value, so it changes all at once.
 import bytes { Bytes }
 import ./description { Description, Id, Kind }
-import ./record { Entry, Event }
+import ./record { Entry, Event, Signature }
 import ./rules { Stage, Standing, Verdict }
 import ./survey { Contents, Fingerprint, Place, Survey }
 
@@ -27,6 +27,7 @@ pub fn Item.is_condemned(self) -> Bool { @stage is :due | :approved | :erased }
 pub data Ledger {
   folders: Map<Text, Text> = Map(),  // each enrolled folder's id, and where it was last seen
   items: Map<Id, Item> = Map(),
+  holds: Set<Id> = Set(),
   record: List<Entry> = [],
   troubles: List<Text> = [],  // what the latest pass couldn't see or do
   news: List<Entry> = [],     // to be printed once the ledger is saved
@@ -72,8 +73,15 @@ pub fn Ledger.calls_of(self, id: Id) -> List<Id> {
   @ancestry(id).keys().filter(each => @items.get(each)?.is_recording() else true)
 }
 
+// A hold covers everything that derives from the item.
+pub fn Ledger.is_held(self, id: Id) -> Bool { @ancestry(id).any(each => @holds.has(each)) }
+
 pub fn Ledger.verdict(self, id: Id) -> Verdict {
-  rules.verdict(Standing { stage: @items[id].stage, is_held: false, calls: @calls_of(id).size })
+  rules.verdict(Standing {
+    stage: @items[id].stage,
+    is_held: @is_held(id),
+    calls: @calls_of(id).size,
+  })
 }
 
 // The live items that derive from a deleted recording.
@@ -112,8 +120,17 @@ pub fn Ledger.is_covered_by(self, survey: Survey) -> Bool {
 
 pub fn Ledger.name_of(self, place: Place) -> Text { "{@folders[place.folder]}/{place.path}" }
 
-pub fn Ledger.note(edit self, at: Moment, event: Event, id: Id) {
-  entry = Entry { at, event, item: id, kind: @items.get(id)?.kind, calls: @calls_of(id).sorted() }
-  if event.is_recorded { @record.push(entry) }
+pub fn Ledger.entry(self, at: Moment, event: Event, id: Id) -> Entry {
+  Entry { at, event, item: id, kind: @items.get(id)?.kind, calls: @calls_of(id).sorted() }
+}
+
+pub fn Ledger.report(edit self, take entry: Entry) {
+  if entry.event.is_recorded { @record.push(entry) }
   @news.push(entry)
+}
+
+pub fn Ledger.note(edit self, at: Moment, event: Event, id: Id) { @report(@entry(at, event, id)) }
+
+pub fn Ledger.note_decision(edit self, by: Signature, event: Event, id: Id) {
+  @report(Entry { ..@entry(by.at, event, id), user: by.user })
 }

@@ -7,9 +7,13 @@ import io
 import json
 import printf
 import system
+import unix
+import ./decisions
+import ./description { Id }
 import ./folders { Root }
-import ./ledger { Refusal }
+import ./ledger { Ledger, Refusal }
 import ./pass
+import ./record { Signature }
 import ./scanning { Scanner }
 import ./status
 import ./store { Store }
@@ -26,6 +30,8 @@ type Command =
   | sweep(folders: Folders, Sweep)  // look through the folders once, and do what's due
   | status                          // show what's pending, and what needs a person
   | record                          // print the erasure record
+  | hold(id: Id)                    // protect an item, and all that derives from it
+  | release(id: Id)                 // lift a hold
 
 type Folders = List<cli.File> where it.size > 0
 type Period = Duration where it >= 1s, "must be at least 1s"
@@ -65,10 +71,24 @@ fn sweep(state: Path, paths: [Path], grace: Duration) -> u8 {
   if pass.run(store, roots, survey, grace) { 0 } else { 3 }
 }
 
+fn decide(state: Path, change: fn(edit Ledger, Signature) fails Refusal) {
+  store = Store.open(state)
+  var turn = store.take_turn()
+  change(edit turn.ledger, Signature { at: Clock.now(), user: Process.user() })
+  store.save(edit turn)
+}
+
 fn run(state: Path, command: Command) -> u8 {
   match command {
     :enroll(given) => enroll(state, given.map(folder => folder.path()))
     :sweep(given, options) => return sweep(state, given.map(folder => folder.path()), options.grace)
+    :hold(id) => decide(state, (ledger, by) => {
+      decisions.hold(edit ledger, id, by)
+      if not ledger.items.has(id) {
+        Log.line("dmd: no item {id} has been seen, so check its spelling")
+      }
+    })
+    :release(id) => decide(state, (ledger, by) => decisions.release(edit ledger, id, by))
     :record => for entry in Store.open(state).read().record { Console.print(json.encode(entry)) }
     :status => for line in status.lines(Store.open(state).read()) {
       Console.print(printf.replace_control_chars(line))

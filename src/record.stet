@@ -11,6 +11,8 @@ pub table Event | is_recorded: Bool {
   deleted       | true   // a recording's deletion is final
   erased        | true   // its files were removed, and none is left
   not_found     | true   // it had no file in the watched folders to remove
+  held          | true
+  released      | true
 }
 
 pub data Entry {
@@ -18,7 +20,11 @@ pub data Entry {
   event: Event,
   item: Id,
   kind: Kind?,
-  calls: List<Id>,  // the calls that it derives from
+  calls: List<Id>,    // the calls that it derives from
+  user: Int? = none,  // who decided, if a person did
 }
 
 pub Entry is Json
+
+// When a person decided something, and their Unix user id.
+pub data Signature { at: Moment, user: Int }

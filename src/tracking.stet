@@ -107,7 +107,7 @@ fn follow(
       was_moved: not is_found and own_before.any(spot => may_have_moved(spot, survey)),
       has_lookalike: not is_found
         and (not found.is_empty() or own_before.any(spot => files.has_lookalike(ledger, id, spot))),
-      is_held: false,
+      is_held: ledger.is_held(id),
       is_complete,
       started: survey.started,
       ended: survey.ended,

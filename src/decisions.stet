@@ -1,6 +1,6 @@
 // What a person can decide. These change only the ledger, and the next pass acts on it.
 import ./description { Id }
-import ./ledger { Ledger, Refusal }
+import ./ledger { Item, Ledger, Refusal, Spot }
 import ./record { Signature }
 
 // The item needn't be known yet, or the pass that first sees it could also erase it.
@@ -12,4 +12,50 @@ pub fn release(edit ledger: Ledger, id: Id, by: Signature) {
   if not ledger.holds.has(id) { fail Refusal { reason: "there's no hold on {id}" } }
   ledger.holds.retain(held => held != id)
   ledger.note_decision(by, :released, id)
+}
+
+fn refuse_if_held(ledger: Ledger, id: Id) {
+  if ledger.is_held(id) { fail Refusal { reason: "{id} is covered by a hold" } }
+}
+
+fn item_named(ledger: Ledger, id: Id) -> Item {
+  ledger.items.get(id) else fail Refusal { reason: "no item {id} has been seen" }
+}
+
+fn not_waiting(id: Id) -> Refusal { Refusal { reason: "{id} isn't waiting for a decision" } }
+
+// Says that a recording really was deleted, or that an item of several calls has to go.
+pub fn erase(edit ledger: Ledger, id: Id, by: Signature) {
+  item = item_named(ledger, id)
+  refuse_if_held(ledger, id)
+
+  // No survey can see the deletion of a recording that's kept outside the watched folders.
+  is_elsewhere = item.is_recording() and item.stage is :live and item.spots.is_empty()
+  if item.stage is :unclear(_) or is_elsewhere {
+    ledger.items[id].stage = :due
+    ledger.note_decision(by, :deleted, id)
+    ledger.condemn_orphans(by.at)
+  } else if ledger.verdict(id) is :ask {
+    ledger.items[id].stage = :approved
+    ledger.note_decision(by, :approved, id)
+  } else {
+    fail not_waiting(id)
+  }
+}
+
+// Says that a recording wasn't deleted, or that an item of several calls may stay for now.
+pub fn keep(edit ledger: Ledger, id: Id, by: Signature) {
+  item = item_named(ledger, id)
+  match item.stage {
+    :unclear(:came_back) => {}
+
+    // Its old place is forgotten, and any copy that's left now stands for it.
+    :unclear(_) => ledger.items[id].spots =
+      item.spots.filter(spot => spot.is_spare).map(spot => Spot { ..spot, is_spare: false })
+    :due | :approved if ledger.calls_of(id).size > 1 => {}
+    else => fail not_waiting(id)
+  }
+
+  ledger.spare(id)
+  ledger.note_decision(by, :kept, id)
 }

@@ -2,7 +2,7 @@ import sim
 import tasks
 import server/scenarios { CommandResult, power_loss, wait }
 import ./scenes {
-  delete, dmd, events, files_in, move, pending, put_item, refused, sweep, sweep_after,
+  delete, dmd, events, files_in, move, pending, put, put_item, refused, sweep, sweep_after,
   sweep_command, troubled_sweep_after, try_dmd, with_center,
 }
 
@@ -77,5 +77,71 @@ test "holds that race with a sweep are all kept, and nothing is removed once it'
     _ = sweep()
     expect files_in("texts") == when_held
     expect pending().has("hold a-text") and pending().has("hold b")
+  })
+}
+
+fn with_reel_due(scene: fn()) {
+  with_center(() => {
+    put_item("texts/reel.txt", "reel", ["a-clip", "b"])
+    delete("calls/a.wav")
+    _ = sweep()
+    expect sweep_after(1h) == "deleted a, referred reel, erased a-text, erased a-clip"
+    scene()
+  })
+}
+
+test "what derives from several calls waits for a person" {
+  with_reel_due(() => {
+    expect sweep_after(24h * 365) == ""
+    expect pending()
+      == ["decide reel: it derives from several calls: a b", "  seen at texts/reel.txt"]
+    delete("calls/b.wav")
+    expect sweep() == "missing b" and sweep_after(1h) == "deleted b, erased b-text"
+    expect events(dmd("erase reel")) == "approved reel"
+    expect sweep() == "erased reel" and files_in("texts") == ""
+  })
+}
+
+test "what a person keeps is referred again when another of its calls is deleted" {
+  with_reel_due(() => {
+    expect events(dmd("keep reel")) == "kept reel" and sweep() == "" and pending() == []
+    delete("calls/b.wav")
+    expect sweep() == "missing b" and sweep_after(1h) == "deleted b, referred reel, erased b-text"
+  })
+}
+
+test "a hold on the other call outranks a person's approval" {
+  with_reel_due(() => {
+    _ = dmd("erase reel")
+    _ = dmd("hold b")
+    expect sweep() == "" and files_in("texts") == "b.txt reel.txt"
+    expect try_dmd("erase reel") == refused("reel is covered by a hold")
+  })
+}
+
+test "a person says whether an undescribed copy was a move" {
+  with_center(() => {
+    put("texts/copy.wav", "the words of a")
+    _ = sweep()
+    delete("calls/a.wav")
+    expect sweep() == "referred a"
+    if each(false, true) {
+      _ = dmd("erase a")
+      expect sweep() == "erased a, erased a-text, erased a-clip" and files_in("texts") == "b.txt"
+    } else {
+      _ = dmd("keep a")
+      expect sweep() == "" and sweep_after(2h) == "" and pending() == []
+      delete("texts/copy.wav")
+      expect sweep() == "missing a"
+    }
+  })
+}
+
+test "only an open question can be decided" {
+  with_center(() => {
+    command = each("erase", "keep")
+    expect try_dmd("{command} a") == refused("a isn't waiting for a decision")
+    expect try_dmd("{command} a-text") == refused("a-text isn't waiting for a decision")
+    expect try_dmd("{command} z") == refused("no item z has been seen")
   })
 }

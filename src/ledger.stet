@@ -18,6 +18,7 @@ pub data Item {
   sources: Set<Id> = Set(),
   fingerprints: List<Fingerprint> = [],  // of every version, since a restore may bring an old one
   spots: List<Spot> = [],
+  outlives: List<Id> = [],  // the deleted calls that a person has kept it in spite of
   had_files: Bool = false,  // whether there has been anything to remove since it fell due
 }
 
@@ -84,9 +85,12 @@ pub fn Ledger.verdict(self, id: Id) -> Verdict {
   })
 }
 
-// The live items that derive from a deleted recording.
+// The live items that derive from a deleted recording, and that nobody has chosen to keep.
 pub fn Ledger.orphans(self) -> List<Id> {
-  @items.keys().filter(id => @items[id].stage is :live and not @deleted_calls_of(id).is_empty())
+  @items.keys().filter(
+    id => @items[id].stage is :live
+      and @deleted_calls_of(id).any(call => not @items[id].outlives.has(call))
+  )
 }
 
 fn Ledger.deleted_calls_of(self, id: Id) -> List<Id> {
@@ -99,6 +103,13 @@ pub fn Ledger.condemn_orphans(edit self, now: Moment) {
     @items[id].stage = :due
     if @calls_of(id).size > 1 and not @items[id].spots.is_empty() { @note(now, :referred, id) }
   }
+}
+
+// Lets an item stay until another of its calls is deleted.
+pub fn Ledger.spare(edit self, id: Id) {
+  @items[id].stage = :live
+  @items[id].had_files = false
+  @items[id].outlives = @deleted_calls_of(id)
 }
 
 // From here on, only the item's id, kind, sources and fingerprints are kept.

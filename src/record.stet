@@ -11,6 +11,8 @@ pub table Event | is_recorded: Bool {
   deleted       | true   // a recording's deletion is final
   erased        | true   // its files were removed, and none is left
   not_found     | true   // it had no file in the watched folders to remove
+  approved      | true   // a person has said that it has to go
+  kept          | true   // a person has said that it stays
   held          | true
   released      | true
 }

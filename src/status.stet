@@ -16,6 +16,11 @@ pub fn lines(ledger: Ledger) -> List<Text> {
       :missing(since) => all.push("missing {id}: since {since}")
       :unclear(doubt) => all.push("decide {id}: {doubt.explanation}")
       :due | :approved if ledger.is_held(id) => all.push("due {id}: it's kept by a hold")
+      :due if ledger.verdict(id) is :ask => {
+        all.push(
+          "decide {id}: it derives from several calls: {ledger.calls_of(id).sorted().join(" ")}"
+        )
+      }
       :due | :approved => all.push("due {id}: it's waiting to be erased")
     }
 

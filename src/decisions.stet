@@ -1,6 +1,6 @@
 // What a person can decide. These change only the ledger, and the next pass acts on it.
 import ./description { Id }
-import ./ledger { Item, Ledger, Refusal, Spot }
+import ./ledger { Case, Item, Ledger, Refusal, Spot }
 import ./record { Signature }
 
 // The item needn't be known yet, or the pass that first sees it could also erase it.
@@ -58,4 +58,23 @@ pub fn keep(edit ledger: Ledger, id: Id, by: Signature) {
 
   ledger.spare(id)
   ledger.note_decision(by, :kept, id)
+}
+
+fn case_numbered(ledger: Ledger, number: Int) -> Case {
+  if ledger.cases.get(number) is some(case) and case.step is not :take_in { return case }
+  fail Refusal { reason: "case {number} isn't in quarantine" }
+}
+
+pub fn purge(edit ledger: Ledger, number: Int, by: Signature) {
+  case = case_numbered(ledger, number)
+  for id in case.items { refuse_if_held(ledger, id) }
+  ledger.cases[number] = Case { ..case, step: :purge, decided_by: by.user }
+}
+
+pub fn reinstate(edit ledger: Ledger, number: Int, by: Signature) {
+  ledger.cases[number] = Case {
+    ..case_numbered(ledger, number),
+    step: :put_back,
+    decided_by: by.user,
+  }
 }

@@ -56,6 +56,11 @@ pub fn close_items(
     }
   }
 
+  // What's in quarantine hasn't been erased.
+  for _, case in ledger.cases {
+    for id in case.items { _ = finished.swap_remove(id) }
+  }
+
   unfinished = remove_descriptions(ledger, finished, roots, survey, edit troubles)
   for id in finished.difference(unfinished) { ledger.close(id, Clock.now()) }
 }

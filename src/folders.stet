@@ -57,4 +57,29 @@ pub fn Roots.remove(self, place: Place) {
   @by_id[place.folder].folder.remove(place.path, durable: false)
 }
 
-pub fn Roots.sync(self, place: Place) { @by_id[place.folder].folder.sync(place.path) }
+// Makes a folder's names durable, or else its own absence.
+pub fn Roots.sync(self, place: Place) {
+  var nearest = place
+  while nearest.path != "" and not @has(nearest) { nearest = nearest.parent() }
+  @by_id[place.folder].folder.sync(nearest.path)
+}
+
+pub fn Roots.has(self, place: Place) -> Bool { @by_id[place.folder].folder.exists(place.path) }
+
+// A rename that was cut short, by a power failure or on NFS, can leave a file with both names.
+pub fn Roots.has_both(self, from: Place, to: Place) -> Bool {
+  folder = @by_id[from.folder].folder
+  folder.stat(from.path) is some(first)
+    and folder.stat(to.path) is some(second)
+    and first.is_same_file(second)
+}
+
+// Renames a file durably within its watched folder, and replaces nothing.
+pub fn Roots.move(self, from: Place, to: Place) {
+  require from.folder == to.folder
+
+  folder = @by_id[from.folder].folder
+  if @has_both(from, to) { return folder.remove(from.path) }
+  if to.parent().path != "" { folder.make_folders(to.parent().path) }
+  folder.rename_new(from.path, to.path)
+}

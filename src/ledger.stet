@@ -25,10 +25,26 @@ pub data Item {
 pub fn Item.is_recording(self) -> Bool { @kind is :recording }
 pub fn Item.is_condemned(self) -> Bool { @stage is :due | :approved | :erased }
 
+// A file in quarantine, or on its way in or out.
+pub data Case {
+  number: Int,
+  place: Place,  // where it was found
+  items: List<Id>,
+  step: Step = :take_in,
+  decided_by: Int? = none,
+}
+
+pub type Step = take_in | wait | purge | put_back
+
+// Where the file is kept. It's on the same disk, so that moving it there is one atomic rename.
+pub fn Case.cell(self) -> Place { Place { ..@place, path: ".dmd/quarantine/{@number}" } }
+
 pub data Ledger {
   folders: Map<Text, Text> = Map(),  // each enrolled folder's id, and where it was last seen
   items: Map<Id, Item> = Map(),
   holds: Set<Id> = Set(),
+  cases: Map<Int, Case> = Map(),
+  last_case: Int = 0,
   record: List<Entry> = [],
   troubles: List<Text> = [],  // what the latest pass couldn't see or do
   news: List<Entry> = [],     // to be printed once the ledger is saved
@@ -112,6 +128,13 @@ pub fn Ledger.spare(edit self, id: Id) {
   @items[id].outlives = @deleted_calls_of(id)
 }
 
+// Calls off what's still due on account of a recording that has since been reinstated.
+pub fn Ledger.reprieve(edit self) {
+  for id in @items.keys() {
+    if @items[id].stage is :due and @deleted_calls_of(id).is_empty() { @spare(id) }
+  }
+}
+
 // From here on, only the item's id, kind, sources and fingerprints are kept.
 pub fn Ledger.close(edit self, id: Id, now: Moment) {
   item = @items[id]
@@ -145,3 +168,11 @@ pub fn Ledger.note(edit self, at: Moment, event: Event, id: Id) { @report(@entry
 pub fn Ledger.note_decision(edit self, by: Signature, event: Event, id: Id) {
   @report(Entry { ..@entry(by.at, event, id), user: by.user })
 }
+
+pub fn Ledger.note_case(edit self, at: Moment, event: Event, case: Case) {
+  for id in case.items {
+    @report(Entry { ..@entry(at, event, id), case: case.number, user: case.decided_by })
+  }
+}
+
+pub fn Ledger.drop_case(edit self, case: Case) { _ = @cases.swap_remove(case.number) }

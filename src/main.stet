@@ -34,6 +34,8 @@ type Command =
   | release(id: Id)                 // lift a hold
   | erase(id: Id)                   // decide that an item has to go
   | keep(id: Id)                    // decide that an item stays
+  | purge(case: Int)                // remove a quarantined file
+  | reinstate(case: Int)            // put a quarantined file back, and keep its item
 
 type Folders = List<cli.File> where it.size > 0
 type Period = Duration where it >= 1s, "must be at least 1s"
@@ -93,6 +95,8 @@ fn run(state: Path, command: Command) -> u8 {
     :release(id) => decide(state, (ledger, by) => decisions.release(edit ledger, id, by))
     :erase(id) => decide(state, (ledger, by) => decisions.erase(edit ledger, id, by))
     :keep(id) => decide(state, (ledger, by) => decisions.keep(edit ledger, id, by))
+    :purge(case) => decide(state, (ledger, by) => decisions.purge(edit ledger, case, by))
+    :reinstate(case) => decide(state, (ledger, by) => decisions.reinstate(edit ledger, case, by))
     :record => for entry in Store.open(state).read().record { Console.print(json.encode(entry)) }
     :status => for line in status.lines(Store.open(state).read()) {
       Console.print(printf.replace_control_chars(line))

@@ -5,6 +5,7 @@ import ./erasing
 import ./folders { Roots }
 import ./ledger { Ledger }
 import ./planning
+import ./quarantine
 import ./store { Store }
 import ./survey { Survey }
 import ./tracking
@@ -22,9 +23,11 @@ pub fn run(store: Store, roots: Roots, take survey: Survey, grace: Duration) -> 
   is_complete = turn.ledger.is_covered_by(survey)
   plan = planning.plan(turn.ledger, matches, is_complete)
   var troubles = troubles_in(turn.ledger, survey) + plan.troubles
+  quarantine.open_cases(edit turn.ledger, plan.quarantines)
 
   // What's about to go is saved first, so that after a crash it's still finished and recognized.
   store.save(edit turn)
+  quarantine.work_cases(edit turn.ledger, plan.quarantines, roots, survey, edit troubles)
   emptied = erasing.remove_files(plan.removals, roots, survey, edit troubles)
   if is_complete {
     erasing.close_items(edit turn.ledger, emptied, roots, survey, edit troubles)

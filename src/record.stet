@@ -11,8 +11,12 @@ pub table Event | is_recorded: Bool {
   deleted       | true   // a recording's deletion is final
   erased        | true   // its files were removed, and none is left
   not_found     | true   // it had no file in the watched folders to remove
-  approved      | true   // a person has said that it has to go
-  kept          | true   // a person has said that it stays
+  reappeared    | true   // a file of it has come back, or has come after the erasure
+  quarantined   | true
+  purged        | true  // a quarantined file was removed
+  reinstated    | true  // a quarantined file was put back
+  approved      | true  // a person has said that it has to go
+  kept          | true  // a person has said that it stays
   held          | true
   released      | true
 }
@@ -23,6 +27,7 @@ pub data Entry {
   item: Id,
   kind: Kind?,
   calls: List<Id>,    // the calls that it derives from
+  case: Int? = none,  // the quarantined file that it's about
   user: Int? = none,  // who decided, if a person did
 }
 

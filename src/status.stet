@@ -12,6 +12,10 @@ pub fn lines(ledger: Ledger) -> List<Text> {
 
   for id, item in ledger.items {
     match item.stage {
+      :live if item.is_recording() and item.fingerprints.is_empty() and item.spots.is_empty() => {
+        all.push("unseen {id}: it's described, but its file has never been found")
+      }
+      :erased if not item.spots.is_empty() => all.push("reappeared {id}: it isn't in quarantine")
       :live | :erased => continue
       :missing(since) => all.push("missing {id}: since {since}")
       :unclear(doubt) => all.push("decide {id}: {doubt.explanation}")
@@ -25,6 +29,19 @@ pub fn lines(ledger: Ledger) -> List<Text> {
     }
 
     for spot in item.spots { all.push("  seen at {ledger.name_of(spot.place)}") }
+  }
+
+  for case in ledger.cases.values().sorted_by(case => case.number) {
+    step = match case.step {
+      :take_in => "is to be quarantined"
+      :wait => "is in quarantine"
+      :purge => "is to be purged"
+      :put_back => "is to be reinstated"
+    }
+
+    all.push("case {case.number}: {case.items.join(" or ")} {step}")
+    all.push("  found at {ledger.name_of(case.place)}")
+    all.push("  kept at {ledger.name_of(case.cell())}")
   }
 
   all

@@ -14,9 +14,15 @@ pub fn track(edit ledger: Ledger, survey: Survey, grace: Duration) -> List<Match
 
   matches = matching.match_files(ledger, survey)
   files = Files.of(matches)
+  recognize_imports(edit ledger, files)
+  learn_versions(edit ledger, matches)
+  ledger.reprieve()
+
+  // What derives from a recording that was deleted before this survey has come too late.
+  for id in ledger.orphans() { ledger.items[id].stage = :erased }
+
   is_complete = ledger.is_covered_by(survey)
   for id in ledger.items.keys() { follow(edit ledger, id, files, survey, is_complete, grace) }
-  learn_versions(edit ledger, matches)
   ledger.condemn_orphans(survey.ended)
   for id, _ in files.by_owner {
     if ledger.items[id].stage is :due | :approved { ledger.items[id].had_files = true }
@@ -125,6 +131,10 @@ fn follow(
     ledger.note(survey.ended, :moved_out, id)
   }
 
+  if item.stage is :erased and item.spots.is_empty() and not found.is_empty() {
+    ledger.note(survey.ended, :reappeared, id)
+  }
+
   // Remember what may only be out of sight, and what a lost recording was like.
   is_sought = is_followed and not is_found and not ledger.items[id].is_condemned()
   ledger.items[id].spots = found + item.spots.filter(spot => {
@@ -150,5 +160,26 @@ fn learn_versions(edit ledger: Ledger, matches: [Match]) {
     if file.basis is not :described or file.contents.is_being_written { continue }
     fingerprint = file.contents.fingerprint else continue
     for id in file.owners { ledger.items[id].fingerprints.push_unique(fingerprint) }
+  }
+}
+
+// A restore may import an erased recording under a new id.
+fn recognize_imports(edit ledger: Ledger, files: Files) {
+  var erased = Set<Fingerprint>()
+  for _, item in ledger.items {
+    if item.is_recording() and item.is_condemned() { erased.extend(item.fingerprints) }
+  }
+
+  for file in files.all {
+    if file.basis is not :described or not erased.has(file.contents.fingerprint else continue) {
+      continue
+    }
+
+    for id in file.owners {
+      edit item = ledger.items[id]
+      if item.is_recording() and item.stage is :live and item.fingerprints.is_empty() {
+        item.stage = :erased
+      }
+    }
   }
 }

@@ -1,0 +1,174 @@
+import server/scenarios { count_files_containing, power_loss, read_file }
+import ./scenes {
+  delete, describe, dmd, events, files_in, pending, put, put_item, refused, sweep, sweep_after,
+  sweep_command, troubled_sweep_after, try_dmd, with_center,
+}
+
+with scenarios
+
+fn after_erasure(scene: fn()) {
+  with_center(() => {
+    put("texts/a.txt", "a corrected transcript")
+    delete("calls/a.wav")
+    _ = sweep()
+    expect sweep_after(1h) == "deleted a, erased a-text, erased a-clip"
+    scene()
+  })
+}
+
+test "a restore is quarantined, and purged only when a person says so" {
+  after_erasure(() => {
+    put_item("calls/a.wav", "a")
+    expect sweep() == "reappeared a, quarantined a" and sweep_after(24h * 365) == ""
+    expect files_in("calls") == "b.wav" and read_file("calls/.dmd/quarantine/1") == "the words of a"
+    expect pending() == [
+      "case 1: a is in quarantine",
+      "  found at calls/a.wav",
+      "  kept at calls/.dmd/quarantine/1",
+    ]
+    _ = dmd("purge 1")
+    expect sweep() == "purged a" and pending() == []
+    expect count_files_containing("words of a") == 0
+      and read_file("calls/a.wav.lineage.json") is none
+    expect try_dmd("purge 1") == refused("case 1 isn't in quarantine")
+  })
+}
+
+test "an old version is caught under any name, without its description, each time that it comes" {
+  after_erasure(() => {
+    for _ in 0..2 {
+      put("calls/restored/0001", "the words of a-text")
+      expect sweep() == "reappeared a-text, quarantined a-text" and files_in("calls") == "b.wav"
+    }
+  })
+}
+
+test "a slow job's output is caught, whichever of its two files comes first" {
+  after_erasure(() => {
+    is_described_first = each(false, true)
+    sources: List<Str> = if each(false, true) { ["a-clip"] } else { ["a", "b"] }
+    if is_described_first {
+      describe("texts/late.txt", "late", sources)
+    } else {
+      put("texts/late.txt", "new")
+    }
+
+    expect sweep() == ""
+    if is_described_first {
+      put("texts/late.txt", "new")
+    } else {
+      describe("texts/late.txt", "late", sources)
+    }
+
+    expect sweep() == "reappeared late, quarantined late" and files_in("texts") == "b.txt"
+  })
+}
+
+test "a job that described its output before the erasure is caught when it writes it" {
+  with_center(() => {
+    describe("texts/late.txt", "late", ["a"])
+    delete("calls/a.wav")
+    _ = sweep()
+    expect sweep_after(1h).ends_with("not_found late")
+    put("texts/late.txt", "new")
+    expect sweep() == "reappeared late, quarantined late"
+  })
+}
+
+test "an erased recording is caught under a new id, along with its new transcript" {
+  after_erasure(() => {
+    put("calls/c.wav", "the words of a")
+    describe("calls/c.wav", "c")
+    put_item("texts/c.txt", "c-text", ["c"])
+    expect sweep() == "reappeared c, reappeared c-text, quarantined c, quarantined c-text"
+  })
+}
+
+test "a held item that reappears is reported, and stays where it is until its release" {
+  after_erasure(() => {
+    _ = dmd("hold a")
+    put_item("texts/a.txt", "a-text", ["a"])
+    expect sweep() == "reappeared a-text" and sweep() == "" and files_in("texts") == "a.txt b.txt"
+    expect pending()
+      == ["hold a", "reappeared a-text: it isn't in quarantine", "  seen at texts/a.txt"]
+    _ = dmd("release a")
+    expect sweep() == "quarantined a-text"
+  })
+}
+
+test "a hold stops a purge, even one that was already asked for" {
+  after_erasure(() => {
+    put_item("calls/a.wav", "a")
+    _ = sweep()
+    _ = dmd("purge 1")
+    _ = dmd("hold a")
+    expect sweep() == "" and read_file("calls/.dmd/quarantine/1") is not none
+    expect try_dmd("purge 1") == refused("a is covered by a hold")
+  })
+}
+
+test "a file that's only probably a dependent is quarantined, and not removed" {
+  with_center(() => {
+    if each(false, true) {
+      put("texts/a.txt.lineage.json", `{"id": "a-text", "hold": true}`)
+    } else {
+      delete("texts/a.txt.lineage.json")
+      put("texts/a.txt", "something new")
+    }
+
+    delete("calls/a.wav")
+    _ = try_dmd(sweep_command)
+    scenarios.wait(1h, jumps: 1)
+    expect events(try_dmd(sweep_command).stdout) == "deleted a, quarantined a-text, erased a-clip"
+    _ = dmd("purge 1")
+    expect events(try_dmd(sweep_command).stdout) == "purged a-text, erased a-text"
+  })
+}
+
+test "reinstating a file never replaces another" {
+  after_erasure(() => {
+    put_item("texts/a.txt", "a-text", ["a"])
+    _ = sweep()
+    put_item("texts/a.txt", "b-note", ["b"])
+    _ = dmd("reinstate 1")
+    expect troubled_sweep_after(1s) == "" and read_file("texts/a.txt") == "the words of b-note"
+  })
+}
+
+test "whatever fails, a restore is quarantined and recorded once" {
+  after_erasure(() => {
+    put_item("calls/a.wav", "a")
+    _ = simulate(() => try_dmd(sweep_command))
+    _ = sweep()
+    power_loss()
+    expect files_in("calls") == "b.wav" and count_files_containing("words of a") == 1
+    expect events(dmd("record")).ends_with("erased a-clip, reappeared a, quarantined a")
+  })
+}
+
+test "whatever fails, a reinstated file comes back and stays" {
+  after_erasure(() => {
+    put_item("texts/a.txt", "a-text", ["a"])
+    _ = sweep()
+    _ = dmd("reinstate 1")
+    _ = simulate(() => try_dmd(sweep_command))
+    _ = sweep()
+    power_loss()
+    expect sweep() == "" and read_file("texts/a.txt") == "the words of a-text" and pending() == []
+    expect events(dmd("record")).ends_with("reinstated a-text")
+  })
+}
+
+test "reinstating a recording saves what was still due" {
+  with_center(() => {
+    _ = dmd("hold a-text")
+    delete("calls/a.wav")
+    expect sweep() == "missing a" and sweep_after(1h) == "deleted a"
+    put_item("calls/a.wav", "a")
+    _ = sweep()
+    _ = dmd("reinstate 1")
+    expect sweep() == "reinstated a"
+    _ = dmd("release a-text")
+    expect sweep() == "" and pending() == [] and files_in("texts") == "a.txt b.txt clips/a.txt"
+  })
+}

@@ -8,12 +8,17 @@ import ./survey { Place, Survey }
 pub const own_folder = ".dmd"
 const marker = ".dmd/id"
 
-pub type Root { pub readonly id: Text, pub readonly folder: io.Folder, pub readonly stat: io.Stat }
+pub type Root {
+  pub readonly id: Text,
+  pub readonly path: Path,
+  pub readonly folder: io.Folder,
+  pub readonly stat: io.Stat,
+}
 
 pub fn Root.open(path: Path) -> Root {
   folder = io.Folder.open_to_edit(path)
   stat = folder.stat() else fail folder.error("", :missing)
-  Root { id: folder.read_text(marker, 256).trim(), folder, stat }
+  Root { id: folder.read_text(marker, 256).trim(), path, folder, stat }
 }
 
 // Marks a folder as belonging to the state folder with this tag. It can't belong to two, since
@@ -37,6 +42,8 @@ pub fn Root.enroll(path: Path, tag: Str) -> Root {
 // The folders that a survey found available. They stay open, so that changes go to the very
 // folders that were surveyed.
 pub data Roots { by_id: Map<Text, Root> = Map() }
+
+pub fn Roots.tops(self) -> List<io.Stat> { @by_id.map((_, root) => root.stat) }
 
 // Fails unless the place has this file, or nothing if it's none.
 pub fn Roots.check_is(self, place: Place, expected: io.Stat?) {

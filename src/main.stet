@@ -12,12 +12,10 @@ import ./decisions
 import ./description { Id }
 import ./folders { Root }
 import ./ledger { Ledger, Refusal }
-import ./pass
 import ./record { Signature }
-import ./scanning { Scanner }
 import ./status
 import ./store { Store }
-import ./surveying
+import ./watcher
 
 // Carries a recording's deletion through to all that was made from it.
 data Options {
@@ -47,6 +45,8 @@ data Sweep {
 Options is cli.Cli { state as "--state FOLDER", command as "COMMAND" }
 Sweep is cli.Cli { grace as "--grace DURATION" }
 
+fn paths_of(given: Folders) -> List<Path> { given.map(folder => folder.path()) }
+
 // A restore of a watched folder mustn't turn the ledger back too.
 fn require_apart(state: Path, paths: [Path]) {
   for path in paths {
@@ -68,13 +68,6 @@ fn enroll(state: Path, paths: [Path]) {
   store.save(edit turn)
 }
 
-fn sweep(state: Path, paths: [Path], grace: Duration) -> u8 {
-  store = Store.open(state)
-  var scanner = Scanner(store.key)
-  (roots, survey) = surveying.take_survey(paths, edit scanner)
-  if pass.run(store, roots, survey, grace) { 0 } else { 3 }
-}
-
 fn decide(state: Path, change: fn(edit Ledger, Signature) fails Refusal) {
   store = Store.open(state)
   var turn = store.take_turn()
@@ -84,8 +77,10 @@ fn decide(state: Path, change: fn(edit Ledger, Signature) fails Refusal) {
 
 fn run(state: Path, command: Command) -> u8 {
   match command {
-    :enroll(given) => enroll(state, given.map(folder => folder.path()))
-    :sweep(given, options) => return sweep(state, given.map(folder => folder.path()), options.grace)
+    :enroll(given) => enroll(state, paths_of(given))
+    :sweep(given, options) => {
+      if not watcher.sweep(Store.open(state), paths_of(given), options.grace) { return 3 }
+    }
     :hold(id) => decide(state, (ledger, by) => {
       decisions.hold(edit ledger, id, by)
       if not ledger.items.has(id) {

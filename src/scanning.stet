@@ -19,6 +19,14 @@ pub fn Scanner.scan(edit self, scope: Scope, edit survey: Survey) {
   @visit_folder(scope, scope.root.folder, Place { folder: scope.root.id, path: "" }, edit survey)
 }
 
+// Looks again at one file or folder that has changed since the scan began.
+pub fn Scanner.rescan(edit self, scope: Scope, path: Str, edit survey: Survey) {
+  place = Place { folder: scope.root.id, path }
+  if not place.is_within(survey.nested) {
+    @visit(scope, scope.root.folder, path, place, edit survey)
+  }
+}
+
 // Whatever can't be read might be a recording that was moved there, so it counts as a fault.
 fn Scanner.visit(
   edit self,
@@ -55,7 +63,10 @@ fn Scanner.visit_folder(
 ) fails io.Error {
   if place.path != "" {
     stat = folder.stat() else return
-    if scope.tops.any(top => top.is_same_file(stat)) { return }
+    if scope.tops.any(top => top.is_same_file(stat)) {
+      _ = survey.nested.add(place)
+      return
+    }
 
     // Without a marker of its own, it would look emptied when it's unmounted.
     if mount_of(folder) != mount_of(scope.root.folder) {
@@ -64,7 +75,7 @@ fn Scanner.visit_folder(
   }
 
   for name in folder.list_names() {
-    if tasks.is_canceled() { fail folder.error(name, :canceled) }
+    if not tasks.yield_now() { fail folder.error(name, :canceled) }
     path = if place.path == "" { name } else { "{place.path}/{name}" }
     if path != folders.own_folder {
       @visit(scope, folder, name, Place { ..place, path }, edit survey)
@@ -94,13 +105,7 @@ fn Scanner.visit_file(
   Metadata { kind, size, modified, device, inode, .. } = details
   stat = io.Stat { kind, size, modified, device, inode }
   if place.path.strip_suffix(description.suffix) is some(path) {
-    parsed = description.parse(parent.read(name, description.max_bytes)) catch io.Error {
-      reason: :too_large | :changed,
-      ..,
-    } {
-      none
-    }
-
+    parsed = read_description(parent, name)
     survey.sidecars[Place { ..place, path }] = Sidecar { stat, description: parsed }
 
     // If it's no description, it may be a recording that was given such a name.
@@ -108,6 +113,15 @@ fn Scanner.visit_file(
   }
 
   survey.files[place] = Sighting { stat, contents: @read_contents(parent, name, stat) }
+}
+
+fn read_description(parent: io.Folder, name: Str) -> description.Description? {
+  text = parent.read(name, description.max_bytes) catch e {
+    if e.reason is :too_large | :changed { return none }
+    fail e
+  }
+
+  description.parse(text)
 }
 
 fn Scanner.read_contents(self, parent: io.Folder, name: Str, stat: io.Stat) -> Contents {

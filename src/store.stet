@@ -78,3 +78,14 @@ pub fn Store.save(self, edit turn: Turn) {
   for entry in turn.ledger.news { Console.print(json.encode(entry)) }
   turn.ledger.news.clear()
 }
+
+// Only one run at a time may survey the folders, so that the ledger never goes back to an older
+// view.
+pub fn Store.lock_out_other_watchers(self) -> io.File {
+  file = @folder.open_to_write("watcher.lock", durable: false)
+  file.lock(0s) catch io.Error { reason: :busy, .. } {
+    fail Refusal { reason: "another watch or sweep is using {@folder.name}" }
+  }
+
+  file
+}

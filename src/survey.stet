@@ -12,6 +12,11 @@ pub fn Place.parent(self) -> Place {
   Place { ..self, path: if name is none { "" } else { before } }
 }
 
+// Whether this place, or a folder above it, is one of `places`.
+pub fn Place.is_within(self, places: Set<Place>) -> Bool {
+  @path != "" and (places.has(self) or @parent().is_within(places))
+}
+
 // A keyed hash of a file's contents.
 pub type Fingerprint = [u8; 32]
 
@@ -36,12 +41,8 @@ pub data Survey {
   files: Map<Place, Sighting> = Map(),
   sidecars: Map<Place, Sidecar> = Map(),  // by the place that they describe, which may be empty
   departures: Set<Place> = Set(),         // files and folders that are known to have been moved
+  nested: Set<Place> = Set(),             // where one watched folder lies inside another
   faults: List<Text> = [],                // what couldn't be seen, and why
-}
-
-// Whether the file at this place was moved, by itself or with a folder above it.
-pub fn Survey.has_departure(self, place: Place) -> Bool {
-  place.path != "" and (@departures.has(place) or @has_departure(place.parent()))
 }
 
 // Leaves out a folder that turns out not to be ours.

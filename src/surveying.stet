@@ -1,11 +1,46 @@
-// Surveys all the watched folders.
+// Surveys all the watched folders while others go on changing them.
+import tasks
 import ./folders { Root, Roots }
+import ./lookout { Lookout }
 import ./scanning { Scanner, Scope }
-import ./survey { Survey }
+import ./survey { Place, Survey }
 
-pub fn take_survey(paths: [Path], edit scanner: Scanner) -> (Roots, Survey) {
-  var survey = Survey { started: Clock.now(), ended: Clock.now() }, roots = Roots {}
-  for path in paths {
+const max_rounds = 1000
+
+pub type Surveyor {
+  paths: List<Path>,
+  scanner: Scanner,
+  lookouts: List<Lookout> = [],
+  departures: Set<Place> = Set(),  // from before the latest survey
+}
+
+pub fn Surveyor.new(take paths: List<Path>, take scanner: Scanner) -> Surveyor {
+  Surveyor { paths, scanner }
+}
+
+pub fn Surveyor.take_survey(edit self) -> (Roots, Survey) {
+  var survey = Survey { started: Clock.now(), ended: Clock.now() }
+  roots = @open_folders(edit survey)
+  tasks.cancel_when_with(
+    edit @lookouts,
+    () => scan_all(edit @scanner, roots, edit survey),
+    listen_to_all,
+  )
+  @settle(roots, edit survey) catch e { survey.faults.push("can't watch {e.unquoted()}") }
+
+  survey.departures.add_all(@departures)
+  for lookout in @lookouts {
+    survey.departures.extend(lookout.trails.names()
+      .map(path => Place { folder: lookout.folder, path }))
+  }
+
+  survey.ended = Clock.now()
+  (roots, survey)
+}
+
+fn Surveyor.open_folders(edit self, edit survey: Survey) -> Roots {
+  var roots = Roots {}
+  for path in @paths {
     root = Root.open(path) catch e {
       survey.faults.push("can't read {e.unquoted()}")
       continue
@@ -16,17 +51,58 @@ pub fn take_survey(paths: [Path], edit scanner: Scanner) -> (Roots, Survey) {
       continue
     }
 
+    if not @lookouts.any(lookout => lookout.folder == root.id) { @lookouts.push(Lookout(root.id)) }
     survey.folders[root.id] = root.folder.name
     _ = roots.by_id.put(copy root.id, root)
   }
 
-  tops = roots.by_id.map((_, root) => root.stat)
+  for edit lookout in @lookouts {
+    root = roots.by_id.get(lookout.folder) else continue
+    @departures.extend(lookout.reset(root).map(path => Place { folder: root.id, path })) catch e {
+      survey.faults.push("can't watch {e.unquoted()}")
+    }
+  }
+
+  roots
+}
+
+fn scan_all(edit scanner: Scanner, roots: Roots, edit survey: Survey) {
+  tops = roots.tops()
   for _, root in roots.by_id {
     scanner.scan(Scope { root, tops }, edit survey) catch e {
       survey.faults.push("can't read {e.unquoted()}")
     }
   }
+}
 
-  survey.ended = Clock.now()
-  (roots, survey)
+// Runs until it's canceled.
+fn listen_to_all(edit lookouts: List<Lookout>) {
+  tasks.each(edit lookouts, (_, lookout) => lookout.listen())
+  _ = tasks.sleep(forever)
+}
+
+// A scan misses a file that moves from where it hasn't yet looked to where it has. So this looks at
+// each new name, in rounds, since the file may move again meanwhile. A move's two ends can be
+// reported a round apart, so every file has been seen once two rounds in a row lose no name.
+fn Surveyor.settle(edit self, roots: Roots, edit survey: Survey) {
+  tops = roots.tops()
+  var was_calm = false
+  for _ in 0..max_rounds {
+    var is_calm = true
+    for edit lookout in @lookouts {
+      root = roots.by_id.get(lookout.folder) else continue
+      news = lookout.catch_up(root)
+      if news.has_gap {
+        return survey.faults.push("some changes in {root.folder.name} were missed")
+      }
+
+      if news.has_removal { is_calm = false }
+      for path in news.arrivals { @scanner.rescan(Scope { root, tops }, path, edit survey) }
+    }
+
+    if was_calm and is_calm { return }
+    was_calm = is_calm
+  }
+
+  survey.faults.push("files are moving too fast to follow")
 }

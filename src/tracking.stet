@@ -88,7 +88,8 @@ fn Files.has_lookalike(self, ledger: Ledger, id: Id, spot: Spot) -> Bool {
 // A file that went before it was seen whole can't be recognized, so it may be anywhere.
 fn may_have_moved(spot: Spot, survey: Survey) -> Bool {
   is_unfinished = spot.contents.is_being_written or spot.contents.fingerprint is none
-  survey.has_departure(spot.place) or (is_unfinished and survey.folders.has(spot.place.folder))
+  spot.place.is_within(survey.departures)
+    or (is_unfinished and survey.folders.has(spot.place.folder))
 }
 
 fn follow(
@@ -127,7 +128,7 @@ fn follow(
     advance(edit ledger, id, stage, survey.ended)
   } else if is_complete
       and not is_found
-      and own_before.any(spot => survey.has_departure(spot.place)) {
+      and own_before.any(spot => spot.place.is_within(survey.departures)) {
     ledger.note(survey.ended, :moved_out, id)
   }
 

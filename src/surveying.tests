@@ -1,0 +1,47 @@
+import sim
+import server/scenarios { read_file, wait }
+import ./scenes {
+  delete, events, files_in, move, put, put_item, sweep, sweep_command, try_dmd, with_center,
+}
+
+with scenarios
+
+const max_operations = 260
+
+// Runs a sweep, and makes a change just before each of its file operations in turn.
+fn sweep_interrupted_by(change: concurrent fn()) -> Text {
+  operation = each(1..=max_operations)
+  (result, changed) =
+    sim.pause_at_file_operation(operation, 5s, () => try_dmd(sweep_command), _ => change())
+  if operation == max_operations { expect changed is none }
+  events(result.stdout)
+}
+
+test "a recording that moves during a sweep is never missed" {
+  set_time_limit(120s)
+  with_center(() => {
+    move("calls/a.wav", "texts/z/a.wav")
+    _ = sweep()
+    is_renamed = each(false, true)
+    printed = sweep_interrupted_by(() => if is_renamed {
+      move("texts/z/a.wav", "calls/0/a.wav")
+    } else {
+      put("calls/0/a.wav", "the words of a")
+      delete("texts/z/a.wav")
+    })
+
+    expect printed is "" | "moved a"
+  })
+}
+
+test "a folder that's unmounted during a sweep doesn't look emptied" {
+  set_time_limit(120s)
+  with_center(() => {
+    printed = sweep_interrupted_by(() => {
+      move("calls", "unmounted/calls")
+      put("calls/mount-point", "")
+    })
+
+    expect printed == ""
+  })
+}

@@ -6,12 +6,13 @@ import system
 import tasks
 import unix { Change }
 import ./folders { Root }
+import ./survey { Place }
 
 const probe = ".dmd/probe"
 
 // The names that files have been moved away from, unless the file was then deleted, as `shred -u`
 // deletes one after renaming it several times.
-pub type Trails {
+type Trails {
   by_move: Map<Int, List<Text>> = Map(),   // moves whose other end hasn't been seen
   by_name: Map<Text, List<Text>> = Map(),  // by the name that the file has now
   overwritten: List<Text> = [],
@@ -35,7 +36,7 @@ fn Trails.follow(edit self, change: Change, path: Str) {
   }
 }
 
-pub fn Trails.names(self) -> List<Text> {
+fn Trails.names(self) -> List<Text> {
   (@by_move.values() + @by_name.values()).flat_map(trail => trail) + @overwritten
 }
 
@@ -51,40 +52,55 @@ pub type Lookout {
   watch: TreeWatch? = none,
   top: io.Stat? = none,
   news: News = News {},
-  pub readonly trails: Trails = Trails {},
+  trails: Trails = Trails {},
   pub readonly has_changed: Bool = false,  // since `reset`
 }
 
 pub fn Lookout.new(folder: Str) -> Lookout { Lookout { folder } }
 
-// Makes sure that it's this very folder that's being watched, and starts afresh. Returns the names
-// that files were moved away from until now.
-pub fn Lookout.reset(edit self, root: Root) -> List<Text> {
+pub fn Lookout.departures(self) -> List<Place> {
+  @trails.names().map(path => Place { folder: @folder, path })
+}
+
+pub fn Lookout.reset(edit self) {
+  @trails = Trails {}
+  @has_changed = false
+}
+
+// Makes sure that it's this very folder that's being watched, and drops the news up to now.
+pub fn Lookout.attach(edit self, root: Root) {
   if @top?.is_same_file(root.stat) != true { @watch = none }
-  _ = @catch_up(root) catch _ { @watch = none }
+  _ = @catch_up(root) catch _ {}  // It has dropped the watch.
   if @watch is none {
     @watch = file_watch.watch_tree(root.path, [])
     @top = root.stat
   }
 
   @news = News {}
-  @has_changed = false
-  replace(edit @trails, Trails {}).names()
 }
 
 // Returns all that has happened up to now. Reports come in order, so once a change of our own has
 // been reported, so has every earlier one.
 pub fn Lookout.catch_up(edit self, root: Root) -> News {
+  // A watch that may still owe a probe is dropped, or that one would be taken for the next.
+  @await_probe(root) catch e {
+    @watch = none
+    fail e
+  }
+
+  if @news.has_gap { @watch = none }
+  replace(edit @news, News {})
+}
+
+fn Lookout.await_probe(edit self, root: Root) {
   if @watch is none { fail root.folder.error("", :closed) }
   root.folder.open_to_write(probe, durable: false).close()
-  tasks.limit_waits(
-    10s,
-    () => loop {
+  tasks.limit_waits(10s, () => {
+    while not @news.has_gap {
       has_probe = @hear() else fail root.folder.error("", :busy)
       if has_probe { break }
-    },
-  )
-  replace(edit @news, News {})
+    }
+  })
 }
 
 // Keeps the kernel's queue from overflowing, until the task is canceled or the watch breaks.

@@ -6,6 +6,7 @@ import cli
 import io
 import json
 import printf
+import sockets
 import system
 import unix
 import ./decisions
@@ -24,25 +25,34 @@ data Options {
 }
 
 type Command =
-  | enroll(folders: Folders)        // add folders to those that are watched
-  | sweep(folders: Folders, Sweep)  // look through the folders once, and do what's due
-  | status                          // show what's pending, and what needs a person
-  | record                          // print the erasure record
-  | hold(id: Id)                    // protect an item, and all that derives from it
-  | release(id: Id)                 // lift a hold
-  | erase(id: Id)                   // decide that an item has to go
-  | keep(id: Id)                    // decide that an item stays
-  | purge(case: Int)                // remove a quarantined file
-  | reinstate(case: Int)            // put a quarantined file back, and keep its item
+  | enroll(folders: Folders)           // add folders to those that are watched
+  | watch(folders: Folders, Watching)  // keep watching the folders
+  | sweep(folders: Folders, Sweep)     // look through the folders once, and do what's due
+  | status                             // show what's pending, and what needs a person
+  | record                             // print the erasure record
+  | hold(id: Id)                       // protect an item, and all that derives from it
+  | release(id: Id)                    // lift a hold
+  | erase(id: Id)                      // decide that an item has to go
+  | keep(id: Id)                       // decide that an item stays
+  | purge(case: Int)                   // remove a quarantined file
+  | reinstate(case: Int)               // put a quarantined file back, and keep its item
 
 type Folders = List<cli.File> where it.size > 0
 type Period = Duration where it >= 1s, "must be at least 1s"
 
+const default_grace = 72h
+
+data Watching {
+  grace: Period = default_grace,  // how long a recording has to stay gone
+  rescan: Period = 5m,            // the longest time between passes
+}
+
 data Sweep {
-  grace: Period = 72h,  // how long a recording has to stay gone
+  grace: Period = default_grace,  // how long a recording has to stay gone
 }
 
 Options is cli.Cli { state as "--state FOLDER", command as "COMMAND" }
+Watching is cli.Cli { grace as "--grace DURATION", rescan as "--rescan DURATION" }
 Sweep is cli.Cli { grace as "--grace DURATION" }
 
 fn paths_of(given: Folders) -> List<Path> { given.map(folder => folder.path()) }
@@ -68,6 +78,13 @@ fn enroll(state: Path, paths: [Path]) {
   store.save(edit turn)
 }
 
+fn watch(state: Path, paths: [Path], options: Watching) {
+  store = Store.open(state)
+  _ = sockets.until_signal([:int, :term, :hup], 30s, () => {
+    watcher.watch(store, paths, options.grace, options.rescan)
+  })
+}
+
 fn decide(state: Path, change: fn(edit Ledger, Signature) fails Refusal) {
   store = Store.open(state)
   var turn = store.take_turn()
@@ -78,6 +95,7 @@ fn decide(state: Path, change: fn(edit Ledger, Signature) fails Refusal) {
 fn run(state: Path, command: Command) -> u8 {
   match command {
     :enroll(given) => enroll(state, paths_of(given))
+    :watch(given, options) => watch(state, paths_of(given), options)
     :sweep(given, options) => {
       if not watcher.sweep(Store.open(state), paths_of(given), options.grace) { return 3 }
     }

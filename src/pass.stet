@@ -1,4 +1,5 @@
 // Acts on one survey.
+import io
 import system
 import ./description
 import ./erasing
@@ -10,8 +11,13 @@ import ./store { Store }
 import ./survey { Survey }
 import ./tracking
 
-// Returns whether the pass was free of trouble.
-pub fn run(store: Store, roots: Roots, take survey: Survey, grace: Duration) -> Bool {
+pub data Outcome {
+  has_trouble: Bool,
+  next_deadline: Moment?,  // when the next grace period ends
+  ledger_version: io.Stat?,
+}
+
+pub fn run(store: Store, roots: Roots, take survey: Survey, grace: Duration) -> Outcome {
   var turn = store.take_turn()
   for id, name in copy survey.folders {
     if turn.ledger.folders.has(id) { continue }
@@ -40,7 +46,19 @@ pub fn run(store: Store, roots: Roots, take survey: Survey, grace: Duration) -> 
 
   turn.ledger.troubles = troubles
   store.save(edit turn)
-  turn.ledger.troubles.is_empty()
+  Outcome {
+    has_trouble: not turn.ledger.troubles.is_empty(),
+    next_deadline: next_deadline(turn.ledger, survey.started, grace),
+    ledger_version: store.version(),
+  }
+}
+
+fn next_deadline(ledger: Ledger, after: Moment, grace: Duration) -> Moment? {
+  deadlines = ledger.items.filter_map((_, item) => {
+    if item.stage is :missing(since) and after - since < grace { since + grace } else { none }
+  })
+
+  deadlines.min()
 }
 
 fn troubles_in(ledger: Ledger, survey: Survey) -> List<Text> {

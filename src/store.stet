@@ -42,6 +42,9 @@ pub fn Store.open(path: Path) -> Store {
 // A public name for this state folder.
 pub fn Store.tag(self) -> Text { codec.hex(sha256.sha256(@key)[..4]) }
 
+// It changes whenever the ledger is saved.
+pub fn Store.version(self) -> io.Stat? { @folder.stat("ledger") }
+
 pub fn Store.read(self) -> Ledger { @decode(@folder.read("ledger")) }
 
 // A checksum comes first, since a damaged ledger could otherwise read as one with fewer holds.

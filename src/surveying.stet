@@ -11,7 +11,7 @@ pub type Surveyor {
   paths: List<Path>,
   scanner: Scanner,
   lookouts: List<Lookout> = [],
-  departures: Set<Place> = Set(),  // from before the latest survey
+  departures: Set<Place> = Set(),  // from before the latest survey, until it's been acted on
 }
 
 pub fn Surveyor.new(take paths: List<Path>, take scanner: Scanner) -> Surveyor {
@@ -29,13 +29,19 @@ pub fn Surveyor.take_survey(edit self) -> (Roots, Survey) {
   @settle(roots, edit survey) catch e { survey.faults.push("can't watch {e.unquoted()}") }
 
   survey.departures.add_all(@departures)
-  for lookout in @lookouts {
-    survey.departures.extend(lookout.trails.names()
-      .map(path => Place { folder: lookout.folder, path }))
-  }
-
+  for lookout in @lookouts { survey.departures.extend(lookout.departures()) }
   survey.ended = Clock.now()
   (roots, survey)
+}
+
+// Says that the ledger has taken in the latest survey. The moves made during that survey count for
+// the next one too, since it may have seen those files before they left.
+pub fn Surveyor.acknowledge(edit self) { @departures = Set() }
+
+// Listens for this long, and returns whether anything has changed since the latest survey began.
+pub fn Surveyor.listen(edit self, time: Duration) -> Bool {
+  tasks.limit_waits(time, () => listen_to_all(edit @lookouts))
+  @lookouts.any(lookout => lookout.has_changed)
 }
 
 fn Surveyor.open_folders(edit self, edit survey: Survey) -> Roots {
@@ -57,10 +63,10 @@ fn Surveyor.open_folders(edit self, edit survey: Survey) -> Roots {
   }
 
   for edit lookout in @lookouts {
+    @departures.extend(lookout.departures())
+    lookout.reset()
     root = roots.by_id.get(lookout.folder) else continue
-    @departures.extend(lookout.reset(root).map(path => Place { folder: root.id, path })) catch e {
-      survey.faults.push("can't watch {e.unquoted()}")
-    }
+    lookout.attach(root) catch e { survey.faults.push("can't watch {e.unquoted()}") }
   }
 
   roots

@@ -1,13 +1,54 @@
-// Runs passes over the watched folders.
-import ./pass
+// Runs passes over the watched folders. The kernel's reports only say when a pass is worth running,
+// and each pass surveys everything, so a stopped watcher or a lost report hides no deletion.
+import io
+import tasks
+import ./pass { Outcome }
 import ./scanning { Scanner }
 import ./store { Store }
 import ./surveying { Surveyor }
+
+const tick = 1s
 
 // Runs one pass, and returns whether it was free of trouble.
 pub fn sweep(store: Store, paths: [Path], grace: Duration) -> Bool {
   _lock = store.lock_out_other_watchers()
   var surveyor = Surveyor(paths, Scanner(store.key))
+  run_pass(store, edit surveyor, grace)?.has_trouble == false
+}
+
+// Runs passes until the task is canceled. `rescan` is for the changes that the kernel can't report,
+// such as a disk that's mounted again, or another machine's changes to a network share.
+pub fn watch(store: Store, paths: [Path], grace: Duration, rescan: Duration) {
+  _lock = store.lock_out_other_watchers()
+  var surveyor = Surveyor(paths, Scanner(store.key))
+  while not tasks.is_canceled() {
+    outcome = run_pass(store, edit surveyor, grace) catch io.Error(e) {
+      Log.line("dmd: the pass will be tried again: {e}")
+      _ = surveyor.listen(min(rescan, 30s))
+      continue
+    }
+
+    wait_for_work(store, edit surveyor, outcome else return, rescan)
+  }
+}
+
+// Returns none if the survey was canceled. Once the pass has begun to act, it finishes.
+fn run_pass(store: Store, edit surveyor: Surveyor, grace: Duration) -> Outcome? {
   (roots, survey) = surveyor.take_survey()
-  pass.run(store, roots, survey, grace)
+  if tasks.is_canceled() { return none }
+  outcome = tasks.uncanceled(forever, () => pass.run(store, roots, survey, grace))
+  surveyor.acknowledge()
+  outcome
+}
+
+fn wait_for_work(store: Store, edit surveyor: Surveyor, last: Outcome, rescan: Duration) {
+  began = Clock.monotonic()
+  while not surveyor.listen(tick) and not tasks.is_canceled() {
+    if Clock.monotonic() - began >= rescan { return }
+    if last.next_deadline is some(deadline) and Clock.now() >= deadline { return }
+
+    // A person has decided something. If the ledger can't be read, the pass will report it.
+    version = store.version() catch _ { return }
+    if version != last.ledger_version { return }
+  }
 }

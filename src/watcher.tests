@@ -1,0 +1,98 @@
+import server/scenarios { HostProcess, main_host, set_disk_fault, start_command, wait }
+import ./scenes {
+  delete, dmd, events, files_in, move, pending, put_item, refused, sweep_command, try_dmd,
+  with_center,
+}
+
+with scenarios
+
+fn start_watcher() -> HostProcess {
+  watcher = start_command("--state state watch calls texts --grace 20s")
+  wait(2s)
+  watcher
+}
+
+test "the watcher erases when the grace period ends, and catches a restore" {
+  with_center(() => {
+    watcher = start_watcher()
+    delete("calls/a.wav")
+    wait(20s)
+    expect events(watcher.stdout()) == "missing a"
+    wait(4s)
+    expect files_in("texts") == "b.txt"
+    put_item("texts/restored/a.txt", "a-text", ["a"])
+    wait(3s)
+    watcher.signal(:term)
+    expect watcher.wait_for_exit(1s) == 0 and watcher.stderr() == ""
+    expect events(watcher.stdout())
+      == "missing a, deleted a, erased a-text, erased a-clip, reappeared a-text, quarantined a-text"
+  })
+}
+
+test "a restart neither shortens the grace period nor starts it again" {
+  with_center(() => {
+    first = start_watcher()
+    delete("calls/a.wav")
+    wait(15s)
+    first.signal(:kill)
+    _ = start_watcher()
+    expect files_in("texts") == "a.txt b.txt clips/a.txt"
+    wait(7s)
+    expect files_in("texts") == "b.txt"
+  })
+}
+
+test "a recording that's moved out of the watched folders goes to a person" {
+  with_center(() => {
+    move("calls/a.wav", "calls/may/a.wav")
+    watcher = start_watcher()
+    move(each("calls/may", "calls/may/a.wav"), "elsewhere/it")
+    wait(1m)
+    expect events(watcher.stdout()) == "moved a, referred a"
+    _ = dmd("keep a")
+    wait(1m)
+    expect pending() == [] and files_in("texts") == "a.txt b.txt clips/a.txt"
+    _ = dmd("erase a")
+    wait(2s)
+    expect files_in("texts") == "b.txt"
+  })
+}
+
+test "the record doesn't call a dependent erased if it was taken away" {
+  with_center(() => {
+    _ = start_watcher()
+    move("texts/a.txt", "elsewhere/a.txt")
+    delete("calls/a.wav")
+    wait(30s)
+    expect events(dmd("record")) == "moved_out a-text, deleted a, not_found a-text, erased a-clip"
+  })
+}
+
+test "a move is remembered through a pass that couldn't be saved" {
+  with_center(() => {
+    watcher = start_watcher()
+    move("calls/a.wav", "elsewhere/a.wav")
+    set_disk_fault(:full)
+    wait(70s)
+    set_disk_fault(:ok)
+    wait(1m)
+    expect events(watcher.stdout()) == "referred a"
+  })
+}
+
+test "a folder that can't be watched pauses erasure" {
+  with_center(() => {
+    delete("calls/a.wav")
+    main_host().edit_disk(disk => disk.max_watches = 1)
+    watcher = start_watcher()
+    expect watcher.stdout() == ""
+      and watcher.stderr().contains("erasure is paused: can't watch calls")
+  })
+}
+
+test "only one run surveys at a time" {
+  with_center(() => {
+    _ = start_watcher()
+    expect try_dmd(sweep_command) == refused("another watch or sweep is using state")
+  })
+}

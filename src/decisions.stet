@@ -78,3 +78,34 @@ pub fn reinstate(edit ledger: Ledger, number: Int, by: Signature) {
     decided_by: by.user,
   }
 }
+
+// Gives up on a folder, so that erasure can go on without it. Its recordings weren't deleted.
+pub fn retire(edit ledger: Ledger, folder: Str, by: Signature) {
+  if not ledger.folders.has(folder) {
+    fail Refusal { reason: "no enrolled folder has the id {folder}" }
+  }
+
+  for id in ledger.items.keys() {
+    edit item = ledger.items[id]
+    if not item.spots.any(spot => spot.place.folder == folder) { continue }
+    item.spots.retain(spot => spot.place.folder != folder)
+    if item.is_recording() and not item.is_condemned() and item.spots.all(spot => spot.is_spare) {
+      item.stage = :unclear(:moved_away)
+      ledger.note_decision(by, :referred, id)
+    } else {
+      item.had_files = false
+      ledger.note_decision(by, :moved_out, id)
+    }
+  }
+
+  for case in ledger.cases.values() {
+    if case.place.folder != folder { continue }
+    ledger.note_case(by.at, :moved_out, Case { ..case, decided_by: by.user })
+    ledger.drop_case(case)
+  }
+
+  ledger.folders.retain((id, _) => id != folder)
+
+  // A recording from any other folder may have been moved there unseen.
+  ledger.outages = Set.of(ledger.folders.keys())
+}

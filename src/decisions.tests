@@ -145,3 +145,20 @@ test "only an open question can be decided" {
     expect try_dmd("{command} z") == refused("no item z has been seen")
   })
 }
+
+test "retiring a folder lets erasure go on, and sets none off" {
+  with_center(() => {
+    put_item("old/c.wav", "c")
+    put_item("texts/c.txt", "c-text", ["c"])
+    _ = dmd("enroll old")
+    _ = dmd("sweep calls texts old")
+    move("calls/a.wav", "old/a.wav")
+    expect troubled_sweep_after(1s) == ""
+    id = "{dmd("status").lines()[2].cut(':').0.trim_prefix("folder ")}"
+    expect events(dmd("retire {id}")) == "referred c"
+    expect sweep() == "referred a" and sweep_after(2h) == ""
+    expect try_dmd("sweep calls texts old").stderr == "dmd: erasure is paused: old isn't enrolled\n"
+    delete("calls/b.wav")
+    expect sweep() == "missing b" and sweep_after(1h) == "deleted b, erased b-text"
+  })
+}

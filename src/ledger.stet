@@ -41,6 +41,7 @@ pub fn Case.cell(self) -> Place { Place { ..@place, path: ".dmd/quarantine/{@num
 
 pub data Ledger {
   folders: Map<Text, Text> = Map(),  // each enrolled folder's id, and where it was last seen
+  outages: Set<Text> = Set(),  // the folders that have been away since the last complete survey
   items: Map<Id, Item> = Map(),
   holds: Set<Id> = Set(),
   cases: Map<Int, Case> = Map(),

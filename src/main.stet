@@ -36,6 +36,7 @@ type Command =
   | keep(id: Id)                       // decide that an item stays
   | purge(case: Int)                   // remove a quarantined file
   | reinstate(case: Int)               // put a quarantined file back, and keep its item
+  | retire(folder_id: Text)            // stop waiting for a folder that's gone for good
 
 type Folders = List<cli.File> where it.size > 0
 type Period = Duration where it >= 1s, "must be at least 1s"
@@ -110,6 +111,7 @@ fn run(state: Path, command: Command) -> u8 {
     :keep(id) => decide(state, (ledger, by) => decisions.keep(edit ledger, id, by))
     :purge(case) => decide(state, (ledger, by) => decisions.purge(edit ledger, case, by))
     :reinstate(case) => decide(state, (ledger, by) => decisions.reinstate(edit ledger, case, by))
+    :retire(folder) => decide(state, (ledger, by) => decisions.retire(edit ledger, folder, by))
     :record => for entry in Store.open(state).read().record { Console.print(json.encode(entry)) }
     :status => for line in status.lines(Store.open(state).read()) {
       Console.print(printf.replace_control_chars(line))

@@ -8,6 +8,7 @@ import ./survey { Fingerprint, Identity, Survey }
 // Returns the survey's files that belong to an item.
 pub fn track(edit ledger: Ledger, survey: Survey, grace: Duration) -> List<Match> {
   for id, name in survey.folders { ledger.folders[id] = name }
+  ledger.outages.extend(ledger.folders.keys().filter(id => not survey.folders.has(id)))
   for _, sidecar in survey.sidecars {
     if sidecar.description is some(description) { ledger.learn(description) }
   }
@@ -23,6 +24,7 @@ pub fn track(edit ledger: Ledger, survey: Survey, grace: Duration) -> List<Match
 
   is_complete = ledger.is_covered_by(survey)
   for id in ledger.items.keys() { follow(edit ledger, id, files, survey, is_complete, grace) }
+  if is_complete { ledger.outages = Set() }
   ledger.condemn_orphans(survey.ended)
   for id, _ in files.by_owner {
     if ledger.items[id].stage is :due | :approved { ledger.items[id].had_files = true }
@@ -85,11 +87,14 @@ fn Files.has_lookalike(self, ledger: Ledger, id: Id, spot: Spot) -> Bool {
   positions.any(at => @all[at].owners.any(owner => not ledger.ancestry(owner).has(id)))
 }
 
-// A file that went before it was seen whole can't be recognized, so it may be anywhere.
-fn may_have_moved(spot: Spot, survey: Survey) -> Bool {
+// Whether a file that can't be found may have gone in some other way than by deletion.
+fn may_have_moved(spot: Spot, ledger: Ledger, survey: Survey) -> Bool {
+  if spot.place.is_within(survey.departures) { return true }
+
+  // A file that was never seen whole can't be recognized elsewhere, and a folder that was away may
+  // have come back as an old or partial copy of itself.
   is_unfinished = spot.contents.is_being_written or spot.contents.fingerprint is none
-  spot.place.is_within(survey.departures)
-    or (is_unfinished and survey.folders.has(spot.place.folder))
+  ledger.is_covered_by(survey) and (is_unfinished or ledger.outages.has(spot.place.folder))
 }
 
 fn follow(
@@ -111,7 +116,9 @@ fn follow(
   if is_followed {
     seen = Evidence {
       is_found,
-      was_moved: not is_found and own_before.any(spot => may_have_moved(spot, survey)),
+      was_moved: not is_found
+        and item.stage is not :missing(_)
+        and own_before.any(spot => may_have_moved(spot, ledger, survey)),
       has_lookalike: not is_found
         and (not found.is_empty() or own_before.any(spot => files.has_lookalike(ledger, id, spot))),
       is_held: ledger.is_held(id),

@@ -104,3 +104,15 @@ test "a recording that comes back in its grace period goes to a person" {
     ]
   })
 }
+
+test "a recording that a folder comes back without goes to a person" {
+  with_center(() => {
+    move("calls", "unmounted/calls")
+    _ = troubled_sweep_after(1s)
+    delete("unmounted/calls/a.wav")
+    on_disk(disk => disk.rename("unmounted/calls", "calls"))
+    expect sweep() == "referred a" and sweep_after(2h) == ""
+    delete("calls/b.wav")
+    expect sweep() == "missing b"
+  })
+}

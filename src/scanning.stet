@@ -4,13 +4,14 @@ import io
 import sha256
 import tasks
 import unix { Metadata }
+import ./cache { Cache, Version }
 import ./description
 import ./folders { Root }
 import ./survey { Contents, Identity, Place, Sidecar, Sighting, Survey }
 
-pub type Scanner { key: List<u8> }
+pub type Scanner { key: List<u8>, pub cache: Cache }
 
-pub fn Scanner.new(take key: List<u8>) -> Scanner { Scanner { key } }
+pub fn Scanner.new(take key: List<u8>, take cache: Cache) -> Scanner { Scanner { key, cache } }
 
 // One folder's scan. `tops` has all the watched folders, since one may be inside another.
 pub data Scope { root: read Root, tops: [io.Stat] }
@@ -112,7 +113,22 @@ fn Scanner.visit_file(
     if parsed is not none { return }
   }
 
-  survey.files[place] = Sighting { stat, contents: @read_contents(parent, name, stat) }
+  contents = @contents_of(parent, name, stat, Version.of(place.folder, details))
+  survey.files[place] = Sighting { stat, contents }
+}
+
+fn Scanner.contents_of(
+  edit self,
+  parent: io.Folder,
+  name: Str,
+  stat: io.Stat,
+  version: Version,
+) -> Contents {
+  if @cache.get(version) is some(known) { return known }
+  read_at = Clock.now()
+  contents = @read_contents(parent, name, stat)
+  @cache.offer(version, contents, read_at)
+  contents
 }
 
 fn read_description(parent: io.Folder, name: Str) -> description.Description? {

@@ -15,12 +15,13 @@ with Fs, Disk, FileInfo, FileControl = disk()
 fn scan_with(edit scanner: Scanner, tops: [io.Stat] = []) -> Survey {
   var survey = Survey { started: Clock.now(), ended: Clock.now() }
   root = Root.open("calls")
+  scanner.cache.begin_survey(Map.of_pairs([("one", "calls")]))
   scanner.scan(Scope { root, tops }, edit survey)
   survey
 }
 
 fn scanned(key: Str = "key", tops: [io.Stat] = []) -> Survey {
-  var scanner = Scanner(key.bytes)
+  var scanner = Scanner(key.bytes, Cache())
   scan_with(edit scanner, tops)
 }
 
@@ -58,4 +59,18 @@ test "a mount is a fault unless it's watched by itself" {
   expect scanned().faults == ["calls/disk is a mount, so enroll and watch it as a folder"]
   survey = scanned(tops: [io.stat("calls/disk") else panic("it's there")])
   expect survey.faults == [] and survey.files.size == 3
+}
+
+test "a file is read again only if it has changed, even if its size and time were put back" {
+  var scanner = Scanner("key".bytes, Cache())
+  _ = tasks.sleep(1m)
+  first = scan_with(edit scanner)
+  expect scanner.cache.has_grown
+  expect scan_with(edit scanner).files == first.files and not scanner.cache.has_grown
+
+  modified = first.files[at("a.wav")].stat.modified
+  io.open_to_write("calls/a.wav").write_at(0, "j")
+  file_details.set_times("calls/a.wav", modified, modified)
+  expect contents_at(scan_with(edit scanner), "a.wav") != contents_at(first, "a.wav")
+  expect not scanner.cache.has_grown  // It's too fresh to trust.
 }

@@ -4,6 +4,7 @@ import codec
 import io
 import json
 import sha256
+import ./cache { Cache }
 import ./ledger { Ledger, Refusal }
 
 const key_bytes = 32
@@ -48,18 +49,30 @@ pub fn Store.version(self) -> io.Stat? { @folder.stat("ledger") }
 pub fn Store.read(self) -> Ledger { @decode(@folder.read("ledger")) }
 
 // A checksum comes first, since a damaged ledger could otherwise read as one with fewer holds.
-fn encode(ledger: Ledger) -> List<u8> {
-  body = bytes.encode(ledger)
-  concat([sha256.sha256(body), body])
+fn sealed(body: [u8]) -> List<u8> { concat([sha256.sha256(body), body]) }
+
+fn unsealed(saved: [u8]) -> [u8]? {
+  body = try saved.slice(32, saved.size)
+  if saved[..32] == sha256.sha256(body) { body } else { none }
 }
+
+fn encode(ledger: Ledger) -> List<u8> { sealed(bytes.encode(ledger)) }
 
 fn Store.decode(self, saved: [u8]) -> Ledger {
   name = @folder.name_of("ledger")
-  if saved.size < 32 or saved[..32] != sha256.sha256(saved[32..]) {
-    fail Refusal { reason: "{name} is damaged" }
-  }
+  body = unsealed(saved) else fail Refusal { reason: "{name} is damaged" }
+  bytes.try_decode<Ledger>(body) else fail Refusal { reason: "{name} is from a newer dmd" }
+}
 
-  bytes.try_decode<Ledger>(saved[32..]) else fail Refusal { reason: "{name} is from a newer dmd" }
+// The cache only saves time, so one that's missing or damaged is made again.
+pub fn Store.read_cache(self) -> Cache {
+  saved = @folder.read("cache") catch io.Error { reason: :missing, .. } { return Cache() }
+  body = unsealed(saved) else return Cache()
+  bytes.try_decode<Cache>(body) else Cache()
+}
+
+pub fn Store.save_cache(self, cache: Cache) {
+  @folder.save("cache", sealed(bytes.encode(cache)), durable: false)
 }
 
 // One run's turn at the ledger. Other runs that would change it wait until this is dropped.

@@ -9,7 +9,7 @@ const max_rounds = 1000
 
 pub type Surveyor {
   paths: List<Path>,
-  scanner: Scanner,
+  pub readonly scanner: Scanner,
   lookouts: List<Lookout> = [],
   departures: Set<Place> = Set(),  // from before the latest survey, until it's been acted on
 }
@@ -21,6 +21,7 @@ pub fn Surveyor.new(take paths: List<Path>, take scanner: Scanner) -> Surveyor {
 pub fn Surveyor.take_survey(edit self) -> (Roots, Survey) {
   var survey = Survey { started: Clock.now(), ended: Clock.now() }
   roots = @open_folders(edit survey)
+  @scanner.cache.begin_survey(survey.folders)
   tasks.cancel_when_with(
     edit @lookouts,
     () => scan_all(edit @scanner, roots, edit survey),

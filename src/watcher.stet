@@ -12,7 +12,7 @@ const tick = 1s
 // Runs one pass, and returns whether it was free of trouble.
 pub fn sweep(store: Store, paths: [Path], grace: Duration) -> Bool {
   _lock = store.lock_out_other_watchers()
-  var surveyor = Surveyor(paths, Scanner(store.key))
+  var surveyor = Surveyor(paths, Scanner(store.key, store.read_cache()))
   run_pass(store, edit surveyor, grace)?.has_trouble == false
 }
 
@@ -20,7 +20,7 @@ pub fn sweep(store: Store, paths: [Path], grace: Duration) -> Bool {
 // such as a disk that's mounted again, or another machine's changes to a network share.
 pub fn watch(store: Store, paths: [Path], grace: Duration, rescan: Duration) {
   _lock = store.lock_out_other_watchers()
-  var surveyor = Surveyor(paths, Scanner(store.key))
+  var surveyor = Surveyor(paths, Scanner(store.key, store.read_cache()))
   while not tasks.is_canceled() {
     outcome = run_pass(store, edit surveyor, grace) catch io.Error(e) {
       Log.line("dmd: the pass will be tried again: {e}")
@@ -38,6 +38,7 @@ fn run_pass(store: Store, edit surveyor: Surveyor, grace: Duration) -> Outcome? 
   if tasks.is_canceled() { return none }
   outcome = tasks.uncanceled(forever, () => pass.run(store, roots, survey, grace))
   surveyor.acknowledge()
+  if surveyor.scanner.cache.has_grown { store.save_cache(surveyor.scanner.cache) }
   outcome
 }
 

@@ -1,0 +1,60 @@
+#!/usr/bin/env python3
+"""Times each command on a large contact center. Usage: large.py PROGRAM [CALLS]"""
+import json
+import os
+import resource
+import subprocess
+import sys
+import tempfile
+import time
+
+program = os.path.abspath(sys.argv[1])
+calls = int(sys.argv[2]) if len(sys.argv) > 2 else 100_000
+
+
+def put(path, **description):
+    os.makedirs(os.path.dirname(path), exist_ok=True)
+    with open(path, "w") as file:
+        file.write("the contents of " + path)
+    with open(path + ".lineage.json", "w") as file:
+        json.dump(description, file)
+
+
+def dmd(title, *arguments):
+    began = time.monotonic()
+    output = subprocess.check_output([program, "--state", "state", *arguments], text=True)
+    peak = resource.getrusage(resource.RUSAGE_CHILDREN).ru_maxrss // 1024
+    print(f"{title}: {time.monotonic() - began:.1f} s, {peak} MB at most so far", flush=True)
+    return output
+
+
+def sweep(title):
+    return dmd(title, "sweep", "calls", "texts", "--grace", "1s")
+
+
+def put_recording(n):
+    put(f"calls/{n // 1000}/{n}.wav", id=f"call-{n}", kind="recording")
+
+
+with tempfile.TemporaryDirectory() as top:
+    os.chdir(top)
+    for n in range(calls):
+        put_recording(n)
+        put(f"texts/{n // 1000}/{n}.txt", id=f"text-{n}", kind="transcript", **{"from": [f"call-{n}"]})
+    dmd("enroll", "enroll", "calls", "texts")
+    assert sweep("first sweep") == ""
+    assert sweep("quiet sweep") == ""
+
+    deleted = range(0, calls, 10)
+    for n in deleted:
+        os.remove(f"calls/{n // 1000}/{n}.wav")
+    assert sweep("noticing a tenth gone").count('"missing"') == len(deleted)
+    dmd("status", "status")
+    dmd("hold", "hold", "call-1")
+    time.sleep(1)
+    assert sweep("erasing them").count('"erased"') == len(deleted)
+
+    for n in deleted:
+        put_recording(n)
+    assert sweep("quarantining them").count('"quarantined"') == len(deleted)
+    dmd("record", "record")

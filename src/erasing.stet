@@ -23,22 +23,7 @@ pub fn remove_files(
     }
   }
 
-  synced(removed, roots, edit troubles)
-}
-
-// One sync covers all of a folder's removals. Returns the places whose folder was synced.
-fn synced(places: [Place], roots: Roots, edit troubles: List<Text>) -> Set<Place> {
-  var durable = Set<Place>()
-  for parent, children in places.group_by(place => place.parent()) {
-    {
-      roots.sync(parent)
-      durable.extend(children)
-    } catch e {
-      troubles.push("can't sync {e.unquoted()}")
-    }
-  }
-
-  durable
+  roots.sync_parents(removed, edit troubles)
 }
 
 // Records the erasure of each item that has no file left, once its descriptions have gone too.
@@ -91,6 +76,6 @@ fn remove_descriptions(
     }
   }
 
-  gone = synced(removed, roots, edit troubles)
+  gone = roots.sync_parents(removed, edit troubles)
   Set.of(owners.filter_map((place, id) => if gone.has(place) { none } else { id }))
 }

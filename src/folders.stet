@@ -64,8 +64,23 @@ pub fn Roots.remove(self, place: Place) {
   @by_id[place.folder].folder.remove(place.path, durable: false)
 }
 
+// One sync covers all of a folder's changes. Returns the places whose folder was synced.
+pub fn Roots.sync_parents(self, places: [Place], edit troubles: List<Text>) -> Set<Place> {
+  var durable = Set<Place>()
+  for parent, children in places.group_by(place => place.parent()) {
+    {
+      @sync(parent)
+      durable.extend(children)
+    } catch e {
+      troubles.push("can't sync {e.unquoted()}")
+    }
+  }
+
+  durable
+}
+
 // Makes a folder's names durable, or else its own absence.
-pub fn Roots.sync(self, place: Place) {
+fn Roots.sync(self, place: Place) {
   var nearest = place
   while nearest.path != "" and not @has(nearest) { nearest = nearest.parent() }
   @by_id[place.folder].folder.sync(nearest.path)
@@ -81,12 +96,12 @@ pub fn Roots.has_both(self, from: Place, to: Place) -> Bool {
     and first.is_same_file(second)
 }
 
-// Renames a file durably within its watched folder, and replaces nothing.
+// Renames a file within its watched folder, and replaces nothing. Both parents then need a sync.
 pub fn Roots.move(self, from: Place, to: Place) {
   require from.folder == to.folder
 
   folder = @by_id[from.folder].folder
-  if @has_both(from, to) { return folder.remove(from.path) }
+  if @has_both(from, to) { return @remove(from) }
   if to.parent().path != "" { folder.make_folders(to.parent().path) }
-  folder.rename_new(from.path, to.path)
+  folder.rename_new(from.path, to.path, durable: false)
 }

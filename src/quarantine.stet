@@ -3,7 +3,7 @@
 import ./folders { Roots }
 import ./ledger { Case, Ledger }
 import ./matching { Match }
-import ./survey { Survey }
+import ./survey { Place, Survey }
 
 // After a crash, a file may be in its place although its case is still open.
 pub fn open_cases(edit ledger: Ledger, files: [Match]) {
@@ -34,66 +34,90 @@ pub fn work_cases(
   edit troubles: List<Text>,
 ) {
   chosen = Map.of(files, file => (file.place, file.owners))
+  var done = List<Case>()
   for case in ledger.cases.values() {
     if not survey.folders.has(case.place.folder) { continue }
     {
       match case.step {
-        :take_in => take_in(edit ledger, case, chosen.get(case.place) == case.items, roots, survey)
+        :take_in => if take_in(case, chosen.get(case.place) == case.items, roots, survey) {
+          done.push(case)
+        } else {
+          ledger.drop_case(case)
+        }
         :wait => {}
-        :purge => purge(edit ledger, case, roots, survey)
-        :put_back => put_back(edit ledger, case, roots)
+        :purge => if not case.items.any(id => ledger.is_held(id)) {
+          purge(case, roots, survey)
+          done.push(case)
+        }
+        :put_back => {
+          put_back(case, roots)
+          done.push(case)
+        }
       }
     } catch e {
       troubles.push("case {case.number} is stuck: {e.unquoted()}")
     }
   }
+
+  // A file's new name is made durable before the loss of its old one.
+  arrived = roots.sync_parents(done.map(case => ends_of(case).1), edit troubles)
+  done.retain(case => arrived.has(ends_of(case).1))
+  left = roots.sync_parents(done.map(case => ends_of(case).0), edit troubles)
+  for case in done.filter(case => left.has(ends_of(case).0)) {
+    record_step(edit ledger, case, Clock.now())
+  }
 }
 
-// A case from before a crash may have had its file moved, or its file may since have been held.
-fn take_in(edit ledger: Ledger, case: Case, is_chosen: Bool, roots: Roots, survey: Survey) {
-  if not roots.has(case.cell()) or (is_chosen and roots.has_both(case.place, case.cell())) {
-    if not is_chosen { return ledger.drop_case(case) }
+// Where a case's file moves from, and where to.
+fn ends_of(case: Case) -> (Place, Place) {
+  if case.step is :take_in { (case.place, case.cell()) } else { (case.cell(), case.place) }
+}
+
+// Returns whether the file is now in quarantine. A case from before a crash may have had its file
+// moved already, or its file may since have been held.
+fn take_in(case: Case, is_chosen: Bool, roots: Roots, survey: Survey) -> Bool {
+  if is_chosen and (not roots.has(case.cell()) or roots.has_both(case.place, case.cell())) {
     roots.check_unchanged(case.place, survey)
     roots.move(case.place, case.cell())
   }
 
-  sync_both_ends(case, roots)
-  ledger.cases[case.number].step = :wait
-  for id in case.items {
-    ledger.items[id].spots.retain(spot => spot.place != case.place)
-  }
-
-  ledger.note_case(Clock.now(), :quarantined, case)
+  roots.has(case.cell())
 }
 
 // The description stayed behind so that it would catch the job's next try too, and now it goes.
-fn purge(edit ledger: Ledger, case: Case, roots: Roots, survey: Survey) {
-  if case.items.any(id => ledger.is_held(id)) { return }
+fn purge(case: Case, roots: Roots, survey: Survey) {
   if roots.has(case.cell()) { roots.remove(case.cell()) }
-  if survey.sidecars.get(case.place) is some(sidecar)
-      and sidecar.description is some(description)
-      and case.items.has(description.id)
-      and not roots.has(case.place) {
+  sidecar = survey.sidecars.get(case.place) else return
+  if sidecar.description is some(found) and case.items.has(found.id) and not roots.has(case.place) {
     roots.check_is(case.place.sidecar(), sidecar.stat)
     roots.remove(case.place.sidecar())
   }
-
-  sync_both_ends(case, roots)
-  ledger.note_case(Clock.now(), :purged, case)
-  ledger.drop_case(case)
 }
 
-fn put_back(edit ledger: Ledger, case: Case, roots: Roots) {
+fn put_back(case: Case, roots: Roots) {
   is_back = roots.has(case.place) and not roots.has(case.cell())
   if not is_back { roots.move(case.cell(), case.place) }
-  sync_both_ends(case, roots)
-  for id in case.items { ledger.spare(id) }
-  ledger.note_case(Clock.now(), :reinstated, case)
-  ledger.drop_case(case)
 }
 
-// An earlier run may have made the change, and then been killed or failed to sync it.
-fn sync_both_ends(case: Case, roots: Roots) {
-  roots.sync(case.cell().parent())
-  roots.sync(case.place.parent())
+fn record_step(edit ledger: Ledger, case: Case, now: Moment) {
+  match case.step {
+    :take_in => {
+      ledger.cases[case.number].step = :wait
+      for id in case.items {
+        ledger.items[id].spots.retain(spot => spot.place != case.place)
+      }
+
+      ledger.note_case(now, :quarantined, case)
+    }
+    :wait => {}
+    :purge => {
+      ledger.note_case(now, :purged, case)
+      ledger.drop_case(case)
+    }
+    :put_back => {
+      for id in case.items { ledger.spare(id) }
+      ledger.note_case(now, :reinstated, case)
+      ledger.drop_case(case)
+    }
+  }
 }

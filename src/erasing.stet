@@ -15,8 +15,7 @@ pub fn remove_files(
   var removed = List<Place>()
   for file in files {
     {
-      roots.check_unchanged(file.place, survey)
-      roots.remove(file.place)
+      roots.remove_surveyed(file.place, survey)
       removed.push(file.place)
     } catch e {
       troubles.push("can't remove {e.unquoted()}")

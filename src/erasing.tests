@@ -83,3 +83,15 @@ test "whatever fails, an erasure is finished and recorded once" {
       == ["deleted a", "erased a-clip", "erased a-text"]
   })
 }
+
+test "an edited, undescribed recording isn't removed under a dependent's name either" {
+  with_center(() => {
+    delete("calls/b.wav.lineage.json")
+    put("calls/b.wav", "retagged")
+    delete("calls/a.wav")
+    _ = sweep()
+    move("calls/b.wav", "texts/a.txt")
+    _ = troubled_sweep_after(1h)
+    expect read_file("texts/a.txt") == "retagged"
+  })
+}

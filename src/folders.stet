@@ -64,6 +64,21 @@ pub fn Roots.remove(self, place: Place) {
   @by_id[place.folder].folder.remove(place.path, durable: false)
 }
 
+// Removes the very file that the survey saw. Another could take its name at the last instant, so
+// it's checked under a name that nobody else uses. If a crash leaves it there, the next survey
+// knows it by its contents.
+pub fn Roots.remove_surveyed(self, place: Place, survey: Survey) {
+  @check_unchanged(place, survey)
+  aside = place.parent().child(".dmd-erasing-{codec.hex(Random.bytes(8))}")
+  @move(place, aside)
+  @check_is(aside, survey.files[place].stat) catch e {
+    @move(aside, place)
+    fail e
+  }
+
+  @remove(aside)
+}
+
 // One sync covers all of a folder's changes. Returns the places whose folder was synced.
 pub fn Roots.sync_parents(self, places: [Place], edit troubles: List<Text>) -> Set<Place> {
   var durable = Set<Place>()

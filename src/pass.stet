@@ -26,8 +26,7 @@ pub fn run(store: Store, roots: Roots, take survey: Survey, grace: Duration) -> 
   }
 
   matches = tracking.track(edit turn.ledger, survey, grace)
-  is_complete = turn.ledger.is_covered_by(survey)
-  plan = planning.plan(turn.ledger, matches, is_complete)
+  plan = planning.plan(turn.ledger, matches, survey)
   var troubles = troubles_in(turn.ledger, survey) + plan.troubles
   quarantine.open_cases(edit turn.ledger, plan.quarantines)
 
@@ -35,7 +34,7 @@ pub fn run(store: Store, roots: Roots, take survey: Survey, grace: Duration) -> 
   store.save(edit turn)
   quarantine.work_cases(edit turn.ledger, plan.quarantines, roots, survey, edit troubles)
   emptied = erasing.remove_files(plan.removals, roots, survey, edit troubles)
-  if is_complete {
+  if turn.ledger.is_covered_by(survey) {
     erasing.close_items(edit turn.ledger, emptied, roots, survey, edit troubles)
   }
 

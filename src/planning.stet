@@ -3,7 +3,7 @@ import ./description { Id }
 import ./ledger { Ledger }
 import ./matching { Match }
 import ./rules { FileFacts }
-import ./survey { Fingerprint }
+import ./survey { Fingerprint, Survey }
 
 pub data Plan {
   removals: List<Match> = [],
@@ -11,9 +11,10 @@ pub data Plan {
   troubles: List<Text> = [],
 }
 
-pub fn plan(ledger: Ledger, matches: [Match], is_complete: Bool) -> Plan {
+pub fn plan(ledger: Ledger, matches: [Match], survey: Survey) -> Plan {
+  is_complete = ledger.is_covered_by(survey)
   candidates = matches.filter(file => file.owners.any(id => ledger.items[id].is_condemned()))
-  protected = last_copies(ledger, matches, candidates)
+  protected = last_copies(ledger, matches, candidates, survey)
   var chosen = Plan {}
   for file in candidates {
     facts = FileFacts {
@@ -40,20 +41,27 @@ pub fn plan(ledger: Ledger, matches: [Match], is_complete: Bool) -> Plan {
 
 // Returns the candidates' contents that something precious once had, and has no file for now. Its
 // file may have been moved onto a name that's described as something else.
-fn last_copies(ledger: Ledger, matches: [Match], candidates: [Match]) -> Set<Fingerprint> {
+fn last_copies(
+  ledger: Ledger,
+  matches: [Match],
+  candidates: [Match],
+  survey: Survey,
+) -> Set<Fingerprint> {
   var holders = Map<Fingerprint, Set<Id>>()
   for fingerprint in candidates.filter_map(file => file.contents.fingerprint) {
     holders[fingerprint] = Set()
   }
 
   for file in matches {
+    // A file that moved during the survey may have been seen in both places.
+    if file.place.is_within(survey.departures) { continue }
     edit ids = holders.get(file.contents.fingerprint else continue) else continue
     ids.extend(file.owners)
   }
 
   var protected = Set<Fingerprint>()
   for id, item in ledger.items {
-    for version in item.fingerprints {
+    for version in item.fingerprints + item.spots.filter_map(spot => spot.contents.fingerprint) {
       if holders.get(version) is some(ids) and not ids.has(id) and is_precious(ledger, id) {
         _ = protected.add(version)
       }

@@ -77,10 +77,8 @@ fn Scanner.visit_folder(
 
   for name in folder.list_names() {
     if not tasks.yield_now() { fail folder.error(name, :canceled) }
-    path = if place.path == "" { name } else { "{place.path}/{name}" }
-    if path != folders.own_folder {
-      @visit(scope, folder, name, Place { ..place, path }, edit survey)
-    }
+    child = place.child(name)
+    if child.path != folders.own_folder { @visit(scope, folder, name, child, edit survey) }
   }
 }
 

@@ -12,6 +12,10 @@ pub fn Place.parent(self) -> Place {
   Place { ..self, path: if name is none { "" } else { before } }
 }
 
+pub fn Place.child(self, name: Str) -> Place {
+  Place { ..self, path: if @path == "" { name } else { "{@path}/{name}" } }
+}
+
 // Whether this place, or a folder above it, is one of `places`.
 pub fn Place.is_within(self, places: Set<Place>) -> Bool {
   @path != "" and (places.has(self) or @parent().is_within(places))

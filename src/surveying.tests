@@ -1,7 +1,7 @@
 import sim
 import server/scenarios { read_file, wait }
 import ./scenes {
-  delete, events, files_in, move, put, put_item, sweep, sweep_command, try_dmd, with_center,
+  delete, dmd, events, files_in, move, put, put_item, sweep, sweep_command, try_dmd, with_center,
 }
 
 with scenarios
@@ -14,6 +14,7 @@ fn sweep_interrupted_by(change: concurrent fn()) -> Text {
   (result, changed) =
     sim.pause_at_file_operation(operation, 5s, () => try_dmd(sweep_command), _ => change())
   if operation == max_operations { expect changed is none }
+  if changed is none { change() }  // The sweep had fewer operations, so the change comes after it.
   events(result.stdout)
 }
 
@@ -43,5 +44,17 @@ test "a folder that's unmounted during a sweep doesn't look emptied" {
     })
 
     expect printed == ""
+  })
+}
+
+test "a held file that takes a due file's name during the sweep isn't removed" {
+  set_time_limit(120s)
+  with_center(() => {
+    _ = dmd("hold b")
+    delete("calls/a.wav")
+    _ = sweep()
+    wait(1h, jumps: 1)
+    _ = sweep_interrupted_by(() => move("texts/b.txt", "texts/a.txt"))
+    expect read_file("texts/a.txt") == "the words of b-text"
   })
 }

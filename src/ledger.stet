@@ -72,13 +72,34 @@ pub fn Ledger.learn(edit self, description: Description) {
   item.sources.extend(description.from)
 }
 
+spec fn Ledger.names_source(self, child: Id, source: Id) -> Bool {
+  @items.get(child) is some(item) and item.sources.has(source)
+}
+
 // Returns `id` and all that it derives from. Descriptions may form a cycle.
 pub fn Ledger.ancestry(self, id: Id) -> Set<Id> {
+  claim result.has(id)
+  claim every child: Id, source: Id {
+    if result.has(child) and @names_source(child, source) { result.has(source) }
+  }
+
   var found = Set<Id>(), pending: List<Id> = [id]
   _ = found.add(id)
   while pending.pop() is some(next) {
+    invariant every child: Id, parent: Id {
+      if found.has(child) and @names_source(child, parent) {
+        found.has(parent) or pending.has(child)
+      }
+    }
+
     item = @items.get(next) else continue
     for source in item.sources {
+      invariant every child: Id, parent: Id {
+        if found.has(child) and @names_source(child, parent) {
+          found.has(parent) or pending.has(child) or (child == next and _rest.has(parent))
+        }
+      }
+
       if found.add(source) { pending.push(source) }
     }
   }
@@ -86,8 +107,21 @@ pub fn Ledger.ancestry(self, id: Id) -> Set<Id> {
   found
 }
 
+// However long a chain of derivation is, all of it is in the ancestry of its first item.
+pub proof fn ancestry_has_every_link(ledger: Ledger, chain: [Id], link: Int) {
+  require 0 <= link < chain.size
+  require every at in 1..chain.size { ledger.names_source(chain[at - 1], chain[at]) }
+  claim ledger.ancestry(chain[0]).has(chain[link])
+
+  if link > 0 { ancestry_has_every_link(ledger, chain, link - 1) }
+}
+
 // A source that nothing describes may be another call, so it counts as one.
 pub fn Ledger.calls_of(self, id: Id) -> List<Id> {
+  claim every each in @ancestry(id) {
+    if @items.get(each) is some(item) and item.kind is :recording { result.has(each) }
+  }
+
   @ancestry(id).keys().filter(each => @items.get(each)?.is_recording() else true)
 }
 
@@ -95,6 +129,14 @@ pub fn Ledger.calls_of(self, id: Id) -> List<Id> {
 pub fn Ledger.is_held(self, id: Id) -> Bool { @ancestry(id).any(each => @holds.has(each)) }
 
 pub fn Ledger.verdict(self, id: Id) -> Verdict {
+  claim if result is :remove | :quarantine {
+    every each in @ancestry(id) { not @holds.has(each) }
+  }
+
+  claim if result is :remove {
+    @items[id].stage is :approved or (@items[id].stage is :due and @calls_of(id).size <= 1)
+  }
+
   rules.verdict(Standing {
     stage: @items[id].stage,
     is_held: @is_held(id),

@@ -18,6 +18,10 @@ pub data Outcome {
 }
 
 pub fn run(store: Store, roots: Roots, take survey: Survey, grace: Duration) -> Outcome {
+  claim before erasing.remove_files(files, _, _, _) {
+    Store.save returned _ and last planning.plan returned chosen and files == chosen.removals
+  }
+
   var turn = store.take_turn()
   for id, name in copy survey.folders {
     if turn.ledger.folders.has(id) { continue }

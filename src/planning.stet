@@ -12,6 +12,18 @@ pub data Plan {
 }
 
 pub fn plan(ledger: Ledger, matches: [Match], survey: Survey) -> Plan {
+  claim if not result.removals.is_empty() {
+    survey.faults.is_empty() and every id, _ in ledger.folders { survey.folders.has(id) }
+  }
+
+  claim every file in result.removals {
+    not file.owners.is_empty() and every id in file.owners { ledger.verdict(id) is :remove }
+  }
+
+  claim every file in result.quarantines {
+    every id in file.owners { ledger.verdict(id) is :remove | :quarantine }
+  }
+
   is_complete = ledger.is_covered_by(survey)
   candidates = matches.filter(file => file.owners.any(id => ledger.items[id].is_condemned()))
   protected = last_copies(ledger, matches, candidates, survey)

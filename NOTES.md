@@ -1,10 +1,51 @@
 # Notes
 
+## Open questions about the spec
+- **Is a move out of the watched folders a deletion?** When the watcher sees the rename, it asks a
+  person. When it can't (README.md, Limits), nothing tells that move from a deletion, so the grace
+  period starts. The only way round that is to have a person confirm every deletion.
+- **Should a restore during the grace period cancel the erasure?** It can't be told from a slow
+  move or an undone mistake, so nothing is erased, and a person is asked.
+- **Is quarantining a held item removing it?** We take it so. A held item that reappears is
+  reported, and stays where it is until it's released.
+- **How long is the grace period?** 72 hours by default. It's measured by the system's clock, so
+  setting that forward shortens it.
+- **How long may a file stay in quarantine?** Until a person purges or reinstates it.
+
 ## Rules that must always hold
 1. A recording that was moved, or whose folder is unavailable, never sets off an erasure.
-2. Nothing is removed before its recording has been gone for the whole grace period.
+2. Nothing is removed before its recording has been gone for the whole grace period, unless a
+   person says so.
 3. Nothing that's on hold, or that derives from something on hold, is removed.
 4. Nothing that derives from several calls is removed unless a person says so.
 5. Otherwise, everything that derives from a deleted recording goes, even across a crash.
 6. What comes back after an erasure is quarantined and reported.
 7. The erasure record holds none of the erased content, and no file's name.
+
+## Other rules
+- One unavailable folder, or one unreadable file, pauses all erasure. Quarantining goes on.
+- A mount inside a watched folder pauses erasure until it's enrolled and watched too.
+- Links aren't followed, and a lost+found that can't be read is ignored.
+- A description is invalid if it has an unknown field, is over 1 MiB, or changes whether an id is a
+  recording. It's reported as trouble.
+- An item derives from every source that any of its descriptions has ever named. A source that
+  nothing describes counts as another call.
+- A recording with several described files is deleted only when all of them are gone.
+- A person is asked about a vanished recording if a link is in its place, if it was last seen empty
+  or still being written, or if it went while its folder was away or as another was retired.
+- A person is also asked if an undescribed copy of it was there before and still is, or if its inode
+  or its contents are under another item's description. A described copy's contents don't count.
+- A held recording's deletion doesn't become final until its release.
+- `erase` on a recording has no grace period, and removes the recording's own files too. It also
+  works on a recording that has no file in the watched folders.
+- `keep` on an item of several calls lasts until another of those calls is deleted.
+- A file that's due is quarantined, and not removed, if its description is invalid, or if it has
+  none and its contents have changed.
+- A file that matches both something erased and something kept stays, and is reported as trouble
+  until someone describes or deletes it.
+- A file that's open for writing is dealt with once it's closed.
+- An erased recording's exact contents under a new id are quarantined, with what derives from them.
+- A late item is quarantined even if it derives from several calls.
+- An item's descriptions are removed with it. A quarantined file's stays until the purge.
+- Reinstating a recording calls off what was still due because of it.
+- The record says `not_found`, and not `erased`, of a dependent that had no file left to remove.

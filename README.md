@@ -59,9 +59,9 @@ A hold is in force once its command returns, and the next pass carries out other
 code is 1 for a refusal or a failure, 2 for a wrong command line, and 3 for a sweep that met trouble.
 
 ## Limits
-- Only a running `watch` can see a recording being renamed to somewhere *unwatched*. A move there
-  from another disk or machine, or while it's stopped or inotify's queue has overflowed, looks like
-  a deletion. So enroll every folder that recordings may go to.
+- Only a running `watch` can see a recording being renamed to somewhere *unwatched*. Such a move
+  looks like a deletion if it's to another disk, is made by another machine, or comes while `watch`
+  is stopped or inotify's queue has overflowed. So enroll every folder that recordings may go to.
 - On a network share, other machines' changes are only seen by scanning. A scan can miss a recording
   that moves as it runs, though an erasure would need every scan in the grace period to miss it.
 - Run it as the files' owner, or with CAP_LEASE, so that it can tell which are still being written.

@@ -95,6 +95,33 @@ pub fn files_in(folder: Str) -> Text {
   names.join(" ")
 }
 
+// Every file below a folder, the program's own included, with its contents.
+pub type Backup = Map<Text, Text>
+
+pub fn back_up(folder: Str) -> Backup {
+  var backup = Map<Text, Text>()
+  on_disk(
+    disk => for entry in disk.walk(folder, _ => true) {
+      if entry.stat.kind is :file { backup[entry.name] = disk.read_text("{folder}/{entry.name}") }
+    }
+  )
+  backup
+}
+
+pub fn unpack(backup: Backup, folder: Str) {
+  for name, contents in backup { put("{folder}/{name}", contents) }
+}
+
+// Sets a folder aside, and renames a copy into its place.
+pub fn swap_in(backup: Backup, folder: Str) {
+  unpack(backup, "restored")
+  on_disk(disk => {
+    disk.remove_tree("broken")
+    disk.rename(folder, "broken")
+    disk.rename("restored", folder)
+  })
+}
+
 // Two calls, each with a transcript, and an excerpt of the first one's transcript.
 fn set_up_center() {
   put_item("calls/a.wav", "a")

@@ -1,7 +1,7 @@
 import server/scenarios { HostProcess, main_host, set_disk_fault, start_command, wait }
 import ./scenes {
-  delete, dmd, events, files_in, move, pending, put_item, refused, sweep_command, try_dmd,
-  with_center,
+  back_up, delete, dmd, events, files_in, move, pending, put_item, refused, swap_in, sweep_command,
+  try_dmd, with_center,
 }
 
 with scenarios
@@ -55,6 +55,21 @@ test "a recording that's moved out of the watched folders goes to a person" {
     _ = dmd("erase a")
     wait(2s)
     expect files_in("texts") == "b.txt"
+  })
+}
+
+test "a recording that a swapped-in copy of its folder lacks goes to a person" {
+  with_center(() => {
+    backup = back_up("calls")
+    put_item("calls/c.wav", "c")
+    put_item("texts/c.txt", "c-text", ["c"])
+    watcher = start_watcher()
+    swap_in(backup, "calls")
+    wait(6m)
+    expect events(watcher.stdout()) == "referred c" and files_in("texts").contains("c.txt")
+    _ = dmd("erase c")
+    wait(2s)
+    expect events(watcher.stdout()) == "referred c, erased c-text"
   })
 }
 

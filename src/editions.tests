@@ -1,6 +1,7 @@
-import server/scenarios
+import server/scenarios { power_loss, read_file }
 import ./scenes {
-  back_up, delete, files_in, on_disk, put_item, sweep, sweep_after, unpack, with_center,
+  Backup, back_up, delete, files_in, on_disk, pending, put, put_item, swap_in, sweep, sweep_after,
+  unpack, with_center,
 }
 
 with scenarios
@@ -21,5 +22,79 @@ test "a recording that an unpacked backup lacks goes to a person, and a later de
     delete("calls/a.wav")
     expect sweep() == "missing a" and sweep_after(1h) == "deleted a, erased a-text, erased a-clip"
     expect files_in("texts") == "b.txt c.txt"
+  })
+}
+
+// `mirror` touches only the files that differ, as `rsync --delete` does.
+type Way = swap | remove_and_unpack | empty_and_unpack | mirror
+
+// A slow restore lets a pass see the recordings go while the folder still has its marker.
+fn restore(backup: Backup, way: Way, is_slow: Bool) {
+  present = back_up("calls")
+  lacking = present.keys().filter(name => not backup.has(name))
+  if is_slow {
+    for name in lacking.filter(name => name.ends_with(".wav")) { delete("calls/{name}") }
+    _ = sweep()
+  }
+
+  match way {
+    :swap => swap_in(backup, "calls")
+    :remove_and_unpack => {
+      on_disk(disk => disk.remove_tree("calls"))
+      unpack(backup, "calls")
+    }
+    :empty_and_unpack => {
+      for name, _ in present { delete("calls/{name}") }
+      unpack(backup, "calls")
+    }
+    :mirror => {
+      for name in lacking { delete("calls/{name}") }
+      for name, contents in backup {
+        if present.get(name) != contents { put("calls/{name}", contents) }
+      }
+    }
+  }
+}
+
+type Action =
+  | record_call
+  | back_up
+  | restore(backup: u8, Way, is_slow: Bool)
+  | sweep
+  | wait
+  | reboot
+
+type History = List<Action> where it.size <= 12
+
+test "where nobody deletes, nothing is erased, and each lost call goes to a person" (
+  history: History,
+) {
+  set_time_limit(120s)
+  with_center(() => {
+    var backups: List<Backup> = [back_up("calls")], calls: List<Text> = ["a", "b"]
+    for action in history {
+      match action {
+        :record_call => {
+          id = "c{calls.size}"
+          add_call(id)
+          calls.push(id)
+          _ = sweep()
+        }
+        :back_up => backups.push(back_up("calls"))
+        :restore(which, way, is_slow) => restore(backups[which % backups.size], way, is_slow)
+        :sweep => _ = sweep()
+        :wait => _ = sweep_after(1h)
+        :reboot => power_loss()
+      }
+    }
+
+    _ = sweep()
+    expect sweep_after(1h) == ""
+    for id in calls {
+      expect read_file("texts/{id}.txt") is not none
+      if read_file("calls/{id}.wav") is none {
+        expect pending().any(line => line.starts_with("decide {id}:"))
+      }
+    }
   })
 }

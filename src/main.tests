@@ -1,6 +1,6 @@
 // Compares the whole program with a plain model of the spec, over generated histories.
 import server/scenarios { count_files_containing, read_file, wait }
-import ./scenes { delete, describe, dmd, move, put, try_dmd }
+import ./scenes { back_up, delete, describe, dmd, move, on_disk, pending, put, swap_in, try_dmd }
 
 with scenarios
 
@@ -23,6 +23,7 @@ type Folder = calls | texts
 type Action =
   | delete_call(Call)
   | delete_call_and_wait(Call)
+  | swap_in_copy_without(Call)
   | relocate(Thing, Folder, with_description: Bool)
   | restore(Thing, Folder, with_description: Bool)
   | toggle_hold(Thing)
@@ -31,7 +32,7 @@ type Action =
   | wait_out_grace
 
 type History = List<Action> where it.size <= 16
-type Fate = alive | in_grace | past_grace | doomed | approved | erased
+type Fate = alive | in_grace | past_grace | referred | doomed | approved | erased
 
 data Modeled {
   path: Text? = none,
@@ -66,6 +67,16 @@ fn World.act(edit self, action: Action) {
       @act(:delete_call(call))
       @sweep()
       @act(:wait_out_grace)
+    }
+    :swap_in_copy_without(call) => if not @has_outage {
+      edit modeled = @things[Int(call)]
+      path = modeled.path.take() else return
+      (folder, name) = path.cut('/')
+      var backup = back_up(folder)
+      backup.retain((each, _) => name != each)
+      swap_in(backup, folder)
+      on_disk(disk => disk.remove_tree("broken"))
+      if modeled.fate is :alive { modeled.fate = :referred }
     }
     :relocate(thing, folder, with_description) => if @things[Int(thing)].path is not none {
       @place(thing, folder, with_description)
@@ -123,6 +134,10 @@ fn World.sweep(edit self) {
       (modeled.path, modeled.fate) = (none, :erased)
     } else if not is_held and modeled.fate is :erased and modeled.path.take() is not none {
       modeled.in_quarantine += 1
+    }
+
+    if modeled.fate is :referred {
+      expect pending().any(line => line.starts_with("decide {thing.name}:"))
     }
 
     is_there = modeled.path is not none

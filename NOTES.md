@@ -6,6 +6,8 @@
   period starts. The only way round that is to have a person confirm every deletion.
 - **Should a restore during the grace period cancel the erasure?** It can't be told from a slow
   move or an undone mistake, so nothing is erased, and a person is asked.
+- **Does a grace period go on when its folder is replaced?** Only if it had begun when the copy was
+  made. Otherwise the recording may have gone as the folder was cleared, so a person is asked.
 - **Is quarantining a held item removing it?** We take it so. A held item that reappears is
   reported, and stays where it is until it's released.
 - **How long is the grace period?** 72 hours by default. It's measured by the system's clock, so
@@ -13,7 +15,8 @@
 - **How long may a file stay in quarantine?** Until a person purges or reinstates it.
 
 ## Rules that must always hold
-1. A recording that was moved, or whose folder is unavailable, never sets off an erasure.
+1. A recording that was moved, whose folder is unavailable, or that went because its folder was
+   replaced, never sets off an erasure.
 2. Nothing is removed before its recording has been gone for the whole grace period, unless a
    person says so.
 3. Nothing that's on hold, or that derives from something on hold, is removed.

@@ -58,7 +58,21 @@ Each begins with `dmd --state FOLDER`. Keep that folder out of the watched ones 
 A hold is in force once its command returns, and the next pass carries out other decisions. The exit
 code is 1 for a refusal or a failure, 2 for a wrong command line, and 3 for a sweep that met trouble.
 
+## Restores
+If a watched folder is replaced by a copy of itself, each recording that was there and can't now be
+found is referred to a person. A deletion after the next complete pass counts as usual. A folder
+counts as replaced if it or its marker is a new file, if copies have taken the place of all the files
+that are left in it, or if FOLDER/.dmd/stamp has gone back. That number rises as recordings come and
+go, so back up and restore .dmd with the rest.
+
 ## Limits
+- A restore in place looks like deletion if it leaves .dmd as it is, and either leaves some other
+  file untouched or brings none back. `rsync --delete --exclude .dmd` is one, and so is the restore
+  of one subfolder. A disk that keeps no times of creation always needs .dmd to tell.
+- Stop `watch` for a restore in place. What it removes after a complete pass has noticed it counts as
+  deleted, and so may what a pass saw go, unless .dmd is restored too.
+- A recording that's moved into a folder, and lost with it before any pass, looks deleted from its
+  old one, unless `watch` saw the rename.
 - Only a running `watch` can see a recording being renamed to somewhere *unwatched*. Such a move
   looks like a deletion if it's to another disk, is made by another machine, or comes while `watch`
   is stopped or inotify's queue has overflowed. So enroll every folder that recordings may go to.

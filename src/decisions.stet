@@ -105,6 +105,7 @@ pub fn retire(edit ledger: Ledger, folder: Str, by: Signature) {
   }
 
   ledger.folders.retain((id, _) => id != folder)
+  ledger.editions.retain((id, _) => id != folder)
 
   // A recording from any other folder may have been moved there unseen.
   ledger.outages = Set.of(ledger.folders.keys())

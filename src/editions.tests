@@ -1,7 +1,7 @@
 import server/scenarios { power_loss, read_file }
 import ./scenes {
-  Backup, back_up, delete, files_in, on_disk, pending, put, put_item, swap_in, sweep, sweep_after,
-  unpack, with_center,
+  Backup, back_up, delete, dmd, events, files_in, on_disk, pending, put, put_item, swap_in, sweep,
+  sweep_after, sweep_command, try_dmd, unpack, with_center,
 }
 
 with scenarios
@@ -96,5 +96,49 @@ test "where nobody deletes, nothing is erased, and each lost call goes to a pers
         expect pending().any(line => line.starts_with("decide {id}:"))
       }
     }
+  })
+}
+
+test "a reboot or another enrollment doesn't hide a deletion" {
+  with_center(() => {
+    delete("calls/a.wav")
+    if each(false, true) { power_loss() } else { _ = dmd("enroll calls") }
+    expect sweep() == "missing a"
+  })
+}
+
+test "a restore doesn't hide a deletion in another folder, or one from before its backup" {
+  with_center(() => {
+    delete("calls/a.wav")
+    swap_in(back_up("texts"), "texts")
+    expect sweep() == "missing a"
+    backup = back_up("calls")
+    add_call("c")
+    _ = sweep()
+    restore(backup, each(Way.all), is_slow: false)
+    expect sweep_after(1h) == "deleted a, referred c, erased a-text, erased a-clip"
+  })
+}
+
+test "a restore is remembered until a pass is complete" {
+  with_center(() => {
+    backup = back_up("calls")
+    add_call("c")
+    _ = sweep()
+    restore(backup, each(Way.all), is_slow: false)
+    expect try_dmd("sweep calls").exit_code == 3 and sweep() == "referred c"
+  })
+}
+
+test "whatever fails, a restore is noticed, and the next deletion isn't taken for one" {
+  with_center(() => {
+    backup = back_up("calls")
+    add_call("c")
+    _ = sweep()
+    restore(backup, :mirror, is_slow: false)
+    _ = simulate(() => try_dmd(sweep_command))
+    _ = sweep()
+    delete("calls/a.wav")
+    expect sweep() == "missing a" and events(dmd("record")) == "referred c"
   })
 }

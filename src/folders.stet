@@ -2,23 +2,68 @@
 // is missing has no marker, so it can't pass for a folder that has been emptied.
 import codec
 import io
+import system { OpenFile }
+import unix
 import ./ledger { Refusal }
-import ./survey { Place, Survey }
+import ./survey { Edition, Inode, Place, Survey }
 
 pub const own_folder = ".dmd"
 const marker = ".dmd/id"
+const stamp_file = ".dmd/stamp"
 
 pub type Root {
   pub readonly id: Text,
   pub readonly path: Path,
   pub readonly folder: io.Folder,
   pub readonly stat: io.Stat,
+  pub readonly edition: Edition,
 }
 
 pub fn Root.open(path: Path) -> Root {
   folder = io.Folder.open_to_edit(path)
   stat = folder.stat() else fail folder.error("", :missing)
-  Root { id: folder.read_text(marker, 256).trim(), path, folder, stat }
+  id = folder.read_text(marker, 256)
+  edition = edition_of(folder)
+  Root { id: id.trim(), path, folder, stat, edition }
+}
+
+fn edition_of(folder: io.Folder) -> Edition {
+  stat = folder.stat() else fail folder.error("", :missing)
+  file = folder.open(marker)
+  Edition {
+    top: Inode { number: stat.inode, created: time_of_creation(folder.handle, folder, "") },
+    marker: Inode {
+      number: file.stat().inode,
+      created: time_of_creation(file.handle, folder, marker),
+    },
+    stamp: read_stamp(folder),
+  }
+}
+
+// Returns none if the disk keeps no such times. `name` is the file's name in `folder`.
+pub fn time_of_creation(file: OpenFile, folder: io.Folder, name: Str) -> Int? {
+  match FileInfo.id_of(file) {
+    :ok(id) => id.created
+    :unsupported => none
+    :failed(reason) => fail folder.error(name, reason)
+  }
+}
+
+// A stamp that's missing or damaged counts as older than any other.
+fn read_stamp(folder: io.Folder) -> Int {
+  text = folder.read(stamp_file, 256) catch io.Error { reason: :missing | :too_large, .. } {
+    return 0
+  }
+
+  text.trim().to_int() else 0
+}
+
+// Returns false if the folder has been restored since it was opened, and leaves that for the next
+// survey to find.
+pub fn Root.restamp(self, stamp: Int) -> Bool {
+  if edition_of(@folder) != @edition { return false }
+  @folder.save(stamp_file, "{stamp}\n")
+  true
 }
 
 // Marks a folder as belonging to the state folder with this tag. It can't belong to two, since

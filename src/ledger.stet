@@ -3,7 +3,7 @@ import bytes { Bytes }
 import ./description { Description, Id, Kind }
 import ./record { Entry, Event, Signature }
 import ./rules { Stage, Standing, Verdict }
-import ./survey { Contents, Fingerprint, Place, Survey }
+import ./survey { Contents, Edition, Fingerprint, Place, Survey }
 
 // One of an item's files, as it was last seen.
 pub data Spot {
@@ -20,6 +20,7 @@ pub data Item {
   spots: List<Spot> = [],
   outlives: List<Id> = [],  // the deleted calls that a person has kept it in spite of
   had_files: Bool = false,  // whether there has been anything to remove since it fell due
+  missing_at: Int = 0,      // the ledger's stamp when its grace period began
 }
 
 pub fn Item.is_recording(self) -> Bool { @kind is :recording }
@@ -41,7 +42,9 @@ pub fn Case.cell(self) -> Place { Place { ..@place, path: ".dmd/quarantine/{@num
 
 pub data Ledger {
   folders: Map<Text, Text> = Map(),  // each enrolled folder's id, and where it was last seen
-  outages: Set<Text> = Set(),  // the folders that have been away since the last complete survey
+  outages: Set<Text> = Set(),  // those that were away or replaced since the last complete survey
+  editions: Map<Text, Edition> = Map(),  // each folder as it was last seen
+  stamp: Int = 1,  // goes up whenever a recording comes or goes, and is copied to each folder
   items: Map<Id, Item> = Map(),
   holds: Set<Id> = Set(),
   cases: Map<Int, Case> = Map(),

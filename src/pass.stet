@@ -2,6 +2,7 @@
 import io
 import system
 import ./description
+import ./editions
 import ./erasing
 import ./folders { Roots }
 import ./ledger { Ledger }
@@ -36,6 +37,7 @@ pub fn run(store: Store, roots: Roots, take survey: Survey, grace: Duration) -> 
 
   // What's about to go is saved first, so that after a crash it's still finished and recognized.
   store.save(edit turn)
+  editions.stamp_folders(edit turn.ledger, roots, edit troubles)
   quarantine.work_cases(edit turn.ledger, plan.quarantines, roots, survey, edit troubles)
   emptied = erasing.remove_files(plan.removals, roots, survey, edit troubles)
   if turn.ledger.is_covered_by(survey) {

@@ -141,12 +141,8 @@ fn read_description(parent: io.Folder, name: Str) -> description.Description? {
 fn Scanner.read_contents(self, parent: io.Folder, name: Str, stat: io.Stat) -> Contents {
   has_writer = parent.is_open_for_writing(name) == true
   file = parent.open(name)
-  identity = match FileInfo.id_of(file.handle) {
-    :ok(id) => id.created.map(created => Identity { inode: stat.inode, created })
-    :unsupported => none
-    :failed(reason) => fail file.error(reason)
-  }
-
+  identity = folders.time_of_creation(file.handle, parent, name)
+    .map(created => Identity { inode: stat.inode, created })
   var hash = sha256.Hmac.new(@key)
   file.read_with(chunk => hash.add(chunk))
   Contents {

@@ -38,10 +38,26 @@ pub data Sighting { stat: io.Stat, contents: Contents }
 // A description file, whose description is none if it isn't valid.
 pub data Sidecar { stat: io.Stat, description: Description? }
 
+// What tells a watched folder from a copy of it. A device's number may change at a reboot, and a
+// time of change with a chmod, so neither is here.
+pub data Edition {
+  top: Inode,
+  marker: Inode,
+  stamp: Int,  // the number in its stamp file, which a restore turns back
+}
+
+pub data Inode { number: Int, created: Int? }
+
+// A run that was killed may have written a stamp that it didn't live to record.
+pub fn Edition.continues(self, earlier: Edition) -> Bool {
+  @top == earlier.top and @marker == earlier.marker and @stamp >= earlier.stamp
+}
+
 pub data Survey {
   started: Moment,
   ended: Moment,
-  folders: Map<Text, Text> = Map(),  // the id and name of each folder that was available
+  folders: Map<Text, Text> = Map(),      // the id and name of each folder that was available
+  editions: Map<Text, Edition> = Map(),  // of each of those, as the survey began
   files: Map<Place, Sighting> = Map(),
   sidecars: Map<Place, Sidecar> = Map(),  // by the place that they describe, which may be empty
   departures: Set<Place> = Set(),         // files and folders that are known to have been moved
@@ -52,6 +68,7 @@ pub data Survey {
 // Leaves out a folder that turns out not to be ours.
 pub fn Survey.forget(edit self, folder: Str) {
   @folders.retain((id, _) => id != folder)
+  @editions.retain((id, _) => id != folder)
   @files.retain((place, _) => place.folder != folder)
   @sidecars.retain((place, _) => place.folder != folder)
 }

@@ -60,6 +60,7 @@ fn Surveyor.open_folders(edit self, edit survey: Survey) -> Roots {
 
     if not @lookouts.any(lookout => lookout.folder == root.id) { @lookouts.push(Lookout(root.id)) }
     survey.folders[root.id] = root.folder.name
+    survey.editions[root.id] = root.edition
     _ = roots.by_id.put(copy root.id, root)
   }
 

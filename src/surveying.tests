@@ -1,7 +1,8 @@
 import sim
 import server/scenarios { read_file, wait }
 import ./scenes {
-  delete, dmd, events, files_in, move, put, put_item, sweep, sweep_command, try_dmd, with_center,
+  back_up, delete, dmd, events, files_in, move, put, put_item, sweep, sweep_after, sweep_command,
+  try_dmd, unpack, with_center,
 }
 
 with scenarios
@@ -44,6 +45,22 @@ test "a folder that's unmounted during a sweep doesn't look emptied" {
     })
 
     expect printed == ""
+  })
+}
+
+test "a backup that's unpacked in its folder's place during a sweep sets off no erasure" {
+  set_time_limit(120s)
+  with_center(() => {
+    backup = back_up("calls")
+    put_item("calls/c.wav", "c")
+    _ = sweep()
+    _ = sweep_interrupted_by(() => {
+      for name, _ in back_up("calls") { delete("calls/{name}") }
+      unpack(backup, "calls")
+    })
+
+    _ = sweep_after(1h)
+    expect events(dmd("record")) == "referred c"
   })
 }
 

@@ -1,5 +1,6 @@
 // Brings the ledger up to date with a survey.
 import ./description { Id }
+import ./editions
 import ./ledger { Item, Ledger, Spot }
 import ./matching { Match }
 import ./rules { Evidence, Stage }
@@ -9,6 +10,8 @@ import ./survey { Fingerprint, Identity, Survey }
 pub fn track(edit ledger: Ledger, survey: Survey, grace: Duration) -> List<Match> {
   for id, name in survey.folders { ledger.folders[id] = name }
   ledger.outages.extend(ledger.folders.keys().filter(id => not survey.folders.has(id)))
+  replaced = editions.note_replacements(edit ledger, survey)
+  ledger.outages.extend(replaced.keys())
   for _, sidecar in survey.sidecars {
     if sidecar.description is some(description) { ledger.learn(description) }
   }
@@ -23,7 +26,10 @@ pub fn track(edit ledger: Ledger, survey: Survey, grace: Duration) -> List<Match
   for id in ledger.orphans() { ledger.items[id].stage = :erased }
 
   is_complete = ledger.is_covered_by(survey)
-  for id in ledger.items.keys() { follow(edit ledger, id, files, survey, is_complete, grace) }
+  for id in ledger.items.keys() {
+    follow(edit ledger, id, files, survey, replaced, is_complete, grace)
+  }
+
   if is_complete { ledger.outages = Set() }
   ledger.condemn_orphans(survey.ended)
   for id, _ in files.by_owner {
@@ -97,11 +103,18 @@ fn may_have_moved(spot: Spot, ledger: Ledger, survey: Survey) -> Bool {
   ledger.is_covered_by(survey) and (is_unfinished or ledger.outages.has(spot.place.folder))
 }
 
+// A pass may see a recording go as its folder is cleared for a restore. So a grace period outlasts
+// a restore only if it had begun when the copy was made.
+fn may_have_been_cleared(item: Item, spot: Spot, replaced: Map<Text, Int>) -> Bool {
+  replaced.get(spot.place.folder) is some(copied_at) and copied_at < item.missing_at
+}
+
 fn follow(
   edit ledger: Ledger,
   id: Id,
   files: Files,
   survey: Survey,
+  replaced: Map<Text, Int>,
   is_complete: Bool,
   grace: Duration,
 ) {
@@ -109,6 +122,9 @@ fn follow(
   own_before = item.spots.filter(spot => not spot.is_spare)
   found = files.spots_of(id, item.spots)
   is_found = found.any(spot => not spot.is_spare)
+  is_in_new_place =
+    found.any(spot => not spot.is_spare and not own_before.any(other => other.place == spot.place))
+  if item.is_recording() and is_in_new_place { ledger.stamp += 1 }
 
   // A recording that has been described, but never seen, can't have been deleted.
   is_followed = item.is_recording() and not item.is_condemned() and not own_before.is_empty()
@@ -116,9 +132,11 @@ fn follow(
   if is_followed {
     seen = Evidence {
       is_found,
-      was_moved: not is_found
-        and item.stage is not :missing(_)
-        and own_before.any(spot => may_have_moved(spot, ledger, survey)),
+      was_moved: not is_found and own_before.any(spot => if item.stage is :missing(_) {
+        may_have_been_cleared(item, spot, replaced)
+      } else {
+        may_have_moved(spot, ledger, survey)
+      }),
       has_lookalike: not is_found
         and (not found.is_empty() or own_before.any(spot => files.has_lookalike(ledger, id, spot))),
       is_held: ledger.is_held(id),
@@ -154,8 +172,12 @@ fn follow(
 fn advance(edit ledger: Ledger, id: Id, stage: Stage, now: Moment) {
   if ledger.items[id].stage == stage { return }
   ledger.items[id].stage = stage
+  ledger.stamp += 1
   match stage {
-    :missing(_) => ledger.note(now, :missing, id)
+    :missing(_) => {
+      ledger.items[id].missing_at = ledger.stamp
+      ledger.note(now, :missing, id)
+    }
     :unclear(_) => ledger.note(now, :referred, id)
     :due => ledger.note(now, :deleted, id)
     :live | :approved | :erased => {}

@@ -1,0 +1,53 @@
+// Notices that a watched folder has been replaced by a copy of itself, marker and all.
+import ./folders { Roots }
+import ./ledger { Ledger }
+import ./survey { Survey }
+
+// Returns the folders that have been replaced since they were last surveyed, each with the stamp
+// that it had when the copy was made.
+pub fn note_replacements(edit ledger: Ledger, survey: Survey) -> Map<Text, Int> {
+  refilled = refilled_folders(ledger, survey)
+  var replaced = Map<Text, Int>()
+  for id, seen in survey.editions {
+    if refilled.has(id) or (ledger.editions.get(id) is some(known) and not seen.continues(known)) {
+      replaced[id] = seen.stamp
+    }
+
+    ledger.editions[id] = seen
+  }
+
+  replaced
+}
+
+// A restore may leave the program's own files alone. It shows in a folder where copies stand in
+// the place of some files, and none is the file that it was.
+fn refilled_folders(ledger: Ledger, survey: Survey) -> Set<Text> {
+  var with_copy = Set<Text>(), with_original = Set<Text>()
+  for _, item in ledger.items {
+    if item.stage is :missing(_) { continue }
+    for spot in item.spots {
+      if with_original.has(spot.place.folder) { continue }
+      seen = survey.files.get(spot.place)?.contents else continue
+      if seen.identity == spot.contents.identity {
+        _ = with_original.add(spot.place.folder)
+      } else if seen.fingerprint == spot.contents.fingerprint {
+        _ = with_copy.add(spot.place.folder)
+      }
+    }
+  }
+
+  with_copy.difference(with_original)
+}
+
+// Gives each folder the ledger's stamp. That wipes out the sign of a restore, so the ledger has to
+// be saved first.
+pub fn stamp_folders(edit ledger: Ledger, roots: Roots, edit troubles: List<Text>) {
+  for id, root in roots.by_id {
+    if not ledger.folders.has(id) or root.edition.stamp == ledger.stamp { continue }
+    {
+      if root.restamp(ledger.stamp) { ledger.editions[id].stamp = ledger.stamp }
+    } catch e {
+      troubles.push("can't write {e.unquoted()}")
+    }
+  }
+}

@@ -1,7 +1,7 @@
 import server/scenarios { count_files_containing, power_loss, read_file }
 import ./scenes {
-  delete, describe, dmd, events, files_in, pending, put, put_item, refused, sweep, sweep_after,
-  sweep_command, troubled_sweep_after, try_dmd, with_center,
+  Backup, back_up, delete, describe, dmd, events, files_in, pending, put, put_item, refused, sweep,
+  sweep_after, sweep_command, troubled_sweep_after, try_dmd, unpack, with_center,
 }
 
 with scenarios
@@ -170,5 +170,75 @@ test "reinstating a recording saves what was still due" {
     expect sweep() == "reinstated a"
     _ = dmd("release a-text")
     expect sweep() == "" and pending() == [] and files_in("texts") == "a.txt b.txt clips/a.txt"
+  })
+}
+
+// A backup of texts is taken while a-text is case 1, which is then purged.
+fn after_purge(scene: fn(Backup)) {
+  after_erasure(() => {
+    put_item("texts/a.txt", "a-text", ["a"])
+    _ = sweep()
+    backup = back_up("texts")
+    _ = dmd("purge 1")
+    expect sweep() == "purged a-text"
+    scene(backup)
+  })
+}
+
+test "a purged file that's restored to the quarantine becomes a new case" {
+  after_purge(backup => {
+    unpack(backup, "texts")
+    expect sweep() == "reappeared a-text, quarantined a-text" and sweep() == ""
+    expect pending() == [
+      "case 2: a-text is in quarantine",
+      "  found at texts/.dmd/quarantine/1",
+      "  kept at texts/.dmd/quarantine/2",
+    ]
+    _ = dmd("purge 2")
+    expect sweep() == "purged a-text" and count_files_containing("words of a") == 0
+  })
+}
+
+test "a held file that's restored to the quarantine is reported, and stays until its release" {
+  after_purge(backup => {
+    _ = dmd("hold a-text")
+    unpack(backup, "texts")
+    expect sweep() == "reappeared a-text" and pending().has("  seen at texts/.dmd/quarantine/1")
+    expect read_file("texts/.dmd/quarantine/1") == "the words of a-text"
+    _ = dmd("release a-text")
+    expect sweep() == "quarantined a-text" and pending()[0] == "case 2: a-text is in quarantine"
+  })
+}
+
+test "an unknown file in the quarantine is left alone and reported, and erasure goes on" {
+  with_center(() => {
+    put("texts/.dmd/quarantine/1", "a rota")
+    delete("calls/a.wav")
+    expect troubled_sweep_after(1s) == "missing a"
+    expect troubled_sweep_after(1h) == "deleted a, erased a-text, erased a-clip"
+    expect pending()
+      == ["trouble: texts/.dmd/quarantine/1 belongs to no case, and isn't recognized"]
+    expect read_file("texts/.dmd/quarantine/1") == "a rota"
+  })
+}
+
+test "a case whose file has gone is trouble, and isn't recorded as purged" {
+  after_erasure(() => {
+    put_item("texts/a.txt", "a-text", ["a"])
+    _ = sweep()
+    delete("texts/.dmd/quarantine/1")
+    if each(false, true) {
+      expect troubled_sweep_after(1s) == ""
+      expect pending() == [
+        "trouble: case 1 has lost its file, texts/.dmd/quarantine/1",
+        "case 1: a-text has gone from quarantine",
+        "  found at texts/a.txt",
+      ]
+    }
+
+    _ = dmd("purge 1")
+    expect sweep() == "not_found a-text" and pending() == []
+    record = dmd("record")
+    expect record.ends_with(`"case":1,"user":0}` + "\n") and not record.contains("purged")
   })
 }

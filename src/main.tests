@@ -18,7 +18,12 @@ fn Thing.is_call(self) -> Bool { @from == "" }
 fn Thing.comes_from(self, other: Thing) -> Bool { @lineage.words().has(other.name) }
 
 type Call = a | b
-type Folder = calls | texts
+
+table Folder | path: Str {
+  calls      | "calls"
+  texts      | "texts"
+  quarantine | "texts/.dmd/quarantine"
+}
 
 type Action =
   | delete_call(Call)
@@ -49,7 +54,7 @@ fn World.is_held(self, thing: Thing) -> Bool {
 
 fn World.place(edit self, thing: Thing, folder: Folder, with_description: Bool) {
   @names_used += 1
-  path = "{folder.name}/{@names_used}"
+  path = "{folder.path}/file-{@names_used}"
   if @things[Int(thing)].path is some(before) {
     move(before, path)
   } else {

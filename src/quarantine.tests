@@ -242,3 +242,67 @@ test "a case whose file has gone is trouble, and isn't recorded as purged" {
     expect record.ends_with(`"case":1,"user":0}` + "\n") and not record.contains("purged")
   })
 }
+
+table Filling | text: Str {
+  transcript  | "the words of a-text"
+  clip        | "the words of a-clip"
+  rota        | "a rota"
+}
+
+type Number = Int where 1 <= it <= 4
+
+table Corner | path: Str {
+  quarantine | ".dmd/quarantine"
+  below      | ".dmd/quarantine/old"
+  beside     | ".dmd/old"
+  outside    | "restored"
+}
+
+type Action = write(Filling, Corner, Number) | take_away(Number) | back_up | unpack | purge(Number)
+type History = List<Action> where it.size <= 10
+
+fn copies_of(filling: Filling) -> List<Text> {
+  back_up("texts").filter_map((name, text) => if text == filling.text { name } else { none })
+}
+
+fn count_erased_copies() -> Int { copies_of(:transcript).size + copies_of(:clip).size }
+
+// Sweeps, and checks the status and the events against what's really on the disk.
+fn expect_true_account() {
+  (rotas, copies) = (copies_of(:rota), count_erased_copies())
+  printed = events(try_dmd(sweep_command).stdout)
+  expect printed.count("purged") == copies - count_erased_copies() and copies_of(:rota) == rotas
+
+  status = pending()
+  for (filling, id) in [(Filling.transcript, "a-text"), (Filling.clip, "a-clip")] {
+    cases = status.filter(line => line.ends_with(": {id} is in quarantine"))
+    cells = cases.map(line => ".dmd/quarantine/{line.cut(':').0.trim_prefix("case ")}")
+    expect copies_of(filling).sorted() == cells.sorted()
+  }
+
+  for name in rotas.filter(name => name.starts_with(".dmd/quarantine/")) {
+    expect status.any(line => line.starts_with("trouble: texts/{name} "))
+  }
+}
+
+test "whatever befalls the quarantine, each erased file has a case, and no other is touched" (
+  history: History,
+) {
+  set_time_limit(120s)
+  after_erasure(() => {
+    put_item("texts/a.txt", "a-text", ["a"])
+    _ = sweep()
+    var backup = back_up("texts")
+    for action in history {
+      match action {
+        :write(filling, corner, number) => put("texts/{corner.path}/{number}", filling.text)
+        :take_away(number) => delete("texts/.dmd/quarantine/{number}")
+        :back_up => backup = back_up("texts")
+        :unpack => unpack(backup, "texts")
+        :purge(number) => _ = try_dmd("purge {number}")
+      }
+
+      expect_true_account()
+    }
+  })
+}

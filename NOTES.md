@@ -22,7 +22,8 @@
 3. Nothing that's on hold, or that derives from something on hold, is removed.
 4. Nothing that derives from several calls is removed unless a person says so.
 5. Otherwise, everything that derives from a deleted recording goes, even across a crash.
-6. What comes back after an erasure is quarantined and reported.
+6. What comes back after an erasure is quarantined and reported. No copy of an erased item lies
+   unreported in a watched folder, its quarantine included.
 7. The erasure record holds none of the erased content, and no file's name.
 
 ## Other rules
@@ -52,3 +53,6 @@
 - An item's descriptions are removed with it. A quarantined file's stays until the purge.
 - Reinstating a recording calls off what was still due because of it.
 - The record says `not_found`, and not `erased`, of a dependent that had no file left to remove.
+- A case's file is known by its name and its contents. Another file under that name is never purged
+  or reinstated for it, and a new case skips a number that's in use as a name.
+- The rest of .dmd is surveyed like any folder, but a change there waits for the next pass.

@@ -65,6 +65,11 @@ counts as replaced if it or its marker is a new file, if copies have taken the p
 that are left in it, or if FOLDER/.dmd/stamp has gone back. That number rises as recordings come and
 go, so back up and restore .dmd with the rest.
 
+A file in a quarantine that no open case accounts for is treated as it would be elsewhere. One of an
+erased item gets a new case, which `reinstate` puts at FOLDER/reinstated-CASE, and one of a living
+item is a copy. One that isn't recognized is left alone, and is trouble. So is a case whose file has
+gone, until `purge` closes it as `not_found`. Neither kind of trouble pauses erasure.
+
 ## Limits
 - A restore in place looks like deletion if it leaves .dmd as it is, and either leaves some other
   file untouched or brings none back. `rsync --delete --exclude .dmd` is one, and so is the restore

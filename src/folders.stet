@@ -2,14 +2,18 @@
 // is missing has no marker, so it can't pass for a folder that has been emptied.
 import codec
 import io
-import system { OpenFile }
+import system { FsError, OpenFile }
 import unix
 import ./ledger { Refusal }
 import ./survey { Edition, Inode, Place, Survey }
 
-pub const own_folder = ".dmd"
+const own_folder = ".dmd"
 const marker = ".dmd/id"
 const stamp_file = ".dmd/stamp"
+pub const probe = ".dmd/probe"
+
+// Anything else in .dmd may have been put there by a restore.
+pub fn is_own_file(path: Str) -> Bool { path == marker or path == stamp_file or path == probe }
 
 pub type Root {
   pub readonly id: Text,
@@ -147,6 +151,14 @@ fn Roots.sync(self, place: Place) {
 }
 
 pub fn Roots.has(self, place: Place) -> Bool { @by_id[place.folder].folder.exists(place.path) }
+
+pub fn Roots.has_file(self, place: Place) -> Bool {
+  @by_id[place.folder].folder.stat(place.path)?.kind == :file
+}
+
+pub fn Roots.error(self, place: Place, reason: FsError) -> io.Error {
+  @by_id[place.folder].folder.error(place.path, reason)
+}
 
 // A rename that was cut short, by a power failure or on NFS, can leave a file with both names.
 pub fn Roots.has_both(self, from: Place, to: Place) -> Bool {

@@ -3,7 +3,7 @@ import bytes { Bytes }
 import ./description { Description, Id, Kind }
 import ./record { Entry, Event, Signature }
 import ./rules { Stage, Standing, Verdict }
-import ./survey { Contents, Edition, Fingerprint, Place, Survey }
+import ./survey { Contents, Edition, Fingerprint, Place, Survey, quarantine_folder }
 
 // One of an item's files, as it was last seen.
 pub data Spot {
@@ -33,12 +33,27 @@ pub data Case {
   items: List<Id>,
   step: Step = :take_in,
   decided_by: Int? = none,
+  contents: Contents? = none,     // none in a case that an older dmd opened
+  is_lost: Bool = false,          // its file wasn't in its cell at the latest look
+  has_purge_begun: Bool = false,  // so if its file has gone, it's we who removed it
 }
 
 pub type Step = take_in | wait | purge | put_back
 
 // Where the file is kept. It's on the same disk, so that moving it there is one atomic rename.
-pub fn Case.cell(self) -> Place { Place { ..@place, path: ".dmd/quarantine/{@number}" } }
+pub fn Case.cell(self) -> Place { Place { ..@place, path: "{quarantine_folder}/{@number}" } }
+
+// Where the file is put back.
+pub fn Case.home(self) -> Place {
+  if @place.is_in_quarantine() { Place { ..@place, path: "reinstated-{@number}" } } else { @place }
+}
+
+// Whether a survey saw this case's file at a place, and not just another with its name.
+pub fn Case.was_seen_at(self, place: Place, survey: Survey) -> Bool {
+  seen = survey.files.get(place) else return false
+  own = @contents else return true
+  own.fingerprint == seen.contents.fingerprint
+}
 
 pub data Ledger {
   folders: Map<Text, Text> = Map(),  // each enrolled folder's id, and where it was last seen
@@ -196,6 +211,13 @@ pub fn Ledger.close(edit self, id: Id, now: Moment) {
 // Whether a survey saw every file in every enrolled folder.
 pub fn Ledger.is_covered_by(self, survey: Survey) -> Bool {
   survey.faults.is_empty() and @folders.all((id, _) => survey.folders.has(id))
+}
+
+// The places where a survey saw the open cases' files.
+pub fn Ledger.occupied_cells(self, survey: Survey) -> Set<Place> {
+  Set.of(@cases.filter_map((_, case) => {
+    if case.was_seen_at(case.cell(), survey) { case.cell() } else { none }
+  }))
 }
 
 pub fn Ledger.name_of(self, place: Place) -> Text { "{@folders[place.folder]}/{place.path}" }

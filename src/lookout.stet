@@ -5,10 +5,8 @@ import io
 import system
 import tasks
 import unix { Change }
-import ./folders { Root }
-import ./survey { Place }
-
-const probe = ".dmd/probe"
+import ./folders { Root, probe }
+import ./survey { Place, quarantine_folder }
 
 // The names that files have been moved away from, unless the file was then deleted, as `shred -u`
 // deletes one after renaming it several times.
@@ -122,7 +120,8 @@ fn Lookout.hear(edit self) -> Bool? {
   for change in changes {
     path = system.decode_file_name(change.name)
     if path == probe and change.kind is :closed_after_write { has_probe = true }
-    if path.starts_with(".dmd/") or path.ends_with("/{probe}") { continue }
+    is_housekeeping = path.starts_with(".dmd/") and not path.starts_with(quarantine_folder)
+    if is_housekeeping or path.ends_with("/{probe}") { continue }
     @trails.follow(change, path)
     match change.kind {
       :written => continue  // A file is looked at when it's closed.

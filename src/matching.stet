@@ -67,10 +67,13 @@ fn Index.recognize(self, ledger: Ledger, place: Place, contents: Contents) -> (B
   (:uncertain, if same_file.is_empty() { @places[place] } else { same_file })
 }
 
-// Leaves out the files that belong to no item. The ledger has learned the survey's descriptions.
+// Leaves out the files that belong to an open case, or to no item. The ledger has learned the
+// survey's descriptions.
 pub fn match_files(ledger: Ledger, survey: Survey) -> List<Match> {
   var matches = List<Match>(), undescribed = List<(Place, Contents)>()
+  cells = ledger.occupied_cells(survey)
   for place, file in survey.files {
+    if cells.has(place) { continue }
     if survey.sidecars.get(place)?.description is some(description)
         and ledger.accepts(description) {
       matches.push(Match {

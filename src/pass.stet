@@ -33,7 +33,9 @@ pub fn run(store: Store, roots: Roots, take survey: Survey, grace: Duration) -> 
   matches = tracking.track(edit turn.ledger, survey, grace)
   plan = planning.plan(turn.ledger, matches, survey)
   var troubles = troubles_in(turn.ledger, survey) + plan.troubles
-  quarantine.open_cases(edit turn.ledger, plan.quarantines)
+  troubles += quarantine.unknown_files(turn.ledger, matches, survey)
+  quarantine.open_cases(edit turn.ledger, plan.quarantines, roots)
+  quarantine.begin_purges(edit turn.ledger, survey)
 
   // What's about to go is saved first, so that after a crash it's still finished and recognized.
   store.save(edit turn)

@@ -5,24 +5,54 @@ import ./ledger { Case, Ledger }
 import ./matching { Match }
 import ./survey { Place, Survey }
 
-// After a crash, a file may be in its place although its case is still open.
-pub fn open_cases(edit ledger: Ledger, files: [Match]) {
-  opened = Set.of(ledger.cases.filter_map((_, case) => if case.step is :take_in | :put_back {
-    case.place
+// Returns a line of trouble for each file in a quarantine that's neither a case's nor an item's.
+pub fn unknown_files(ledger: Ledger, matches: [Match], survey: Survey) -> List<Text> {
+  var known = ledger.occupied_cells(survey)
+  for file in matches {
+    if file.place.is_in_quarantine() { _ = known.add(file.place) }
+  }
+
+  survey.files.filter_map((place, _) => if place.is_in_quarantine() and not known.has(place) {
+    "{ledger.name_of(place)} belongs to no case, and isn't recognized"
   } else {
     none
+  })
+}
+
+// After a crash, a file may be in its place although its case is still open.
+pub fn open_cases(edit ledger: Ledger, files: [Match], roots: Roots) {
+  opened = Set.of(ledger.cases.filter_map((_, case) => match case.step {
+    :take_in => case.place
+    :put_back => case.home()
+    :wait | :purge => none
   }))
 
   for file in files {
     if opened.has(file.place) { continue }
-    ledger.last_case += 1
-    ledger.cases[ledger.last_case] = Case {
-      number: ledger.last_case,
+    var case = Case {
+      number: ledger.last_case + 1,
       place: file.place,
       items: file.owners,
+      contents: file.contents,
+    }
+
+    // Something else may have its number for a name. If that can't be told, the move will say why.
+    while (roots.has(case.cell()) catch _ { false }) { case.number += 1 }
+    ledger.last_case = case.number
+    ledger.cases[case.number] = case
+  }
+}
+
+// This is saved before the files go, so that after a crash they aren't taken for lost.
+pub fn begin_purges(edit ledger: Ledger, survey: Survey) {
+  for case in ledger.cases.values() {
+    if case.step is :purge and not is_held(case, ledger) and case.was_seen_at(case.cell(), survey) {
+      ledger.cases[case.number].has_purge_begun = true
     }
   }
 }
+
+fn is_held(case: Case, ledger: Ledger) -> Bool { case.items.any(id => ledger.is_held(id)) }
 
 // Takes the next step of each case whose folder is available. `files` are those that this pass
 // has chosen to quarantine.
@@ -38,19 +68,25 @@ pub fn work_cases(
   for case in ledger.cases.values() {
     if not survey.folders.has(case.place.folder) { continue }
     {
+      is_in_cell = is_file_in_cell(case, roots, survey)
+      ledger.cases[case.number].is_lost = case.step is not :take_in and not is_in_cell
       match case.step {
-        :take_in => if take_in(case, chosen.get(case.place) == case.items, roots, survey) {
-          done.push(case)
-        } else {
-          ledger.drop_case(case)
+        // A case from before a crash may have had its file moved already, or held since.
+        :take_in => {
+          is_chosen = chosen.get(case.place) == case.items and case.was_seen_at(case.place, survey)
+          if (is_chosen and take_in(case, roots, survey)) or is_in_cell {
+            done.push(case)
+          } else {
+            ledger.drop_case(case)
+          }
         }
         :wait => {}
-        :purge => if not case.items.any(id => ledger.is_held(id)) {
-          purge(case, roots, survey)
+        :purge => if not is_held(case, ledger) {
+          purge(case, is_in_cell, roots, survey)
           done.push(case)
         }
         :put_back => {
-          put_back(case, roots)
+          put_back(case, is_in_cell, roots, survey)
           done.push(case)
         }
       }
@@ -66,27 +102,40 @@ pub fn work_cases(
   for case in done.filter(case => left.has(ends_of(case).0)) {
     record_step(edit ledger, case, Clock.now())
   }
+
+  for number, case in ledger.cases {
+    if case.is_lost {
+      troubles.push("case {number} has lost its file, {ledger.name_of(case.cell())}")
+    }
+  }
+}
+
+// A file there that the survey couldn't read may well be the case's own.
+fn is_file_in_cell(case: Case, roots: Roots, survey: Survey) -> Bool {
+  if survey.files.has(case.cell()) { return case.was_seen_at(case.cell(), survey) }
+  roots.has_file(case.cell())
 }
 
 // Where a case's file moves from, and where to.
 fn ends_of(case: Case) -> (Place, Place) {
-  if case.step is :take_in { (case.place, case.cell()) } else { (case.cell(), case.place) }
+  if case.step is :take_in { (case.place, case.cell()) } else { (case.cell(), case.home()) }
 }
 
-// Returns whether the file is now in quarantine. A case from before a crash may have had its file
-// moved already, or its file may since have been held.
-fn take_in(case: Case, is_chosen: Bool, roots: Roots, survey: Survey) -> Bool {
-  if is_chosen and (not roots.has(case.cell()) or roots.has_both(case.place, case.cell())) {
-    roots.check_unchanged(case.place, survey)
-    roots.move(case.place, case.cell())
-  }
-
-  roots.has(case.cell())
+// Returns false if the case's cell is taken.
+fn take_in(case: Case, roots: Roots, survey: Survey) -> Bool {
+  if roots.has(case.cell()) and not roots.has_both(case.place, case.cell()) { return false }
+  roots.check_unchanged(case.place, survey)
+  roots.move(case.place, case.cell())
+  true
 }
 
 // The description stayed behind so that it would catch the job's next try too, and now it goes.
-fn purge(case: Case, roots: Roots, survey: Survey) {
-  if roots.has(case.cell()) { roots.remove(case.cell()) }
+fn purge(case: Case, is_in_cell: Bool, roots: Roots, survey: Survey) {
+  if is_in_cell {
+    roots.check_is(case.cell(), survey.files.get(case.cell())?.stat)
+    roots.remove(case.cell())
+  }
+
   sidecar = survey.sidecars.get(case.place) else return
   if sidecar.description is some(found) and case.items.has(found.id) and not roots.has(case.place) {
     roots.check_is(case.place.sidecar(), sidecar.stat)
@@ -94,9 +143,10 @@ fn purge(case: Case, roots: Roots, survey: Survey) {
   }
 }
 
-fn put_back(case: Case, roots: Roots) {
-  is_back = roots.has(case.place) and not roots.has(case.cell())
-  if not is_back { roots.move(case.cell(), case.place) }
+// After a crash, the file may be back already.
+fn put_back(case: Case, is_in_cell: Bool, roots: Roots, survey: Survey) {
+  if is_in_cell { return roots.move(case.cell(), case.home()) }
+  if not case.was_seen_at(case.home(), survey) { fail roots.error(case.cell(), :missing) }
 }
 
 fn record_step(edit ledger: Ledger, case: Case, now: Moment) {
@@ -111,7 +161,13 @@ fn record_step(edit ledger: Ledger, case: Case, now: Moment) {
     }
     :wait => {}
     :purge => {
-      ledger.note_case(now, :purged, case)
+      if case.has_purge_begun {
+        ledger.note_case(now, :purged, case)
+      } else {
+        for id in case.items { ledger.items[id].had_files = false }
+        ledger.note_case(now, :not_found, case)
+      }
+
       ledger.drop_case(case)
     }
     :put_back => {

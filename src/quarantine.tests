@@ -1,7 +1,7 @@
 import server/scenarios { count_files_containing, power_loss, read_file }
 import ./scenes {
-  Backup, back_up, delete, describe, dmd, events, files_in, pending, put, put_item, refused, sweep,
-  sweep_after, sweep_command, troubled_sweep_after, try_dmd, unpack, with_center,
+  Backup, back_up, delete, describe, dmd, events, files_in, move, on_disk, pending, put, put_item,
+  refused, sweep, sweep_after, sweep_command, troubled_sweep_after, try_dmd, unpack, with_center,
 }
 
 with scenarios
@@ -240,6 +240,92 @@ test "a case whose file has gone is trouble, and isn't recorded as purged" {
     expect sweep() == "not_found a-text" and pending() == []
     record = dmd("record")
     expect record.ends_with(`"case":1,"user":0}` + "\n") and not record.contains("purged")
+  })
+}
+
+test "a file that was found in the quarantine is reinstated at the top, and replaces nothing" {
+  after_purge(backup => {
+    unpack(backup, "texts")
+    put("texts/1", "a rota")
+    _ = sweep()
+    _ = dmd("reinstate 2")
+    _ = simulate(() => try_dmd(sweep_command))
+    _ = sweep()
+    expect sweep() == "" and pending() == [] and files_in("texts") == "1 b.txt reinstated-2"
+    expect read_file("texts/reinstated-2") == "the words of a-text"
+  })
+}
+
+test "a living item's copy in the quarantine goes when that item does" {
+  with_center(() => {
+    put("texts/.dmd/quarantine/1", "the words of a-text")
+    expect sweep() == "" and pending() == []
+    delete("calls/a.wav")
+    expect sweep() == "missing a" and sweep_after(1h) == "deleted a, erased a-text, erased a-clip"
+    expect count_files_containing("words of a") == 0
+  })
+}
+
+test "a file that takes the name of a case's file is neither purged nor reinstated" {
+  after_erasure(() => {
+    put_item("texts/a.txt", "a-text", ["a"])
+    _ = sweep()
+    _ = dmd("hold b")
+    move("texts/b.txt", "texts/.dmd/quarantine/1")
+    _ = dmd(each("purge 1", "reinstate 1"))
+    _ = try_dmd(sweep_command)
+    expect read_file("texts/.dmd/quarantine/1") == "the words of b-text"
+  })
+}
+
+test "a lost file isn't recorded as reinstated because another has its old name" {
+  after_erasure(() => {
+    put_item("texts/a.txt", "a-text", ["a"])
+    _ = sweep()
+    delete("texts/.dmd/quarantine/1")
+    put_item("texts/a.txt", "b-note", ["b"])
+    _ = dmd("reinstate 1")
+    expect troubled_sweep_after(1s) == ""
+    _ = dmd("purge 1")
+    expect sweep() == "not_found a-text"
+  })
+}
+
+test "a case stops being trouble when a restore brings its file back" {
+  after_erasure(() => {
+    put_item("texts/a.txt", "a-text", ["a"])
+    _ = sweep()
+    backup = back_up("texts")
+    on_disk(disk => disk.remove_tree("texts/.dmd/quarantine"))
+    _ = troubled_sweep_after(1s)
+    unpack(backup, "texts")
+    expect sweep() == "" and pending()[0] == "case 1: a-text is in quarantine"
+  })
+}
+
+test "an item isn't recorded as erased if its only file was lost from the quarantine" {
+  with_center(() => {
+    delete("texts/a.txt.lineage.json")
+    put("texts/a.txt", "something new")
+    delete("calls/a.wav")
+    _ = sweep()
+    expect sweep_after(1h) == "deleted a, quarantined a-text, erased a-clip"
+    delete("texts/.dmd/quarantine/1")
+    _ = dmd("purge 1")
+    expect sweep() == "not_found a-text, not_found a-text" and pending() == []
+  })
+}
+
+test "whatever fails, a purge is recorded as one" {
+  after_erasure(() => {
+    put_item("calls/a.wav", "a")
+    _ = sweep()
+    _ = dmd("purge 1")
+    _ = simulate(() => try_dmd(sweep_command))
+    _ = sweep()
+    power_loss()
+    expect count_files_containing("words of a") == 0
+    expect events(dmd("record")).ends_with("quarantined a, purged a")
   })
 }
 

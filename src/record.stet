@@ -10,7 +10,7 @@ pub table Event | is_recorded: Bool {
   referred      | true   // a person has to decide
   deleted       | true   // a recording's deletion is final
   erased        | true   // its files were removed, and none is left
-  not_found     | true   // it had no file in the watched folders to remove
+  not_found     | true   // it, or a case of it, had no file in the watched folders to remove
   reappeared    | true   // a file of it has come back, or has come after the erasure
   quarantined   | true
   purged        | true  // a quarantined file was removed

@@ -78,7 +78,7 @@ fn Scanner.visit_folder(
   for name in folder.list_names() {
     if not tasks.yield_now() { fail folder.error(name, :canceled) }
     child = place.child(name)
-    if child.path != folders.own_folder { @visit(scope, folder, name, child, edit survey) }
+    if not folders.is_own_file(child.path) { @visit(scope, folder, name, child, edit survey) }
   }
 }
 

@@ -28,7 +28,7 @@ fn scanned(key: Str = "key", tops: [io.Stat] = []) -> Survey {
 fn at(path: Str) -> Place { Place { folder: "one", path } }
 fn contents_at(survey: Survey, path: Str) -> Contents { survey.files[at(path)].contents }
 
-test "files and descriptions are found, and the program's own folder isn't" {
+test "files and descriptions are found, and the program's own aren't" {
   survey = scanned()
   expect survey.files.keys() == [at("a.wav"), at("may/copy.wav"), at("may/empty.wav")]
   expect survey.sidecars[at("a.wav")].description?.id == "a" and survey.faults == []

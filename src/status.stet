@@ -34,6 +34,7 @@ pub fn lines(ledger: Ledger) -> List<Text> {
   for case in ledger.cases.values().sorted_by(case => case.number) {
     step = match case.step {
       :take_in => "is to be quarantined"
+      :wait if case.is_lost => "has gone from quarantine"
       :wait => "is in quarantine"
       :purge => "is to be purged"
       :put_back => "is to be reinstated"
@@ -41,7 +42,7 @@ pub fn lines(ledger: Ledger) -> List<Text> {
 
     all.push("case {case.number}: {case.items.join(" or ")} {step}")
     all.push("  found at {ledger.name_of(case.place)}")
-    all.push("  kept at {ledger.name_of(case.cell())}")
+    if not case.is_lost { all.push("  kept at {ledger.name_of(case.cell())}") }
   }
 
   all

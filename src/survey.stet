@@ -6,6 +6,10 @@ pub data Place { folder: Text, path: Text }  // a folder's id, and a path below 
 
 pub fn Place.sidecar(self) -> Place { Place { ..self, path: @path + description.suffix } }
 
+pub const quarantine_folder = ".dmd/quarantine"
+
+pub fn Place.is_in_quarantine(self) -> Bool { @path.starts_with("{quarantine_folder}/") }
+
 // The top of a watched folder has an empty path.
 pub fn Place.parent(self) -> Place {
   (before, name) = @path.cut_last('/')

@@ -71,9 +71,15 @@ exec 3>&-
 wait_for reported quarantined late
 test ! -e texts/late.txt
 test "$(stat -c %a texts/.dmd)" = 700
+tar cf quarantine.tar texts/.dmd/quarantine/3
 for case in 1 2 3; do dmd purge $case; done
 wait_for reported purged late
 test -z "$(ls texts/.dmd/quarantine)"
+
+# A restore that touches only the quarantine wakes the watcher too.
+sleep 3
+tar xf quarantine.tar
+wait_for grep -q '"event":"quarantined","item":"late".*"case":4' events
 
 # The recordings' folder gives way to an empty one, as at an unmount.
 mv calls away

@@ -162,3 +162,43 @@ test "retiring a folder lets erasure go on, and sets none off" {
     expect sweep() == "missing b" and sweep_after(1h) == "deleted b, erased b-text"
   })
 }
+
+// Nothing describes c.
+fn with_unseen_call(scene: fn()) {
+  with_center(() => {
+    put_item("texts/c.txt", "c-text", ["c"])
+    put_item("texts/reel.txt", "reel", ["c-text", "b"])
+    expect sweep() == "" and sweep_after(1h) == ""
+    scene()
+  })
+}
+
+const unseen_c = "unseen c: files derive from it, but nothing describes it"
+
+test "a call that was never seen is shown, and a person can erase it" {
+  with_unseen_call(() => {
+    expect pending() == [unseen_c]
+    expect try_dmd("erase d") == refused("no item d has been seen")
+    printed = dmd("erase c")
+    expect events(printed) == "deleted c, referred reel" and printed.contains(`"user":0`)
+    expect sweep() == "erased c-text"
+    expect files_in("texts") == "a.txt b.txt clips/a.txt reel.txt"
+    expect pending()
+      == ["decide reel: it derives from several calls: b c", "  seen at texts/reel.txt"]
+    put_item("calls/c.wav", "c")
+    expect sweep() == "reappeared c, quarantined c"
+  })
+}
+
+test "holds protect what derives from a call that was never seen" {
+  with_unseen_call(() => {
+    expect try_dmd("hold c").exit_code == 0
+    expect try_dmd("erase c") == refused("c is covered by a hold") and sweep() == ""
+    _ = dmd("release c")
+    _ = dmd("hold c-text")
+    _ = dmd("erase c")
+    expect sweep() == "" and files_in("texts").contains("c.txt")
+    _ = dmd("release c-text")
+    expect sweep() == "erased c-text"
+  })
+}

@@ -1,9 +1,9 @@
 import sim
 import tasks
-import server/scenarios { CommandResult, power_loss, wait }
+import server/scenarios { CommandResult, power_loss, read_file, wait }
 import ./scenes {
-  delete, dmd, events, files_in, move, pending, put, put_item, refused, sweep, sweep_after,
-  sweep_command, troubled_sweep_after, try_dmd, with_center,
+  delete, describe, dmd, events, files_in, move, pending, put, put_item, refused, sweep,
+  sweep_after, sweep_command, troubled_sweep_after, try_dmd, with_center,
 }
 
 with scenarios
@@ -200,5 +200,53 @@ test "holds protect what derives from a call that was never seen" {
     expect sweep() == "" and files_in("texts").contains("c.txt")
     _ = dmd("release c-text")
     expect sweep() == "erased c-text"
+  })
+}
+
+// Only b and the numbered items are described. An item may name itself, or a later one.
+type Source = b | x | y | item0 | item1 | item2 | item3
+type Sources = List<Source> where 1 <= it.size <= 3
+data Derived { from: Sources, has_file: Bool }
+type Lineage = List<Derived> where it.size <= 4
+
+// The ids that an item leads back to, and that aren't items of the lineage.
+fn origins_of(lineage: Lineage, id: Str, depth: Int = 4) -> List<Text> {
+  number = id.strip_prefix("item")?.to_int() else return ["{id}"]
+  item = lineage.get(number) else return ["{id}"]
+  if depth == 0 { return [] }
+  item.from.flat_map(source => origins_of(lineage, source.name, depth - 1))
+}
+
+fn ids_shown_as(word: Str) -> List<Text> {
+  pending().filter_map(line => line.strip_prefix("{word} ").map(rest => "{rest.cut(':').0}"))
+}
+
+test "every file that derives from a call can be erased by following the status" (
+  lineage: Lineage,
+) {
+  set_time_limit(120s)
+  with_center(() => {
+    var unseen = Set<Text>()
+    for at, item in lineage {
+      describe("texts/item{at}", "item{at}", item.from.map(source => source.name))
+      if not item.has_file { continue }
+      put("texts/item{at}", "the words of item{at}")
+      unseen.extend(origins_of(lineage, "item{at}").filter(id => id != "b"))
+    }
+
+    expect sweep() == "" and sweep_after(1h) == ""
+    expect ids_shown_as("unseen").sorted() == unseen.keys().sorted()
+
+    delete("calls/b.wav")
+    _ = sweep()
+    for id in unseen { _ = dmd("erase {id}") }
+    _ = sweep_after(1h)
+    for id in ids_shown_as("decide") { _ = dmd("erase {id}") }
+    _ = sweep()
+    expect pending() == []
+    for at, item in lineage {
+      has_call = not origins_of(lineage, "item{at}").is_empty()
+      expect (read_file("texts/item{at}") is not none) == (item.has_file and not has_call)
+    }
   })
 }

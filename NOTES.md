@@ -42,6 +42,8 @@
 - A held recording's deletion doesn't become final until its release.
 - `erase` on a recording has no grace period, and removes the recording's own files too. It also
   works on a recording that has no file in the watched folders.
+- An unseen id that's erased is recorded as a recording until it's described. Sources that it's then
+  given count for holds and as calls, and what was left to a person stays so.
 - `keep` on an item of several calls lasts until another of those calls is deleted.
 - A file that's due is quarantined, and not removed, if its description is invalid, or if it has
   none and its contents have changed.

@@ -40,6 +40,11 @@ Each event is printed as a line of JSON, and trouble goes to standard error:
 A file that's parted from its description is still recognized, by its contents or by its inode and
 time of creation. So is an exact copy. Any other file is left alone.
 
+An id that's named in `from`, and that nothing describes, may be a call that was deleted before any
+pass saw it. Nothing is erased for that, but `status` shows it as `unseen` while a file derives from
+it. `erase` treats it as a deleted recording, with no grace period, and a file that's later described
+with that id, as any kind, is quarantined.
+
 ## Commands
 Each begins with `dmd --state FOLDER`. Keep that folder out of the watched ones and their restores.
 
@@ -51,7 +56,7 @@ Each begins with `dmd --state FOLDER`. Keep that folder out of the watched ones 
 | `status` | Lists the folders, trouble, holds, grace periods, questions and quarantine cases |
 | `record` | Prints the erasure record: times, events, ids, kinds, case numbers and who decided |
 | `hold ID`, `release ID` | Protects an item and all that derives from it, or stops doing so |
-| `erase ID`, `keep ID` | Answers a `decide` line: an item of several calls, or an unclear deletion |
+| `erase ID`, `keep ID` | Answers a `decide` line: an item of several calls, or an unclear deletion. `erase` also answers an `unseen` line |
 | `purge CASE`, `reinstate CASE` | Removes a file from FOLDER/.dmd/quarantine, or puts it back |
 | `retire FOLDER-ID` | Gives up on a folder that's gone for good, so that erasure can go on |
 

@@ -24,8 +24,17 @@ fn item_named(ledger: Ledger, id: Id) -> Item {
 
 fn not_waiting(id: Id) -> Refusal { Refusal { reason: "{id} isn't waiting for a decision" } }
 
+// It has no file to remove, so any that's described as it from now on has come too late.
+fn erase_unseen(edit ledger: Ledger, id: Id, by: Signature) {
+  refuse_if_held(ledger, id)
+  ledger.items[id] = Item { kind: :recording, stage: :erased, is_presumed: true }
+  ledger.note_decision(by, :deleted, id)
+  ledger.condemn_orphans(by.at)
+}
+
 // Says that a recording really was deleted, or that an item of several calls has to go.
 pub fn erase(edit ledger: Ledger, id: Id, by: Signature) {
+  if ledger.is_unseen(id) { return erase_unseen(edit ledger, id, by) }
   item = item_named(ledger, id)
   refuse_if_held(ledger, id)
 

@@ -203,6 +203,59 @@ test "holds protect what derives from a call that was never seen" {
   })
 }
 
+test "whatever is described as an erased, unseen call is quarantined, and undoes no decision" {
+  with_unseen_call(() => {
+    _ = dmd("hold c-text")
+    _ = dmd("erase c")
+    if each(false, true) { _ = sweep() }
+    for _ in 0..2 {
+      sources: List<Str> = if each(false, true) { ["b"] } else { [] }
+      put_item("calls/c", "c", sources)
+      expect sweep() == "reappeared c, quarantined c"
+    }
+
+    put_item("calls/c", "c", ["b"])
+    put_item("texts/late.txt", "late", ["c"])
+    _ = dmd("release c-text")
+    expect sweep()
+      == "reappeared c, reappeared late, quarantined c, quarantined late, erased c-text"
+    expect pending()[0] == "decide reel: it derives from several calls: b c"
+  })
+}
+
+test "an erased, unseen call that turns out to derive from a held one is held too" {
+  with_unseen_call(() => {
+    _ = dmd("hold a")
+    _ = dmd("erase c")
+    put_item("texts/c", "c", ["a"])
+    expect sweep() == "reappeared c" and files_in("texts").contains(" c c.txt ")
+  })
+}
+
+test "reinstating an erased, unseen call calls off what was still due" {
+  with_unseen_call(() => {
+    _ = dmd("erase c")
+    put_item("calls/c.wav", "c")
+    _ = sweep()
+    _ = dmd("reinstate 1")
+    expect sweep() == "reinstated c" and sweep() == "" and pending() == []
+    expect files_in("calls") == "a.wav b.wav c.wav"
+  })
+}
+
+test "a call is shown as unseen only while a file derives from it, in quarantine or not" {
+  with_unseen_call(() => {
+    for path in ["texts/c.txt", "texts/reel.txt", "calls/a.wav"] { delete(path) }
+    expect sweep() == "missing a" and not pending().has(unseen_c)
+    _ = sweep_after(1h)
+    put_item("texts/late.txt", "late", ["a", "c"])
+    expect sweep() == "reappeared late, quarantined late" and pending().has(unseen_c)
+    _ = dmd("purge 1")
+    expect sweep() == "purged late" and pending() == []
+    expect events(dmd("erase c")) == "deleted c"
+  })
+}
+
 // Only b and the numbered items are described. An item may name itself, or a later one.
 type Source = b | x | y | item0 | item1 | item2 | item3
 type Sources = List<Source> where 1 <= it.size <= 3

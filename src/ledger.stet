@@ -18,9 +18,11 @@ pub data Item {
   sources: Set<Id> = Set(),
   fingerprints: List<Fingerprint> = [],  // of every version, since a restore may bring an old one
   spots: List<Spot> = [],
-  outlives: List<Id> = [],  // the deleted calls that a person has kept it in spite of
-  had_files: Bool = false,  // whether there has been anything to remove since it fell due
-  missing_at: Int = 0,      // the ledger's stamp when its grace period began
+  outlives: List<Id> = [],    // the deleted calls that a person has kept it in spite of
+  had_files: Bool = false,    // whether there has been anything to remove since it fell due
+  missing_at: Int = 0,        // the ledger's stamp when its grace period began
+  is_presumed: Bool = false,  // a person erased it as a call, before anything had described it
+  was_shared: Bool = false,   // it derived from several calls when it fell due
 }
 
 pub fn Item.is_recording(self) -> Bool { @kind is :recording }
@@ -77,17 +79,34 @@ pub Ledger is Bytes {
 // A command that can't be carried out as it was given.
 pub data Refusal { reason: Text }
 
-// A description can't turn a recording into something else, or the reverse.
+// A description can't turn a recording into something else, or the reverse, unless its kind was
+// only presumed.
 pub fn Ledger.accepts(self, description: Description) -> Bool {
   item = @items.get(description.id) else return true
-  item.is_recording() == (description.kind is :recording)
+  item.is_presumed or item.is_recording() == (description.kind is :recording)
 }
 
 // Sources are only ever added, so restoring an old description can't hide one.
 pub fn Ledger.learn(edit self, description: Description) {
   if not @accepts(description) { return }
   edit item = @items.get_or_insert_by(description.id, () => Item { kind: description.kind })
+  if item.is_presumed { item.kind = description.kind }
   item.sources.extend(description.from)
+}
+
+// Whether an item names this id as a source, and nothing has described it.
+pub fn Ledger.is_unseen(self, id: Id) -> Bool {
+  not @items.has(id) and @items.any((_, item) => item.sources.has(id))
+}
+
+// The ids that nothing has described, and that some file derives from.
+pub fn Ledger.unseen_sources(self) -> Set<Id> {
+  var with_file = @items.filter_map((id, item) => if item.spots.is_empty() { none } else { id })
+  for _, case in @cases {
+    if not case.is_lost { with_file.extend(case.items) }
+  }
+
+  Set.of(with_file.flat_map(id => @ancestry(id).keys().filter(each => not @items.has(each))))
 }
 
 spec fn Ledger.names_source(self, child: Id, source: Id) -> Bool {
@@ -134,13 +153,17 @@ pub proof fn ancestry_has_every_link(ledger: Ledger, chain: [Id], link: Int) {
   if link > 0 { ancestry_has_every_link(ledger, chain, link - 1) }
 }
 
-// A source that nothing describes may be another call, so it counts as one.
+// A source that nothing describes may be another call, so it counts as one. If a presumed call
+// turns out to be something else, it still counts for the items that it left to a person.
 pub fn Ledger.calls_of(self, id: Id) -> List<Id> {
   claim every each in @ancestry(id) {
     if @items.get(each) is some(item) and item.kind is :recording { result.has(each) }
   }
 
-  @ancestry(id).keys().filter(each => @items.get(each)?.is_recording() else true)
+  @ancestry(id).keys().filter(each => {
+    source = @items.get(each) else return true
+    source.is_recording() or (source.is_presumed and @items.get(id)?.was_shared == true)
+  })
 }
 
 // A hold covers everything that derives from the item.
@@ -171,14 +194,18 @@ pub fn Ledger.orphans(self) -> List<Id> {
 }
 
 fn Ledger.deleted_calls_of(self, id: Id) -> List<Id> {
-  @calls_of(id).filter(call => @items.get(call)?.is_condemned() == true)
+  @ancestry(id).keys().filter(each => {
+    source = @items.get(each) else return false
+    (source.is_recording() or source.is_presumed) and source.is_condemned()
+  })
 }
 
 // Carries the deletions that have just become final through to their dependents.
 pub fn Ledger.condemn_orphans(edit self, now: Moment) {
   for id in @orphans() {
     @items[id].stage = :due
-    if @calls_of(id).size > 1 and not @items[id].spots.is_empty() { @note(now, :referred, id) }
+    @items[id].was_shared = @calls_of(id).size > 1
+    if @items[id].was_shared and not @items[id].spots.is_empty() { @note(now, :referred, id) }
   }
 }
 
@@ -186,6 +213,7 @@ pub fn Ledger.condemn_orphans(edit self, now: Moment) {
 pub fn Ledger.spare(edit self, id: Id) {
   @items[id].stage = :live
   @items[id].had_files = false
+  @items[id].is_presumed = false
   @items[id].outlives = @deleted_calls_of(id)
 }
 

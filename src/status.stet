@@ -31,6 +31,10 @@ pub fn lines(ledger: Ledger) -> List<Text> {
     for spot in item.spots { all.push("  seen at {ledger.name_of(spot.place)}") }
   }
 
+  for id in ledger.unseen_sources() {
+    all.push("unseen {id}: files derive from it, but nothing describes it")
+  }
+
   for case in ledger.cases.values().sorted_by(case => case.number) {
     step = match case.step {
       :take_in => "is to be quarantined"

@@ -1,6 +1,6 @@
 import server/scenarios { read_file_bytes, remove_file, run_command, write_file }
 import ./main
-import ./scenes { dmd, refused, try_dmd }
+import ./scenes { delete, dmd, put_item, refused, sweep, sweep_after, try_dmd, with_center }
 
 with scenarios
 
@@ -39,6 +39,27 @@ test "a lost or damaged ledger or key is never replaced" {
     remove_file(file)
     expect try_dmd("enroll texts") == refused("\"{file}\": no such file or folder")
     expect read_file_bytes(file) is none
+  })
+}
+
+test "a ledger from before editions and cases' contents carries on" {
+  with_center(() => {
+    delete("calls/a.wav")
+    _ = sweep()
+    _ = sweep_after(1h)
+    put_item("texts/a.txt", "a-text", ["a"])
+    _ = sweep()
+
+    saved = read_file_bytes("state/ledger") else panic("it was saved")
+    var ledger = bytes.try_decode<Ledger>(saved[32..]) else panic("it's whole")
+    (ledger.editions, ledger.stamp) = (Map(), 1)
+    ledger.cases[1].contents = none
+    write_file("state/ledger", encode(ledger))
+    for folder in ["calls", "texts"] { delete("{folder}/.dmd/stamp") }
+
+    delete("calls/b.wav")
+    _ = dmd("purge 1")
+    expect sweep() == "missing b, purged a-text"
   })
 }
 

@@ -3,6 +3,7 @@
 import json
 import os
 import resource
+import shutil
 import subprocess
 import sys
 import tempfile
@@ -58,3 +59,20 @@ with tempfile.TemporaryDirectory() as top:
         put_recording(n)
     assert sweep("quarantining them").count('"quarantined"') == len(deleted)
     dmd("record", "record")
+
+    shutil.copytree("calls", "backup")
+    for n in range(calls, calls + len(deleted)):
+        put_recording(n)
+    assert sweep("with them in quarantine") == ""
+    os.rename("calls", "broken")
+    os.rename("backup", "calls")
+    assert sweep("swapping in a backup").count('"referred"') == len(deleted)
+
+    shutil.copytree("broken/.dmd/quarantine", "calls/.dmd/quarantine/old")
+    assert sweep("a restored quarantine").count('"quarantined"') == len(deleted)
+
+    for n in deleted:
+        put(f"texts/old/{n}.txt", id=f"old-{n}", kind="transcript", **{"from": [f"unseen-{n}"]})
+    assert sweep("transcripts of unseen calls") == ""
+    assert dmd("status", "status").count("\nunseen ") == len(deleted)
+    dmd("erase", "erase", "unseen-0")

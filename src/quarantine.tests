@@ -316,6 +316,20 @@ test "an item isn't recorded as erased if its only file was lost from the quaran
   })
 }
 
+test "a purged file is caught when it's restored, even if no description ever vouched for it" {
+  with_center(() => {
+    delete("texts/a.txt.lineage.json")
+    put("texts/a.txt", "something new")
+    delete("calls/a.wav")
+    _ = sweep()
+    _ = sweep_after(1h)
+    _ = dmd("purge 1")
+    expect sweep() == "purged a-text, erased a-text"
+    put(each("texts/a.txt", "texts/.dmd/quarantine/1"), "something new")
+    expect sweep() == "reappeared a-text, quarantined a-text"
+  })
+}
+
 test "whatever fails, a purge is recorded as one" {
   after_erasure(() => {
     put_item("calls/a.wav", "a")

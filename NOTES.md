@@ -57,4 +57,5 @@
 - The record says `not_found`, and not `erased`, of a dependent that had no file left to remove.
 - A case's file is known by its name and its contents. Another file under that name is never purged
   or reinstated for it, and a new case skips a number that's in use as a name.
+- A purged file's contents count as its item's from then on, even if it was only probably that item.
 - The rest of .dmd is surveyed like any folder, but a change there waits for the next pass.

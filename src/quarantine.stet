@@ -161,6 +161,11 @@ fn record_step(edit ledger: Ledger, case: Case, now: Moment) {
     }
     :wait => {}
     :purge => {
+      // A restore may bring it back, and no description need ever have vouched for these contents.
+      if case.contents?.fingerprint is some(fingerprint) {
+        for id in case.items { ledger.items[id].fingerprints.push_unique(fingerprint) }
+      }
+
       if case.has_purge_begun {
         ledger.note_case(now, :purged, case)
       } else {

@@ -79,8 +79,8 @@ gone, until `purge` closes it as `not_found`. Neither kind of trouble pauses era
 - A restore in place looks like deletion if it leaves .dmd as it is, and either leaves some other
   file untouched or brings none back. `rsync --delete --exclude .dmd` is one, and so is the restore
   of one subfolder. A disk that keeps no times of creation always needs .dmd to tell.
-- Stop `watch` for a restore in place. What it removes after a complete pass has noticed it counts as
-  deleted, and so may what a pass saw go, unless .dmd is restored too.
+- Stop `watch` for a restore in place. Once a complete pass has noticed the restore, whatever else it
+  removes counts as deleted. So does what a pass saw go earlier, unless .dmd is restored too.
 - A recording that's moved into a folder, and lost with it before any pass, looks deleted from its
   old one, unless `watch` saw the rename.
 - Only a running `watch` can see a recording being renamed to somewhere *unwatched*. Such a move
@@ -93,8 +93,8 @@ gone, until `purge` closes it as `not_found`. Neither kind of trouble pauses era
 - To recognize what comes back, it keeps a keyed hash of each erased file. Someone who has both
   `ledger` and `key` from the state folder could confirm a guess at a file's whole contents.
 
-With 100,000 calls and a transcript each, a pass takes 2 to 3 s and 400 MB, and no longer if it
-erases or quarantines 10,000 files (slow/large.py). New and changed files also have to be read.
+With 100,000 calls and a transcript each, a pass takes 3 to 5 s and 400 MB, and little longer if it
+erases, quarantines or refers 10,000 files (slow/large.py). New and changed files also have to be read.
 
 ## What's proved, and what's tested
 These decisions are proved, given the facts that a survey has gathered:
@@ -107,11 +107,12 @@ These decisions are proved, given the facts that a survey has gathered:
 - No file of an item that derives from two recordings, at any depth, is chosen for erasure unless
   the item is marked as approved.
 
-The rest is only tested: gathering those facts, matching files to items, that only a person's
-command approves, that every dependent does go, what's quarantined, the removal of descriptions, that
-a hold stops a purge, and that the record has no contents or file names. The tests compare the whole
-program with a plain model, inject kills, power cuts and disk faults, and move files before each of
-a sweep's file operations. The scripts in test/ use real files and inotify. Mounts and outages are
-only simulated, and no network share has been tried.
+The rest is only tested: gathering those facts, noticing that a folder was replaced, matching files
+to items, that only a person's command approves, that every dependent does go, what's quarantined,
+the `unseen` lines, the removal of descriptions, that a hold stops a purge, and that the record has
+no contents or file names. The tests compare the whole program with a plain model, generate restores
+and lineages, inject kills, power cuts and disk faults, and move files before each of a sweep's file
+operations. The scripts in test/ use real files and inotify. Mounts, outages and restores like
+rsync's are only simulated, and no network share has been tried.
 
 At run time, each erasure checks that the file and its description are still those that were judged.

@@ -1,7 +1,7 @@
 // Notices that a watched folder has been replaced by a copy of itself, marker and all.
 import ./folders { Roots }
 import ./ledger { Ledger }
-import ./survey { Survey }
+import ./survey { Edition, Survey }
 
 // Returns the folders that have been replaced since they were last surveyed, each with the stamp
 // that it had when the copy was made.
@@ -9,11 +9,11 @@ pub fn note_replacements(edit ledger: Ledger, survey: Survey) -> Map<Text, Int> 
   refilled = refilled_folders(ledger, survey)
   var replaced = Map<Text, Int>()
   for id, seen in survey.editions {
-    if refilled.has(id) or (ledger.editions.get(id) is some(known) and not seen.continues(known)) {
-      replaced[id] = seen.stamp
-    }
+    known = ledger.editions.get(id) else seen
+    if refilled.has(id) or not seen.continues(known) { replaced[id] = seen.stamp }
 
-    ledger.editions[id] = seen
+    // A higher stamp may not have reached the disk, and a power cut would then look like a restore.
+    ledger.editions[id] = Edition { ..seen, stamp: min(seen.stamp, known.stamp) }
   }
 
   replaced
@@ -43,7 +43,7 @@ fn refilled_folders(ledger: Ledger, survey: Survey) -> Set<Text> {
 // be saved first.
 pub fn stamp_folders(edit ledger: Ledger, roots: Roots, edit troubles: List<Text>) {
   for id, root in roots.by_id {
-    if not ledger.folders.has(id) or root.edition.stamp == ledger.stamp { continue }
+    if not ledger.folders.has(id) or ledger.editions[id].stamp == ledger.stamp { continue }
     {
       if root.restamp(ledger.stamp) { ledger.editions[id].stamp = ledger.stamp }
     } catch e {

@@ -130,15 +130,24 @@ test "a restore is remembered until a pass is complete" {
   })
 }
 
-test "whatever fails, a restore is noticed, and the next deletion isn't taken for one" {
+fn expect_one_restore_despite(faults: fn()) {
   with_center(() => {
     backup = back_up("calls")
     add_call("c")
     _ = sweep()
     restore(backup, :mirror, is_slow: false)
-    _ = simulate(() => try_dmd(sweep_command))
+    faults()
     _ = sweep()
     delete("calls/a.wav")
     expect sweep() == "missing a" and events(dmd("record")) == "referred c"
   })
+}
+
+test "whatever fails, a restore is noticed, and the next deletion isn't taken for one" {
+  expect_one_restore_despite(() => { _ = simulate(() => try_dmd(sweep_command)) })
+}
+
+test "a power cut that undoes an unsynced stamp isn't taken for a restore" {
+  faults = "error(Disk.sync_yielding, 4, failed(other)), late_power_loss(after_failed_sync, 1)"
+  expect_one_restore_despite(() => { _ = simulate(replay: faults, () => try_dmd(sweep_command)) })
 }

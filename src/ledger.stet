@@ -26,6 +26,7 @@ pub data Item {
 }
 
 pub fn Item.is_recording(self) -> Bool { @kind is :recording }
+pub fn Item.is_call(self) -> Bool { @is_recording() or @is_presumed }
 pub fn Item.is_condemned(self) -> Bool { @stage is :due | :approved | :erased }
 
 // A file in quarantine, or on its way in or out.
@@ -193,11 +194,12 @@ pub fn Ledger.orphans(self) -> List<Id> {
   )
 }
 
+fn Ledger.is_deleted_call(self, id: Id) -> Bool {
+  @items.get(id) is some(item) and item.is_call() and item.is_condemned()
+}
+
 fn Ledger.deleted_calls_of(self, id: Id) -> List<Id> {
-  @ancestry(id).keys().filter(each => {
-    source = @items.get(each) else return false
-    (source.is_recording() or source.is_presumed) and source.is_condemned()
-  })
+  @ancestry(id).keys().filter(each => @is_deleted_call(each))
 }
 
 // Carries the deletions that have just become final through to their dependents.
@@ -217,9 +219,11 @@ pub fn Ledger.spare(edit self, id: Id) {
   @items[id].outlives = @deleted_calls_of(id)
 }
 
-// Calls off what's still due on account of a recording that has since been reinstated.
+// Calls off what's still due on account of a recording that has since been reinstated. If that's
+// deleted again, it's a new deletion, which nothing has been kept in spite of.
 pub fn Ledger.reprieve(edit self) {
   for id in @items.keys() {
+    @items[id].outlives = @items[id].outlives.filter(call => @is_deleted_call(call))
     if @items[id].stage is :due and @deleted_calls_of(id).is_empty() { @spare(id) }
   }
 }

@@ -173,6 +173,19 @@ test "reinstating a recording saves what was still due" {
   })
 }
 
+test "a transcript that was reinstated before its call goes when that call is deleted again" {
+  after_erasure(() => {
+    put_item("texts/a.txt", "a-text", ["a"])
+    _ = sweep()
+    put_item("calls/a.wav", "a")
+    _ = sweep()
+    for case in [1, 2] { _ = dmd("reinstate {case}") }
+    expect sweep() == "reinstated a-text, reinstated a" and sweep() == ""
+    delete("calls/a.wav")
+    expect sweep() == "missing a" and sweep_after(1h) == "deleted a, erased a-text"
+  })
+}
+
 // A backup of texts is taken while a-text is case 1, which is then purged.
 fn after_purge(scene: fn(Backup)) {
   after_erasure(() => {

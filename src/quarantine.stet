@@ -1,7 +1,7 @@
 // Moves files into their watched folder's quarantine, and out again when a person says so. A case
 // is saved before its file moves, and is closed after, so a crash never loses track of a file.
 import ./folders { Roots }
-import ./ledger { Case, Ledger }
+import ./ledger { Case, Ledger, Spot }
 import ./matching { Match }
 import ./survey { Place, Survey }
 
@@ -176,9 +176,20 @@ fn record_step(edit ledger: Ledger, case: Case, now: Moment) {
       ledger.drop_case(case)
     }
     :put_back => {
-      for id in case.items { ledger.spare(id) }
+      for id in case.items {
+        ledger.spare(id)
+        note_return(edit ledger.items[id].spots, case)
+      }
+
       ledger.note_case(now, :reinstated, case)
       ledger.drop_case(case)
     }
   }
+}
+
+// The file may be deleted before the next survey, which then has to miss it.
+fn note_return(edit spots: List<Spot>, case: Case) {
+  contents = case.contents else return
+  spots.retain(spot => spot.place != case.home())
+  spots.push(Spot { place: case.home(), contents })
 }

@@ -186,6 +186,47 @@ test "a transcript that was reinstated before its call goes when that call is de
   })
 }
 
+test "a reinstated recording that's deleted before the next pass goes missing" {
+  after_erasure(() => {
+    put_item("calls/a.wav", "a")
+    put_item("texts/a.txt", "a-text", ["a"])
+    _ = sweep()
+    for case in [1, 2] { _ = dmd("reinstate {case}") }
+    _ = sweep()
+    delete("calls/a.wav")
+    expect sweep() == "missing a" and sweep_after(1h) == "deleted a, erased a-text"
+  })
+}
+
+test "a reinstated recording that goes with a restore before the next pass goes to a person" {
+  after_erasure(() => {
+    backup = back_up("calls")
+    put_item("calls/a.wav", "a")
+    _ = sweep()
+    _ = dmd("reinstate 1")
+    _ = sweep()
+    delete("calls/a.wav")
+    put("calls/.dmd/stamp", backup[".dmd/stamp"])
+    expect sweep() == "referred a"
+  })
+}
+
+test "a reinstated file is still followed if no description ever vouched for it" {
+  with_center(() => {
+    delete("texts/a.txt.lineage.json")
+    put("texts/a.txt", "something new")
+    delete("calls/a.wav")
+    _ = sweep()
+    _ = sweep_after(1h)
+    put_item("calls/a.wav", "a")
+    _ = sweep()
+    for case in [1, 2] { _ = dmd("reinstate {case}") }
+    expect sweep() == "reinstated a-text, reinstated a"
+    delete("calls/a.wav")
+    expect sweep() == "missing a" and sweep_after(1h) == "deleted a, quarantined a-text"
+  })
+}
+
 // A backup of texts is taken while a-text is case 1, which is then purged.
 fn after_purge(scene: fn(Backup)) {
   after_erasure(() => {

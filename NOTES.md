@@ -53,8 +53,10 @@
 - An erased recording's exact contents under a new id are quarantined, with what derives from them.
 - A late item is quarantined even if it derives from several calls.
 - An item's descriptions are removed with it. A quarantined file's stays until the purge.
-- Reinstating a recording calls off what was still due because of it. If it's deleted again, its
-  dependents fall due again, even those that a person kept or reinstated the first time.
+- Reinstating a recording calls off what was still due because of it, even if a person had agreed to
+  that erasure. None of those files is removed once `reinstate` returns, even if the case is stuck.
+- If a reinstated recording is deleted again, its dependents fall due again, even those that a person
+  kept or reinstated the first time.
 - The record says `not_found`, and not `erased`, of a dependent that had no file left to remove.
 - A case's file is known by its name and its contents. Another file under that name is never purged
   or reinstated for it, and a new case skips a number that's in use as a name.

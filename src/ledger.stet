@@ -188,17 +188,18 @@ pub fn Ledger.verdict(self, id: Id) -> Verdict {
 
 // The live items that derive from a deleted recording, and that nobody has chosen to keep.
 pub fn Ledger.orphans(self) -> List<Id> {
-  @items.keys().filter(
-    id => @items[id].stage is :live
-      and @deleted_calls_of(id).any(call => not @items[id].outlives.has(call))
-  )
+  @items.keys().filter(id => @items[id].stage is :live and @has_lost_call(id))
+}
+
+fn Ledger.has_lost_call(self, id: Id) -> Bool {
+  @deleted_calls_of(id).any(call => not @items[id].outlives.has(call))
 }
 
 fn Ledger.is_deleted_call(self, id: Id) -> Bool {
   @items.get(id) is some(item) and item.is_call() and item.is_condemned()
 }
 
-fn Ledger.deleted_calls_of(self, id: Id) -> List<Id> {
+pub fn Ledger.deleted_calls_of(self, id: Id) -> List<Id> {
   @ancestry(id).keys().filter(each => @is_deleted_call(each))
 }
 
@@ -224,7 +225,11 @@ pub fn Ledger.spare(edit self, id: Id) {
 pub fn Ledger.reprieve(edit self) {
   for id in @items.keys() {
     @items[id].outlives = @items[id].outlives.filter(call => @is_deleted_call(call))
-    if @items[id].stage is :due and @deleted_calls_of(id).is_empty() { @spare(id) }
+    if @items[id].stage is :due | :approved
+        and not @items[id].is_call()
+        and not @has_lost_call(id) {
+      @spare(id)
+    }
   }
 }
 
@@ -250,6 +255,11 @@ pub fn Ledger.occupied_cells(self, survey: Survey) -> Set<Place> {
   Set.of(@cases.filter_map((_, case) => {
     if case.was_seen_at(case.cell(), survey) { case.cell() } else { none }
   }))
+}
+
+// The items that a person has said to reinstate, and whose files are still in quarantine.
+pub fn Ledger.returning(self) -> Set<Id> {
+  Set.of(@cases.values().filter(case => case.step is :put_back).flat_map(case => case.items))
 }
 
 pub fn Ledger.name_of(self, place: Place) -> Text { "{@folders[place.folder]}/{place.path}" }

@@ -27,6 +27,7 @@ pub fn plan(ledger: Ledger, matches: [Match], survey: Survey) -> Plan {
   is_complete = ledger.is_covered_by(survey)
   candidates = matches.filter(file => file.owners.any(id => ledger.items[id].is_condemned()))
   protected = last_copies(ledger, matches, candidates, survey)
+  returning = ledger.returning()
   var chosen = Plan {}
   for file in candidates {
     facts = FileFacts {
@@ -34,6 +35,9 @@ pub fn plan(ledger: Ledger, matches: [Match], survey: Survey) -> Plan {
       may_be_last_copy: file.contents.fingerprint is some(fingerprint)
         and protected.has(fingerprint),
       is_being_written: file.contents.is_being_written,
+      may_be_reprieved: file.owners.any(
+        id => returning.has(id) or ledger.deleted_calls_of(id).any(call => returning.has(call))
+      ),
       is_complete,
     }
 

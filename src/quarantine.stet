@@ -103,6 +103,7 @@ pub fn work_cases(
     record_step(edit ledger, case, Clock.now())
   }
 
+  if done.any(case => case.step is :put_back) { ledger.reprieve() }
   for number, case in ledger.cases {
     if case.is_lost {
       troubles.push("case {number} has lost its file, {ledger.name_of(case.cell())}")

@@ -173,6 +173,44 @@ test "reinstating a recording saves what was still due" {
   })
 }
 
+// The call a is case 1. A hold has kept a-text and a-clip, and a person has agreed to erase reel.
+fn with_dependents_due(scene: fn()) {
+  with_center(() => {
+    put_item("texts/reel.txt", "reel", ["a", "b"])
+    _ = dmd("hold a-text")
+    delete("calls/a.wav")
+    expect sweep() == "missing a" and sweep_after(1h) == "deleted a, referred reel"
+    put_item("calls/a.wav", "a")
+    _ = sweep()
+    for command in ["erase reel", "reinstate 1", "release a-text"] { _ = dmd(command) }
+    scene()
+    expect pending() == [] and sweep() == ""
+    expect files_in("texts") == "a.txt b.txt clips/a.txt reel.txt"
+  })
+}
+
+test "the pass that reinstates a recording erases nothing on its account" {
+  with_dependents_due(() => { expect sweep() == "reinstated a" })
+}
+
+test "nothing is erased on account of a recording whose reinstatement is stuck" {
+  with_dependents_due(() => {
+    put_item("calls/a.wav", "c")
+    expect troubled_sweep_after(1s) == ""
+    move("calls/a.wav", "calls/c.wav")
+    describe("calls/c.wav", "c")
+    describe("calls/a.wav", "a")
+    expect sweep() == "moved c, reinstated a"
+  })
+}
+
+test "whatever fails, nothing is erased on account of a recording that's being reinstated" {
+  with_dependents_due(() => {
+    _ = simulate(() => try_dmd(sweep_command))
+    _ = sweep()
+  })
+}
+
 test "a transcript that was reinstated before its call goes when that call is deleted again" {
   after_erasure(() => {
     put_item("texts/a.txt", "a-text", ["a"])

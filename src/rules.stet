@@ -92,7 +92,8 @@ pub data FileFacts {
   is_certain: Bool,        // its description or its exact contents say what it is
   may_be_last_copy: Bool,  // of some other item that has to stay
   is_being_written: Bool,
-  is_complete: Bool,  // so no description that's out of sight can name another call
+  may_be_reprieved: Bool,  // its item, or one of its calls, is about to be reinstated
+  is_complete: Bool,       // so no description that's out of sight can name another call
 }
 
 pub type Action = leave | report_conflict | wait_for_writer | quarantine | remove
@@ -109,6 +110,7 @@ pub fn action(owners: [Verdict], file: FileFacts) -> Action {
     == (is_free
       and file.is_certain
       and file.is_complete
+      and not file.may_be_reprieved
       and every owner in owners { owner is :remove })
   claim if is_free and every owner in owners { owner is :quarantine } { result is :quarantine }
 
@@ -119,6 +121,6 @@ pub fn action(owners: [Verdict], file: FileFacts) -> Action {
   if owners.has(:leave) or file.may_be_last_copy { return :report_conflict }
   if file.is_being_written { return :wait_for_writer }
   if owners.has(:quarantine) { return :quarantine }
-  if not file.is_complete { return :leave }
+  if not file.is_complete or file.may_be_reprieved { return :leave }
   if file.is_certain { :remove } else { :quarantine }
 }

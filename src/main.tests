@@ -1,172 +1,372 @@
-// Compares the whole program with a plain model of the spec, over generated histories.
+// Compares the whole program with a plain model of the spec, over generated lineages and histories.
 import server/scenarios { count_files_containing, read_file, wait }
 import ./scenes { back_up, delete, describe, dmd, move, on_disk, pending, put, swap_in, try_dmd }
 
 with scenarios
 
-// `lineage` has the item itself and all that it derives from.
-table Thing | from: Str  | lineage: Str {
-  a         | ""         | "a"
-  b         | ""         | "b"
-  a_text    | "a"        | "a_text a"
-  b_text    | "b"        | "b_text b"
-  a_clip    | "a_text"   | "a_clip a_text a"
-  reel      | "a_clip b" | "reel a_clip a_text a b"
-}
+// The first three are calls. `unseen` and `late` have no file or description until a restore.
+type Thing = a | b | unseen | item1 | item2 | item3 | item4 | late
 
-fn Thing.is_call(self) -> Bool { @from == "" }
-fn Thing.comes_from(self, other: Thing) -> Bool { @lineage.words().has(other.name) }
+fn Thing.is_call(self) -> Bool { self is :a | :b | :unseen }
 
-type Call = a | b
+// What each of the other things is made from. An item may name itself, or a later one.
+type Source = a | b | unseen | item1 | item2 | item3 | item4
+type Sources = List<Source> where 1 <= it.size <= 3
+type Lineage = [Sources; 5]
 
 table Folder | path: Str {
   calls      | "calls"
   texts      | "texts"
+  archive    | "archive"  // It's the one that has outages.
   quarantine | "texts/.dmd/quarantine"
 }
 
-type Action =
-  | delete_call(Call)
-  | delete_call_and_wait(Call)
-  | swap_in_copy_without(Call)
-  | relocate(Thing, Folder, with_description: Bool)
-  | restore(Thing, Folder, with_description: Bool)
-  | toggle_hold(Thing)
-  | toggle_outage
-  | approve_reel
-  | wait_out_grace
+fn top_of(path: Str) -> Text { path.cut('/').0 }
 
-type History = List<Action> where it.size <= 16
-type Fate = alive | in_grace | past_grace | referred | doomed | approved | erased
+type Action =
+  | wait_out_grace
+  | delete_call
+  | delete_call_and_wait
+  | swap_in_copy_without_call
+  | relocate(Folder, with_description: Bool)
+  | restore(Folder, with_description: Bool)
+  | toggle_hold
+  | toggle_outage
+  | erase
+  | keep
+
+// `pick` chooses among the things that the action suits.
+data Step { action: Action, pick: u8 }
+type History = [Step; 24]
+
+type Fate =
+  | unknown  // nothing has described it
+  | alive
+  | in_grace
+  | past_grace
+  | referred
+  | came_back
+  | doomed
+  | approved
+  | erased
 
 data Modeled {
-  path: Text? = none,
-  fate: Fate = :alive,
+  sources: List<Thing> = [],
+  path: Text? = none,        // where its file is, unless that's in a case
+  seen_at: List<Text> = [],  // where the sweeps have last seen it
+  has_been_seen: Bool = false,
+  fate: Fate = :unknown,
   has_hold: Bool = false,
-  in_quarantine: Int = 0,
+  kept_despite: List<Thing> = [],
 }
 
-data World { things: List<Modeled>, has_outage: Bool = false, names_used: Int = 0 }
+data Case { thing: Thing, found_at: Text }
+
+data World {
+  things: Map<Thing, Modeled>,
+  cases: List<Case> = [],
+  has_outage: Bool = false,
+  suspect_folders: List<Text> = [],  // away or replaced since the last complete sweep
+  names_used: Int = 0,
+}
+
+// The thing itself, and all that it's known to derive from.
+fn World.lineage_of(self, thing: Thing) -> Set<Thing> {
+  var found = Set.of([thing])
+  if @things[thing].fate is :unknown { return found }
+  for _ in Thing.all {
+    for each in found.keys() { found.extend(@things[each].sources) }
+  }
+
+  found
+}
+
+fn World.calls_of(self, thing: Thing) -> List<Thing> {
+  @lineage_of(thing).keys().filter(each => each.is_call())
+}
 
 fn World.is_held(self, thing: Thing) -> Bool {
-  Thing.all.any(other => thing.comes_from(other) and @things[Int(other)].has_hold)
+  @lineage_of(thing).any(each => @things[each].has_hold)
+}
+
+fn World.is_condemned(self, thing: Thing) -> Bool {
+  @things[thing].fate is :doomed | :approved | :erased
+}
+
+fn World.deleted_calls_of(self, thing: Thing) -> List<Thing> {
+  @calls_of(thing).filter(call => @is_condemned(call))
+}
+
+fn World.has_lost_call(self, thing: Thing) -> Bool {
+  @deleted_calls_of(thing).any(call => not @things[thing].kept_despite.has(call))
+}
+
+fn World.is_in_sight(self, path: Str) -> Bool { not (@has_outage and top_of(path) == "archive") }
+
+fn World.pick(self, pick: u8, suits: fn(Thing) -> Bool) -> Thing? {
+  suited = Thing.all.filter(suits)
+  if suited.is_empty() { none } else { suited[pick % suited.size] }
 }
 
 fn World.place(edit self, thing: Thing, folder: Folder, with_description: Bool) {
   @names_used += 1
   path = "{folder.path}/file-{@names_used}"
-  if @things[Int(thing)].path is some(before) {
-    move(before, path)
-  } else {
-    put(path, "<{thing.name}>")
+  edit modeled = @things[thing]
+  if modeled.path is some(before) { move(before, path) } else { put(path, "<{thing.name}>") }
+  if with_description {
+    describe(path, thing.name, modeled.sources.map(source => source.name))
   }
 
-  if with_description { describe(path, thing.name, thing.from.words().list()) }
-  @things[Int(thing)].path = path
+  modeled.path = path
 }
 
-fn World.act(edit self, action: Action) {
-  match action {
-    :delete_call(call) => if @things[Int(call)].path.take() is some(path) { delete(path) }
-    :delete_call_and_wait(call) => {
-      @act(:delete_call(call))
+fn World.act(edit self, step: Step) {
+  present_call = @pick(step.pick, thing => thing.is_call() and @things[thing].path is not none)
+  match step.action {
+    :wait_out_grace => {
+      wait(1h, jumps: 1)
+      for thing in Thing.all {
+        if @things[thing].fate is :in_grace { @things[thing].fate = :past_grace }
+      }
+    }
+    :delete_call => delete(@things[present_call else return].path.take() else return)
+    :delete_call_and_wait => {
+      @act(Step { ..step, action: :delete_call })
       @sweep()
-      @act(:wait_out_grace)
+      @act(Step { ..step, action: :wait_out_grace })
     }
-    :swap_in_copy_without(call) => if not @has_outage {
-      edit modeled = @things[Int(call)]
-      path = modeled.path.take() else return
-      (folder, name) = path.cut('/')
-      var backup = back_up(folder)
-      backup.retain((each, _) => name != each)
-      swap_in(backup, folder)
+    :swap_in_copy_without_call => {
+      path = @things[present_call else return].path.take() else return
+      var backup = back_up(top_of(path))
+      backup.retain((name, _) => path.cut('/').1 != name)
+      swap_in(backup, top_of(path))
       on_disk(disk => disk.remove_tree("broken"))
-      if modeled.fate is :alive { modeled.fate = :referred }
+      @suspect_folders.push(top_of(path))
     }
-    :relocate(thing, folder, with_description) => if @things[Int(thing)].path is not none {
+    :relocate(folder, with_description) => {
+      thing = @pick(step.pick, each => @things[each].path is not none) else return
       @place(thing, folder, with_description)
     }
-    :restore(thing, folder, with_description) => if @things[Int(thing)].path is none {
-      @place(thing, folder, with_description)
+    :restore(folder, with_description) => {
+      thing = @pick(step.pick, each => @things[each].path is none) else return
+      if @things[thing].has_been_seen { return @place(thing, folder, with_description) }
+
+      // Nothing can be recognized until it has been seen with its description.
+      @place(thing, :texts, true)
+      @sweep()
     }
-    :toggle_hold(thing) => {
-      edit modeled = @things[Int(thing)]
-      _ = dmd(if modeled.has_hold { "release {thing.name}" } else { "hold {thing.name}" })
+    :toggle_hold => {
+      thing = @pick(step.pick, each => @things[each].has_hold or step.pick % 3 == 0) else return
+      edit modeled = @things[thing]
+      command = if modeled.has_hold { "release" } else { "hold" }
+      expect try_dmd("{command} {thing.name}").exit_code == 0
       modeled.has_hold = not modeled.has_hold
     }
     :toggle_outage => @has_outage = not @has_outage
-    :approve_reel => {
-      is_open = @things[Int(Thing.reel)].fate is :doomed and not @is_held(:reel)
-      expect (try_dmd("erase reel").exit_code == 0) == is_open
-      if is_open { @things[Int(Thing.reel)].fate = :approved }
-    }
-    :wait_out_grace => {
-      wait(1h, jumps: 1)
-      for edit modeled in @things {
-        if modeled.fate is :in_grace { modeled.fate = :past_grace }
-      }
-    }
+    :erase => @erase(step.pick)
+    :keep => @keep(step.pick)
   }
 }
 
-fn World.judge_call(edit self, call: Thing) {
-  Modeled { path, fate, .. } = @things[Int(call)]
-  if fate is :erased { return }
-  if path is not none {
-    @things[Int(call)].fate = :alive
-  } else if not @has_outage and fate is :alive {
-    @things[Int(call)].fate = :in_grace
-  } else if not @has_outage and fate is :past_grace and not @is_held(call) {
-    @things[Int(call)].fate = :erased
-    for thing in Thing.all {
-      if thing.comes_from(call) and @things[Int(thing)].fate is :alive {
-        @things[Int(thing)].fate = :doomed
-      }
+// Gives a command to a thing that it suits, after another that has to be refused.
+fn World.command(self, verb: Str, pick: u8, suits: fn(Thing) -> Bool) -> Thing? {
+  if @pick(pick, each => not suits(each)) is some(other) {
+    expect try_dmd("{verb} {other.name}").exit_code == 1
+  }
+
+  thing = try @pick(pick, suits)
+  _ = dmd("{verb} {thing.name}")
+  thing
+}
+
+fn World.is_named(self, source: Thing) -> Bool {
+  @things.any((_, modeled) => modeled.fate is not :unknown and modeled.sources.has(source))
+}
+
+fn World.erase(edit self, pick: u8) {
+  thing = @command(
+    "erase",
+    pick,
+    each => not @is_held(each) and match @things[each].fate {
+      :unknown => @is_named(each)
+      :alive => each.is_call() and @things[each].seen_at.is_empty()
+      :referred | :came_back => true
+      :doomed => @calls_of(each).size > 1
+      :in_grace | :past_grace | :approved | :erased => false
+    },
+  ) else return
+
+  @things[thing].fate = match @things[thing].fate {
+    :unknown => :erased
+    :doomed => :approved
+    else => :doomed
+  }
+
+  @doom_dependents()
+}
+
+fn World.keep(edit self, pick: u8) {
+  thing = @command("keep", pick, each => match @things[each].fate {
+    :referred | :came_back => true
+    :doomed | :approved => @calls_of(each).size > 1
+    :unknown | :alive | :in_grace | :past_grace | :erased => false
+  }) else return
+
+  if @things[thing].fate is :referred { @things[thing].seen_at = [] }
+  @spare(thing)
+}
+
+fn World.spare(edit self, thing: Thing) {
+  @things[thing].fate = :alive
+  @things[thing].kept_despite = @deleted_calls_of(thing)
+}
+
+fn World.doom_dependents(edit self) {
+  for thing in Thing.all {
+    if @things[thing].fate is :alive and @has_lost_call(thing) { @things[thing].fate = :doomed }
+  }
+}
+
+// Where a sweep finds a thing's file.
+fn World.sighting(self, thing: Thing) -> Text? {
+  path = try @things[thing].path
+  if @is_in_sight(path) { path } else { none }
+}
+
+fn World.next_fate(self, call: Thing) -> Fate {
+  Modeled { fate, seen_at, .. } = @things[call]
+  if @sighting(call) is not none {
+    return if fate is :in_grace | :past_grace | :came_back { :came_back } else { :alive }
+  }
+
+  if @has_outage or fate is :referred | :in_grace { return fate }
+  if fate is :past_grace {
+    return if @is_held(call) { fate } else { :doomed }
+  }
+
+  if seen_at.any(path => @suspect_folders.has(top_of(path))) { :referred } else { :in_grace }
+}
+
+fn World.survey(edit self) {
+  if @has_outage { @suspect_folders.push("archive") }
+  for thing in Thing.all {
+    if @things[thing].fate is :unknown and @sighting(thing) is not none {
+      @things[thing].fate = :alive
+      if @has_lost_call(thing) { @things[thing].fate = :erased }
     }
   }
+
+  for thing in Thing.all {
+    if thing.is_call() and not @is_condemned(thing) and not @things[thing].seen_at.is_empty() {
+      @things[thing].fate = @next_fate(thing)
+    }
+
+    (sighting, is_sought) = (@sighting(thing), thing.is_call() and not @is_condemned(thing))
+    edit modeled = @things[thing]
+    if not @has_outage and (sighting is not none or not is_sought) { modeled.seen_at = [] }
+    if sighting is some(path) {
+      modeled.seen_at.push_unique(path)
+      modeled.has_been_seen = true
+    }
+  }
+
+  if not @has_outage { @suspect_folders = [] }
+  @doom_dependents()
+}
+
+fn World.clear_out(edit self, thing: Thing) {
+  path = @sighting(thing) else return
+  fate = @things[thing].fate
+  has_to_go = fate is :approved or (fate is :doomed and @calls_of(thing).size == 1)
+  if @is_held(thing) or not (fate is :erased or (has_to_go and not @has_outage)) { return }
+  if fate is :erased { @cases.push(Case { thing, found_at: path }) }
+  @things[thing].path = none
+  @things[thing].seen_at.retain(seen => seen != path)
+  expect read_file(path) is none
 }
 
 fn World.sweep(edit self) {
   result = try_dmd("sweep calls texts --grace 1h {if @has_outage { "" } else { "archive" }}")
   expect result.exit_code == if @has_outage { 3 } else { 0 }
+  @survey()
+  for thing in Thing.all { @clear_out(thing) }
   for thing in Thing.all {
-    if thing.is_call() { @judge_call(thing) }
-    (is_held, has_outage) = (@is_held(thing), @has_outage)
-    edit modeled = @things[Int(thing)]
-    has_to_go = modeled.fate is :approved or (modeled.fate is :doomed and thing is not :reel)
-    path = copy modeled.path
-    if not is_held and has_to_go and not has_outage {
-      (modeled.path, modeled.fate) = (none, :erased)
-    } else if not is_held and modeled.fate is :erased and modeled.path.take() is not none {
-      modeled.in_quarantine += 1
-    }
+    is_gone = @things[thing].path is none and not @cases.any(case => case.thing == thing)
+    if is_gone and @is_condemned(thing) and not @has_outage { @things[thing].fate = :erased }
+  }
 
-    if modeled.fate is :referred {
-      expect pending().any(line => line.starts_with("decide {thing.name}:"))
-    }
+  @expect_files()
+  @expect_status()
+}
 
-    is_there = modeled.path is not none
-    if path is some(known) { expect (read_file(known) is not none) == is_there }
+fn World.expect_files(self) {
+  for thing, modeled in @things {
+    if modeled.path is some(path) { expect read_file(path) == "<{thing.name}>" }
     expect count_files_containing("<{thing.name}>")
-      == modeled.in_quarantine + (if is_there { 1 } else { 0 })
+      == @cases.count(case => case.thing == thing) + (if modeled.path is none { 0 } else { 1 })
   }
 }
 
-test "every file is where a plain model says" (history: History) {
-  set_time_limit(120s)
+// The word that begins a thing's line in the status.
+fn World.status_of(self, thing: Thing) -> Str? {
+  match @things[thing].fate {
+    :unknown => {
+      has_file = Thing.all.filter(
+        each => not @things[each].seen_at.is_empty() or @cases.any(case => case.thing == each)
+      )
+      if has_file.any(each => @lineage_of(each).has(thing)) { "unseen" } else { none }
+    }
+    :alive => none
+    :in_grace | :past_grace => "missing"
+    :referred | :came_back => "decide"
+    :doomed if @calls_of(thing).size > 1 and not @is_held(thing) => "decide"
+    :doomed | :approved => "due"
+    :erased => if @things[thing].seen_at.is_empty() { none } else { "reappeared" }
+  }
+}
+
+fn World.expect_status(self) {
+  var expected = @cases.map(case => "  found at {case.found_at}")
+  for thing, modeled in @things {
+    if modeled.has_hold { expected.push("hold {thing.name}") }
+    if @status_of(thing) is some(word) { expected.push("{word} {thing.name}") }
+  }
+
+  shown = pending()
+    .map(line => "{line.cut(':').0}")
+    .filter(line => line.words().first() is not some("trouble" | "seen" | "kept" | "case"))
+  expect shown.sorted() == expected.sorted()
+}
+
+fn expect_agreement(lineage: Lineage, history: History) {
   scenarios.run(main, autostart: false, files: [("archive/readme", "old calls")], () => {
-    var world = World { things: Thing.all.map(_ => Modeled {}) }
-    for thing in Thing.all {
+    var world = World { things: Map.of(Thing.all, thing => (thing, Modeled {})) }
+    for at, thing in Thing.all.filter(each => not each.is_call()) {
+      world.things[thing].sources = lineage[at].map(source => Thing.all[Int(source)])
+    }
+
+    for thing in Thing.all.filter(each => each is not :unseen | :late) {
       world.place(thing, if thing.is_call() { :calls } else { :texts }, true)
     }
 
     _ = dmd("enroll calls texts archive")
     world.sweep()
-    for action in history {
-      world.act(action)
+    for step in history {
+      world.act(step)
       world.sweep()
     }
   })
+}
+
+test "every file and question is where a plain model says" (lineage: Lineage, history: History) {
+  set_time_limit(120s)
+  expect_agreement(lineage, history)
+}
+
+// Two transcripts, a clip of one, and a reel of the clip and the other call.
+test "they are with a typical lineage too" (history: History) {
+  set_time_limit(120s)
+  expect_agreement([[:a], [:b], [:item1], [:item3, :b], [:item1, :unseen]], history)
 }
 
 test "a wrong command line exits with 2" {

@@ -34,10 +34,13 @@ type Action =
   | toggle_outage
   | erase
   | keep
+  | purge
+  | reinstate
+  | retire_archive
 
-// `pick` chooses among the things that the action suits.
-data Step { action: Action, pick: u8 }
-type History = [Step; 24]
+// `pick` chooses among the things that the action suits. No sweep follows a hurried step.
+data Step { action: Action, pick: u8, is_hurried: Bool }
+type History = [Step; 40]
 
 type Fate =
   | unknown  // nothing has described it
@@ -60,7 +63,8 @@ data Modeled {
   kept_despite: List<Thing> = [],
 }
 
-data Case { thing: Thing, found_at: Text }
+type Decision = wait | purge | reinstate
+data Case { thing: Thing, found_at: Text, decision: Decision = :wait }
 
 data World {
   things: Map<Thing, Modeled>,
@@ -102,6 +106,15 @@ fn World.has_lost_call(self, thing: Thing) -> Bool {
 }
 
 fn World.is_in_sight(self, path: Str) -> Bool { not (@has_outage and top_of(path) == "archive") }
+
+fn World.is_returning(self, thing: Thing) -> Bool {
+  @cases.any(case => case.thing == thing and case.decision is :reinstate)
+}
+
+// The model follows one file of each thing, apart from those in cases.
+fn World.may_get_file(self, thing: Thing) -> Bool {
+  @things[thing].path is none and not @is_returning(thing)
+}
 
 fn World.pick(self, pick: u8, suits: fn(Thing) -> Bool) -> Thing? {
   suited = Thing.all.filter(suits)
@@ -148,7 +161,7 @@ fn World.act(edit self, step: Step) {
       @place(thing, folder, with_description)
     }
     :restore(folder, with_description) => {
-      thing = @pick(step.pick, each => @things[each].path is none) else return
+      thing = @pick(step.pick, each => @may_get_file(each)) else return
       if @things[thing].has_been_seen { return @place(thing, folder, with_description) }
 
       // Nothing can be recognized until it has been seen with its description.
@@ -165,6 +178,9 @@ fn World.act(edit self, step: Step) {
     :toggle_outage => @has_outage = not @has_outage
     :erase => @erase(step.pick)
     :keep => @keep(step.pick)
+    :purge => @decide_case(step.pick, :purge)
+    :reinstate => @decide_case(step.pick, :reinstate)
+    :retire_archive => @retire_archive()
   }
 }
 
@@ -214,6 +230,47 @@ fn World.keep(edit self, pick: u8) {
 
   if @things[thing].fate is :referred { @things[thing].seen_at = [] }
   @spare(thing)
+}
+
+fn World.decide_case(edit self, pick: u8, decision: Decision) {
+  if @cases.is_empty() { return }
+  at = pick % @cases.size
+  Case { thing, found_at, .. } = @cases[at]
+  if decision is :reinstate and not @may_get_file(thing) { return }
+  exit_code = try_dmd("{decision.name} {number_of_case(found_at)}").exit_code
+  if decision is :purge and @is_held(thing) {
+    expect exit_code == 1
+  } else {
+    expect exit_code == 0
+    @cases[at].decision = decision
+  }
+}
+
+fn number_of_case(found_at: Str) -> Text {
+  shown = pending()
+  at = shown.find("  found at {found_at}") else panic("the status has been checked")
+  shown[at - 1].cut(':').0.trim_prefix("case ")
+}
+
+// The archive is lost for good, and an empty one is enrolled in its place.
+fn World.retire_archive(edit self) {
+  shown = dmd("status")
+  line = shown.lines().first_where(each => each.ends_with(": archive")) else panic("it's enrolled")
+  on_disk(disk => disk.remove_tree("archive"))
+  _ = dmd("retire {line.cut(':').0.trim_prefix("folder ")}")
+  put("archive/readme", "old calls")
+  _ = dmd("enroll archive")
+
+  @cases.retain(case => top_of(case.found_at) != "archive")
+  @suspect_folders = ["calls", "texts"]
+  for thing in Thing.all {
+    is_sought = thing.is_call() and not @is_condemned(thing)
+    edit modeled = @things[thing]
+    if modeled.path is some(path) and top_of(path) == "archive" { modeled.path = none }
+    if modeled.seen_at.is_empty() { continue }
+    modeled.seen_at.retain(seen => top_of(seen) != "archive")
+    if is_sought and modeled.seen_at.is_empty() { modeled.fate = :referred }
+  }
 }
 
 fn World.spare(edit self, thing: Thing) {
@@ -277,7 +334,8 @@ fn World.survey(edit self) {
 fn World.clear_out(edit self, thing: Thing) {
   path = @sighting(thing) else return
   fate = @things[thing].fate
-  has_to_go = fate is :approved or (fate is :doomed and @calls_of(thing).size == 1)
+  has_to_go = (fate is :approved or (fate is :doomed and @calls_of(thing).size == 1))
+    and not @calls_of(thing).any(call => @is_condemned(call) and @is_returning(call))
   if @is_held(thing) or not (fate is :erased or (has_to_go and not @has_outage)) { return }
   if fate is :erased { @cases.push(Case { thing, found_at: path }) }
   @things[thing].path = none
@@ -285,11 +343,43 @@ fn World.clear_out(edit self, thing: Thing) {
   expect read_file(path) is none
 }
 
+fn World.is_ready(self, case: Case) -> Bool {
+  @is_in_sight(case.found_at) and match case.decision {
+    :wait => false
+    :purge => not @is_held(case.thing)
+    :reinstate => true
+  }
+}
+
+// `homes` has where each case that's being reinstated puts its file.
+fn World.close_cases(edit self, homes: Map<Text, Text>) {
+  for case in @cases.filter(each => @is_ready(each)) {
+    @cases.retain(each => each != case)
+    if case.decision is :purge { continue }
+    @spare(case.thing)
+    @things[case.thing].path = homes[case.found_at]
+    @things[case.thing].seen_at.push_unique(homes[case.found_at])
+  }
+
+  for thing in Thing.all {
+    deleted = @deleted_calls_of(thing)
+    @things[thing].kept_despite.retain(call => deleted.has(call))
+    if @things[thing].fate is :doomed | :approved and not @has_lost_call(thing) { @spare(thing) }
+  }
+}
+
+fn home_of(found_at: Str) -> Text {
+  if found_at.contains("/.dmd/") { "texts/reinstated-{number_of_case(found_at)}" } else { found_at }
+}
+
 fn World.sweep(edit self) {
+  returning = @cases.filter(case => case.decision is :reinstate)
+  homes = Map.of(returning, case => (case.found_at, home_of(case.found_at)))
   result = try_dmd("sweep calls texts --grace 1h {if @has_outage { "" } else { "archive" }}")
   expect result.exit_code == if @has_outage { 3 } else { 0 }
   @survey()
   for thing in Thing.all { @clear_out(thing) }
+  @close_cases(homes)
   for thing in Thing.all {
     is_gone = @things[thing].path is none and not @cases.any(case => case.thing == thing)
     if is_gone and @is_condemned(thing) and not @has_outage { @things[thing].fate = :erased }
@@ -353,8 +443,12 @@ fn expect_agreement(lineage: Lineage, history: History) {
     world.sweep()
     for step in history {
       world.act(step)
-      world.sweep()
+      if not step.is_hurried { world.sweep() }
     }
+
+    world.sweep()
+    record = dmd("record")
+    expect not ["<", "/", "file-", "reinstated-"].any(part => record.contains(part))
   })
 }
 

@@ -39,6 +39,8 @@
   or still being written, or if it went while its folder was away or as another was retired.
 - A person is also asked if an undescribed copy of it was there before and still is, or if its inode
   or its contents are under another item's description. A described copy's contents don't count.
+- On a disk that keeps no times of creation, a folder counts as replaced once after any change to its
+  marker, even a chmod or a hard link, and on the first pass of a dmd that has this rule.
 - A held recording's deletion doesn't become final until its release.
 - `erase` on a recording has no grace period, and removes the recording's own files too. It also
   works on a recording that has no file in the watched folders.

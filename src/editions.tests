@@ -99,6 +99,26 @@ test "where nobody deletes, nothing is erased, and each lost call goes to a pers
   })
 }
 
+// The simulated disk keeps no times of creation, and uses an inode number again once it's free.
+test "a partial copy is noticed even if it has the folder's own inode numbers and stamp" {
+  with_center(() => {
+    var backup = back_up("calls")
+    restore(backup, :remove_and_unpack, is_slow: false)
+    expect sweep() == ""
+    original = inodes_of_folder()
+    backup.retain((name, _) => name != "a.wav")
+    restore(backup, :remove_and_unpack, is_slow: false)
+    expect inodes_of_folder() == original
+    expect sweep() == "referred a"
+  })
+}
+
+fn inodes_of_folder() -> List<Int?> {
+  var inodes = List<Int?>()
+  on_disk(disk => for path in ["calls", "calls/.dmd/id"] { inodes.push(disk.stat(path)?.inode) })
+  inodes
+}
+
 test "a reboot or another enrollment doesn't hide a deletion" {
   with_center(() => {
     delete("calls/a.wav")

@@ -1,6 +1,7 @@
 // A watched folder is known by a marker inside it, and not by its path. A mount point whose disk
 // is missing has no marker, so it can't pass for a folder that has been emptied.
 import codec
+import file_details
 import io
 import system { FsError, OpenFile }
 import unix
@@ -34,12 +35,14 @@ pub fn Root.open(path: Path) -> Root {
 fn edition_of(folder: io.Folder) -> Edition {
   stat = folder.stat() else fail folder.error("", :missing)
   file = folder.open(marker)
+
+  // Inode numbers are used again, so a disk with no times of creation needs another sign. Nothing
+  // writes to a marker, and a chmod that passes for a restore only sends recordings to a person.
+  created = time_of_creation(file.handle, folder, marker)
+    else file_details.metadata_of(file).changed.to_nanos()
   Edition {
     top: Inode { number: stat.inode, created: time_of_creation(folder.handle, folder, "") },
-    marker: Inode {
-      number: file.stat().inode,
-      created: time_of_creation(file.handle, folder, marker),
-    },
+    marker: Inode { number: file.stat().inode, created },
     stamp: read_stamp(folder),
   }
 }

@@ -42,8 +42,8 @@ pub data Sighting { stat: io.Stat, contents: Contents }
 // A description file, whose description is none if it isn't valid.
 pub data Sidecar { stat: io.Stat, description: Description? }
 
-// What tells a watched folder from a copy of it. A device's number may change at a reboot, and a
-// time of change with a chmod, so neither is here.
+// What tells a watched folder from a copy of it. A device's number may change at a reboot, so it
+// isn't here.
 pub data Edition {
   top: Inode,
   marker: Inode,

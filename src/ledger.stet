@@ -1,4 +1,6 @@
 // Everything that the program remembers. It's saved as one value, so it changes all at once.
+part proofs/ledger
+
 import bytes { Bytes }
 import ./description { Description, Id, Kind }
 import ./record { Entry, Event, Signature }
@@ -110,8 +112,52 @@ pub fn Ledger.unseen_sources(self) -> Set<Id> {
   Set.of(with_file.flat_map(id => @ancestry(id).keys().filter(each => not @items.has(each))))
 }
 
-spec fn Ledger.names_source(self, child: Id, source: Id) -> Bool {
+pub spec fn Ledger.names_source(self, child: Id, source: Id) -> Bool {
   @items.get(child) is some(item) and item.sources.has(source)
+}
+
+spec data Chain { ids: List<Id> }
+
+// Whether a chain leads from `id` to `origin`, and each of its items names the next as a source.
+spec fn Ledger.is_chain(self, chain: Chain, id: Id, origin: Id) -> Bool {
+  chain.ids.size > 0
+    and chain.ids[0] == id
+    and chain.ids[chain.ids.size - 1] == origin
+    and every at in 1..chain.ids.size { @names_source(chain.ids[at - 1], chain.ids[at]) }
+}
+
+// Whether `id` is `origin`, or was made from it at any depth.
+pub spec fn Ledger.derives_from(self, id: Id, origin: Id) -> Bool {
+  opaque
+  any chain: Chain { @is_chain(chain, id, origin) }
+}
+
+pub spec fn Ledger.is_under_hold(self, id: Id) -> Bool {
+  any held: Id { @holds.has(held) and @derives_from(id, held) }
+}
+
+// A source that nothing describes may be a call.
+pub spec fn Ledger.may_be_call(self, id: Id) -> Bool {
+  @items.get(id)?.kind is none | some(:recording)
+}
+
+pub spec fn Ledger.has_several_calls(self, id: Id) -> Bool {
+  any one: Id, other: Id {
+    one != other
+      and @may_be_call(one)
+      and @may_be_call(other)
+      and @derives_from(id, one)
+      and @derives_from(id, other)
+  }
+}
+
+// It's due and isn't held, and either a person has agreed, or it has one call and had one when it
+// fell due.
+pub spec fn Ledger.is_cleared_to_go(self, id: Id) -> Bool {
+  @items.get(id) is some(item)
+    and not @is_under_hold(id)
+    and (item.stage is :approved
+      or (item.stage is :due and not item.was_shared and not @has_several_calls(id)))
 }
 
 // Returns `id` and all that it derives from. Descriptions may form a cycle.
@@ -121,9 +167,14 @@ pub fn Ledger.ancestry(self, id: Id) -> Set<Id> {
     if result.has(child) and @names_source(child, source) { result.has(source) }
   }
 
+  claim every origin: Id { result.has(origin) == @derives_from(id, origin) }
+
+  proof derives_from_itself(self, id)
   var found = Set<Id>(), pending: List<Id> = [id]
   _ = found.add(id)
   while pending.pop() is some(next) {
+    invariant every each in pending { found.has(each) }
+    invariant every each in found { @derives_from(id, each) }
     invariant every child: Id, parent: Id {
       if found.has(child) and @names_source(child, parent) {
         found.has(parent) or pending.has(child)
@@ -132,14 +183,23 @@ pub fn Ledger.ancestry(self, id: Id) -> Set<Id> {
 
     item = @items.get(next) else continue
     for source in item.sources {
+      invariant every each in pending { found.has(each) }
+      invariant every each in found { @derives_from(id, each) }
       invariant every child: Id, parent: Id {
         if found.has(child) and @names_source(child, parent) {
           found.has(parent) or pending.has(child) or (child == next and _rest.has(parent))
         }
       }
 
+      proof derives_from_source(self, id, next, source)
       if found.add(source) { pending.push(source) }
     }
+  }
+
+  prove every origin: Id {
+    if @derives_from(id, origin) { found.has(origin) }
+  } by {
+    closed_set_has_origin(self, found, id, origin)
   }
 
   found
@@ -161,6 +221,17 @@ pub fn Ledger.calls_of(self, id: Id) -> List<Id> {
     if @items.get(each) is some(item) and item.kind is :recording { result.has(each) }
   }
 
+  claim if @has_several_calls(id) { result.size > 1 }
+
+  // Nothing else is counted, or an item of one call would wait for a person.
+  claim every call in result {
+    @derives_from(id, call) and (@may_be_call(call) or @items.get(id)?.was_shared == true)
+  }
+
+  claim every j in 0..result.size {
+    every i in 0..j { result[i] != result[j] }
+  }
+
   @ancestry(id).keys().filter(each => {
     source = @items.get(each) else return true
     source.is_recording() or (source.is_presumed and @items.get(id)?.was_shared == true)
@@ -168,7 +239,11 @@ pub fn Ledger.calls_of(self, id: Id) -> List<Id> {
 }
 
 // A hold covers everything that derives from the item.
-pub fn Ledger.is_held(self, id: Id) -> Bool { @ancestry(id).any(each => @holds.has(each)) }
+pub fn Ledger.is_held(self, id: Id) -> Bool {
+  claim result == @is_under_hold(id)
+
+  @ancestry(id).any(each => @holds.has(each))
+}
 
 pub fn Ledger.verdict(self, id: Id) -> Verdict {
   claim if result is :remove | :quarantine {
@@ -178,6 +253,11 @@ pub fn Ledger.verdict(self, id: Id) -> Verdict {
   claim if result is :remove {
     @items[id].stage is :approved or (@items[id].stage is :due and @calls_of(id).size <= 1)
   }
+
+  claim if result is :remove | :quarantine { not @is_under_hold(id) }
+  claim if result is :remove and @has_several_calls(id) { @items[id].stage is :approved }
+  claim if @is_cleared_to_go(id) { result is :remove }
+  claim (result is :quarantine) == (@items[id].stage is :erased and not @is_under_hold(id))
 
   rules.verdict(Standing {
     stage: @items[id].stage,

@@ -136,6 +136,19 @@ pub spec fn Ledger.is_under_hold(self, id: Id) -> Bool {
   any held: Id { @holds.has(held) and @derives_from(id, held) }
 }
 
+pub spec fn Ledger.stage_of(self, id: Id) -> Stage? { @items.get(id)?.stage }
+
+// Whether this is a call whose deletion is final.
+pub spec fn Ledger.was_deleted(self, id: Id) -> Bool {
+  @items.get(id) is some(item)
+    and (item.kind is :recording or item.is_presumed)
+    and item.stage is :due | :approved | :erased
+}
+
+pub spec fn Ledger.is_returning(self, id: Id) -> Bool {
+  any _, case in @cases { case.step is :put_back and case.items.has(id) }
+}
+
 // A source that nothing describes may be a call.
 pub spec fn Ledger.may_be_call(self, id: Id) -> Bool {
   @items.get(id)?.kind is none | some(:recording)
@@ -280,6 +293,10 @@ fn Ledger.is_deleted_call(self, id: Id) -> Bool {
 }
 
 pub fn Ledger.deleted_calls_of(self, id: Id) -> List<Id> {
+  claim every call: Id {
+    result.has(call) == (@derives_from(id, call) and @was_deleted(call))
+  }
+
   @ancestry(id).keys().filter(each => @is_deleted_call(each))
 }
 
@@ -339,6 +356,8 @@ pub fn Ledger.occupied_cells(self, survey: Survey) -> Set<Place> {
 
 // The items that a person has said to reinstate, and whose files are still in quarantine.
 pub fn Ledger.returning(self) -> Set<Id> {
+  claim every id: Id { result.has(id) == @is_returning(id) }
+
   Set.of(@cases.values().filter(case => case.step is :put_back).flat_map(case => case.items))
 }
 

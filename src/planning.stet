@@ -11,6 +11,55 @@ pub data Plan {
   troubles: List<Text> = [],
 }
 
+// The survey saw everything, and each item that this file may be has to go.
+spec fn is_due(file: Match, ledger: Ledger, survey: Survey) -> Bool {
+  survey.faults.is_empty()
+    and (every folder, _ in ledger.folders { survey.folders.has(folder) })
+    and not file.owners.is_empty()
+    and every id in file.owners {
+      ledger.is_cleared_to_go(id) and not may_be_reprieved(id, ledger)
+    }
+}
+
+spec fn may_be_reprieved(id: Id, ledger: Ledger) -> Bool {
+  any origin: Id {
+    ledger.is_returning(origin)
+      and (origin == id or (ledger.derives_from(id, origin) and ledger.was_deleted(origin)))
+  }
+}
+
+spec fn has_come_back(file: Match, ledger: Ledger) -> Bool {
+  not file.owners.is_empty() and every id in file.owners {
+    ledger.stage_of(id) is some(:erased) and not ledger.is_under_hold(id)
+  }
+}
+
+// It's still being written, or it may be the last copy of an item that has to stay.
+spec fn has_to_wait(file: Match, ledger: Ledger) -> Bool {
+  file.contents.is_being_written
+    or (file.contents.fingerprint is some(fingerprint) and is_wanted(fingerprint, ledger))
+}
+
+spec fn is_wanted(fingerprint: Fingerprint, ledger: Ledger) -> Bool {
+  any id, item in ledger.items {
+    (item.fingerprints.has(fingerprint)
+        or item.spots.any(spot => spot.contents.fingerprint == fingerprint))
+      and (ledger.is_under_hold(id) or not (item.stage is :erased or ledger.is_cleared_to_go(id)))
+  }
+}
+
+// What has to go is chosen unless there's a reason to wait, and then the plan has trouble to
+// report.
+spec fn is_dealt_with(file: Match, chosen: Plan, ledger: Ledger, survey: Survey) -> Bool {
+  if not is_due(file, ledger, survey) and not has_come_back(file, ledger) { return true }
+  if has_to_wait(file, ledger) and not chosen.troubles.is_empty() { return true }
+  if has_come_back(file, ledger) or file.basis is :uncertain {
+    chosen.quarantines.has(file)
+  } else {
+    chosen.removals.has(file)
+  }
+}
+
 pub fn plan(ledger: Ledger, matches: [Match], survey: Survey) -> Plan {
   claim if not result.removals.is_empty() {
     survey.faults.is_empty() and every id, _ in ledger.folders { survey.folders.has(id) }
@@ -24,12 +73,40 @@ pub fn plan(ledger: Ledger, matches: [Match], survey: Survey) -> Plan {
     every id in file.owners { ledger.verdict(id) is :remove | :quarantine }
   }
 
+  claim every file in result.removals + result.quarantines { matches.has(file) }
+
+  // The harm: nothing that's held is touched, and nothing of several calls goes unless approved.
+  claim every file in result.removals + result.quarantines {
+    every id in file.owners { not ledger.is_under_hold(id) }
+  }
+
+  claim every file in result.removals {
+    every id in file.owners {
+      ledger.items[id].stage is :approved
+        or (ledger.items[id].stage is :due and not ledger.has_several_calls(id))
+    }
+  }
+
+  claim every file in matches { is_dealt_with(file, result, ledger, survey) }
+
   is_complete = ledger.is_covered_by(survey)
   candidates = matches.filter(file => file.owners.any(id => ledger.items[id].is_condemned()))
   protected = last_copies(ledger, matches, candidates, survey)
   returning = ledger.returning()
   var chosen = Plan {}
-  for file in candidates {
+  for at, file in candidates {
+    invariant every done in candidates[..at] { is_dealt_with(done, chosen, ledger, survey) }
+
+    verdicts = file.owners.map(id => ledger.verdict(id))
+    prove if is_due(file, ledger, survey) { is_complete }
+    prove if is_due(file, ledger, survey) {
+      every n in 0..verdicts.size { verdicts[n] is :remove }
+    }
+
+    prove if has_come_back(file, ledger) {
+      every n in 0..verdicts.size { verdicts[n] is :quarantine }
+    }
+
     facts = FileFacts {
       is_certain: file.basis is not :uncertain,
       may_be_last_copy: file.contents.fingerprint is some(fingerprint)
@@ -41,8 +118,10 @@ pub fn plan(ledger: Ledger, matches: [Match], survey: Survey) -> Plan {
       is_complete,
     }
 
+    prove if is_due(file, ledger, survey) { not facts.may_be_reprieved }
+    prove if facts.may_be_last_copy { has_to_wait(file, ledger) }
     name = ledger.name_of(file.place)
-    match rules.action(file.owners.map(id => ledger.verdict(id)), facts) {
+    match rules.action(verdicts, facts) {
       :leave => {}
       :remove => chosen.removals.push(file)
       :quarantine => chosen.quarantines.push(file)
@@ -50,6 +129,14 @@ pub fn plan(ledger: Ledger, matches: [Match], survey: Survey) -> Plan {
       :report_conflict =>
         chosen.troubles.push("{name} matches both something erased and something kept")
     }
+
+    prove is_dealt_with(file, chosen, ledger, survey)
+  }
+
+  prove every file in matches {
+    if is_due(file, ledger, survey) or has_come_back(file, ledger) { candidates.has(file) }
+  } by {
+    prove if not file.owners.is_empty() { file.owners.has(file.owners[0]) }
   }
 
   chosen
@@ -63,6 +150,8 @@ fn last_copies(
   candidates: [Match],
   survey: Survey,
 ) -> Set<Fingerprint> {
+  claim every fingerprint in result { is_wanted(fingerprint, ledger) }
+
   var holders = Map<Fingerprint, Set<Id>>()
   for fingerprint in candidates.filter_map(file => file.contents.fingerprint) {
     holders[fingerprint] = Set()

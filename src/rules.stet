@@ -113,6 +113,9 @@ pub fn action(owners: [Verdict], file: FileFacts) -> Action {
       and not file.may_be_reprieved
       and every owner in owners { owner is :remove })
   claim if is_free and every owner in owners { owner is :quarantine } { result is :quarantine }
+  claim if is_free and file.is_complete and not file.may_be_reprieved {
+    if every owner in owners { owner is :remove } { result is :remove | :quarantine }
+  }
 
   if owners.any(owner => owner is :hold | :ask) or owners.all(owner => owner is :leave) {
     return :leave

@@ -5,4 +5,5 @@ limits src/main.stet
   may edit args
   only src/folders may use io.Folder.remove, io.Folder.rename_new
   only src/erasing may use src/folders.Roots.remove_surveyed
-  only src/erasing, src/quarantine may use src/folders.Roots.remove, src/folders.Roots.move
+  only src/erasing, src/quarantine may use src/folders.Roots.remove_description
+  only src/quarantine may use src/folders.Roots.remove, src/folders.Roots.move

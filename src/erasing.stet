@@ -66,9 +66,7 @@ fn remove_descriptions(
     if ledger.items[id].fingerprints.is_empty() { continue }
     owners[place.sidecar()] = id
     {
-      roots.check_is(place, none)
-      roots.check_is(place.sidecar(), sidecar.stat)
-      roots.remove(place.sidecar())
+      roots.remove_description(place, survey)
       removed.push(place.sidecar())
     } catch e {
       troubles.push("can't remove {e.unquoted()}")

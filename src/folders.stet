@@ -131,6 +131,15 @@ pub fn Roots.remove_surveyed(self, place: Place, survey: Survey) {
   @remove(aside)
 }
 
+// Removes the description that the survey saw for a place, unless a file has come to that place. An
+// earlier step of the same pass may have removed it already.
+pub fn Roots.remove_description(self, place: Place, survey: Survey) {
+  @check_is(place, none)
+  if not @has(place.sidecar()) { return }
+  @check_is(place.sidecar(), survey.sidecars[place].stat)
+  @remove(place.sidecar())
+}
+
 // One sync covers all of a folder's changes. Returns the places whose folder was synced.
 pub fn Roots.sync_parents(self, places: [Place], edit troubles: List<Text>) -> Set<Place> {
   var durable = Set<Place>()

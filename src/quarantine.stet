@@ -139,8 +139,7 @@ fn purge(case: Case, is_in_cell: Bool, roots: Roots, survey: Survey) {
 
   sidecar = survey.sidecars.get(case.place) else return
   if sidecar.description is some(found) and case.items.has(found.id) and not roots.has(case.place) {
-    roots.check_is(case.place.sidecar(), sidecar.stat)
-    roots.remove(case.place.sidecar())
+    roots.remove_description(case.place, survey)
   }
 }
 

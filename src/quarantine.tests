@@ -107,6 +107,34 @@ test "a hold stops a purge, even one that was already asked for" {
   })
 }
 
+test "two cases that share a description can be purged in one pass" {
+  after_erasure(() => {
+    for _ in 0..2 {
+      put_item("calls/a.wav", "a")
+      _ = sweep()
+    }
+
+    for case in [1, 2] { _ = dmd("purge {case}") }
+    expect sweep() == "purged a, purged a" and read_file("calls/a.wav.lineage.json") is none
+  })
+}
+
+test "a purge that takes a due item's description with it is no trouble" {
+  after_erasure(() => {
+    for folder in ["calls", "texts"] {
+      put_item("{folder}/a.wav", "a")
+      _ = sweep()
+    }
+
+    _ = dmd("reinstate 1")
+    _ = sweep()
+    delete("calls/a.wav")
+    expect sweep() == "missing a" and sweep_after(1h) == "deleted a"
+    _ = dmd("purge 2")
+    expect sweep() == "purged a" and pending() == []
+  })
+}
+
 test "a file that's only probably a dependent is quarantined, and not removed" {
   with_center(() => {
     if each(false, true) {

@@ -89,8 +89,28 @@ pub fn Ledger.accepts(self, description: Description) -> Bool {
   item.is_presumed or item.is_recording() == (description.kind is :recording)
 }
 
+// What descriptions can do to an item. A new one is live, and a recording gains no sources.
+pub spec fn is_learned(before: Item?, after: Item?) -> Bool {
+  was = before else return after is none or after?.stage == :live
+  item = after else return false
+  (item.stage, item.spots, item.missing_at, item.is_presumed)
+      == (was.stage, was.spots, was.missing_at, was.is_presumed)
+    and (every source in was.sources { item.sources.has(source) })
+    and (was.is_presumed or item.kind == was.kind)
+    and (not is_plain_recording(was) or is_plain_recording(item))
+}
+
+// A call that was only presumed may be described as anything, and so be given sources.
+pub spec fn is_plain_recording(item: Item) -> Bool {
+  item.kind is :recording
+    and not item.is_presumed
+    and every source: Id { not item.sources.has(source) }
+}
+
 // Sources are only ever added, so restoring an old description can't hide one.
 pub fn Ledger.learn(edit self, description: Description) {
+  claim every id: Id { is_learned((old self).items.get(id), @items.get(id)) }
+
   if not @accepts(description) { return }
   edit item = @items.get_or_insert_by(description.id, () => Item { kind: description.kind })
   if item.is_presumed { item.kind = description.kind }
@@ -132,6 +152,29 @@ pub spec fn Ledger.derives_from(self, id: Id, origin: Id) -> Bool {
   any chain: Chain { @is_chain(chain, id, origin) }
 }
 
+pub spec fn Ledger.has_lineage_of(self, other: Ledger) -> Bool {
+  every child: Id, source: Id {
+    @names_source(child, source) == other.names_source(child, source)
+  }
+}
+
+// The same items, of the same kinds and sources, though they may be at other stages.
+pub spec fn Ledger.has_items_of(self, other: Ledger) -> Bool {
+  @has_lineage_of(other) and every id: Id {
+    @items.get(id)?.kind == other.items.get(id)?.kind
+      and @items.get(id)?.is_presumed == other.items.get(id)?.is_presumed
+  }
+}
+
+// The same items, which were also last seen in the same places and kept in spite of the same calls.
+pub spec fn Ledger.has_history_of(self, other: Ledger) -> Bool {
+  @has_items_of(other) and every id: Id {
+    @items.get(id)?.spots == other.items.get(id)?.spots
+      and @items.get(id)?.missing_at == other.items.get(id)?.missing_at
+      and @items.get(id)?.outlives == other.items.get(id)?.outlives
+  }
+}
+
 pub spec fn Ledger.is_under_hold(self, id: Id) -> Bool {
   any held: Id { @holds.has(held) and @derives_from(id, held) }
 }
@@ -143,6 +186,13 @@ pub spec fn Ledger.was_deleted(self, id: Id) -> Bool {
   @items.get(id) is some(item)
     and (item.kind is :recording or item.is_presumed)
     and item.stage is :due | :approved | :erased
+}
+
+// Whether it derives from a deleted call that nobody has kept it in spite of.
+pub spec fn Ledger.is_bereft(self, id: Id) -> Bool {
+  @items.get(id) is some(item) and any call: Id {
+    @derives_from(id, call) and @was_deleted(call) and not item.outlives.has(call)
+  }
 }
 
 pub spec fn Ledger.is_returning(self, id: Id) -> Bool {
@@ -281,10 +331,16 @@ pub fn Ledger.verdict(self, id: Id) -> Verdict {
 
 // The live items that derive from a deleted recording, and that nobody has chosen to keep.
 pub fn Ledger.orphans(self) -> List<Id> {
+  claim every id: Id {
+    result.has(id) == (@stage_of(id) == :live and @is_bereft(id))
+  }
+
   @items.keys().filter(id => @items[id].stage is :live and @has_lost_call(id))
 }
 
 fn Ledger.has_lost_call(self, id: Id) -> Bool {
+  claim if @items.has(id) { result == @is_bereft(id) }
+
   @deleted_calls_of(id).any(call => not @items[id].outlives.has(call))
 }
 
@@ -302,7 +358,21 @@ pub fn Ledger.deleted_calls_of(self, id: Id) -> List<Id> {
 
 // Carries the deletions that have just become final through to their dependents.
 pub fn Ledger.condemn_orphans(edit self, now: Moment) {
-  for id in @orphans() {
+  spec was = old self
+
+  claim @has_history_of(was)
+  claim every id: Id {
+    is_orphan = was.stage_of(id) == :live and was.is_bereft(id)
+    @stage_of(id) == if is_orphan { some(Stage.due) } else { was.stage_of(id) }
+  }
+
+  orphans = @orphans()
+  for at, id in orphans {
+    invariant @has_history_of(was)
+    invariant every each: Id {
+      @stage_of(each) == if orphans[..at].has(each) { some(Stage.due) } else { was.stage_of(each) }
+    }
+
     @items[id].stage = :due
     @items[id].was_shared = @calls_of(id).size > 1
     if @items[id].was_shared and not @items[id].spots.is_empty() { @note(now, :referred, id) }
@@ -311,22 +381,69 @@ pub fn Ledger.condemn_orphans(edit self, now: Moment) {
 
 // Lets an item stay until another of its calls is deleted.
 pub fn Ledger.spare(edit self, id: Id) {
+  claim @has_lineage_of(old self)
+  claim every other: Id {
+    other == id or identical(@items.get(other), (old self).items.get(other))
+  }
+
+  claim @items.get(id) is some(item)
+    and (old self).items.get(id) is some(before)
+    and item.stage is :live
+    and not item.is_presumed
+    and (item.kind, item.spots, item.missing_at) == (before.kind, before.spots, before.missing_at)
+    and every call in item.outlives { @was_deleted(call) }
+
   @items[id].stage = :live
   @items[id].had_files = false
   @items[id].is_presumed = false
   @items[id].outlives = @deleted_calls_of(id)
 }
 
+// What `reprieve` does to one item, where `later` is the ledger that it leaves.
+pub spec fn Ledger.is_reprieved(self, id: Id, later: Ledger) -> Bool {
+  item = @items.get(id) else return true
+  after = later.items.get(id) else return false
+  is_called_off = item.stage is :due | :approved and not @was_deleted(id) and not @is_bereft(id)
+  after.stage == (if is_called_off { Stage.live } else { item.stage })
+    and (every call in after.outlives { @was_deleted(call) })
+    and after.spots == item.spots
+    and after.missing_at == item.missing_at
+}
+
 // Calls off what's still due on account of a recording that has since been reinstated. If that's
 // deleted again, it's a new deletion, which nothing has been kept in spite of.
 pub fn Ledger.reprieve(edit self) {
-  for id in @items.keys() {
+  spec was = old self
+
+  claim @has_items_of(was)
+  claim every id: Id { was.is_reprieved(id, self) }
+
+  ids = @items.keys()
+  for at, id in ids {
+    invariant @has_items_of(was)
+    invariant every each: Id { @was_deleted(each) == was.was_deleted(each) }
+    invariant every each: Id {
+      if ids[..at].has(each) {
+        was.is_reprieved(each, self)
+      } else {
+        identical(@items.get(each), was.items.get(each))
+      }
+    }
+
+    prove not ids[..at].has(id)
     @items[id].outlives = @items[id].outlives.filter(call => @is_deleted_call(call))
+    prove @has_items_of(was)
+    prove every each: Id { @was_deleted(each) == was.was_deleted(each) }
+    prove @is_bereft(id) == was.is_bereft(id)
     if @items[id].stage is :due | :approved
         and not @items[id].is_call()
         and not @has_lost_call(id) {
       @spare(id)
     }
+
+    prove every each: Id { @was_deleted(each) == was.was_deleted(each) }
+
+    prove was.is_reprieved(id, self)
   }
 }
 

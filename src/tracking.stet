@@ -1,42 +1,178 @@
 // Brings the ledger up to date with a survey.
 import ./description { Id }
 import ./editions
-import ./ledger { Item, Ledger, Spot }
+import ./ledger { Item, Ledger, Spot, derives_from_itself, is_learned }
 import ./matching { Match }
 import ./rules { Evidence, Stage }
 import ./survey { Fingerprint, Identity, Survey }
 
 // Returns the survey's files that belong to an item.
 pub fn track(edit ledger: Ledger, survey: Survey, grace: Duration) -> List<Match> {
-  for id, name in survey.folders { ledger.folders[id] = name }
-  ledger.outages.extend(ledger.folders.keys().filter(id => not survey.folders.has(id)))
-  replaced = editions.note_replacements(edit ledger, survey)
-  ledger.outages.extend(replaced.keys())
-  for _, sidecar in survey.sidecars {
-    if sidecar.description is some(description) { ledger.learn(description) }
+  spec was = old ledger
+
+  // Whatever is due is a deleted call, or derives from one.
+  claim every id: Id {
+    if ledger.stage_of(id) is some(:due | :approved) { has_deleted_call(ledger, id) }
   }
 
+  // An item only falls due when its own grace period is over, or one of its calls was deleted.
+  claim every id: Id {
+    if ledger.stage_of(id) == :due and was.stage_of(id) != :due {
+      has_waited(was.stage_of(id), survey, grace) or has_deleted_source(ledger, id)
+    }
+  }
+
+  // When a deletion becomes final, every dependent falls due, if it wasn't already. One that also
+  // derives from a call that was deleted earlier may count as having come too late instead.
+  claim every id: Id, call: Id {
+    if was.stage_of(call) is some(:missing(_))
+        and ledger.was_deleted(call)
+        and ledger.derives_from(id, call) {
+      ledger.stage_of(id) is not some(:live)
+    }
+  }
+
+  claim every id: Id {
+    if ledger.stage_of(id) == :erased and was.stage_of(id) != :erased {
+      ledger.items.get(id)?.kind == :recording or has_earlier_deletion(ledger, id, was)
+    }
+  }
+
+  // No dependent of an earlier deletion is overlooked either.
+  claim every id: Id, call: Id {
+    if was.was_deleted(call) and ledger.derives_from(id, call) and ledger.stage_of(id) == :live {
+      ledger.items[id].outlives.has(call)
+    }
+  }
+
+  claim every id: Id {
+    if ledger.stage_of(id) == :approved { was.stage_of(id) == :approved }
+  }
+
+  replaced = note_folders(edit ledger, survey)
+  learn_descriptions(edit ledger, survey)
   matches = matching.match_files(ledger, survey)
   files = Files.of(matches)
   recognize_imports(edit ledger, files)
   learn_versions(edit ledger, matches)
-  ledger.reprieve()
-
-  // What derives from a recording that was deleted before this survey has come too late.
-  for id in ledger.orphans() { ledger.items[id].stage = :erased }
-
-  is_complete = ledger.is_covered_by(survey)
-  for id in ledger.items.keys() {
-    follow(edit ledger, id, files, survey, replaced, is_complete, grace)
+  spec learned = ledger
+  prove every id: Id {
+    learned.stage_of(id) == was.stage_of(id)
+      or (was.stage_of(id) is none | some(:live)
+        and (learned.stage_of(id) == :live
+          or (learned.stage_of(id) == :erased and learned.items.get(id)?.kind == :recording)))
   }
 
-  if is_complete { ledger.outages = Set() }
+  ledger.reprieve()
+  spec reprieved = ledger
+  prove every id: Id { reprieved.was_deleted(id) == learned.was_deleted(id) }
+  prove every id: Id {
+    reprieved.stage_of(id) == learned.stage_of(id)
+      or (reprieved.stage_of(id) == :live and learned.stage_of(id) is some(:due | :approved))
+  }
+
+  prove every id: Id {
+    if reprieved.stage_of(id) is some(:due | :approved) { has_deleted_call(learned, id) }
+  } by {
+    derives_from_itself(learned, id)
+  }
+
+  mark_late(edit ledger)
+  follow_all(edit ledger, files, survey, replaced, grace)
+  spec followed = ledger
+  prove every id: Id {
+    if learned.was_deleted(id) { followed.was_deleted(id) }
+  }
+
   ledger.condemn_orphans(survey.ended)
-  for id, _ in files.by_owner {
-    if ledger.items[id].stage is :due | :approved { ledger.items[id].had_files = true }
+  note_due_files(edit ledger, files)
+  prove ledger.has_lineage_of(learned)
+  prove ledger.has_lineage_of(reprieved)
+  prove ledger.has_lineage_of(followed)
+  prove every id: Id {
+    if followed.was_deleted(id) { ledger.was_deleted(id) }
+  }
+
+  prove every id: Id {
+    if followed.stage_of(id) == :live and followed.is_bereft(id) { has_deleted_source(ledger, id) }
+  }
+
+  prove every id: Id {
+    if reprieved.is_bereft(id) { has_earlier_deletion(ledger, id, was) }
   }
 
   matches
+}
+
+// Whether a recording at this stage has been missing for the whole grace period.
+spec fn has_waited(stage: Stage?, survey: Survey, grace: Duration) -> Bool {
+  stage is some(:missing(since)) and survey.started - since >= grace
+}
+
+spec fn has_deleted_call(ledger: Ledger, id: Id) -> Bool {
+  any call: Id { ledger.derives_from(id, call) and ledger.was_deleted(call) }
+}
+
+spec fn has_earlier_deletion(ledger: Ledger, id: Id, was: Ledger) -> Bool {
+  any call: Id {
+    ledger.derives_from(id, call)
+      and ledger.was_deleted(call)
+      and was.stage_of(call) is not some(:missing(_))
+  }
+}
+
+spec fn has_deleted_source(ledger: Ledger, id: Id) -> Bool {
+  any call: Id {
+    call != id and ledger.derives_from(id, call) and ledger.was_deleted(call)
+  }
+}
+
+// Returns the folders that have been replaced, each with the stamp that its copy has.
+fn note_folders(edit ledger: Ledger, survey: Survey) -> Map<Text, Int> {
+  for id, name in survey.folders { ledger.folders[id] = name }
+  ledger.outages.extend(ledger.folders.keys().filter(id => not survey.folders.has(id)))
+  replaced = editions.note_replacements(edit ledger, survey)
+  ledger.outages.extend(replaced.keys())
+  replaced
+}
+
+fn learn_descriptions(edit ledger: Ledger, survey: Survey) {
+  claim every id: Id { is_learned((old ledger).items.get(id), ledger.items.get(id)) }
+
+  for _, sidecar in survey.sidecars {
+    if sidecar.description is some(description) { ledger.learn(description) }
+  }
+}
+
+// What derives from a recording that was deleted before this survey has come too late.
+fn mark_late(edit ledger: Ledger) {
+  spec was = old ledger
+
+  claim ledger.has_history_of(was)
+  claim every id: Id {
+    is_late = was.stage_of(id) == :live and was.is_bereft(id)
+    ledger.stage_of(id) == if is_late { some(Stage.erased) } else { was.stage_of(id) }
+  }
+
+  orphans = ledger.orphans()
+  for at, id in orphans {
+    invariant ledger.has_history_of(was)
+    invariant every each: Id {
+      ledger.stage_of(each)
+        == if orphans[..at].has(each) { some(Stage.erased) } else { was.stage_of(each) }
+    }
+
+    ledger.items[id].stage = :erased
+  }
+}
+
+fn note_due_files(edit ledger: Ledger, files: Files) {
+  claim ledger.has_history_of(old ledger)
+  claim every id: Id { ledger.stage_of(id) == (old ledger).stage_of(id) }
+
+  for id, _ in files.by_owner {
+    if ledger.items[id].stage is :due | :approved { ledger.items[id].had_files = true }
+  }
 }
 
 // The matched files, with their positions by each thing that they're looked up by.
@@ -109,6 +245,55 @@ fn may_have_been_cleared(item: Item, spot: Spot, replaced: Map<Text, Int>) -> Bo
   replaced.get(spot.place.folder) is some(copied_at) and copied_at < item.missing_at
 }
 
+// What following an item can do to it.
+spec fn is_fair_step(was: Item, item: Item, survey: Survey, grace: Duration) -> Bool {
+  item.outlives == was.outlives
+    and (item.stage == was.stage
+      or (was.kind is :recording
+        and was.stage is :live | :missing(_) | :unclear(_)
+        and match item.stage {
+          :live => was.stage is not :missing(_)
+          :missing(_) | :unclear(_) => true
+          :due => has_waited(was.stage, survey, grace)
+          :approved | :erased => false
+        }))
+}
+
+fn follow_all(
+  edit ledger: Ledger,
+  files: Files,
+  survey: Survey,
+  replaced: Map<Text, Int>,
+  grace: Duration,
+) {
+  spec was = old ledger
+
+  claim ledger.has_items_of(was)
+  claim every id: Id {
+    if was.items.get(id) is some(before) and ledger.items.get(id) is some(item) {
+      is_fair_step(before, item, survey, grace)
+    }
+  }
+
+  is_complete = ledger.is_covered_by(survey)
+  ids = ledger.items.keys()
+  for at, id in ids {
+    invariant every each: Id {
+      if not ids[..at].has(each) { identical(ledger.items.get(each), was.items.get(each)) }
+    }
+
+    invariant every each in ids[..at] {
+      if was.items.get(each) is some(before) and ledger.items.get(each) is some(item) {
+        is_fair_step(before, item, survey, grace)
+      }
+    }
+
+    follow(edit ledger, id, files, survey, replaced, is_complete, grace)
+  }
+
+  if is_complete { ledger.outages = Set() }
+}
+
 fn follow(
   edit ledger: Ledger,
   id: Id,
@@ -118,6 +303,17 @@ fn follow(
   is_complete: Bool,
   grace: Duration,
 ) {
+  spec was = old ledger
+
+  claim ledger.has_items_of(was)
+  claim every other: Id {
+    other == id or identical(ledger.items.get(other), was.items.get(other))
+  }
+
+  claim was.items.get(id) is some(before)
+    and ledger.items.get(id) is some(after)
+    and is_fair_step(before, after, survey, grace)
+
   item = ledger.items[id]
   own_before = item.spots.filter(spot => not spot.is_spare)
   found = files.spots_of(id, item.spots)
@@ -186,6 +382,9 @@ fn advance(edit ledger: Ledger, id: Id, stage: Stage, now: Moment) {
 
 // The start of a file, such as a bare header, is no version of it: other files begin the same way.
 fn learn_versions(edit ledger: Ledger, matches: [Match]) {
+  claim ledger.has_history_of(old ledger)
+  claim every id: Id { ledger.stage_of(id) == (old ledger).stage_of(id) }
+
   for file in matches {
     if file.basis is not :described or file.contents.is_being_written { continue }
     fingerprint = file.contents.fingerprint else continue
@@ -195,6 +394,16 @@ fn learn_versions(edit ledger: Ledger, matches: [Match]) {
 
 // A restore may import an erased recording under a new id.
 fn recognize_imports(edit ledger: Ledger, files: Files) {
+  spec was = old ledger
+
+  claim ledger.has_history_of(was)
+  claim every id: Id {
+    ledger.stage_of(id) == was.stage_of(id)
+      or (was.stage_of(id) == :live
+        and ledger.stage_of(id) == :erased
+        and was.items.get(id)?.kind == :recording)
+  }
+
   var erased = Set<Fingerprint>()
   for _, item in ledger.items {
     if item.is_recording() and item.is_condemned() { erased.extend(item.fingerprints) }

@@ -1,6 +1,6 @@
 part of ledger
 
-proof fn derives_from_itself(ledger: Ledger, id: Id) {
+pub proof fn derives_from_itself(ledger: Ledger, id: Id) {
   claim ledger.derives_from(id, id)
 
   prove ledger.is_chain(Chain { ids: [id] }, id, id)
@@ -24,10 +24,26 @@ proof fn closed_set_has_origin(ledger: Ledger, found: Set<Id>, id: Id, origin: I
   }
 
   claim found.has(origin)
+}
 
-  prove every chain: Chain {
-    if ledger.is_chain(chain, id, origin) { found.has(origin) }
-  } by {
-    prove every at in 0..chain.ids.size { found.has(chain.ids[at]) }
+// What an item derives from depends only on the sources that the items name.
+proof fn lineage_only_grows(was: Ledger, now: Ledger) {
+  require every child: Id, source: Id {
+    if was.names_source(child, source) { now.names_source(child, source) }
   }
+
+  claim every id: Id, origin: Id {
+    if was.derives_from(id, origin) { now.derives_from(id, origin) }
+  }
+}
+
+pub proof fn same_lineage(was: Ledger, now: Ledger) {
+  about now.has_lineage_of(was)
+
+  require now.has_lineage_of(was)
+
+  claim every id: Id, origin: Id { now.derives_from(id, origin) == was.derives_from(id, origin) }
+
+  lineage_only_grows(was, now)
+  lineage_only_grows(now, was)
 }

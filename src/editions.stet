@@ -3,12 +3,33 @@ import ./folders { Roots }
 import ./ledger { Ledger }
 import ./survey { Edition, Survey }
 
+// Whether the folder or its marker is a new file, or its stamp has gone back.
+pub spec fn is_replaced(folder: Text, ledger: Ledger, survey: Survey) -> Bool {
+  ledger.editions.get(folder) is some(known)
+    and survey.editions.get(folder) is some(seen)
+    and (seen.top != known.top or seen.marker != known.marker or seen.stamp < known.stamp)
+}
+
 // Returns the folders that have been replaced since they were last surveyed, each with the stamp
 // that it had when the copy was made.
 pub fn note_replacements(edit ledger: Ledger, survey: Survey) -> Map<Text, Int> {
+  claim every folder: Text {
+    if is_replaced(folder, old ledger, survey) {
+      result.get(folder) == survey.editions[folder].stamp
+    }
+  }
+
   refilled = refilled_folders(ledger, survey)
   var replaced = Map<Text, Int>()
   for id, seen in survey.editions {
+    invariant every folder: Text {
+      if _rest.has(folder) {
+        ledger.editions.get(folder) == (old ledger).editions.get(folder)
+      } else if is_replaced(folder, old ledger, survey) {
+        replaced.get(folder) == survey.editions[folder].stamp
+      }
+    }
+
     known = ledger.editions.get(id) else seen
     if refilled.has(id) or not seen.continues(known) { replaced[id] = seen.stamp }
 

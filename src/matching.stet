@@ -15,6 +15,10 @@ pub data Match {
   owners: List<Id>,  // several, if their contents are equal and nothing tells them apart
 }
 
+pub spec fn has_file(matches: [Match], id: Id) -> Bool {
+  any file in matches { file.owners.has(id) }
+}
+
 type Index {
   versions: Map<Fingerprint, List<Id>> = Map(),
   identities: Map<Identity, List<Id>> = Map(),

@@ -45,6 +45,16 @@ pub fn next_stage(stage: Stage, seen: Evidence, grace: Duration) -> Stage {
   claim if stage is :live and is_absent { result is :missing(_) }
   claim if seen.is_found { result is not :missing(_) }
 
+  // Any sign of a move sends it to a person, and without one only a complete survey changes
+  // anything.
+  spec is_open = stage is :live | :missing(_) | :unclear(_) and not seen.is_found
+  claim if is_open and (seen.was_moved or (seen.is_complete and seen.has_lookalike)) {
+    result is :unclear(:moved_away | :copy_remains)
+  }
+
+  claim if is_open and not seen.was_moved and not seen.is_complete { result == stage }
+  claim if stage is :unclear(:came_back) and is_absent { result is :missing(_) }
+
   // No amount of waiting turns a move into a deletion, and no stage is skipped.
   claim if stage is :unclear(:moved_away | :copy_remains) and not seen.is_found { result == stage }
   claim if result is :approved | :erased { result == stage }

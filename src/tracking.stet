@@ -1,8 +1,12 @@
 // Brings the ledger up to date with a survey.
+part proofs/tracking
+
 import ./description { Id }
 import ./editions
-import ./ledger { Item, Ledger, Spot, derives_from_itself, is_learned }
-import ./matching { Match }
+import ./ledger {
+  Item, Ledger, Spot, derives_from_itself, has_no_origin, is_learned, is_plain_recording,
+}
+import ./matching { Match, has_file }
 import ./rules { Evidence, Stage }
 import ./survey { Fingerprint, Identity, Survey }
 
@@ -32,9 +36,11 @@ pub fn track(edit ledger: Ledger, survey: Survey, grace: Duration) -> List<Match
     }
   }
 
+  // Only that, or a recording that was imported under a new id, goes straight to being erased.
   claim every id: Id {
     if ledger.stage_of(id) == :erased and was.stage_of(id) != :erased {
-      ledger.items.get(id)?.kind == :recording or has_earlier_deletion(ledger, id, was)
+      has_earlier_deletion(ledger, id, was)
+        or (ledger.items.get(id)?.kind == :recording and has_file(result, id))
     }
   }
 
@@ -49,6 +55,18 @@ pub fn track(edit ledger: Ledger, survey: Survey, grace: Duration) -> List<Match
     if ledger.stage_of(id) == :approved { was.stage_of(id) == :approved }
   }
 
+  // A recording that's found, or that may have moved or gone with its folder, sets nothing off.
+  claim every id, item in was.items {
+    if is_plain_recording(item) {
+      ledger.items.get(id) is some(now)
+        and if has_file(result, id) {
+          not is_set_off(item.stage, now.stage)
+        } else {
+          is_lost_rightly(item, now, was, ledger, survey)
+        }
+    }
+  }
+
   replaced = note_folders(edit ledger, survey)
   learn_descriptions(edit ledger, survey)
   matches = matching.match_files(ledger, survey)
@@ -56,49 +74,84 @@ pub fn track(edit ledger: Ledger, survey: Survey, grace: Duration) -> List<Match
   recognize_imports(edit ledger, files)
   learn_versions(edit ledger, matches)
   spec learned = ledger
-  prove every id: Id {
-    learned.stage_of(id) == was.stage_of(id)
-      or (was.stage_of(id) is none | some(:live)
-        and (learned.stage_of(id) == :live
-          or (learned.stage_of(id) == :erased and learned.items.get(id)?.kind == :recording)))
-  }
-
   ledger.reprieve()
   spec reprieved = ledger
-  prove every id: Id { reprieved.was_deleted(id) == learned.was_deleted(id) }
-  prove every id: Id {
-    reprieved.stage_of(id) == learned.stage_of(id)
-      or (reprieved.stage_of(id) == :live and learned.stage_of(id) is some(:due | :approved))
-  }
-
-  prove every id: Id {
-    if reprieved.stage_of(id) is some(:due | :approved) { has_deleted_call(learned, id) }
-  } by {
-    derives_from_itself(learned, id)
-  }
-
   mark_late(edit ledger)
+  spec marked = ledger
   follow_all(edit ledger, files, survey, replaced, grace)
   spec followed = ledger
-  prove every id: Id {
-    if learned.was_deleted(id) { followed.was_deleted(id) }
-  }
-
   ledger.condemn_orphans(survey.ended)
   note_due_files(edit ledger, files)
-  prove ledger.has_lineage_of(learned)
-  prove ledger.has_lineage_of(reprieved)
-  prove ledger.has_lineage_of(followed)
-  prove every id: Id {
-    if followed.was_deleted(id) { ledger.was_deleted(id) }
-  }
 
-  prove every id: Id {
-    if followed.stage_of(id) == :live and followed.is_bereft(id) { has_deleted_source(ledger, id) }
-  }
+  proof {
+    prove every id: Id {
+      learned.stage_of(id) == was.stage_of(id)
+        or (was.stage_of(id) is none | some(:live)
+          and (learned.stage_of(id) == :live
+            or (learned.stage_of(id) == :erased
+              and learned.items.get(id)?.kind == :recording
+              and has_file(matches, id))))
+    }
 
-  prove every id: Id {
-    if reprieved.is_bereft(id) { has_earlier_deletion(ledger, id, was) }
+    prove every id: Id { reprieved.was_deleted(id) == learned.was_deleted(id) }
+    prove every id: Id {
+      reprieved.stage_of(id) == learned.stage_of(id)
+        or (reprieved.stage_of(id) == :live and learned.stage_of(id) is some(:due | :approved))
+    }
+
+    prove every id: Id {
+      if reprieved.stage_of(id) is some(:due | :approved) { has_deleted_call(learned, id) }
+    } by {
+      derives_from_itself(learned, id)
+    }
+
+    prove every id: Id {
+      if learned.was_deleted(id) { followed.was_deleted(id) }
+    }
+
+    prove ledger.has_lineage_of(learned)
+    prove ledger.has_lineage_of(reprieved)
+    prove ledger.has_lineage_of(followed)
+    prove every id: Id {
+      if followed.was_deleted(id) { ledger.was_deleted(id) }
+    }
+
+    prove every id: Id {
+      if followed.stage_of(id) == :live and followed.is_bereft(id) {
+        has_deleted_source(ledger, id)
+      }
+    }
+
+    prove every id: Id {
+      if reprieved.is_bereft(id) { has_earlier_deletion(ledger, id, was) }
+    }
+
+    prove every id, item in was.items {
+      if is_plain_recording(item) {
+        reprieved.items.get(id) is some(before)
+          and is_plain_recording(before)
+          and before.spots == item.spots
+          and before.missing_at == item.missing_at
+          and (before.stage == item.stage or (before.stage is :erased and has_file(matches, id)))
+      }
+    }
+
+    prove every id, item in was.items {
+      if is_plain_recording(item) {
+        every origin: Id {
+          if reprieved.derives_from(id, origin) { origin == id }
+        }
+      }
+    } by {
+      has_no_origin(reprieved, id)
+    }
+
+    prove every id, item in was.items {
+      if is_plain_recording(item) {
+        marked.stage_of(id) == reprieved.stage_of(id)
+          and ledger.stage_of(id) == followed.stage_of(id)
+      }
+    }
   }
 
   matches
@@ -107,6 +160,53 @@ pub fn track(edit ledger: Ledger, survey: Survey, grace: Duration) -> List<Match
 // Whether a recording at this stage has been missing for the whole grace period.
 spec fn has_waited(stage: Stage?, survey: Survey, grace: Duration) -> Bool {
   stage is some(:missing(since)) and survey.started - since >= grace
+}
+
+// Whether a grace period has begun or ended.
+spec fn is_set_off(before: Stage, after: Stage) -> Bool {
+  after != before and after is :missing(_) | :due
+}
+
+spec fn is_complete_for(ledger: Ledger, survey: Survey) -> Bool {
+  survey.faults.is_empty() and every folder, _ in ledger.folders { survey.folders.has(folder) }
+}
+
+// Whether a folder is away or replaced, or has been since the last complete survey.
+spec fn is_suspect(folder: Text, ledger: Ledger, survey: Survey) -> Bool {
+  ledger.outages.has(folder)
+    or (ledger.folders.has(folder) and not survey.folders.has(folder))
+    or editions.is_replaced(folder, ledger, survey)
+}
+
+// What becomes of a recording that has no file in a survey. `was` and `now` are the ledger before
+// and after it.
+spec fn is_lost_rightly(item: Item, after: Item, was: Ledger, now: Ledger, survey: Survey) -> Bool {
+  is_complete = is_complete_for(was, survey)
+  is_referred = after.stage is :unclear(:moved_away | :copy_remains)
+  (is_complete or not is_set_off(item.stage, after.stage)) and every spot in item.spots {
+    folder = spot.place.folder
+    spot.is_spare or match item.stage {
+      :live | :unclear(:came_back) => if spot.place.is_within(survey.departures) {
+        is_referred
+      } else if not is_suspect(folder, was, survey) {
+        is_referred
+          or after.stage
+            == if is_complete { Stage.missing(since: survey.ended) } else { item.stage }
+      } else {
+        // An incomplete survey leaves the same doubt for the next one.
+        is_referred
+          or (not is_complete
+            and after.stage == item.stage
+            and after.spots.has(spot)
+            and now.outages.has(folder))
+      }
+      :missing(_) => is_referred
+        or not editions.is_replaced(folder, was, survey)
+        or survey.editions[folder].stamp >= item.missing_at
+      :unclear(:moved_away | :copy_remains) | :due | :approved | :erased =>
+        after.stage == item.stage
+    }
+  }
 }
 
 spec fn has_deleted_call(ledger: Ledger, id: Id) -> Bool {
@@ -129,6 +229,19 @@ spec fn has_deleted_source(ledger: Ledger, id: Id) -> Bool {
 
 // Returns the folders that have been replaced, each with the stamp that its copy has.
 fn note_folders(edit ledger: Ledger, survey: Survey) -> Map<Text, Int> {
+  spec was = old ledger
+
+  claim is_complete_for(ledger, survey) == is_complete_for(was, survey)
+  claim every folder: Text {
+    if is_suspect(folder, was, survey) { ledger.outages.has(folder) }
+  }
+
+  claim every folder: Text {
+    if editions.is_replaced(folder, was, survey) {
+      result.get(folder) == survey.editions[folder].stamp
+    }
+  }
+
   for id, name in survey.folders { ledger.folders[id] = name }
   ledger.outages.extend(ledger.folders.keys().filter(id => not survey.folders.has(id)))
   replaced = editions.note_replacements(edit ledger, survey)
@@ -183,10 +296,26 @@ type Files {
   identities: Set<Identity> = Set(),
 }
 
+spec fn Files.has(self, id: Id) -> Bool {
+  @by_owner.get(id) is some(positions) and not positions.is_empty()
+}
+
 fn Files.of(all: [Match]) -> Files {
+  claim result.all == all
+  claim every id: Id { result.has(id) == has_file(all, id) }
+
   var files = Files { all }
   for at, file in all {
-    for id in file.owners { files.by_owner.get_or_insert(id, []).push(at) }
+    invariant every id: Id { files.has(id) == has_file(all[..at], id) }
+
+    for done, id in file.owners {
+      invariant every each: Id {
+        files.has(each) == (has_file(all[..at], each) or file.owners[..done].has(each))
+      }
+
+      files.by_owner.get_or_insert(id, []).push(at)
+    }
+
     if file.contents.identity is some(identity) { _ = files.identities.add(identity) }
     if file.contents.fingerprint is some(fingerprint) {
       files.by_fingerprint.get_or_insert(fingerprint, []).push(at)
@@ -199,6 +328,8 @@ fn Files.of(all: [Match]) -> Files {
 // Returns where an item is now. An undescribed copy is the item itself only if it appears as the
 // item's own file goes. Otherwise a working copy would make every deletion look like a move.
 fn Files.spots_of(self, id: Id, before: [Spot]) -> List<Spot> {
+  claim result.is_empty() == not @has(id)
+
   positions = @by_owner.get(id) else return []
   best = positions.map(at => rank(@all[at], before)).max()
   positions.map(at => {
@@ -245,20 +376,6 @@ fn may_have_been_cleared(item: Item, spot: Spot, replaced: Map<Text, Int>) -> Bo
   replaced.get(spot.place.folder) is some(copied_at) and copied_at < item.missing_at
 }
 
-// What following an item can do to it.
-spec fn is_fair_step(was: Item, item: Item, survey: Survey, grace: Duration) -> Bool {
-  item.outlives == was.outlives
-    and (item.stage == was.stage
-      or (was.kind is :recording
-        and was.stage is :live | :missing(_) | :unclear(_)
-        and match item.stage {
-          :live => was.stage is not :missing(_)
-          :missing(_) | :unclear(_) => true
-          :due => has_waited(was.stage, survey, grace)
-          :approved | :erased => false
-        }))
-}
-
 fn follow_all(
   edit ledger: Ledger,
   files: Files,
@@ -275,7 +392,24 @@ fn follow_all(
     }
   }
 
+  claim every id: Id {
+    if was.items.get(id) is some(before) and ledger.items.get(id) is some(item) {
+      heeds_evidence(
+        before,
+        item,
+        files.has(id),
+        is_complete_for(was, survey),
+        was.outages,
+        replaced,
+        survey,
+      )
+    }
+  }
+
+  claim is_complete_for(was, survey) or identical(ledger.outages, was.outages)
+
   is_complete = ledger.is_covered_by(survey)
+  prove is_complete == is_complete_for(was, survey)
   ids = ledger.items.keys()
   for at, id in ids {
     invariant every each: Id {
@@ -284,10 +418,11 @@ fn follow_all(
 
     invariant every each in ids[..at] {
       if was.items.get(each) is some(before) and ledger.items.get(each) is some(item) {
-        is_fair_step(before, item, survey, grace)
+        heeds_evidence(before, item, files.has(each), is_complete, was.outages, replaced, survey)
       }
     }
 
+    prove not ids[..at].has(id)
     follow(edit ledger, id, files, survey, replaced, is_complete, grace)
   }
 
@@ -314,8 +449,18 @@ fn follow(
     and ledger.items.get(id) is some(after)
     and is_fair_step(before, after, survey, grace)
 
+  claim if is_complete == is_complete_for(was, survey) {
+    was.items.get(id) is some(before)
+      and ledger.items.get(id) is some(after)
+      and heeds_evidence(before, after, files.has(id), is_complete, was.outages, replaced, survey)
+  }
+
   item = ledger.items[id]
   own_before = item.spots.filter(spot => not spot.is_spare)
+  prove every spot in item.spots {
+    if not spot.is_spare { own_before.has(spot) }
+  }
+
   found = files.spots_of(id, item.spots)
   is_found = found.any(spot => not spot.is_spare)
   is_in_new_place =
@@ -339,6 +484,24 @@ fn follow(
       is_complete,
       started: survey.started,
       ended: survey.ended,
+    }
+
+    prove if not files.has(id) { not is_found }
+    prove if not files.has(id) and not seen.was_moved and item.stage is :missing(_) {
+      every spot in own_before {
+        not (replaced.get(spot.place.folder) is some(stamp) and stamp < item.missing_at)
+      }
+    }
+
+    prove if not files.has(id) and not seen.was_moved and item.stage is not :missing(_) {
+      every spot in own_before { not spot.place.is_within(survey.departures) }
+    }
+
+    prove if not files.has(id)
+        and not seen.was_moved
+        and item.stage is not :missing(_)
+        and is_complete_for(was, survey) {
+      every spot in own_before { not was.outages.has(spot.place.folder) }
     }
 
     stage = rules.next_stage(item.stage, seen, grace)
@@ -366,6 +529,14 @@ fn follow(
 }
 
 fn advance(edit ledger: Ledger, id: Id, stage: Stage, now: Moment) {
+  claim every other: Id {
+    other == id or identical(ledger.items.get(other), (old ledger).items.get(other))
+  }
+
+  claim (old ledger).items.get(id) is some(before)
+    and ledger.items.get(id) is some(item)
+    and identical(item, Item { ..before, stage, missing_at: item.missing_at })
+
   if ledger.items[id].stage == stage { return }
   ledger.items[id].stage = stage
   ledger.stamp += 1
@@ -400,6 +571,7 @@ fn recognize_imports(edit ledger: Ledger, files: Files) {
   claim every id: Id {
     ledger.stage_of(id) == was.stage_of(id)
       or (was.stage_of(id) == :live
+        and has_file(files.all, id)
         and ledger.stage_of(id) == :erased
         and was.items.get(id)?.kind == :recording)
   }

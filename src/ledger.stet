@@ -1,5 +1,5 @@
 // Everything that the program remembers. It's saved as one value, so it changes all at once.
-part proofs/ledger
+part terms, proofs/ledger
 
 import bytes { Bytes }
 import ./description { Description, Id, Kind }
@@ -132,97 +132,6 @@ pub fn Ledger.unseen_sources(self) -> Set<Id> {
   Set.of(with_file.flat_map(id => @ancestry(id).keys().filter(each => not @items.has(each))))
 }
 
-pub spec fn Ledger.names_source(self, child: Id, source: Id) -> Bool {
-  @items.get(child) is some(item) and item.sources.has(source)
-}
-
-spec data Chain { ids: List<Id> }
-
-// Whether a chain leads from `id` to `origin`, and each of its items names the next as a source.
-spec fn Ledger.is_chain(self, chain: Chain, id: Id, origin: Id) -> Bool {
-  chain.ids.size > 0
-    and chain.ids[0] == id
-    and chain.ids[chain.ids.size - 1] == origin
-    and every at in 1..chain.ids.size { @names_source(chain.ids[at - 1], chain.ids[at]) }
-}
-
-// Whether `id` is `origin`, or was made from it at any depth.
-pub spec fn Ledger.derives_from(self, id: Id, origin: Id) -> Bool {
-  opaque
-  any chain: Chain { @is_chain(chain, id, origin) }
-}
-
-pub spec fn Ledger.has_lineage_of(self, other: Ledger) -> Bool {
-  every child: Id, source: Id {
-    @names_source(child, source) == other.names_source(child, source)
-  }
-}
-
-// The same items, of the same kinds and sources, though they may be at other stages.
-pub spec fn Ledger.has_items_of(self, other: Ledger) -> Bool {
-  @has_lineage_of(other) and every id: Id {
-    @items.get(id)?.kind == other.items.get(id)?.kind
-      and @items.get(id)?.is_presumed == other.items.get(id)?.is_presumed
-  }
-}
-
-// The same items, which were also last seen in the same places and kept in spite of the same calls.
-pub spec fn Ledger.has_history_of(self, other: Ledger) -> Bool {
-  @has_items_of(other) and every id: Id {
-    @items.get(id)?.spots == other.items.get(id)?.spots
-      and @items.get(id)?.missing_at == other.items.get(id)?.missing_at
-      and @items.get(id)?.outlives == other.items.get(id)?.outlives
-  }
-}
-
-pub spec fn Ledger.is_under_hold(self, id: Id) -> Bool {
-  any held: Id { @holds.has(held) and @derives_from(id, held) }
-}
-
-pub spec fn Ledger.stage_of(self, id: Id) -> Stage? { @items.get(id)?.stage }
-
-// Whether this is a call whose deletion is final.
-pub spec fn Ledger.was_deleted(self, id: Id) -> Bool {
-  @items.get(id) is some(item)
-    and (item.kind is :recording or item.is_presumed)
-    and item.stage is :due | :approved | :erased
-}
-
-// Whether it derives from a deleted call that nobody has kept it in spite of.
-pub spec fn Ledger.is_bereft(self, id: Id) -> Bool {
-  @items.get(id) is some(item) and any call: Id {
-    @derives_from(id, call) and @was_deleted(call) and not item.outlives.has(call)
-  }
-}
-
-pub spec fn Ledger.is_returning(self, id: Id) -> Bool {
-  any _, case in @cases { case.step is :put_back and case.items.has(id) }
-}
-
-// A source that nothing describes may be a call.
-pub spec fn Ledger.may_be_call(self, id: Id) -> Bool {
-  @items.get(id)?.kind is none | some(:recording)
-}
-
-pub spec fn Ledger.has_several_calls(self, id: Id) -> Bool {
-  any one: Id, other: Id {
-    one != other
-      and @may_be_call(one)
-      and @may_be_call(other)
-      and @derives_from(id, one)
-      and @derives_from(id, other)
-  }
-}
-
-// It's due and isn't held, and either a person has agreed, or it has one call and had one when it
-// fell due.
-pub spec fn Ledger.is_cleared_to_go(self, id: Id) -> Bool {
-  @items.get(id) is some(item)
-    and not @is_under_hold(id)
-    and (item.stage is :approved
-      or (item.stage is :due and not item.was_shared and not @has_several_calls(id)))
-}
-
 // Returns `id` and all that it derives from. Descriptions may form a cycle.
 pub fn Ledger.ancestry(self, id: Id) -> Set<Id> {
   claim result.has(id)
@@ -295,10 +204,17 @@ pub fn Ledger.calls_of(self, id: Id) -> List<Id> {
     every i in 0..j { result[i] != result[j] }
   }
 
-  @ancestry(id).keys().filter(each => {
+  calls = @ancestry(id).keys().filter(each => {
     source = @items.get(each) else return true
     source.is_recording() or (source.is_presumed and @items.get(id)?.was_shared == true)
   })
+
+  // Without this step, the search for the claim about several calls is close to its limit.
+  prove every call: Id {
+    if @derives_from(id, call) and @may_be_call(call) { calls.has(call) }
+  }
+
+  calls
 }
 
 // A hold covers everything that derives from the item.

@@ -34,6 +34,31 @@ fn erase_unseen(edit ledger: Ledger, id: Id, by: Signature) {
 
 // Says that a recording really was deleted, or that an item of several calls has to go.
 pub fn erase(edit ledger: Ledger, id: Id, by: Signature) {
+  spec was = old ledger
+
+  claim if fails { identical(ledger, was) }
+  claim if was.is_under_hold(id) { fails }
+  claim every other: Id {
+    if ledger.has_approved(other, was) { other == id }
+  }
+
+  // Any other item that it touches falls due, and derives from a deleted call.
+  claim every other: Id {
+    if other != id and ledger.stage_of(other) != was.stage_of(other) {
+      ledger.stage_of(other) == :due and ledger.has_deleted_source(other)
+    }
+  }
+
+  // No dependent of the call is left out, unless a person has kept it in spite of that call.
+  claim every other: Id {
+    if succeeds
+        and ledger.was_deleted(id)
+        and not was.was_deleted(id)
+        and ledger.derives_from(other, id) {
+      ledger.stage_of(other) != :live or ledger.items[other].outlives.has(id)
+    }
+  }
+
   if ledger.is_unseen(id) { return erase_unseen(edit ledger, id, by) }
   item = item_named(ledger, id)
   refuse_if_held(ledger, id)
@@ -54,6 +79,8 @@ pub fn erase(edit ledger: Ledger, id: Id, by: Signature) {
 
 // Says that a recording wasn't deleted, or that an item of several calls may stay for now.
 pub fn keep(edit ledger: Ledger, id: Id, by: Signature) {
+  claim ledger.dooms_nothing_since(old ledger)
+
   item = item_named(ledger, id)
   match item.stage {
     :unclear(:came_back) => {}
@@ -90,6 +117,13 @@ pub fn reinstate(edit ledger: Ledger, number: Int, by: Signature) {
 
 // Gives up on a folder, so that erasure can go on without it. Its recordings weren't deleted.
 pub fn retire(edit ledger: Ledger, folder: Str, by: Signature) {
+  claim ledger.dooms_nothing_since(old ledger)
+
+  // So whatever the next complete survey can't find goes to a person.
+  claim if succeeds {
+    every id, _ in ledger.folders { ledger.outages.has(id) }
+  }
+
   if not ledger.folders.has(folder) {
     fail Refusal { reason: "no enrolled folder has the id {folder}" }
   }

@@ -33,6 +33,8 @@ pub fn close_items(
   survey: Survey,
   edit troubles: List<Text>,
 ) {
+  claim ledger.dooms_nothing_since(old ledger)
+
   var finished = Set<Id>()
   for id, item in ledger.items {
     if item.stage is :due | :approved and item.spots.all(spot => emptied.has(spot.place)) {
@@ -42,6 +44,8 @@ pub fn close_items(
 
   // What's in quarantine hasn't been erased.
   for _, case in ledger.cases {
+    invariant every each in finished { ledger.stage_of(each) is some(:due | :approved) }
+
     for id in case.items { _ = finished.swap_remove(id) }
   }
 

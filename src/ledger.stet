@@ -365,6 +365,10 @@ pub fn Ledger.reprieve(edit self) {
 
 // From here on, only the item's id, kind, sources and fingerprints are kept.
 pub fn Ledger.close(edit self, id: Id, now: Moment) {
+  claim every each: Id {
+    @stage_of(each) == if each == id { some(Stage.erased) } else { (old self).stage_of(each) }
+  }
+
   item = @items[id]
   if item.had_files {
     @note(now, :erased, id)

@@ -94,6 +94,19 @@ fn decide(state: Path, change: fn(edit Ledger, Signature) fails Refusal) {
 }
 
 fn run(state: Path, command: Command) -> u8 {
+  // Only `erase ID` saves an approval, and only of that item.
+  claim before Store.save(_, turn) {
+    last Store.decode returned loaded and every id: Id {
+      if turn.ledger.has_approved(id, loaded) { command == :erase(id) }
+    }
+  }
+
+  // Apart from that command, only a survey can start a grace period or make anything due.
+  claim before Store.save(_, turn) {
+    command is :erase(_) | :watch(_, _) | :sweep(_, _)
+      or (last Store.decode returned loaded and turn.ledger.dooms_nothing_since(loaded))
+  }
+
   match command {
     :enroll(given) => enroll(state, paths_of(given))
     :watch(given, options) => watch(state, paths_of(given), options)

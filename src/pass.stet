@@ -1,7 +1,7 @@
 // Acts on one survey.
 import io
 import system
-import ./description
+import ./description { Id }
 import ./editions
 import ./erasing
 import ./folders { Roots }
@@ -21,6 +21,20 @@ pub data Outcome {
 pub fn run(store: Store, roots: Roots, take survey: Survey, grace: Duration) -> Outcome {
   claim before erasing.remove_files(files, _, _, _) {
     Store.save returned _ and last planning.plan returned chosen and files == chosen.removals
+  }
+
+  claim before Store.save(_, turn) {
+    last Store.decode returned loaded and every id: Id { not turn.ledger.has_approved(id, loaded) }
+  }
+
+  // What `track` claims is all that a pass sets off, since no later step dooms anything.
+  claim tracking.track.calls.size <= 1
+  claim before tracking.track(ledger, _, period) {
+    period == grace and last Store.decode returned loaded and identical(ledger, loaded)
+  }
+
+  claim before Store.save(_, turn) {
+    any tracking.track(tracked, _, _) returned _ { turn.ledger.dooms_nothing_since(tracked) }
   }
 
   var turn = store.take_turn()

@@ -63,6 +63,8 @@ pub fn work_cases(
   survey: Survey,
   edit troubles: List<Text>,
 ) {
+  claim ledger.dooms_nothing_since(old ledger)
+
   chosen = Map.of(files, file => (file.place, file.owners))
   var done = List<Case>()
   for case in ledger.cases.values() {
@@ -150,6 +152,8 @@ fn put_back(case: Case, is_in_cell: Bool, roots: Roots, survey: Survey) {
 }
 
 fn record_step(edit ledger: Ledger, case: Case, now: Moment) {
+  claim ledger.dooms_nothing_since(old ledger)
+
   match case.step {
     :take_in => {
       ledger.cases[case.number].step = :wait

@@ -57,6 +57,13 @@ pub spec fn Ledger.was_deleted(self, id: Id) -> Bool {
     and item.stage is :due | :approved | :erased
 }
 
+// Whether it derives from a deleted call, other than itself.
+pub spec fn Ledger.has_deleted_source(self, id: Id) -> Bool {
+  any call: Id {
+    call != id and @derives_from(id, call) and @was_deleted(call)
+  }
+}
+
 // Whether it derives from a deleted call that nobody has kept it in spite of.
 pub spec fn Ledger.is_bereft(self, id: Id) -> Bool {
   @items.get(id) is some(item) and any call: Id {
@@ -90,4 +97,17 @@ pub spec fn Ledger.is_cleared_to_go(self, id: Id) -> Bool {
     and not @is_under_hold(id)
     and (item.stage is :approved
       or (item.stage is :due and not item.was_shared and not @has_several_calls(id)))
+}
+
+// No grace period has begun since `earlier`, and nothing has been condemned or approved.
+pub spec fn Ledger.dooms_nothing_since(self, earlier: Ledger) -> Bool {
+  every id: Id {
+    @stage_of(id) == earlier.stage_of(id)
+      or @stage_of(id) is some(:live | :unclear(_))
+      or (@stage_of(id) == :erased and earlier.stage_of(id) is some(:due | :approved))
+  }
+}
+
+pub spec fn Ledger.has_approved(self, id: Id, earlier: Ledger) -> Bool {
+  @stage_of(id) == :approved and earlier.stage_of(id) != :approved
 }

@@ -22,7 +22,7 @@ pub fn track(edit ledger: Ledger, survey: Survey, grace: Duration) -> List<Match
   // An item only falls due when its own grace period is over, or one of its calls was deleted.
   claim every id: Id {
     if ledger.stage_of(id) == :due and was.stage_of(id) != :due {
-      has_waited(was.stage_of(id), survey, grace) or has_deleted_source(ledger, id)
+      has_waited(was.stage_of(id), survey, grace) or ledger.has_deleted_source(id)
     }
   }
 
@@ -117,9 +117,7 @@ pub fn track(edit ledger: Ledger, survey: Survey, grace: Duration) -> List<Match
     }
 
     prove every id: Id {
-      if followed.stage_of(id) == :live and followed.is_bereft(id) {
-        has_deleted_source(ledger, id)
-      }
+      if followed.stage_of(id) == :live and followed.is_bereft(id) { ledger.has_deleted_source(id) }
     }
 
     prove every id: Id {
@@ -218,12 +216,6 @@ spec fn has_earlier_deletion(ledger: Ledger, id: Id, was: Ledger) -> Bool {
     ledger.derives_from(id, call)
       and ledger.was_deleted(call)
       and was.stage_of(call) is not some(:missing(_))
-  }
-}
-
-spec fn has_deleted_source(ledger: Ledger, id: Id) -> Bool {
-  any call: Id {
-    call != id and ledger.derives_from(id, call) and ledger.was_deleted(call)
   }
 }
 

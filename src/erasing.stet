@@ -12,6 +12,15 @@ pub fn remove_files(
   survey: Survey,
   edit troubles: List<Text>,
 ) -> Set<Place> {
+  claim before Roots.remove_surveyed(_, place, _) {
+    any file in files { file.place == place }
+  }
+
+  claim troubles.size >= old troubles.size
+  claim if troubles.is_empty() {
+    every file in files { Roots.remove_surveyed(place: file.place) returned _ }
+  }
+
   var removed = List<Place>()
   for file in files {
     {
@@ -34,6 +43,12 @@ pub fn close_items(
   edit troubles: List<Text>,
 ) {
   claim ledger.dooms_nothing_since(old ledger)
+
+  claim troubles.size >= old troubles.size
+  claim before Roots.remove_description(_, place, seen) {
+    seen.sidecars.get(place)?.description is some(found)
+      and not (old ledger).is_under_hold(found.id)
+  }
 
   var finished = Set<Id>()
   for id, item in ledger.items {

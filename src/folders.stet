@@ -120,6 +120,13 @@ pub fn Roots.remove(self, place: Place) {
 // it's checked under a name that nobody else uses. If a crash leaves it there, the next survey
 // knows it by its contents.
 pub fn Roots.remove_surveyed(self, place: Place, survey: Survey) {
+  claim before Roots.move(_, from, to) { from == place or to == place }
+  claim before Roots.remove(_, removed) {
+    removed == place or Roots.move(from: place, to: removed) returned _
+  }
+
+  claim if succeeds { Roots.remove returned _ }
+
   @check_unchanged(place, survey)
   aside = place.parent().child(".dmd-erasing-{codec.hex(Random.bytes(8))}")
   @move(place, aside)
@@ -134,6 +141,8 @@ pub fn Roots.remove_surveyed(self, place: Place, survey: Survey) {
 // Removes the description that the survey saw for a place, unless a file has come to that place. An
 // earlier step of the same pass may have removed it already.
 pub fn Roots.remove_description(self, place: Place, survey: Survey) {
+  claim before Roots.remove(_, removed) { removed == place.sidecar() }
+
   @check_is(place, none)
   if not @has(place.sidecar()) { return }
   @check_is(place.sidecar(), survey.sidecars[place].stat)
@@ -183,6 +192,9 @@ pub fn Roots.has_both(self, from: Place, to: Place) -> Bool {
 // Renames a file within its watched folder, and replaces nothing. Both parents then need a sync.
 pub fn Roots.move(self, from: Place, to: Place) {
   require from.folder == to.folder
+  claim before Roots.remove(_, removed) {
+    removed == from and Roots.has_both(from: from, to: to) returned true
+  }
 
   folder = @by_id[from.folder].folder
   if @has_both(from, to) { return @remove(from) }

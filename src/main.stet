@@ -11,8 +11,11 @@ import system
 import unix
 import ./decisions
 import ./description { Id }
-import ./folders { Root }
+import ./folders { Root, Roots }
 import ./ledger { Ledger, Refusal }
+import ./lookout { Lookout }
+import ./pass
+import ./quarantine
 import ./record { Signature }
 import ./status
 import ./store { Store }
@@ -55,6 +58,38 @@ data Sweep {
 Options is cli.Cli { state as "--state FOLDER", command as "COMMAND" }
 Watching is cli.Cli { grace as "--grace DURATION", rescan as "--rescan DURATION" }
 Sweep is cli.Cli { grace as "--grace DURATION" }
+
+// These are the only ways to change a file. Each that removes or quarantines a watched one is
+// covered by the claims of pass.run.
+claim never uses Roots.remove except [
+  Roots.remove_surveyed,
+  Roots.remove_description,
+  Roots.move,
+  quarantine.purge,
+]
+
+claim never uses Roots.move except [Roots.remove_surveyed, quarantine.take_in, quarantine.put_back]
+claim never uses Roots.remove_surveyed except [pass.run]
+claim never uses Roots.remove_description except [pass.run]
+claim never uses quarantine.purge except [pass.run]
+claim never uses quarantine.take_in except [pass.run]
+
+claim never uses files except [
+  files.read,
+  Store.create,
+  Store.open,
+  Store.save,
+  Store.save_cache,
+  Store.take_turn,
+  Store.lock_out_other_watchers,
+  Root.open,
+  Root.enroll,
+  Root.restamp,
+  Roots.remove,
+  Roots.move,
+  Roots.sync,
+  Lookout.await_probe,
+]
 
 fn paths_of(given: Folders) -> List<Path> { given.map(folder => folder.path()) }
 

@@ -18,6 +18,10 @@ pub data Outcome {
   ledger_version: io.Stat?,
 }
 
+spec fn is_free(id: Id) -> Bool {
+  any planning.plan(ledger, _, _) returned _ { not ledger.is_under_hold(id) }
+}
+
 pub fn run(store: Store, roots: Roots, take survey: Survey, grace: Duration) -> Outcome {
   claim before erasing.remove_files(files, _, _, _) {
     Store.save returned _ and last planning.plan returned chosen and files == chosen.removals
@@ -35,6 +39,41 @@ pub fn run(store: Store, roots: Roots, take survey: Survey, grace: Duration) -> 
 
   claim before Store.save(_, turn) {
     any tracking.track(tracked, _, _) returned _ { turn.ledger.dooms_nothing_since(tracked) }
+  }
+
+  // The plan is made for the ledger and the files that `track` left, with the holds that were
+  // saved.
+  claim planning.plan.calls.size <= 1
+  claim before planning.plan(ledger, matches, _) {
+    last Store.decode returned loaded
+      and ledger.holds == loaded.holds
+      and any tracking.track(tracked, _, _) returned found {
+        identical(ledger, tracked) and matches == found
+      }
+  }
+
+  // Each way to remove or quarantine a file is behind that plan, or behind those holds.
+  claim before Roots.remove_surveyed(_, place, _) {
+    last planning.plan returned chosen and any file in chosen.removals { file.place == place }
+  }
+
+  claim before quarantine.take_in(case, _, _) {
+    last planning.plan returned chosen
+      and any file in chosen.quarantines { file.place == case.place and file.owners == case.items }
+  }
+
+  claim before quarantine.purge(case, _, _, _) {
+    case.step is :purge and every id in case.items { is_free(id) }
+  }
+
+  claim before Roots.remove_description(_, place, seen) {
+    seen.sidecars.get(place)?.description is some(found) and is_free(found.id)
+  }
+
+  // Every file that the plan chose is erased, or else the pass reports trouble.
+  claim if succeeds and not result.has_trouble {
+    last planning.plan returned chosen
+      and every file in chosen.removals { Roots.remove_surveyed(place: file.place) returned _ }
   }
 
   var turn = store.take_turn()

@@ -65,6 +65,20 @@ pub fn work_cases(
 ) {
   claim ledger.dooms_nothing_since(old ledger)
 
+  claim ledger.has_lineage_of(old ledger)
+  claim before take_in(case, _, _) {
+    any file in files { file.place == case.place and file.owners == case.items }
+  }
+
+  claim before purge(case, _, _, _) {
+    case.step is :purge and every id in case.items { not (old ledger).is_under_hold(id) }
+  }
+
+  claim before Roots.remove_description(_, place, seen) {
+    seen.sidecars.get(place)?.description is some(found)
+      and not (old ledger).is_under_hold(found.id)
+  }
+
   chosen = Map.of(files, file => (file.place, file.owners))
   var done = List<Case>()
   for case in ledger.cases.values() {
@@ -126,6 +140,8 @@ fn ends_of(case: Case) -> (Place, Place) {
 
 // Returns false if the case's cell is taken.
 fn take_in(case: Case, roots: Roots, survey: Survey) -> Bool {
+  claim before Roots.move(_, from, to) { from == case.place and to == case.cell() }
+
   if roots.has(case.cell()) and not roots.has_both(case.place, case.cell()) { return false }
   roots.check_unchanged(case.place, survey)
   roots.move(case.place, case.cell())
@@ -134,6 +150,11 @@ fn take_in(case: Case, roots: Roots, survey: Survey) -> Bool {
 
 // The description stayed behind so that it would catch the job's next try too, and now it goes.
 fn purge(case: Case, is_in_cell: Bool, roots: Roots, survey: Survey) {
+  claim before Roots.remove(_, place) { place == case.cell() or place == case.place.sidecar() }
+  claim before Roots.remove_description(_, place, seen) {
+    seen.sidecars.get(place)?.description is some(found) and case.items.has(found.id)
+  }
+
   if is_in_cell {
     roots.check_is(case.cell(), survey.files.get(case.cell())?.stat)
     roots.remove(case.cell())
@@ -147,11 +168,14 @@ fn purge(case: Case, is_in_cell: Bool, roots: Roots, survey: Survey) {
 
 // After a crash, the file may be back already.
 fn put_back(case: Case, is_in_cell: Bool, roots: Roots, survey: Survey) {
+  claim before Roots.move(_, from, to) { from == case.cell() and to == case.home() }
+
   if is_in_cell { return roots.move(case.cell(), case.home()) }
   if not case.was_seen_at(case.home(), survey) { fail roots.error(case.cell(), :missing) }
 }
 
 fn record_step(edit ledger: Ledger, case: Case, now: Moment) {
+  claim ledger.has_lineage_of(old ledger)
   claim ledger.dooms_nothing_since(old ledger)
 
   match case.step {

@@ -36,6 +36,7 @@ fn erase_unseen(edit ledger: Ledger, id: Id, by: Signature) {
 pub fn erase(edit ledger: Ledger, id: Id, by: Signature) {
   spec was = old ledger
 
+  claim ledger.keeps_sources_of(was)
   claim if fails { identical(ledger, was) }
   claim if was.is_under_hold(id) { fails }
   claim every other: Id {
@@ -79,7 +80,7 @@ pub fn erase(edit ledger: Ledger, id: Id, by: Signature) {
 
 // Says that a recording wasn't deleted, or that an item of several calls may stay for now.
 pub fn keep(edit ledger: Ledger, id: Id, by: Signature) {
-  claim ledger.dooms_nothing_since(old ledger)
+  claim ledger.dooms_nothing_since(old ledger) and ledger.has_lineage_of(old ledger)
 
   item = item_named(ledger, id)
   match item.stage {
@@ -117,7 +118,8 @@ pub fn reinstate(edit ledger: Ledger, number: Int, by: Signature) {
 
 // Gives up on a folder, so that erasure can go on without it. Its recordings weren't deleted.
 pub fn retire(edit ledger: Ledger, folder: Str, by: Signature) {
-  claim ledger.dooms_nothing_since(old ledger)
+  claim ledger.dooms_nothing_since(old ledger) and ledger.has_lineage_of(old ledger)
+  claim every number: Int { not ledger.has_marked_for_purge(number, old ledger) }
 
   // So whatever the next complete survey can't find goes to a person.
   claim if succeeds {

@@ -42,7 +42,7 @@ pub fn close_items(
   survey: Survey,
   edit troubles: List<Text>,
 ) {
-  claim ledger.dooms_nothing_since(old ledger)
+  claim ledger.dooms_nothing_since(old ledger) and ledger.has_lineage_of(old ledger)
 
   claim troubles.size >= old troubles.size
   claim before Roots.remove_description(_, place, seen) {

@@ -365,6 +365,7 @@ pub fn Ledger.reprieve(edit self) {
 
 // From here on, only the item's id, kind, sources and fingerprints are kept.
 pub fn Ledger.close(edit self, id: Id, now: Moment) {
+  claim @has_lineage_of(old self)
   claim every each: Id {
     @stage_of(each) == if each == id { some(Stage.erased) } else { (old self).stage_of(each) }
   }

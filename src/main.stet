@@ -142,6 +142,25 @@ fn run(state: Path, command: Command) -> u8 {
       or (last Store.decode returned loaded and turn.ledger.dooms_nothing_since(loaded))
   }
 
+  // A hold is saved, and only `release` takes anything out from under it.
+  claim before Store.save(_, turn) {
+    if command is :hold(id) { turn.ledger.holds.has(id) }
+  }
+
+  claim if succeeds and command is :hold(_) { Store.save returned _ }
+  claim before Store.save(_, turn) {
+    last Store.decode returned loaded
+      and turn.ledger.keeps_sources_of(loaded)
+      and every id in loaded.holds { turn.ledger.holds.has(id) or command == :release(id) }
+  }
+
+  // A file in quarantine may be of several calls, so only `purge CASE` can mark it for removal.
+  claim before Store.save(_, turn) {
+    last Store.decode returned loaded and every number: Int {
+      if turn.ledger.has_marked_for_purge(number, loaded) { command == :purge(number) }
+    }
+  }
+
   match command {
     :enroll(given) => enroll(state, paths_of(given))
     :watch(given, options) => watch(state, paths_of(given), options)

@@ -31,6 +31,13 @@ pub fn run(store: Store, roots: Roots, take survey: Survey, grace: Duration) -> 
     last Store.decode returned loaded and every id: Id { not turn.ledger.has_approved(id, loaded) }
   }
 
+  claim before Store.save(_, turn) {
+    last Store.decode returned loaded
+      and turn.ledger.keeps_sources_of(loaded)
+      and turn.ledger.holds == loaded.holds
+      and every number: Int { not turn.ledger.has_marked_for_purge(number, loaded) }
+  }
+
   // What `track` claims is all that a pass sets off, since no later step dooms anything.
   claim tracking.track.calls.size <= 1
   claim before tracking.track(ledger, _, period) {

@@ -21,6 +21,8 @@ pub fn unknown_files(ledger: Ledger, matches: [Match], survey: Survey) -> List<T
 
 // After a crash, a file may be in its place although its case is still open.
 pub fn open_cases(edit ledger: Ledger, files: [Match], roots: Roots) {
+  claim every number: Int { not ledger.has_marked_for_purge(number, old ledger) }
+
   opened = Set.of(ledger.cases.filter_map((_, case) => match case.step {
     :take_in => case.place
     :put_back => case.home()
@@ -45,6 +47,8 @@ pub fn open_cases(edit ledger: Ledger, files: [Match], roots: Roots) {
 
 // This is saved before the files go, so that after a crash they aren't taken for lost.
 pub fn begin_purges(edit ledger: Ledger, survey: Survey) {
+  claim every number: Int { not ledger.has_marked_for_purge(number, old ledger) }
+
   for case in ledger.cases.values() {
     if case.step is :purge and not is_held(case, ledger) and case.was_seen_at(case.cell(), survey) {
       ledger.cases[case.number].has_purge_begun = true
@@ -66,6 +70,7 @@ pub fn work_cases(
   claim ledger.dooms_nothing_since(old ledger)
 
   claim ledger.has_lineage_of(old ledger)
+  claim every each: Int { not ledger.has_marked_for_purge(each, old ledger) }
   claim before take_in(case, _, _) {
     any file in files { file.place == case.place and file.owners == case.items }
   }
@@ -175,6 +180,7 @@ fn put_back(case: Case, is_in_cell: Bool, roots: Roots, survey: Survey) {
 }
 
 fn record_step(edit ledger: Ledger, case: Case, now: Moment) {
+  claim every number: Int { not ledger.has_marked_for_purge(number, old ledger) }
   claim ledger.has_lineage_of(old ledger)
   claim ledger.dooms_nothing_since(old ledger)
 

@@ -21,6 +21,12 @@ pub spec fn Ledger.derives_from(self, id: Id, origin: Id) -> Bool {
   any chain: Chain { @is_chain(chain, id, origin) }
 }
 
+pub spec fn Ledger.keeps_sources_of(self, earlier: Ledger) -> Bool {
+  every child: Id, source: Id {
+    if earlier.names_source(child, source) { @names_source(child, source) }
+  }
+}
+
 pub spec fn Ledger.has_lineage_of(self, other: Ledger) -> Bool {
   every child: Id, source: Id {
     @names_source(child, source) == other.names_source(child, source)
@@ -110,4 +116,8 @@ pub spec fn Ledger.dooms_nothing_since(self, earlier: Ledger) -> Bool {
 
 pub spec fn Ledger.has_approved(self, id: Id, earlier: Ledger) -> Bool {
   @stage_of(id) == :approved and earlier.stage_of(id) != :approved
+}
+
+pub spec fn Ledger.has_marked_for_purge(self, number: Int, earlier: Ledger) -> Bool {
+  @cases.get(number)?.step == :purge and earlier.cases.get(number)?.step != :purge
 }

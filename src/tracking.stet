@@ -55,6 +55,8 @@ pub fn track(edit ledger: Ledger, survey: Survey, grace: Duration) -> List<Match
     if ledger.stage_of(id) == :approved { was.stage_of(id) == :approved }
   }
 
+  claim ledger.keeps_sources_of(was)
+
   // A recording that's found, or that may have moved or gone with its folder, sets nothing off.
   claim every id, item in was.items {
     if is_plain_recording(item) {

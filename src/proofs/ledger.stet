@@ -27,10 +27,8 @@ proof fn closed_set_has_origin(ledger: Ledger, found: Set<Id>, id: Id, origin: I
 }
 
 // What an item derives from depends only on the sources that the items name.
-proof fn lineage_only_grows(was: Ledger, now: Ledger) {
-  require every child: Id, source: Id {
-    if was.names_source(child, source) { now.names_source(child, source) }
-  }
+pub proof fn lineage_only_grows(was: Ledger, now: Ledger) {
+  require now.keeps_sources_of(was)
 
   claim every id: Id, origin: Id {
     if was.derives_from(id, origin) { now.derives_from(id, origin) }

@@ -26,10 +26,24 @@ type Index {
   places: Map<Place, List<Id>> = Map(),
 }
 
+spec fn lists(versions: Map<Fingerprint, List<Id>>, version: Fingerprint, id: Id) -> Bool {
+  versions.get(version) is some(ids) and ids.has(id)
+}
+
+spec fn Index.knows_versions(self, ledger: Ledger) -> Bool {
+  every version: Fingerprint, id: Id {
+    lists(@versions, version, id) == (@versions.has(version) and has_version(ledger, id, version))
+  }
+}
+
 // Indexes only what will be looked up, since most files have a description.
 fn Index.of(ledger: Ledger, wanted: [(Place, Contents)]) -> Index {
+  claim result.knows_versions(ledger)
+
   var index = Index {}
   for (place, contents) in wanted {
+    invariant every _, ids in index.versions { ids.is_empty() }
+
     index.places[place] = []
     if contents.identity is some(identity) { index.identities[identity] = [] }
     if contents.fingerprint is some(fingerprint) {
@@ -38,8 +52,26 @@ fn Index.of(ledger: Ledger, wanted: [(Place, Contents)]) -> Index {
     }
   }
 
+  spec empty = index.versions
   for id, item in ledger.items {
-    for fingerprint in item.fingerprints { enter(edit index.versions, fingerprint, id) }
+    invariant every version: Fingerprint { index.versions.has(version) == empty.has(version) }
+    invariant every version: Fingerprint, each: Id {
+      lists(index.versions, version, each)
+        == (empty.has(version) and has_version(ledger, each, version) and not _rest.has(each))
+    }
+
+    spec earlier = index.versions
+    for done, fingerprint in item.fingerprints {
+      invariant every version: Fingerprint { index.versions.has(version) == empty.has(version) }
+      invariant every version: Fingerprint, each: Id {
+        lists(index.versions, version, each)
+          == (lists(earlier, version, each)
+            or (each == id and empty.has(version) and item.fingerprints[..done].has(version)))
+      }
+
+      enter(edit index.versions, fingerprint, id)
+    }
+
     for spot in item.spots {
       enter(edit index.places, spot.place, id)
       if spot.contents.identity is some(identity) { enter(edit index.identities, identity, id) }
@@ -57,6 +89,20 @@ fn enter<K: Key>(edit lists: Map<K, List<Id>>, key: K, id: Id) {
 
 // Contents count for more than identity, since a scratch file may be overwritten with another call.
 fn Index.recognize(self, ledger: Ledger, place: Place, contents: Contents) -> (Basis, List<Id>) {
+  claim result.0 is not :described
+  claim if @knows_versions(ledger) and result.0 is :same_bytes {
+    contents.fingerprint is some(fingerprint)
+      and every id in result.1 { has_version(ledger, id, fingerprint) }
+  }
+
+  claim every id: Id {
+    if @knows_versions(ledger)
+        and contents.fingerprint is some(fingerprint)
+        and has_version(ledger, id, fingerprint) {
+      result.0 is :same_bytes and not result.1.is_empty()
+    }
+  }
+
   var same_file = List<Id>()
   if contents.identity is some(identity) { same_file = @identities[identity] }
   if contents.fingerprint is some(fingerprint) {
@@ -71,12 +117,62 @@ fn Index.recognize(self, ledger: Ledger, place: Place, contents: Contents) -> (B
   (:uncertain, if same_file.is_empty() { @places[place] } else { same_file })
 }
 
+spec fn has_version(ledger: Ledger, id: Id, fingerprint: Fingerprint) -> Bool {
+  ledger.items.get(id) is some(item) and item.fingerprints.has(fingerprint)
+}
+
+// A match is certain, so that its file may be erased, just if a description or its contents say so.
+spec fn is_well_founded(file: Match, ledger: Ledger, survey: Survey) -> Bool {
+  survey.files.get(file.place)?.contents == file.contents
+    and not file.owners.is_empty()
+    and match file.basis {
+      :described =>
+        survey.sidecars.get(file.place)?.description is some(found) and file.owners == [found.id]
+      :same_bytes => not survey.sidecars.has(file.place)
+        and file.contents.fingerprint is some(fingerprint)
+        and every id in file.owners { has_version(ledger, id, fingerprint) }
+      :uncertain => if survey.sidecars.get(file.place) is some(sidecar) {
+        not (sidecar.description is some(found) and ledger.accepts(found))
+      } else {
+        not is_recognizable(file.place, file.contents, ledger, survey)
+      }
+    }
+}
+
+spec fn is_recognizable(place: Place, contents: Contents, ledger: Ledger, survey: Survey) -> Bool {
+  (survey.sidecars.get(place)?.description is some(found) and ledger.accepts(found))
+    or (contents.fingerprint is some(fingerprint)
+      and any id: Id { has_version(ledger, id, fingerprint) })
+}
+
 // Leaves out the files that belong to an open case, or to no item. The ledger has learned the
 // survey's descriptions.
 pub fn match_files(ledger: Ledger, survey: Survey) -> List<Match> {
+  claim every file in result { is_well_founded(file, ledger, survey) }
+
+  // A file is recognized if it has a valid description, or contents that an item has had.
+  claim every place, seen in survey.files {
+    if is_recognizable(place, seen.contents, ledger, survey)
+        and not ledger.occupied_cells(survey).has(place) {
+      any file in result { file.place == place }
+    }
+  }
+
   var matches = List<Match>(), undescribed = List<(Place, Contents)>()
   cells = ledger.occupied_cells(survey)
   for place, file in survey.files {
+    invariant every pair in undescribed {
+      survey.files.get(pair.0)?.contents == pair.1
+        and not (survey.sidecars.get(pair.0)?.description is some(valid) and ledger.accepts(valid))
+    }
+
+    invariant every done, seen in survey.files {
+      _rest.has(done)
+        or cells.has(done)
+        or undescribed.has((done, seen.contents))
+        or any found in matches { found.place == done }
+    }
+
     if cells.has(place) { continue }
     if survey.sidecars.get(place)?.description is some(description)
         and ledger.accepts(description) {
@@ -92,7 +188,14 @@ pub fn match_files(ledger: Ledger, survey: Survey) -> List<Match> {
   }
 
   index = Index.of(ledger, undescribed)
-  for (place, contents) in undescribed {
+  for at, (place, contents) in undescribed {
+    invariant every done, seen in survey.files {
+      not is_recognizable(done, seen.contents, ledger, survey)
+        or cells.has(done)
+        or undescribed[at..].has((done, seen.contents))
+        or any found in matches { found.place == done }
+    }
+
     (basis, owners) = index.recognize(ledger, place, contents)
     if owners.is_empty() { continue }
     matches.push(Match {

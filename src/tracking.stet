@@ -3,9 +3,7 @@ part proofs/tracking
 
 import ./description { Id }
 import ./editions
-import ./ledger {
-  Item, Ledger, Spot, derives_from_itself, has_no_origin, is_learned, is_plain_recording,
-}
+import ./ledger { Item, Ledger, Spot, derives_from_itself, is_learned, is_plain_recording }
 import ./matching { Match, has_file }
 import ./rules { Evidence, Stage }
 import ./survey { Fingerprint, Identity, Survey }
@@ -56,6 +54,9 @@ pub fn track(edit ledger: Ledger, survey: Survey, grace: Duration) -> List<Match
   }
 
   claim ledger.keeps_sources_of(was)
+  claim any matching.match_files(_, seen) returned found {
+    identical(seen, survey) and result == found
+  }
 
   // A recording that's found, or that may have moved or gone with its folder, sets nothing off.
   claim every id, item in was.items {
@@ -142,8 +143,6 @@ pub fn track(edit ledger: Ledger, survey: Survey, grace: Duration) -> List<Match
           if reprieved.derives_from(id, origin) { origin == id }
         }
       }
-    } by {
-      has_no_origin(reprieved, id)
     }
 
     prove every id, item in was.items {

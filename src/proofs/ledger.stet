@@ -45,10 +45,3 @@ pub proof fn same_lineage(was: Ledger, now: Ledger) {
   lineage_only_grows(was, now)
   lineage_only_grows(now, was)
 }
-
-pub proof fn has_no_origin(ledger: Ledger, id: Id) {
-  require every source: Id { not ledger.names_source(id, source) }
-  claim every origin: Id {
-    if ledger.derives_from(id, origin) { origin == id }
-  }
-}

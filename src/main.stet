@@ -91,6 +91,9 @@ claim never uses files except [
   Lookout.await_probe,
 ]
 
+// So the claims of `run` are about every save of the ledger.
+claim never uses Store.save except [run]
+
 fn paths_of(given: Folders) -> List<Path> { given.map(folder => folder.path()) }
 
 // A restore of a watched folder mustn't turn the ledger back too.

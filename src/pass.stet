@@ -18,6 +18,7 @@ pub data Outcome {
   ledger_version: io.Stat?,
 }
 
+// Whether no hold covers an item, in the ledger that the pass's plan was made for.
 spec fn is_free(id: Id) -> Bool {
   any planning.plan(ledger, _, _) returned _ { not ledger.is_under_hold(id) }
 }
@@ -27,6 +28,7 @@ pub fn run(store: Store, roots: Roots, take survey: Survey, grace: Duration) -> 
     Store.save returned _ and last planning.plan returned chosen and files == chosen.removals
   }
 
+  // A pass makes none of a person's decisions, and undoes no hold.
   claim before Store.save(_, turn) {
     last Store.decode returned loaded and every id: Id { not turn.ledger.has_approved(id, loaded) }
   }
@@ -48,14 +50,21 @@ pub fn run(store: Store, roots: Roots, take survey: Survey, grace: Duration) -> 
     any tracking.track(tracked, _, _) returned _ { turn.ledger.dooms_nothing_since(tracked) }
   }
 
-  // The plan is made for the ledger and the files that `track` left, with the holds that were
-  // saved.
+  // The survey that it acts on is no more complete than the one that it was given.
+  claim before tracking.track(_, seen, _) {
+    (survey.faults.is_empty() or not seen.faults.is_empty())
+      and (every id, _ in seen.folders { survey.folders.has(id) })
+      and (seen.started, seen.ended) == (survey.started, survey.ended)
+      and identical(seen.departures, survey.departures)
+  }
+
+  // The plan is made from what `track` saw and left, with the holds that were saved.
   claim planning.plan.calls.size <= 1
-  claim before planning.plan(ledger, matches, _) {
+  claim before planning.plan(ledger, matches, seen) {
     last Store.decode returned loaded
       and ledger.holds == loaded.holds
-      and any tracking.track(tracked, _, _) returned found {
-        identical(ledger, tracked) and matches == found
+      and any tracking.track(tracked, surveyed, _) returned found {
+        identical(ledger, tracked) and identical(seen, surveyed) and matches == found
       }
   }
 

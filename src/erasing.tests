@@ -70,6 +70,18 @@ test "a recording that was moved onto a dependent's name isn't removed in its pl
   })
 }
 
+test "a living item of several calls isn't removed under a dependent's name" {
+  with_center(() => {
+    put_item("calls/c.wav", "c")
+    put_item("texts/reel.txt", "reel", ["b", "c"])
+    delete("calls/a.wav")
+    _ = sweep()
+    move("texts/reel.txt", "texts/a.txt")
+    _ = troubled_sweep_after(1h)
+    expect read_file("texts/a.txt") == "the words of reel"
+  })
+}
+
 test "whatever fails, an erasure is finished and recorded once" {
   with_center(() => {
     delete("calls/a.wav")

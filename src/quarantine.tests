@@ -96,6 +96,19 @@ test "a held item that reappears is reported, and stays where it is until its re
   })
 }
 
+test "a hold stops a move into quarantine, even one that was already begun" {
+  after_erasure(() => {
+    put("calls/.dmd/quarantine", "")  // It's in the way of the folder.
+    put_item("calls/a.wav", "a")
+    expect troubled_sweep_after(1s) == "reappeared a"
+    expect pending().has("case 1: a is to be quarantined")
+    delete("calls/.dmd/quarantine")
+    _ = dmd("hold a")
+    expect sweep() == "" and files_in("calls") == "a.wav b.wav"
+    expect pending() == ["hold a", "reappeared a: it isn't in quarantine", "  seen at calls/a.wav"]
+  })
+}
+
 test "a hold stops a purge, even one that was already asked for" {
   after_erasure(() => {
     put_item("calls/a.wav", "a")

@@ -1,9 +1,13 @@
 import file_details
+import io
+import system { FileTime }
 import server/scenarios { main_host }
 import ./scenes {
   delete, describe, move, on_disk, pending, put, put_item, sweep, sweep_after, troubled_sweep_after,
-  with_center,
+  with_center, back_up, dmd, events, try_dmd, unpack,
 }
+import ./description { Description }
+import ./survey { Contents, Edition, Inode, Place, Sidecar, Sighting }
 
 with scenarios
 
@@ -115,4 +119,60 @@ test "a recording that a folder comes back without goes to a person" {
     delete("calls/b.wav")
     expect sweep() == "missing b"
   })
+}
+
+test "a recording that was last seen empty goes to a person" {
+  with_center(() => {
+    put("calls/a.wav", "")
+    expect sweep() == ""
+    delete("calls/a.wav")
+    expect sweep() == "referred a" and sweep_after(2h) == ""
+  })
+}
+
+test "nothing goes missing while a copy of a folder is watched beside it" {
+  with_center(() => {
+    unpack(back_up("calls"), "copy")
+    delete("copy/a.wav")
+    result = try_dmd("sweep copy calls texts")
+    expect result.stderr == "dmd: erasure is paused: calls has the same marker as copy\n"
+    expect events(result.stdout) == "" and sweep() == ""
+  })
+}
+
+// The simulated disk keeps no times of creation, so surveys that have them are made by hand.
+data Seen { id: Id, inode: Int, bytes: u8, is_being_written: Bool = false }
+
+fn survey_of(files: [Seen]) -> Survey {
+  var survey = Survey { started: Moment.epoch(), ended: Moment.epoch() }
+  survey.folders["one"] = "calls"
+  top = Inode { number: 0, created: 0 }
+  survey.editions["one"] = Edition { top, marker: top, stamp: 0 }
+  for Seen { id, inode, bytes, is_being_written } in files {
+    place = Place { folder: "one", path: id }
+    stat = io.Stat { kind: :file, size: 1, modified: FileTime.from_seconds(0), device: 0, inode }
+    identity = Identity { inode, created: 0 }
+    contents = Contents { fingerprint: [bytes; 32], identity, is_being_written }
+    survey.files[place] = Sighting { stat, contents }
+    survey.sidecars[place] = Sidecar { stat, description: Description { id, kind: :recording } }
+  }
+
+  survey
+}
+
+// The stage of a, after one survey has seen it beside b, and the next has seen only b.
+fn stage_after(a: Seen, later_b: Seen) -> Stage {
+  var ledger = Ledger {}
+  _ = track(edit ledger, survey_of([a, Seen { id: "b", inode: 2, bytes: 2 }]), 1h)
+  _ = track(edit ledger, survey_of([later_b]), 1h)
+  ledger.items["a"].stage
+}
+
+test "inodes tell a deletion from a move onto another name, and from a refilled folder" {
+  (a, b) = (Seen { id: "a", inode: 1, bytes: 1 }, Seen { id: "b", inode: 2, bytes: 2 })
+  expect stage_after(a, b) is :missing(_)
+  expect stage_after(a, Seen { ..b, inode: 3, bytes: 3 }) is :missing(_)  // b was rewritten.
+  expect stage_after(a, Seen { ..b, inode: 1, bytes: 3 }) == :unclear(:copy_remains)
+  expect stage_after(a, Seen { ..b, inode: 3 }) == :unclear(:moved_away)
+  expect stage_after(Seen { ..a, is_being_written: true }, b) == :unclear(:moved_away)
 }

@@ -38,6 +38,7 @@ pub fn erase(edit ledger: Ledger, id: Id, by: Signature) {
 
   claim ledger.keeps_sources_of(was)
   claim if fails { identical(ledger, was) }
+  claim if succeeds { ledger.stage_of(id) is some(:due | :approved | :erased) }
   claim if was.is_under_hold(id) { fails }
   claim every other: Id {
     if ledger.has_approved(other, was) { other == id }

@@ -145,6 +145,14 @@ fn run(state: Path, command: Command) -> u8 {
       or (last Store.decode returned loaded and turn.ledger.dooms_nothing_since(loaded))
   }
 
+  // Only a survey clears the doubt about a folder that was away or replaced.
+  claim before Store.save(_, turn) {
+    command is :watch(_, _) | :sweep(_, _)
+      or (last Store.decode returned loaded and every folder in loaded.outages {
+        turn.ledger.outages.has(folder) or not turn.ledger.folders.has(folder)
+      })
+  }
+
   // A hold is saved, and only `release` takes anything out from under it.
   claim before Store.save(_, turn) {
     if command is :hold(id) { turn.ledger.holds.has(id) }

@@ -47,7 +47,9 @@ pub fn run(store: Store, roots: Roots, take survey: Survey, grace: Duration) -> 
   }
 
   claim before Store.save(_, turn) {
-    any tracking.track(tracked, _, _) returned _ { turn.ledger.dooms_nothing_since(tracked) }
+    any tracking.track(tracked, _, _) returned _ {
+      turn.ledger.dooms_nothing_since(tracked) and turn.ledger.outages == tracked.outages
+    }
   }
 
   // The survey that it acts on is no more complete than the one that it was given.

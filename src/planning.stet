@@ -74,6 +74,7 @@ pub fn plan(ledger: Ledger, matches: [Match], survey: Survey) -> Plan {
   }
 
   claim every file in result.removals + result.quarantines { matches.has(file) }
+  claim every file in result.removals { file.basis is not :uncertain }
 
   // The harm: nothing that's held is touched, and nothing of several calls goes unless approved.
   claim every file in result.removals + result.quarantines {

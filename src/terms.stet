@@ -96,13 +96,17 @@ pub spec fn Ledger.has_several_calls(self, id: Id) -> Bool {
   }
 }
 
-// It's due and isn't held, and either a person has agreed, or it has one call and had one when it
-// fell due.
+// It's due and isn't held, and either a person has agreed or it has only one call. A call that was
+// only presumed may still count, though it has turned out to be something else.
 pub spec fn Ledger.is_cleared_to_go(self, id: Id) -> Bool {
-  @items.get(id) is some(item)
-    and not @is_under_hold(id)
-    and (item.stage is :approved
-      or (item.stage is :due and not item.was_shared and not @has_several_calls(id)))
+  has_false_call = any call: Id { @derives_from(id, call) and @is_false_call(call) }
+  not @is_under_hold(id)
+    and (@stage_of(id) == :approved
+      or (@stage_of(id) == :due and not @has_several_calls(id) and not has_false_call))
+}
+
+spec fn Ledger.is_false_call(self, id: Id) -> Bool {
+  @items.get(id) is some(item) and item.is_presumed and item.kind is not :recording
 }
 
 // No grace period has begun since `earlier`, and nothing has been condemned or approved.

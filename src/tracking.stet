@@ -17,6 +17,13 @@ pub fn track(edit ledger: Ledger, survey: Survey, grace: Duration) -> List<Match
     if ledger.stage_of(id) is some(:due | :approved) { has_deleted_call(ledger, id) }
   }
 
+  // A grace period is never backdated.
+  claim every id: Id {
+    if ledger.stage_of(id) is some(:missing(since)) and ledger.stage_of(id) != was.stage_of(id) {
+      since == survey.ended
+    }
+  }
+
   // An item only falls due when its own grace period is over, or one of its calls was deleted.
   claim every id: Id {
     if ledger.stage_of(id) == :due and was.stage_of(id) != :due {
@@ -177,35 +184,40 @@ spec fn is_suspect(folder: Text, ledger: Ledger, survey: Survey) -> Bool {
     or editions.is_replaced(folder, ledger, survey)
 }
 
+// While a recording can't be found, a referral of it stands, and so does where it was last seen.
+spec fn is_remembered(item: Item, after: Item) -> Bool {
+  (item.stage is not :unclear(:moved_away | :copy_remains) or after.stage == item.stage)
+    and (after.stage is :due | :approved | :erased
+      or every spot in item.spots { spot.is_spare or after.spots.has(spot) })
+}
+
 // What becomes of a recording that has no file in a survey. `was` and `now` are the ledger before
 // and after it.
 spec fn is_lost_rightly(item: Item, after: Item, was: Ledger, now: Ledger, survey: Survey) -> Bool {
   is_complete = is_complete_for(was, survey)
   is_referred = after.stage is :unclear(:moved_away | :copy_remains)
-  (is_complete or not is_set_off(item.stage, after.stage)) and every spot in item.spots {
-    folder = spot.place.folder
-    spot.is_spare or match item.stage {
-      :live | :unclear(:came_back) => if spot.place.is_within(survey.departures) {
-        is_referred
-      } else if not is_suspect(folder, was, survey) {
-        is_referred
-          or after.stage
-            == if is_complete { Stage.missing(since: survey.ended) } else { item.stage }
-      } else {
-        // An incomplete survey leaves the same doubt for the next one.
-        is_referred
-          or (not is_complete
-            and after.stage == item.stage
-            and after.spots.has(spot)
-            and now.outages.has(folder))
+  (is_complete or not is_set_off(item.stage, after.stage))
+    and is_remembered(item, after)
+    and every spot in item.spots {
+      folder = spot.place.folder
+      spot.is_spare or match item.stage {
+        :live | :unclear(:came_back) => if spot.place.is_within(survey.departures) {
+          is_referred
+        } else if not is_suspect(folder, was, survey) {
+          is_referred
+            or after.stage
+              == if is_complete { Stage.missing(since: survey.ended) } else { item.stage }
+        } else {
+          // An incomplete survey leaves the same doubt for the next one.
+          is_referred or (not is_complete and after.stage == item.stage and now.outages.has(folder))
+        }
+        :missing(_) => is_referred
+          or not editions.is_replaced(folder, was, survey)
+          or survey.editions[folder].stamp >= item.missing_at
+        :unclear(:moved_away | :copy_remains) | :due | :approved | :erased =>
+          after.stage == item.stage
       }
-      :missing(_) => is_referred
-        or not editions.is_replaced(folder, was, survey)
-        or survey.editions[folder].stamp >= item.missing_at
-      :unclear(:moved_away | :copy_remains) | :due | :approved | :erased =>
-        after.stage == item.stage
     }
-  }
 }
 
 spec fn has_deleted_call(ledger: Ledger, id: Id) -> Bool {

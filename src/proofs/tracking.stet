@@ -8,7 +8,8 @@ spec fn is_fair_step(was: Item, item: Item, survey: Survey, grace: Duration) -> 
         and was.stage is :live | :missing(_) | :unclear(_)
         and match item.stage {
           :live => was.stage is not :missing(_)
-          :missing(_) | :unclear(_) => true
+          :missing(since) => since == survey.ended
+          :unclear(_) => true
           :due => has_waited(was.stage, survey, grace)
           :approved | :erased => false
         }))
@@ -26,6 +27,7 @@ spec fn heeds_evidence(
 ) -> Bool {
   is_referred = after.stage is :unclear(:moved_away | :copy_remains)
   ((is_complete and not is_matched) or not is_set_off(item.stage, after.stage))
+    and (is_matched or item.kind is not :recording or is_remembered(item, after))
     and (is_matched or item.kind is not :recording or every spot in item.spots {
       spot.is_spare or match item.stage {
         :live | :unclear(:came_back) => if spot.place.is_within(survey.departures)
@@ -34,7 +36,7 @@ spec fn heeds_evidence(
         } else if is_complete {
           is_referred or after.stage == :missing(since: survey.ended)
         } else {
-          is_referred or (after.stage == item.stage and after.spots.has(spot))
+          is_referred or after.stage == item.stage
         }
         :missing(_) => is_referred
           or not (replaced.get(spot.place.folder) is some(stamp) and stamp < item.missing_at)

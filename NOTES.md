@@ -8,6 +8,8 @@
   move or an undone mistake, so nothing is erased, and a person is asked.
 - **Does a grace period go on when its folder is replaced?** Only if it had begun when the copy was
   made. Otherwise the recording may have gone as the folder was cleared, so a person is asked.
+- **Does reinstating a call overrule an `erase` that hasn't been carried out?** We take it so, since
+  an erasure can't be undone. The item is asked about again if one of its calls is deleted later.
 - **Is quarantining a held item removing it?** We take it so. A held item that reappears is
   reported, and stays where it is until it's released.
 - **How long is the grace period?** 72 hours by default. It's measured by the system's clock, so
@@ -54,11 +56,12 @@
 - A file that's open for writing is dealt with once it's closed.
 - An erased recording's exact contents under a new id are quarantined, with what derives from them.
 - A late item is quarantined even if it derives from several calls.
-- An item's descriptions are removed with it. A quarantined file's stays until the purge.
+- An item's descriptions are removed with it. A quarantined file's stays until the purge. A due item
+  with no file left keeps its descriptions if it's held, or is of several calls and isn't approved.
 - Reinstating a recording calls off what was still due because of it, even if a person had agreed to
   that erasure. None of those files is removed once `reinstate` returns, even if the case is stuck.
-- If a reinstated recording is deleted again, its dependents fall due again, even those that a person
-  kept or reinstated the first time.
+- If a reinstated recording is deleted again, its dependents fall due again, even those that a
+  person kept or reinstated the first time.
 - The record says `not_found`, and not `erased`, of a dependent that had no file left to remove.
 - A case's file is known by its name and its contents. Another file under that name is never purged
   or reinstated for it, and a new case skips a number that's in use as a name.

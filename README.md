@@ -97,22 +97,71 @@ With 100,000 calls and a transcript each, a pass takes 3 to 5 s and 400 MB, and 
 erases, quarantines or refers 10,000 files (slow/large.py). New and changed files also have to be read.
 
 ## What's proved, and what's tested
-These decisions are proved, given the facts that a survey has gathered:
-- A survey makes a deletion final exactly when it was complete, found no trace of the recording and
-  no sign of a move, the recording isn't held, and it has been missing for the whole grace period.
+The proofs start from what a survey saw and from the ledger as it was read. They stop at the calls
+that save the ledger and that move or remove a file. "Derives from" means at any depth, and
+"complete" that every enrolled folder was available and the survey had no fault.
+
+**Moves and outages**
+- A known recording's grace period begins or ends only in a complete survey that matched no file to
+  it. It ends no sooner than the whole period after the survey that began it.
+- A recording that can't be found goes to a person if it was seen to be renamed, or if its folder
+  has been unavailable or replaced since the last complete survey. An incomplete survey may leave
+  that to the next one. Replaced here means that the folder or its marker has a new inode, or that
+  its stamp has gone back. One that's already in its grace period is referred if the copy predates
+  that period.
+- No later survey turns such a referral into a deletion, unless the recording is found again first.
+- Any other recording that a complete survey loses starts its grace period or goes to a person.
+
+These leave out an unseen id that was erased and has been described since.
+
+**What falls due**
+- After each survey, whatever is due is a deleted call or derives from one. Nothing but a survey and
+  `erase` makes anything due.
+- When a survey makes a deletion final, every dependent falls due. One that also derives from an
+  earlier deletion may count as late instead, and so be quarantined. After `erase` on a call, every
+  dependent is due or erased unless a person has kept it in spite of that call.
+
+**What's removed**
+- A file is matched to an item if its description is valid, or if it has contents that the item has
+  had. Only such a file is erased. An open case's own file is left out.
 - A pass erases only the files that it has chosen, and only after it has saved the ledger. It
-  chooses none while an enrolled folder is unavailable or the survey had a fault.
-- No file of a held item, or of anything derived from one at any depth, is chosen for erasure or
-  quarantine.
-- No file of an item that derives from two recordings, at any depth, is chosen for erasure unless
-  the item is marked as approved.
+  chooses only files of items that are due, and none unless the survey was complete.
+- It does choose each file of a due item that isn't held, and that's approved or has one call. An
+  uncertain file is chosen for quarantine instead, as is each file of an erased item that isn't
+  held. A file may wait while it's being written, while it has the contents of an item that stays,
+  or while its item or call is being reinstated. One that may be any of several items is covered
+  only if they're all due, or all erased. An unapproved item that derives from an erased, unseen id
+  which turned out not to be a recording isn't covered.
+- A pass that reports no trouble has removed every file that it chose to erase.
 
-The rest is only tested: gathering those facts, noticing that a folder was replaced, matching files
-to items, that only a person's command approves, that every dependent does go, what's quarantined,
-the `unseen` lines, the removal of descriptions, that a hold stops a purge, and that the record has
-no contents or file names. The tests compare the whole program with a plain model, generate restores
-and lineages, inject kills, power cuts and disk faults, and move files before each of a sweep's file
-operations. The scripts in test/ use real files and inotify. Mounts, outages and restores like
-rsync's are only simulated, and no network share has been tried.
+**Holds and people**
+- If an item is held, or derives from one that is, no file that's matched to it is erased or
+  quarantined, no case of it is purged, and no description of it is removed. The program has no
+  other way to remove a watched file.
+- A `hold` that succeeds has been saved, only `release` lifts it, and no item ever loses a source.
+- No file of an item that derives from two calls is erased unless the item is approved. Only `erase`
+  with that item's id approves it, and only `purge` with a case's number marks that case for
+  removal.
 
-At run time, each erasure checks that the file and its description are still those that were judged.
+**Only tested**
+- Scanning, fingerprints, inotify, reading a folder's inodes and stamp, and raising the stamp.
+- Saving and reading the ledger, the lock on it, and finishing the work after a crash.
+- Noticing a folder that was refilled with copies, a lookalike, a recording that was last seen
+  unfinished, or one that's imported under a new id, and matching a file whose contents have
+  changed.
+- That a plain deletion does become final and isn't referred, and that a hold delays it. The rule is
+  proved, but not that it's given the right facts about lookalikes and holds.
+- That a chosen file does reach quarantine, that a purge or a reinstatement is carried out and what
+  a reinstatement calls off, that descriptions do go, and that a valid decision is accepted.
+- The status, and the events. The record's exact words are tested for every kind of event, with a
+  caller's name in every file's name and contents.
+
+The tests compare the whole program with a plain model, over generated lineages and histories that
+mix holds, outages, replaced folders, restores and every decision. The model follows one file of
+each item outside quarantine. Other tests generate restores, inject kills, power cuts and disk
+faults, and move files before each of a sweep's file operations. The scripts in test/ use real files
+and inotify. Mounts, outages and restores like rsync's are only simulated, and no network share has
+been tried.
+
+**Checked at run time:** each erasure, quarantine and purge checks that the file is still the one
+that was judged, and the removal of a description checks that too.

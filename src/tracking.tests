@@ -1,10 +1,10 @@
 import file_details
 import io
 import system { FileTime }
-import server/scenarios { main_host }
+import server/scenarios { main_host, start_command, wait }
 import ./scenes {
   delete, describe, move, on_disk, pending, put, put_item, sweep, sweep_after, troubled_sweep_after,
-  with_center, back_up, dmd, events, try_dmd, unpack,
+  with_center, back_up, dmd, events, try_dmd, unpack, files_in,
 }
 import ./description { Description }
 import ./survey { Contents, Edition, Inode, Place, Sidecar, Sighting }
@@ -84,6 +84,33 @@ test "a recording that may not have been deleted goes to a person" {
     }
 
     expect sweep() == "referred a" and sweep_after(2h) == ""
+  })
+}
+
+test "a recording goes to a person if an archiver's link comes during its grace period" {
+  with_center(() => {
+    move("calls/a.wav", "calls/may/a.wav")
+    _ = sweep()
+    (name, target) = each(("may", "../cold/may"), ("may/a.wav", "../../cold/may/a.wav"))
+    move("calls/{name}", "cold/{name}")
+    expect sweep() == "missing a"
+    on_disk(disk => file_details.make_symlink_below(disk, "calls/{name}", target))
+    wait(1h, jumps: 1)
+    expect events(try_dmd("sweep calls texts --grace 1h").stdout) == "referred a"
+    expect sweep_after(2h) == "" and files_in("texts") == "a.txt b.txt clips/a.txt"
+  })
+}
+
+test "renaming the folder that a deleted recording was in doesn't end its grace period" {
+  with_center(() => {
+    move("calls/a.wav", "calls/today/a.wav")
+    _ = start_command("--state state watch calls texts --grace 20s")
+    wait(2s)
+    delete("calls/today/a.wav")
+    wait(5s)
+    move("calls/today", "calls/monday")
+    wait(20s)
+    expect files_in("texts") == "b.txt"
   })
 }
 

@@ -58,6 +58,7 @@ pub fn run(store: Store, roots: Roots, take survey: Survey, grace: Duration) -> 
       and (every id, _ in seen.folders { survey.folders.has(id) })
       and (seen.started, seen.ended) == (survey.started, survey.ended)
       and identical(seen.departures, survey.departures)
+      and identical(seen.links, survey.links)
   }
 
   // The plan is made from what `track` saw and left, with the holds that were saved.

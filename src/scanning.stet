@@ -44,7 +44,10 @@ fn Scanner.visit(
       :file => @visit_file(parent, name, details, place, edit survey)
 
       // A link is what an archiver leaves in place of something that it has moved.
-      :link => _ = survey.departures.add(place)
+      :link => {
+        _ = survey.departures.add(place)
+        _ = survey.links.add(place)
+      }
       :pipe | :socket | :char_device | :block_device | :unknown => {}
     }
   } catch e {

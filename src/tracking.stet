@@ -77,6 +77,13 @@ pub fn track(edit ledger: Ledger, survey: Survey, grace: Duration) -> List<Match
     }
   }
 
+  // The harm: no survey makes a deletion final while a link may lead to the recording.
+  claim every id, item in was.items {
+    if is_plain_recording(item) and item.stage is :missing(_) and is_behind_link(item, survey) {
+      ledger.stage_of(id) is some(:unclear(_))
+    }
+  }
+
   replaced = note_folders(edit ledger, survey)
   learn_descriptions(edit ledger, survey)
   matches = matching.match_files(ledger, survey)
@@ -171,6 +178,10 @@ spec fn has_waited(stage: Stage?, survey: Survey, grace: Duration) -> Bool {
 // Whether a grace period has begun or ended.
 spec fn is_set_off(before: Stage, after: Stage) -> Bool {
   after != before and after is :missing(_) | :due
+}
+
+spec fn is_behind_link(item: Item, survey: Survey) -> Bool {
+  any spot in item.spots { not spot.is_spare and spot.place.is_within(survey.links) }
 }
 
 spec fn is_complete_for(ledger: Ledger, survey: Survey) -> Bool {

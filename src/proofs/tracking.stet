@@ -28,6 +28,9 @@ spec fn heeds_evidence(
   is_referred = after.stage is :unclear(:moved_away | :copy_remains)
   ((is_complete and not is_matched) or not is_set_off(item.stage, after.stage))
     and (is_matched or item.kind is not :recording or is_remembered(item, after))
+    and (if item.kind is :recording and item.stage is :missing(_) and is_behind_link(item, survey) {
+      after.stage is :unclear(_)
+    })
     and (is_matched or item.kind is not :recording or every spot in item.spots {
       spot.is_spare or match item.stage {
         :live | :unclear(:came_back) => if spot.place.is_within(survey.departures)

@@ -37,8 +37,9 @@
 - An item derives from every source that any of its descriptions has ever named. A source that
   nothing describes counts as another call.
 - A recording with several described files is deleted only when all of them are gone.
-- A person is asked about a vanished recording if a link is in its place, if it was last seen empty
-  or still being written, or if it went while its folder was away or as another was retired.
+- A person is asked about a vanished recording if it was last seen empty or still being written, or
+  if it went while its folder was away or as another was retired.
+- So they are if a link takes its place, or a folder's above it, before its grace period is over.
 - A person is also asked if an undescribed copy of it was there before and still is, or if its inode
   or its contents are under another item's description. A described copy's contents don't count.
 - On a disk that keeps no times of creation, a folder counts as replaced once after any change to its

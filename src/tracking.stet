@@ -490,7 +490,8 @@ fn follow(
     seen = Evidence {
       is_found,
       was_moved: not is_found and own_before.any(spot => if item.stage is :missing(_) {
-        may_have_been_cleared(item, spot, replaced)
+        // An archiver's link may come late. A later rename can't have taken what was already gone.
+        spot.place.is_within(survey.links) or may_have_been_cleared(item, spot, replaced)
       } else {
         may_have_moved(spot, ledger, survey)
       }),

@@ -95,6 +95,18 @@ test "a move is remembered through a pass that couldn't be saved" {
   })
 }
 
+test "a move that comes just before the watcher is stopped isn't forgotten" {
+  with_center(() => {
+    watcher = start_watcher()
+    move("calls/a.wav", "elsewhere/a.wav")
+    watcher.signal(:term)
+    expect watcher.wait_for_exit(5s) == 0
+    _ = start_watcher()
+    wait(1m)
+    expect events(dmd("record")) == "referred a"
+  })
+}
+
 test "a folder that can't be watched pauses erasure" {
   with_center(() => {
     delete("calls/a.wav")

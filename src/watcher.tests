@@ -1,3 +1,4 @@
+import sim
 import server/scenarios { HostProcess, main_host, set_disk_fault, start_command, wait }
 import ./scenes {
   back_up, delete, dmd, events, files_in, move, pending, put_item, refused, swap_in, sweep_command,
@@ -103,6 +104,58 @@ test "a move that comes just before the watcher is stopped isn't forgotten" {
     expect watcher.wait_for_exit(5s) == 0
     _ = start_watcher()
     wait(1m)
+    expect events(dmd("record")) == "referred a"
+  })
+}
+
+// What may befall a watcher, apart from a kill, which leaves it no chance to say what it knows.
+type Mishap = stop | no_watches | no_probe | full_disk
+
+fn befall(watcher: HostProcess, mishap: Mishap) {
+  match mishap {
+    :stop => watcher.signal(:term)
+    :no_watches => main_host().edit_disk(disk => disk.max_watches = 0)
+    :no_probe => main_host().edit_disk(disk => disk.denied = ["calls/.dmd/probe"])
+    :full_disk => set_disk_fault(:full, optional: true)
+  }
+}
+
+fn recover(watcher: HostProcess) {
+  main_host().edit_disk(disk => (disk.max_watches, disk.denied) = (none, []))
+  set_disk_fault(:ok)
+  if watcher.exit_code() is not none { _ = start_watcher() }
+}
+
+test "whatever befalls a watcher, a recording that's renamed away as it runs goes to a person" {
+  set_time_limit(120s)
+  with_center(() => {
+    put_item("elsewhere/new/c.wav", "c")
+    watcher = start_watcher()
+    mishap = each(Mishap.all)
+    is_moved_first = mishap is :stop or each(false, true)
+    (_, befallen) = sim.pause_at_file_operation(
+      1 + 3 * each(0..40),
+      5s,
+      () => {
+        move("texts/a.txt", "texts/renamed.txt")  // This calls for a pass.
+        wait(3s)
+      },
+      _ => {
+        if is_moved_first { move("calls/a.wav", "elsewhere/a.wav") }
+        befall(watcher, mishap)
+      },
+    )
+
+    expect befallen is not none
+    if not is_moved_first {
+      move("elsewhere/new", "calls/new")  // It needs a watch of its own.
+      wait(3s)
+      move("calls/a.wav", "elsewhere/a.wav")
+    }
+
+    wait(3s)
+    recover(watcher)
+    wait(6m)
     expect events(dmd("record")) == "referred a"
   })
 }

@@ -85,7 +85,9 @@ gone, until `purge` closes it as `not_found`. Neither kind of trouble pauses era
   old one, unless `watch` saw the rename.
 - Only a running `watch` can see a recording being renamed to somewhere *unwatched*. Such a move
   looks like a deletion if it's to another disk, is made by another machine, or comes while `watch`
-  is stopped or inotify's queue has overflowed. So enroll every folder that recordings may go to.
+  is stopped. So enroll every folder that recordings may go to.
+- If inotify's reports on a folder are lost, every recording that has just left it goes to a person,
+  even if it was deleted. Set `fs.inotify.max_queued_events` above your largest batch of changes.
 - On a network share, other machines' changes are only seen by scanning. A scan can miss a recording
   that moves as it runs, though an erasure would need every scan in the grace period to miss it.
 - Run it as the files' owner, or with CAP_LEASE, so that it can tell which are still being written.
@@ -105,10 +107,10 @@ that save the ledger and that move or remove a file. "Derives from" means at any
 - A known recording's grace period begins or ends only in a complete survey that matched no file to
   it. It ends no sooner than the whole period after the survey that began it.
 - A recording that can't be found goes to a person if it was seen to be renamed, or if its folder
-  has been unavailable or replaced since the last complete survey. An incomplete survey may leave
-  that to the next one. Replaced here means that the folder or its marker has a new inode, or that
-  its stamp has gone back. One that's already in its grace period is referred if the copy predates
-  that period.
+  has been unavailable, been replaced or lost reports since the last complete survey. An incomplete
+  survey may leave that to the next one. Replaced here means that the folder or its marker has a new
+  inode, or that its stamp has gone back. One that's already in its grace period is referred if the
+  copy predates that period, or if a link has taken its place.
 - No later survey turns such a referral into a deletion, unless the recording is found again first.
 - Any other recording that a complete survey loses starts its grace period or goes to a person.
 

@@ -52,6 +52,7 @@ pub type Lookout {
   news: News = News {},
   trails: Trails = Trails {},
   pub readonly has_changed: Bool = false,  // since `reset`
+  pub readonly was_deaf: Bool = false,     // since `reset`, so there may be other departures
 }
 
 pub fn Lookout.new(folder: Str) -> Lookout { Lookout { folder } }
@@ -63,14 +64,27 @@ pub fn Lookout.departures(self) -> List<Place> {
 pub fn Lookout.reset(edit self) {
   @trails = Trails {}
   @has_changed = false
+  @was_deaf = false
+}
+
+fn Lookout.lose_watch(edit self) {
+  @watch = none
+  @was_deaf = true
 }
 
 // Makes sure that it's this very folder that's being watched, and drops the news up to now.
 pub fn Lookout.attach(edit self, root: Root) {
   if @top?.is_same_file(root.stat) != true { @watch = none }
-  _ = @catch_up(root) catch _ {}  // It has dropped the watch.
+  if @watch is not none {
+    _ = @catch_up(root) catch _ {}  // It has dropped the watch.
+  }
+
   if @watch is none {
-    @watch = file_watch.watch_tree(root.path, [])
+    @watch = file_watch.watch_tree(root.path, []) catch e {
+      @lose_watch()
+      fail e
+    }
+
     @top = root.stat
   }
 
@@ -82,7 +96,7 @@ pub fn Lookout.attach(edit self, root: Root) {
 pub fn Lookout.catch_up(edit self, root: Root) -> News {
   // A watch that may still owe a probe is dropped, or that one would be taken for the next.
   @await_probe(root) catch e {
-    @watch = none
+    @lose_watch()
     fail e
   }
 
@@ -107,7 +121,7 @@ pub fn Lookout.listen(edit self) {
     while @hear() is not none {}
   } catch _ {
     // The next survey tries a new watch, and reports why if it can't have one.
-    @watch = none
+    @lose_watch()
     @has_changed = true
   }
 }
@@ -128,7 +142,10 @@ fn Lookout.hear(edit self) -> Bool? {
       :created | :moved_here | :closed_after_write => _ = @news.arrivals.add(path)
       :removed | :moved_away => @news.has_removal = true
       :metadata_changed => {}
-      :unreadable | :watch_ended | :events_lost => @news.has_gap = true
+      :unreadable | :watch_ended | :events_lost => {
+        @news.has_gap = true
+        @was_deaf = true
+      }
     }
 
     @has_changed = true

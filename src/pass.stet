@@ -59,6 +59,7 @@ pub fn run(store: Store, roots: Roots, take survey: Survey, grace: Duration) -> 
       and (seen.started, seen.ended) == (survey.started, survey.ended)
       and identical(seen.departures, survey.departures)
       and identical(seen.links, survey.links)
+      and identical(seen.unheard, survey.unheard)
   }
 
   // The plan is made from what `track` saw and left, with the holds that were saved.

@@ -66,6 +66,7 @@ pub data Survey {
   sidecars: Map<Place, Sidecar> = Map(),  // by the place that they describe, which may be empty
   departures: Set<Place> = Set(),         // files and folders that are known to have been moved
   links: Set<Place> = Set(),              // the departures that have left a link in their place
+  unheard: Set<Text> = Set(),             // folders that may have had departures with no report
   nested: Set<Place> = Set(),             // where one watched folder lies inside another
   faults: List<Text> = [],                // what couldn't be seen, and why
 }

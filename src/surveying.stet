@@ -11,7 +11,10 @@ pub type Surveyor {
   paths: List<Path>,
   pub readonly scanner: Scanner,
   lookouts: List<Lookout> = [],
-  departures: Set<Place> = Set(),  // from before the latest survey, until it's been acted on
+
+  // These are from before the latest survey, and are kept until it's been acted on.
+  departures: Set<Place> = Set(),
+  unheard: Set<Text> = Set(),
 }
 
 pub fn Surveyor.new(take paths: List<Path>, take scanner: Scanner) -> Surveyor {
@@ -30,14 +33,22 @@ pub fn Surveyor.take_survey(edit self) -> (Roots, Survey) {
   @settle(roots, edit survey) catch e { survey.faults.push("can't watch {e.unquoted()}") }
 
   survey.departures.add_all(@departures)
-  for lookout in @lookouts { survey.departures.extend(lookout.departures()) }
+  survey.unheard = @unheard
+  for lookout in @lookouts {
+    survey.departures.extend(lookout.departures())
+    if lookout.was_deaf { _ = survey.unheard.add(lookout.folder) }
+  }
+
   survey.ended = Clock.now()
   (roots, survey)
 }
 
 // Says that the ledger has taken in the latest survey. The moves made during that survey count for
 // the next one too, since it may have seen those files before they left.
-pub fn Surveyor.acknowledge(edit self) { @departures = Set() }
+pub fn Surveyor.acknowledge(edit self) {
+  @departures = Set()
+  @unheard = Set()
+}
 
 // Listens for this long, and returns whether anything has changed since the latest survey began.
 pub fn Surveyor.listen(edit self, time: Duration) -> Bool {
@@ -66,6 +77,7 @@ fn Surveyor.open_folders(edit self, edit survey: Survey) -> Roots {
 
   for edit lookout in @lookouts {
     @departures.extend(lookout.departures())
+    if lookout.was_deaf { _ = @unheard.add(lookout.folder) }
     lookout.reset()
     root = roots.by_id.get(lookout.folder) else continue
     lookout.attach(root) catch e { survey.faults.push("can't watch {e.unquoted()}") }

@@ -188,9 +188,10 @@ spec fn is_complete_for(ledger: Ledger, survey: Survey) -> Bool {
   survey.faults.is_empty() and every folder, _ in ledger.folders { survey.folders.has(folder) }
 }
 
-// Whether a folder is away or replaced, or has been since the last complete survey.
+// Whether a folder is away, unheard or replaced, or has been since the last complete survey.
 spec fn is_suspect(folder: Text, ledger: Ledger, survey: Survey) -> Bool {
   ledger.outages.has(folder)
+    or survey.unheard.has(folder)
     or (ledger.folders.has(folder) and not survey.folders.has(folder))
     or editions.is_replaced(folder, ledger, survey)
 }
@@ -260,6 +261,7 @@ fn note_folders(edit ledger: Ledger, survey: Survey) -> Map<Text, Int> {
 
   for id, name in survey.folders { ledger.folders[id] = name }
   ledger.outages.extend(ledger.folders.keys().filter(id => not survey.folders.has(id)))
+  ledger.outages.add_all(survey.unheard)
   replaced = editions.note_replacements(edit ledger, survey)
   ledger.outages.extend(replaced.keys())
   replaced

@@ -60,6 +60,9 @@ Each begins with `dmd --state FOLDER`. Keep that folder out of the watched ones 
 | `purge CASE`, `reinstate CASE` | Removes a file from FOLDER/.dmd/quarantine, or puts it back |
 | `retire FOLDER-ID` | Gives up on a folder that's gone for good, so that erasure can go on |
 
+When `watch` is told to stop, it may first run a pass that erases nothing, to save the moves that it
+has seen. It's given 30 s for that.
+
 A hold is in force once its command returns, and the next pass carries out other decisions. The exit
 code is 1 for a refusal or a failure, 2 for a wrong command line, and 3 for a sweep that met trouble.
 
@@ -85,7 +88,7 @@ gone, until `purge` closes it as `not_found`. Neither kind of trouble pauses era
   old one, unless `watch` saw the rename.
 - Only a running `watch` can see a recording being renamed to somewhere *unwatched*. Such a move
   looks like a deletion if it's to another disk, is made by another machine, or comes while `watch`
-  is stopped. So enroll every folder that recordings may go to.
+  is stopped or just before it's killed. So enroll every folder that recordings may go to.
 - If inotify's reports on a folder are lost, every recording that has just left it goes to a person,
   even if it was deleted. Set `fs.inotify.max_queued_events` above your largest batch of changes.
 - On a network share, other machines' changes are only seen by scanning. A scan can miss a recording

@@ -23,14 +23,20 @@ pub fn Surveyor.new(take paths: List<Path>, take scanner: Scanner) -> Surveyor {
 
 pub fn Surveyor.take_survey(edit self) -> (Roots, Survey) {
   var survey = Survey { started: Clock.now(), ended: Clock.now() }
-  roots = @open_folders(edit survey)
+
+  // Only the scan can be canceled, since a lookout that's cut short loses its reports.
+  roots = tasks.uncanceled(forever, () => @open_folders(edit survey))
   @scanner.cache.begin_survey(survey.folders)
   tasks.cancel_when_with(
     edit @lookouts,
     () => scan_all(edit @scanner, roots, edit survey),
     listen_to_all,
   )
-  @settle(roots, edit survey) catch e { survey.faults.push("can't watch {e.unquoted()}") }
+  if not tasks.is_canceled() {
+    tasks.uncanceled(forever, () => @settle(roots, edit survey)) catch e {
+      survey.faults.push("can't watch {e.unquoted()}")
+    }
+  }
 
   survey.departures.add_all(@departures)
   survey.unheard = @unheard
@@ -48,6 +54,12 @@ pub fn Surveyor.take_survey(edit self) -> (Roots, Survey) {
 pub fn Surveyor.acknowledge(edit self) {
   @departures = Set()
   @unheard = Set()
+}
+
+// Whether something may have been moved that the ledger hasn't been told of.
+pub fn Surveyor.has_news_of_moves(self) -> Bool {
+  not (@departures.is_empty() and @unheard.is_empty())
+    or @lookouts.any(lookout => lookout.was_deaf or not lookout.departures().is_empty())
 }
 
 // Listens for this long, and returns whether anything has changed since the latest survey began.

@@ -28,8 +28,20 @@ pub fn watch(store: Store, paths: [Path], grace: Duration, rescan: Duration) {
       continue
     }
 
-    wait_for_work(store, edit surveyor, outcome else return, rescan)
+    wait_for_work(store, edit surveyor, outcome else break, rescan)
   }
+
+  tasks.uncanceled(forever, () => save_moves(store, edit surveyor, grace))
+}
+
+// The next watcher would take a move for a deletion, so what's been heard gets one last pass. It
+// counts as incomplete, so that nothing is erased once the watcher has been told to stop.
+fn save_moves(store: Store, edit surveyor: Surveyor, grace: Duration) {
+  _ = surveyor.listen(tick / 10)
+  if not surveyor.has_news_of_moves() { return }
+  var (roots, survey) = surveyor.take_survey()
+  survey.faults.push("the watcher has stopped")
+  _ = pass.run(store, roots, survey, grace)
 }
 
 // Returns none if the survey was canceled. Once the pass has begun to act, it finishes.

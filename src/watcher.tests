@@ -1,5 +1,5 @@
 import sim
-import server/scenarios { HostProcess, main_host, set_disk_fault, start_command, wait }
+import server/scenarios { HostProcess, main_host, move_clock, set_disk_fault, start_command, wait }
 import ./scenes {
   back_up, delete, dmd, events, files_in, move, pending, put_item, refused, swap_in, sweep_command,
   try_dmd, with_center,
@@ -157,6 +157,30 @@ test "whatever befalls a watcher, a recording that's renamed away as it runs goe
     recover(watcher)
     wait(6m)
     expect events(dmd("record")) == "referred a"
+  })
+}
+
+test "a watcher that's stopped at any point hides no deletion, and erases nothing as it stops" {
+  with_center(() => {
+    watcher = start_watcher()
+    delete("calls/b.wav")
+    wait(3s)
+    _ = sim.pause_at_file_operation(
+      1 + 3 * each(0..25),
+      5s,
+      () => {
+        move("texts/a.txt", "texts/renamed.txt")
+        wait(3s)
+      },
+      _ => {
+        watcher.signal(:term)
+        move_clock(1m)
+      },
+    )
+
+    expect watcher.wait_for_exit(5s) == 0 and events(watcher.stdout()) == "missing b"
+    delete("calls/a.wav")
+    expect events(start_watcher().stdout()) == "missing a, deleted b, erased b-text"
   })
 }
 

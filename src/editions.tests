@@ -1,7 +1,7 @@
 import server/scenarios { power_loss, read_file }
 import ./scenes {
-  Backup, back_up, delete, dmd, events, files_in, on_disk, pending, put, put_item, swap_in, sweep,
-  sweep_after, sweep_command, try_dmd, unpack, with_center,
+  Backup, back_up, delete, dmd, events, files_in, move, on_disk, pending, put, put_item, swap_in,
+  sweep, sweep_after, sweep_command, try_dmd, unpack, with_center,
 }
 
 with scenarios
@@ -22,6 +22,15 @@ test "a recording that an unpacked backup lacks goes to a person, and a later de
     delete("calls/a.wav")
     expect sweep() == "missing a" and sweep_after(1h) == "deleted a, erased a-text, erased a-clip"
     expect files_in("texts") == "b.txt c.txt"
+  })
+}
+
+test "a recording that's moved into a folder and lost with it before any pass goes to a person" {
+  with_center(() => {
+    backup = back_up("texts")
+    move("calls/a.wav", "texts/a.wav")
+    swap_in(backup, "texts")
+    expect sweep() == "referred a" and sweep_after(1h) == ""
   })
 }
 

@@ -154,7 +154,7 @@ fn World.act(edit self, step: Step) {
       backup.retain((name, _) => path.cut('/').1 != name)
       swap_in(backup, top_of(path))
       on_disk(disk => disk.remove_tree("broken"))
-      @suspect_folders.push(top_of(path))
+      @suspect_folders = ["calls", "texts", "archive"]  // The call may have come from any of them.
     }
     :relocate(folder, with_description) => {
       thing = @pick(step.pick, each => @things[each].path is not none) else return

@@ -188,12 +188,15 @@ spec fn is_complete_for(ledger: Ledger, survey: Survey) -> Bool {
   survey.faults.is_empty() and every folder, _ in ledger.folders { survey.folders.has(folder) }
 }
 
-// Whether a folder is away, unheard or replaced, or has been since the last complete survey.
+// Whether a folder is away or unheard, or any is replaced, or that has been so since the last
+// complete survey. A recording may have been moved to the one that was replaced.
 spec fn is_suspect(folder: Text, ledger: Ledger, survey: Survey) -> Bool {
   ledger.outages.has(folder)
     or survey.unheard.has(folder)
     or (ledger.folders.has(folder) and not survey.folders.has(folder))
     or editions.is_replaced(folder, ledger, survey)
+    or (ledger.folders.has(folder)
+      and any other: Text { editions.is_replaced(other, ledger, survey) })
 }
 
 // While a recording can't be found, a referral of it stands, and so does where it was last seen.

@@ -68,7 +68,8 @@ code is 1 for a refusal or a failure, 2 for a wrong command line, and 3 for a sw
 
 ## Restores
 If a watched folder is replaced by a copy of itself, each recording that was there and can't now be
-found is referred to a person. A deletion after the next complete pass counts as usual. A folder
+found is referred to a person. So is one that has left another folder since the last complete pass,
+as it may have been moved there. A deletion after the next complete pass counts as usual. A folder
 counts as replaced if it or its marker is a new file, if copies have taken the place of all the files
 that are left in it, or if FOLDER/.dmd/stamp has gone back. That number rises as recordings come and
 go, so back up and restore .dmd with the rest.
@@ -84,8 +85,6 @@ gone, until `purge` closes it as `not_found`. Neither kind of trouble pauses era
   of one subfolder. A disk that keeps no times of creation always needs .dmd to tell.
 - Stop `watch` for a restore in place. Once a complete pass has noticed the restore, whatever else it
   removes counts as deleted. So does what a pass saw go earlier, unless .dmd is restored too.
-- A recording that's moved into a folder, and lost with it before any pass, looks deleted from its
-  old one, unless `watch` saw the rename.
 - Only a running `watch` can see a recording being renamed to somewhere *unwatched*. Such a move
   looks like a deletion if it's to another disk, is made by another machine, or comes while `watch`
   is stopped or just before it's killed. So enroll every folder that recordings may go to.
@@ -109,11 +108,11 @@ that save the ledger and that move or remove a file. "Derives from" means at any
 **Moves and outages**
 - A known recording's grace period begins or ends only in a complete survey that matched no file to
   it. It ends no sooner than the whole period after the survey that began it.
-- A recording that can't be found goes to a person if it was seen to be renamed, or if its folder
-  has been unavailable, been replaced or lost reports since the last complete survey. An incomplete
-  survey may leave that to the next one. Replaced here means that the folder or its marker has a new
-  inode, or that its stamp has gone back. One that's already in its grace period is referred if the
-  copy predates that period, or if a link has taken its place.
+- A recording that can't be found goes to a person if it was seen to be renamed, or if since the
+  last complete survey its folder has been unavailable or lost reports, or any folder was replaced.
+  An incomplete survey may leave that to the next one. Replaced here means that the folder or its
+  marker has a new inode, or that its stamp has gone back. One that's already in its grace period is
+  referred if a link has taken its place, or its own folder's copy predates that period.
 - No later survey turns such a referral into a deletion, unless the recording is found again first.
 - Any other recording that a complete survey loses starts its grace period or goes to a person.
 

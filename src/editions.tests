@@ -136,11 +136,13 @@ test "a reboot or another enrollment doesn't hide a deletion" {
   })
 }
 
-test "a restore doesn't hide a deletion in another folder, or one from before its backup" {
+test "a restore doesn't end a grace period in another folder, or one from before its backup" {
   with_center(() => {
+    old_texts = back_up("texts")
     delete("calls/a.wav")
-    swap_in(back_up("texts"), "texts")
     expect sweep() == "missing a"
+    swap_in(old_texts, "texts")
+    expect sweep() == ""
     backup = back_up("calls")
     add_call("c")
     _ = sweep()

@@ -62,7 +62,7 @@ pub fn Case.was_seen_at(self, place: Place, survey: Survey) -> Bool {
 
 pub data Ledger {
   folders: Map<Text, Text> = Map(),  // each enrolled folder's id, and where it was last seen
-  outages: Set<Text> = Set(),  // those away, unheard or replaced since the last complete survey
+  outages: Set<Text> = Set(),  // those that a recording may have left without being deleted
   editions: Map<Text, Edition> = Map(),  // each folder as last seen, with a stamp that's durable
   stamp: Int = 1,  // goes up whenever a recording comes or goes, and is copied to each folder
   items: Map<Id, Item> = Map(),

@@ -267,6 +267,9 @@ fn note_folders(edit ledger: Ledger, survey: Survey) -> Map<Text, Int> {
   ledger.outages.add_all(survey.unheard)
   replaced = editions.note_replacements(edit ledger, survey)
   ledger.outages.extend(replaced.keys())
+
+  // A recording from any other folder may have been moved there unseen.
+  if not replaced.is_empty() { ledger.outages.extend(ledger.folders.keys()) }
   replaced
 }
 

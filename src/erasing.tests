@@ -107,3 +107,17 @@ test "an edited, undescribed recording isn't removed under a dependent's name ei
     expect read_file("texts/a.txt") == "retagged"
   })
 }
+
+test "an item that's taken away while it waits isn't recorded as erased" {
+  with_center(() => {
+    is_held = each(false, true)
+    sources: List<Str> = if is_held { ["a"] } else { ["a", "b"] }
+    put_item("texts/note.txt", "note", sources)
+    if is_held { _ = dmd("hold note") }
+    delete("calls/a.wav")
+    _ = sweep()
+    _ = sweep_after(1h)
+    move("texts/note.txt", "lawyers/note.txt")
+    expect sweep() == "not_found note"
+  })
+}

@@ -1,7 +1,8 @@
+import file_details
 import server/scenarios { count_files_containing, power_loss, read_file }
 import ./scenes {
-  delete, describe, dmd, events, files_in, move, pending, put, put_item, sweep, sweep_after,
-  sweep_command, troubled_sweep_after, try_dmd, with_center,
+  delete, describe, dmd, events, files_in, move, on_disk, pending, put, put_item, sweep,
+  sweep_after, sweep_command, troubled_sweep_after, try_dmd, with_center,
 }
 
 with scenarios
@@ -119,5 +120,91 @@ test "an item that's taken away while it waits isn't recorded as erased" {
     _ = sweep_after(1h)
     move("texts/note.txt", "lawyers/note.txt")
     expect sweep() == "not_found note"
+  })
+}
+
+// What may be in the way of erasing the item `note`, which can have several files.
+data Obstacles {
+  is_held: Bool,
+  is_shared: Bool,
+  is_locked: Bool,        // nothing in its first file's folder can be removed
+  has_edited_file: Bool,  // which has no description
+  has_twin: Bool,         // a file that may be another call's transcript
+}
+
+type Slot = Int where 0 <= it <= 2
+type Step = write(Slot, with_description: Bool) | take_away(Slot) | release | approve | purge | lock
+type History = [Step; 12]
+
+const note_words = "the words of note"
+const twin_words = "[no speech]"
+
+fn path_of(slot: Slot) -> Text { "texts/{slot}/note.txt" }
+
+fn Obstacles.describe(self, path: Str) {
+  if @is_shared { describe(path, "note", ["a", "b"]) } else { describe(path, "note", ["a"]) }
+}
+
+fn set_lock(is_locked: Bool) {
+  mode = if is_locked { 0x140 } else { 0x1c0 }
+  on_disk(disk => file_details.set_metadata(disk, "texts/0", mode))
+}
+
+// Its call has been missing for the whole grace period.
+fn with_note_due(obstacles: Obstacles, scene: fn()) {
+  with_center(() => {
+    put(path_of(0), note_words)
+    obstacles.describe(path_of(0))
+    if obstacles.has_edited_file { put("texts/draft.txt", note_words) }
+    if obstacles.has_twin {
+      for path in ["texts/old.txt", "texts/b.txt", "texts/whose.txt"] { put(path, twin_words) }
+      obstacles.describe("texts/old.txt")
+    }
+
+    delete("calls/a.wav")
+    _ = sweep()
+    if obstacles.has_edited_file { put("texts/draft.txt", "{note_words}, edited") }
+    if obstacles.is_held { _ = dmd("hold note") }
+    set_lock(obstacles.is_locked)
+    scenarios.wait(1h, jumps: 1)
+    scene()
+  })
+}
+
+fn Obstacles.act(edit self, step: Step) {
+  set_lock(false)
+  match step {
+    :write(slot, with_description) => {
+      put(path_of(slot), note_words)
+      if with_description { @describe(path_of(slot)) }
+    }
+    :take_away(slot) => delete(path_of(slot))
+    :release => _ = try_dmd("release note")
+    :approve => _ = try_dmd("erase note")
+    :purge => _ = try_dmd("purge 1")
+    :lock => @is_locked = not @is_locked
+  }
+
+  set_lock(@is_locked)
+}
+
+fn count_notes() -> Int {
+  count_files_containing(note_words) + count_files_containing(twin_words)
+}
+
+test "an item is recorded as erased only if the program has removed a file of it" (
+  given: Obstacles,
+  history: History,
+) {
+  set_time_limit(120s)
+  with_note_due(given, () => {
+    var obstacles = given, has_removed = false
+    for step in history {
+      obstacles.act(step)
+      before = count_notes()
+      printed = events(try_dmd(sweep_command).stdout)
+      has_removed = has_removed or count_notes() < before
+      expect has_removed or not printed.contains("erased note")
+    }
   })
 }

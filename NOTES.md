@@ -63,7 +63,8 @@
   that erasure. None of those files is removed once `reinstate` returns, even if the case is stuck.
 - If a reinstated recording is deleted again, its dependents fall due again, even those that a
   person kept or reinstated the first time.
-- The record says `not_found`, and not `erased`, of a dependent that had no file left to remove.
+- The record says `not_found`, and not `erased`, of a dependent that had no file left to remove,
+  even if its file only went, or was taken away, while it was held or waiting for a decision.
 - A case's file is known by its name and its contents. Another file under that name is never purged
   or reinstated for it, and a new case skips a number that's in use as a name.
 - A purged file's contents count as its item's from then on, even if it was only probably that item.

@@ -139,7 +139,7 @@ pub fn retire(edit ledger: Ledger, folder: Str, by: Signature) {
       item.stage = :unclear(:moved_away)
       ledger.note_decision(by, :referred, id)
     } else {
-      item.had_files = false
+      item.has_erasure_begun = false
       ledger.note_decision(by, :moved_out, id)
     }
   }

@@ -5,13 +5,35 @@ import ./ledger { Ledger }
 import ./matching { Match }
 import ./survey { Place, Survey }
 
-// Returns the places that are durably empty.
+// This is saved before the files go, so that after a crash they aren't taken for lost. Returns the
+// items whose first files these are.
+pub fn begin_erasures(edit ledger: Ledger, files: [Match]) -> Set<Id> {
+  claim ledger.dooms_nothing_since(old ledger) and ledger.has_lineage_of(old ledger)
+
+  owners = files.flat_map(file => file.owners)
+  begun = Set.of(owners.filter(id => not ledger.items[id].has_erasure_begun))
+  for id in begun { ledger.items[id].has_erasure_begun = true }
+  begun
+}
+
+// Takes that back for each item that none of its files was removed for after all.
+pub fn note_failures(edit ledger: Ledger, begun: Set<Id>, removal: Removal) {
+  claim ledger.dooms_nothing_since(old ledger) and ledger.has_lineage_of(old ledger)
+
+  for id in begun.difference(removal.touched) { ledger.items[id].has_erasure_begun = false }
+}
+
+pub data Removal {
+  emptied: Set<Place>,  // the places that are durably empty
+  touched: Set<Id>,     // the items of which a file was removed, or may have been
+}
+
 pub fn remove_files(
   files: [Match],
   roots: Roots,
   survey: Survey,
   edit troubles: List<Text>,
-) -> Set<Place> {
+) -> Removal {
   claim before Roots.remove_surveyed(_, place, _) {
     any file in files { file.place == place }
   }
@@ -21,17 +43,21 @@ pub fn remove_files(
     every file in files { Roots.remove_surveyed(place: file.place) returned _ }
   }
 
-  var removed = List<Place>()
+  var removed = List<Place>(), touched = Set<Id>()
   for file in files {
     {
       roots.remove_surveyed(file.place, survey)
       removed.push(file.place)
+      touched.extend(file.owners)
     } catch e {
       troubles.push("can't remove {e.unquoted()}")
+
+      // A failing disk may have done it all the same.
+      if e.reason is :other { touched.extend(file.owners) }
     }
   }
 
-  roots.sync_parents(removed, edit troubles)
+  Removal { emptied: roots.sync_parents(removed, edit troubles), touched }
 }
 
 // Records the erasure of each item that has no file left, once its descriptions have gone too.

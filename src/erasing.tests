@@ -114,9 +114,9 @@ test "an item that's taken away while it waits isn't recorded as erased" {
     is_held = each(false, true)
     sources: List<Str> = if is_held { ["a"] } else { ["a", "b"] }
     put_item("texts/note.txt", "note", sources)
-    if is_held { _ = dmd("hold note") }
     delete("calls/a.wav")
     _ = sweep()
+    if is_held { _ = dmd("hold note") }
     _ = sweep_after(1h)
     move("texts/note.txt", "lawyers/note.txt")
     expect sweep() == "not_found note"

@@ -20,12 +20,14 @@ pub data Item {
   sources: Set<Id> = Set(),
   fingerprints: List<Fingerprint> = [],  // of every version, since a restore may bring an old one
   spots: List<Spot> = [],
-  outlives: List<Id> = [],    // the deleted calls that a person has kept it in spite of
-  had_files: Bool = false,    // whether there has been anything to remove since it fell due
-  missing_at: Int = 0,        // the ledger's stamp when its grace period began
+  outlives: List<Id> = [],  // the deleted calls that a person has kept it in spite of
+  has_erasure_begun: Bool = false,  // we have removed a file of it, or are about to
+  missing_at: Int = 0,  // the ledger's stamp when its grace period began
   is_presumed: Bool = false,  // a person erased it as a call, before anything had described it
-  was_shared: Bool = false,   // it derived from several calls when it fell due
+  was_shared: Bool = false,  // it derived from several calls when it fell due
 }
+
+pub Item is Bytes { removed = ["had_files"] }
 
 pub fn Item.is_recording(self) -> Bool { @kind is :recording }
 pub fn Item.is_call(self) -> Bool { @is_recording() or @is_presumed }
@@ -310,7 +312,7 @@ pub fn Ledger.spare(edit self, id: Id) {
     and every call in item.outlives { @was_deleted(call) }
 
   @items[id].stage = :live
-  @items[id].had_files = false
+  @items[id].has_erasure_begun = false
   @items[id].is_presumed = false
   @items[id].outlives = @deleted_calls_of(id)
 }
@@ -371,13 +373,13 @@ pub fn Ledger.close(edit self, id: Id, now: Moment) {
   }
 
   item = @items[id]
-  if item.had_files {
+  if item.has_erasure_begun {
     @note(now, :erased, id)
   } else if not item.is_recording() {
     @note(now, :not_found, id)
   }
 
-  @items[id] = Item { ..item, stage: :erased, spots: [], had_files: false }
+  @items[id] = Item { ..item, stage: :erased, spots: [], has_erasure_begun: false }
 }
 
 // Whether a survey saw every file in every enrolled folder.

@@ -109,14 +109,16 @@ pub fn run(store: Store, roots: Roots, take survey: Survey, grace: Duration) -> 
   troubles += quarantine.unknown_files(turn.ledger, matches, survey)
   quarantine.open_cases(edit turn.ledger, plan.quarantines, roots)
   quarantine.begin_purges(edit turn.ledger, survey)
+  begun = erasing.begin_erasures(edit turn.ledger, plan.removals)
 
   // What's about to go is saved first, so that after a crash it's still finished and recognized.
   store.save(edit turn)
   editions.stamp_folders(edit turn.ledger, roots, edit troubles)
   quarantine.work_cases(edit turn.ledger, plan.quarantines, roots, survey, edit troubles)
-  emptied = erasing.remove_files(plan.removals, roots, survey, edit troubles)
+  removal = erasing.remove_files(plan.removals, roots, survey, edit troubles)
+  erasing.note_failures(edit turn.ledger, begun, removal)
   if turn.ledger.is_covered_by(survey) {
-    erasing.close_items(edit turn.ledger, emptied, roots, survey, edit troubles)
+    erasing.close_items(edit turn.ledger, removal.emptied, roots, survey, edit troubles)
   }
 
   known = Set.of(turn.ledger.troubles)

@@ -188,7 +188,9 @@ fn record_step(edit ledger: Ledger, case: Case, now: Moment) {
     :take_in => {
       ledger.cases[case.number].step = :wait
       for id in case.items {
-        ledger.items[id].spots.retain(spot => spot.place != case.place)
+        edit item = ledger.items[id]
+        item.spots.retain(spot => spot.place != case.place)
+        if item.stage is :due | :approved { item.has_erasure_begun = true }
       }
 
       ledger.note_case(now, :quarantined, case)
@@ -203,7 +205,7 @@ fn record_step(edit ledger: Ledger, case: Case, now: Moment) {
       if case.has_purge_begun {
         ledger.note_case(now, :purged, case)
       } else {
-        for id in case.items { ledger.items[id].had_files = false }
+        for id in case.items { ledger.items[id].has_erasure_begun = false }
         ledger.note_case(now, :not_found, case)
       }
 

@@ -98,7 +98,6 @@ pub fn track(edit ledger: Ledger, survey: Survey, grace: Duration) -> List<Match
   follow_all(edit ledger, files, survey, replaced, grace)
   spec followed = ledger
   ledger.condemn_orphans(survey.ended)
-  note_due_files(edit ledger, files)
 
   proof {
     prove every id: Id {
@@ -300,15 +299,6 @@ fn mark_late(edit ledger: Ledger) {
     }
 
     ledger.items[id].stage = :erased
-  }
-}
-
-fn note_due_files(edit ledger: Ledger, files: Files) {
-  claim ledger.has_history_of(old ledger)
-  claim every id: Id { ledger.stage_of(id) == (old ledger).stage_of(id) }
-
-  for id, _ in files.by_owner {
-    if ledger.items[id].stage is :due | :approved { ledger.items[id].had_files = true }
   }
 }
 

@@ -166,6 +166,35 @@ test "a file that's only probably a dependent is quarantined, and not removed" {
   })
 }
 
+// An edited file of a-text is case 1, so a-text is still due.
+fn with_erasure_unfinished(scene: fn()) {
+  with_center(() => {
+    delete("texts/a.txt.lineage.json")
+    put("texts/a.txt", "something new")
+    delete("calls/a.wav")
+    _ = sweep()
+    expect sweep_after(1h) == "deleted a, quarantined a-text, erased a-clip"
+    scene()
+  })
+}
+
+test "a restore is quarantined and reported while an earlier case is still open" {
+  with_erasure_unfinished(() => {
+    put_item("texts/a.txt", "a-text", ["a"])
+    expect sweep() == "reappeared a-text, quarantined a-text" and sweep() == ""
+    expect read_file("texts/.dmd/quarantine/2") == "the words of a-text"
+    for case in [1, 2] { _ = dmd("purge {case}") }
+    expect sweep() == "purged a-text, purged a-text, erased a-text" and pending() == []
+  })
+}
+
+test "a copy of a quarantined file is caught, even if no description ever vouched for it" {
+  with_erasure_unfinished(() => {
+    put("calls/restored", "something new")
+    expect sweep() == "reappeared a-text, quarantined a-text"
+  })
+}
+
 test "reinstating a file never replaces another" {
   after_erasure(() => {
     put_item("texts/a.txt", "a-text", ["a"])

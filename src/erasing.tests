@@ -133,10 +133,20 @@ data Obstacles {
 }
 
 type Slot = Int where 0 <= it <= 2
-type Step = write(Slot, with_description: Bool) | take_away(Slot) | release | approve | purge | lock
+
+type Step =
+  | write(Slot, with_description: Bool)
+  | write_edited(Slot)
+  | take_away(Slot)
+  | release
+  | approve
+  | purge
+  | lock
+
 type History = [Step; 12]
 
 const note_words = "the words of note"
+const edited_words = "the words of note, edited"
 const twin_words = "[no speech]"
 
 fn path_of(slot: Slot) -> Text { "texts/{slot}/note.txt" }
@@ -163,7 +173,7 @@ fn with_note_due(obstacles: Obstacles, scene: fn()) {
 
     delete("calls/a.wav")
     _ = sweep()
-    if obstacles.has_edited_file { put("texts/draft.txt", "{note_words}, edited") }
+    if obstacles.has_edited_file { put("texts/draft.txt", edited_words) }
     if obstacles.is_held { _ = dmd("hold note") }
     set_lock(obstacles.is_locked)
     scenarios.wait(1h, jumps: 1)
@@ -178,6 +188,7 @@ fn Obstacles.act(edit self, step: Step) {
       put(path_of(slot), note_words)
       if with_description { @describe(path_of(slot)) }
     }
+    :write_edited(slot) => put(path_of(slot), edited_words)
     :take_away(slot) => delete(path_of(slot))
     :release => _ = try_dmd("release note")
     :approve => _ = try_dmd("erase note")
@@ -205,6 +216,31 @@ test "an item is recorded as erased only if the program has removed a file of it
       printed = events(try_dmd(sweep_command).stdout)
       has_removed = has_removed or count_notes() < before
       expect has_removed or not printed.contains("erased note")
+    }
+  })
+}
+
+test "once an erasure has begun, whatever comes back is reported and kept for a person" (
+  given: Obstacles,
+  history: History,
+) {
+  set_time_limit(120s)
+  with_note_due(given, () => {
+    var obstacles = given, has_begun = false
+    for step in history {
+      had_file = [0, 1, 2].map(slot => read_file(path_of(slot)) is not none)
+      obstacles.act(step)
+      before = count_notes()
+      printed = events(try_dmd(sweep_command).stdout)
+      is_known = step is :write(_, _) or given.has_edited_file
+      if has_begun and is_known and step is :write(slot, _) | :write_edited(slot) {
+        if not had_file[slot] and not obstacles.is_locked {
+          expect printed.contains("reappeared note") and printed.contains("quarantined note")
+          expect read_file(path_of(slot)) is none and count_notes() == before
+        }
+      }
+
+      has_begun = has_begun or count_notes() < before or printed.contains("quarantined note")
     }
   })
 }

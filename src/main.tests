@@ -59,6 +59,7 @@ data Modeled {
   seen_at: List<Text> = [],  // where the sweeps have last seen it
   has_been_seen: Bool = false,
   fate: Fate = :unknown,
+  is_cleared: Bool = false,  // nothing of it is left to remove, though a case keeps it due
   has_hold: Bool = false,
   kept_despite: List<Thing> = [],
 }
@@ -275,6 +276,7 @@ fn World.retire_archive(edit self) {
 
 fn World.spare(edit self, thing: Thing) {
   @things[thing].fate = :alive
+  @things[thing].is_cleared = false
   @things[thing].kept_despite = @deleted_calls_of(thing)
 }
 
@@ -331,13 +333,18 @@ fn World.survey(edit self) {
   @doom_dependents()
 }
 
+fn World.may_go(self, thing: Thing) -> Bool {
+  fate = @things[thing].fate
+  not @is_held(thing) and (fate is :approved or (fate is :doomed and @calls_of(thing).size == 1))
+}
+
 fn World.clear_out(edit self, thing: Thing) {
   path = @sighting(thing) else return
-  fate = @things[thing].fate
-  has_to_go = (fate is :approved or (fate is :doomed and @calls_of(thing).size == 1))
+  Modeled { fate, is_cleared, .. } = @things[thing]
+  has_to_go = @may_go(thing)
     and not @calls_of(thing).any(call => @is_condemned(call) and @is_returning(call))
   if @is_held(thing) or not (fate is :erased or (has_to_go and not @has_outage)) { return }
-  if fate is :erased { @cases.push(Case { thing, found_at: path }) }
+  if fate is :erased or is_cleared { @cases.push(Case { thing, found_at: path }) }
   @things[thing].path = none
   @things[thing].seen_at.retain(seen => seen != path)
   expect read_file(path) is none
@@ -382,6 +389,10 @@ fn World.sweep(edit self) {
   @close_cases(homes)
   for thing in Thing.all {
     is_gone = @things[thing].path is none and not @cases.any(case => case.thing == thing)
+    if @things[thing].path is none and @may_go(thing) and not @has_outage {
+      @things[thing].is_cleared = true
+    }
+
     if is_gone and @is_condemned(thing) and not @has_outage { @things[thing].fate = :erased }
   }
 

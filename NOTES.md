@@ -52,6 +52,8 @@
 - `keep` on an item of several calls lasts until another of those calls is deleted.
 - A file that's due is quarantined, and not removed, if its description is invalid, or if it has
   none and its contents have changed.
+- A case or a stuck file keeps its item due. Any other file of it that turns up once the rest have
+  gone has reappeared, and is quarantined by the next complete pass. So is a copy of a case's file.
 - A file that matches both something erased and something kept stays, and is reported as trouble
   until someone describes or deletes it.
 - A file that's open for writing is dealt with once it's closed.

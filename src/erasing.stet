@@ -94,6 +94,22 @@ pub fn close_items(
   for id in finished.difference(unfinished) { ledger.close(id, Clock.now()) }
 }
 
+// An item may stay due for months, because of a case or a file that can't go yet. This notes what's
+// left of it, so that a restore in that time isn't taken for more of the same.
+pub fn note_leftovers(edit ledger: Ledger, emptied: Set<Place>) {
+  claim ledger.dooms_nothing_since(old ledger) and ledger.has_lineage_of(old ledger)
+
+  for id in ledger.items.keys() {
+    is_due = ledger.items[id].stage is :due | :approved
+    if not is_due or ledger.verdict(id) is not :remove { continue }
+    edit item = ledger.items[id]
+    if not item.has_erasure_begun and not item.spots.is_empty() { continue }
+    item.spots.retain(spot => not emptied.has(spot.place))
+    places = item.spots.map(spot => spot.place)
+    item.leftovers = places.filter(place => not item.has_returned_to(place))
+  }
+}
+
 // A description's name may say who called. One for a file that has never been seen is left, since
 // it's how that file will be recognized when a slow job writes it. Returns the items that still
 // have one to remove.

@@ -6,7 +6,7 @@ import io
 import system { FsError, OpenFile }
 import unix
 import ./ledger { Refusal }
-import ./survey { Edition, Inode, Place, Survey }
+import ./survey { Edition, Inode, Place, Survey, aside_prefix }
 
 const own_folder = ".dmd"
 const marker = ".dmd/id"
@@ -128,7 +128,7 @@ pub fn Roots.remove_surveyed(self, place: Place, survey: Survey) {
   claim if succeeds { Roots.remove returned _ }
 
   @check_unchanged(place, survey)
-  aside = place.parent().child(".dmd-erasing-{codec.hex(Random.bytes(8))}")
+  aside = place.parent().child("{aside_prefix}{codec.hex(Random.bytes(8))}")
   @move(place, aside)
   @check_is(aside, survey.files[place].stat) catch e {
     @move(aside, place)

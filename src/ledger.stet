@@ -25,6 +25,7 @@ pub data Item {
   missing_at: Int = 0,  // the ledger's stamp when its grace period began
   is_presumed: Bool = false,  // a person erased it as a call, before anything had described it
   was_shared: Bool = false,  // it derived from several calls when it fell due
+  leftovers: List<Place>? = none,  // if its erasure is done but for these files and its cases
 }
 
 pub Item is Bytes { removed = ["had_files"] }
@@ -32,6 +33,11 @@ pub Item is Bytes { removed = ["had_files"] }
 pub fn Item.is_recording(self) -> Bool { @kind is :recording }
 pub fn Item.is_call(self) -> Bool { @is_recording() or @is_presumed }
 pub fn Item.is_condemned(self) -> Bool { @stage is :due | :approved | :erased }
+
+// Whether a file of an item that's still due has come since the others were erased.
+pub fn Item.has_returned_to(self, place: Place) -> Bool {
+  @leftovers is some(places) and not places.has(place) and not place.is_set_aside()
+}
 
 // A file in quarantine, or on its way in or out.
 pub data Case {
@@ -313,6 +319,7 @@ pub fn Ledger.spare(edit self, id: Id) {
 
   @items[id].stage = :live
   @items[id].has_erasure_begun = false
+  @items[id].leftovers = none
   @items[id].is_presumed = false
   @items[id].outlives = @deleted_calls_of(id)
 }
@@ -379,7 +386,7 @@ pub fn Ledger.close(edit self, id: Id, now: Moment) {
     @note(now, :not_found, id)
   }
 
-  @items[id] = Item { ..item, stage: :erased, spots: [], has_erasure_begun: false }
+  @items[id] = Item { ..item, stage: :erased, spots: [], has_erasure_begun: false, leftovers: none }
 }
 
 // Whether a survey saw every file in every enrolled folder.

@@ -9,6 +9,9 @@ type Thing = a | b | unseen | item1 | item2 | item3 | item4 | late
 
 fn Thing.is_call(self) -> Bool { self is :a | :b | :unseen }
 
+// They're long enough not to turn up by chance in a hash in the ledger.
+fn Thing.words(self) -> Text { "<the words of {@name}>" }
+
 // What each of the other things is made from. An item may name itself, or a later one.
 type Source = a | b | unseen | item1 | item2 | item3 | item4
 type Sources = List<Source> where 1 <= it.size <= 3
@@ -126,7 +129,7 @@ fn World.place(edit self, thing: Thing, folder: Folder, with_description: Bool) 
   @names_used += 1
   path = "{folder.path}/file-{@names_used}"
   edit modeled = @things[thing]
-  if modeled.path is some(before) { move(before, path) } else { put(path, "<{thing.name}>") }
+  if modeled.path is some(before) { move(before, path) } else { put(path, thing.words()) }
   if with_description {
     describe(path, thing.name, modeled.sources.map(source => source.name))
   }
@@ -341,8 +344,8 @@ fn World.may_go(self, thing: Thing) -> Bool {
 fn World.clear_out(edit self, thing: Thing) {
   path = @sighting(thing) else return
   Modeled { fate, is_cleared, .. } = @things[thing]
-  has_to_go = @may_go(thing)
-    and not @calls_of(thing).any(call => @is_condemned(call) and @is_returning(call))
+  has_to_go =
+    @may_go(thing) and not @calls_of(thing).any(call => @is_condemned(call) and @is_returning(call))
   if @is_held(thing) or not (fate is :erased or (has_to_go and not @has_outage)) { return }
   if fate is :erased or is_cleared { @cases.push(Case { thing, found_at: path }) }
   @things[thing].path = none
@@ -402,8 +405,8 @@ fn World.sweep(edit self) {
 
 fn World.expect_files(self) {
   for thing, modeled in @things {
-    if modeled.path is some(path) { expect read_file(path) == "<{thing.name}>" }
-    expect count_files_containing("<{thing.name}>")
+    if modeled.path is some(path) { expect read_file(path) == thing.words() }
+    expect count_files_containing(thing.words())
       == @cases.count(case => case.thing == thing) + (if modeled.path is none { 0 } else { 1 })
   }
 }

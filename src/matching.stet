@@ -79,6 +79,11 @@ fn Index.of(ledger: Ledger, wanted: [(Place, Contents)]) -> Index {
     }
   }
 
+  for _, case in ledger.cases {
+    quarantined = case.contents?.fingerprint else continue
+    for id in case.items { enter(edit index.last_contents, quarantined, id) }
+  }
+
   index
 }
 
@@ -110,7 +115,7 @@ fn Index.recognize(self, ledger: Ledger, place: Place, contents: Contents) -> (B
     if not unchanged.is_empty() { return (:same_bytes, unchanged) }
     if not @versions[fingerprint].is_empty() { return (:same_bytes, @versions[fingerprint]) }
     if not @last_contents[fingerprint].is_empty() {
-      return (:uncertain, @last_contents[fingerprint])
+      return (:uncertain, Set.of(@last_contents[fingerprint]).keys())
     }
   }
 

@@ -119,6 +119,7 @@ pub fn run(store: Store, roots: Roots, take survey: Survey, grace: Duration) -> 
   erasing.note_failures(edit turn.ledger, begun, removal)
   if turn.ledger.is_covered_by(survey) {
     erasing.close_items(edit turn.ledger, removal.emptied, roots, survey, edit troubles)
+    erasing.note_leftovers(edit turn.ledger, removal.emptied)
   }
 
   known = Set.of(turn.ledger.troubles)

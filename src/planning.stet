@@ -34,6 +34,10 @@ spec fn has_come_back(file: Match, ledger: Ledger) -> Bool {
   }
 }
 
+spec fn has_returned(file: Match, ledger: Ledger) -> Bool {
+  any id in file.owners { ledger.items[id].has_returned_to(file.place) }
+}
+
 // It's still being written, or it may be the last copy of an item that has to stay.
 spec fn has_to_wait(file: Match, ledger: Ledger) -> Bool {
   file.contents.is_being_written
@@ -53,7 +57,7 @@ spec fn is_wanted(fingerprint: Fingerprint, ledger: Ledger) -> Bool {
 spec fn is_dealt_with(file: Match, chosen: Plan, ledger: Ledger, survey: Survey) -> Bool {
   if not is_due(file, ledger, survey) and not has_come_back(file, ledger) { return true }
   if has_to_wait(file, ledger) and not chosen.troubles.is_empty() { return true }
-  if has_come_back(file, ledger) or file.basis is :uncertain {
+  if has_come_back(file, ledger) or file.basis is :uncertain or has_returned(file, ledger) {
     chosen.quarantines.has(file)
   } else {
     chosen.removals.has(file)
@@ -74,7 +78,9 @@ pub fn plan(ledger: Ledger, matches: [Match], survey: Survey) -> Plan {
   }
 
   claim every file in result.removals + result.quarantines { matches.has(file) }
-  claim every file in result.removals { file.basis is not :uncertain }
+  claim every file in result.removals {
+    file.basis is not :uncertain and not has_returned(file, ledger)
+  }
 
   // The harm: nothing that's held is touched, and nothing of several calls goes unless approved.
   claim every file in result.removals + result.quarantines {
@@ -109,7 +115,8 @@ pub fn plan(ledger: Ledger, matches: [Match], survey: Survey) -> Plan {
     }
 
     facts = FileFacts {
-      is_certain: file.basis is not :uncertain,
+      is_certain: file.basis is not :uncertain
+        and not file.owners.any(id => ledger.items[id].has_returned_to(file.place)),
       may_be_last_copy: file.contents.fingerprint is some(fingerprint)
         and protected.has(fingerprint),
       is_being_written: file.contents.is_being_written,

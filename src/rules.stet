@@ -99,7 +99,7 @@ pub fn verdict(item: Standing) -> Verdict {
 }
 
 pub data FileFacts {
-  is_certain: Bool,        // its description or its exact contents say what it is
+  is_certain: Bool,        // its description or contents say what it is, and it hasn't come back
   may_be_last_copy: Bool,  // of some other item that has to stay
   is_being_written: Bool,
   may_be_reprieved: Bool,  // its item, or one of its calls, is about to be reinstated

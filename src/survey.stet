@@ -10,6 +10,13 @@ pub const quarantine_folder = ".dmd/quarantine"
 
 pub fn Place.is_in_quarantine(self) -> Bool { @path.starts_with("{quarantine_folder}/") }
 
+// How a file's name begins in the instant before it's removed.
+pub const aside_prefix = ".dmd-erasing-"
+
+pub fn Place.is_set_aside(self) -> Bool {
+  (@path.cut_last('/').1 else @path).starts_with(aside_prefix)
+}
+
 // The top of a watched folder has an empty path.
 pub fn Place.parent(self) -> Place {
   (before, name) = @path.cut_last('/')

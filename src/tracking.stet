@@ -531,15 +531,20 @@ fn follow(
     ledger.note(survey.ended, :moved_out, id)
   }
 
-  if item.stage is :erased and item.spots.is_empty() and not found.is_empty() {
-    ledger.note(survey.ended, :reappeared, id)
-  }
+  if has_reappeared(item, found) { ledger.note(survey.ended, :reappeared, id) }
 
   // Remember what may only be out of sight, and what a lost recording was like.
   is_sought = is_followed and not is_found and not ledger.items[id].is_condemned()
   ledger.items[id].spots = found + item.spots.filter(spot => {
     (not is_complete or (is_sought and not spot.is_spare))
       and not found.any(other => other.place == spot.place)
+  })
+}
+
+fn has_reappeared(item: Item, found: [Spot]) -> Bool {
+  if item.stage is :erased { return item.spots.is_empty() and not found.is_empty() }
+  found.any(spot => {
+    item.has_returned_to(spot.place) and not item.spots.any(known => known.place == spot.place)
   })
 }
 

@@ -114,6 +114,39 @@ test "renaming the folder that a deleted recording was in doesn't end its grace 
   })
 }
 
+test "an undescribed copy that came with its recording doesn't hide a deletion" {
+  with_center(() => {
+    put_item("calls/c.wav", "c")
+    put("texts/copy.wav", "the words of c")
+    expect sweep() == ""
+    delete("calls/c.wav")
+    expect sweep() == "referred c"
+  })
+}
+
+test "a later copy or a restore doesn't answer a question about a recording" {
+  with_center(() => {
+    put("texts/copy.wav", "the words of a")
+    _ = sweep()
+    delete("calls/a.wav")
+    expect sweep() == "referred a"
+    put(each("texts/another.wav", "calls/a.wav"), "the words of a")
+    _ = sweep()
+    expect sweep_after(2h) == "" and pending().any(line => line.starts_with("decide a:"))
+  })
+}
+
+test "a slow move answers its own question, once the copy is described" {
+  with_center(() => {
+    put("texts/copy.wav", "the words of a")
+    _ = sweep()
+    delete("calls/a.wav")
+    expect sweep() == "referred a"
+    move("calls/a.wav.lineage.json", "texts/copy.wav.lineage.json")
+    expect sweep() == "moved a" and pending() == []
+  })
+}
+
 test "a described working copy doesn't hide a deletion" {
   with_center(() => {
     put("texts/copy.wav", "the words of a")

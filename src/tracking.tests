@@ -147,6 +147,44 @@ test "a slow move answers its own question, once the copy is described" {
   })
 }
 
+type Slot = Int where 0 <= it <= 2
+type Step = add_copy(Slot) | remove_copy(Slot) | restore | delete | wait
+type Steps = List<Step> where it.size <= 6
+
+fn take_step(step: Step) {
+  match step {
+    :add_copy(slot) => put("texts/copy-{slot}", "the words of c")
+    :remove_copy(slot) => delete("texts/copy-{slot}")
+    :restore => put_item("calls/c.wav", "c")
+    :delete => delete("calls/c.wav")
+    :wait => wait(1h, jumps: 1)
+  }
+}
+
+test "whatever copies come and go, a deletion is carried out or waits for a person" (
+  first_copy: Slot?,
+  second_copy: Slot?,
+  steps: Steps,
+) {
+  set_time_limit(120s)
+  with_center(() => {
+    put_item("calls/c.wav", "c")
+    if first_copy is some(slot) { take_step(:add_copy(slot)) }
+    _ = sweep()
+    if second_copy is some(slot) {
+      take_step(:add_copy(slot))
+      _ = sweep()
+    }
+
+    for step in [Step.delete] + steps {
+      take_step(step)
+      _ = sweep()
+      is_pending = pending().any(line => line.cut(':').0 is "missing c" | "decide c")
+      expect is_pending or events(dmd("record")).contains("deleted c")
+    }
+  })
+}
+
 test "a described working copy doesn't hide a deletion" {
   with_center(() => {
     put("texts/copy.wav", "the words of a")

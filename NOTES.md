@@ -42,6 +42,7 @@
 - So they are if a link takes its place, or a folder's above it, before its grace period is over.
 - A person is also asked if an undescribed copy of it was there before and still is, or if its inode
   or its contents are under another item's description. A described copy's contents don't count.
+  The question lapses if that copy is described as the recording, but not if a new file of it comes.
 - On a disk that keeps no times of creation, a folder counts as replaced once after any change to its
   marker, even a chmod or a hard link, and on the first pass of a dmd that has this rule.
 - A held recording's deletion doesn't become final until its release.

@@ -192,7 +192,14 @@ pub fn match_files(ledger: Ledger, survey: Survey) -> List<Match> {
     }
   }
 
-  index = Index.of(ledger, undescribed)
+  // A described file's contents only become a version after this, and its copy may be here already.
+  var index = Index.of(ledger, undescribed)
+  for file in matches {
+    if file.contents.is_being_written { continue }
+    fingerprint = file.contents.fingerprint else continue
+    for id in file.owners { enter(edit index.last_contents, fingerprint, id) }
+  }
+
   for at, (place, contents) in undescribed {
     invariant every done, seen in survey.files {
       not is_recognizable(done, seen.contents, ledger, survey)

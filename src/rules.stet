@@ -5,7 +5,7 @@
 pub table Doubt | explanation: Str {
   moved_away    | "it can't be found, but it may only have been moved"
   copy_remains  | "its own file is gone, but another file may be the same recording"
-  came_back     | "it was deleted, and came back during the grace period"
+  came_back     | "it seemed to be deleted, and then came back"
 }
 
 pub type Stage =
@@ -19,6 +19,7 @@ pub type Stage =
 // What one survey shows of a recording.
 pub data Evidence {
   is_found: Bool,
+  is_new_file: Bool,  // what was found is none of the files that were seen before
   was_moved: Bool,
   has_lookalike: Bool,
   is_held: Bool,
@@ -59,9 +60,16 @@ pub fn next_stage(stage: Stage, seen: Evidence, grace: Duration) -> Stage {
   claim if stage is :unclear(:moved_away | :copy_remains) and not seen.is_found { result == stage }
   claim if result is :approved | :erased { result == stage }
 
+  // Nor does a restore, or one more copy, undo what may have been a deletion.
+  claim if seen.is_new_file and stage is :missing(_) | :unclear(:copy_remains | :came_back) {
+    result is not :live
+  }
+
   if stage is :due | :approved | :erased { return stage }
   if seen.is_found {
-    return if stage is :missing(_) | :unclear(:came_back) { :unclear(:came_back) } else { :live }
+    has_come_back = stage is :missing(_) | :unclear(:came_back)
+      or (stage is :unclear(:copy_remains) and seen.is_new_file)
+    return if has_come_back { :unclear(:came_back) } else { :live }
   }
 
   if stage is :unclear(:moved_away | :copy_remains) { return stage }

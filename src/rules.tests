@@ -3,6 +3,7 @@ const start = Moment.epoch()
 fn absent(at: Duration) -> Evidence {
   Evidence {
     is_found: false,
+    is_new_file: false,
     was_moved: false,
     has_lookalike: false,
     is_held: false,

@@ -365,6 +365,14 @@ fn is_at(file: Match, spot: Spot) -> Bool {
     or (file.contents.identity is not none and file.contents.identity == spot.contents.identity)
 }
 
+// A restore may fill a lost file's place, so only its inode vouches for that one.
+fn was_known(spot: Spot, before: [Spot]) -> Bool {
+  before.any(
+    known => (known.is_spare and known.place == spot.place)
+      or (known.contents.identity is not none and known.contents.identity == spot.contents.identity)
+  )
+}
+
 // Whether a recording that wasn't found may have been moved onto a name that's described as
 // something else. A working copy that's described as one has its contents too, and doesn't count.
 fn Files.has_lookalike(self, ledger: Ledger, id: Id, spot: Spot) -> Bool {
@@ -487,6 +495,7 @@ fn follow(
   if is_followed {
     seen = Evidence {
       is_found,
+      is_new_file: not found.any(spot => not spot.is_spare and was_known(spot, item.spots)),
       was_moved: not is_found and own_before.any(spot => if item.stage is :missing(_) {
         // An archiver's link may come late. A later rename can't have taken what was already gone.
         spot.place.is_within(survey.links) or may_have_been_cleared(item, spot, replaced)

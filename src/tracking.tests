@@ -200,10 +200,8 @@ test "a recording that comes back in its grace period goes to a person" {
     expect sweep() == "missing a"
     put_item("calls/a.wav", "a")
     expect sweep_after(2h) == "referred a" and sweep_after(2h) == ""
-    expect pending() == [
-      "decide a: it was deleted, and came back during the grace period",
-      "  seen at calls/a.wav",
-    ]
+    expect pending()
+      == ["decide a: it seemed to be deleted, and then came back", "  seen at calls/a.wav"]
   })
 }
 

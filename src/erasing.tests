@@ -203,6 +203,19 @@ fn count_notes() -> Int {
   count_files_containing(note_words) + count_files_containing(twin_words)
 }
 
+test "an item that's taken away after its removal failed isn't recorded as erased" {
+  with_center(() => {
+    move("texts/a.txt", path_of(0))
+    delete("calls/a.wav")
+    _ = sweep()
+    set_lock(true)
+    expect troubled_sweep_after(1h) == "deleted a, erased a-clip"
+    set_lock(false)
+    move(path_of(0), "lawyers/a.txt")
+    expect sweep() == "not_found a-text"
+  })
+}
+
 test "an item is recorded as erased only if the program has removed a file of it" (
   given: Obstacles,
   history: History,

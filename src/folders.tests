@@ -1,6 +1,9 @@
 import file_details
-import server/scenarios
-import ./scenes { delete, dmd, move, on_disk, pending, put, sweep, sweep_after, with_center }
+import server/scenarios { count_files_containing, wait }
+import ./scenes {
+  delete, describe, sweep_command, try_dmd, dmd, move, on_disk, pending, put, sweep, sweep_after,
+  with_center,
+}
 
 with scenarios
 
@@ -38,5 +41,45 @@ test "a purge is recorded though a link has taken the place of its file's old fo
     leave_link("texts/restored")
     _ = dmd("purge 1")
     expect sweep() == "purged a-text" and pending() == []
+  })
+}
+
+// What may stand where a file or its folder used to be.
+type Squatter = nothing | link | folder | link_above | file_above
+
+fn squat(squatter: Squatter, path: Str) {
+  if squatter is :link_above | :file_above { on_disk(disk => disk.remove_tree("texts/odd")) }
+  match squatter {
+    :nothing => {}
+    :link => leave_link(path)
+    :folder => on_disk(disk => disk.make_folders(path))
+    :link_above => leave_link("texts/odd")
+    :file_above => put("texts/odd", "a rota")
+  }
+}
+
+test "whatever a file's name, and whatever takes its place, its erasure and its purge finish" {
+  set_time_limit(120s)
+  with_center(() => {
+    name = each("a", "a\\b\nc", ".lineage.json", "x".repeat(241), "x".repeat(255))
+    squatter = each(Squatter.all)
+    path = "texts/odd/deep/{name}"
+    put(path, "the words of a-text")
+    _ = try_dmd(sweep_command)
+    for bare in ["", ".", ".."] { describe("texts/clips/{bare}", "a-text", ["a"]) }
+    delete("texts/a.txt")
+    if squatter is :link | :folder { squat(squatter, "texts/a.txt") }
+    delete("calls/a.wav")
+    _ = try_dmd(sweep_command)
+    wait(1h, jumps: 1)
+    _ = try_dmd(sweep_command)
+    expect count_files_containing("words of a") == 0
+
+    put(path, "the words of a-text")
+    _ = try_dmd(sweep_command)
+    squat(squatter, path)
+    _ = dmd("purge 1")
+    expect sweep() == "purged a-text" and pending() == []
+    expect count_files_containing("words of a") == 0 and count_files_containing(`"a-text"`) == 0
   })
 }

@@ -97,10 +97,16 @@ pub data Roots { by_id: Map<Text, Root> = Map() }
 
 pub fn Roots.tops(self) -> List<io.Stat> { @by_id.map((_, root) => root.stat) }
 
+// Nothing can be at a name that's too long, or behind a link, where no survey looks.
+fn Roots.stat(self, place: Place) -> io.Stat? {
+  @by_id[place.folder].folder.stat(place.path) catch io.Error { reason: :invalid | :link, .. } {
+    none
+  }
+}
+
 // Fails unless the place has this file, or nothing if it's none.
 pub fn Roots.check_is(self, place: Place, expected: io.Stat?) {
-  folder = @by_id[place.folder].folder
-  if folder.stat(place.path) != expected { fail folder.error(place.path, :changed) }
+  if @stat(place) != expected { fail @error(place, :changed) }
 }
 
 // Fails unless a file and its description are still what they were judged by.
@@ -143,7 +149,7 @@ pub fn Roots.remove_surveyed(self, place: Place, survey: Survey) {
 pub fn Roots.remove_description(self, place: Place, survey: Survey) {
   claim before Roots.remove(_, removed) { removed == place.sidecar() }
 
-  @check_is(place, none)
+  if @has_file(place) { fail @error(place, :changed) }
   if not @has(place.sidecar()) { return }
   @check_is(place.sidecar(), survey.sidecars[place].stat)
   @remove(place.sidecar())
@@ -167,15 +173,13 @@ pub fn Roots.sync_parents(self, places: [Place], edit troubles: List<Text>) -> S
 // Makes a folder's names durable, or else its own absence.
 fn Roots.sync(self, place: Place) {
   var nearest = place
-  while nearest.path != "" and not @has(nearest) { nearest = nearest.parent() }
+  while nearest.path != "" and @stat(nearest)?.kind != :folder { nearest = nearest.parent() }
   @by_id[place.folder].folder.sync(nearest.path)
 }
 
-pub fn Roots.has(self, place: Place) -> Bool { @by_id[place.folder].folder.exists(place.path) }
+pub fn Roots.has(self, place: Place) -> Bool { @stat(place) is not none }
 
-pub fn Roots.has_file(self, place: Place) -> Bool {
-  @by_id[place.folder].folder.stat(place.path)?.kind == :file
-}
+pub fn Roots.has_file(self, place: Place) -> Bool { @stat(place)?.kind == :file }
 
 pub fn Roots.error(self, place: Place, reason: FsError) -> io.Error {
   @by_id[place.folder].folder.error(place.path, reason)

@@ -26,7 +26,7 @@ test "a person's erasure of a recording is finished though a link is in its plac
     leave_link("calls/a.wav")
     expect sweep() == "referred a"
     _ = dmd("erase a")
-    expect sweep() == "erased a-text, erased a-clip" and pending() == []
+    expect sweep() == "moved_out a, erased a-text, erased a-clip" and pending() == []
   })
 }
 

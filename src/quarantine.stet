@@ -166,7 +166,9 @@ fn purge(case: Case, is_in_cell: Bool, roots: Roots, survey: Survey) {
   }
 
   sidecar = survey.sidecars.get(case.place) else return
-  if sidecar.description is some(found) and case.items.has(found.id) and not roots.has(case.place) {
+  if sidecar.description is some(found)
+      and case.items.has(found.id)
+      and not roots.has_file(case.place) {
     roots.remove_description(case.place, survey)
   }
 }

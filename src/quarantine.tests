@@ -120,6 +120,18 @@ test "a hold stops a purge, even one that was already asked for" {
   })
 }
 
+test "a hold stops the purge of its item's only file, though the case is another item's" {
+  after_erasure(() => {
+    describe("texts/a.txt", "a-text", ["a"])
+    move("texts/b.txt", "texts/a.txt")
+    expect sweep() == "reappeared a-text, quarantined a-text"
+    _ = dmd("hold b")
+    _ = try_dmd("purge 1")
+    _ = sweep()
+    expect count_files_containing("words of b-text") == 1
+  })
+}
+
 test "two cases that share a description can be purged in one pass" {
   after_erasure(() => {
     for _ in 0..2 {

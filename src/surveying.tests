@@ -75,3 +75,16 @@ test "a held file that takes a due file's name during the sweep isn't removed" {
     expect read_file("texts/a.txt") == "the words of b-text"
   })
 }
+
+test "a held file that takes a restored file's name during the sweep isn't quarantined" {
+  set_time_limit(120s)
+  with_center(() => {
+    _ = dmd("hold b")
+    delete("calls/a.wav")
+    _ = sweep()
+    _ = sweep_after(1h)
+    put_item("texts/a.txt", "a-text", ["a"])
+    _ = sweep_interrupted_by(() => move("texts/b.txt", "texts/a.txt"))
+    expect read_file("texts/a.txt") == "the words of b-text"
+  })
+}

@@ -580,3 +580,44 @@ test "whatever befalls the quarantine, each erased file has a case, and no other
     }
   })
 }
+
+type Name = own | due | erased | loose
+type HoldStep = rename(Name) | hold | sweep | purge(Number)
+type HoldSteps = List<HoldStep> where it.size <= 8
+
+test "whatever name a file takes, once it's held it's neither moved nor purged" (
+  early: HoldSteps,
+  late: HoldSteps,
+) {
+  set_time_limit(120s)
+  with_center(() => {
+    put_item("texts/own", "own", ["b"])
+    put_item("texts/due", "due", ["a"])
+    put("texts/due.copy", "the words of due")
+    _ = sweep()
+    put("texts/due.copy", "an edited copy, whose case keeps it due")
+    delete("calls/a.wav")
+    _ = sweep()
+    _ = sweep_after(1h)
+    describe("texts/erased", "a-text", ["a"])
+
+    var path = "texts/own", is_held = false
+    for step in early + [HoldStep.sweep, HoldStep.hold] + late + [HoldStep.sweep] {
+      (is_in_place, copies) = (read_file(path) is not none, count_files_containing("words of own"))
+      match step {
+        :rename(name) => if is_in_place and path != "texts/{name.name}" {
+          move(path, "texts/{name.name}")
+          path = "texts/{name.name}"
+        }
+        :hold => is_held = try_dmd("hold b").exit_code == 0
+        :sweep => _ = try_dmd(sweep_command)
+        :purge(number) => _ = try_dmd("purge {number}")
+      }
+
+      if is_held {
+        expect (read_file(path) is not none) == is_in_place
+        expect count_files_containing("words of own") == copies
+      }
+    }
+  })
+}

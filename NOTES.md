@@ -56,7 +56,8 @@
 - A case or a stuck file keeps its item due. Any other file of it that turns up once the rest have
   gone has reappeared, and is quarantined by the next complete pass. So is a copy of a case's file.
 - A file that matches both something erased and something kept stays, and is reported as trouble
-  until someone describes or deletes it.
+  until someone describes or deletes it. Under an erased item's description, it stays only if its
+  contents or inode are those of a lost file of a recording, a held item or one of several calls.
 - A file that's open for writing is dealt with once it's closed.
 - An erased recording's exact contents under a new id are quarantined, with what derives from them.
 - A late item is quarantined even if it derives from several calls.

@@ -133,9 +133,10 @@ These leave out an unseen id that was erased and has been described since.
 - It does choose each file of a due item that isn't held, and that's approved or has one call. An
   uncertain file is chosen for quarantine instead, as is one that's noted as having come back, and
   each file of an erased item that isn't held. A file may wait while it's being written, while it
-  has the contents of an item that stays, or while its item or call is being reinstated. One that
-  may be any of several items is covered only if they're all due, or all erased. An unapproved item
-  that derives from an erased, unseen id which turned out not to be a recording isn't covered.
+  has the contents or inode of an item that stays, or while its item or call is being reinstated.
+  One that may be any of several items is covered only if they're all due, or all erased. An
+  unapproved item that derives from an erased, unseen id which turned out not to be a recording
+  isn't covered.
 - A pass that reports no trouble has removed every file that it chose to erase.
 
 **Holds and people**

@@ -253,6 +253,15 @@ pub fn Ledger.verdict(self, id: Id) -> Verdict {
   })
 }
 
+// Whether an item's last file has to stay even if it's found under another item's description.
+pub fn Ledger.is_precious(self, id: Id) -> Bool {
+  match @verdict(id) {
+    :hold | :ask => true
+    :leave => @items[id].is_recording() or @calls_of(id).size > 1
+    :quarantine | :remove => false
+  }
+}
+
 // The live items that derive from a deleted recording, and that nobody has chosen to keep.
 pub fn Ledger.orphans(self) -> List<Id> {
   claim every id: Id {

@@ -3,7 +3,7 @@ import ./description { Id }
 import ./ledger { Ledger }
 import ./matching { Match }
 import ./rules { FileFacts }
-import ./survey { Fingerprint, Survey }
+import ./survey { Fingerprint, Identity, Survey }
 
 pub data Plan {
   removals: List<Match> = [],
@@ -42,14 +42,25 @@ spec fn has_returned(file: Match, ledger: Ledger) -> Bool {
 spec fn has_to_wait(file: Match, ledger: Ledger) -> Bool {
   file.contents.is_being_written
     or (file.contents.fingerprint is some(fingerprint) and is_wanted(fingerprint, ledger))
+    or (file.contents.identity is some(identity) and is_wanted_inode(identity, ledger))
 }
 
 spec fn is_wanted(fingerprint: Fingerprint, ledger: Ledger) -> Bool {
   any id, item in ledger.items {
     (item.fingerprints.has(fingerprint)
         or item.spots.any(spot => spot.contents.fingerprint == fingerprint))
-      and (ledger.is_under_hold(id) or not (item.stage is :erased or ledger.is_cleared_to_go(id)))
+      and stays(id, ledger)
   }
+}
+
+spec fn is_wanted_inode(identity: Identity, ledger: Ledger) -> Bool {
+  any id, item in ledger.items {
+    item.spots.any(spot => spot.contents.identity == identity) and stays(id, ledger)
+  }
+}
+
+spec fn stays(id: Id, ledger: Ledger) -> Bool {
+  ledger.is_under_hold(id) or not (ledger.stage_of(id) == :erased or ledger.is_cleared_to_go(id))
 }
 
 // What has to go is chosen unless there's a reason to wait, and then the plan has trouble to
@@ -99,6 +110,7 @@ pub fn plan(ledger: Ledger, matches: [Match], survey: Survey) -> Plan {
   is_complete = ledger.is_covered_by(survey)
   candidates = matches.filter(file => file.owners.any(id => ledger.items[id].is_condemned()))
   protected = last_copies(ledger, matches, candidates, survey)
+  displaced = displaced_inodes(ledger, matches, candidates, survey)
   returning = ledger.returning()
   var chosen = Plan {}
   for at, file in candidates {
@@ -117,8 +129,9 @@ pub fn plan(ledger: Ledger, matches: [Match], survey: Survey) -> Plan {
     facts = FileFacts {
       is_certain: file.basis is not :uncertain
         and not file.owners.any(id => ledger.items[id].has_returned_to(file.place)),
-      may_be_last_copy: file.contents.fingerprint is some(fingerprint)
-        and protected.has(fingerprint),
+      may_be_last_copy: (file.contents.fingerprint is some(fingerprint)
+          and protected.has(fingerprint))
+        or (file.contents.identity is some(identity) and displaced.has(identity)),
       is_being_written: file.contents.is_being_written,
       may_be_reprieved: file.owners.any(
         id => returning.has(id) or ledger.deleted_calls_of(id).any(call => returning.has(call))
@@ -175,7 +188,7 @@ fn last_copies(
   var protected = Set<Fingerprint>()
   for id, item in ledger.items {
     for version in item.fingerprints + item.spots.filter_map(spot => spot.contents.fingerprint) {
-      if holders.get(version) is some(ids) and not ids.has(id) and is_precious(ledger, id) {
+      if holders.get(version) is some(ids) and not ids.has(id) and ledger.is_precious(id) {
         _ = protected.add(version)
       }
     }
@@ -184,10 +197,35 @@ fn last_copies(
   protected
 }
 
-fn is_precious(ledger: Ledger, id: Id) -> Bool {
-  match ledger.verdict(id) {
-    :hold | :ask => true
-    :leave => ledger.items[id].is_recording() or ledger.calls_of(id).size > 1
-    :quarantine | :remove => false
+// The same for a file that was edited as well as moved, and so is known only by its inode.
+fn displaced_inodes(
+  ledger: Ledger,
+  matches: [Match],
+  candidates: [Match],
+  survey: Survey,
+) -> Set<Identity> {
+  claim every identity in result { is_wanted_inode(identity, ledger) }
+
+  var holders = Map<Identity, Set<Id>>()
+  for identity in candidates.filter_map(file => file.contents.identity) {
+    holders[identity] = Set()
   }
+
+  for file in matches {
+    if file.place.is_within(survey.departures) { continue }
+    edit ids = holders.get(file.contents.identity else continue) else continue
+    ids.extend(file.owners)
+  }
+
+  var protected = Set<Identity>()
+  for id, item in ledger.items {
+    for spot in item.spots {
+      identity = spot.contents.identity else continue
+      if holders.get(identity) is some(ids) and not ids.has(id) and ledger.is_precious(id) {
+        _ = protected.add(identity)
+      }
+    }
+  }
+
+  protected
 }

@@ -382,6 +382,15 @@ fn Files.has_lookalike(self, ledger: Ledger, id: Id, spot: Spot) -> Bool {
   positions.any(at => @all[at].owners.any(owner => not ledger.ancestry(owner).has(id)))
 }
 
+// Whether a file that wasn't found is still there, taken for another item. One that has stayed
+// where it was, with a new description, was overwritten.
+fn Files.has_displaced(self, spot: Spot, survey: Survey) -> Bool {
+  identity = spot.contents.identity else return false
+  @identities.has(identity)
+    and not (survey.sidecars.has(spot.place)
+      and survey.files.get(spot.place)?.contents.identity == identity)
+}
+
 // Whether a file that can't be found may have gone in some other way than by deletion.
 fn may_have_moved(spot: Spot, ledger: Ledger, survey: Survey) -> Bool {
   if spot.place.is_within(survey.departures) { return true }
@@ -545,7 +554,8 @@ fn follow(
   // Remember what may only be out of sight, and what a lost recording was like.
   is_sought = is_followed and not is_found and not ledger.items[id].is_condemned()
   ledger.items[id].spots = found + item.spots.filter(spot => {
-    (not is_complete or (is_sought and not spot.is_spare))
+    is_displaced = not is_found and files.has_displaced(spot, survey) and ledger.is_precious(id)
+    (not is_complete or ((is_sought or is_displaced) and not spot.is_spare))
       and not found.any(other => other.place == spot.place)
   })
 }

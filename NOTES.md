@@ -71,5 +71,6 @@
   even if its file only went, or was taken away, while it was held or waiting for a decision.
 - A case's file is known by its name and its contents. Another file under that name is never purged
   or reinstated for it, and a new case skips a number that's in use as a name.
+- A case isn't purged while it has the contents of a held item that has no other file.
 - A purged file's contents count as its item's from then on, even if it was only probably that item.
 - The rest of .dmd is surveyed like any folder, but a change there waits for the next pass.

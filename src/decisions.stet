@@ -106,6 +106,10 @@ fn case_numbered(ledger: Ledger, number: Int) -> Case {
 pub fn purge(edit ledger: Ledger, number: Int, by: Signature) {
   case = case_numbered(ledger, number)
   for id in case.items { refuse_if_held(ledger, id) }
+  if ledger.held_cases().has(number) {
+    fail Refusal { reason: "case {number} may be all that's left of a held item" }
+  }
+
   ledger.cases[number] = Case { ..case, step: :purge, decided_by: by.user }
 }
 

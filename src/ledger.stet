@@ -410,6 +410,28 @@ pub fn Ledger.occupied_cells(self, survey: Survey) -> Set<Place> {
   }))
 }
 
+// The cases that can't be purged. A case's file may have been taken for its item by mistake, and be
+// all that's left of a held one.
+pub fn Ledger.held_cases(self) -> Set<Int> {
+  claim every number, case in @cases {
+    if case.items.any(id => @is_under_hold(id)) { result.has(number) }
+  }
+
+  quarantined = Set.of(@cases.filter_map((_, case) => case.contents?.fingerprint))
+  var last_copies = Set<Fingerprint>()
+  for id, item in @items {
+    if not item.spots.is_empty() and item.stage is not :missing(_) | :unclear(_) { continue }
+    versions = item.fingerprints.filter(version => quarantined.has(version))
+    if not versions.is_empty() and @is_held(id) { last_copies.extend(versions) }
+  }
+
+  Set.of(@cases.keys().filter(number => {
+    case = @cases[number]
+    case.items.any(id => @is_held(id))
+      or (case.contents?.fingerprint is some(fingerprint) and last_copies.has(fingerprint))
+  }))
+}
+
 // The items that a person has said to reinstate, and whose files are still in quarantine.
 pub fn Ledger.returning(self) -> Set<Id> {
   claim every id: Id { result.has(id) == @is_returning(id) }

@@ -49,14 +49,13 @@ pub fn open_cases(edit ledger: Ledger, files: [Match], roots: Roots) {
 pub fn begin_purges(edit ledger: Ledger, survey: Survey) {
   claim every number: Int { not ledger.has_marked_for_purge(number, old ledger) }
 
-  for case in ledger.cases.values() {
-    if case.step is :purge and not is_held(case, ledger) and case.was_seen_at(case.cell(), survey) {
-      ledger.cases[case.number].has_purge_begun = true
+  held = ledger.held_cases()
+  for number, case in copy ledger.cases {
+    if case.step is :purge and not held.has(number) and case.was_seen_at(case.cell(), survey) {
+      ledger.cases[number].has_purge_begun = true
     }
   }
 }
-
-fn is_held(case: Case, ledger: Ledger) -> Bool { case.items.any(id => ledger.is_held(id)) }
 
 // Takes the next step of each case whose folder is available. `files` are those that this pass
 // has chosen to quarantine.
@@ -85,8 +84,9 @@ pub fn work_cases(
   }
 
   chosen = Map.of(files, file => (file.place, file.owners))
+  held = ledger.held_cases()
   var done = List<Case>()
-  for case in ledger.cases.values() {
+  for number, case in copy ledger.cases {
     if not survey.folders.has(case.place.folder) { continue }
     {
       is_in_cell = is_file_in_cell(case, roots, survey)
@@ -102,7 +102,7 @@ pub fn work_cases(
           }
         }
         :wait => {}
-        :purge => if not is_held(case, ledger) {
+        :purge => if not held.has(number) {
           purge(case, is_in_cell, roots, survey)
           done.push(case)
         }

@@ -125,10 +125,11 @@ test "a hold stops the purge of its item's only file, though the case is another
     describe("texts/a.txt", "a-text", ["a"])
     move("texts/b.txt", "texts/a.txt")
     expect sweep() == "reappeared a-text, quarantined a-text"
+    is_asked_first = each(false, true)
+    if is_asked_first { _ = dmd("purge 1") }
     _ = dmd("hold b")
-    _ = try_dmd("purge 1")
-    _ = sweep()
-    expect count_files_containing("words of b-text") == 1
+    expect try_dmd("purge 1") == refused("case 1 may be all that's left of a held item")
+    expect sweep() == "" and count_files_containing("words of b-text") == 1
   })
 }
 

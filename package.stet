@@ -7,3 +7,4 @@ limits src/main.stet
   only src/erasing may use src/folders.Roots.remove_surveyed
   only src/erasing, src/quarantine may use src/folders.Roots.remove_description
   only src/quarantine may use src/folders.Roots.remove, src/folders.Roots.move
+  only src/quarantine may use src/folders.Roots.move_surveyed

@@ -110,7 +110,7 @@ pub fn Roots.check_is(self, place: Place, expected: io.Stat?) {
 }
 
 // Fails unless a file and its description are still what they were judged by.
-pub fn Roots.check_unchanged(self, place: Place, survey: Survey) {
+fn Roots.check_unchanged(self, place: Place, survey: Survey) {
   folder = @by_id[place.folder].folder
   if folder.is_open_for_writing(place.path) == true { fail folder.error(place.path, :busy) }
   @check_is(place.sidecar(), survey.sidecars.get(place)?.stat)
@@ -122,9 +122,23 @@ pub fn Roots.remove(self, place: Place) {
   @by_id[place.folder].folder.remove(place.path, durable: false)
 }
 
-// Removes the very file that the survey saw. Another could take its name at the last instant, so
-// it's checked under a name that nobody else uses. If a crash leaves it there, the next survey
-// knows it by its contents.
+// Moves the very file that the survey saw. Another could take its name at the last instant, so it's
+// checked again under its new name, which nobody else uses.
+pub fn Roots.move_surveyed(self, place: Place, target: Place, survey: Survey) {
+  claim before Roots.move(_, from, to) {
+    (from == place and to == target) or (from == target and to == place)
+  }
+
+  @check_unchanged(place, survey)
+  @move(place, target)
+  @check_is(target, survey.files[place].stat) catch e {
+    @move(target, place)
+    fail e
+  }
+}
+
+// Removes the very file that the survey saw. If a crash leaves it set aside, the next survey knows
+// it by its contents.
 pub fn Roots.remove_surveyed(self, place: Place, survey: Survey) {
   claim before Roots.move(_, from, to) { from == place or to == place }
   claim before Roots.remove(_, removed) {
@@ -133,14 +147,8 @@ pub fn Roots.remove_surveyed(self, place: Place, survey: Survey) {
 
   claim if succeeds { Roots.remove returned _ }
 
-  @check_unchanged(place, survey)
   aside = place.parent().child("{aside_prefix}{codec.hex(Random.bytes(8))}")
-  @move(place, aside)
-  @check_is(aside, survey.files[place].stat) catch e {
-    @move(aside, place)
-    fail e
-  }
-
+  @move_surveyed(place, aside, survey)
   @remove(aside)
 }
 

@@ -145,11 +145,11 @@ fn ends_of(case: Case) -> (Place, Place) {
 
 // Returns false if the case's cell is taken.
 fn take_in(case: Case, roots: Roots, survey: Survey) -> Bool {
-  claim before Roots.move(_, from, to) { from == case.place and to == case.cell() }
+  claim before Roots.move_surveyed(_, from, to, _) { from == case.place and to == case.cell() }
+  claim never uses Roots.move except [Roots.move_surveyed]
 
   if roots.has(case.cell()) and not roots.has_both(case.place, case.cell()) { return false }
-  roots.check_unchanged(case.place, survey)
-  roots.move(case.place, case.cell())
+  roots.move_surveyed(case.place, case.cell(), survey)
   true
 }
 

@@ -12,6 +12,21 @@
   an erasure can't be undone. The item is asked about again if one of its calls is deleted later.
 - **Is quarantining a held item removing it?** We take it so. A held item that reappears is
   reported, and stays where it is until it's released.
+- **May a large batch of real deletions go to a person?** It does if it overflows inotify's queue,
+  since it then can't be told from a batch of moves. Each needs its own `erase`. The alternative is
+  to erase the transcripts of recordings that were only moved.
+- **Is emptying or overwriting a recording a deletion?** We take it for a new version, and say
+  nothing. A person could be asked instead.
+- **Can a working copy be a folder, or a link?** We take it not. If one is described, it's left in
+  place and recorded as `not_found`. It could be reported as trouble, or removed.
+- **Does a valid description outrank a file's contents?** We take it so, since two calls can have
+  the same words. So erased contents that are restored under a living item's description go
+  unreported, against rule 6. And a living transcript of one call that's moved onto a due item's
+  name is erased, unless it's held. Either could be trouble instead, at the price of false alarms.
+- **What if an erased recording comes back just before its new id's description?** It's quarantined
+  as its old self, and the new id shows as `unseen`. What derives from that stays until `erase`.
+- **Must a description go when its file has already gone?** Its name may say who called. It stays
+  for good if its item was then held or waiting for a decision, or if it's restored alone.
 - **How long is the grace period?** 72 hours by default. It's measured by the system's clock, so
   setting that forward shortens it.
 - **How long may a file stay in quarantine?** Until a person purges or reinstates it.
@@ -37,9 +52,9 @@
 - An item derives from every source that any of its descriptions has ever named. A source that
   nothing describes counts as another call.
 - A recording with several described files is deleted only when all of them are gone.
-- A person is asked about a vanished recording if it was last seen empty or still being written, or
-  if it went while its folder was away or as another was retired.
-- So they are if a link takes its place, or a folder's above it, before its grace period is over.
+- A person is asked about a vanished recording if it was last seen empty or still being written, if
+  it went while its folder was away or couldn't be watched, or as another was retired, or if a link
+  takes its place, or that of a folder above it, before its grace period is over.
 - A person is also asked if an undescribed copy of it was there before and still is, or if its inode
   or its contents are under another item's description. A described copy's contents don't count.
   The question lapses if that copy is described as the recording, but not if a new file of it comes.
@@ -59,7 +74,12 @@
   until someone describes or deletes it. Under an erased item's description, it stays only if its
   contents or inode are those of a lost file of a recording, a held item or one of several calls.
 - A file that's open for writing is dealt with once it's closed.
-- An erased recording's exact contents under a new id are quarantined, with what derives from them.
+- An erased recording's exact contents under a new recording's id are quarantined, with what
+  derives from them.
+- A question about a recording that may only have been moved lapses when it's found, even if it had
+  been deleted and has been restored.
+- A due item that's then given a second call waits for a person, with no `referred` event.
+- A folder that `reinstate` has to make again is open only to the program's user.
 - A late item is quarantined even if it derives from several calls.
 - An item's descriptions are removed with it. A quarantined file's stays until the purge. A due item
   with no file left keeps its descriptions if it's held, or is of several calls and isn't approved.

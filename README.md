@@ -58,7 +58,7 @@ Each begins with `dmd --state FOLDER`. Keep that folder out of the watched ones 
 | `hold ID`, `release ID` | Protects an item and all that derives from it, or stops doing so |
 | `erase ID`, `keep ID` | Answers a `decide` line: an item of several calls, or an unclear deletion. `erase` also answers an `unseen` line |
 | `purge CASE`, `reinstate CASE` | Removes a file from FOLDER/.dmd/quarantine, or puts it back |
-| `retire FOLDER-ID` | Gives up on a folder that's gone for good, so that erasure can go on |
+| `retire FOLDER-ID` | Gives up on a folder that's gone for good, so that erasure can go on. Then restart `watch` without it |
 
 When `watch` is told to stop, it may first run a pass that erases nothing, to save the moves that it
 has seen. It's given 30 s for that.
@@ -93,6 +93,8 @@ gone, until `purge` closes it as `not_found`. Neither kind of trouble pauses era
 - On a network share, other machines' changes are only seen by scanning. A scan can miss a recording
   that moves as it runs, though an erasure would need every scan in the grace period to miss it.
 - Run it as the files' owner, or with CAP_LEASE, so that it can tell which are still being written.
+- A hold binds only its own state folder, so don't watch a folder that's inside another state's.
+- A file that's taken away between a crash and the next pass may be recorded as `erased`.
 - Files are unlinked, not overwritten. It doesn't look inside archives, snapshots or backups.
 - To recognize what comes back, it keeps a keyed hash of each erased file. Someone who has both
   `ledger` and `key` from the state folder could confirm a guess at a file's whole contents.
@@ -149,7 +151,12 @@ These leave out an unseen id that was erased and has been described since.
   removal.
 
 **Only tested**
-- Scanning, fingerprints, inotify, reading a folder's inodes and stamp, and raising the stamp.
+- Scanning, fingerprints, inotify, noticing that reports were lost, the last pass of a `watch`,
+  reading a folder's inodes and stamp, and raising the stamp.
+- That a folder's rename or link covers what's below it, and which file is an open case's own.
+- Keeping a held file that's matched to another item, as when it's moved onto that one's name.
+- Noting that a file of an item that's still due has come back, and telling `erased` from
+  `not_found`.
 - Saving and reading the ledger, the lock on it, and finishing the work after a crash.
 - Noticing a folder that was refilled with copies, a lookalike, a recording that was last seen
   unfinished, or one that's imported under a new id, and matching a file whose contents have
@@ -163,10 +170,11 @@ These leave out an unseen id that was erased and has been described since.
 
 The tests compare the whole program with a plain model, over generated lineages and histories that
 mix holds, outages, replaced folders, restores and every decision. The model follows one file of
-each item outside quarantine. Other tests generate restores, inject kills, power cuts and disk
-faults, and move files before each of a sweep's file operations. The scripts in test/ use real files
-and inotify. Mounts, outages and restores like rsync's are only simulated, and no network share has
-been tried.
+each item outside quarantine. Other tests generate restores, copies and renames, inject kills, power
+cuts and disk faults, and move files before each of a sweep's file operations. The scripts in test/
+use real files and inotify. Mounts, outages and restores like rsync's are only simulated, and no
+network share has been tried.
 
-**Checked at run time:** each erasure, quarantine and purge checks that the file is still the one
-that was judged, and the removal of a description checks that too.
+**Checked at run time:** each erasure and quarantine checks that the file is still the one that was
+judged, both before and after it has renamed it. A purge and the removal of a description check only
+just before, so a file that took that name in the same instant would be removed.

@@ -39,7 +39,7 @@ def fill_queue():
 
 for folder in ["calls", "outside"]:
     os.mkdir(folder)
-for name in ["renamed", "moved", "deleted", "idle0", "idle1"]:
+for name in ["renamed", "renamed-later", "moved", "deleted", "idle0", "idle1"]:
     add(f"calls/{name}", id=name, kind="recording")
 subprocess.check_call(DMD + ["enroll", "calls"])
 subprocess.check_call(DMD + ["sweep", "calls"])
@@ -58,6 +58,9 @@ try:
     watcher.send_signal(signal.SIGCONT)
     assert first_event_of("moved") == "referred", events_of("moved")
 
+    # Lost reports may count for two passes, and no more.
+    os.rename("calls/renamed-later", "calls/newer-name")
+    assert first_event_of("renamed-later") == "moved"
     os.remove("calls/deleted")
     assert first_event_of("deleted") == "missing", events_of("deleted")
 finally:

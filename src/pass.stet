@@ -105,6 +105,7 @@ pub fn run(store: Store, roots: Roots, take survey: Survey, grace: Duration) -> 
 
   matches = tracking.track(edit turn.ledger, survey, grace)
   plan = planning.plan(turn.ledger, matches, survey)
+  spec planned = turn.ledger
   var troubles = troubles_in(turn.ledger, survey) + plan.troubles
   troubles += quarantine.unknown_files(turn.ledger, matches, survey)
   quarantine.open_cases(edit turn.ledger, plan.quarantines, roots)
@@ -114,10 +115,12 @@ pub fn run(store: Store, roots: Roots, take survey: Survey, grace: Duration) -> 
   // What's about to go is saved first, so that after a crash it's still finished and recognized.
   store.save(edit turn)
   editions.stamp_folders(edit turn.ledger, roots, edit troubles)
+  prove every id: Id { turn.ledger.is_under_hold(id) == planned.is_under_hold(id) }
   quarantine.work_cases(edit turn.ledger, plan.quarantines, roots, survey, edit troubles)
   removal = erasing.remove_files(plan.removals, roots, survey, edit troubles)
   erasing.note_failures(edit turn.ledger, begun, removal)
   if turn.ledger.is_covered_by(survey) {
+    prove every id: Id { turn.ledger.is_under_hold(id) == planned.is_under_hold(id) }
     erasing.close_items(edit turn.ledger, removal.emptied, roots, survey, edit troubles)
     erasing.note_leftovers(edit turn.ledger, removal.emptied)
   }

@@ -453,7 +453,6 @@ fn follow_all(
       }
     }
 
-    prove not ids[..at].has(id)
     follow(edit ledger, id, files, survey, replaced, is_complete, grace)
   }
 

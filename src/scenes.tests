@@ -62,6 +62,15 @@ pub fn put(path: Str, contents: Str) {
   })
 }
 
+// Unlike `put`, this keeps the file's inode.
+pub fn overwrite(path: Str, contents: Str) {
+  on_disk(disk => {
+    file = disk.open_to_write(path)
+    file.resize(0)
+    file.write_at(0, contents)
+  })
+}
+
 pub fn move(from: Str, to: Str) {
   on_disk(disk => {
     disk.make_folders(to.cut_last('/').0)

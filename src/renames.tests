@@ -1,0 +1,69 @@
+import server/scenarios { read_file }
+import ./scenes {
+  delete, describe, files_in, move, overwrite, pending, put, put_item, sweep, sweep_after,
+  troubled_sweep_after, with_center,
+}
+
+with scenarios
+
+const conflict = "trouble: texts/a.txt matches both something erased and something kept"
+
+// The call a is deleted, and the transcript of b has the name of a's.
+fn with_name_taken(scene: fn()) {
+  with_center(() => {
+    delete("calls/a.wav")
+    _ = sweep()
+    move("texts/b.txt", "texts/a.txt")
+    if each(false, true) { expect sweep() == "" }
+    expect troubled_sweep_after(1h) == "deleted a, erased a-clip" and troubled_sweep_after(1h) == ""
+    expect read_file("texts/a.txt") == "the words of b-text" and pending()[0] == conflict
+    scene()
+  })
+}
+
+test "a living transcript under a due name stays until it's moved" {
+  with_name_taken(() => {
+    name = each("b.txt", "undescribed.txt")
+    move("texts/a.txt", "texts/{name}")
+    expect sweep() == "not_found a-text" and pending() == [] and files_in("texts") == name
+  })
+}
+
+test "or until it's described, or deleted" {
+  with_name_taken(() => {
+    if each(false, true) { describe("texts/a.txt", "b-text", ["b"]) } else { delete("texts/a.txt") }
+    expect sweep() == "not_found a-text" and pending() == []
+  })
+}
+
+test "it goes when its own call does" {
+  with_name_taken(() => {
+    delete("calls/b.wav")
+    expect troubled_sweep_after(1s) == "missing b"
+    expect sweep_after(1h) == "deleted b, erased a-text, not_found b-text"
+    expect files_in("texts") == ""
+  })
+}
+
+test "a scratch file that's described anew goes with its new call" {
+  with_center(() => {
+    put_item("texts/w", "b-work", ["b"])
+    _ = sweep()
+    if each(true, false) { overwrite("texts/w", "new text") }
+    describe("texts/w", "a-work", ["a"])
+    _ = sweep()
+    delete("calls/a.wav")
+    _ = sweep()
+    expect sweep_after(1h) == "deleted a, erased a-text, erased a-clip, erased a-work"
+    expect files_in("texts") == "b.txt" and pending() == []
+  })
+}
+
+test "the words of a living transcript that has gone don't protect another file" {
+  with_center(() => {
+    put("texts/a.txt", "the words of b-text")
+    for path in ["texts/b.txt", "calls/a.wav"] { delete(path) }
+    _ = sweep()
+    expect sweep_after(1h) == "deleted a, erased a-text, erased a-clip"
+  })
+}

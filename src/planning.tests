@@ -8,8 +8,8 @@ import ./tracking
 // Each name but `loose` has a description. The call a is deleted, and b and c aren't.
 type Name = own | due | erased | loose
 
-// What the file that starts at `own` is.
-type Precious = held_recording | held_excerpt | recording | shared_excerpt
+// What the file that starts at `own` is. A plain excerpt is kept only while it's unchanged.
+type Precious = held_recording | held_excerpt | recording | shared_excerpt | excerpt
 
 type Step = rename(Name) | edit_in_place | survey
 type Steps = List<Step> where it.size <= 10
@@ -19,7 +19,7 @@ data File { name: Name, inode: Int, bytes: u8 }
 fn description_of(name: Name, precious: Precious) -> Description? {
   match (name, precious) {
     (:own, :held_recording | :recording) => Description { id: "own", kind: :recording }
-    (:own, :held_excerpt) => Description { id: "own", kind: :excerpt, from: ["b"] }
+    (:own, :held_excerpt | :excerpt) => Description { id: "own", kind: :excerpt, from: ["b"] }
     (:own, :shared_excerpt) => Description { id: "own", kind: :excerpt, from: ["b", "c"] }
     (:due | :erased, _) => Description { id: name.name, kind: :excerpt, from: ["a"] }
     (:loose, _) => none
@@ -68,14 +68,14 @@ test "however a file that has to stay is renamed and edited, it's never chosen" 
   for step in steps + [Step.survey] {
     match step {
       :rename(name) => file.name = name
-      :edit_in_place => file.bytes += 1
+      :edit_in_place => if precious is not :excerpt { file.bytes += 1 }
       :survey => expect count_chosen(edit ledger, survey_of(file, precious)) == 0
     }
   }
 }
 
 test "a scratch file that's overwritten and described anew is no longer what it was" {
-  precious = each(Precious.held_excerpt, Precious.shared_excerpt)
+  precious = each(Precious.held_excerpt, Precious.shared_excerpt, Precious.excerpt)
   var ledger = ledger_with(File { name: :own, inode: 1, bytes: 0 }, precious)
   var survey = survey_of(File { name: :own, inode: 1, bytes: 1 }, precious)
   survey.sidecars[Place { folder: "one", path: "own" }].description = description_of(:due, precious)

@@ -1,7 +1,7 @@
-import server/scenarios { read_file }
+import server/scenarios { count_files_containing, read_file, wait }
 import ./scenes {
-  delete, describe, files_in, move, overwrite, pending, put, put_item, sweep, sweep_after,
-  troubled_sweep_after, with_center,
+  delete, describe, dmd, files_in, move, overwrite, pending, put, put_item, sweep, sweep_after,
+  sweep_command, troubled_sweep_after, try_dmd, with_center,
 }
 
 with scenarios
@@ -65,5 +65,61 @@ test "the words of a living transcript that has gone don't protect another file"
     for path in ["texts/b.txt", "calls/a.wav"] { delete(path) }
     _ = sweep()
     expect sweep_after(1h) == "deleted a, erased a-text, erased a-clip"
+  })
+}
+
+// The first four have descriptions, and `outside` isn't watched.
+table Name | path: Str {
+  own      | "texts/b.txt"
+  living   | "texts/c.txt"
+  due      | "texts/a.txt"
+  erased   | "texts/late.txt"
+  loose    | "calls/loose"
+  outside  | "elsewhere/b.txt"
+}
+
+type Step = rename(Name) | rewrite_own | make_copy | sweep | sweep_without_calls | wait
+type History = [Step; 10]
+
+test "whatever names a living item's file takes, it stays, and goes only with its own call" (
+  has_same_words: Bool,
+  history: History,
+) {
+  set_time_limit(120s)
+  with_center(() => {
+    words = "the words of b-text"
+    put_item("calls/c.wav", "c")
+    put_item(Name.living.path, "c-text", ["c"])
+    describe(Name.erased.path, "late", ["x"])
+    if has_same_words { put(Name.due.path, words) }
+    delete("calls/a.wav")
+    _ = sweep()
+    _ = dmd("erase x")
+
+    var at = Name.own
+    for step in history {
+      match step {
+        :rename(name) => {
+          if name != at { move(at.path, name.path) }
+          at = name
+        }
+        :rewrite_own => if at is not :own { put(Name.own.path, "a later version") }
+        :make_copy => put("texts/copy", words)
+        :sweep => _ = try_dmd(sweep_command)
+        :sweep_without_calls => _ = try_dmd("sweep texts --grace 1h")
+        :wait => wait(1h, jumps: 1)
+      }
+
+      expect read_file(at.path) == words
+    }
+
+    if at is not :own { move(at.path, Name.own.path) }
+    delete("texts/copy")
+    _ = sweep_after(1h)
+    expect read_file(Name.due.path) is none and read_file(Name.own.path) == words
+    delete("calls/b.wav")
+    _ = sweep()
+    _ = sweep_after(1h)
+    expect count_files_containing(words) == 0
   })
 }

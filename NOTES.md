@@ -21,8 +21,7 @@
   place and recorded as `not_found`. It could be reported as trouble, or removed.
 - **Does a valid description outrank a file's contents?** We take it so, since two calls can have
   the same words. So erased contents that are restored under a living item's description go
-  unreported, against rule 6. And a living transcript of one call that's moved onto a due item's
-  name is erased, unless it's held. Either could be trouble instead, at the price of false alarms.
+  unreported, against rule 6. That could be trouble instead, at the price of false alarms.
 - **What if an erased recording comes back just before its new id's description?** It's quarantined
   as its old self, and the new id shows as `unseen`. What derives from that stays until `erase`.
 - **Must a description go when its file has already gone?** Its name may say who called. It stays
@@ -42,6 +41,7 @@
 6. What comes back after an erasure is quarantined and reported. No copy of an erased item lies
    unreported in a watched folder, its quarantine included.
 7. The erasure record holds none of the erased content, and no file's name.
+8. Renaming a living item's unchanged file never gets it erased in another's place.
 
 ## Other rules
 - One unavailable folder, or one unreadable file, pauses all erasure. Quarantining goes on.
@@ -71,8 +71,12 @@
 - A case or a stuck file keeps its item due. Any other file of it that turns up once the rest have
   gone has reappeared, and is quarantined by the next complete pass. So is a copy of a case's file.
 - A file that matches both something erased and something kept stays, and is reported as trouble
-  until someone describes or deletes it. Under an erased item's description, it stays only if its
-  contents or inode are those of a lost file of a recording, a held item or one of several calls.
+  until someone moves, describes or deletes it. Under a due or erased item's description, it stays
+  only if it's a living item's own file, renamed and unchanged, or if its contents or inode are
+  those of a lost file of a recording, a held item or one of several calls.
+- A file stops being an item's own when the description beside it is changed to name another.
+- Another call's file that's renamed onto an item's name doesn't count as a version of that item,
+  unless it's the item's first.
 - A file that's open for writing is dealt with once it's closed.
 - An erased recording's exact contents under a new recording's id are quarantined, with what
   derives from them.

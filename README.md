@@ -90,6 +90,9 @@ gone, until `purge` closes it as `not_found`. Neither kind of trouble pauses era
   is stopped or just before it's killed. So enroll every folder that recordings may go to.
 - If inotify's reports on a folder are lost, every recording that has just left it goes to a person,
   even if it was deleted. Set `fs.inotify.max_queued_events` above your largest batch of changes.
+- A living item's file is kept under a due item's name only if it was renamed there, and hasn't
+  changed since a pass saw it. Equal contents aren't enough, so a move from another disk isn't
+  covered. On a disk that keeps no times of creation, a pass by an older dmd doesn't count.
 - On a network share, other machines' changes are only seen by scanning. A scan can miss a recording
   that moves as it runs, though an erasure would need every scan in the grace period to miss it.
 - Run it as the files' owner, or with CAP_LEASE, so that it can tell which are still being written.

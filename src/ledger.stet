@@ -5,7 +5,7 @@ import bytes { Bytes }
 import ./description { Description, Id, Kind }
 import ./record { Entry, Event, Signature }
 import ./rules { Stage, Standing, Verdict }
-import ./survey { Contents, Edition, Fingerprint, Place, Survey, quarantine_folder }
+import ./survey { Contents, Edition, Fingerprint, Mark, Place, Survey, quarantine_folder }
 
 // One of an item's files, as it was last seen.
 pub data Spot {
@@ -74,6 +74,7 @@ pub data Ledger {
   editions: Map<Text, Edition> = Map(),  // each folder as last seen, with a stamp that's durable
   stamp: Int = 1,  // goes up whenever a recording comes or goes, and is copied to each folder
   items: Map<Id, Item> = Map(),
+  former_owners: Map<Mark, List<Id>> = Map(),  // of each file that has left its name, oldest first
   holds: Set<Id> = Set(),
   cases: Map<Int, Case> = Map(),
   last_case: Int = 0,
@@ -261,6 +262,13 @@ pub fn Ledger.is_precious(self, id: Id) -> Bool {
     :quarantine | :remove => false
   }
 }
+
+pub fn Ledger.former_owners_of(self, contents: Contents) -> [Id] {
+  @former_owners.get(contents.mark() else return []) else []
+}
+
+// Whether an item's files are left where they are, at least for now.
+pub fn Ledger.is_kept(self, id: Id) -> Bool { @verdict(id) is :leave | :hold | :ask }
 
 // The live items that derive from a deleted recording, and that nobody has chosen to keep.
 pub fn Ledger.orphans(self) -> List<Id> {

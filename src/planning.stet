@@ -43,6 +43,7 @@ spec fn has_to_wait(file: Match, ledger: Ledger) -> Bool {
   file.contents.is_being_written
     or (file.contents.fingerprint is some(fingerprint) and is_wanted(fingerprint, ledger))
     or (file.contents.identity is some(identity) and is_wanted_inode(identity, ledger))
+    or any id in ledger.former_owners_of(file.contents) { stays(id, ledger) }
 }
 
 spec fn is_wanted(fingerprint: Fingerprint, ledger: Ledger) -> Bool {
@@ -105,6 +106,13 @@ pub fn plan(ledger: Ledger, matches: [Match], survey: Survey) -> Plan {
     }
   }
 
+  // Nor is a file touched that a living item has had as its own, whatever it's matched to now.
+  claim every file in result.removals + result.quarantines {
+    every id in ledger.former_owners_of(file.contents) {
+      ledger.items[id].stage is :due | :approved | :erased and not ledger.is_under_hold(id)
+    }
+  }
+
   claim every file in matches { is_dealt_with(file, result, ledger, survey) }
 
   is_complete = ledger.is_covered_by(survey)
@@ -131,7 +139,8 @@ pub fn plan(ledger: Ledger, matches: [Match], survey: Survey) -> Plan {
         and not file.owners.any(id => ledger.items[id].has_returned_to(file.place)),
       may_be_last_copy: (file.contents.fingerprint is some(fingerprint)
           and protected.has(fingerprint))
-        or (file.contents.identity is some(identity) and displaced.has(identity)),
+        or (file.contents.identity is some(identity) and displaced.has(identity))
+        or ledger.former_owners_of(file.contents).any(id => ledger.is_kept(id)),
       is_being_written: file.contents.is_being_written,
       may_be_reprieved: file.owners.any(
         id => returning.has(id) or ledger.deleted_calls_of(id).any(call => returning.has(call))

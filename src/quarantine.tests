@@ -123,7 +123,8 @@ test "a hold stops a purge, even one that was already asked for" {
 test "a hold stops the purge of its item's only file, though the case is another item's" {
   after_erasure(() => {
     describe("texts/a.txt", "a-text", ["a"])
-    move("texts/b.txt", "texts/a.txt")
+    put("texts/a.txt", "the words of b-text")  // It's moved there from another disk.
+    delete("texts/b.txt")
     expect sweep() == "reappeared a-text, quarantined a-text"
     is_asked_first = each(false, true)
     if is_asked_first { _ = dmd("purge 1") }

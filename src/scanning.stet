@@ -125,7 +125,7 @@ fn Scanner.contents_of(
   stat: io.Stat,
   version: Version,
 ) -> Contents {
-  if @cache.get(version) is some(known) { return known }
+  if @cache.get(version) is some(known) { return Contents { ..known, inode: stat.inode } }
   read_at = Clock.now()
   contents = @read_contents(parent, name, stat)
   @cache.offer(version, contents, read_at)
@@ -152,5 +152,6 @@ fn Scanner.read_contents(self, parent: io.Folder, name: Str, stat: io.Stat) -> C
     fingerprint: if stat.size == 0 { none } else { hash.digest().to_send() },
     identity,
     is_being_written: has_writer or file.stat() != stat,
+    inode: stat.inode,
   }
 }

@@ -42,6 +42,16 @@ pub data Contents {
   fingerprint: Fingerprint?,  // none for an empty file, which could be anything
   identity: Identity?,        // none if the disk keeps no times of creation
   is_being_written: Bool,
+  inode: Int? = none,  // none if an older dmd saw it
+}
+
+// Tells one file, while it's unchanged, from its copies. The contents make up for a disk that keeps
+// no times of creation.
+pub data Mark { inode: Int, created: Int?, fingerprint: Fingerprint? }
+
+pub fn Contents.mark(self) -> Mark? {
+  inode = try (@identity?.inode else @inode)
+  Mark { inode, created: @identity?.created, fingerprint: @fingerprint }
 }
 
 pub data Sighting { stat: io.Stat, contents: Contents }

@@ -5,6 +5,7 @@ import ./description { Id }
 import ./editions
 import ./ledger { Item, Ledger, Spot, derives_from_itself, is_learned, is_plain_recording }
 import ./matching { Match, has_file }
+import ./renames
 import ./rules { Evidence, Stage }
 import ./survey { Fingerprint, Identity, Survey }
 
@@ -88,6 +89,7 @@ pub fn track(edit ledger: Ledger, survey: Survey, grace: Duration) -> List<Match
   learn_descriptions(edit ledger, survey)
   matches = matching.match_files(ledger, survey)
   files = Files.of(matches)
+  renames.note_renames(edit ledger, matches, survey)
   recognize_imports(edit ledger, files)
   learn_versions(edit ledger, matches)
   spec learned = ledger
@@ -597,7 +599,10 @@ fn learn_versions(edit ledger: Ledger, matches: [Match]) {
   for file in matches {
     if file.basis is not :described or file.contents.is_being_written { continue }
     fingerprint = file.contents.fingerprint else continue
-    for id in file.owners { ledger.items[id].fingerprints.push_unique(fingerprint) }
+    for id in file.owners {
+      if renames.is_foreign(file, id, ledger) { continue }
+      ledger.items[id].fingerprints.push_unique(fingerprint)
+    }
   }
 }
 

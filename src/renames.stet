@@ -1,0 +1,48 @@
+// Remembers whose own a file has been, since under another item's name it's matched to that item.
+import ./description { Id }
+import ./ledger { Ledger }
+import ./matching { Match }
+import ./survey { Survey }
+
+// The ledger's spots have to be those from before this survey.
+pub fn note_renames(edit ledger: Ledger, matches: [Match], survey: Survey) {
+  for id, item in ledger.items {
+    for spot in item.spots {
+      mark = spot.contents.mark() else continue
+
+      // A file that moved during the survey may have been seen in both places.
+      has_left = survey.files.get(spot.place)?.stat.inode != mark.inode
+        or spot.place.is_within(survey.departures)
+      if has_left {
+        if not spot.is_spare { ledger.former_owners.get_or_insert(mark, []).push_unique(id) }
+      } else if ledger.former_owners.get(mark)?.has(id) == false
+          and survey.sidecars.get(spot.place)?.description is some(found)
+          and found.id != id {
+        // Someone has seen it under another's name, and has said what it is.
+        ledger.former_owners[mark] = []
+      }
+    }
+  }
+
+  // Once a file is back with an item, it was never the own file of those that it passed through.
+  for file in matches {
+    edit owners = ledger.former_owners.get(file.contents.mark() else continue) else continue
+    if file.place.is_within(survey.departures) { continue }
+    if owners.find_last_where(id => file.owners.has(id)) is some(at) { owners.truncate(at + 1) }
+    if file.basis is :described and owners == file.owners { owners.clear() }
+  }
+
+  for _, edit owners in ledger.former_owners {
+    owners.retain(id => ledger.items[id].stage is not :erased)
+  }
+
+  ledger.former_owners.retain((_, owners) => not owners.is_empty())
+}
+
+// Whether a file that's described as this item is really another call's, and so is no version of
+// it. An item's first contents are taken at its description's word.
+pub fn is_foreign(file: Match, id: Id, ledger: Ledger) -> Bool {
+  not ledger.items[id].fingerprints.is_empty()
+    and ledger.former_owners_of(file.contents)
+      .any(former => not ledger.ancestry(id).has_all(Set.of(ledger.calls_of(former))))
+}

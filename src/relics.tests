@@ -1,0 +1,71 @@
+import server/scenarios { read_file }
+import ./scenes {
+  delete, describe, dmd, events, files_in, overwrite, pending, put, refused, sweep, sweep_after,
+  troubled_sweep_after, try_dmd, with_center,
+}
+
+with scenarios
+
+const erased_words = "the words of a-text"
+
+fn after_erasure(scene: fn()) {
+  with_center(() => {
+    delete("calls/a.wav")
+    _ = sweep()
+    _ = sweep_after(1h)
+    scene()
+  })
+}
+
+fn with_words_restored(scene: fn()) {
+  after_erasure(() => {
+    is_in_place = each(false, true)
+    if is_in_place {
+      overwrite("texts/b.txt", erased_words)
+    } else {
+      put("texts/b.txt", erased_words)
+    }
+
+    expect troubled_sweep_after(1s) == "reappeared a-text" and troubled_sweep_after(1h) == ""
+    expect pending()
+      == ["trouble: texts/b.txt is described as b-text, but has the erased contents of a-text"]
+    scene()
+  })
+}
+
+test "erased words under a living item's description are trouble until a person keeps them" {
+  with_words_restored(() => {
+    expect try_dmd("keep a-text") == refused("a-text isn't waiting for a decision")
+    expect events(dmd("keep b-text")) == "kept b-text" and pending() == []
+    expect sweep() == "" and read_file("texts/b.txt") == erased_words
+    expect events(dmd("record")).ends_with("erased a-clip, reappeared a-text, kept b-text")
+  })
+}
+
+test "or until they go" {
+  with_words_restored(() => {
+    if each(false, true) { put("texts/b.txt", "corrected") } else { delete("texts/b.txt") }
+    expect sweep() == "" and pending() == []
+    expect try_dmd("keep b-text") == refused("b-text isn't waiting for a decision")
+  })
+}
+
+test "they don't pause erasure, or save another copy from quarantine" {
+  with_words_restored(() => {
+    put("texts/copy", erased_words)
+    delete("calls/b.wav")
+    expect troubled_sweep_after(1s) == "reappeared a-text, missing b, quarantined a-text"
+    expect sweep_after(1h) == "deleted b, erased b-text" and files_in("texts") == ""
+  })
+}
+
+test "a new item's first contents are taken at its description's word" {
+  after_erasure(() => {
+    for path in ["texts/c.txt", "texts/d.txt"] {
+      put(path, erased_words)
+      describe(path, "b-note", ["b"])
+    }
+
+    expect sweep() == "" and sweep() == "" and pending() == []
+  })
+}

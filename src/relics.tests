@@ -1,7 +1,7 @@
 import server/scenarios { read_file }
 import ./scenes {
   delete, describe, dmd, events, files_in, overwrite, pending, put, refused, sweep, sweep_after,
-  troubled_sweep_after, try_dmd, with_center,
+  troubled_sweep_after, try_dmd, with_center, sweep_command, while_open,
 }
 
 with scenarios
@@ -67,5 +67,65 @@ test "a new item's first contents are taken at its description's word" {
     }
 
     expect sweep() == "" and sweep() == "" and pending() == []
+  })
+}
+
+table Words | text: Str {
+  empty     | ""
+  own       | "the words of b-text"
+  corrected | "corrected"
+  erased    | "the words of a-text"
+  clip      | "the words of a-clip"
+}
+
+type Step = write(Words) | begin_writing(Words) | keep | hold | look_away
+type History = [Step; 10]
+
+test "whatever a living file is given, erased words in it are reported once, and shown until kept" (
+  early: Words,
+  history: History,
+) {
+  set_time_limit(120s)
+  with_center(() => {
+    put("texts/b.txt", early.text)
+    delete("calls/a.wav")
+    _ = sweep()
+    _ = sweep_after(1h)
+
+    var words = early, accepted = Set.of([early]), is_shown = false
+    for step in history {
+      if step is :write(next) | :begin_writing(next) and next != words {
+        overwrite("texts/b.txt", next.text)
+        (words, is_shown) = (next, false)
+      }
+
+      var printed = ""
+      match step {
+        :write(_) => printed = try_dmd(sweep_command).stdout
+        :begin_writing(_) =>
+          while_open("texts/b.txt", () => { printed = try_dmd(sweep_command).stdout })
+        :keep => {
+          expect (try_dmd("keep b-text").exit_code == 0) == is_shown
+          if is_shown { _ = accepted.add(words) }
+          is_shown = false
+        }
+        :hold => _ = dmd("hold b")
+        :look_away => printed = try_dmd("sweep calls").stdout
+      }
+
+      if step is :write(_)
+          and not is_shown
+          and not accepted.has(words)
+          and words is :erased | :clip {
+        expect events(printed) == "reappeared {words.text.trim_prefix("the words of ")}"
+        is_shown = true
+      } else {
+        expect printed == ""
+      }
+
+      expect pending().count(line => line.starts_with("trouble: texts/b.txt "))
+        == (if is_shown { 1 } else { 0 })
+      expect read_file("texts/b.txt") == words.text
+    }
   })
 }

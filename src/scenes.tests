@@ -71,6 +71,15 @@ pub fn overwrite(path: Str, contents: Str) {
   })
 }
 
+// Runs a scene while a file is open for writing.
+pub fn while_open(path: Str, scene: fn()) {
+  on_disk(disk => {
+    file = disk.open_to_write(path)
+    scene()
+    file.close()
+  })
+}
+
 pub fn move(from: Str, to: Str) {
   on_disk(disk => {
     disk.make_folders(to.cut_last('/').0)

@@ -19,9 +19,6 @@
   nothing. A person could be asked instead.
 - **Can a working copy be a folder, or a link?** We take it not. If one is described, it's left in
   place and recorded as `not_found`. It could be reported as trouble, or removed.
-- **Does a valid description outrank a file's contents?** We take it so, since two calls can have
-  the same words. So erased contents that are restored under a living item's description go
-  unreported, against rule 6. That could be trouble instead, at the price of false alarms.
 - **What if an erased recording comes back just before its new id's description?** It's quarantined
   as its old self, and the new id shows as `unseen`. What derives from that stays until `erase`.
 - **Must a description go when its file has already gone?** Its name may say who called. It stays
@@ -98,3 +95,6 @@
 - A case isn't purged while it has the contents of a held item that has no other file.
 - A purged file's contents count as its item's from then on, even if it was only probably that item.
 - The rest of .dmd is surveyed like any folder, but a change there waits for the next pass.
+- Erased contents in a living item's file are reported again if they go and come back, unless they
+  were kept. An item counts as erased for this once its erasure has begun, and as living while it's
+  held or waits for a decision. One `keep` answers both this and any `decide` line for that item.

@@ -56,7 +56,7 @@ Each begins with `dmd --state FOLDER`. Keep that folder out of the watched ones 
 | `status` | Lists the folders, trouble, holds, grace periods, questions and quarantine cases |
 | `record` | Prints the erasure record: times, events, ids, kinds, case numbers and who decided |
 | `hold ID`, `release ID` | Protects an item and all that derives from it, or stops doing so |
-| `erase ID`, `keep ID` | Answers a `decide` line: an item of several calls, or an unclear deletion. `erase` also answers an `unseen` line |
+| `erase ID`, `keep ID` | Answers a `decide` line: an item of several calls, or an unclear deletion. `erase` also answers an `unseen` line, and `keep` accepts erased contents in a living item's file |
 | `purge CASE`, `reinstate CASE` | Removes a file from FOLDER/.dmd/quarantine, or puts it back |
 | `retire FOLDER-ID` | Gives up on a folder that's gone for good, so that erasure can go on. Then restart `watch` without it |
 
@@ -79,7 +79,13 @@ erased item gets a new case, which `reinstate` puts at FOLDER/reinstated-CASE, a
 item is a copy. One that isn't recognized is left alone, and is trouble. So is a case whose file has
 gone, until `purge` closes it as `not_found`. Neither kind of trouble pauses erasure.
 
+If a living item's described file changes to an erased item's exact contents, which it never had
+before, the erased item has `reappeared`. The file stays, and is trouble until those contents go or
+the living id is given to `keep`. That doesn't pause erasure either.
+
 ## Limits
+- A new item's first contents are taken at its description's word, since two calls can have the same
+  words. So erased words that are restored under a new id aren't reported, unless it's a recording's.
 - A restore in place looks like deletion if it leaves .dmd as it is, and either leaves some other
   file untouched or brings none back. `rsync --delete --exclude .dmd` is one, and so is the restore
   of one subfolder. A disk that keeps no times of creation always needs .dmd to tell.

@@ -2,6 +2,7 @@
 import ./description { Id }
 import ./ledger { Case, Item, Ledger, Refusal, Spot }
 import ./record { Signature }
+import ./relics
 
 // The item needn't be known yet, or the pass that first sees it could also erase it.
 pub fn hold(edit ledger: Ledger, id: Id, by: Signature) {
@@ -79,11 +80,13 @@ pub fn erase(edit ledger: Ledger, id: Id, by: Signature) {
   }
 }
 
-// Says that a recording wasn't deleted, or that an item of several calls may stay for now.
+// Says that a recording wasn't deleted, that an item of several calls may stay for now, or that an
+// item's contents are its own though an erased one had them too.
 pub fn keep(edit ledger: Ledger, id: Id, by: Signature) {
   claim ledger.dooms_nothing_since(old ledger) and ledger.has_lineage_of(old ledger)
 
   item = item_named(ledger, id)
+  had_relics = relics.accept(edit ledger, id)
   match item.stage {
     :unclear(:came_back) => {}
 
@@ -91,7 +94,10 @@ pub fn keep(edit ledger: Ledger, id: Id, by: Signature) {
     :unclear(_) => ledger.items[id].spots =
       item.spots.filter(spot => spot.is_spare).map(spot => Spot { ..spot, is_spare: false })
     :due | :approved if ledger.calls_of(id).size > 1 => {}
-    else => fail not_waiting(id)
+    else => {
+      if not had_relics { fail not_waiting(id) }
+      return ledger.note_decision(by, :kept, id)
+    }
   }
 
   ledger.spare(id)
@@ -154,6 +160,7 @@ pub fn retire(edit ledger: Ledger, folder: Str, by: Signature) {
     ledger.drop_case(case)
   }
 
+  ledger.relics.retain(relic => relic.place.folder != folder)
   ledger.folders.retain((id, _) => id != folder)
   ledger.editions.retain((id, _) => id != folder)
 

@@ -68,6 +68,9 @@ pub fn Case.was_seen_at(self, place: Place, survey: Survey) -> Bool {
   own.fingerprint == seen.contents.fingerprint
 }
 
+// A file that's described as `holder`, and has changed to the contents of erased items.
+pub data Relic { place: Place, fingerprint: Fingerprint, holder: Id, items: List<Id> }
+
 pub data Ledger {
   folders: Map<Text, Text> = Map(),  // each enrolled folder's id, and where it was last seen
   outages: Set<Text> = Set(),  // those that a recording may have left without being deleted
@@ -75,6 +78,7 @@ pub data Ledger {
   stamp: Int = 1,  // goes up whenever a recording comes or goes, and is copied to each folder
   items: Map<Id, Item> = Map(),
   former_owners: Map<Mark, List<Id>> = Map(),  // of each file that has left its name, oldest first
+  relics: List<Relic> = [],
   holds: Set<Id> = Set(),
   cases: Map<Int, Case> = Map(),
   last_case: Int = 0,

@@ -8,6 +8,7 @@ import ./folders { Roots }
 import ./ledger { Ledger }
 import ./planning
 import ./quarantine
+import ./relics
 import ./store { Store }
 import ./survey { Survey }
 import ./tracking
@@ -106,7 +107,7 @@ pub fn run(store: Store, roots: Roots, take survey: Survey, grace: Duration) -> 
   matches = tracking.track(edit turn.ledger, survey, grace)
   plan = planning.plan(turn.ledger, matches, survey)
   spec planned = turn.ledger
-  var troubles = troubles_in(turn.ledger, survey) + plan.troubles
+  var troubles = troubles_in(turn.ledger, survey) + plan.troubles + relics.troubles(turn.ledger)
   troubles += quarantine.unknown_files(turn.ledger, matches, survey)
   quarantine.open_cases(edit turn.ledger, plan.quarantines, roots)
   quarantine.begin_purges(edit turn.ledger, survey)

@@ -1,7 +1,7 @@
 import server/scenarios { read_file }
 import ./scenes {
-  delete, describe, dmd, events, files_in, overwrite, pending, put, refused, sweep, sweep_after,
-  troubled_sweep_after, try_dmd, with_center, sweep_command, while_open,
+  delete, describe, dmd, events, files_in, move, overwrite, pending, put, refused, sweep,
+  sweep_after, troubled_sweep_after, try_dmd, with_center, sweep_command, while_open,
 }
 
 with scenarios
@@ -54,7 +54,7 @@ test "they don't pause erasure, or save another copy from quarantine" {
   with_words_restored(() => {
     put("texts/copy", erased_words)
     delete("calls/b.wav")
-    expect troubled_sweep_after(1s) == "reappeared a-text, missing b, quarantined a-text"
+    expect troubled_sweep_after(1s) == "missing b, reappeared a-text, quarantined a-text"
     expect sweep_after(1h) == "deleted b, erased b-text" and files_in("texts") == ""
   })
 }
@@ -127,5 +127,36 @@ test "whatever a living file is given, erased words in it are reported once, and
         == (if is_shown { 1 } else { 0 })
       expect read_file("texts/b.txt") == words.text
     }
+  })
+}
+
+test "words that are restored while a case keeps their item due are reported too" {
+  with_center(() => {
+    delete("texts/a.txt.lineage.json")
+    put("texts/a.txt", "something new")
+    delete("calls/a.wav")
+    _ = sweep()
+    expect sweep_after(1h) == "deleted a, quarantined a-text, erased a-clip"
+    put("texts/b.txt", each(erased_words, "something new"))
+    expect troubled_sweep_after(1s) == "reappeared a-text"
+  })
+}
+
+test "words that were renamed onto a living name are reported once they're erased" {
+  with_center(() => {
+    move("texts/a.txt", "texts/b.txt")
+    delete("calls/a.wav")
+    _ = sweep()
+    expect sweep_after(1h) == "deleted a, not_found a-text, erased a-clip"
+    expect troubled_sweep_after(1s) == "reappeared a-text"
+  })
+}
+
+test "whatever fails, an erased recording that's restored over a living one is recorded once" {
+  after_erasure(() => {
+    put("calls/b.wav", "the words of a")
+    _ = simulate(() => try_dmd(sweep_command))
+    _ = troubled_sweep_after(1s)
+    expect events(dmd("record")).ends_with("erased a-clip, reappeared a")
   })
 }

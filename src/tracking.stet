@@ -5,6 +5,7 @@ import ./description { Id }
 import ./editions
 import ./ledger { Item, Ledger, Spot, derives_from_itself, is_learned, is_plain_recording }
 import ./matching { Match, has_file }
+import ./relics
 import ./renames
 import ./rules { Evidence, Stage }
 import ./survey { Fingerprint, Identity, Survey }
@@ -91,6 +92,7 @@ pub fn track(edit ledger: Ledger, survey: Survey, grace: Duration) -> List<Match
   files = Files.of(matches)
   renames.note_renames(edit ledger, matches, survey)
   recognize_imports(edit ledger, files)
+  returned = relics.note_relics(edit ledger, matches, survey)
   learn_versions(edit ledger, matches)
   spec learned = ledger
   ledger.reprieve()
@@ -98,6 +100,7 @@ pub fn track(edit ledger: Ledger, survey: Survey, grace: Duration) -> List<Match
   mark_late(edit ledger)
   spec marked = ledger
   follow_all(edit ledger, files, survey, replaced, grace)
+  relics.report(edit ledger, returned, survey.ended)
   spec followed = ledger
   ledger.condemn_orphans(survey.ended)
 
@@ -596,11 +599,12 @@ fn learn_versions(edit ledger: Ledger, matches: [Match]) {
   claim ledger.has_history_of(old ledger)
   claim every id: Id { ledger.stage_of(id) == (old ledger).stage_of(id) }
 
+  disputed = Set.of(ledger.relics.map(relic => relic.place))
   for file in matches {
     if file.basis is not :described or file.contents.is_being_written { continue }
     fingerprint = file.contents.fingerprint else continue
     for id in file.owners {
-      if renames.is_foreign(file, id, ledger) { continue }
+      if disputed.has(file.place) or renames.is_foreign(file, id, ledger) { continue }
       ledger.items[id].fingerprints.push_unique(fingerprint)
     }
   }

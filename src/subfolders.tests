@@ -1,7 +1,7 @@
-import server/scenarios { read_file }
+import server/scenarios { read_file, wait }
 import ./scenes {
   delete, describe, dmd, events, files_in, on_disk, pending, put, put_item, sweep, sweep_after,
-  troubled_sweep_after, with_center,
+  troubled_sweep_after, with_center, sweep_command, try_dmd,
 }
 
 with scenarios
@@ -53,5 +53,53 @@ test "a described folder of several calls is referred, like a file" {
     _ = troubled_sweep_after(1s)
     expect troubled_sweep_after(1h) == "deleted a, referred reel, erased a-text, erased a-clip"
     expect events(dmd("erase reel")) == "approved reel" and troubled_sweep_after(1s) == ""
+  })
+}
+
+type Form = nothing | file | folder
+type Step = become(Form) | describe | undescribe | toggle_hold | erase | look_away | wait
+type History = [Step; 10]
+
+test "an item is closed only once its described folder has gone, and the folder is left alone" (
+  first: Form,
+  is_shared: Bool,
+  history: History,
+) {
+  set_time_limit(120s)
+  with_center(() => {
+    sources: List<Str> = if is_shared { ["a", "b"] } else { ["a"] }
+    delete("calls/a.wav")
+    var is_folder = false, was_described = false
+    for step in [Step.become(first), Step.describe] + history[..] {
+      match step {
+        :become(form) => {
+          remove_clips()
+          if form is :file { put("texts/work", "a clip") }
+          if form is :folder { put_clips() }
+          is_folder = form is :folder
+        }
+        :describe => describe("texts/work", "work", sources)
+        :undescribe => delete("texts/work.lineage.json")
+        :toggle_hold => if try_dmd("release work").exit_code != 0 { _ = try_dmd("hold work") }
+        :erase => _ = try_dmd("erase work")
+        :look_away => _ = try_dmd("sweep calls")
+        :wait => wait(1h, jumps: 1)
+      }
+
+      is_described = read_file("texts/work.lineage.json") is not none
+      was_described = is_folder and (was_described or is_described)
+      result = try_dmd(sweep_command)
+      if was_described {
+        printed = events(result.stdout)
+        expect not printed.contains("erased work") and not printed.contains("not_found work")
+        expect files_in("texts/work") == "1 2"
+        expect (read_file("texts/work.lineage.json") is not none) == is_described
+        if is_described { expect pending().has(trouble) }
+      } else {
+        expect result.exit_code == 0
+        expect not pending().has("due work: it's waiting to be erased")
+          or pending().any(line => line.starts_with("case "))
+      }
+    }
   })
 }

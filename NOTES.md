@@ -17,8 +17,9 @@
   to erase the transcripts of recordings that were only moved.
 - **Is emptying or overwriting a recording a deletion?** We take it for a new version, and say
   nothing. A person could be asked instead.
-- **Can a working copy be a folder, or a link?** We take it not. If one is described, it's left in
-  place and recorded as `not_found`. It could be reported as trouble, or removed.
+- **Does deleting a folder's description take back what it said?** We take it not, or the record
+  could say `not_found` of clips that are still there. The trouble ends, but comes back when the
+  item falls due, until the folder has gone. So move out whatever should stay, and remove the folder.
 - **What if an erased recording comes back just before its new id's description?** It's quarantined
   as its old self, and the new id shows as `unseen`. What derives from that stays until `erase`.
 - **Must a description go when its file has already gone?** Its name may say who called. It stays
@@ -39,6 +40,7 @@
    unreported in a watched folder, its quarantine included.
 7. The erasure record holds none of the erased content, and no file's name.
 8. Renaming a living item's unchanged file never gets it erased in another's place.
+9. The record never says `erased` or `not_found` of an item whose described folder is still there.
 
 ## Other rules
 - One unavailable folder, or one unreadable file, pauses all erasure. Quarantining goes on.
@@ -98,3 +100,5 @@
 - Erased contents in a living item's file are reported again if they go and come back, unless they
   were kept. An item counts as erased for this once its erasure has begun, and as living while it's
   held or waits for a decision. One `keep` answers both this and any `decide` line for that item.
+- A described link holds no content, so it's left in place, and its item is recorded as `not_found`.
+- `purge` of a case whose file has gone waits while its item has a described folder.

@@ -40,6 +40,10 @@ Each event is printed as a line of JSON, and trouble goes to standard error:
 A file that's parted from its description is still recognized, by its contents or by its inode and
 time of creation. So is an exact copy. Any other file is left alone.
 
+A description beside a folder is trouble, and doesn't cause the folder or its files to be removed.
+Its item, once due, stays due until the folder has gone. Other erasure goes on. A folder that's
+renamed without its description is still recognized, if the disk keeps times of creation.
+
 An id that's named in `from`, and that nothing describes, may be a call that was deleted before any
 pass saw it. Nothing is erased for that, but `status` shows it as `unseen` while a file derives from
 it. `erase` treats it as a deleted recording, with no grace period, and a file that's later described

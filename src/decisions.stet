@@ -160,6 +160,11 @@ pub fn retire(edit ledger: Ledger, folder: Str, by: Signature) {
     ledger.drop_case(case)
   }
 
+  for _, edit subfolders in ledger.subfolders {
+    subfolders.retain(each => each.place.folder != folder)
+  }
+
+  ledger.subfolders.retain((_, subfolders) => not subfolders.is_empty())
   ledger.relics.retain(relic => relic.place.folder != folder)
   ledger.folders.retain((id, _) => id != folder)
   ledger.editions.retain((id, _) => id != folder)

@@ -71,6 +71,7 @@ pub fn close_items(
   claim ledger.dooms_nothing_since(old ledger) and ledger.has_lineage_of(old ledger)
 
   claim troubles.size >= old troubles.size
+  claim before Ledger.close(_, id, _) { not (old ledger).subfolders.has(id) }
   claim before Roots.remove_description(_, place, seen) {
     seen.sidecars.get(place)?.description is some(found)
       and not (old ledger).is_under_hold(found.id)
@@ -78,7 +79,9 @@ pub fn close_items(
 
   var finished = Set<Id>()
   for id, item in ledger.items {
-    if item.stage is :due | :approved and item.spots.all(spot => emptied.has(spot.place)) {
+    if item.stage is :due | :approved
+        and item.spots.all(spot => emptied.has(spot.place))
+        and not ledger.subfolders.has(id) {
       _ = finished.add(id)
     }
   }

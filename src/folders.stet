@@ -152,12 +152,12 @@ pub fn Roots.remove_surveyed(self, place: Place, survey: Survey) {
   @remove(aside)
 }
 
-// Removes the description that the survey saw for a place, unless a file has come to that place. An
-// earlier step of the same pass may have removed it already.
+// Removes the description that the survey saw for a place, unless a file or a folder has come
+// there. An earlier step of the same pass may have removed it already.
 pub fn Roots.remove_description(self, place: Place, survey: Survey) {
   claim before Roots.remove(_, removed) { removed == place.sidecar() }
 
-  if @has_file(place) { fail @error(place, :changed) }
+  if @has_file_or_folder(place) { fail @error(place, :changed) }
   if not @has(place.sidecar()) { return }
   @check_is(place.sidecar(), survey.sidecars[place].stat)
   @remove(place.sidecar())
@@ -188,6 +188,11 @@ fn Roots.sync(self, place: Place) {
 pub fn Roots.has(self, place: Place) -> Bool { @stat(place) is not none }
 
 pub fn Roots.has_file(self, place: Place) -> Bool { @stat(place)?.kind == :file }
+
+// A description that's named only by its suffix has nothing beside it.
+pub fn Roots.has_file_or_folder(self, place: Place) -> Bool {
+  place.path != "" and @stat(place)?.kind is some(:file | :folder)
+}
 
 pub fn Roots.error(self, place: Place, reason: FsError) -> io.Error {
   @by_id[place.folder].folder.error(place.path, reason)

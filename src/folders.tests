@@ -74,6 +74,12 @@ test "whatever a file's name, and whatever takes its place, its erasure and its 
     wait(1h, jumps: 1)
     _ = try_dmd(sweep_command)
     expect count_files_containing("words of a") == 0
+    if squatter is :folder {
+      // It has a description, so the erasure waits for it.
+      expect pending().has("due a-text: it's waiting to be erased")
+      delete("texts/a.txt")
+      expect sweep() == "erased a-text"
+    }
 
     put(path, "the words of a-text")
     _ = try_dmd(sweep_command)

@@ -5,7 +5,7 @@ import bytes { Bytes }
 import ./description { Description, Id, Kind }
 import ./record { Entry, Event, Signature }
 import ./rules { Stage, Standing, Verdict }
-import ./survey { Contents, Edition, Fingerprint, Mark, Place, Survey, quarantine_folder }
+import ./survey { Contents, Edition, Fingerprint, Identity, Mark, Place, Survey, quarantine_folder }
 
 // One of an item's files, as it was last seen.
 pub data Spot {
@@ -71,6 +71,9 @@ pub fn Case.was_seen_at(self, place: Place, survey: Survey) -> Bool {
 // A file that's described as `holder`, and has changed to the contents of erased items.
 pub data Relic { place: Place, fingerprint: Fingerprint, holder: Id, items: List<Id> }
 
+// A folder that has been described as an item, as it was last seen.
+pub data Subfolder { place: Place, identity: Identity? }
+
 pub data Ledger {
   folders: Map<Text, Text> = Map(),  // each enrolled folder's id, and where it was last seen
   outages: Set<Text> = Set(),  // those that a recording may have left without being deleted
@@ -79,6 +82,7 @@ pub data Ledger {
   items: Map<Id, Item> = Map(),
   former_owners: Map<Mark, List<Id>> = Map(),  // of each file that has left its name, oldest first
   relics: List<Relic> = [],
+  subfolders: Map<Id, List<Subfolder>> = Map(),  // only of the items that have any
   holds: Set<Id> = Set(),
   cases: Map<Int, Case> = Map(),
   last_case: Int = 0,
@@ -320,7 +324,8 @@ pub fn Ledger.condemn_orphans(edit self, now: Moment) {
 
     @items[id].stage = :due
     @items[id].was_shared = @calls_of(id).size > 1
-    if @items[id].was_shared and not @items[id].spots.is_empty() { @note(now, :referred, id) }
+    is_there = not @items[id].spots.is_empty() or @subfolders.has(id)
+    if @items[id].was_shared and is_there { @note(now, :referred, id) }
   }
 }
 

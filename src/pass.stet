@@ -10,6 +10,7 @@ import ./planning
 import ./quarantine
 import ./relics
 import ./store { Store }
+import ./subfolders
 import ./survey { Survey }
 import ./tracking
 
@@ -91,6 +92,13 @@ pub fn run(store: Store, roots: Roots, take survey: Survey, grace: Duration) -> 
     seen.sidecars.get(place)?.description is some(found) and is_free(found.id)
   }
 
+  // No item is closed, and so recorded as erased or not found, while it describes a folder.
+  claim before Ledger.close(_, id, _) {
+    any tracking.track(_, seen, _) returned _ {
+      every place, _ in seen.subfolders { seen.sidecars.get(place)?.description?.id != id }
+    }
+  }
+
   // Every file that the plan chose is erased, or else the pass reports trouble.
   claim if succeeds and not result.has_trouble {
     last planning.plan returned chosen
@@ -108,6 +116,7 @@ pub fn run(store: Store, roots: Roots, take survey: Survey, grace: Duration) -> 
   plan = planning.plan(turn.ledger, matches, survey)
   spec planned = turn.ledger
   var troubles = troubles_in(turn.ledger, survey) + plan.troubles + relics.troubles(turn.ledger)
+  troubles += subfolders.troubles(turn.ledger, survey)
   troubles += quarantine.unknown_files(turn.ledger, matches, survey)
   quarantine.open_cases(edit turn.ledger, plan.quarantines, roots)
   quarantine.begin_purges(edit turn.ledger, survey)

@@ -102,7 +102,7 @@ pub fn work_cases(
           }
         }
         :wait => {}
-        :purge => if not held.has(number) {
+        :purge => if not held.has(number) and not is_held_up_by_folder(case, ledger) {
           purge(case, is_in_cell, roots, survey)
           done.push(case)
         }
@@ -130,6 +130,11 @@ pub fn work_cases(
       troubles.push("case {number} has lost its file, {ledger.name_of(case.cell())}")
     }
   }
+}
+
+// Closing a lost case would record its items as not found.
+fn is_held_up_by_folder(case: Case, ledger: Ledger) -> Bool {
+  not case.has_purge_begun and case.items.any(id => ledger.subfolders.has(id))
 }
 
 // A file there that the survey couldn't read may well be the case's own.
@@ -168,7 +173,7 @@ fn purge(case: Case, is_in_cell: Bool, roots: Roots, survey: Survey) {
   sidecar = survey.sidecars.get(case.place) else return
   if sidecar.description is some(found)
       and case.items.has(found.id)
-      and not roots.has_file(case.place) {
+      and not roots.has_file_or_folder(case.place) {
     roots.remove_description(case.place, survey)
   }
 }

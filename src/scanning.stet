@@ -2,6 +2,7 @@
 import file_details
 import io
 import sha256
+import system { OpenFile }
 import tasks
 import unix { Metadata }
 import ./cache { Cache, Version }
@@ -67,6 +68,7 @@ fn Scanner.visit_folder(
 ) fails io.Error {
   if place.path != "" {
     stat = folder.stat() else return
+    survey.subfolders[place] = identity_of(folder.handle, stat, folder, "")
     if scope.tops.any(top => top.is_same_file(stat)) {
       _ = survey.nested.add(place)
       return
@@ -141,11 +143,15 @@ fn read_description(parent: io.Folder, name: Str) -> description.Description? {
   description.parse(text)
 }
 
+fn identity_of(file: OpenFile, stat: io.Stat, parent: io.Folder, name: Str) -> Identity? {
+  folders.time_of_creation(file, parent, name)
+    .map(created => Identity { inode: stat.inode, created })
+}
+
 fn Scanner.read_contents(self, parent: io.Folder, name: Str, stat: io.Stat) -> Contents {
   has_writer = parent.is_open_for_writing(name) == true
   file = parent.open(name)
-  identity = folders.time_of_creation(file.handle, parent, name)
-    .map(created => Identity { inode: stat.inode, created })
+  identity = identity_of(file.handle, stat, parent, name)
   var hash = sha256.Hmac.new(@key)
   file.read_with(chunk => hash.add(chunk))
   Contents {

@@ -29,6 +29,9 @@ pub fn lines(ledger: Ledger) -> List<Text> {
     }
 
     for spot in item.spots { all.push("  seen at {ledger.name_of(spot.place)}") }
+    for folder in ledger.subfolders.get(id) else [] {
+      all.push("  seen at {ledger.name_of(folder.place)}")
+    }
   }
 
   for id in ledger.unseen_sources() {

@@ -81,11 +81,12 @@ pub data Survey {
   editions: Map<Text, Edition> = Map(),  // of each of those, as the survey began
   files: Map<Place, Sighting> = Map(),
   sidecars: Map<Place, Sidecar> = Map(),  // by the place that they describe, which may be empty
-  departures: Set<Place> = Set(),         // files and folders that are known to have been moved
-  links: Set<Place> = Set(),              // the departures that have left a link in their place
-  unheard: Set<Text> = Set(),             // folders that may have had departures with no report
-  nested: Set<Place> = Set(),             // where one watched folder lies inside another
-  faults: List<Text> = [],                // what couldn't be seen, and why
+  subfolders: Map<Place, Identity?> = Map(),
+  departures: Set<Place> = Set(),  // files and folders that are known to have been moved
+  links: Set<Place> = Set(),       // the departures that have left a link in their place
+  unheard: Set<Text> = Set(),      // folders that may have had departures with no report
+  nested: Set<Place> = Set(),      // where one watched folder lies inside another
+  faults: List<Text> = [],         // what couldn't be seen, and why
 }
 
 // Leaves out a folder that turns out not to be ours.
@@ -94,4 +95,5 @@ pub fn Survey.forget(edit self, folder: Str) {
   @editions.retain((id, _) => id != folder)
   @files.retain((place, _) => place.folder != folder)
   @sidecars.retain((place, _) => place.folder != folder)
+  @subfolders.retain((place, _) => place.folder != folder)
 }

@@ -8,6 +8,7 @@ import ./matching { Match, has_file }
 import ./relics
 import ./renames
 import ./rules { Evidence, Stage }
+import ./subfolders
 import ./survey { Fingerprint, Identity, Survey }
 
 // Returns the survey's files that belong to an item.
@@ -88,6 +89,7 @@ pub fn track(edit ledger: Ledger, survey: Survey, grace: Duration) -> List<Match
 
   replaced = note_folders(edit ledger, survey)
   learn_descriptions(edit ledger, survey)
+  subfolders.note_subfolders(edit ledger, survey)
   matches = matching.match_files(ledger, survey)
   files = Files.of(matches)
   renames.note_renames(edit ledger, matches, survey)

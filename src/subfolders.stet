@@ -1,0 +1,48 @@
+// Keeps track of folders that have been described as items. They're never removed, since nothing
+// says what's in them, so their items can't be closed until a person has dealt with them.
+import ./description { Id }
+import ./ledger { Ledger, Subfolder }
+import ./survey { Identity, Place, Survey }
+
+// Like a file, a folder is still followed once it's parted from its description.
+pub fn note_subfolders(edit ledger: Ledger, survey: Survey) {
+  claim every place, _ in survey.subfolders {
+    if survey.sidecars.get(place)?.description is some(found) { ledger.subfolders.has(found.id) }
+  }
+
+  var folders = Map<Id, List<Subfolder>>(), places = Map<Identity, Place>()
+  for place, identity in survey.subfolders {
+    if identity is some(known) { places[known] = place }
+    id = survey.sidecars.get(place)?.description?.id else continue
+    folders.get_or_insert(id, []).push(Subfolder { place, identity })
+  }
+
+  is_complete = ledger.is_covered_by(survey)
+  for id, before in ledger.subfolders {
+    for folder in before {
+      var place = folder.place
+      if folder.identity is some(identity) and places.get(identity) is some(now) { place = now }
+      if survey.subfolders.get(place) is some(identity) {
+        folders.get_or_insert(id, []).push_unique(Subfolder { place, identity })
+      } else if not is_complete {
+        folders.get_or_insert(id, []).push_unique(folder)
+      }
+    }
+  }
+
+  ledger.subfolders = folders
+}
+
+// One that has lost its description is trouble only once it's in the way of an erasure.
+pub fn troubles(ledger: Ledger, survey: Survey) -> List<Text> {
+  described = survey.subfolders.keys().filter(place => survey.sidecars.has(place))
+  var all = described.map(place => "{ledger.name_of(place)} is described, but it's a folder")
+  for id, folders in ledger.subfolders {
+    for folder in folders {
+      if survey.sidecars.has(folder.place) or ledger.is_kept(id) { continue }
+      all.push("{ledger.name_of(folder.place)} has to go with {id}, but it's a folder")
+    }
+  }
+
+  all
+}

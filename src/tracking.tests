@@ -4,7 +4,7 @@ import system { FileTime }
 import server/scenarios { main_host, start_command, wait }
 import ./scenes {
   delete, describe, move, on_disk, pending, put, put_item, sweep, sweep_after, troubled_sweep_after,
-  with_center, back_up, dmd, events, try_dmd, unpack, files_in,
+  with_center, back_up, dmd, events, try_dmd, unpack, files_in, overwrite,
 }
 import ./description { Description }
 import ./survey { Contents, Edition, Inode, Place, Sidecar, Sighting }
@@ -223,6 +223,33 @@ test "a recording that was last seen empty goes to a person" {
     expect sweep() == ""
     delete("calls/a.wav")
     expect sweep() == "referred a" and sweep_after(2h) == ""
+  })
+}
+
+test "an emptied recording goes to a person, and is erased only if they say so" {
+  with_center(() => {
+    if each(false, true) {
+      put("texts/copy.wav", "the words of a")
+      _ = sweep()
+    }
+
+    overwrite("calls/a.wav", "")
+    expect sweep() == "referred a" and sweep_after(2h) == ""
+    expect pending()[..2] == ["decide a: it was emptied", "  seen at calls/a.wav"]
+    expect events(dmd("erase a")) == "deleted a"
+    expect sweep() == "erased a, erased a-text, erased a-clip"
+    expect files_in("calls") == "b.wav" and files_in("texts") == "b.txt"
+  })
+}
+
+test "the question about an emptied recording ends when it has contents, or is kept" {
+  with_center(() => {
+    for path in ["calls/a.wav", "calls/b.wav"] { overwrite(path, "") }
+    expect sweep() == "referred a, referred b"
+    overwrite("calls/a.wav", "the words of a")
+    _ = dmd("keep b")
+    for _ in 0..2 { expect sweep_after(1h) == "" and pending() == [] }
+    expect files_in("calls") == "a.wav b.wav" and files_in("texts") == "a.txt b.txt clips/a.txt"
   })
 }
 

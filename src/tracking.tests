@@ -4,7 +4,7 @@ import system { FileTime }
 import server/scenarios { main_host, start_command, wait }
 import ./scenes {
   delete, describe, move, on_disk, pending, put, put_item, sweep, sweep_after, troubled_sweep_after,
-  with_center, back_up, dmd, events, try_dmd, unpack, files_in, overwrite,
+  with_center, back_up, dmd, events, try_dmd, unpack, files_in, overwrite, while_open,
 }
 import ./description { Description }
 import ./survey { Contents, Edition, Inode, Place, Sidecar, Sighting }
@@ -228,12 +228,13 @@ test "a recording that was last seen empty goes to a person" {
 
 test "an emptied recording goes to a person, and is erased only if they say so" {
   with_center(() => {
+    overwrite("calls/a.wav", "")
     if each(false, true) {
       put("texts/copy.wav", "the words of a")
-      _ = sweep()
+      expect sweep() == ""
+      delete("texts/copy.wav")
     }
 
-    overwrite("calls/a.wav", "")
     expect sweep() == "referred a" and sweep_after(2h) == ""
     expect pending()[..2] == ["decide a: it was emptied", "  seen at calls/a.wav"]
     expect events(dmd("erase a")) == "deleted a"
@@ -250,6 +251,64 @@ test "the question about an emptied recording ends when it has contents, or is k
     _ = dmd("keep b")
     for _ in 0..2 { expect sweep_after(1h) == "" and pending() == [] }
     expect files_in("calls") == "a.wav b.wav" and files_in("texts") == "a.txt b.txt clips/a.txt"
+  })
+}
+
+// The recording c may have a described file in each folder.
+table Side | path: Str {
+  calls    | "calls/c.wav"
+  texts    | "texts/c.wav"
+}
+
+type Change = fill(Side) | empty(Side) | begin_writing(Side) | remove_second | keep | look_away
+type Changes = [Change; 10]
+
+test "a recording is asked about just while it has lost all its contents, and wasn't kept so" (
+  changes: Changes,
+) {
+  set_time_limit(120s)
+  with_center(() => {
+    for side in Side.all { describe(side.path, "c") }
+    put_item("texts/c.txt", "c-text", ["c"])
+    put(Side.calls.path, "")
+    _ = sweep()
+
+    var filled = Set<Side>(), has_had_contents = false, is_asked = false
+    for change in changes {
+      var printed = ""
+      match change {
+        :fill(side) => {
+          overwrite(side.path, "the sound of c")
+          _ = filled.add(side)
+        }
+        :empty(side) | :begin_writing(side) => {
+          overwrite(side.path, "")
+          _ = filled.swap_remove(side)
+        }
+        :remove_second => {
+          delete(Side.texts.path)
+          _ = filled.swap_remove(:texts)
+        }
+        :keep => {
+          expect (try_dmd("keep c").exit_code == 0) == is_asked
+          if is_asked { (has_had_contents, is_asked) = (false, false) }
+        }
+        :look_away => expect try_dmd("sweep calls").stdout == ""
+      }
+
+      if change is :begin_writing(side) {
+        while_open(side.path, () => { printed = sweep_after(1h) })
+      } else {
+        printed = sweep_after(1h)
+      }
+
+      is_emptied = has_had_contents and filled.is_empty() and change is not :begin_writing(_)
+      expect printed == if is_emptied and not is_asked { "referred c" } else { "" }
+      has_had_contents = has_had_contents or not filled.is_empty()
+      is_asked = is_emptied or (is_asked and filled.is_empty())
+      expect pending().has("decide c: it was emptied") == is_asked
+      expect files_in("texts").contains("c.txt")
+    }
   })
 }
 

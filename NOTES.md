@@ -15,8 +15,8 @@
 - **May a large batch of real deletions go to a person?** It does if it overflows inotify's queue,
   since it then can't be told from a batch of moves. Each needs its own `erase`. The alternative is
   to erase the transcripts of recordings that were only moved.
-- **Is emptying or overwriting a recording a deletion?** We take it for a new version, and say
-  nothing. A person could be asked instead.
+- **Is an undescribed copy one of the files that an emptied recording "still has"?** We take it so.
+  While such a copy has contents, nobody is asked, and the question comes once it has gone.
 - **Does deleting a folder's description take back what it said?** We take it not, or the record
   could say `not_found` of clips that are still there. The trouble ends, but comes back when the
   item falls due, until the folder has gone. So move out whatever should stay, and remove the folder.
@@ -41,6 +41,8 @@
 7. The erasure record holds none of the erased content, and no file's name.
 8. Renaming a living item's unchanged file never gets it erased in another's place.
 9. The record never says `erased` or `not_found` of an item whose described folder is still there.
+10. No emptied recording, and no trouble over a renamed file, erased contents or a described folder,
+    removes anything by itself or pauses other erasure.
 
 ## Other rules
 - One unavailable folder, or one unreadable file, pauses all erasure. Quarantining goes on.
@@ -102,3 +104,5 @@
   held or waits for a decision. One `keep` answers both this and any `decide` line for that item.
 - A described link holds no content, so it's left in place, and its item is recorded as `not_found`.
 - `purge` of a case whose file has gone waits while its item has a described folder.
+- Only a complete pass refers an emptied recording. One that comes back empty in its grace period
+  has come back, so new contents don't end that question.

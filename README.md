@@ -40,6 +40,10 @@ Each event is printed as a line of JSON, and trouble goes to standard error:
 A file that's parted from its description is still recognized, by its contents or by its inode and
 time of creation. So is an exact copy. Any other file is left alone.
 
+A recording that has had contents is referred to a person once every file that it still has is empty
+and closed. The question lapses if it has contents again, and after `keep` it isn't asked again
+while the recording stays empty.
+
 A description beside a folder is trouble, and doesn't cause the folder or its files to be removed.
 Its item, once due, stays due until the folder has gone. Other erasure goes on. A folder that's
 renamed without its description is still recognized, if the disk keeps times of creation.
@@ -60,7 +64,7 @@ Each begins with `dmd --state FOLDER`. Keep that folder out of the watched ones 
 | `status` | Lists the folders, trouble, holds, grace periods, questions and quarantine cases |
 | `record` | Prints the erasure record: times, events, ids, kinds, case numbers and who decided |
 | `hold ID`, `release ID` | Protects an item and all that derives from it, or stops doing so |
-| `erase ID`, `keep ID` | Answers a `decide` line: an item of several calls, or an unclear deletion. `erase` also answers an `unseen` line, and `keep` accepts erased contents in a living item's file |
+| `erase ID`, `keep ID` | Answers a `decide` line: an item of several calls, an unclear deletion or an emptied recording. `erase` also answers an `unseen` line, and `keep` accepts erased contents in a living item's file |
 | `purge CASE`, `reinstate CASE` | Removes a file from FOLDER/.dmd/quarantine, or puts it back |
 | `retire FOLDER-ID` | Gives up on a folder that's gone for good, so that erasure can go on. Then restart `watch` without it |
 
@@ -88,6 +92,8 @@ before, the erased item has `reappeared`. The file stays, and is trouble until t
 the living id is given to `keep`. That doesn't pause erasure either.
 
 ## Limits
+- Overwriting a recording, even with zeros or silence, makes a new version of it, and sets nothing
+  off. Only cutting it to zero bytes is taken for a possible deletion.
 - A new item's first contents are taken at its description's word, since two calls can have the same
   words. So erased words that are restored under a new id aren't reported, unless it's a recording's.
 - A restore in place looks like deletion if it leaves .dmd as it is, and either leaves some other

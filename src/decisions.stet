@@ -88,7 +88,7 @@ pub fn keep(edit ledger: Ledger, id: Id, by: Signature) {
   item = item_named(ledger, id)
   had_relics = relics.accept(edit ledger, id)
   match item.stage {
-    :unclear(:came_back) => {}
+    :unclear(:came_back | :emptied) => {}
 
     // Its old place is forgotten, and any copy that's left now stands for it.
     :unclear(_) => ledger.items[id].spots =
@@ -100,6 +100,7 @@ pub fn keep(edit ledger: Ledger, id: Id, by: Signature) {
     }
   }
 
+  if item.is_empty() { ledger.items[id].had_contents = false }
   ledger.spare(id)
   ledger.note_decision(by, :kept, id)
 }

@@ -26,6 +26,7 @@ pub data Item {
   is_presumed: Bool = false,  // a person erased it as a call, before anything had described it
   was_shared: Bool = false,  // it derived from several calls when it fell due
   leftovers: List<Place>? = none,  // if its erasure is done but for these files and its cases
+  had_contents: Bool? = none,  // since a person last kept it empty
 }
 
 pub Item is Bytes { removed = ["had_files"] }
@@ -33,6 +34,13 @@ pub Item is Bytes { removed = ["had_files"] }
 pub fn Item.is_recording(self) -> Bool { @kind is :recording }
 pub fn Item.is_call(self) -> Bool { @is_recording() or @is_presumed }
 pub fn Item.is_condemned(self) -> Bool { @stage is :due | :approved | :erased }
+
+// An older dmd noted only the versions.
+pub fn Item.has_had_contents(self) -> Bool { @had_contents else (not @fingerprints.is_empty()) }
+
+pub fn Item.is_empty(self) -> Bool {
+  not @spots.is_empty() and @spots.all(spot => spot.contents.fingerprint is none)
+}
 
 // Whether a file of an item that's still due has come since the others were erased.
 pub fn Item.has_returned_to(self, place: Place) -> Bool {

@@ -6,6 +6,7 @@ pub table Doubt | explanation: Str {
   moved_away    | "it can't be found, but it may only have been moved"
   copy_remains  | "its own file is gone, but another file may be the same recording"
   came_back     | "it seemed to be deleted, and then came back"
+  emptied       | "it was emptied"
 }
 
 pub type Stage =
@@ -19,7 +20,9 @@ pub type Stage =
 // What one survey shows of a recording.
 pub data Evidence {
   is_found: Bool,
-  is_new_file: Bool,  // what was found is none of the files that were seen before
+  is_new_file: Bool,   // what was found is none of the files that were seen before
+  has_contents: Bool,  // some file of it isn't empty
+  is_emptied: Bool,    // it had contents, and each file of it is empty and closed
   was_moved: Bool,
   has_lookalike: Bool,
   is_held: Bool,
@@ -65,17 +68,30 @@ pub fn next_stage(stage: Stage, seen: Evidence, grace: Duration) -> Stage {
     result is not :live
   }
 
+  // An emptied recording goes to a person, and only new contents take that question back.
+  claim if seen.is_found and seen.is_emptied and seen.is_complete { result is not :live }
+  claim if stage is :unclear(:emptied) {
+    result is :unclear(_) or (result is :live and seen.has_contents)
+  }
+
   if stage is :due | :approved | :erased { return stage }
   if seen.is_found {
     has_come_back = stage is :missing(_) | :unclear(:came_back)
       or (stage is :unclear(:copy_remains) and seen.is_new_file)
-    return if has_come_back { :unclear(:came_back) } else { :live }
+    if has_come_back { return :unclear(:came_back) }
+    is_still_empty = stage is :unclear(:emptied) and not seen.has_contents
+    return if is_still_empty or (seen.is_emptied and seen.is_complete) {
+      :unclear(:emptied)
+    } else {
+      :live
+    }
   }
 
   if stage is :unclear(:moved_away | :copy_remains) { return stage }
   if seen.was_moved { return :unclear(:moved_away) }
   if not seen.is_complete { return stage }
   if seen.has_lookalike { return :unclear(:copy_remains) }
+  if stage is :unclear(:emptied) { return :unclear(:moved_away) }
   :missing(since) = stage else return :missing(since: seen.ended)
   if seen.started - since >= grace and not seen.is_held { :due } else { stage }
 }

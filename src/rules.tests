@@ -4,6 +4,8 @@ fn absent(at: Duration) -> Evidence {
   Evidence {
     is_found: false,
     is_new_file: false,
+    has_contents: false,
+    is_emptied: false,
     was_moved: false,
     has_lookalike: false,
     is_held: false,

@@ -1,5 +1,6 @@
 // What a person should know, a line for each thing.
 import ./ledger { Ledger }
+import ./rules { Doubt }
 
 pub fn lines(ledger: Ledger) -> List<Text> {
   var all = ledger.folders.map((id, name) => "folder {id}: {name}")
@@ -18,6 +19,9 @@ pub fn lines(ledger: Ledger) -> List<Text> {
       :erased if not item.spots.is_empty() => all.push("reappeared {id}: it isn't in quarantine")
       :live | :erased => continue
       :missing(since) => all.push("missing {id}: since {since}")
+      :unclear(:came_back) if item.is_empty() => {
+        all.push("decide {id}: {Doubt.came_back.explanation} emptied")
+      }
       :unclear(doubt) => all.push("decide {id}: {doubt.explanation}")
       :due | :approved if ledger.is_held(id) => all.push("due {id}: it's kept by a hold")
       :due if ledger.verdict(id) is :ask => {

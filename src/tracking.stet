@@ -87,6 +87,13 @@ pub fn track(edit ledger: Ledger, survey: Survey, grace: Duration) -> List<Match
     }
   }
 
+  // Nor does any number of surveys turn an emptied recording into a deleted one.
+  claim every id, item in was.items {
+    if is_plain_recording(item) and item.stage is :unclear(:emptied) {
+      ledger.stage_of(id) is some(:live | :unclear(_))
+    }
+  }
+
   replaced = note_folders(edit ledger, survey)
   learn_descriptions(edit ledger, survey)
   subfolders.note_subfolders(edit ledger, survey)
@@ -235,6 +242,7 @@ spec fn is_lost_rightly(item: Item, after: Item, was: Ledger, now: Ledger, surve
         :missing(_) => is_referred
           or not editions.is_replaced(folder, was, survey)
           or survey.editions[folder].stamp >= item.missing_at
+        :unclear(:emptied) => after.stage is :unclear(_)
         :unclear(:moved_away | :copy_remains) | :due | :approved | :erased =>
           after.stage == item.stage
       }
@@ -504,6 +512,9 @@ fn follow(
     found.any(spot => not spot.is_spare and not own_before.any(other => other.place == spot.place))
   if item.is_recording() and is_in_new_place { ledger.stamp += 1 }
 
+  has_contents = found.any(spot => spot.contents.fingerprint is not none)
+  if has_contents { ledger.items[id].had_contents = true }
+
   // A recording that has been described, but never seen, can't have been deleted.
   is_followed = item.is_recording() and not item.is_condemned() and not own_before.is_empty()
 
@@ -511,6 +522,10 @@ fn follow(
     seen = Evidence {
       is_found,
       is_new_file: not found.any(spot => not spot.is_spare and was_known(spot, item.spots)),
+      has_contents,
+      is_emptied: item.has_had_contents()
+        and not has_contents
+        and not found.any(spot => spot.contents.is_being_written),
       was_moved: not is_found and own_before.any(spot => if item.stage is :missing(_) {
         // An archiver's link may come late. A later rename can't have taken what was already gone.
         spot.place.is_within(survey.links) or may_have_been_cleared(item, spot, replaced)

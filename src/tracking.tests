@@ -220,9 +220,27 @@ test "a recording that a folder comes back without goes to a person" {
 test "a recording that was last seen empty goes to a person" {
   with_center(() => {
     put("calls/a.wav", "")
-    expect sweep() == ""
+    expect sweep() == "referred a"
+    if each(false, true) { _ = dmd("keep a") }
     delete("calls/a.wav")
     expect sweep() == "referred a" and sweep_after(2h) == ""
+  })
+}
+
+test "a deleted recording that comes back empty is asked about once, whatever it's then given" {
+  with_center(() => {
+    delete("calls/a.wav")
+    _ = sweep()
+    put("calls/a.wav", "")
+    expect sweep() == "referred a"
+    expect pending()[0] == "decide a: it seemed to be deleted, and then came back emptied"
+    if each(false, true) {
+      _ = dmd("keep a")
+      expect sweep() == "" and pending() == []
+    } else {
+      overwrite("calls/a.wav", "the words of a")
+      expect sweep() == "" and pending()[0].starts_with("decide a:")
+    }
   })
 }
 

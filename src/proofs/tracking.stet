@@ -8,7 +8,7 @@ spec fn is_fair_step(was: Item, item: Item, survey: Survey, grace: Duration) -> 
         and was.stage is :live | :missing(_) | :unclear(_)
         and match item.stage {
           :live => was.stage is not :missing(_)
-          :missing(since) => since == survey.ended
+          :missing(since) => since == survey.ended and was.stage is not :unclear(:emptied)
           :unclear(_) => true
           :due => has_waited(was.stage, survey, grace)
           :approved | :erased => false
@@ -43,6 +43,7 @@ spec fn heeds_evidence(
         }
         :missing(_) => is_referred
           or not (replaced.get(spot.place.folder) is some(stamp) and stamp < item.missing_at)
+        :unclear(:emptied) => after.stage is :unclear(_)
         :unclear(:moved_away | :copy_remains) | :due | :approved | :erased =>
           after.stage == item.stage
       }

@@ -1,4 +1,5 @@
 // Compares the whole program with a plain model of the spec, over generated lineages and histories.
+import json
 import server/scenarios { count_files_containing, read_file, wait }
 import ./scenes { back_up, delete, describe, dmd, move, on_disk, pending, put, swap_in, try_dmd }
 
@@ -76,6 +77,7 @@ data World {
   has_outage: Bool = false,
   suspect_folders: List<Text> = [],  // away or replaced since the last complete sweep
   names_used: Int = 0,
+  leftovers: Map<Text, Thing> = Map(),  // the descriptions that the status has to show
 }
 
 // The thing itself, and all that it's known to derive from.
@@ -266,6 +268,7 @@ fn World.retire_archive(edit self) {
   _ = dmd("enroll archive")
 
   @cases.retain(case => top_of(case.found_at) != "archive")
+  @leftovers.retain((path, _) => top_of(path) != "archive")
   @suspect_folders = ["calls", "texts"]
   for thing in Thing.all {
     is_sought = thing.is_call() and not @is_condemned(thing)
@@ -399,8 +402,25 @@ fn World.sweep(edit self) {
     if is_gone and @is_condemned(thing) and not @has_outage { @things[thing].fate = :erased }
   }
 
+  @find_leftovers()
   @expect_files()
   @expect_status()
+}
+
+// Looks on the disk for the descriptions of erased things that have neither a file nor a case.
+fn World.find_leftovers(edit self) {
+  for folder in ["calls", "texts", "archive"].filter(each => @is_in_sight(each)) {
+    @leftovers.retain((path, _) => top_of(path) != folder)
+    files = back_up(folder)
+    for name, text in files {
+      beside = name.strip_suffix(".lineage.json") else continue
+      thing = Thing.from_name(json.parse(text).at("id").text()) else panic("the test wrote it")
+      has_case = @cases.any(case => case.found_at == "{folder}/{beside}")
+      if @things[thing].fate is :erased and not files.has(beside) and not has_case {
+        @leftovers["{folder}/{name}"] = thing
+      }
+    }
+  }
 }
 
 fn World.expect_files(self) {
@@ -436,9 +456,17 @@ fn World.expect_status(self) {
     if @status_of(thing) is some(word) { expected.push("{word} {thing.name}") }
   }
 
+  for path, thing in @leftovers {
+    expected.push_unique("leftover {thing.name}")
+    expected.push("  seen at {path}")
+  }
+
   shown = pending()
     .map(line => "{line.cut(':').0}")
-    .filter(line => line.words().first() is not some("trouble" | "seen" | "kept" | "case"))
+    .filter(
+      line => line.ends_with(".lineage.json")
+        or line.words().first() is not some("trouble" | "seen" | "kept" | "case")
+    )
   expect shown.sorted() == expected.sorted()
 }
 

@@ -22,8 +22,6 @@
   item falls due, until the folder has gone. So move out whatever should stay, and remove the folder.
 - **What if an erased recording comes back just before its new id's description?** It's quarantined
   as its old self, and the new id shows as `unseen`. What derives from that stays until `erase`.
-- **Must a description go when its file has already gone?** Its name may say who called. It stays
-  for good if its item was then held or waiting for a decision, or if it's restored alone.
 - **How long is the grace period?** 72 hours by default. It's measured by the system's clock, so
   setting that forward shortens it.
 - **How long may a file stay in quarantine?** Until a person purges or reinstates it.
@@ -87,7 +85,10 @@
 - A folder that `reinstate` has to make again is open only to the program's user.
 - A late item is quarantined even if it derives from several calls.
 - An item's descriptions are removed with it. A quarantined file's stays until the purge. A due item
-  with no file left keeps its descriptions if it's held, or is of several calls and isn't approved.
+  with no file left keeps its descriptions if it's held, or is of several calls and isn't approved,
+  or if no contents of it were ever seen.
+- A description waits for a case, and so isn't a `leftover`, only if that case's file was found
+  beside it. One beside a link or a folder has no file.
 - Reinstating a recording calls off what was still due because of it, even if a person had agreed to
   that erasure. None of those files is removed once `reinstate` returns, even if the case is stuck.
 - If a reinstated recording is deleted again, its dependents fall due again, even those that a

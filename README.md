@@ -53,6 +53,10 @@ pass saw it. Nothing is erased for that, but `status` shows it as `unseen` while
 it. `erase` treats it as a deleted recording, with no grace period, and a file that's later described
 with that id, as any kind, is quarantined.
 
+An item's descriptions are removed with it. One that stays, or is restored with no file beside it,
+is shown by `status` as a `leftover` once its item is erased or `not_found`, unless it waits for a
+quarantine case. Its name may say who called, so delete it when no slow job can still write its file.
+
 ## Commands
 Each begins with `dmd --state FOLDER`. Keep that folder out of the watched ones and their restores.
 
@@ -61,7 +65,7 @@ Each begins with `dmd --state FOLDER`. Keep that folder out of the watched ones 
 | `enroll FOLDER...` | Puts a marker in FOLDER/.dmd. Without its marker, a folder counts as unavailable |
 | `watch FOLDER...` | Runs a pass after each change, and at least every `--rescan` (5m). `--grace` is 72h unless given. Name every enrolled folder |
 | `sweep FOLDER...` | Runs one pass. It takes `--grace` too |
-| `status` | Lists the folders, trouble, holds, grace periods, questions and quarantine cases |
+| `status` | Lists the folders, trouble, holds, grace periods, questions, leftovers and quarantine cases |
 | `record` | Prints the erasure record: times, events, ids, kinds, case numbers and who decided |
 | `hold ID`, `release ID` | Protects an item and all that derives from it, or stops doing so |
 | `erase ID`, `keep ID` | Answers a `decide` line: an item of several calls, an unclear deletion or an emptied recording. `erase` also answers an `unseen` line, and `keep` accepts erased contents in a living item's file |

@@ -166,6 +166,7 @@ pub fn retire(edit ledger: Ledger, folder: Str, by: Signature) {
   }
 
   ledger.subfolders.retain((_, subfolders) => not subfolders.is_empty())
+  ledger.lone_descriptions.retain((place, _) => place.folder != folder)
   ledger.relics.retain(relic => relic.place.folder != folder)
   ledger.folders.retain((id, _) => id != folder)
   ledger.editions.retain((id, _) => id != folder)

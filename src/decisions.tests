@@ -296,10 +296,15 @@ test "every file that derives from a call can be erased by following the status"
     _ = sweep_after(1h)
     for id in ids_shown_as("decide") { _ = dmd("erase {id}") }
     _ = sweep()
-    expect pending() == []
+    var leftovers = List<Text>()
     for at, item in lineage {
       has_call = not origins_of(lineage, "item{at}").is_empty()
       expect (read_file("texts/item{at}") is not none) == (item.has_file and not has_call)
+      if has_call and not item.has_file { leftovers.push("item{at}") }
     }
+
+    expect ids_shown_as("leftover").sorted() == leftovers
+    for id in leftovers { delete("texts/{id}.lineage.json") }
+    expect sweep() == "" and pending() == []
   })
 }

@@ -91,6 +91,7 @@ pub data Ledger {
   former_owners: Map<Mark, List<Id>> = Map(),  // of each file that has left its name, oldest first
   relics: List<Relic> = [],
   subfolders: Map<Id, List<Subfolder>> = Map(),  // only of the items that have any
+  lone_descriptions: Map<Place, Id> = Map(),     // of erased items, by the place that they describe
   holds: Set<Id> = Set(),
   cases: Map<Int, Case> = Map(),
   last_case: Int = 0,

@@ -6,6 +6,7 @@ import ./editions
 import ./erasing
 import ./folders { Roots }
 import ./ledger { Ledger }
+import ./leftovers
 import ./planning
 import ./quarantine
 import ./relics
@@ -135,6 +136,7 @@ pub fn run(store: Store, roots: Roots, take survey: Survey, grace: Duration) -> 
     erasing.note_leftovers(edit turn.ledger, removal.emptied)
   }
 
+  leftovers.note_descriptions(edit turn.ledger, roots, survey)
   known = Set.of(turn.ledger.troubles)
   for trouble in troubles {
     if not known.has(trouble) { Log.line("dmd: {system.unquoted_line(trouble)}") }

@@ -366,6 +366,8 @@ test "a purged file that's restored to the quarantine becomes a new case" {
     unpack(backup, "texts")
     expect sweep() == "reappeared a-text, quarantined a-text" and sweep() == ""
     expect pending() == [
+      "leftover a-text: its description is still there",
+      "  seen at texts/a.txt.lineage.json",
       "case 2: a-text is in quarantine",
       "  found at texts/.dmd/quarantine/1",
       "  kept at texts/.dmd/quarantine/2",
@@ -382,7 +384,7 @@ test "a held file that's restored to the quarantine is reported, and stays until
     expect sweep() == "reappeared a-text" and pending().has("  seen at texts/.dmd/quarantine/1")
     expect read_file("texts/.dmd/quarantine/1") == "the words of a-text"
     _ = dmd("release a-text")
-    expect sweep() == "quarantined a-text" and pending()[0] == "case 2: a-text is in quarantine"
+    expect sweep() == "quarantined a-text" and pending()[2] == "case 2: a-text is in quarantine"
   })
 }
 

@@ -38,6 +38,12 @@ pub fn lines(ledger: Ledger) -> List<Text> {
     }
   }
 
+  lone = ledger.lone_descriptions
+  for id, places in lone.keys().group_by(place => lone[place]) {
+    all.push("leftover {id}: its description is still there")
+    for place in places { all.push("  seen at {ledger.name_of(place.sidecar())}") }
+  }
+
   for id in ledger.unseen_sources() {
     all.push("unseen {id}: files derive from it, but nothing describes it")
   }

@@ -1,0 +1,35 @@
+// Finds the descriptions that outlast their items. Their names may say who called, but they're left
+// for a person to delete, since one is how a slow job's file would be recognized.
+import ./description { Id }
+import ./folders { Roots }
+import ./ledger { Ledger }
+import ./survey { Place, Survey }
+
+// It comes last in a pass, and asks the disk, since the pass may have removed what the survey saw.
+pub fn note_descriptions(edit ledger: Ledger, roots: Roots, survey: Survey) {
+  var found = ledger.lone_descriptions
+  found.retain((place, _) => not survey.sidecars.has(place))
+  for place, sidecar in survey.sidecars {
+    description = sidecar.description else continue
+    if is_erased(description.id, ledger) and ledger.accepts(description) {
+      found[place] = description.id
+    }
+  }
+
+  awaited = Set.of(ledger.cases.values().flat_map(case => case.items.map(id => (case.place, id))))
+  found.retain((place, id) => {
+    is_erased(id, ledger) and not awaited.has((place, id)) and may_be_alone(place, roots, survey)
+  })
+
+  ledger.lone_descriptions = found
+}
+
+fn is_erased(id: Id, ledger: Ledger) -> Bool { ledger.items[id].stage is :erased }
+
+// One that can't be looked at is taken to be as it was last seen.
+fn may_be_alone(place: Place, roots: Roots, survey: Survey) -> Bool {
+  if not survey.folders.has(place.folder) { return true }
+  (roots.has_file(place.sidecar()) and not roots.has_file(place)) catch _ {
+    not survey.files.has(place)
+  }
+}

@@ -73,9 +73,10 @@
   until someone moves, describes or deletes it. Under a due or erased item's description, it stays
   only if it's a living item's own file, renamed and unchanged, or if its contents or inode are
   those of a lost file of a recording, a held item or one of several calls.
-- A file stops being an item's own when the description beside it is changed to name another.
+- A file stops being an item's own when the description beside it is changed to name another, or
+  when a pass finds it gone and an exact copy in its place.
 - Another call's file that's renamed onto an item's name doesn't count as a version of that item,
-  unless it's the item's first.
+  unless it's the item's first. So it has reappeared once its own item is erased.
 - A file that's open for writing is dealt with once it's closed.
 - An erased recording's exact contents under a new recording's id are quarantined, with what
   derives from them.

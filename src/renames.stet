@@ -2,19 +2,23 @@
 import ./description { Id }
 import ./ledger { Ledger }
 import ./matching { Match }
-import ./survey { Survey }
+import ./survey { Mark, Survey }
 
 // The ledger's spots have to be those from before this survey.
 pub fn note_renames(edit ledger: Ledger, matches: [Match], survey: Survey) {
+  var superseded = Map<Mark, Id>()
   for id, item in ledger.items {
     for spot in item.spots {
       mark = spot.contents.mark() else continue
 
       // A file that moved during the survey may have been seen in both places.
-      has_left = survey.files.get(spot.place)?.stat.inode != mark.inode
-        or spot.place.is_within(survey.departures)
-      if has_left {
-        if not spot.is_spare { ledger.former_owners.get_or_insert(mark, []).push_unique(id) }
+      seen = survey.files.get(spot.place)
+      if seen?.stat.inode != mark.inode or spot.place.is_within(survey.departures) {
+        if spot.is_spare { continue }
+        ledger.former_owners.get_or_insert(mark, []).push_unique(id)
+        if seen is some(file) and file.contents.fingerprint == mark.fingerprint {
+          superseded[mark] = id
+        }
       } else if ledger.former_owners.get(mark)?.has(id) == false
           and survey.sidecars.get(spot.place)?.description is some(found)
           and found.id != id {
@@ -26,14 +30,20 @@ pub fn note_renames(edit ledger: Ledger, matches: [Match], survey: Survey) {
 
   // Once a file is back with an item, it was never the own file of those that it passed through.
   for file in matches {
-    edit owners = ledger.former_owners.get(file.contents.mark() else continue) else continue
+    mark = file.contents.mark() else continue
+    edit owners = ledger.former_owners.get(mark) else continue
+    _ = superseded.swap_remove(mark)
     if file.place.is_within(survey.departures) { continue }
     if owners.find_last_where(id => file.owners.has(id)) is some(at) { owners.truncate(at + 1) }
     if file.basis is :described and owners == file.owners { owners.clear() }
   }
 
-  for _, edit owners in ledger.former_owners {
-    owners.retain(id => ledger.items[id].stage is not :erased)
+  // A file that has gone, with a copy in its place, is forgotten. A restore does that to them all.
+  is_complete = ledger.is_covered_by(survey)
+  for mark, edit owners in ledger.former_owners {
+    owners.retain(id => {
+      ledger.items[id].stage is not :erased and not (is_complete and superseded.get(mark) == id)
+    })
   }
 
   ledger.former_owners.retain((_, owners) => not owners.is_empty())

@@ -1,7 +1,7 @@
-import server/scenarios { count_files_containing, read_file, wait }
+import server/scenarios { count_files_containing, read_file, read_file_bytes, wait }
 import ./scenes {
-  delete, describe, dmd, files_in, move, overwrite, pending, put, put_item, sweep, sweep_after,
-  sweep_command, troubled_sweep_after, try_dmd, with_center,
+  back_up, swap_in, delete, describe, dmd, files_in, move, overwrite, pending, put, put_item, sweep,
+  sweep_after, sweep_command, troubled_sweep_after, try_dmd, with_center,
 }
 
 with scenarios
@@ -65,6 +65,29 @@ test "the words of a living transcript that has gone don't protect another file"
     for path in ["texts/b.txt", "calls/a.wav"] { delete(path) }
     _ = sweep()
     expect sweep_after(1h) == "deleted a, erased a-text, erased a-clip"
+  })
+}
+
+test "it stays though a copy has taken its place" {
+  with_center(() => {
+    delete("calls/a.wav")
+    _ = sweep()
+    move("texts/b.txt", "texts/a.txt")
+    put("texts/b.txt", "the words of b-text")
+    expect troubled_sweep_after(1h) == "deleted a, erased a-clip" and pending()[0] == conflict
+  })
+}
+
+test "the files that a restore replaces don't pile up in the ledger" {
+  with_center(() => {
+    before = read_file_bytes("state/ledger")?.size else panic("it was saved")
+    for _ in 0..10 {
+      swap_in(back_up("texts"), "texts")
+      expect sweep() == ""
+    }
+
+    // Its inode numbers may have got longer, but it hasn't gained a single fingerprint.
+    expect read_file_bytes("state/ledger")?.size is some(after) and after < before + 32
   })
 }
 

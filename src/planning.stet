@@ -46,6 +46,13 @@ spec fn has_to_wait(file: Match, ledger: Ledger) -> Bool {
     or any id in ledger.former_owners_of(file.contents) { stays(id, ledger) }
 }
 
+spec fn is_anothers(file: Match, ledger: Ledger) -> Bool {
+  any id in ledger.former_owners_of(file.contents) {
+    ledger.stage_of(id) is some(:live | :missing(_) | :unclear(_))
+      or (ledger.items.has(id) and ledger.is_under_hold(id))
+  }
+}
+
 spec fn is_wanted(fingerprint: Fingerprint, ledger: Ledger) -> Bool {
   any id, item in ledger.items {
     (item.fingerprints.has(fingerprint)
@@ -107,11 +114,7 @@ pub fn plan(ledger: Ledger, matches: [Match], survey: Survey) -> Plan {
   }
 
   // Nor is a file touched that a living item has had as its own, whatever it's matched to now.
-  claim every file in result.removals + result.quarantines {
-    every id in ledger.former_owners_of(file.contents) {
-      ledger.items[id].stage is :due | :approved | :erased and not ledger.is_under_hold(id)
-    }
-  }
+  claim every file in result.removals + result.quarantines { not is_anothers(file, ledger) }
 
   claim every file in matches { is_dealt_with(file, result, ledger, survey) }
 

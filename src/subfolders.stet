@@ -4,14 +4,20 @@ import ./description { Id }
 import ./ledger { Ledger, Subfolder }
 import ./survey { Identity, Place, Survey }
 
+spec fn is_noted(place: Place, folders: Map<Id, List<Subfolder>>, survey: Survey) -> Bool {
+  if survey.sidecars.get(place)?.description is some(found) { folders.has(found.id) }
+}
+
 // Like a file, a folder is still followed once it's parted from its description.
 pub fn note_subfolders(edit ledger: Ledger, survey: Survey) {
-  claim every place, _ in survey.subfolders {
-    if survey.sidecars.get(place)?.description is some(found) { ledger.subfolders.has(found.id) }
-  }
+  claim every place, _ in survey.subfolders { is_noted(place, ledger.subfolders, survey) }
 
   var folders = Map<Id, List<Subfolder>>(), places = Map<Identity, Place>()
   for place, identity in survey.subfolders {
+    invariant every done, _ in survey.subfolders {
+      _rest.has(done) or is_noted(done, folders, survey)
+    }
+
     if identity is some(known) { places[known] = place }
     id = survey.sidecars.get(place)?.description?.id else continue
     folders.get_or_insert(id, []).push(Subfolder { place, identity })
@@ -19,7 +25,11 @@ pub fn note_subfolders(edit ledger: Ledger, survey: Survey) {
 
   is_complete = ledger.is_covered_by(survey)
   for id, before in ledger.subfolders {
+    invariant every done, _ in survey.subfolders { is_noted(done, folders, survey) }
+
     for folder in before {
+      invariant every done, _ in survey.subfolders { is_noted(done, folders, survey) }
+
       var place = folder.place
       if folder.identity is some(identity) and places.get(identity) is some(now) { place = now }
       if survey.subfolders.get(place) is some(identity) {

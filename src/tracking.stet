@@ -408,6 +408,9 @@ fn Files.has_displaced(self, spot: Spot, survey: Survey) -> Bool {
 
 // Whether a file that can't be found may have gone in some other way than by deletion.
 fn may_have_moved(spot: Spot, ledger: Ledger, survey: Survey) -> Bool {
+  claim if spot.place.is_within(survey.departures) { result }
+  claim if is_complete_for(ledger, survey) and ledger.outages.has(spot.place.folder) { result }
+
   if spot.place.is_within(survey.departures) { return true }
 
   // A file that was never seen whole can't be recognized elsewhere, and a folder that was away may
@@ -508,12 +511,10 @@ fn follow(
 
   found = files.spots_of(id, item.spots)
   is_found = found.any(spot => not spot.is_spare)
+  has_contents = found.any(spot => spot.contents.fingerprint is not none)
   is_in_new_place =
     found.any(spot => not spot.is_spare and not own_before.any(other => other.place == spot.place))
   if item.is_recording() and is_in_new_place { ledger.stamp += 1 }
-
-  has_contents = found.any(spot => spot.contents.fingerprint is not none)
-  if has_contents { ledger.items[id].had_contents = true }
 
   // A recording that has been described, but never seen, can't have been deleted.
   is_followed = item.is_recording() and not item.is_condemned() and not own_before.is_empty()
@@ -570,6 +571,7 @@ fn follow(
     ledger.note(survey.ended, :moved_out, id)
   }
 
+  if has_contents { ledger.items[id].had_contents = true }
   if has_reappeared(item, found) { ledger.note(survey.ended, :reappeared, id) }
 
   // Remember what may only be out of sight, and what a lost recording was like.

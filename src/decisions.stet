@@ -3,6 +3,7 @@ import ./description { Id }
 import ./ledger { Case, Item, Ledger, Refusal, Spot }
 import ./record { Signature }
 import ./relics
+import ./subfolders
 
 // The item needn't be known yet, or the pass that first sees it could also erase it.
 pub fn hold(edit ledger: Ledger, id: Id, by: Signature) {
@@ -161,11 +162,7 @@ pub fn retire(edit ledger: Ledger, folder: Str, by: Signature) {
     ledger.drop_case(case)
   }
 
-  for _, edit subfolders in ledger.subfolders {
-    subfolders.retain(each => each.place.folder != folder)
-  }
-
-  ledger.subfolders.retain((_, subfolders) => not subfolders.is_empty())
+  subfolders.forget(edit ledger.subfolders, folder)
   ledger.lone_descriptions.retain((place, _) => place.folder != folder)
   ledger.relics.retain(relic => relic.place.folder != folder)
   ledger.folders.retain((id, _) => id != folder)

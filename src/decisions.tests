@@ -163,6 +163,21 @@ test "retiring a folder lets erasure go on, and sets none off" {
   })
 }
 
+test "retiring a folder ends the trouble and the leftovers that were in it" {
+  with_center(() => {
+    delete("calls/a.wav")
+    _ = sweep()
+    _ = sweep_after(1h)
+    put("texts/b.txt", "the words of a-text")
+    describe("texts/clips", "b-work", ["b"])
+    describe("texts/a.txt", "a-text", ["a"])
+    expect troubled_sweep_after(1s) == "reappeared a-text" and pending().size == 4
+    _ = dmd("retire {dmd("status").lines()[1].cut(':').0.trim_prefix("folder ")}")
+    expect not pending().any(line => line.starts_with("leftover "))
+    expect dmd("sweep calls") == "" and pending() == []
+  })
+}
+
 // Nothing describes c.
 fn with_unseen_call(scene: fn()) {
   with_center(() => {

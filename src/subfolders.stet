@@ -43,6 +43,12 @@ pub fn note_subfolders(edit ledger: Ledger, survey: Survey) {
   ledger.subfolders = folders
 }
 
+// Drops those that were in a watched folder that's been retired.
+pub fn forget(edit subfolders: Map<Id, List<Subfolder>>, retired: Str) {
+  for _, edit folders in subfolders { folders.retain(folder => folder.place.folder != retired) }
+  subfolders.retain((_, folders) => not folders.is_empty())
+}
+
 // One that has lost its description is trouble only once it's in the way of an erasure.
 pub fn troubles(ledger: Ledger, survey: Survey) -> List<Text> {
   described = survey.subfolders.keys().filter(place => survey.sidecars.has(place))

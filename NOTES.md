@@ -1,30 +1,13 @@
 # Notes
 
 ## Open questions about the spec
-- **Is a move out of the watched folders a deletion?** When the watcher sees the rename, it asks a
-  person. When it can't (README.md, Limits), nothing tells that move from a deletion, so the grace
-  period starts. The only way round that is to have a person confirm every deletion.
-- **Should a restore during the grace period cancel the erasure?** It can't be told from a slow
-  move or an undone mistake, so nothing is erased, and a person is asked.
-- **Does a grace period go on when its folder is replaced?** Only if it had begun when the copy was
-  made. Otherwise the recording may have gone as the folder was cleared, so a person is asked.
-- **Does reinstating a call overrule an `erase` that hasn't been carried out?** We take it so, since
-  an erasure can't be undone. The item is asked about again if one of its calls is deleted later.
-- **Is quarantining a held item removing it?** We take it so. A held item that reappears is
-  reported, and stays where it is until it's released.
-- **May a large batch of real deletions go to a person?** It does if it overflows inotify's queue,
-  since it then can't be told from a batch of moves. Each needs its own `erase`. The alternative is
-  to erase the transcripts of recordings that were only moved.
 - **Is an undescribed copy one of the files that an emptied recording "still has"?** We take it so.
   While such a copy has contents, nobody is asked, and the question comes once it has gone.
 - **Does deleting a folder's description take back what it said?** We take it not, or the record
   could say `not_found` of clips that are still there. The trouble ends, but comes back when the
   item falls due, until the folder has gone. So move out whatever should stay, and remove the folder.
-- **What if an erased recording comes back just before its new id's description?** It's quarantined
-  as its old self, and the new id shows as `unseen`. What derives from that stays until `erase`.
-- **How long is the grace period?** 72 hours by default. It's measured by the system's clock, so
-  setting that forward shortens it.
-- **How long may a file stay in quarantine?** Until a person purges or reinstates it.
+- **Are erased contents reported again if they leave a living file and come back?** The file has had
+  them before, but nobody kept them, so we report them again, as rule 6 asks.
 
 ## Rules that must always hold
 1. A recording that was moved, whose folder is unavailable, or that went because its folder was
@@ -34,8 +17,9 @@
 3. Nothing that's on hold, or that derives from something on hold, is removed.
 4. Nothing that derives from several calls is removed unless a person says so.
 5. Otherwise, everything that derives from a deleted recording goes, even across a crash.
-6. What comes back after an erasure is quarantined and reported. No copy of an erased item lies
-   unreported in a watched folder, its quarantine included.
+6. What comes back after an erasure is reported, and is quarantined unless it's held or may be a
+   living item's file. No copy of an erased item lies unreported in a watched folder, its quarantine
+   included, unless it's a living item's first contents or a version that it already had.
 7. The erasure record holds none of the erased content, and no file's name.
 8. Renaming a living item's unchanged file never gets it erased in another's place.
 9. The record never says `erased` or `not_found` of an item whose described folder is still there.
@@ -43,6 +27,22 @@
     removes anything by itself or pauses other erasure.
 
 ## Other rules
+- A move out of the watched folders goes to a person if the watcher sees the rename. If it can't
+  (README.md, Limits), nothing tells that move from a deletion, so the grace period starts.
+- A restore during the grace period erases nothing, and a person is asked.
+- A grace period goes on when its folder is replaced only if it had begun when the copy was made.
+  Otherwise the recording may have gone as the folder was cleared, so a person is asked.
+- Reinstating a call overrules an `erase` that hasn't been carried out. The item is asked about
+  again if one of its calls is deleted later.
+- Quarantining counts as removing, so a held item that reappears is reported, and stays where it is
+  until it's released.
+- A batch of real deletions that overflows inotify's queue goes to a person, since it can't be told
+  from a batch of moves. Each needs its own `erase`.
+- An erased recording that comes back just before its new id's description is quarantined as its
+  old self, and the new id shows as `unseen`. What derives from that stays until `erase`.
+- The grace period is 72 hours by default. It's measured by the system's clock, so setting that
+  forward shortens it.
+- A file stays in quarantine until a person purges or reinstates it.
 - One unavailable folder, or one unreadable file, pauses all erasure. Quarantining goes on.
 - A mount inside a watched folder pauses erasure until it's enrolled and watched too.
 - Links aren't followed, and a lost+found that can't be read is ignored.
@@ -101,9 +101,9 @@
 - A case isn't purged while it has the contents of a held item that has no other file.
 - A purged file's contents count as its item's from then on, even if it was only probably that item.
 - The rest of .dmd is surveyed like any folder, but a change there waits for the next pass.
-- Erased contents in a living item's file are reported again if they go and come back, unless they
-  were kept. An item counts as erased for this once its erasure has begun, and as living while it's
-  held or waits for a decision. One `keep` answers both this and any `decide` line for that item.
+- For erased contents in a living item's file, an item counts as erased once its erasure has begun,
+  and as living while it's held or waits for a decision. One `keep` answers both that trouble and
+  any `decide` line for the item. A file with no valid description is still judged by its contents.
 - A described link holds no content, so it's left in place, and its item is recorded as `not_found`.
 - `purge` of a case whose file has gone waits while its item has a described folder.
 - Only a complete pass refers an emptied recording. One that comes back empty in its grace period

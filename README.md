@@ -44,6 +44,9 @@ A recording that has had contents is referred to a person once every file that i
 and closed. The question lapses if it has contents again, and after `keep` it isn't asked again
 while the recording stays empty.
 
+A living item's own file that's renamed, unchanged, onto a due or erased item's name stays there,
+and is trouble until someone moves, describes or deletes it.
+
 A description beside a folder is trouble, and doesn't cause the folder or its files to be removed.
 Its item, once due, stays due until the folder has gone. Other erasure goes on. A folder that's
 renamed without its description is still recognized, if the disk keeps times of creation.
@@ -122,7 +125,7 @@ the living id is given to `keep`. That doesn't pause erasure either.
 - To recognize what comes back, it keeps a keyed hash of each erased file. Someone who has both
   `ledger` and `key` from the state folder could confirm a guess at a file's whole contents.
 
-With 100,000 calls and a transcript each, a pass takes 3 to 5 s and 400 MB, and little longer if it
+With 100,000 calls and a transcript each, a pass takes 3 to 5 s and 450 MB, and little longer if it
 erases, quarantines or refers 10,000 files (slow/large.py). New and changed files also have to be read.
 
 ## What's proved, and what's tested
@@ -139,6 +142,7 @@ that save the ledger and that move or remove a file. "Derives from" means at any
   marker has a new inode, or that its stamp has gone back. One that's already in its grace period is
   referred if a link has taken its place, or its own folder's copy predates that period.
 - No later survey turns such a referral into a deletion, unless the recording is found again first.
+- No survey takes a recording straight from being referred as emptied to a grace period or deletion.
 - Any other recording that a complete survey loses starts its grace period or goes to a person.
 
 These leave out an unseen id that was erased and has been described since.
@@ -158,10 +162,13 @@ These leave out an unseen id that was erased and has been described since.
 - It does choose each file of a due item that isn't held, and that's approved or has one call. An
   uncertain file is chosen for quarantine instead, as is one that's noted as having come back, and
   each file of an erased item that isn't held. A file may wait while it's being written, while it
-  has the contents or inode of an item that stays, or while its item or call is being reinstated.
+  has the contents or inode of an item that stays or has been its own file, or while its item or call is being reinstated.
   One that may be any of several items is covered only if they're all due, or all erased. An
   unapproved item that derives from an erased, unseen id which turned out not to be a recording
   isn't covered.
+- No file is chosen that the ledger has noted as the former own file of a living or held item.
+- A pass closes no item, as `erased` or `not_found`, if its survey saw a folder with that item's
+  description beside it.
 - A pass that reports no trouble has removed every file that it chose to erase.
 
 **Holds and people**
@@ -178,6 +185,9 @@ These leave out an unseen id that was erased and has been described since.
   reading a folder's inodes and stamp, and raising the stamp.
 - That a folder's rename or link covers what's below it, and which file is an open case's own.
 - Keeping a held file that's matched to another item, as when it's moved onto that one's name.
+- Noting whose own file a renamed one was, and so that renaming never gets a living file erased.
+- Noticing erased contents in a living item's file, an emptied recording, or a leftover description.
+- Following a described folder that has lost its description, and that a lost case waits for one.
 - Noting that a file of an item that's still due has come back, and telling `erased` from
   `not_found`.
 - Saving and reading the ledger, the lock on it, and finishing the work after a crash.
@@ -193,7 +203,7 @@ These leave out an unseen id that was erased and has been described since.
 
 The tests compare the whole program with a plain model, over generated lineages and histories that
 mix holds, outages, replaced folders, restores and every decision. The model follows one file of
-each item outside quarantine. Other tests generate restores, copies and renames, inject kills, power
+each item outside quarantine, and every description. Other tests generate restores, copies, renames, overwrites and folders, inject kills, power
 cuts and disk faults, and move files before each of a sweep's file operations. The scripts in test/
 use real files and inotify. Mounts, outages and restores like rsync's are only simulated, and no
 network share has been tried.

@@ -21,16 +21,17 @@ def put(path, **description):
         json.dump(description, file)
 
 
-def dmd(title, *arguments):
+def dmd(title, *arguments, code=0):
     began = time.monotonic()
-    output = subprocess.check_output([program, "--state", "state", *arguments], text=True)
+    run = subprocess.run([program, "--state", "state", *arguments], capture_output=True, text=True)
+    assert run.returncode == code, run.stderr[:1000]
     peak = resource.getrusage(resource.RUSAGE_CHILDREN).ru_maxrss // 1024
     print(f"{title}: {time.monotonic() - began:.1f} s, {peak} MB at most so far", flush=True)
-    return output
+    return run.stdout
 
 
-def sweep(title):
-    return dmd(title, "sweep", "calls", "texts", "--grace", "1s")
+def sweep(title, code=0):
+    return dmd(title, "sweep", "calls", "texts", "--grace", "1s", code=code)
 
 
 def put_recording(n):
@@ -76,3 +77,27 @@ with tempfile.TemporaryDirectory() as top:
     assert sweep("transcripts of unseen calls") == ""
     assert dmd("status", "status").count("\nunseen ") == len(deleted)
     dmd("erase", "erase", "unseen-0")
+
+    # Each kind of trouble that's left for a person, on a tenth of the calls.
+    first, second, third, fourth = (range(start, calls - 10, 10) for start in (2, 4, 6, 8))
+    for n in first:
+        os.remove(f"calls/{n // 1000}/{n}.wav")
+        os.rename(f"texts/{(n + 1) // 1000}/{n + 1}.txt", f"texts/{n // 1000}/{n}.txt")
+    for n in second:
+        with open(f"texts/{n // 1000}/{n}.txt", "w") as file:
+            file.write(f"the contents of texts/{(n - 4) // 1000}/{n - 4}.txt")
+    for n in third:
+        os.remove(f"texts/{n // 1000}/{n}.txt")
+        os.mkdir(f"texts/{n // 1000}/{n}.txt")
+    for n in fourth:
+        os.truncate(f"calls/{n // 1000}/{n}.wav", 0)
+        put(f"texts/old/late-{n}.txt", id=f"late-{n}", kind="excerpt", **{"from": [f"call-{n - 8}"]})
+        os.remove(f"texts/old/late-{n}.txt")
+    printed = sweep("renamed, overwritten and emptied files, and folders", code=3)
+    assert printed.count('"reappeared"') == len(second) and printed.count('"referred"') == len(fourth)
+    time.sleep(1)
+    assert '"erased"' not in sweep("keeping the renamed ones", code=3)
+    shown = dmd("status", "status")
+    assert shown.count("\ntrouble: ") == len(first) + len(second) + len(third)
+    assert shown.count("\nleftover late-") == len(fourth)
+    dmd("keep", "keep", "text-4")

@@ -104,6 +104,7 @@
 - For erased contents in a living item's file, an item counts as erased once its erasure has begun,
   and as living while it's held or waits for a decision. One `keep` answers both that trouble and
   any `decide` line for the item. A file with no valid description is still judged by its contents.
+  If several erased items had those contents, each has reappeared, and the trouble names up to ten.
 - A described link holds no content, so it's left in place, and its item is recorded as `not_found`.
 - `purge` of a case whose file has gone waits while its item has a described folder.
 - Only a complete pass refers an emptied recording. One that comes back empty in its grace period

@@ -76,7 +76,8 @@ pub fn Case.was_seen_at(self, place: Place, survey: Survey) -> Bool {
   own.fingerprint == seen.contents.fingerprint
 }
 
-// A file that's described as `holder`, and has changed to the contents of erased items.
+// A file that's described as `holder`, and has changed to the contents of erased items, which
+// include `items`.
 pub data Relic { place: Place, fingerprint: Fingerprint, holder: Id, items: List<Id> }
 
 // A folder that has been described as an item, as it was last seen.

@@ -1,9 +1,13 @@
 // Finds an erased item's contents in the file of an item that stays. Two calls can have the same
 // words, so the file is left for a person.
 import ./description { Id }
-import ./ledger { Ledger, Relic }
+import ./ledger { Item, Ledger, Relic }
 import ./matching { Match }
 import ./survey { Fingerprint, Survey }
+
+// Thousands of erased items may share stock words, such as "[no speech]". Each gets its event, but
+// a line of trouble names only the first few.
+const max_named = 10
 
 // Returns the erased items whose contents have just come back. It has to run before this survey's
 // contents become versions.
@@ -12,23 +16,23 @@ pub fn note_relics(edit ledger: Ledger, matches: [Match], survey: Survey) -> Set
   erased = erased_owners(ledger, changed.map(relic => relic.fingerprint))
   before = replace(edit ledger.relics, [])
   reported = Set.of(before.map(relic => (relic.holder, relic.fingerprint)))
-  var returned = Set<Id>()
+  var returned = Set<Fingerprint>()
   for relic in changed {
-    items = erased[relic.fingerprint].keys().filter(id => id != relic.holder)
+    items = erased[relic.fingerprint]
     if items.is_empty() { continue }
     if not reported.has((relic.holder, relic.fingerprint)) {
       if survey.files[relic.place].contents.is_being_written { continue }
-      returned.extend(items)
+      _ = returned.add(relic.fingerprint)
     }
 
-    ledger.relics.push(Relic { ..relic, items })
+    ledger.relics.push(Relic { ..relic, items: items.first_items(max_named) })
   }
 
   if not ledger.is_covered_by(survey) {
     ledger.relics += before.filter(relic => not survey.files.has(relic.place))
   }
 
-  returned
+  Set.of(returned.keys().flat_map(fingerprint => erased[fingerprint]))
 }
 
 // Returns none unless the file's item has had other contents, and never these.
@@ -37,19 +41,20 @@ fn as_new_version(file: Match, ledger: Ledger) -> Relic? {
   (holder, fingerprint) = (file.owners[0], try file.contents.fingerprint)
   item = ledger.items[holder]
   if item.fingerprints.is_empty() or item.fingerprints.has(fingerprint) { return none }
-  if item.stage is :erased or not ledger.is_kept(holder) { return none }
+  if is_erased(item) or not ledger.is_kept(holder) { return none }
   Relic { place: file.place, fingerprint, holder, items: [] }
 }
 
 // An item counts as erased once its files have begun to go, since a case can keep it due for
 // months.
-fn erased_owners(ledger: Ledger, wanted: [Fingerprint]) -> Map<Fingerprint, Set<Id>> {
+fn is_erased(item: Item) -> Bool {
+  item.stage is :erased or item.has_erasure_begun or item.leftovers is not none
+}
+
+fn erased_owners(ledger: Ledger, wanted: [Fingerprint]) -> Map<Fingerprint, List<Id>> {
   var owners = Map.of(wanted, fingerprint => (fingerprint, Set<Id>()))
   for id, item in ledger.items {
-    if not (item.stage is :erased or item.has_erasure_begun or item.leftovers is not none) {
-      continue
-    }
-
+    if not is_erased(item) { continue }
     for version in item.fingerprints {
       if edit owners.get(version) is some(ids) { _ = ids.add(id) }
     }
@@ -60,7 +65,7 @@ fn erased_owners(ledger: Ledger, wanted: [Fingerprint]) -> Map<Fingerprint, Set<
     ids.extend(case.items)
   }
 
-  owners
+  Map.of_pairs(owners.map((fingerprint, ids) => (fingerprint, ids.keys())))
 }
 
 // A pass reports each item once, however many of its files have come back.

@@ -70,6 +70,23 @@ test "a new item's first contents are taken at its description's word" {
   })
 }
 
+test "stock words are reported once for each erased item, however many files get them" {
+  with_center(() => {
+    ids = List.filled_by(12, n => "n{n.zero_pad(2)}")
+    for id in ids {
+      put("texts/{id}", "[no speech]")
+      describe("texts/{id}", id, ["a"])
+    }
+
+    delete("calls/a.wav")
+    _ = sweep()
+    _ = sweep_after(1h)
+    for path in ["calls/b.wav", "texts/b.txt"] { put(path, "[no speech]") }
+    expect troubled_sweep_after(1s) == ids.map(id => "reappeared {id}").join(", ")
+    expect pending().size == 2 and pending()[1].ends_with("of {ids[..10].join(" or ")}")
+  })
+}
+
 table Words | text: Str {
   empty     | ""
   own       | "the words of b-text"

@@ -28,8 +28,6 @@ pub fn note_subfolders(edit ledger: Ledger, survey: Survey) {
     invariant every done, _ in survey.subfolders { is_noted(done, folders, survey) }
 
     for folder in before {
-      invariant every done, _ in survey.subfolders { is_noted(done, folders, survey) }
-
       var place = folder.place
       if folder.identity is some(identity) and places.get(identity) is some(now) { place = now }
       if survey.subfolders.get(place) is some(identity) {

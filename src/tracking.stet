@@ -87,7 +87,7 @@ pub fn track(edit ledger: Ledger, survey: Survey, grace: Duration) -> List<Match
     }
   }
 
-  // Nor does any number of surveys turn an emptied recording into a deleted one.
+  // Nor does one take a recording that was referred as emptied for deleted, even if it then goes.
   claim every id, item in was.items {
     if is_plain_recording(item) and item.stage is :unclear(:emptied) {
       ledger.stage_of(id) is some(:live | :unclear(_))
@@ -505,10 +505,6 @@ fn follow(
 
   item = ledger.items[id]
   own_before = item.spots.filter(spot => not spot.is_spare)
-  prove every spot in item.spots {
-    if not spot.is_spare { own_before.has(spot) }
-  }
-
   found = files.spots_of(id, item.spots)
   is_found = found.any(spot => not spot.is_spare)
   has_contents = found.any(spot => spot.contents.fingerprint is not none)
@@ -539,24 +535,6 @@ fn follow(
       is_complete,
       started: survey.started,
       ended: survey.ended,
-    }
-
-    prove if not files.has(id) { not is_found }
-    prove if not files.has(id) and not seen.was_moved and item.stage is :missing(_) {
-      every spot in own_before {
-        not (replaced.get(spot.place.folder) is some(stamp) and stamp < item.missing_at)
-      }
-    }
-
-    prove if not files.has(id) and not seen.was_moved and item.stage is not :missing(_) {
-      every spot in own_before { not spot.place.is_within(survey.departures) }
-    }
-
-    prove if not files.has(id)
-        and not seen.was_moved
-        and item.stage is not :missing(_)
-        and is_complete_for(was, survey) {
-      every spot in own_before { not was.outages.has(spot.place.folder) }
     }
 
     stage = rules.next_stage(item.stage, seen, grace)

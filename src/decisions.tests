@@ -313,9 +313,10 @@ test "every file that derives from a call can be erased by following the status"
     _ = sweep()
     var leftovers = List<Text>()
     for at, item in lineage {
-      has_call = not origins_of(lineage, "item{at}").is_empty()
-      expect (read_file("texts/item{at}") is not none) == (item.has_file and not has_call)
-      if has_call and not item.has_file { leftovers.push("item{at}") }
+      calls = origins_of(lineage, "item{at}")
+      expect (read_file("texts/item{at}") is not none) == (item.has_file and calls.is_empty())
+      is_erased = calls.any(call => call == "b" or unseen.has(call))
+      if is_erased and not item.has_file { leftovers.push("item{at}") }
     }
 
     expect ids_shown_as("leftover").sorted() == leftovers

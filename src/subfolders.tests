@@ -74,7 +74,7 @@ test "an item is closed only once its described folder has gone, and the folder 
       match step {
         :become(form) => {
           remove_clips()
-          if form is :file { put("texts/work", "a clip") }
+          if form is :file { put("texts/work", "a draft") }
           if form is :folder { put_clips() }
           is_folder = form is :folder
         }

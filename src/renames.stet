@@ -29,13 +29,14 @@ pub fn note_renames(edit ledger: Ledger, matches: [Match], survey: Survey) {
   }
 
   // Once a file is back with an item, it was never the own file of those that it passed through.
+  // They may keep their spots for some passes yet, so it's forgotten only when none of them does.
   for file in matches {
     mark = file.contents.mark() else continue
     edit owners = ledger.former_owners.get(mark) else continue
     _ = superseded.swap_remove(mark)
     if file.place.is_within(survey.departures) { continue }
-    if owners.find_last_where(id => file.owners.has(id)) is some(at) { owners.truncate(at + 1) }
     if file.basis is :described and owners == file.owners { owners.clear() }
+    if owners.find_last_where(id => file.owners.has(id)) is some(at) { owners.truncate(at + 1) }
   }
 
   // A file that has gone, with a copy in its place, is forgotten. A restore does that to them all.

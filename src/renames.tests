@@ -78,6 +78,19 @@ test "it stays though a copy has taken its place" {
   })
 }
 
+test "a file that's renamed back during an outage isn't kept for the item that it passed through" {
+  with_center(() => {
+    move("texts/a.txt", "texts/b.txt")
+    _ = sweep()
+    move("texts/b.txt", "texts/a.txt")
+    _ = try_dmd("sweep texts")
+    _ = sweep()
+    delete("calls/a.wav")
+    _ = sweep()
+    expect sweep_after(1h) == "deleted a, erased a-text, erased a-clip"
+  })
+}
+
 test "the files that a restore replaces don't pile up in the ledger" {
   with_center(() => {
     before = read_file_bytes("state/ledger")?.size else panic("it was saved")

@@ -164,7 +164,7 @@ pub fn retire(edit ledger: Ledger, folder: Str, by: Signature) {
 
   subfolders.forget(edit ledger.subfolders, folder)
   ledger.lone_descriptions.retain((place, _) => place.folder != folder)
-  ledger.relics.retain(relic => relic.place.folder != folder)
+  ledger.relics.retain((place, _) => place.folder != folder)
   ledger.folders.retain((id, _) => id != folder)
   ledger.editions.retain((id, _) => id != folder)
 

@@ -78,7 +78,7 @@ pub fn Case.was_seen_at(self, place: Place, survey: Survey) -> Bool {
 
 // A file that's described as `holder`, and has changed to the contents of erased items, which
 // include `items`.
-pub data Relic { place: Place, fingerprint: Fingerprint, holder: Id, items: List<Id> }
+pub data Relic { fingerprint: Fingerprint, holder: Id, items: List<Id> }
 
 // A folder that has been described as an item, as it was last seen.
 pub data Subfolder { place: Place, identity: Identity? }
@@ -90,7 +90,7 @@ pub data Ledger {
   stamp: Int = 1,  // goes up whenever a recording comes or goes, and is copied to each folder
   items: Map<Id, Item> = Map(),
   former_owners: Map<Mark, List<Id>> = Map(),  // of each file that has left its name, oldest first
-  relics: List<Relic> = [],
+  relics: Map<Place, Relic> = Map(),
   subfolders: Map<Id, List<Subfolder>> = Map(),  // only of the items that have any
   lone_descriptions: Map<Place, Id> = Map(),     // of erased items, by the place that they describe
   holds: Set<Id> = Set(),

@@ -3,7 +3,7 @@
 import ./description { Id }
 import ./ledger { Item, Ledger, Relic }
 import ./matching { Match }
-import ./survey { Fingerprint, Survey }
+import ./survey { Fingerprint, Place, Survey }
 
 // Thousands of erased items may share stock words, such as "[no speech]". Each gets its event, but
 // a line of trouble names only the first few.
@@ -12,24 +12,31 @@ const max_named = 10
 // Returns the erased items whose contents have just come back. It has to run before this survey's
 // contents become versions.
 pub fn note_relics(edit ledger: Ledger, matches: [Match], survey: Survey) -> Set<Id> {
-  changed = matches.filter_map(file => as_new_version(file, ledger))
-  erased = erased_owners(ledger, changed.map(relic => relic.fingerprint))
-  before = replace(edit ledger.relics, [])
-  reported = Set.of(before.map(relic => (relic.holder, relic.fingerprint)))
+  changed = Map.of_pairs(matches.filter_map(file => (file.place, try as_new_version(file, ledger))))
+  erased = erased_owners(ledger, changed.map((_, relic) => relic.fingerprint))
+  reported = Set.of(ledger.relics.map((_, relic) => (relic.holder, relic.fingerprint)))
+
+  // A file, or its description, may only be out of sight.
+  is_complete = ledger.is_covered_by(survey)
+  ledger.relics.retain((place, relic) => {
+    not is_complete
+      and (not survey.files.has(place)
+        or survey.files[place].contents.fingerprint == relic.fingerprint)
+  })
+
   var returned = Set<Fingerprint>()
-  for relic in changed {
+  for place, relic in changed {
     items = erased[relic.fingerprint]
-    if items.is_empty() { continue }
+    first = items.first() else continue
     if not reported.has((relic.holder, relic.fingerprint)) {
-      if survey.files[relic.place].contents.is_being_written { continue }
-      _ = returned.add(relic.fingerprint)
+      if survey.files[place].contents.is_being_written { continue }
+
+      // A pass that couldn't read the description has taken it for that item, and reported it.
+      was_seen = ledger.items[first].spots.any(spot => spot.place == place)
+      if not was_seen { _ = returned.add(relic.fingerprint) }
     }
 
-    ledger.relics.push(Relic { ..relic, items: items.first_items(max_named) })
-  }
-
-  if not ledger.is_covered_by(survey) {
-    ledger.relics += before.filter(relic => not survey.files.has(relic.place))
+    ledger.relics[place] = Relic { ..relic, items: items.first_items(max_named) }
   }
 
   Set.of(returned.keys().flat_map(fingerprint => erased[fingerprint]))
@@ -42,7 +49,7 @@ fn as_new_version(file: Match, ledger: Ledger) -> Relic? {
   item = ledger.items[holder]
   if item.fingerprints.is_empty() or item.fingerprints.has(fingerprint) { return none }
   if is_erased(item) or not ledger.is_kept(holder) { return none }
-  Relic { place: file.place, fingerprint, holder, items: [] }
+  Relic { fingerprint, holder, items: [] }
 }
 
 // An item counts as erased once its files have begun to go, since a case can keep it due for
@@ -76,13 +83,14 @@ pub fn report(edit ledger: Ledger, returned: Set<Id>, now: Moment) {
 
 // A file that's about to go with its own item is no trouble.
 pub fn troubles(ledger: Ledger) -> List<Text> {
-  ledger.relics
-    .filter(relic => ledger.is_kept(relic.holder))
-    .map(relic => trouble_of(relic, ledger))
+  ledger.relics.keys()
+    .filter(place => ledger.is_kept(ledger.relics[place].holder))
+    .map(place => trouble_at(place, ledger))
 }
 
-fn trouble_of(relic: Relic, ledger: Ledger) -> Text {
-  (name, items) = (ledger.name_of(relic.place), relic.items.join(" or "))
+fn trouble_at(place: Place, ledger: Ledger) -> Text {
+  relic = ledger.relics[place]
+  (name, items) = (ledger.name_of(place), relic.items.join(" or "))
   "{name} is described as {relic.holder}, but has the erased contents of {items}"
 }
 
@@ -91,11 +99,14 @@ pub fn accept(edit ledger: Ledger, id: Id) -> Bool {
   claim ledger.has_history_of(old ledger)
   claim every each: Id { ledger.stage_of(each) == (old ledger).stage_of(each) }
 
-  own = ledger.relics.filter(relic => relic.holder == id)
-  if own.is_empty() or not ledger.is_kept(id) { return false }
-  ended = own.map(relic => trouble_of(relic, ledger))
+  places = ledger.relics.keys().filter(place => ledger.relics[place].holder == id)
+  if places.is_empty() or not ledger.is_kept(id) { return false }
+  ended = places.map(place => trouble_at(place, ledger))
   ledger.troubles.retain(trouble => not ended.has(trouble))
-  ledger.relics.retain(relic => relic.holder != id)
-  for relic in own { ledger.items[id].fingerprints.push_unique(relic.fingerprint) }
+  for place in places {
+    ledger.items[id].fingerprints.push_unique(ledger.relics[place].fingerprint)
+  }
+
+  ledger.relics.retain((_, relic) => relic.holder != id)
   true
 }

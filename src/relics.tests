@@ -1,4 +1,4 @@
-import server/scenarios { read_file }
+import server/scenarios { main_host, read_file }
 import ./scenes {
   delete, describe, dmd, events, files_in, move, overwrite, pending, put, refused, sweep,
   sweep_after, troubled_sweep_after, try_dmd, with_center, sweep_command, while_open,
@@ -87,6 +87,18 @@ test "stock words are reported once for each erased item, however many files get
   })
 }
 
+test "they're reported once though a pass can't read the description beside them" {
+  after_erasure(() => {
+    put("texts/b.txt", erased_words)
+    if each(false, true) { _ = troubled_sweep_after(1s) }
+    main_host().edit_disk(disk => disk.denied = ["texts/b.txt.lineage.json"])
+    _ = troubled_sweep_after(1s)
+    main_host().edit_disk(disk => disk.denied = [])
+    expect troubled_sweep_after(1s) == "" and read_file("texts/b.txt") == erased_words
+    expect events(dmd("record")).ends_with("erased a-clip, reappeared a-text")
+  })
+}
+
 table Words | text: Str {
   empty     | ""
   own       | "the words of b-text"
@@ -170,8 +182,10 @@ test "words that were renamed onto a living name are reported once they're erase
 }
 
 test "whatever fails, an erased recording that's restored over a living one is recorded once" {
+  set_time_limit(120s)
   after_erasure(() => {
     put("calls/b.wav", "the words of a")
+    if each(false, true) { _ = troubled_sweep_after(1s) }
     _ = simulate(() => try_dmd(sweep_command))
     _ = troubled_sweep_after(1s)
     expect events(dmd("record")).ends_with("erased a-clip, reappeared a")

@@ -550,7 +550,9 @@ fn follow(
   }
 
   if has_contents { ledger.items[id].had_contents = true }
-  if has_reappeared(item, found) { ledger.note(survey.ended, :reappeared, id) }
+  if has_reappeared(item, found) and not found.all(spot => ledger.relics.has(spot.place)) {
+    ledger.note(survey.ended, :reappeared, id)
+  }
 
   // Remember what may only be out of sight, and what a lost recording was like.
   is_sought = is_followed and not is_found and not ledger.items[id].is_condemned()
@@ -596,12 +598,11 @@ fn learn_versions(edit ledger: Ledger, matches: [Match]) {
   claim ledger.has_history_of(old ledger)
   claim every id: Id { ledger.stage_of(id) == (old ledger).stage_of(id) }
 
-  disputed = Set.of(ledger.relics.map(relic => relic.place))
   for file in matches {
     if file.basis is not :described or file.contents.is_being_written { continue }
     fingerprint = file.contents.fingerprint else continue
     for id in file.owners {
-      if disputed.has(file.place) or renames.is_foreign(file, id, ledger) { continue }
+      if ledger.relics.has(file.place) or renames.is_foreign(file, id, ledger) { continue }
       ledger.items[id].fingerprints.push_unique(fingerprint)
     }
   }

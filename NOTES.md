@@ -5,7 +5,8 @@
   While such a copy has contents, nobody is asked, and the question comes once it has gone.
 - **Does deleting a folder's description take back what it said?** We take it not, or the record
   could say `not_found` of clips that are still there. The trouble ends, but comes back when the
-  item falls due, until the folder has gone. So move out whatever should stay, and remove the folder.
+  item falls due, until the folder has gone. So move out whatever should stay, and remove the
+  folder.
 - **Are erased contents reported again if they leave a living file and come back?** The file has had
   them before, but nobody kept them, so we report them again, as rule 6 asks.
 

@@ -58,7 +58,8 @@ with that id, as any kind, is quarantined.
 
 An item's descriptions are removed with it. One that stays, or is restored with no file beside it,
 is shown by `status` as a `leftover` once its item is erased or `not_found`, unless it waits for a
-quarantine case. Its name may say who called, so delete it when no slow job can still write its file.
+quarantine case. Its name may say who called, so delete it when no slow job can still write its
+file.
 
 ## Commands
 Each begins with `dmd --state FOLDER`. Keep that folder out of the watched ones and their restores.
@@ -102,7 +103,8 @@ the living id is given to `keep`. That doesn't pause erasure either.
 - Overwriting a recording, even with zeros or silence, makes a new version of it, and sets nothing
   off. Only cutting it to zero bytes is taken for a possible deletion.
 - A new item's first contents are taken at its description's word, since two calls can have the same
-  words. So erased words that are restored under a new id aren't reported, unless it's a recording's.
+  words. So erased words that are restored under a new id aren't reported, unless it's a
+  recording's.
 - A restore in place looks like deletion if it leaves .dmd as it is, and either leaves some other
   file untouched or brings none back. `rsync --delete --exclude .dmd` is one, and so is the restore
   of one subfolder. A disk that keeps no times of creation always needs .dmd to tell.
@@ -162,10 +164,10 @@ These leave out an unseen id that was erased and has been described since.
 - It does choose each file of a due item that isn't held, and that's approved or has one call. An
   uncertain file is chosen for quarantine instead, as is one that's noted as having come back, and
   each file of an erased item that isn't held. A file may wait while it's being written, while it
-  has the contents or inode of an item that stays or has been its own file, or while its item or call is being reinstated.
-  One that may be any of several items is covered only if they're all due, or all erased. An
-  unapproved item that derives from an erased, unseen id which turned out not to be a recording
-  isn't covered.
+  has the contents or inode of an item that stays or has been its own file, or while its item or
+  call is being reinstated. One that may be any of several items is covered only if they're all due,
+  or all erased. An unapproved item that derives from an erased, unseen id which turned out not to
+  be a recording isn't covered.
 - No file is chosen that the ledger has noted as the former own file of a living or held item.
 - A pass closes no item, as `erased` or `not_found`, if its survey saw a folder with that item's
   description beside it.
@@ -203,10 +205,10 @@ These leave out an unseen id that was erased and has been described since.
 
 The tests compare the whole program with a plain model, over generated lineages and histories that
 mix holds, outages, replaced folders, restores and every decision. The model follows one file of
-each item outside quarantine, and every description. Other tests generate restores, copies, renames, overwrites and folders, inject kills, power
-cuts and disk faults, and move files before each of a sweep's file operations. The scripts in test/
-use real files and inotify. Mounts, outages and restores like rsync's are only simulated, and no
-network share has been tried.
+each item outside quarantine, and every description. Other tests generate restores, copies, renames,
+overwrites and folders, inject kills, power cuts and disk faults, and move files before each of a
+sweep's file operations. The scripts in test/ use real files and inotify. Mounts, outages and
+restores like rsync's are only simulated, and no network share has been tried.
 
 **Checked at run time:** each erasure and quarantine checks that the file is still the one that was
 judged, both before and after it has renamed it. A purge and the removal of a description check only

@@ -1,14 +1,15 @@
 # Notes
 
 ## Open questions about the spec
-- **Is an undescribed copy one of the files that an emptied recording "still has"?** We take it so.
-  While such a copy has contents, nobody is asked, and the question comes once it has gone.
-- **Does deleting a folder's description take back what it said?** We take it not, or the record
-  could say `not_found` of clips that are still there. The trouble ends, but comes back when the
-  item falls due, until the folder has gone. So move out whatever should stay, and remove the
-  folder.
-- **Are erased contents reported again if they leave a living file and come back?** The file has had
-  them before, but nobody kept them, so we report them again, as rule 6 asks.
+- **What if a requested, unseen id is then described as something other than a recording?** It's no
+  call, and may be part of another customer's, so the request doesn't delete it. It stays open until
+  that item goes with its own call, or until it's withdrawn.
+- **What if `reinstate` was given for a call just before a request named it?** We take it that the
+  call still can't be reinstated. The case waits until it's purged or the request is withdrawn, and
+  so does whatever the reinstatement would have called off.
+- **Is an erased call that's restored under a new recording's id still that call?** We take it so,
+  or a receipt would say complete with the call in quarantine. Its account doesn't list the new id,
+  but the call isn't gone while that id, or what derives from it, has anything that nobody has kept.
 
 ## Rules that must always hold
 1. A recording that was moved, whose folder is unavailable, or that went because its folder was
@@ -26,6 +27,11 @@
 9. The record never says `erased` or `not_found` of an item whose described folder is still there.
 10. No emptied recording, and no trouble over a renamed file, erased contents or a described folder,
     removes anything by itself or pauses other erasure.
+11. A request is never shown as complete if the last pass saw anything of its calls that nobody has
+    kept.
+12. A request by itself removes nothing before its grace period ends, nothing held, and nothing of
+    several calls.
+13. Accounts and receipts hold no content and no file's name.
 
 ## Other rules
 - A move out of the watched folders goes to a person if the watcher sees the rename. If it can't
@@ -110,3 +116,19 @@
 - `purge` of a case whose file has gone waits while its item has a described folder.
 - Only a complete pass refers an emptied recording. One that comes back empty in its grace period
   has come back, so new contents don't end that question.
+- An undescribed copy is one of an emptied recording's files. While such a copy has contents, nobody
+  is asked, and the question comes once it has gone.
+- Deleting a folder's description doesn't take back what it said. The trouble ends, but comes back
+  when the item falls due, until the folder has gone.
+- Erased contents that leave a living file and come back are reported again, unless they were kept.
+- `request` prints only its number. Its `requested` events are in the record.
+- `request` and `account` accept the same unseen ids as `erase`, even one that no file derives from
+  any longer. A request deletes one as `erase` does, but only after the grace period.
+- A request doesn't wait for a grace period to be completed, if its calls have gone already.
+- A request is overdue from the instant of its deadline. The deadline changes nothing else.
+- A call is never `kept` in its own account, since keeping or reinstating it makes it a living call.
+- An item stays `kept` in one call's account while it's due because of another, until it's erased.
+- An item that's gone, and that the record has none of the four words for, is `not_found`. One that
+  came too late and only ever had a description is an example.
+- Erased contents in a living item's file keep their item from being gone even before they're
+  reported, as when that file is still open for writing.

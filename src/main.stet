@@ -9,6 +9,7 @@ import printf
 import sockets
 import system
 import unix
+import ./accounts
 import ./decisions
 import ./description { Id }
 import ./folders { Root, Roots }
@@ -39,6 +40,7 @@ type Command =
   | keep(id: Id)                       // decide that an item stays
   | purge(case: Int)                   // remove a quarantined file
   | reinstate(case: Int)               // put a quarantined file back, and keep its item
+  | account(call: Id)                  // show what's left of a call, and of all made from it
   | retire(folder_id: Text)            // stop waiting for a folder that's gone for good
 
 type Folders = List<cli.File> where it.size > 0
@@ -131,6 +133,11 @@ fn decide(state: Path, change: fn(edit Ledger, Signature) fails Refusal) {
   store.save(edit turn)
 }
 
+fn print_account(ledger: Ledger, call: Id) {
+  accounts.require_call(ledger, call)
+  for line in accounts.lines(ledger, [call]) { Console.print(line.text()) }
+}
+
 fn run(state: Path, command: Command) -> u8 {
   // Only `erase ID` saves an approval, and only of that item.
   claim before Store.save(_, turn) {
@@ -190,6 +197,7 @@ fn run(state: Path, command: Command) -> u8 {
     :purge(case) => decide(state, (ledger, by) => decisions.purge(edit ledger, case, by))
     :reinstate(case) => decide(state, (ledger, by) => decisions.reinstate(edit ledger, case, by))
     :retire(folder) => decide(state, (ledger, by) => decisions.retire(edit ledger, folder, by))
+    :account(call) => print_account(Store.open(state).read(), call)
     :record => for entry in Store.open(state).read().record { Console.print(json.encode(entry)) }
     :status => for line in status.lines(Store.open(state).read()) {
       Console.print(printf.replace_control_chars(line))

@@ -75,6 +75,11 @@ fn erased_owners(ledger: Ledger, wanted: [Fingerprint]) -> Map<Fingerprint, List
   Map.of_pairs(owners.map((fingerprint, ids) => (fingerprint, ids.keys())))
 }
 
+// Returns contents that are in an item's file, and that nobody has accepted as that item's own.
+pub fn unanswered(ledger: Ledger) -> Set<Fingerprint> {
+  Set.of(ledger.relics.map((_, relic) => relic.fingerprint))
+}
+
 // A pass reports each item once, however many of its files have come back.
 pub fn report(edit ledger: Ledger, returned: Set<Id>, now: Moment) {
   reported = ledger.news.filter(entry => entry.event is :reappeared).map(entry => entry.item)

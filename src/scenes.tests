@@ -49,6 +49,13 @@ pub fn pending() -> List<Text> {
   dmd("status").lines().filter(line => not line.starts_with("folder ")).map(line => "{line}")
 }
 
+// Shortens the lines of accounts to "id state", with commas between them.
+pub fn states(lines: [Str]) -> Text {
+  lines.map(line => "{line.cut(' ').0} {line.cut_last(' ').1 else ""}").join(", ")
+}
+
+pub fn account(call: Str) -> Text { states(dmd("account {call}").lines()) }
+
 pub fn on_disk(change: fn(io.Folder) fails io.Error) {
   main_host().run_function(() => {
     change(io.Folder.open_to_edit(".")) catch e { panic("the test couldn't change the disk: {e}") }

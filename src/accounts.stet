@@ -1,0 +1,121 @@
+// Says what has become of a call, and of each thing that was made from it. An account has no field
+// that could hold a file's name or contents.
+import ./description { Id, Kind }
+import ./ledger { Ledger, Refusal }
+import ./relics
+
+// The first five are for an item that's gone.
+pub type State =
+  | deleted
+  | erased
+  | purged
+  | not_found
+  | moved_out
+  | kept
+  | held
+  | decide
+  | quarantined
+  | leftover
+  | remains
+
+pub data Line { id: Id, kind: Kind, state: State }
+
+pub fn Line.text(self) -> Text { "{@id} {@kind.name}: {@state.name}" }
+
+pub fn require_call(ledger: Ledger, id: Id) {
+  if ledger.items.get(id)?.kind != :recording and not ledger.is_unseen(id) {
+    fail Refusal { reason: "{id} isn't a call" }
+  }
+}
+
+// Returns each call's account in turn, with the call first and its dependents in order of id.
+pub fn lines(ledger: Ledger, calls: [Id]) -> List<Line> {
+  (dependents, traces, endings) =
+    (dependents_of(ledger, calls), traces_in(ledger), endings_in(ledger))
+  calls.flat_map(call => ([call] + dependents[call].sorted()).map(id => Line {
+    id,
+    kind: ledger.items.get(id)?.kind else :recording,
+    state: if is_gone(id, ledger, traces) {
+      endings.get(id) else :not_found
+    } else {
+      state_of(id, call, ledger, traces.get(id))
+    },
+  }))
+}
+
+fn dependents_of(ledger: Ledger, calls: [Id]) -> Map<Id, List<Id>> {
+  var dependents = Map.of(calls, call => (call, List<Id>()))
+  for id, item in ledger.items {
+    if item.sources.is_empty() { continue }
+    for origin in ledger.ancestry(id) {
+      if origin != id and edit dependents.get(origin) is some(ids) { ids.push(id) }
+    }
+  }
+
+  dependents
+}
+
+// What can outlast an item's erasure, with the one that matters most last.
+type Trace = description | contents | case
+
+fn traces_in(ledger: Ledger) -> Map<Id, Trace> {
+  var traces = Map<Id, Trace>()
+  for _, id in ledger.lone_descriptions { traces[id] = :description }
+  unanswered = relics.unanswered(ledger)
+  for id, item in ledger.items {
+    if item.stage is not :erased { continue }
+    if not item.spots.is_empty()
+        or ledger.subfolders.has(id)
+        or item.fingerprints.any(version => unanswered.has(version)) {
+      traces[id] = :contents
+    }
+  }
+
+  for _, case in ledger.cases {
+    for id in case.items { traces[id] = :case }
+  }
+
+  traces
+}
+
+fn is_gone(id: Id, ledger: Ledger, traces: Map<Id, Trace>) -> Bool {
+  ledger.items.get(id)?.stage == :erased and not traces.has(id)
+}
+
+fn is_kept_despite(id: Id, call: Id, ledger: Ledger) -> Bool {
+  ledger.items.get(id) is some(item) and item.outlives.has(call) and item.stage is not :erased
+}
+
+// The state of an item that isn't gone.
+fn state_of(id: Id, call: Id, ledger: Ledger, trace: Trace?) -> State {
+  if is_kept_despite(id, call, ledger) { return :kept }
+  if ledger.is_held(id) { return :held }
+  item = ledger.items.get(id) else return :remains
+  if item.stage is :unclear(_) or ledger.verdict(id) is :ask { return :decide }
+  match trace {
+    some(:case) => :quarantined
+    some(:description) => :leftover
+    some(:contents) | none => :remains
+  }
+}
+
+// How the record says that each item last went.
+fn endings_in(ledger: Ledger) -> Map<Id, State> {
+  var endings = Map<Id, State>(), departed = Set<Id>()
+  for entry in ledger.record {
+    match entry.event {
+      :deleted => endings[entry.item] = :deleted
+      :erased => endings[entry.item] = :erased
+      :purged => endings[entry.item] = :purged
+      :not_found => endings[entry.item] = :not_found
+      :moved_out => _ = departed.add(entry.item)
+      else => {}
+    }
+  }
+
+  for id in departed {
+    if endings.get(id) is none | some(:not_found) { endings[id] = :moved_out }
+  }
+
+  endings
+}

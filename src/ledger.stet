@@ -83,6 +83,11 @@ pub data Relic { fingerprint: Fingerprint, holder: Id, items: List<Id> }
 // A folder that has been described as an item, as it was last seen.
 pub data Subfolder { place: Place, identity: Identity? }
 
+// A person's request that some calls be erased, with all that was made from them.
+pub data Request { calls: List<Id>, made_at: Moment, deadline: Moment, progress: Progress = :open }
+
+pub type Progress = open | withdrawn(at: Moment)
+
 pub data Ledger {
   folders: Map<Text, Text> = Map(),  // each enrolled folder's id, and where it was last seen
   outages: Set<Text> = Set(),  // those that a recording may have left without being deleted
@@ -96,6 +101,7 @@ pub data Ledger {
   holds: Set<Id> = Set(),
   cases: Map<Int, Case> = Map(),
   last_case: Int = 0,
+  requests: Map<Int, Request> = Map(),  // by number, and none is ever dropped
   record: List<Entry> = [],
   troubles: List<Text> = [],  // what the latest pass couldn't see or do
   news: List<Entry> = [],     // to be printed once the ledger is saved
@@ -429,6 +435,11 @@ pub fn Ledger.close(edit self, id: Id, now: Moment) {
 pub fn Ledger.is_covered_by(self, survey: Survey) -> Bool {
   survey.faults.is_empty() and @folders.all((id, _) => survey.folders.has(id))
 }
+
+// How each trouble begins that has made a pass incomplete.
+pub const pause = "erasure is paused"
+
+pub fn Ledger.is_paused(self) -> Bool { @troubles.any(trouble => trouble.starts_with("{pause}: ")) }
 
 // The places where a survey saw the open cases' files.
 pub fn Ledger.occupied_cells(self, survey: Survey) -> Set<Place> {

@@ -18,6 +18,7 @@ import ./lookout { Lookout }
 import ./pass
 import ./quarantine
 import ./record { Signature }
+import ./requests
 import ./status
 import ./store { Store }
 import ./watcher
@@ -40,10 +41,14 @@ type Command =
   | keep(id: Id)                       // decide that an item stays
   | purge(case: Int)                   // remove a quarantined file
   | reinstate(case: Int)               // put a quarantined file back, and keep its item
+  | request(calls: Calls, Requesting)  // have calls erased, once a grace period has passed
+  | withdraw(request: Int)             // end a request
+  | receipt(request: Int)              // show whether a request is complete, with its accounts
   | account(call: Id)                  // show what's left of a call, and of all made from it
   | retire(folder_id: Text)            // stop waiting for a folder that's gone for good
 
 type Folders = List<cli.File> where it.size > 0
+type Calls = List<Id> where it.size > 0
 type Period = Duration where it >= 1s, "must be at least 1s"
 
 const default_grace = 72h
@@ -57,9 +62,14 @@ data Sweep {
   grace: Period = default_grace,  // how long a recording has to stay gone
 }
 
+data Requesting {
+  allowed: Period = 30 * 24h,  // how far away the deadline is
+}
+
 Options is cli.Cli { state as "--state FOLDER", command as "COMMAND" }
 Watching is cli.Cli { grace as "--grace DURATION", rescan as "--rescan DURATION" }
 Sweep is cli.Cli { grace as "--grace DURATION" }
+Requesting is cli.Cli { allowed as "--within DURATION" }
 
 // These are the only ways to change a file. Each that removes or quarantines a watched one is
 // covered by the claims of pass.run.
@@ -133,6 +143,12 @@ fn decide(state: Path, change: fn(edit Ledger, Signature) fails Refusal) {
   store.save(edit turn)
 }
 
+fn request(state: Path, calls: [Id], allowed: Duration) {
+  var number = 0
+  decide(state, (ledger, by) => { number = requests.request(edit ledger, calls, allowed, by) })
+  Console.print("request {number}")
+}
+
 fn print_account(ledger: Ledger, call: Id) {
   accounts.require_call(ledger, call)
   for line in accounts.lines(ledger, [call]) { Console.print(line.text()) }
@@ -197,9 +213,18 @@ fn run(state: Path, command: Command) -> u8 {
     :purge(case) => decide(state, (ledger, by) => decisions.purge(edit ledger, case, by))
     :reinstate(case) => decide(state, (ledger, by) => decisions.reinstate(edit ledger, case, by))
     :retire(folder) => decide(state, (ledger, by) => decisions.retire(edit ledger, folder, by))
+    :request(calls, options) => request(state, calls, options.allowed)
+    :withdraw(number) => decide(state, (ledger, by) => requests.withdraw(edit ledger, number, by))
+    :receipt(number) => for line in requests.receipt(
+      Store.open(state).read(),
+      number,
+      Clock.now(),
+    ) {
+      Console.print(line)
+    }
     :account(call) => print_account(Store.open(state).read(), call)
     :record => for entry in Store.open(state).read().record { Console.print(json.encode(entry)) }
-    :status => for line in status.lines(Store.open(state).read()) {
+    :status => for line in status.lines(Store.open(state).read(), Clock.now()) {
       Console.print(printf.replace_control_chars(line))
     }
   }

@@ -5,7 +5,7 @@ import ./description { Id }
 import ./editions
 import ./erasing
 import ./folders { Roots }
-import ./ledger { Ledger }
+import ./ledger { Ledger, pause }
 import ./leftovers
 import ./planning
 import ./quarantine
@@ -160,9 +160,9 @@ fn next_deadline(ledger: Ledger, after: Moment, grace: Duration) -> Moment? {
 }
 
 fn troubles_in(ledger: Ledger, survey: Survey) -> List<Text> {
-  var troubles = survey.faults.map(fault => "erasure is paused: {fault}")
+  var troubles = survey.faults.map(fault => "{pause}: {fault}")
   for id, name in ledger.folders {
-    if not survey.folders.has(id) { troubles.push("erasure is paused: {name} is unavailable") }
+    if not survey.folders.has(id) { troubles.push("{pause}: {name} is unavailable") }
   }
 
   for place, sidecar in survey.sidecars {

@@ -2,7 +2,7 @@
 import json { Json }
 import ./description { Id, Kind }
 
-// Every event is printed, and most also go in the erasure record.
+// Every event but `requested` is printed, and most also go in the erasure record.
 pub table Event | is_recorded: Bool {
   moved         | false  // a recording has turned up in another place
   missing       | false  // a recording's grace period has begun
@@ -19,6 +19,8 @@ pub table Event | is_recorded: Bool {
   kept          | true  // a person has said that it stays
   held          | true
   released      | true
+  requested     | true  // a person has asked for a call to be erased
+  withdrawn     | true  // a person has ended that request
 }
 
 pub data Entry {
@@ -26,9 +28,10 @@ pub data Entry {
   event: Event,
   item: Id,
   kind: Kind?,
-  calls: List<Id>,    // the calls that it derives from
-  case: Int? = none,  // the quarantined file that it's about
-  user: Int? = none,  // who decided, if a person did
+  calls: List<Id>,       // the calls that it derives from
+  case: Int? = none,     // the quarantined file that it's about
+  request: Int? = none,  // the request that it's about
+  user: Int? = none,     // who decided, if a person did
 }
 
 pub Entry is Json

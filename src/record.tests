@@ -50,7 +50,11 @@ fn run_every_event() -> Text {
   }
 
   delete(path_of("texts", "b"))
-  printed + dmd("sweep calls texts")
+  for command in ["sweep calls texts", "request a", "receipt 1", "account b", "withdraw 1"] {
+    printed += dmd(command)
+  }
+
+  printed
 }
 
 // An entry's time is all that may vary.
@@ -66,7 +70,8 @@ test "every kind of event is reported and recorded with no file's name or conten
     record = dmd("record")
     for event in Event.all {
       field = "\"event\":\"{event.name}\""
-      expect printed.contains(field) and record.contains(field) == event.is_recorded
+      expect printed.contains(field) == (event is not :requested)
+      expect record.contains(field) == event.is_recorded
     }
 
     expect not printed.contains(caller)
@@ -101,6 +106,8 @@ test "every kind of event is reported and recorded with no file's name or conten
       `{"event":"moved_out","item":"late","kind":"excerpt","calls":["a"],"case":4,"user":0}`,
       `{"event":"kept","item":"c","kind":"recording","calls":["c"],"user":0}`,
       `{"event":"referred","item":"b","kind":"recording","calls":["b"]}`,
+      `{"event":"requested","item":"a","kind":"recording","calls":["a"],"request":1,"user":0}`,
+      `{"event":"withdrawn","item":"a","kind":"recording","calls":["a"],"request":1,"user":0}`,
     ]
   })
 }

@@ -1,14 +1,19 @@
 // What a person should know, a line for each thing.
 import ./ledger { Ledger }
+import ./requests
 import ./rules { Doubt }
 
-pub fn lines(ledger: Ledger) -> List<Text> {
+pub fn lines(ledger: Ledger, now: Moment) -> List<Text> {
   var all = ledger.folders.map((id, name) => "folder {id}: {name}")
   for trouble in ledger.troubles { all.push("trouble: {trouble}") }
   for id in ledger.holds {
     all.push(
       if ledger.items.has(id) { "hold {id}" } else { "hold {id}: no such item has been seen" }
     )
+  }
+
+  for number, request in ledger.requests {
+    if request.progress is :open { all.push(requests.heading(number, request, now)) }
   }
 
   for id, item in ledger.items {

@@ -26,10 +26,9 @@ fn item_named(ledger: Ledger, id: Id) -> Item {
 
 fn not_waiting(id: Id) -> Refusal { Refusal { reason: "{id} isn't waiting for a decision" } }
 
-// It has no file to remove, so any that's described as it from now on has come too late.
 fn erase_unseen(edit ledger: Ledger, id: Id, by: Signature) {
   refuse_if_held(ledger, id)
-  ledger.items[id] = Item { kind: :recording, stage: :erased, is_presumed: true }
+  ledger.items[id] = Item.erased_unseen()
   ledger.note_decision(by, :deleted, id)
   ledger.condemn_orphans(by.at)
 }

@@ -31,6 +31,9 @@ pub data Item {
 
 pub Item is Bytes { removed = ["had_files"] }
 
+// An unseen call has no file to remove, so any that's described as it later has come too late.
+pub fn Item.erased_unseen() -> Item { Item { kind: :recording, stage: :erased, is_presumed: true } }
+
 pub fn Item.is_recording(self) -> Bool { @kind is :recording }
 pub fn Item.is_call(self) -> Bool { @is_recording() or @is_presumed }
 pub fn Item.is_condemned(self) -> Bool { @stage is :due | :approved | :erased }
@@ -87,6 +90,8 @@ pub data Subfolder { place: Place, identity: Identity? }
 pub data Request { calls: List<Id>, made_at: Moment, deadline: Moment, progress: Progress = :open }
 
 pub type Progress = open | withdrawn(at: Moment)
+
+pub fn Request.stands(self) -> Bool { @progress is not :withdrawn(_) }
 
 pub data Ledger {
   folders: Map<Text, Text> = Map(),  // each enrolled folder's id, and where it was last seen

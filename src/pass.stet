@@ -10,6 +10,7 @@ import ./leftovers
 import ./planning
 import ./quarantine
 import ./relics
+import ./requests
 import ./store { Store }
 import ./subfolders
 import ./survey { Survey }
@@ -114,6 +115,7 @@ pub fn run(store: Store, roots: Roots, take survey: Survey, grace: Duration) -> 
   }
 
   matches = tracking.track(edit turn.ledger, survey, grace)
+  requests.delete_calls(edit turn.ledger, survey, grace)
   plan = planning.plan(turn.ledger, matches, survey)
   spec planned = turn.ledger
   var troubles = troubles_in(turn.ledger, survey) + plan.troubles + relics.troubles(turn.ledger)
@@ -152,11 +154,15 @@ pub fn run(store: Store, roots: Roots, take survey: Survey, grace: Duration) -> 
 }
 
 fn next_deadline(ledger: Ledger, after: Moment, grace: Duration) -> Moment? {
-  deadlines = ledger.items.filter_map((_, item) => {
-    if item.stage is :missing(since) and after - since < grace { since + grace } else { none }
+  var starts = ledger.items.filter_map((_, item) => {
+    if item.stage is :missing(since) { since } else { none }
   })
 
-  deadlines.min()
+  for _, request in ledger.requests {
+    if request.progress is :open { starts.push(request.made_at) }
+  }
+
+  starts.filter(since => after - since < grace).min().map(since => since + grace)
 }
 
 fn troubles_in(ledger: Ledger, survey: Survey) -> List<Text> {

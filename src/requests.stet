@@ -1,8 +1,9 @@
 // A customer's request that some calls be erased, and the receipt that says how far it has got.
 import ./accounts
 import ./description { Id }
-import ./ledger { Ledger, Refusal, Request, pause }
+import ./ledger { Item, Ledger, Refusal, Request, pause }
 import ./record { Entry, Event, Signature }
+import ./survey { Survey }
 
 // Returns the new request's number.
 pub fn request(edit ledger: Ledger, calls: [Id], allowed: Duration, by: Signature) -> Int {
@@ -17,7 +18,7 @@ pub fn request(edit ledger: Ledger, calls: [Id], allowed: Duration, by: Signatur
 }
 
 pub fn withdraw(edit ledger: Ledger, number: Int, by: Signature) {
-  if request_numbered(ledger, number).progress is :withdrawn(_) {
+  if not request_numbered(ledger, number).stands() {
     fail Refusal { reason: "request {number} has already been withdrawn" }
   }
 
@@ -35,6 +36,48 @@ fn entries(ledger: Ledger, number: Int, event: Event, at: Moment, user: Int?) ->
     entry = ledger.entry(at, event, call)
     Entry { ..entry, kind: entry.kind else :recording, request: number, user }
   })
+}
+
+// Makes the deletion of each call final once its request has stood for the whole grace period. The
+// ledger has to be up to date with this survey.
+pub fn delete_calls(edit ledger: Ledger, survey: Survey, grace: Duration) {
+  if not ledger.is_covered_by(survey) { return }
+  calls = requested_for(grace, ledger, survey.started).filter(call => may_delete(call, ledger))
+  if calls.is_empty() { return }
+  for call in calls {
+    if ledger.items.has(call) {
+      // Where a missing recording used to be is no longer worth remembering.
+      if ledger.items[call].stage is :missing(_) { ledger.items[call].spots = [] }
+      ledger.items[call].stage = :due
+    } else {
+      ledger.items[call] = Item.erased_unseen()
+    }
+
+    ledger.note(survey.ended, :deleted, call)
+  }
+
+  ledger.condemn_orphans(survey.ended)
+}
+
+// Returns the calls of the requests that have stood for this long.
+fn requested_for(period: Duration, ledger: Ledger, now: Moment) -> List<Id> {
+  var calls = Set<Id>()
+  for _, request in ledger.requests {
+    if request.stands() and now - request.made_at >= period { calls.extend(request.calls) }
+  }
+
+  calls.keys()
+}
+
+// A call that has gone to a person may be elsewhere, and an unseen id may have turned out not to be
+// a call.
+fn may_delete(call: Id, ledger: Ledger) -> Bool {
+  is_waiting = match ledger.items.get(call) {
+    some(item) => item.is_recording() and item.stage is :live | :missing(_)
+    none => true
+  }
+
+  is_waiting and not ledger.is_held(call)
 }
 
 pub fn heading(number: Int, request: Request, now: Moment) -> Text {

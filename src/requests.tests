@@ -1,13 +1,25 @@
 import time
-import server/scenarios { checkpoint, wait }
+import server/scenarios { checkpoint, read_file, start_command, wait }
 import ./main
-import ./scenes { dmd, events, on_disk, pending, put, put_item, refused, states, try_dmd }
+import ./scenes {
+  account, delete, describe, files_in, move, dmd, events, on_disk, pending, put, put_item, refused,
+  states, try_dmd,
+}
 
 with scenarios
 
 const sweep_command = "sweep calls texts work --grace 1h"
 
 fn sweep() -> Text { events(dmd(sweep_command)) }
+
+fn later() -> Text {
+  wait(1h, jumps: 1)
+  sweep()
+}
+
+fn files() -> Text { ["calls", "texts", "work"].map(files_in).join(" ").trim() }
+
+const all_files = "1.wav 2.wav 1.txt 2.txt"
 
 fn now() -> Moment { Moment.from_ms(checkpoint().at) }
 
@@ -119,5 +131,130 @@ test "a receipt says when the last pass was incomplete" {
     expect printed_receipt(1).last() == "unchecked: erasure is paused"
     put("texts/odd.lineage.json", "This is trouble, but it pauses nothing.")
     expect try_dmd(sweep_command).exit_code == 3 and printed_receipt(1).size == 3
+  })
+}
+
+test "a requested call goes with its dependents once the grace period is over, wherever it is" {
+  with_two_calls(() => {
+    expect account("c1") == "c1 remains, t1 remains" and dmd("request c1") == "request 1\n"
+    wait(59m, jumps: 1)
+    expect sweep() == "" and files() == all_files
+    expect pending().map(timeless) == ["request 1: open until TIME"]
+    for end in ["", ".lineage.json"] { move("calls/1.wav{end}", "texts/old.wav{end}") }
+    wait(1m)
+    expect sweep() == "moved c1, deleted c1, erased c1, erased t1"
+    expect files() == "2.wav 2.txt"
+    for name in ["old.wav", "1.txt"] { expect read_file("texts/{name}.lineage.json") is none }
+    expect account("c1") == "c1 erased, t1 erased"
+  })
+}
+
+test "a withdrawn request deletes nothing, and doesn't save a call from another" {
+  with_two_calls(() => {
+    for command in ["request c1 c2", "request c2", "withdraw 1"] { _ = dmd(command) }
+    _ = later()
+    expect files() == "1.wav 1.txt"
+    expect printed_receipt(1)[0] == "request 1: withdrawn at TIME"
+  })
+}
+
+test "withdrawing a request doesn't call off a deletion that's already final" {
+  with_two_calls(() => {
+    for command in ["hold t1", "request c1"] { _ = dmd(command) }
+    expect later() == "deleted c1, erased c1"
+    for command in ["withdraw 1", "release t1"] { _ = dmd(command) }
+    expect sweep() == "erased t1"
+  })
+}
+
+test "a held call waits for its release, and being overdue is no trouble" {
+  with_two_calls(() => {
+    for command in ["hold c1", "request c1 --within 1s"] { _ = dmd(command) }
+    expect later() == "" and files() == all_files
+    expect pending().map(timeless) == ["hold c1", "request 1: overdue since TIME"]
+    expect account("c1") == "c1 held, t1 held"
+    _ = dmd("release c1")
+    expect sweep() == "deleted c1, erased c1, erased t1"
+  })
+}
+
+test "an item of several calls goes to a person, though the request names them all" {
+  with_two_calls(() => {
+    put_item("work/m", "m", ["t1", "t2"])
+    _ = sweep()
+    _ = dmd("request c1 c2")
+    expect later().starts_with("deleted c1, deleted c2, referred m, erased") and files() == "m"
+    expect states(dmd("receipt 1").lines()[1..])
+      == "c1 erased, m decide, t1 erased, c2 erased, m decide, t2 erased"
+  })
+}
+
+test "a request waits for a complete pass" {
+  with_two_calls(() => {
+    _ = dmd("request c1")
+    on_disk(disk => disk.rename("work", "away"))
+    wait(1h, jumps: 1)
+    expect try_dmd(sweep_command).stdout == ""
+    expect printed_receipt(1) == [
+      "request 1: open until TIME",
+      "c1 recording: remains",
+      "t1 transcript: remains",
+      "unchecked: erasure is paused",
+    ]
+    on_disk(disk => disk.rename("away", "work"))
+    expect files() == all_files and sweep() == "deleted c1, erased c1, erased t1"
+    expect printed_receipt(1).size == 3
+  })
+}
+
+test "a call that's then deleted by hand goes when the request's grace period ends" {
+  with_two_calls(() => {
+    _ = dmd("request c1")
+    wait(30m, jumps: 1)
+    delete("calls/1.wav")
+    expect sweep() == "missing c1"
+    wait(30m, jumps: 1)
+    expect sweep() == "deleted c1, erased t1" and account("c1") == "c1 deleted, t1 erased"
+  })
+}
+
+test "an unseen call is deleted too, and a dependent that has only just come is erased with it" {
+  with_two_calls(() => {
+    put_item("work/x", "x-text", ["x"])
+    _ = sweep()
+    _ = dmd("request x")
+    put_item("work/clip", "x-clip", ["x-text"])
+    expect later() == "deleted x, erased x-text, erased x-clip" and files() == all_files
+    put_item("calls/x.wav", "x")
+    expect sweep() == "reappeared x, quarantined x"
+  })
+}
+
+test "an unseen id that turns out to be part of another call isn't deleted" {
+  with_two_calls(() => {
+    put_item("work/clip", "clip", ["x"])
+    _ = sweep()
+    _ = dmd("request x")
+    put_item("work/x", "x", ["c2"])
+    expect later() == "" and files() == "{all_files} clip x"
+    expect states(dmd("receipt 1").lines()[1..]) == "x remains, clip remains"
+  })
+}
+
+test "the watcher wakes for a request, and a call that may be elsewhere waits for erase" {
+  with_two_calls(() => {
+    watcher = start_command("--state state watch calls texts work --grace 2s")
+    wait(2s)
+    move("calls/1.wav", "outside/1.wav")
+    move("texts/2.txt", "outside/2.txt")
+    wait(5s)
+    expect events(watcher.stdout()) == "referred c1, moved_out t2"
+    _ = dmd("request c1 c2")
+    wait(10s)
+    expect files() == "1.txt"
+    expect states(dmd("receipt 1").lines()[1..]) == "c1 decide, t1 remains, c2 erased, t2 moved_out"
+    _ = dmd("erase c1")
+    wait(3s)
+    expect account("c1") == "c1 deleted, t1 erased"
   })
 }

@@ -43,6 +43,18 @@ pub fn lines(ledger: Ledger, calls: [Id]) -> List<Line> {
   }))
 }
 
+// Returns the calls that are gone, and whose dependents are each gone or kept.
+pub fn settled(ledger: Ledger, calls: [Id]) -> Set<Id> {
+  if calls.is_empty() { return Set() }
+  (dependents, traces) = (dependents_of(ledger, calls), traces_in(ledger))
+  Set.of(calls.filter(call => {
+    is_gone(call, ledger, traces)
+      and dependents[call].all(
+        id => is_gone(id, ledger, traces) or is_kept_despite(id, call, ledger)
+      )
+  }))
+}
+
 fn dependents_of(ledger: Ledger, calls: [Id]) -> Map<Id, List<Id>> {
   var dependents = Map.of(calls, call => (call, List<Id>()))
   for id, item in ledger.items {

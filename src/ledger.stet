@@ -89,7 +89,7 @@ pub data Subfolder { place: Place, identity: Identity? }
 // A person's request that some calls be erased, with all that was made from them.
 pub data Request { calls: List<Id>, made_at: Moment, deadline: Moment, progress: Progress = :open }
 
-pub type Progress = open | withdrawn(at: Moment)
+pub type Progress = open | complete(at: Moment) | withdrawn(at: Moment)
 
 pub fn Request.stands(self) -> Bool { @progress is not :withdrawn(_) }
 

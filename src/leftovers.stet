@@ -5,7 +5,7 @@ import ./folders { Roots }
 import ./ledger { Ledger }
 import ./survey { Place, Survey }
 
-// It comes last in a pass, and asks the disk, since the pass may have removed what the survey saw.
+// It asks the disk, since the pass may have removed what the survey saw.
 pub fn note_descriptions(edit ledger: Ledger, roots: Roots, survey: Survey) {
   var found = ledger.lone_descriptions
   found.retain((place, _) => not survey.sidecars.has(place))

@@ -125,6 +125,12 @@ pub fn run(store: Store, roots: Roots, take survey: Survey, grace: Duration) -> 
   quarantine.begin_purges(edit turn.ledger, survey)
   begun = erasing.begin_erasures(edit turn.ledger, plan.removals)
 
+  // A crash mustn't leave a request complete in a ledger that shows what has come back.
+  if turn.ledger.requests.any((_, request) => request.progress is :complete(_)) {
+    leftovers.note_descriptions(edit turn.ledger, roots, survey)
+    requests.review(edit turn.ledger, false, survey.ended)
+  }
+
   // What's about to go is saved first, so that after a crash it's still finished and recognized.
   store.save(edit turn)
   editions.stamp_folders(edit turn.ledger, roots, edit troubles)
@@ -139,6 +145,7 @@ pub fn run(store: Store, roots: Roots, take survey: Survey, grace: Duration) -> 
   }
 
   leftovers.note_descriptions(edit turn.ledger, roots, survey)
+  requests.review(edit turn.ledger, turn.ledger.is_covered_by(survey), Clock.now())
   known = Set.of(turn.ledger.troubles)
   for trouble in troubles {
     if not known.has(trouble) { Log.line("dmd: {system.unquoted_line(trouble)}") }

@@ -21,6 +21,8 @@ pub table Event | is_recorded: Bool {
   released      | true
   requested     | true  // a person has asked for a call to be erased
   withdrawn     | true  // a person has ended that request
+  completed     | true  // all that a request covers is gone or kept
+  reopened      | true  // that's no longer so
 }
 
 pub data Entry {

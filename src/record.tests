@@ -50,7 +50,9 @@ fn run_every_event() -> Text {
   }
 
   delete(path_of("texts", "b"))
-  for command in ["sweep calls texts", "request a", "receipt 1", "account b", "withdraw 1"] {
+  for command in ["request x", "sweep calls texts"] { printed += dmd(command) }
+  write("texts", "stray", ["x"])
+  for command in ["sweep calls texts", "receipt 1", "account a", "account b", "withdraw 1"] {
     printed += dmd(command)
   }
 
@@ -105,9 +107,13 @@ test "every kind of event is reported and recorded with no file's name or conten
       `{"event":"moved_out","item":"note","kind":"excerpt","calls":["b"],"user":0}`,
       `{"event":"moved_out","item":"late","kind":"excerpt","calls":["a"],"case":4,"user":0}`,
       `{"event":"kept","item":"c","kind":"recording","calls":["c"],"user":0}`,
+      `{"event":"requested","item":"x","kind":"recording","calls":["x"],"request":1,"user":0}`,
       `{"event":"referred","item":"b","kind":"recording","calls":["b"]}`,
-      `{"event":"requested","item":"a","kind":"recording","calls":["a"],"request":1,"user":0}`,
-      `{"event":"withdrawn","item":"a","kind":"recording","calls":["a"],"request":1,"user":0}`,
+      `{"event":"completed","item":"x","kind":"recording","calls":["x"],"request":1}`,
+      `{"event":"reappeared","item":"stray","kind":"excerpt","calls":["x"]}`,
+      `{"event":"reopened","item":"x","kind":"recording","calls":["x"],"request":1}`,
+      `{"event":"quarantined","item":"stray","kind":"excerpt","calls":["x"],"case":5}`,
+      `{"event":"withdrawn","item":"x","kind":"recording","calls":["x"],"request":1,"user":0}`,
     ]
   })
 }

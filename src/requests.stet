@@ -80,10 +80,30 @@ fn may_delete(call: Id, ledger: Ledger) -> Bool {
   is_waiting and not ledger.is_held(call)
 }
 
+// Reopens each complete request that has something left. If `may_complete`, it also completes each
+// open one that has nothing.
+pub fn review(edit ledger: Ledger, may_complete: Bool, now: Moment) {
+  numbers = ledger.requests.keys().filter(number => match ledger.requests[number].progress {
+    :open => may_complete
+    :complete(_) => true
+    :withdrawn(_) => false
+  })
+
+  settled = accounts.settled(ledger, numbers.flat_map(number => ledger.requests[number].calls))
+  for number in numbers {
+    is_done = ledger.requests[number].calls.all(call => settled.has(call))
+    if is_done == (ledger.requests[number].progress is :complete(_)) { continue }
+    ledger.requests[number].progress = if is_done { :complete(at: now) } else { :open }
+    event: Event = if is_done { :completed } else { :reopened }
+    for entry in entries(ledger, number, event, now, none) { ledger.report(entry) }
+  }
+}
+
 pub fn heading(number: Int, request: Request, now: Moment) -> Text {
   match request.progress {
     :open if now < request.deadline => "request {number}: open until {request.deadline}"
     :open => "request {number}: overdue since {request.deadline}"
+    :complete(at) => "request {number}: complete at {at}"
     :withdrawn(at) => "request {number}: withdrawn at {at}"
   }
 }
@@ -92,6 +112,8 @@ pub fn receipt(ledger: Ledger, number: Int, now: Moment) -> List<Text> {
   request = request_numbered(ledger, number)
   lines = accounts.lines(ledger, request.calls)
   var all: List<Text> = [heading(number, request, now)]
+  kept = Set.of(lines.filter(line => line.state is :kept).map(line => line.id))
+  if request.progress is :complete(_) and not kept.is_empty() { all[0].add(", {kept.size} kept") }
   for line in lines { all.push(line.text()) }
   if ledger.is_paused() { all.push("unchecked: {pause}") }
   all

@@ -1,5 +1,7 @@
+import sim
+import tasks
 import time
-import server/scenarios { checkpoint, read_file, start_command, wait }
+import server/scenarios { checkpoint, power_loss, read_file, start_command, wait }
 import ./main
 import ./scenes {
   account, delete, describe, files_in, move, dmd, events, on_disk, pending, put, put_item, refused,
@@ -56,6 +58,8 @@ fn timeless(line: Str) -> Text {
 }
 
 fn printed_receipt(number: Int) -> List<Text> { dmd("receipt {number}").lines().map(timeless) }
+
+fn is_complete(number: Int) -> Bool { printed_receipt(number)[0].contains(": complete at ") }
 
 // The record's entries about requests, without their times.
 fn recorded() -> List<Text> {
@@ -142,10 +146,18 @@ test "a requested call goes with its dependents once the grace period is over, w
     expect pending().map(timeless) == ["request 1: open until TIME"]
     for end in ["", ".lineage.json"] { move("calls/1.wav{end}", "texts/old.wav{end}") }
     wait(1m)
-    expect sweep() == "moved c1, deleted c1, erased c1, erased t1"
+    expect sweep() == "moved c1, deleted c1, erased c1, erased t1, completed c1"
     expect files() == "2.wav 2.txt"
     for name in ["old.wav", "1.txt"] { expect read_file("texts/{name}.lineage.json") is none }
-    expect account("c1") == "c1 erased, t1 erased"
+    expect printed_receipt(1)
+      == ["request 1: complete at TIME", "c1 recording: erased", "t1 transcript: erased"]
+    expect pending() == []
+      and recorded() == [
+        `"event":"requested","item":"c1","kind":"recording","calls":["c1"],"request":1,"user":0}`,
+        `"event":"completed","item":"c1","kind":"recording","calls":["c1"],"request":1}`,
+      ]
+    receipt = dmd("receipt 1")
+    expect later() == "" and dmd("receipt 1") == receipt
   })
 }
 
@@ -153,7 +165,8 @@ test "a withdrawn request deletes nothing, and doesn't save a call from another"
   with_two_calls(() => {
     for command in ["request c1 c2", "request c2", "withdraw 1"] { _ = dmd(command) }
     _ = later()
-    expect files() == "1.wav 1.txt"
+    expect files() == "1.wav 1.txt" and printed_receipt(2)[0] == "request 2: complete at TIME"
+    expect try_dmd("withdraw 1").exit_code == 1
     expect printed_receipt(1)[0] == "request 1: withdrawn at TIME"
   })
 }
@@ -174,7 +187,7 @@ test "a held call waits for its release, and being overdue is no trouble" {
     expect pending().map(timeless) == ["hold c1", "request 1: overdue since TIME"]
     expect account("c1") == "c1 held, t1 held"
     _ = dmd("release c1")
-    expect sweep() == "deleted c1, erased c1, erased t1"
+    expect sweep() == "deleted c1, erased c1, erased t1, completed c1"
   })
 }
 
@@ -186,6 +199,11 @@ test "an item of several calls goes to a person, though the request names them a
     expect later().starts_with("deleted c1, deleted c2, referred m, erased") and files() == "m"
     expect states(dmd("receipt 1").lines()[1..])
       == "c1 erased, m decide, t1 erased, c2 erased, m decide, t2 erased"
+    expect printed_receipt(1)[0] == "request 1: open until TIME"
+    _ = dmd("keep m")
+    expect printed_receipt(1)[0] == "request 1: open until TIME"
+    expect sweep() == "completed c1, completed c2"
+    expect printed_receipt(1)[0] == "request 1: complete at TIME, 1 kept"
   })
 }
 
@@ -202,7 +220,7 @@ test "a request waits for a complete pass" {
       "unchecked: erasure is paused",
     ]
     on_disk(disk => disk.rename("away", "work"))
-    expect files() == all_files and sweep() == "deleted c1, erased c1, erased t1"
+    expect files() == all_files and sweep() == "deleted c1, erased c1, erased t1, completed c1"
     expect printed_receipt(1).size == 3
   })
 }
@@ -214,7 +232,8 @@ test "a call that's then deleted by hand goes when the request's grace period en
     delete("calls/1.wav")
     expect sweep() == "missing c1"
     wait(30m, jumps: 1)
-    expect sweep() == "deleted c1, erased t1" and account("c1") == "c1 deleted, t1 erased"
+    expect sweep() == "deleted c1, erased t1, completed c1"
+    expect account("c1") == "c1 deleted, t1 erased"
   })
 }
 
@@ -224,9 +243,10 @@ test "an unseen call is deleted too, and a dependent that has only just come is 
     _ = sweep()
     _ = dmd("request x")
     put_item("work/clip", "x-clip", ["x-text"])
-    expect later() == "deleted x, erased x-text, erased x-clip" and files() == all_files
+    expect later() == "deleted x, erased x-text, erased x-clip, completed x"
+    expect files() == all_files
     put_item("calls/x.wav", "x")
-    expect sweep() == "reappeared x, quarantined x"
+    expect sweep() == "reappeared x, reopened x, quarantined x"
   })
 }
 
@@ -255,6 +275,126 @@ test "the watcher wakes for a request, and a call that may be elsewhere waits fo
     expect states(dmd("receipt 1").lines()[1..]) == "c1 decide, t1 remains, c2 erased, t2 moved_out"
     _ = dmd("erase c1")
     wait(3s)
-    expect account("c1") == "c1 deleted, t1 erased"
+    expect account("c1") == "c1 deleted, t1 erased" and is_complete(1)
+  })
+}
+
+fn with_request_complete(scene: fn()) {
+  with_two_calls(() => {
+    _ = dmd("request c1")
+    _ = later()
+    expect is_complete(1)
+    scene()
+  })
+}
+
+fn restore_description() {
+  put_transcript(1)
+  delete("texts/1.txt")
+}
+
+test "a restore reopens a request with its old deadline, until all of it has gone again" {
+  with_two_calls(() => {
+    _ = dmd("request c1")
+    open = pending()[0]
+    _ = later()
+    put_item("calls/1.wav", "c1")
+    expect sweep() == "reappeared c1, reopened c1, quarantined c1"
+    expect dmd("receipt 1") == "{open}\nc1 recording: quarantined\nt1 transcript: erased\n"
+    _ = dmd("purge 1")
+    expect sweep() == "purged c1, completed c1" and account("c1") == "c1 purged, t1 erased"
+    restore_description()
+    expect sweep() == "reopened c1"
+    expect dmd("receipt 1") == "{open}\nc1 recording: purged\nt1 transcript: leftover\n"
+    delete("texts/1.txt.lineage.json")
+    expect sweep() == "completed c1" and is_complete(1)
+  })
+}
+
+test "an incomplete pass reopens a request, and can't complete one" {
+  with_request_complete(() => {
+    put_item("texts/late", "late", ["t1"])
+    expect events(try_dmd("sweep calls texts").stdout).contains("reopened c1")
+    _ = dmd("purge 1")
+    expect events(try_dmd("sweep calls texts").stdout) == "purged late" and not is_complete(1)
+    expect sweep() == "completed c1"
+  })
+}
+
+test "a complete request can be withdrawn, and is then never reopened" {
+  with_request_complete(() => {
+    _ = dmd("withdraw 1")
+    put_transcript(1)
+    expect sweep() == "reappeared t1, quarantined t1"
+    expect printed_receipt(1)[0] == "request 1: withdrawn at TIME"
+  })
+}
+
+test "a request for a call that has already gone is complete after the next pass" {
+  with_request_complete(() => {
+    _ = dmd("request c1")
+    expect not is_complete(2) and sweep() == "completed c1" and is_complete(2)
+  })
+}
+
+test "whatever fails, a requested call is erased, and its request is completed once" {
+  set_time_limit(120s)
+  with_two_calls(() => {
+    _ = dmd("request c1")
+    wait(1h, jumps: 1)
+    _ = simulate(() => try_dmd(sweep_command))
+    power_loss()
+    if is_complete(1) { expect files() == "2.wav 2.txt" }
+    wait(24h * 400, jumps: 1)  // The clock may have been set back.
+    _ = sweep()
+    expect files() == "2.wav 2.txt"
+
+    // A file whose removal failed goes in the next pass, so the erasures may come in either order.
+    erasures = events(dmd("record")).replace("erased t1, erased c1", "erased c1, erased t1")
+    expect erasures == "requested c1, deleted c1, erased c1, erased t1, completed c1"
+  })
+}
+
+test "whatever fails, a request isn't complete once anything is known to have come back" {
+  set_time_limit(120s)
+  with_request_complete(() => {
+    if each(false, true) { put_transcript(1) } else { describe("work/late", "late", ["t1"]) }
+    _ = simulate(() => try_dmd(sweep_command))
+
+    // A fault may have made the pass incomplete.
+    receipt = "{dmd("receipt 1").trim_suffix("unchecked: erasure is paused\n")}"
+    shown = states(receipt.lines()[1..])
+    if receipt.starts_with("request 1: complete") {
+      expect shown == "c1 erased, t1 erased"
+    } else {
+      expect shown is "c1 erased, t1 quarantined" | "c1 erased, late leftover, t1 erased"
+    }
+
+    _ = sweep()
+    expect events(dmd("record")).count("reopened") == 1 and not is_complete(1)
+  })
+}
+
+test "requests that race each get their own number, and a withdrawal that races is kept" {
+  with_two_calls(() => {
+    _ = dmd("request c1")
+    wait(1h, jumps: 1)
+    (_, first, second, when_withdrawn) = simulate(
+      only: [],
+      () => tasks.all(
+        () => sweep(),
+        () => dmd("request c2"),
+        () => dmd("request c2"),
+        () => {
+          wait(10ms * Sim.below(10))
+          _ = dmd("withdraw 1")
+          files()
+        },
+      ),
+    )
+
+    expect [first, second].sorted() == ["request 2\n", "request 3\n"]
+    expect sweep() == "" and files() == when_withdrawn
+    expect printed_receipt(1)[0] == "request 1: withdrawn at TIME"
   })
 }

@@ -20,6 +20,10 @@ fn refuse_if_held(ledger: Ledger, id: Id) {
   if ledger.is_held(id) { fail Refusal { reason: "{id} is covered by a hold" } }
 }
 
+fn refuse_if_requested(ledger: Ledger, id: Id) {
+  if ledger.requested_calls().has(id) { fail Refusal { reason: "a request names {id}" } }
+}
+
 fn item_named(ledger: Ledger, id: Id) -> Item {
   ledger.items.get(id) else fail Refusal { reason: "no item {id} has been seen" }
 }
@@ -86,6 +90,7 @@ pub fn keep(edit ledger: Ledger, id: Id, by: Signature) {
   claim ledger.dooms_nothing_since(old ledger) and ledger.has_lineage_of(old ledger)
 
   item = item_named(ledger, id)
+  refuse_if_requested(ledger, id)
   had_relics = relics.accept(edit ledger, id)
   match item.stage {
     :unclear(:came_back | :emptied) => {}
@@ -121,11 +126,9 @@ pub fn purge(edit ledger: Ledger, number: Int, by: Signature) {
 }
 
 pub fn reinstate(edit ledger: Ledger, number: Int, by: Signature) {
-  ledger.cases[number] = Case {
-    ..case_numbered(ledger, number),
-    step: :put_back,
-    decided_by: by.user,
-  }
+  case = case_numbered(ledger, number)
+  for id in case.items { refuse_if_requested(ledger, id) }
+  ledger.cases[number] = Case { ..case, step: :put_back, decided_by: by.user }
 }
 
 // Gives up on a folder, so that erasure can go on without it. Its recordings weren't deleted.

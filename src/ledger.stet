@@ -482,6 +482,11 @@ pub fn Ledger.returning(self) -> Set<Id> {
   Set.of(@cases.values().filter(case => case.step is :put_back).flat_map(case => case.items))
 }
 
+// The calls that a request names, unless it has been withdrawn.
+pub fn Ledger.requested_calls(self) -> Set<Id> {
+  Set.of(@requests.values().filter(request => request.stands()).flat_map(request => request.calls))
+}
+
 pub fn Ledger.name_of(self, place: Place) -> Text { "{@folders[place.folder]}/{place.path}" }
 
 pub fn Ledger.entry(self, at: Moment, event: Event, id: Id) -> Entry {

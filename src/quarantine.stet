@@ -85,6 +85,7 @@ pub fn work_cases(
 
   chosen = Map.of(files, file => (file.place, file.owners))
   held = ledger.held_cases()
+  requested = ledger.requested_calls()
   var done = List<Case>()
   for number, case in copy ledger.cases {
     if not survey.folders.has(case.place.folder) { continue }
@@ -106,7 +107,8 @@ pub fn work_cases(
           purge(case, is_in_cell, roots, survey)
           done.push(case)
         }
-        :put_back => {
+        // A request may have come since the decision. A file that's back already is past stopping.
+        :put_back => if not (is_in_cell and case.items.any(id => requested.has(id))) {
           put_back(case, is_in_cell, roots, survey)
           done.push(case)
         }

@@ -273,6 +273,7 @@ test "the watcher wakes for a request, and a call that may be elsewhere waits fo
     wait(10s)
     expect files() == "1.txt"
     expect states(dmd("receipt 1").lines()[1..]) == "c1 decide, t1 remains, c2 erased, t2 moved_out"
+    expect try_dmd("keep c1") == refused("a request names c1")
     _ = dmd("erase c1")
     wait(3s)
     expect account("c1") == "c1 deleted, t1 erased" and is_complete(1)
@@ -301,6 +302,7 @@ test "a restore reopens a request with its old deadline, until all of it has gon
     put_item("calls/1.wav", "c1")
     expect sweep() == "reappeared c1, reopened c1, quarantined c1"
     expect dmd("receipt 1") == "{open}\nc1 recording: quarantined\nt1 transcript: erased\n"
+    expect try_dmd("reinstate 1") == refused("a request names c1")
     _ = dmd("purge 1")
     expect sweep() == "purged c1, completed c1" and account("c1") == "c1 purged, t1 erased"
     restore_description()
@@ -396,5 +398,41 @@ test "requests that race each get their own number, and a withdrawal that races 
     expect [first, second].sorted() == ["request 2\n", "request 3\n"]
     expect sweep() == "" and files() == when_withdrawn
     expect printed_receipt(1)[0] == "request 1: withdrawn at TIME"
+  })
+}
+
+test "a call can be kept again only once every request for it has been withdrawn" {
+  with_two_calls(() => {
+    put("calls/1.wav", "")
+    expect sweep() == "referred c1"
+    for command in ["request c1", "request c2 c1", "withdraw 1"] { _ = dmd(command) }
+    expect try_dmd("keep c1") == refused("a request names c1")
+    _ = dmd("withdraw 2")
+    expect events(dmd("keep c1")) == "kept c1"
+  })
+}
+
+test "a requested call's dependent can be reinstated, and then counts as kept" {
+  with_request_complete(() => {
+    put_transcript(1)
+    _ = sweep()
+    _ = dmd("reinstate 1")
+    expect sweep() == "reinstated t1, completed c1"
+    expect printed_receipt(1)
+      == ["request 1: complete at TIME, 1 kept", "c1 recording: erased", "t1 transcript: kept"]
+  })
+}
+
+test "a reinstatement that a request overtakes waits for a purge or a withdrawal" {
+  with_request_complete(() => {
+    put_item("calls/1.wav", "c1")
+    _ = sweep()
+    for command in ["withdraw 1", "reinstate 1", "request c1"] { _ = dmd(command) }
+    expect later() == "" and account("c1") == "c1 quarantined, t1 erased"
+    expect pending()[1] == "case 1: c1 can't be reinstated while it's requested"
+    (command, outcome) =
+      each(("purge 1", "purged c1, completed c1"), ("withdraw 2", "reinstated c1"))
+    _ = dmd(command)
+    expect sweep() == outcome
   })
 }

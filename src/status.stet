@@ -53,12 +53,15 @@ pub fn lines(ledger: Ledger, now: Moment) -> List<Text> {
     all.push("unseen {id}: files derive from it, but nothing describes it")
   }
 
+  requested = ledger.requested_calls()
   for case in ledger.cases.values().sorted_by(case => case.number) {
     step = match case.step {
       :take_in => "is to be quarantined"
       :wait if case.is_lost => "has gone from quarantine"
       :wait => "is in quarantine"
       :purge => "is to be purged"
+      :put_back if case.items.any(id => requested.has(id)) =>
+        "can't be reinstated while it's requested"
       :put_back => "is to be reinstated"
     }
 

@@ -47,9 +47,13 @@ fn as_new_version(file: Match, ledger: Ledger) -> Relic? {
   if file.basis is not :described { return none }
   (holder, fingerprint) = (file.owners[0], try file.contents.fingerprint)
   item = ledger.items[holder]
-  if item.fingerprints.is_empty() or item.fingerprints.has(fingerprint) { return none }
+  if not is_new_to(item, fingerprint) { return none }
   if is_erased(item) or not ledger.is_kept(holder) { return none }
   Relic { fingerprint, holder, items: [] }
+}
+
+fn is_new_to(item: Item, fingerprint: Fingerprint) -> Bool {
+  not item.fingerprints.is_empty() and not item.fingerprints.has(fingerprint)
 }
 
 // An item counts as erased once its files have begun to go, since a case can keep it due for
@@ -75,9 +79,25 @@ fn erased_owners(ledger: Ledger, wanted: [Fingerprint]) -> Map<Fingerprint, List
   Map.of_pairs(owners.map((fingerprint, ids) => (fingerprint, ids.keys())))
 }
 
-// Returns contents that are in an item's file, and that nobody has accepted as that item's own.
+// Returns contents that are in an item's file or case, and that haven't been accepted as its own.
+// They aren't a relic while the file is open, or in the pass that erases their own item.
 pub fn unanswered(ledger: Ledger) -> Set<Fingerprint> {
-  Set.of(ledger.relics.map((_, relic) => relic.fingerprint))
+  var found = Set.of(ledger.relics.map((_, relic) => relic.fingerprint))
+  for _, item in ledger.items {
+    // A lost recording's spots are only where it used to be.
+    if item.stage is :missing(_) | :unclear(:moved_away | :copy_remains) { continue }
+    for spot in item.spots {
+      fingerprint = spot.contents.fingerprint else continue
+      if is_new_to(item, fingerprint) { _ = found.add(fingerprint) }
+    }
+  }
+
+  for _, case in ledger.cases {
+    fingerprint = case.contents?.fingerprint else continue
+    if case.items.all(id => is_new_to(ledger.items[id], fingerprint)) { _ = found.add(fingerprint) }
+  }
+
+  found
 }
 
 // A pass reports each item once, however many of its files have come back.

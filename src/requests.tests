@@ -4,8 +4,8 @@ import time
 import server/scenarios { checkpoint, power_loss, read_file, start_command, wait }
 import ./main
 import ./scenes {
-  account, delete, describe, files_in, move, dmd, events, on_disk, pending, put, put_item, refused,
-  states, try_dmd,
+  overwrite, while_open, account, delete, describe, files_in, move, dmd, events, on_disk, pending,
+  put, put_item, refused, states, try_dmd,
 }
 
 with scenarios
@@ -434,5 +434,40 @@ test "a reinstatement that a request overtakes waits for a purge or a withdrawal
       each(("purge 1", "purged c1, completed c1"), ("withdraw 2", "reinstated c1"))
     _ = dmd(command)
     expect sweep() == outcome
+  })
+}
+
+test "a request isn't completed while a dependent's file is under a living item's name" {
+  with_two_calls(() => {
+    _ = dmd("request c1")
+    move("texts/1.txt", "texts/2.txt")
+    expect later() == "deleted c1, erased c1, not_found t1"
+    expect account("c1") == "c1 erased, t1 remains"
+    expect events(try_dmd(sweep_command).stdout) == "reappeared t1"
+    _ = dmd("keep t2")
+    expect sweep() == "completed c1"
+  })
+}
+
+test "nor while that file is in quarantine as another call's" {
+  with_request_complete(() => {
+    restore_description()
+    move("texts/2.txt", "texts/1.txt")
+    _ = dmd("request c2")
+    _ = try_dmd(sweep_command)
+    expect later().ends_with("quarantined t1, erased c2, not_found t2")
+    expect account("c2") == "c2 erased, t2 remains"
+    _ = dmd("purge 1")
+    expect sweep() == "purged t1, completed c1, completed c2"
+  })
+}
+
+test "erased contents in a living file reopen a request even while it's open, until they go" {
+  with_request_complete(() => {
+    overwrite("calls/2.wav", "the words of c1")
+    while_open("calls/2.wav", () => { expect sweep() == "reopened c1" })
+    expect events(try_dmd(sweep_command).stdout) == "reappeared c1"
+    delete("calls/2.wav")
+    expect sweep() == "missing c2, completed c1"
   })
 }

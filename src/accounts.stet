@@ -3,6 +3,7 @@
 import ./description { Id, Kind }
 import ./ledger { Ledger, Refusal }
 import ./relics
+import ./survey { Fingerprint }
 
 // The first five are for an item that's gone.
 pub type State =
@@ -87,7 +88,44 @@ fn traces_in(ledger: Ledger) -> Map<Id, Trace> {
     for id in case.items { traces[id] = :case }
   }
 
+  trace_imports(edit traces, ledger)
   traces
+}
+
+// A restore may import an erased recording under a new id. What's left of that one, or of its
+// dependents, is also left of the call whose contents it has.
+fn trace_imports(edit traces: Map<Id, Trace>, ledger: Ledger) {
+  if traces.is_empty() { return }
+  var deleted = Set<Id>()
+  for entry in ledger.record {
+    if entry.event is :deleted { _ = deleted.add(entry.item) }
+  }
+
+  var imported = Map<Fingerprint, Trace>()
+  for id, trace in traces {
+    for call in ledger.ancestry(id) {
+      item = ledger.items.get(call) else continue
+
+      // Only an import is an erased recording that was never deleted.
+      is_import = item.is_recording() and item.stage is :erased and not deleted.has(call)
+      if not is_import or is_kept_despite(id, call, ledger) { continue }
+      for version in item.fingerprints + item.spots.filter_map(spot => spot.contents.fingerprint) {
+        add_trace(edit imported, version, trace)
+      }
+    }
+  }
+
+  for call in deleted {
+    if ledger.items[call].stage is not :erased { continue }
+    for version in ledger.items[call].fingerprints {
+      add_trace(edit traces, call, imported.get(version) else continue)
+    }
+  }
+}
+
+fn add_trace<K: Key + Copy + Owned>(edit traces: Map<K, Trace>, take key: K, trace: Trace) {
+  edit known = traces.get_or_insert(key, trace)
+  if Int(trace) > Int(known) { known = trace }
 }
 
 fn is_gone(id: Id, ledger: Ledger, traces: Map<Id, Trace>) -> Bool {

@@ -471,3 +471,30 @@ test "erased contents in a living file reopen a request even while it's open, un
     expect sweep() == "missing c2, completed c1"
   })
 }
+
+test "a call that's restored under a new id reopens its request, until that's purged or kept" {
+  with_request_complete(() => {
+    put("calls/9.wav", "the words of c1")
+    describe("calls/9.wav", "c9")
+    put_transcript(9)
+    expect sweep() == "reappeared c9, reappeared t9, reopened c1, quarantined c9, quarantined t9"
+    _ = dmd("purge 1")
+    expect sweep() == "purged c9" and account("c1") == "c1 quarantined, t1 erased"
+    expect account("c9") == "c9 purged, t9 quarantined"
+    (command, event) = each(("purge", "purged"), ("reinstate", "reinstated"))
+    _ = dmd("{command} 2")
+    expect sweep() == "{event} t9, completed c1"
+  })
+}
+
+test "another call that always had the same contents has an account of its own" {
+  with_two_calls(() => {
+    put("calls/2.wav", "the words of c1")
+    for command in ["request c1", "request c2"] { _ = dmd(command) }
+    _ = sweep()
+    _ = later()
+    put("calls/2.wav", "the words of c1")
+    describe("calls/2.wav", "c2")
+    expect sweep() == "reappeared c2, reopened c2, quarantined c2" and is_complete(1)
+  })
+}

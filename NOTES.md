@@ -132,3 +132,4 @@
   came too late and only ever had a description is an example.
 - Erased contents in a living item's file keep their item from being gone even before they're
   reported, as when that file is still open for writing.
+- An erased item's description is a `leftover` until a pass has read the file beside it.

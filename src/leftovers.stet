@@ -26,10 +26,12 @@ pub fn note_descriptions(edit ledger: Ledger, roots: Roots, survey: Survey) {
 
 fn is_erased(id: Id, ledger: Ledger) -> Bool { ledger.items[id].stage is :erased }
 
-// One that can't be looked at is taken to be as it was last seen.
+// One that can't be looked at is taken to be as it was last seen. A file that the survey didn't
+// see doesn't count yet, or the ledger would have neither it nor its description.
 fn may_be_alone(place: Place, roots: Roots, survey: Survey) -> Bool {
   if not survey.folders.has(place.folder) { return true }
-  (roots.has_file(place.sidecar()) and not roots.has_file(place)) catch _ {
-    not survey.files.has(place)
+  was_alone = not survey.files.has(place)
+  (roots.has_file(place.sidecar()) and (was_alone or not roots.has_file(place))) catch _ {
+    was_alone
   }
 }

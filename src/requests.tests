@@ -1,7 +1,7 @@
 import sim
 import tasks
 import time
-import server/scenarios { checkpoint, power_loss, read_file, start_command, wait }
+import server/scenarios { checkpoint, main_host, power_loss, read_file, start_command, wait }
 import ./main
 import ./scenes {
   overwrite, while_open, account, delete, describe, files_in, move, dmd, events, on_disk, pending,
@@ -363,11 +363,12 @@ test "whatever fails, a request isn't complete once anything is known to have co
     if each(false, true) { put_transcript(1) } else { describe("work/late", "late", ["t1"]) }
     _ = simulate(() => try_dmd(sweep_command))
 
-    // A fault may have made the pass incomplete.
-    receipt = "{dmd("receipt 1").trim_suffix("unchecked: erasure is paused\n")}"
-    shown = states(receipt.lines()[1..])
+    receipt = dmd("receipt 1")
+    shown = states(receipt.trim_suffix("unchecked: erasure is paused\n").lines()[1..])
     if receipt.starts_with("request 1: complete") {
       expect shown == "c1 erased, t1 erased"
+    } else if shown == "c1 erased, t1 leftover" {
+      expect read_file("texts/1.txt") is not none  // A fault hid it, but not its description.
     } else {
       expect shown is "c1 erased, t1 quarantined" | "c1 erased, late leftover, t1 erased"
     }
@@ -496,5 +497,29 @@ test "another call that always had the same contents has an account of its own" 
     put("calls/2.wav", "the words of c1")
     describe("calls/2.wav", "c2")
     expect sweep() == "reappeared c2, reopened c2, quarantined c2" and is_complete(1)
+  })
+}
+
+test "a slow job's description reopens a request, whenever in the pass its file is written" {
+  set_time_limit(120s)
+  with_request_complete(() => {
+    restore_description()
+    (_, written) = sim.pause_at_file_operation(
+      1 + 2 * each(0..69),
+      5s,
+      () => try_dmd(sweep_command),
+      _ => put("texts/1.txt", "a slow job's output"),
+    )
+
+    expect written is not none
+    expect not is_complete(1) and not events(dmd("record")).contains("reopened c1, completed")
+  })
+}
+
+test "so does one whose file can't be read" {
+  with_request_complete(() => {
+    put_transcript(1)
+    main_host().edit_disk(disk => disk.denied = ["texts/1.txt"])
+    expect events(try_dmd(sweep_command).stdout) == "reopened c1"
   })
 }

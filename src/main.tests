@@ -1,7 +1,9 @@
 // Compares the whole program with a plain model of the spec, over generated lineages and histories.
 import json
 import server/scenarios { count_files_containing, read_file, wait }
-import ./scenes { back_up, delete, describe, dmd, move, on_disk, pending, put, swap_in, try_dmd }
+import ./scenes {
+  back_up, delete, describe, dmd, events, move, on_disk, pending, put, swap_in, try_dmd,
+}
 
 with scenarios
 
@@ -41,6 +43,8 @@ type Action =
   | purge
   | reinstate
   | retire_archive
+  | request(with_second_call: Bool)
+  | withdraw
 
 // `pick` chooses among the things that the action suits. No sweep follows a hurried step.
 data Step { action: Action, pick: u8, is_hurried: Bool }
@@ -71,9 +75,17 @@ data Modeled {
 type Decision = wait | purge | reinstate
 data Case { thing: Thing, found_at: Text, decision: Decision = :wait }
 
+data Request {
+  calls: List<Thing>,
+  has_waited: Bool = false,  // for a whole grace period
+  is_complete: Bool = false,
+  is_withdrawn: Bool = false,
+}
+
 data World {
   things: Map<Thing, Modeled>,
   cases: List<Case> = [],
+  requests: List<Request> = [],
   has_outage: Bool = false,
   suspect_folders: List<Text> = [],  // away or replaced since the last complete sweep
   names_used: Int = 0,
@@ -117,6 +129,10 @@ fn World.is_returning(self, thing: Thing) -> Bool {
   @cases.any(case => case.thing == thing and case.decision is :reinstate)
 }
 
+fn World.is_requested(self, thing: Thing) -> Bool {
+  @requests.any(request => not request.is_withdrawn and request.calls.has(thing))
+}
+
 // The model follows one file of each thing, apart from those in cases.
 fn World.may_get_file(self, thing: Thing) -> Bool {
   @things[thing].path is none and not @is_returning(thing)
@@ -144,6 +160,7 @@ fn World.act(edit self, step: Step) {
   match step.action {
     :wait_out_grace => {
       wait(1h, jumps: 1)
+      for edit request in @requests { request.has_waited = true }
       for thing in Thing.all {
         if @things[thing].fate is :in_grace { @things[thing].fate = :past_grace }
       }
@@ -187,6 +204,12 @@ fn World.act(edit self, step: Step) {
     :purge => @decide_case(step.pick, :purge)
     :reinstate => @decide_case(step.pick, :reinstate)
     :retire_archive => @retire_archive()
+    :request(with_second_call) => @request(step.pick, with_second_call)
+    :withdraw => if not @requests.is_empty() {
+      at = step.pick % @requests.size
+      expect (try_dmd("withdraw {at + 1}").exit_code == 1) == @requests[at].is_withdrawn
+      @requests[at].is_withdrawn = true
+    }
   }
 }
 
@@ -203,6 +226,18 @@ fn World.command(self, verb: Str, pick: u8, suits: fn(Thing) -> Bool) -> Thing? 
 
 fn World.is_named(self, source: Thing) -> Bool {
   @things.any((_, modeled) => modeled.fate is not :unknown and modeled.sources.has(source))
+}
+
+fn World.has_account(self, thing: Thing) -> Bool {
+  thing.is_call() and (@things[thing].fate is not :unknown or @is_named(thing))
+}
+
+fn World.request(edit self, pick: u8, with_second_call: Bool) {
+  verb = if with_second_call { "request b" } else { "request" }
+  call = @command(verb, pick, each => @has_account(each)) else return
+  @requests.push(Request {
+    calls: if with_second_call and call != :b { [:b, call] } else { [call] },
+  })
 }
 
 fn World.erase(edit self, pick: u8) {
@@ -229,7 +264,7 @@ fn World.erase(edit self, pick: u8) {
 
 fn World.keep(edit self, pick: u8) {
   thing = @command("keep", pick, each => match @things[each].fate {
-    :referred | :came_back => true
+    :referred | :came_back => not @is_requested(each)
     :doomed | :approved => @calls_of(each).size > 1
     :unknown | :alive | :in_grace | :past_grace | :erased => false
   }) else return
@@ -244,7 +279,7 @@ fn World.decide_case(edit self, pick: u8, decision: Decision) {
   Case { thing, found_at, .. } = @cases[at]
   if decision is :reinstate and not @may_get_file(thing) { return }
   exit_code = try_dmd("{decision.name} {number_of_case(found_at)}").exit_code
-  if decision is :purge and @is_held(thing) {
+  if (decision is :purge and @is_held(thing)) or (decision is :reinstate and @is_requested(thing)) {
     expect exit_code == 1
   } else {
     expect exit_code == 0
@@ -335,8 +370,26 @@ fn World.survey(edit self) {
     }
   }
 
-  if not @has_outage { @suspect_folders = [] }
+  if not @has_outage {
+    @suspect_folders = []
+    @delete_requested_calls()
+  }
+
   @doom_dependents()
+}
+
+fn World.delete_requested_calls(edit self) {
+  ripe = @requests.filter(request => request.has_waited and not request.is_withdrawn)
+  for call in ripe.flat_map(request => request.calls) {
+    if @is_held(call) { continue }
+    edit modeled = @things[call]
+    match modeled.fate {
+      :unknown => modeled.fate = :erased
+      :alive => modeled.fate = :doomed
+      :in_grace | :past_grace => (modeled.fate, modeled.seen_at) = (:doomed, [])
+      :referred | :came_back | :doomed | :approved | :erased => {}
+    }
+  }
 }
 
 fn World.may_go(self, thing: Thing) -> Bool {
@@ -360,7 +413,7 @@ fn World.is_ready(self, case: Case) -> Bool {
   @is_in_sight(case.found_at) and match case.decision {
     :wait => false
     :purge => not @is_held(case.thing)
-    :reinstate => true
+    :reinstate => not @is_requested(case.thing)
   }
 }
 
@@ -403,8 +456,75 @@ fn World.sweep(edit self) {
   }
 
   @find_leftovers()
+  for at, request in copy @requests {
+    is_done = request.calls.all(call => {
+      @account_of(call).all(thing => @state_of(thing, call) is "gone" | "kept")
+    })
+
+    @requests[at].is_complete = is_done and (request.is_complete or not @has_outage)
+  }
+
   @expect_files()
   @expect_status()
+  @expect_receipts()
+}
+
+fn World.account_of(self, call: Thing) -> List<Thing> {
+  dependents = Thing.all.filter(each => each != call and @lineage_of(each).has(call))
+  [call] + dependents.sorted_by(each => each.name)
+}
+
+fn World.state_of(self, thing: Thing, call: Thing) -> Str {
+  Modeled { fate, seen_at, kept_despite, .. } = @things[thing]
+  has_case = @cases.any(case => case.thing == thing)
+  is_over = fate is :erased and seen_at.is_empty() and not has_case
+  if is_over and not @leftovers.values().has(thing) { return "gone" }
+  if kept_despite.has(call) and fate is not :erased { return "kept" }
+  if @is_held(thing) { return "held" }
+  if @status_of(thing) == "decide" { return "decide" }
+  if has_case { "quarantined" } else if is_over { "leftover" } else { "remains" }
+}
+
+// The word for a thing that's gone, given the record's events.
+fn last_word(thing: Thing, recorded: Str) -> Text {
+  said = recorded.split_text(", ").filter_map(each => each.strip_suffix(" {thing.name}"))
+  last =
+    said.last_where(word => word is "deleted" | "erased" | "purged" | "not_found") else "not_found"
+  if last == "not_found" and said.has("moved_out") { "moved_out" } else { last }
+}
+
+fn World.expect_receipts(self) {
+  if @requests.is_empty() { return }
+  recorded = events(dmd("record"))
+  for at, request in @requests {
+    var expected = List<Text>(), kept = Set<Thing>()
+    for call in request.calls {
+      for thing in @account_of(call) {
+        state = @state_of(thing, call)
+        if state == "kept" { _ = kept.add(thing) }
+        word: Text = if state == "gone" { last_word(thing, recorded) } else { state }
+        expected.push(
+          "{thing.name} {if thing.is_call() { "recording" } else { "excerpt" }}: {word}"
+        )
+      }
+    }
+
+    if @has_outage { expected.push("unchecked: erasure is paused") }
+    receipt = dmd("receipt {at + 1}")
+    expect receipt.lines()[1..].join("\n") == expected.join("\n")
+    heading = receipt.lines()[0]
+    progress = if request.is_withdrawn {
+      "withdrawn"
+    } else if request.is_complete {
+      "complete"
+    } else {
+      "open"
+    }
+
+    expect heading.starts_with("request {at + 1}: {progress} ")
+    expect heading.cut(',').1
+      == if progress == "complete" and not kept.is_empty() { " {kept.size} kept" } else { none }
+  }
 }
 
 // Looks on the disk for the descriptions of erased things that have neither a file nor a case.
@@ -454,6 +574,10 @@ fn World.expect_status(self) {
   for thing, modeled in @things {
     if modeled.has_hold { expected.push("hold {thing.name}") }
     if @status_of(thing) is some(word) { expected.push("{word} {thing.name}") }
+  }
+
+  for at, request in @requests {
+    if not request.is_complete and not request.is_withdrawn { expected.push("request {at + 1}") }
   }
 
   for path, thing in @leftovers {

@@ -1,7 +1,7 @@
 // Says what has become of a call, and of each thing that was made from it. An account has no field
 // that could hold a file's name or contents.
 import ./description { Id, Kind }
-import ./ledger { Ledger, Refusal }
+import ./ledger { Ledger, Refusal, derives_from_nothing_else }
 import ./relics
 import ./survey { Fingerprint }
 
@@ -46,21 +46,55 @@ pub fn lines(ledger: Ledger, calls: [Id]) -> List<Line> {
 
 // Returns the calls that are gone, and whose dependents are each gone or kept.
 pub fn settled(ledger: Ledger, calls: [Id]) -> Set<Id> {
+  claim every call in result { ledger.is_rid_of(call) }
+
   if calls.is_empty() { return Set() }
   (dependents, traces) = (dependents_of(ledger, calls), traces_in(ledger))
-  Set.of(calls.filter(call => {
-    is_gone(call, ledger, traces)
-      and dependents[call].all(
-        id => is_gone(id, ledger, traces) or is_kept_despite(id, call, ledger)
-      )
-  }))
+  var found = Set<Id>()
+  for call in calls {
+    if not is_gone(call, ledger, traces) { continue }
+    if dependents[call].all(
+      id => is_gone(id, ledger, traces) or is_kept_despite(id, call, ledger)
+    ) {
+      prove ledger.is_rid_of(call)
+      _ = found.add(call)
+    }
+  }
+
+  found
 }
 
 fn dependents_of(ledger: Ledger, calls: [Id]) -> Map<Id, List<Id>> {
+  claim every call in calls { result.has(call) }
+  claim every call, ids in result {
+    every id, _ in ledger.items {
+      if id != call and ledger.derives_from(id, call) { ids.has(id) }
+    }
+  }
+
   var dependents = Map.of(calls, call => (call, List<Id>()))
   for id, item in ledger.items {
-    if item.sources.is_empty() { continue }
-    for origin in ledger.ancestry(id) {
+    invariant every call in calls { dependents.has(call) }
+    invariant every call, ids in dependents {
+      every each, _ in ledger.items {
+        if each != call and ledger.derives_from(each, call) { _rest.has(each) or ids.has(each) }
+      }
+    }
+
+    if item.sources.is_empty() {
+      proof derives_from_nothing_else(ledger, id)
+      continue
+    }
+
+    spec earlier = dependents
+    origins = ledger.ancestry(id)
+    for origin in origins {
+      invariant every call: Id { dependents.has(call) == earlier.has(call) }
+      invariant every call, ids in dependents {
+        (every each in earlier[call] { ids.has(each) })
+          and (id == call or not ledger.derives_from(id, call) or _rest.has(call) or ids.has(id))
+      }
+
       if origin != id and edit dependents.get(origin) is some(ids) { ids.push(id) }
     }
   }
@@ -72,10 +106,25 @@ fn dependents_of(ledger: Ledger, calls: [Id]) -> Map<Id, List<Id>> {
 type Trace = description | contents | case
 
 fn traces_in(ledger: Ledger) -> Map<Id, Trace> {
+  claim every id: Id {
+    if ledger.stage_of(id) == :erased and not result.has(id) { ledger.has_nothing_of(id) }
+  }
+
   var traces = Map<Id, Trace>()
   for _, id in ledger.lone_descriptions { traces[id] = :description }
+  prove every _, id in ledger.lone_descriptions { traces.has(id) }
   unanswered = relics.unanswered(ledger)
   for id, item in ledger.items {
+    invariant every _, each in ledger.lone_descriptions { traces.has(each) }
+    invariant every each, done in ledger.items {
+      _rest.has(each)
+        or traces.has(each)
+        or done.stage is not :erased
+        or (done.spots.is_empty()
+          and not ledger.subfolders.has(each)
+          and every version in done.fingerprints { not unanswered.has(version) })
+    }
+
     if item.stage is not :erased { continue }
     if not item.spots.is_empty()
         or ledger.subfolders.has(id)
@@ -84,8 +133,20 @@ fn traces_in(ledger: Ledger) -> Map<Id, Trace> {
     }
   }
 
+  spec earlier = traces
   for _, case in ledger.cases {
-    for id in case.items { traces[id] = :case }
+    invariant every each, _ in earlier { traces.has(each) }
+    invariant every number, done in ledger.cases {
+      _rest.has(number) or every each in done.items { traces.has(each) }
+    }
+
+    spec before = traces
+    for at, id in case.items {
+      invariant every each, _ in before { traces.has(each) }
+      invariant every each in case.items[..at] { traces.has(each) }
+
+      traces[id] = :case
+    }
   }
 
   trace_imports(edit traces, ledger)
@@ -95,6 +156,8 @@ fn traces_in(ledger: Ledger) -> Map<Id, Trace> {
 // A restore may import an erased recording under a new id. What's left of that one, or of its
 // dependents, is also left of the call whose contents it has.
 fn trace_imports(edit traces: Map<Id, Trace>, ledger: Ledger) {
+  claim every id, _ in old traces { traces.has(id) }
+
   if traces.is_empty() { return }
   var deleted = Set<Id>()
   for entry in ledger.record {

@@ -88,6 +88,7 @@ pub fn erase(edit ledger: Ledger, id: Id, by: Signature) {
 // item's contents are its own though an erased one had them too.
 pub fn keep(edit ledger: Ledger, id: Id, by: Signature) {
   claim ledger.dooms_nothing_since(old ledger) and ledger.has_lineage_of(old ledger)
+  claim if (old ledger).is_requested(id) { fails }
 
   item = item_named(ledger, id)
   refuse_if_requested(ledger, id)
@@ -126,6 +127,10 @@ pub fn purge(edit ledger: Ledger, number: Int, by: Signature) {
 }
 
 pub fn reinstate(edit ledger: Ledger, number: Int, by: Signature) {
+  claim if succeeds {
+    every id in (old ledger).cases[number].items { not (old ledger).is_requested(id) }
+  }
+
   case = case_numbered(ledger, number)
   for id in case.items { refuse_if_requested(ledger, id) }
   ledger.cases[number] = Case { ..case, step: :put_back, decided_by: by.user }

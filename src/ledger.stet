@@ -484,6 +484,8 @@ pub fn Ledger.returning(self) -> Set<Id> {
 
 // The calls that a request names, unless it has been withdrawn.
 pub fn Ledger.requested_calls(self) -> Set<Id> {
+  claim every call: Id { result.has(call) == @is_requested(call) }
+
   Set.of(@requests.values().filter(request => request.stands()).flat_map(request => request.calls))
 }
 

@@ -195,6 +195,13 @@ fn run(state: Path, command: Command) -> u8 {
     }
   }
 
+  // Only a pass completes a request.
+  claim before Store.save(_, turn) {
+    command is :watch(_, _) | :sweep(_, _)
+      or (last Store.decode returned loaded
+        and every number: Int { not turn.ledger.has_completed(number, loaded) })
+  }
+
   match command {
     :enroll(given) => enroll(state, paths_of(given))
     :watch(given, options) => watch(state, paths_of(given), options)

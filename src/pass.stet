@@ -44,15 +44,37 @@ pub fn run(store: Store, roots: Roots, take survey: Survey, grace: Duration) -> 
       and every number: Int { not turn.ledger.has_marked_for_purge(number, loaded) }
   }
 
-  // What `track` claims is all that a pass sets off, since no later step dooms anything.
-  claim tracking.track.calls.size <= 1
+  // What `track` and `delete_calls` claim is all that a pass sets off, since no later step dooms
+  // anything.
+  claim tracking.track.calls.size <= 1 and requests.delete_calls.calls.size <= 1
   claim before tracking.track(ledger, _, period) {
     period == grace and last Store.decode returned loaded and identical(ledger, loaded)
   }
 
+  claim before requests.delete_calls(ledger, seen, period) {
+    period == grace
+      and last Store.decode returned loaded
+      and identical(ledger.requests, loaded.requests)
+      and any tracking.track(tracked, surveyed, _) returned _ {
+        identical(ledger, tracked) and identical(seen, surveyed)
+      }
+  }
+
   claim before Store.save(_, turn) {
-    any tracking.track(tracked, _, _) returned _ {
-      turn.ledger.dooms_nothing_since(tracked) and turn.ledger.outages == tracked.outages
+    (any requests.delete_calls(judged, _, _) returned _ { turn.ledger.dooms_nothing_since(judged) })
+      and any tracking.track(tracked, _, _) returned _ { turn.ledger.outages == tracked.outages }
+  }
+
+  // No ledger that it saves has a request complete while anything is left that nobody has kept, and
+  // only a complete survey completes one.
+  claim before Store.save(_, turn) { turn.ledger.completes_rightly() }
+  claim before Store.save(_, turn) {
+    last Store.decode returned loaded and turn.ledger.keeps_requests_of(loaded)
+  }
+
+  claim before requests.review(ledger, may_complete, _) {
+    not may_complete or any tracking.track(_, seen, _) returned _ {
+      seen.faults.is_empty() and every id, _ in ledger.folders { seen.folders.has(id) }
     }
   }
 
@@ -66,13 +88,14 @@ pub fn run(store: Store, roots: Roots, take survey: Survey, grace: Duration) -> 
       and identical(seen.unheard, survey.unheard)
   }
 
-  // The plan is made from what `track` saw and left, with the holds that were saved.
+  // The plan is made from what `track` saw and those two left, with the holds that were saved.
   claim planning.plan.calls.size <= 1
   claim before planning.plan(ledger, matches, seen) {
     last Store.decode returned loaded
       and ledger.holds == loaded.holds
-      and any tracking.track(tracked, surveyed, _) returned found {
-        identical(ledger, tracked) and identical(seen, surveyed) and matches == found
+      and (any requests.delete_calls(judged, _, _) returned _ { identical(ledger, judged) })
+      and any tracking.track(_, surveyed, _) returned found {
+        identical(seen, surveyed) and matches == found
       }
   }
 

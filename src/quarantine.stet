@@ -83,6 +83,10 @@ pub fn work_cases(
       and not (old ledger).is_under_hold(found.id)
   }
 
+  claim before put_back(case, is_in_cell, _, _) {
+    not is_in_cell or every id in case.items { not (old ledger).is_requested(id) }
+  }
+
   chosen = Map.of(files, file => (file.place, file.owners))
   held = ledger.held_cases()
   requested = ledger.requested_calls()

@@ -82,6 +82,8 @@ fn erased_owners(ledger: Ledger, wanted: [Fingerprint]) -> Map<Fingerprint, List
 // Returns contents that are in an item's file or case, and that haven't been accepted as its own.
 // They aren't a relic while the file is open, or in the pass that erases their own item.
 pub fn unanswered(ledger: Ledger) -> Set<Fingerprint> {
+  claim every _, relic in ledger.relics { result.has(relic.fingerprint) }
+
   var found = Set.of(ledger.relics.map((_, relic) => relic.fingerprint))
   for _, item in ledger.items {
     // A lost recording's spots are only where it used to be.

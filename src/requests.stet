@@ -7,6 +7,9 @@ import ./survey { Survey }
 
 // Returns the new request's number.
 pub fn request(edit ledger: Ledger, calls: [Id], allowed: Duration, by: Signature) -> Int {
+  claim if succeeds { ledger.requests.get(result)?.made_at == by.at }
+  claim every each: Int { not ledger.has_completed(each, old ledger) }
+
   for call in calls { accounts.require_call(ledger, call) }
   number = ledger.requests.size + 1
   made = Request { calls: Set.of(calls).keys(), made_at: by.at, deadline: by.at + allowed }
@@ -38,13 +41,69 @@ fn entries(ledger: Ledger, number: Int, event: Event, at: Moment, user: Int?) ->
   })
 }
 
+// Whether a request that hasn't been withdrawn has named this call for the whole grace period.
+spec fn has_waited(call: Id, ledger: Ledger, now: Moment, grace: Duration) -> Bool {
+  any _, request in ledger.requests {
+    request.progress is not :withdrawn(_)
+      and request.calls.has(call)
+      and now - request.made_at >= grace
+  }
+}
+
+spec fn is_to_delete(call: Id, ledger: Ledger, survey: Survey, grace: Duration) -> Bool {
+  survey.faults.is_empty()
+    and (every folder, _ in ledger.folders { survey.folders.has(folder) })
+    and has_waited(call, ledger, survey.started, grace)
+    and ledger.may_be_call(call)
+    and ledger.stage_of(call) is none | some(:live | :missing(_))
+    and not ledger.is_under_hold(call)
+}
+
 // Makes the deletion of each call final once its request has stood for the whole grace period. The
 // ledger has to be up to date with this survey.
 pub fn delete_calls(edit ledger: Ledger, survey: Survey, grace: Duration) {
+  spec was = old ledger
+
+  claim ledger.has_lineage_of(was)
+  claim every id: Id { not ledger.has_approved(id, was) }
+  claim every call: Id {
+    if is_to_delete(call, was, survey, grace) { ledger.was_deleted(call) }
+  }
+
+  // Any other item that it touches falls due, and derives from a deleted call.
+  claim every id: Id {
+    if ledger.stage_of(id) != was.stage_of(id) and not is_to_delete(id, was, survey, grace) {
+      was.stage_of(id) == :live and ledger.stage_of(id) == :due and ledger.has_deleted_source(id)
+    }
+  }
+
+  // No dependent is left out, unless a person has kept it in spite of that call.
+  claim every id: Id, call: Id {
+    if is_to_delete(call, was, survey, grace) and ledger.derives_from(id, call) {
+      ledger.stage_of(id) != :live or ledger.items[id].outlives.has(call)
+    }
+  }
+
+  // The harm: until some request has stood for the whole grace period, nothing changes at all.
+  claim if every _, request in was.requests { survey.started - request.made_at < grace } {
+    identical(ledger, was)
+  }
+
   if not ledger.is_covered_by(survey) { return }
   calls = requested_for(grace, ledger, survey.started).filter(call => may_delete(call, ledger))
+  prove every call: Id { calls.has(call) == is_to_delete(call, was, survey, grace) }
+  prove calls.is_empty() or calls.has(calls[0])
   if calls.is_empty() { return }
-  for call in calls {
+  for at, call in calls {
+    invariant ledger.has_lineage_of(was)
+    invariant every id: Id {
+      if calls[..at].has(id) {
+        ledger.was_deleted(id) and ledger.stage_of(id) != :approved
+      } else {
+        identical(ledger.items.get(id), was.items.get(id))
+      }
+    }
+
     if ledger.items.has(call) {
       // Where a missing recording used to be is no longer worth remembering.
       if ledger.items[call].stage is :missing(_) { ledger.items[call].spots = [] }
@@ -61,17 +120,21 @@ pub fn delete_calls(edit ledger: Ledger, survey: Survey, grace: Duration) {
 
 // Returns the calls of the requests that have stood for this long.
 fn requested_for(period: Duration, ledger: Ledger, now: Moment) -> List<Id> {
-  var calls = Set<Id>()
-  for _, request in ledger.requests {
-    if request.stands() and now - request.made_at >= period { calls.extend(request.calls) }
-  }
+  claim every call: Id { result.has(call) == has_waited(call, ledger, now, period) }
 
-  calls.keys()
+  ripe =
+    ledger.requests.values().filter(request => request.stands() and now - request.made_at >= period)
+  Set.of(ripe.flat_map(request => request.calls)).keys()
 }
 
 // A call that has gone to a person may be elsewhere, and an unseen id may have turned out not to be
 // a call.
 fn may_delete(call: Id, ledger: Ledger) -> Bool {
+  claim result
+    == (ledger.may_be_call(call)
+      and ledger.stage_of(call) is none | some(:live | :missing(_))
+      and not ledger.is_under_hold(call))
+
   is_waiting = match ledger.items.get(call) {
     some(item) => item.is_recording() and item.stage is :live | :missing(_)
     none => true
@@ -83,6 +146,12 @@ fn may_delete(call: Id, ledger: Ledger) -> Bool {
 // Reopens each complete request that has something left. If `may_complete`, it also completes each
 // open one that has nothing.
 pub fn review(edit ledger: Ledger, may_complete: Bool, now: Moment) {
+  spec was = old ledger
+
+  claim ledger.completes_rightly()
+  claim ledger.keeps_requests_of(was)
+  claim may_complete or every number: Int { not ledger.has_completed(number, was) }
+
   numbers = ledger.requests.keys().filter(number => match ledger.requests[number].progress {
     :open => may_complete
     :complete(_) => true
@@ -90,13 +159,25 @@ pub fn review(edit ledger: Ledger, may_complete: Bool, now: Moment) {
   })
 
   settled = accounts.settled(ledger, numbers.flat_map(number => ledger.requests[number].calls))
-  for number in numbers {
+  for at, number in numbers {
+    invariant ledger.keeps_requests_of(was)
+    invariant every each, request in ledger.requests {
+      if numbers[..at].has(each) {
+        request.progress is not :complete(_) or every call in request.calls { settled.has(call) }
+      } else {
+        was.requests.get(each) == request
+      }
+    }
+
     is_done = ledger.requests[number].calls.all(call => settled.has(call))
     if is_done == (ledger.requests[number].progress is :complete(_)) { continue }
     ledger.requests[number].progress = if is_done { :complete(at: now) } else { :open }
     event: Event = if is_done { :completed } else { :reopened }
     for entry in entries(ledger, number, event, now, none) { ledger.report(entry) }
   }
+
+  prove ledger.has_lineage_of(was)
+  prove every call in settled { ledger.is_rid_of(call) }
 }
 
 pub fn heading(number: Int, request: Request, now: Moment) -> Text {

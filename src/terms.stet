@@ -125,3 +125,51 @@ pub spec fn Ledger.has_approved(self, id: Id, earlier: Ledger) -> Bool {
 pub spec fn Ledger.has_marked_for_purge(self, number: Int, earlier: Ledger) -> Bool {
   @cases.get(number)?.step == :purge and earlier.cases.get(number)?.step != :purge
 }
+
+pub spec fn Ledger.is_requested(self, call: Id) -> Bool {
+  any _, request in @requests {
+    request.progress is not :withdrawn(_) and request.calls.has(call)
+  }
+}
+
+// No request has been lost, has other calls or times, or has come back from its withdrawal.
+pub spec fn Ledger.keeps_requests_of(self, earlier: Ledger) -> Bool {
+  every number, was in earlier.requests {
+    @requests.get(number) is some(now)
+      and (now.calls, now.made_at, now.deadline) == (was.calls, was.made_at, was.deadline)
+      and (was.progress is not :withdrawn(_) or now.progress == was.progress)
+  }
+}
+
+pub spec fn Ledger.has_completed(self, number: Int, earlier: Ledger) -> Bool {
+  @requests.get(number)?.progress is some(:complete(_))
+    and earlier.requests.get(number)?.progress is not some(:complete(_))
+}
+
+// Its erasure is over, and nothing that a pass has noted is of it.
+pub spec fn Ledger.has_nothing_of(self, id: Id) -> Bool {
+  @items.get(id) is some(item)
+    and item.stage is :erased
+    and item.spots.is_empty()
+    and not @subfolders.has(id)
+    and (every _, case in @cases { not case.items.has(id) })
+    and (every _, described in @lone_descriptions { described != id })
+    and (every _, relic in @relics { not item.fingerprints.has(relic.fingerprint) })
+}
+
+// Nothing is left of a call, or of what derives from it, but what a person has kept in spite of it.
+pub spec fn Ledger.is_rid_of(self, call: Id) -> Bool {
+  @has_nothing_of(call) and every id, item in @items {
+    if @derives_from(id, call) {
+      @has_nothing_of(id) or (item.outlives.has(call) and item.stage is not :erased)
+    }
+  }
+}
+
+pub spec fn Ledger.completes_rightly(self) -> Bool {
+  every _, request in @requests {
+    if request.progress is :complete(_) {
+      every call in request.calls { @is_rid_of(call) }
+    }
+  }
+}

@@ -45,3 +45,11 @@ pub proof fn same_lineage(was: Ledger, now: Ledger) {
   lineage_only_grows(was, now)
   lineage_only_grows(now, was)
 }
+
+pub proof fn derives_from_nothing_else(ledger: Ledger, id: Id) {
+  require every source: Id { not ledger.names_source(id, source) }
+
+  claim every origin: Id {
+    if ledger.derives_from(id, origin) { origin == id }
+  }
+}

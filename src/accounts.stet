@@ -140,13 +140,7 @@ fn traces_in(ledger: Ledger) -> Map<Id, Trace> {
       _rest.has(number) or every each in done.items { traces.has(each) }
     }
 
-    spec before = traces
-    for at, id in case.items {
-      invariant every each, _ in before { traces.has(each) }
-      invariant every each in case.items[..at] { traces.has(each) }
-
-      traces[id] = :case
-    }
+    for id in case.items { traces[id] = :case }
   }
 
   trace_imports(edit traces, ledger)

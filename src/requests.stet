@@ -105,7 +105,7 @@ pub fn delete_calls(edit ledger: Ledger, survey: Survey, grace: Duration) {
     }
 
     if ledger.items.has(call) {
-      // Where a missing recording used to be is no longer worth remembering.
+      // A missing recording's spots are only where it used to be, and would keep it due.
       if ledger.items[call].stage is :missing(_) { ledger.items[call].spots = [] }
       ledger.items[call].stage = :due
     } else {
@@ -158,7 +158,8 @@ pub fn review(edit ledger: Ledger, may_complete: Bool, now: Moment) {
     :withdrawn(_) => false
   })
 
-  settled = accounts.settled(ledger, numbers.flat_map(number => ledger.requests[number].calls))
+  calls = Set.of(numbers.flat_map(number => ledger.requests[number].calls))
+  settled = accounts.settled(ledger, calls.keys())
   for at, number in numbers {
     invariant ledger.keeps_requests_of(was)
     invariant every each, request in ledger.requests {

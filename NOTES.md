@@ -64,8 +64,8 @@
 - A person is also asked if an undescribed copy of it was there before and still is, or if its inode
   or its contents are under another item's description. A described copy's contents don't count.
   The question lapses if that copy is described as the recording, but not if a new file of it comes.
-- On a disk that keeps no times of creation, a folder counts as replaced once after any change to its
-  marker, even a chmod or a hard link, and on the first pass of a dmd that has this rule.
+- On a disk that keeps no times of creation, a folder counts as replaced once after any change to
+  its marker, even a chmod or a hard link, and on the first pass of a dmd that has this rule.
 - A held recording's deletion doesn't become final until its release.
 - `erase` on a recording has no grace period, and removes the recording's own files too. It also
   works on a recording that has no file in the watched folders.
@@ -130,6 +130,9 @@
 - An item stays `kept` in one call's account while it's due because of another, until it's erased.
 - An item that's gone, and that the record has none of the four words for, is `not_found`. One that
   came too late and only ever had a description is an example.
-- Erased contents in a living item's file keep their item from being gone even before they're
-  reported, as when that file is still open for writing.
+- Erased contents in another item's file keep their item from being gone even before they're
+  reported, as when that file is still open for writing. So does its own file, if that was renamed
+  and is in quarantine as another item. Its state is then `remains`.
+- A request deletes a call that a person has kept outside the watched folders, since it has no
+  `decide` line. Its account says `deleted`, though that file is out of reach.
 - An erased item's description is a `leftover` until a pass has read the file beside it.

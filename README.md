@@ -3,6 +3,7 @@
 `dmd` is a Linux watcher for a contact center's folders. When a call recording is deleted, it waits
 for a grace period, removes the call's transcripts, excerpts and working copies, and records that it
 did. If any of them comes back, through a restore or a slow job, it quarantines and reports it.
+When a customer asks for erasure, it can delete the calls too, and give a receipt.
 
 Build it with `stet release -o out/dmd`, and put out/ on your PATH.
 
@@ -53,8 +54,8 @@ renamed without its description is still recognized, if the disk keeps times of 
 
 An id that's named in `from`, and that nothing describes, may be a call that was deleted before any
 pass saw it. Nothing is erased for that, but `status` shows it as `unseen` while a file derives from
-it. `erase` treats it as a deleted recording, with no grace period, and a file that's later described
-with that id, as any kind, is quarantined.
+it. `erase` treats it as a deleted recording, with no grace period, and a file that's later
+described with that id, as any kind, is quarantined.
 
 An item's descriptions are removed with it. One that stays, or is restored with no file beside it,
 is shown by `status` as a `leftover` once its item is erased or `not_found`, unless it waits for a
@@ -69,26 +70,86 @@ Each begins with `dmd --state FOLDER`. Keep that folder out of the watched ones 
 | `enroll FOLDER...` | Puts a marker in FOLDER/.dmd. Without its marker, a folder counts as unavailable |
 | `watch FOLDER...` | Runs a pass after each change, and at least every `--rescan` (5m). `--grace` is 72h unless given. Name every enrolled folder |
 | `sweep FOLDER...` | Runs one pass. It takes `--grace` too |
-| `status` | Lists the folders, trouble, holds, grace periods, questions, leftovers and quarantine cases |
-| `record` | Prints the erasure record: times, events, ids, kinds, case numbers and who decided |
+| `status` | Lists the folders, trouble, holds, open and overdue requests, grace periods, questions, leftovers and quarantine cases |
+| `record` | Prints the erasure record: times, events, ids, kinds, case and request numbers, and who decided |
 | `hold ID`, `release ID` | Protects an item and all that derives from it, or stops doing so |
 | `erase ID`, `keep ID` | Answers a `decide` line: an item of several calls, an unclear deletion or an emptied recording. `erase` also answers an `unseen` line, and `keep` accepts erased contents in a living item's file |
 | `purge CASE`, `reinstate CASE` | Removes a file from FOLDER/.dmd/quarantine, or puts it back |
+| `request CALL...` | Asks for calls to be erased, and prints the request's number. Its deadline is `--within` (30d) from now |
+| `withdraw N` | Ends a request, so that it deletes no more calls. It undoes nothing |
+| `account CALL` | Says what has become of a call, and of all that derives from it |
+| `receipt N` | Says whether a request is complete, and gives each call's account |
 | `retire FOLDER-ID` | Gives up on a folder that's gone for good, so that erasure can go on. Then restart `watch` without it |
 
 When `watch` is told to stop, it may first run a pass that erases nothing, to save the moves that it
 has seen. It's given 30 s for that.
 
 A hold is in force once its command returns, and the next pass carries out other decisions. The exit
-code is 1 for a refusal or a failure, 2 for a wrong command line, and 3 for a sweep that met trouble.
+code is 1 for a refusal or a failure, 2 for a wrong command line, and 3 for a sweep that met
+trouble.
+
+## Erasure requests
+Here a customer had two calls. Each has a transcript, and one excerpt was made from both.
+
+```console
+$ dmd --state state request c1 c2
+request 1
+$ dmd --state state sweep calls texts > /dev/null     # 72 hours later, or leave it to watch
+$ dmd --state state receipt 1
+request 1: open until 2027-02-08T09:00:00Z
+c1 recording: erased
+m excerpt: decide
+t1 transcript: erased
+c2 recording: erased
+m excerpt: decide
+t2 transcript: erased
+$ dmd --state state keep m > /dev/null                # or erase m
+$ dmd --state state sweep calls texts > /dev/null
+$ dmd --state state receipt 1
+request 1: complete at 2027-01-12T09:10:00Z, 1 kept
+c1 recording: erased
+m excerpt: kept
+t1 transcript: erased
+c2 recording: erased
+m excerpt: kept
+t2 transcript: erased
+```
+
+**A receipt speaks only for the watched folders,** as the last pass saw them. It says nothing of
+backups, or of a file that was moved elsewhere. If that pass was incomplete, the receipt ends with
+`unchecked: erasure is paused`.
+
+Each id has to be a recording or an unseen id. The first complete pass that starts a whole grace
+period after the request makes each call's deletion final, and its own files go with its dependents.
+A held call waits for its release, and one with a `decide` line waits for `erase`. An item of
+several calls still goes to a person. The call itself can't be kept or reinstated until every
+request that names it has been withdrawn.
+
+An item's state is the first of these that fits:
+
+| State | |
+|-|-|
+| `deleted`, `erased`, `purged`, `not_found` | It's gone, and this is the record's last word on how. Its erasure is over, and it has no file, described folder, case, leftover description, or unanswered contents in a living item's file |
+| `moved_out` | It would be `not_found`, but the record says that it left the watched folders |
+| `kept` | A person kept or reinstated it in spite of this call, and it hasn't been erased since |
+| `held` | A hold covers it |
+| `decide` | It has a `decide` line in the status |
+| `quarantined` | It has an open case |
+| `leftover` | Only a description is left after its erasure |
+| `remains` | Anything else |
+
+A complete pass completes a request once each of its items is gone or kept. Any pass reopens it,
+with its old deadline, when that's no longer so. Being open or overdue isn't trouble. The record
+gets `requested`, `withdrawn`, `completed` and `reopened` for each call, with the number as
+`request`.
 
 ## Restores
 If a watched folder is replaced by a copy of itself, each recording that was there and can't now be
 found is referred to a person. So is one that has left another folder since the last complete pass,
 as it may have been moved there. A deletion after the next complete pass counts as usual. A folder
-counts as replaced if it or its marker is a new file, if copies have taken the place of all the files
-that are left in it, or if FOLDER/.dmd/stamp has gone back. That number rises as recordings come and
-go, so back up and restore .dmd with the rest.
+counts as replaced if it or its marker is a new file, if copies have taken the place of all the
+files that are left in it, or if FOLDER/.dmd/stamp has gone back. That number rises as recordings
+come and go, so back up and restore .dmd with the rest.
 
 A file in a quarantine that no open case accounts for is treated as it would be elsewhere. One of an
 erased item gets a new case, which `reinstate` puts at FOLDER/reinstated-CASE, and one of a living
@@ -108,8 +169,8 @@ the living id is given to `keep`. That doesn't pause erasure either.
 - A restore in place looks like deletion if it leaves .dmd as it is, and either leaves some other
   file untouched or brings none back. `rsync --delete --exclude .dmd` is one, and so is the restore
   of one subfolder. A disk that keeps no times of creation always needs .dmd to tell.
-- Stop `watch` for a restore in place. Once a complete pass has noticed the restore, whatever else it
-  removes counts as deleted. So does what a pass saw go earlier, unless .dmd is restored too.
+- Stop `watch` for a restore in place. Once a complete pass has noticed the restore, whatever else
+  it removes counts as deleted. So does what a pass saw go earlier, unless .dmd is restored too.
 - Only a running `watch` can see a recording being renamed to somewhere *unwatched*. Such a move
   looks like a deletion if it's to another disk, is made by another machine, or comes while `watch`
   is stopped or just before it's killed. So enroll every folder that recordings may go to.
@@ -123,12 +184,15 @@ the living id is given to `keep`. That doesn't pause erasure either.
 - Run it as the files' owner, or with CAP_LEASE, so that it can tell which are still being written.
 - A hold binds only its own state folder, so don't watch a folder that's inside another state's.
 - A file that's taken away between a crash and the next pass may be recorded as `erased`.
+- A requested call that's taken away once its deletion is final, or during the pass that makes it
+  so, is shown as `deleted`. Only the record says `moved_out`, and only if a `watch` saw the rename.
 - Files are unlinked, not overwritten. It doesn't look inside archives, snapshots or backups.
 - To recognize what comes back, it keeps a keyed hash of each erased file. Someone who has both
   `ledger` and `key` from the state folder could confirm a guess at a file's whole contents.
 
 With 100,000 calls and a transcript each, a pass takes 3 to 5 s and 450 MB, and little longer if it
-erases, quarantines or refers 10,000 files (slow/large.py). New and changed files also have to be read.
+erases, quarantines or refers 10,000 files (slow/large.py). New and changed files also have to be
+read. A thousand requests add about a tenth of a second (slow/large_requests.py).
 
 ## What's proved, and what's tested
 The proofs start from what a survey saw and from the ledger as it was read. They stop at the calls
@@ -147,11 +211,13 @@ that save the ledger and that move or remove a file. "Derives from" means at any
 - No survey takes a recording straight from being referred as emptied to a grace period or deletion.
 - Any other recording that a complete survey loses starts its grace period or goes to a person.
 
-These leave out an unseen id that was erased and has been described since.
+These leave out an unseen id that was erased and has been described since. They're about what a
+survey sets off by itself, and a request can delete a call that's still there, or in its grace
+period.
 
 **What falls due**
-- After each survey, whatever is due is a deleted call or derives from one. Nothing but a survey and
-  `erase` makes anything due.
+- After each survey, whatever is due is a deleted call or derives from one. Nothing but a survey, a
+  request that a pass carries out, and `erase` makes anything due.
 - When a survey makes a deletion final, every dependent falls due. One that also derives from an
   earlier deletion may count as late instead, and so be quarantined. After `erase` on a call, every
   dependent is due or erased unless a person has kept it in spite of that call.
@@ -182,6 +248,21 @@ These leave out an unseen id that was erased and has been described since.
   with that item's id approves it, and only `purge` with a case's number marks that case for
   removal.
 
+**Requests**
+- A pass makes a call's deletion final for a request exactly when its survey was complete, and began
+  a whole grace period after a request for that call that isn't withdrawn, and the call is living,
+  missing or unseen, and isn't held. Every dependent is then due or erased, unless a person has kept
+  it in spite of that call. Whatever else falls due with it derives from a deleted call. The rules
+  above on removal, holds and several calls apply as usual.
+- In every ledger that a pass saves, each call of a complete request is erased, and so is all that
+  derives from it, apart from what's noted as kept in spite of that call. None of those erased items
+  has a file, described folder, case, leftover description or reported contents in a living file
+  noted against it. Noting those things is only tested.
+- Only a pass completes a request. No pass changes a request's calls or times, or undoes its
+  withdrawal.
+- While a request names a call, `keep` and `reinstate` refuse it, and no pass takes it out of
+  quarantine to reinstate it.
+
 **Only tested**
 - Scanning, fingerprints, inotify, noticing that reports were lost, the last pass of a `watch`,
   reading a folder's inodes and stamp, and raising the stamp.
@@ -200,15 +281,18 @@ These leave out an unseen id that was erased and has been described since.
   proved, but not that it's given the right facts about lookalikes and holds.
 - That a chosen file does reach quarantine, that a purge or a reinstatement is carried out and what
   a reinstatement calls off, that descriptions do go, and that a valid decision is accepted.
-- The status, and the events. The record's exact words are tested for every kind of event, with a
-  caller's name in every file's name and contents.
+- That a request does get completed, and only by a complete pass, that `request` and `withdraw` save
+  what they're given, and that `watch` wakes for a request. That a call which is restored under a
+  new id, or contents that aren't reported yet, keep a request open.
+- The status, accounts, receipts and events. The record's exact words are tested for every kind of
+  event, with a caller's name in every file's name and contents, and no account or receipt shows it.
 
 The tests compare the whole program with a plain model, over generated lineages and histories that
-mix holds, outages, replaced folders, restores and every decision. The model follows one file of
-each item outside quarantine, and every description. Other tests generate restores, copies, renames,
-overwrites and folders, inject kills, power cuts and disk faults, and move files before each of a
-sweep's file operations. The scripts in test/ use real files and inotify. Mounts, outages and
-restores like rsync's are only simulated, and no network share has been tried.
+mix holds, outages, replaced folders, restores, requests and every decision. The model follows one
+file of each item outside quarantine, and every description. Other tests generate restores, copies,
+renames, overwrites and folders, inject kills, power cuts and disk faults, and move files before
+each of a sweep's file operations. The scripts in test/ use real files and inotify. Mounts, outages
+and restores like rsync's are only simulated, and no network share has been tried.
 
 **Checked at run time:** each erasure and quarantine checks that the file is still the one that was
 judged, both before and after it has renamed it. A purge and the removal of a description check only

@@ -27,7 +27,7 @@ dmd --state state status
 dmd --state state record
 ```
 
-Each event is printed as a line of JSON, and trouble goes to standard error:
+Each event but `requested` is printed as a line of JSON, and trouble goes to standard error:
 
     {"at":"2027-01-09T06:20:11.52Z","event":"erased","item":"text-1","kind":"transcript","calls":["call-1"]}
 

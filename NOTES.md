@@ -1,15 +1,14 @@
 # Notes
 
 ## Open questions about the spec
-- **What if a requested, unseen id is then described as something other than a recording?** It's no
-  call, and may be part of another customer's, so the request doesn't delete it. It stays open until
-  that item goes with its own call, or until it's withdrawn.
-- **What if `reinstate` was given for a call just before a request named it?** We take it that the
-  call still can't be reinstated. The case waits until it's purged or the request is withdrawn, and
-  so does whatever the reinstatement would have called off.
-- **Is an erased call that's restored under a new recording's id still that call?** We take it so,
-  or a receipt would say complete with the call in quarantine. Its account doesn't list the new id,
-  but the call isn't gone while that id, or what derives from it, has anything that nobody has kept.
+- **Should a case of an item of several calls expire?** The ticket on `--purge-after` makes no
+  exception, but rule 4 outranks it, so the case waits for `purge`. It expires only while a person's
+  `erase` of that item is still being carried out. An `erase` that's over doesn't count.
+- **Should a case expire once its call has been reinstated?** That recording isn't gone, so by rule
+  2 we take it not. The case waits for a person, or until the call's next deletion is final. It also
+  waits from the moment of `reinstate`, unless its item is erased and a request names that call.
+- **What if a case's file may be all that's left of another item?** It may have been taken for the
+  case's item by mistake. So it expires only if a case of that other item would too.
 
 ## Rules that must always hold
 1. A recording that was moved, whose folder is unavailable, or that went because its folder was
@@ -32,6 +31,9 @@
 12. A request by itself removes nothing before its grace period ends, nothing held, and nothing of
     several calls.
 13. Accounts and receipts hold no content and no file's name.
+14. Without `--purge-after`, no file is purged unless a person says so.
+15. No case expires before its whole period has passed, or while erasure is paused.
+16. The record never names a user for a purge that no person asked for.
 
 ## Other rules
 - A move out of the watched folders goes to a person if the watcher sees the rename. If it can't
@@ -49,7 +51,12 @@
   old self, and the new id shows as `unseen`. What derives from that stays until `erase`.
 - The grace period is 72 hours by default. It's measured by the system's clock, so setting that
   forward shortens it.
-- A file stays in quarantine until a person purges or reinstates it.
+- A file stays in quarantine until a person purges or reinstates it, or its case expires.
+- A hold doesn't restart a case's period, and nor does the loss of its file. So a case may expire in
+  the first complete pass after its release, or after its file has come back.
+- A case's period is measured by the system's clock too.
+- If an expiry is interrupted before its file goes, the case is unanswered again. If the file has
+  gone, the next complete pass finishes the purge even without `--purge-after`, and names no user.
 - One unavailable folder, or one unreadable file, pauses all erasure. Quarantining goes on.
 - A mount inside a watched folder pauses erasure until it's enrolled and watched too.
 - Links aren't followed, and a lost+found that can't be read is ignored.
@@ -136,3 +143,11 @@
 - A request deletes a call that a person has kept outside the watched folders, since it has no
   `decide` line. Its account says `deleted`, though that file is out of reach.
 - An erased item's description is a `leftover` until a pass has read the file beside it.
+- A requested, unseen id that's then described as something other than a recording is no call, so
+  the request doesn't delete it. It stays open until that item goes with its own call, or until it's
+  withdrawn.
+- If `reinstate` was given for a call just before a request named it, the case waits until it's
+  purged or the request is withdrawn. So does whatever the reinstatement would have called off.
+- An erased call that's restored under a new recording's id is still that call. Its account doesn't
+  list the new id, but the call isn't gone while that id, or what derives from it, has anything that
+  nobody has kept.

@@ -453,24 +453,29 @@ pub fn Ledger.occupied_cells(self, survey: Survey) -> Set<Place> {
   }))
 }
 
-// The cases that can't be purged. A case's file may have been taken for its item by mistake, and be
-// all that's left of a held one.
+// The cases that can't be purged.
 pub fn Ledger.held_cases(self) -> Set<Int> {
   claim every number, case in @cases {
     if case.items.any(id => @is_under_hold(id)) { result.has(number) }
   }
 
+  @cases_that_may_be(id => @is_held(id))
+}
+
+// The cases whose file may be of such an item. A case's file may have been taken for its own item
+// by mistake, and be all that's left of another.
+pub fn Ledger.cases_that_may_be(self, is_such: fn(Id) -> Bool) -> Set<Int> {
   quarantined = Set.of(@cases.filter_map((_, case) => case.contents?.fingerprint))
   var last_copies = Set<Fingerprint>()
   for id, item in @items {
     if not item.spots.is_empty() and item.stage is not :missing(_) | :unclear(_) { continue }
     versions = item.fingerprints.filter(version => quarantined.has(version))
-    if not versions.is_empty() and @is_held(id) { last_copies.extend(versions) }
+    if not versions.is_empty() and is_such(id) { last_copies.extend(versions) }
   }
 
   Set.of(@cases.keys().filter(number => {
     case = @cases[number]
-    case.items.any(id => @is_held(id))
+    case.items.any(id => is_such(id))
       or (case.contents?.fingerprint is some(fingerprint) and last_copies.has(fingerprint))
   }))
 }

@@ -60,6 +60,7 @@ data Watching {
 
 data Sweep {
   grace: Period = default_grace,  // how long a recording has to stay gone
+  purge_after: Period?,           // purge a case that nobody has answered for this long
 }
 
 data Requesting {
@@ -68,7 +69,11 @@ data Requesting {
 
 Options is cli.Cli { state as "--state FOLDER", command as "COMMAND" }
 Watching is cli.Cli { grace as "--grace DURATION", rescan as "--rescan DURATION" }
-Sweep is cli.Cli { grace as "--grace DURATION" }
+
+Sweep is cli.Cli {
+  grace as "--grace DURATION", purge_after as "--purge-after DURATION"
+}
+
 Requesting is cli.Cli { allowed as "--within DURATION" }
 
 // These are the only ways to change a file. Each that removes or quarantines a watched one is
@@ -206,7 +211,8 @@ fn run(state: Path, command: Command) -> u8 {
     :enroll(given) => enroll(state, paths_of(given))
     :watch(given, options) => watch(state, paths_of(given), options)
     :sweep(given, options) => {
-      if not watcher.sweep(Store.open(state), paths_of(given), options.grace) { return 3 }
+      store = Store.open(state)
+      if not watcher.sweep(store, paths_of(given), options.grace, options.purge_after) { return 3 }
     }
     :hold(id) => decide(state, (ledger, by) => {
       decisions.hold(edit ledger, id, by)

@@ -4,6 +4,7 @@ import system
 import ./description { Id }
 import ./editions
 import ./erasing
+import ./expiry
 import ./folders { Roots }
 import ./ledger { Ledger, pause }
 import ./leftovers
@@ -27,7 +28,13 @@ spec fn is_free(id: Id) -> Bool {
   any planning.plan(ledger, _, _) returned _ { not ledger.is_under_hold(id) }
 }
 
-pub fn run(store: Store, roots: Roots, take survey: Survey, grace: Duration) -> Outcome {
+pub fn run(
+  store: Store,
+  roots: Roots,
+  take survey: Survey,
+  grace: Duration,
+  purge_after: Duration?,
+) -> Outcome {
   claim before erasing.remove_files(files, _, _, _) {
     Store.save returned _ and last planning.plan returned chosen and files == chosen.removals
   }
@@ -144,6 +151,7 @@ pub fn run(store: Store, roots: Roots, take survey: Survey, grace: Duration) -> 
   var troubles = troubles_in(turn.ledger, survey) + plan.troubles + relics.troubles(turn.ledger)
   troubles += subfolders.troubles(turn.ledger, survey)
   troubles += quarantine.unknown_files(turn.ledger, matches, survey)
+  expired = expiry.expired_cases(turn.ledger, survey, purge_after)
   quarantine.open_cases(edit turn.ledger, plan.quarantines, roots)
   quarantine.begin_purges(edit turn.ledger, survey)
   begun = erasing.begin_erasures(edit turn.ledger, plan.removals)
@@ -158,7 +166,7 @@ pub fn run(store: Store, roots: Roots, take survey: Survey, grace: Duration) -> 
   store.save(edit turn)
   editions.stamp_folders(edit turn.ledger, roots, edit troubles)
   prove every id: Id { turn.ledger.is_under_hold(id) == planned.is_under_hold(id) }
-  quarantine.work_cases(edit turn.ledger, plan.quarantines, roots, survey, edit troubles)
+  quarantine.work_cases(edit turn.ledger, plan.quarantines, expired, roots, survey, edit troubles)
   removal = erasing.remove_files(plan.removals, roots, survey, edit troubles)
   erasing.note_failures(edit turn.ledger, begun, removal)
   if turn.ledger.is_covered_by(survey) {

@@ -1,5 +1,6 @@
-// Moves files into their watched folder's quarantine, and out again when a person says so. A case
-// is saved before its file moves, and is closed after, so a crash never loses track of a file.
+// Moves files into their watched folder's quarantine, and out again when a person says so or their
+// cases expire. A case is saved before its file moves, and is closed after, so a crash never loses
+// track of a file.
 import ./folders { Roots }
 import ./ledger { Case, Ledger, Spot }
 import ./matching { Match }
@@ -58,10 +59,11 @@ pub fn begin_purges(edit ledger: Ledger, survey: Survey) {
 }
 
 // Takes the next step of each case whose folder is available. `files` are those that this pass
-// has chosen to quarantine.
+// has chosen to quarantine, and `expired` the cases that it has chosen to purge.
 pub fn work_cases(
   edit ledger: Ledger,
   files: [Match],
+  expired: Set<Int>,
   roots: Roots,
   survey: Survey,
   edit troubles: List<Text>,
@@ -106,7 +108,10 @@ pub fn work_cases(
             ledger.drop_case(case)
           }
         }
-        :wait => {}
+        :wait => if expired.has(number) {
+          purge(case, is_in_cell, roots, survey)
+          done.push(case)
+        }
         :purge => if not held.has(number) and not is_held_up_by_folder(case, ledger) {
           purge(case, is_in_cell, roots, survey)
           done.push(case)
@@ -208,14 +213,13 @@ fn record_step(edit ledger: Ledger, case: Case, now: Moment) {
 
       ledger.note_case(now, :quarantined, case)
     }
-    :wait => {}
-    :purge => {
+    :wait | :purge => {
       // A restore may bring it back, and no description need ever have vouched for these contents.
       if case.contents?.fingerprint is some(fingerprint) {
         for id in case.items { ledger.items[id].fingerprints.push_unique(fingerprint) }
       }
 
-      if case.has_purge_begun {
+      if case.has_purge_begun or case.step is :wait {
         ledger.note_case(now, :purged, case)
       } else {
         for id in case.items { ledger.items[id].has_erasure_begun = false }

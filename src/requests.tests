@@ -2,10 +2,9 @@ import sim
 import tasks
 import time
 import server/scenarios { checkpoint, main_host, power_loss, read_file, start_command, wait }
-import ./main
 import ./scenes {
   overwrite, while_open, account, delete, describe, files_in, move, dmd, events, on_disk, pending,
-  put, put_item, refused, states, try_dmd,
+  put, put_item, refused, states, try_dmd, put_transcript, timeless, with_two_calls,
 }
 
 with scenarios
@@ -24,38 +23,6 @@ fn files() -> Text { ["calls", "texts", "work"].map(files_in).join(" ").trim() }
 const all_files = "1.wav 2.wav 1.txt 2.txt"
 
 fn now() -> Moment { Moment.from_ms(checkpoint().at) }
-
-fn put_transcript(n: Int) {
-  put("texts/{n}.txt", "the words of t{n}")
-  put(
-    "texts/{n}.txt.lineage.json",
-    "\{\"id\":\"t{n}\",\"kind\":\"transcript\",\"from\":[\"c{n}\"]}",
-  )
-}
-
-fn with_two_calls(scene: fn()) {
-  scenarios.run(main.main, autostart: false, () => {
-    for n in [1, 2] {
-      put_item("calls/{n}.wav", "c{n}")
-      put_transcript(n)
-    }
-
-    on_disk(disk => disk.make_folders("work"))
-    _ = dmd("enroll calls texts work")
-    expect sweep() == ""
-    scene()
-  })
-}
-
-// Writes TIME in place of each time.
-fn timeless(line: Str) -> Text {
-  line.words()
-    .map(word => {
-      bare = word.trim_suffix(",")
-      if time.parse(bare) is none { "{word}" } else { word.replace(bare, "TIME") }
-    })
-    .join(" ")
-}
 
 fn printed_receipt(number: Int) -> List<Text> { dmd("receipt {number}").lines().map(timeless) }
 

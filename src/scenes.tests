@@ -1,6 +1,7 @@
 // Helpers for the tests that run the real main on a simulated machine.
 import io
 import json
+import time
 import server/scenarios { CommandResult, main_host, run_command, wait }
 import ./main
 
@@ -163,4 +164,36 @@ pub fn with_center(scene: fn()) {
     set_up_center()
     scene()
   })
+}
+
+pub fn put_transcript(n: Int) {
+  put("texts/{n}.txt", "the words of t{n}")
+  put(
+    "texts/{n}.txt.lineage.json",
+    "\{\"id\":\"t{n}\",\"kind\":\"transcript\",\"from\":[\"c{n}\"]}",
+  )
+}
+
+pub fn with_two_calls(scene: fn()) {
+  scenarios.run(main.main, autostart: false, () => {
+    for n in [1, 2] {
+      put_item("calls/{n}.wav", "c{n}")
+      put_transcript(n)
+    }
+
+    on_disk(disk => disk.make_folders("work"))
+    _ = dmd("enroll calls texts work")
+    expect dmd("sweep calls texts work") == ""
+    scene()
+  })
+}
+
+// Writes TIME in place of each time.
+pub fn timeless(line: Str) -> Text {
+  line.words()
+    .map(word => {
+      bare = word.trim_suffix(",")
+      if time.parse(bare) is none { "{word}" } else { word.replace(bare, "TIME") }
+    })
+    .join(" ")
 }

@@ -10,10 +10,10 @@ import ./surveying { Surveyor }
 const tick = 1s
 
 // Runs one pass, and returns whether it was free of trouble.
-pub fn sweep(store: Store, paths: [Path], grace: Duration) -> Bool {
+pub fn sweep(store: Store, paths: [Path], grace: Duration, purge_after: Duration?) -> Bool {
   _lock = store.lock_out_other_watchers()
   var surveyor = Surveyor(paths, Scanner(store.key, store.read_cache()))
-  run_pass(store, edit surveyor, grace)?.has_trouble == false
+  run_pass(store, edit surveyor, grace, purge_after)?.has_trouble == false
 }
 
 // Runs passes until the task is canceled. `rescan` is for the changes that the kernel can't report,
@@ -22,7 +22,7 @@ pub fn watch(store: Store, paths: [Path], grace: Duration, rescan: Duration) {
   _lock = store.lock_out_other_watchers()
   var surveyor = Surveyor(paths, Scanner(store.key, store.read_cache()))
   while not tasks.is_canceled() {
-    outcome = run_pass(store, edit surveyor, grace) catch io.Error(e) {
+    outcome = run_pass(store, edit surveyor, grace, none) catch io.Error(e) {
       Log.line("dmd: the pass will be tried again: {e}")
       _ = surveyor.listen(min(rescan, 30s))
       continue
@@ -41,14 +41,19 @@ fn save_moves(store: Store, edit surveyor: Surveyor, grace: Duration) {
   if not surveyor.has_news_of_moves() { return }
   var (roots, survey) = surveyor.take_survey()
   survey.faults.push("the watcher has stopped")
-  _ = pass.run(store, roots, survey, grace)
+  _ = pass.run(store, roots, survey, grace, none)
 }
 
 // Returns none if the survey was canceled. Once the pass has begun to act, it finishes.
-fn run_pass(store: Store, edit surveyor: Surveyor, grace: Duration) -> Outcome? {
+fn run_pass(
+  store: Store,
+  edit surveyor: Surveyor,
+  grace: Duration,
+  purge_after: Duration?,
+) -> Outcome? {
   (roots, survey) = surveyor.take_survey()
   if tasks.is_canceled() { return none }
-  outcome = tasks.uncanceled(forever, () => pass.run(store, roots, survey, grace))
+  outcome = tasks.uncanceled(forever, () => pass.run(store, roots, survey, grace, purge_after))
   surveyor.acknowledge()
   if surveyor.scanner.cache.has_grown { store.save_cache(surveyor.scanner.cache) }
   outcome

@@ -1,0 +1,229 @@
+import server/scenarios { count_files_containing, read_file, wait }
+import ./scenes {
+  account, back_up, delete, describe, dmd, events, files_in, on_disk, pending, put, put_item,
+  put_transcript, timeless, try_dmd, unpack, with_two_calls,
+}
+
+with scenarios
+
+const sweep_command = "sweep calls texts work --grace 1h"
+const first_cell = "texts/.dmd/quarantine/1"
+
+fn sweep() -> Text { events(dmd(sweep_command)) }
+
+fn expiring(period: Str) -> Text { "{sweep_command} --purge-after {period}" }
+
+fn expire(period: Str) -> Text { events(dmd(expiring(period))) }
+
+fn cases() -> List<Text> { pending().filter(line => line.starts_with("case ")) }
+
+// Deletes the first call, and returns the events of the pass that makes that final.
+fn delete_first_call() -> Text {
+  delete("calls/1.wav")
+  _ = sweep()
+  wait(1h, jumps: 1)
+  sweep()
+}
+
+// The transcript t1 has been erased and restored, and is case 1.
+fn with_case(scene: fn()) {
+  with_two_calls(() => {
+    expect delete_first_call() == "deleted c1, erased t1"
+    put_transcript(1)
+    expect sweep() == "reappeared t1, quarantined t1"
+    scene()
+  })
+}
+
+fn expect_first_case_stays() {
+  expect cases()[0] == "case 1: t1 is in quarantine" and read_file(first_cell) == "the words of t1"
+}
+
+test "an unanswered case is purged once its period has passed, and no user is named" {
+  with_case(() => {
+    wait(2s)
+    expect sweep() == "" and expire("1h") == ""
+    printed = dmd(expiring("1s"))
+    expect printed.cut(',').1
+      == `"event":"purged","item":"t1","kind":"transcript","calls":["c1"],"case":1}` + "\n"
+    expect dmd("record").ends_with(printed) and pending() == []
+    expect read_file(first_cell) is none and read_file("texts/1.txt.lineage.json") is none
+    expect files_in("calls") == "2.wav" and files_in("texts") == "2.txt"
+  })
+}
+
+test "each case has its own period" {
+  with_case(() => {
+    wait(4s)
+    put("work/again", "the words of t1")
+    expect expire("3s") == "reappeared t1, purged t1, quarantined t1"
+    expect expire("3s") == "" and cases() == ["case 2: t1 is in quarantine"]
+    wait(4s)
+    expect expire("3s") == "purged t1" and count_files_containing("words of t1") == 0
+  })
+}
+
+test "a case doesn't expire in the last second of its period" {
+  with_case(() => {
+    wait(168h - 1s, jumps: 1)
+    expect expire("168h") == ""
+    wait(1s)
+    expect expire("168h") == "purged t1"
+  })
+}
+
+test "a case that was given to reinstate has been answered" {
+  with_case(() => {
+    _ = dmd("reinstate 1")
+    wait(2s)
+    expect expire("1s") == "reinstated t1" and read_file("texts/1.txt") == "the words of t1"
+  })
+}
+
+test "so has one whose file can't be put back yet" {
+  with_case(() => {
+    put_item("texts/1.txt", "note", ["c2"])
+    _ = dmd("reinstate 1")
+    wait(2s)
+    result = try_dmd(expiring("1s"))
+    expect (result.exit_code, result.stdout) == (3, "") and read_file(first_cell) is not none
+    expect cases() == ["case 1: t1 is to be reinstated"]
+  })
+}
+
+test "a person's purge names its user, though the case would have expired" {
+  with_case(() => {
+    _ = dmd("purge 1")
+    wait(2s)
+    printed = dmd(expiring("1s"))
+    expect events(printed) == "purged t1" and printed.ends_with(`"case":1,"user":0}` + "\n")
+  })
+}
+
+test "no case expires while erasure is paused, and the option doesn't outlast its run" {
+  with_case(() => {
+    on_disk(disk => disk.rename("work", "away"))
+    wait(2s)
+    expect try_dmd(expiring("1s")).exit_code == 3
+    expect_first_case_stays()
+    on_disk(disk => disk.rename("away", "work"))
+    expect sweep() == ""
+    expect_first_case_stays()
+    expect expire("1s") == "purged t1"
+  })
+}
+
+test "a case whose file has gone doesn't expire" {
+  with_case(() => {
+    if each(false, true) { delete(first_cell) } else { put(first_cell, "a rota") }
+    wait(2s)
+    result = try_dmd(expiring("1s"))
+    expect (result.exit_code, result.stdout) == (3, "")
+    expect cases() == ["case 1: t1 has gone from quarantine"]
+    _ = dmd("purge 1")
+    printed = try_dmd(expiring("1s")).stdout
+    expect events(printed) == "not_found t1" and printed.ends_with(`"user":0}` + "\n")
+  })
+}
+
+test "it does once a restore has brought that file back" {
+  with_case(() => {
+    backup = back_up("texts")
+    delete(first_cell)
+    wait(2s)
+    _ = try_dmd(expiring("1s"))
+    unpack(backup, "texts")
+    expect expire("1s") == "purged t1" and pending() == []
+  })
+}
+
+test "the pass in which a case expires can complete a request" {
+  with_case(() => {
+    _ = dmd("request c1")
+    wait(2s)
+    expect expire("1s") == "purged t1, completed c1"
+    expect dmd("receipt 1").lines().map(timeless)
+      == ["request 1: complete at TIME", "c1 recording: deleted", "t1 transcript: purged"]
+  })
+}
+
+test "a period has to be a duration of at least a second" {
+  with_case(() => {
+    wait(2s)
+    expect try_dmd(expiring(each("0s", "999ms", "soon"))).exit_code == 2
+    expect_first_case_stays()
+  })
+}
+
+// An edited file of t1 is case 1, so t1 is still due.
+fn with_erasure_unfinished(scene: fn()) {
+  with_two_calls(() => {
+    delete("texts/1.txt.lineage.json")
+    put("texts/1.txt", "something new")
+    expect delete_first_call() == "deleted c1, quarantined t1"
+    scene()
+  })
+}
+
+test "an expiry finishes an erasure, and its contents are recognized if they come back" {
+  with_erasure_unfinished(() => {
+    wait(2s)
+    expect expire("1s") == "purged t1, erased t1" and account("c1") == "c1 deleted, t1 erased"
+    put("work/restored", "something new")
+    expect expire("1s") == "reappeared t1, quarantined t1"
+  })
+}
+
+test "a held case doesn't expire until its release" {
+  with_case(() => {
+    held = each("t1", "c1")
+    _ = dmd("hold {held}")
+    wait(2s)
+    expect expire("1s") == ""
+    expect_first_case_stays()
+    _ = dmd("release {held}")
+    expect expire("1s") == "purged t1"
+  })
+}
+
+test "a case of several calls waits for a person, while the others expire" {
+  with_case(() => {
+    put_item("work/mix", "mix", ["t1", each("c2", "unseen")])
+    expect sweep() == "reappeared mix, quarantined mix"
+    wait(2s)
+    expect expire("1s") == "purged t1" and cases() == ["case 2: mix is in quarantine"]
+    _ = dmd("purge 2")
+    expect sweep() == "purged mix"
+  })
+}
+
+test "an erase of such an item counts only until it has been carried out" {
+  with_two_calls(() => {
+    put_item("work/mix", "mix", ["c1", "c2"])
+    _ = delete_first_call()
+    delete("work/mix.lineage.json")
+    put("work/mix", "something new")
+    _ = dmd("erase mix")
+    expect sweep() == "quarantined mix"
+    wait(2s)
+    expect expire("1s") == "purged mix, erased mix"
+    put_item("work/mix", "mix", ["c1", "c2"])
+    _ = sweep()
+    wait(2s)
+    expect expire("1s") == "" and cases() == ["case 2: mix is in quarantine"]
+  })
+}
+
+test "a case doesn't expire if it may be all that's left of a held item, or one of several calls" {
+  with_case(() => {
+    is_held = each(false, true)
+    put_item("work/other", "other", if is_held { ["c2"] } else { ["c2", "unseen"] })
+    describe("work/1.txt", "t1", ["c1"])
+    put("work/1.txt", "the words of other")  // It's being moved there from another disk.
+    expect sweep() == "reappeared t1, quarantined t1"
+    delete("work/other")
+    if is_held { _ = dmd("hold other") }
+    wait(2s)
+    expect expire("1s") == "purged t1" and count_files_containing("words of other") == 1
+  })
+}

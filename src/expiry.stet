@@ -14,7 +14,8 @@ pub fn expired_cases(ledger: Ledger, survey: Survey, purge_after: Duration?) -> 
   })
 
   if ripe.is_empty() { return Set() }
-  exempt = ledger.cases_that_may_be(id => needs_person(id, ledger))
+  (returning, requested) = (ledger.returning(), ledger.requested_calls())
+  exempt = ledger.cases_that_may_be(id => needs_person(id, ledger, returning, requested))
   Set.of(ripe.filter(number => not exempt.has(number)))
 }
 
@@ -32,7 +33,18 @@ fn waiting_since(ledger: Ledger) -> Map<Int, Moment> {
   starts
 }
 
-// Time alone removes nothing that's held, or of several calls.
-fn needs_person(id: Id, ledger: Ledger) -> Bool {
-  ledger.is_held(id) or (ledger.calls_of(id).size > 1 and ledger.items[id].stage is not :approved)
+// Time alone removes nothing that's held, or of several calls, or of a call that isn't gone.
+fn needs_person(id: Id, ledger: Ledger, returning: Set<Id>, requested: Set<Id>) -> Bool {
+  (stage, calls) = (ledger.items[id].stage, ledger.calls_of(id))
+  deleted = calls.filter(call => ledger.is_deleted_call(call))
+
+  // A request holds a reinstatement back, and with it only what that would call off.
+  may_return = deleted.any(call => {
+    returning.has(call) and (stage is :due | :approved or not requested.has(call))
+  })
+
+  ledger.is_held(id)
+    or (calls.size > 1 and stage is not :approved)
+    or deleted.is_empty()
+    or may_return
 }

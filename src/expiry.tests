@@ -214,16 +214,94 @@ test "an erase of such an item counts only until it has been carried out" {
   })
 }
 
-test "a case doesn't expire if it may be all that's left of a held item, or one of several calls" {
+test "a case doesn't expire if it may be all that's left of an item that has to stay" {
   with_case(() => {
     is_held = each(false, true)
-    put_item("work/other", "other", if is_held { ["c2"] } else { ["c2", "unseen"] })
+    sources: List<Str> = each([], ["c2"], ["c2", "unseen"])
+    put_item("work/other", "other", sources)
     describe("work/1.txt", "t1", ["c1"])
     put("work/1.txt", "the words of other")  // It's being moved there from another disk.
     expect sweep() == "reappeared t1, quarantined t1"
     delete("work/other")
     if is_held { _ = dmd("hold other") }
     wait(2s)
-    expect expire("1s") == "purged t1" and count_files_containing("words of other") == 1
+    expect expire("1s") == if sources.is_empty() { "missing other, purged t1" } else { "purged t1" }
+    expect count_files_containing("words of other") == 1
+  })
+}
+
+// The call c1 is restored as case 2, and a person says to reinstate it.
+fn reinstate_first_call() {
+  put_item("calls/1.wav", "c1")
+  expect sweep() == "reappeared c1, quarantined c1"
+  _ = dmd("reinstate 2")
+  wait(2s)
+}
+
+fn with_either_case(scene: fn()) {
+  if each(false, true) { with_case(scene) } else { with_erasure_unfinished(scene) }
+}
+
+test "a reinstated call's transcript doesn't expire until the call's next deletion is final" {
+  with_either_case(() => {
+    reinstate_first_call()
+    expect expire("1s") == "reinstated c1" and expire("1s") == ""
+    delete("calls/1.wav")
+    expect expire("1s") == "missing c1" and cases() == ["case 1: t1 is in quarantine"]
+    wait(1h, jumps: 1)
+    expect expire("1s").starts_with("deleted c1, purged t1") and cases() == []
+  })
+}
+
+test "an erased transcript expires if a request holds its call's reinstatement back" {
+  with_case(() => {
+    reinstate_first_call()
+    _ = dmd("request c1")
+    expect expire("1s") == "purged t1"
+    expect cases() == ["case 2: c1 can't be reinstated while it's requested"]
+  })
+}
+
+test "one whose erasure that reinstatement would call off doesn't" {
+  with_erasure_unfinished(() => {
+    reinstate_first_call()
+    _ = dmd("request c1")
+    expect expire("1s") == "" and read_file(first_cell) == "something new"
+  })
+}
+
+test "reinstating one case of a transcript doesn't answer another" {
+  with_case(() => {
+    put("work/again", "the words of t1")
+    _ = sweep()
+    _ = dmd("reinstate 1")
+    if each(false, true) { _ = sweep() }
+    wait(2s)
+    expect expire("1s").ends_with("purged t1") and pending() == []
+    expect read_file("texts/1.txt") == "the words of t1" and files_in("work") == ""
+  })
+}
+
+test "a restored call expires, even under a new id" {
+  with_case(() => {
+    id = each("c1", "c3")
+    put("calls/again.wav", "the words of c1")
+    describe("calls/again.wav", id)
+    _ = sweep()
+    wait(2s)
+    expect expire("1s") == "purged t1, purged {id}" and count_files_containing("words of c1") == 0
+  })
+}
+
+test "an erased, unseen id doesn't expire if it turns out to be part of a living call" {
+  with_two_calls(() => {
+    put_item("work/clip", "clip", ["x"])
+    _ = sweep()
+    _ = dmd("erase x")
+    _ = sweep()
+    put_item("work/x", "x", ["c2"])
+    expect sweep() == "reappeared x, quarantined x"
+    wait(2s)
+    expect expire("1s") == "" and cases() == ["case 1: x is in quarantine"]
   })
 }

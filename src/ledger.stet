@@ -314,7 +314,7 @@ fn Ledger.has_lost_call(self, id: Id) -> Bool {
   @deleted_calls_of(id).any(call => not @items[id].outlives.has(call))
 }
 
-fn Ledger.is_deleted_call(self, id: Id) -> Bool {
+pub fn Ledger.is_deleted_call(self, id: Id) -> Bool {
   @items.get(id) is some(item) and item.is_call() and item.is_condemned()
 }
 

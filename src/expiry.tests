@@ -1,4 +1,5 @@
-import server/scenarios { count_files_containing, read_file, wait }
+import file_details
+import server/scenarios { count_files_containing, power_loss, read_file, start_command, wait }
 import ./scenes {
   account, back_up, delete, describe, dmd, events, files_in, on_disk, pending, put, put_item,
   put_transcript, timeless, try_dmd, unpack, with_two_calls,
@@ -303,5 +304,88 @@ test "an erased, unseen id doesn't expire if it turns out to be part of a living
     expect sweep() == "reappeared x, quarantined x"
     wait(2s)
     expect expire("1s") == "" and cases() == ["case 1: x is in quarantine"]
+  })
+}
+
+fn expect_purged_by_nobody() {
+  record = dmd("record")
+  expect events(record).ends_with("quarantined t1, purged t1")
+  expect record.ends_with(`"case":1}` + "\n") and pending() == []
+  expect read_file(first_cell) is none and read_file("texts/1.txt.lineage.json") is none
+}
+
+test "whatever fails, an expiry is recorded once, and no run without the option removes its file" {
+  with_case(() => {
+    wait(2s)
+    _ = simulate(() => try_dmd(expiring("1s")))
+    is_there = read_file(first_cell) is not none
+    _ = sweep()
+    power_loss()
+    if is_there {
+      expect_first_case_stays()
+      expect expire("1s") == "purged t1"
+    }
+
+    expect_purged_by_nobody()
+  })
+}
+
+// Runs a sweep in which case 1 is to expire, and can remove nothing from this folder.
+fn expire_in_vain(folder: Str) {
+  wait(2s)
+  on_disk(disk => file_details.set_metadata(disk, folder, mode: 0o500))
+  result = try_dmd(expiring("1s"))
+  expect (result.exit_code, result.stdout) == (3, "") and result.stderr.contains("case 1 is stuck")
+  on_disk(disk => file_details.set_metadata(disk, folder, mode: 0o700))
+}
+
+test "a file that an expiry couldn't remove isn't recorded as purged when it's taken away" {
+  with_case(() => {
+    expire_in_vain("texts/.dmd/quarantine")
+    expect_first_case_stays()
+    delete(first_cell)
+    expect try_dmd(expiring("1s")).stdout == ""
+      and cases() == ["case 1: t1 has gone from quarantine"]
+  })
+}
+
+test "an expiry that has removed its file names no user, whoever answers the case afterward" {
+  with_case(() => {
+    expire_in_vain("texts")
+    if each(false, true) {
+      _ = dmd("reinstate 1")
+      expect try_dmd(sweep_command).exit_code == 3
+    }
+
+    _ = dmd("purge 1")
+    expect sweep() == "purged t1"
+    expect_purged_by_nobody()
+  })
+}
+
+test "the rest of that expiry waits for a complete pass, and for a hold" {
+  with_case(() => {
+    expire_in_vain("texts")
+    expect try_dmd("sweep calls texts --purge-after 1s").stdout == ""
+    _ = dmd("hold c1")
+    expect try_dmd(sweep_command).stdout == "" and read_file("texts/1.txt.lineage.json") is not none
+    _ = dmd("release c1")
+    expect sweep() == "purged t1" and read_file("texts/1.txt.lineage.json") is none
+  })
+}
+
+test "a reinstate that's given as its case expires is either obeyed or refused" {
+  with_case(() => {
+    wait(2s)
+    sweeper = start_command("--state state {expiring("1s")}")
+    wait(5ms * each(0..30))
+    is_accepted = try_dmd("reinstate 1").exit_code == 0
+    expect sweeper.wait_for_exit(5s) == 0
+    _ = sweep()
+    if is_accepted {
+      expect read_file("texts/1.txt") == "the words of t1" and pending() == []
+    } else {
+      expect_purged_by_nobody()
+    }
   })
 }

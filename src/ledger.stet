@@ -57,9 +57,10 @@ pub data Case {
   items: List<Id>,
   step: Step = :take_in,
   decided_by: Int? = none,
-  contents: Contents? = none,     // none in a case that an older dmd opened
-  is_lost: Bool = false,          // its file wasn't in its cell at the latest look
-  has_purge_begun: Bool = false,  // so if its file has gone, it's we who removed it
+  contents: Contents? = none,      // none in a case that an older dmd opened
+  is_lost: Bool = false,           // its file wasn't in its cell at the latest look
+  has_purge_begun: Bool = false,   // so if its file has gone, it's we who removed it
+  has_expiry_begun: Bool = false,  // the same, for a purge that no person asked for
 }
 
 pub type Step = take_in | wait | purge | put_back

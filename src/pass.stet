@@ -116,7 +116,7 @@ pub fn run(
       and any file in chosen.quarantines { file.place == case.place and file.owners == case.items }
   }
 
-  claim before quarantine.purge(case, _, _, _) {
+  claim before quarantine.purge(case, _, _) {
     case.step is :purge and every id in case.items { is_free(id) }
   }
 
@@ -153,7 +153,7 @@ pub fn run(
   troubles += quarantine.unknown_files(turn.ledger, matches, survey)
   expired = expiry.expired_cases(turn.ledger, survey, purge_after)
   quarantine.open_cases(edit turn.ledger, plan.quarantines, roots)
-  quarantine.begin_purges(edit turn.ledger, survey)
+  quarantine.begin_purges(edit turn.ledger, expired, survey)
   begun = erasing.begin_erasures(edit turn.ledger, plan.removals)
 
   // A crash mustn't leave a request complete in a ledger that shows what has come back.

@@ -46,15 +46,16 @@ pub fn open_cases(edit ledger: Ledger, files: [Match], roots: Roots) {
   }
 }
 
-// This is saved before the files go, so that after a crash they aren't taken for lost.
-pub fn begin_purges(edit ledger: Ledger, survey: Survey) {
+// This is saved before the files go, so that after a crash they aren't taken for lost. An earlier
+// expiry that didn't get as far as its file is forgotten.
+pub fn begin_purges(edit ledger: Ledger, expired: Set<Int>, survey: Survey) {
   claim every number: Int { not ledger.has_marked_for_purge(number, old ledger) }
 
   held = ledger.held_cases()
   for number, case in copy ledger.cases {
-    if case.step is :purge and not held.has(number) and case.was_seen_at(case.cell(), survey) {
-      ledger.cases[number].has_purge_begun = true
-    }
+    if not case.was_seen_at(case.cell(), survey) { continue }
+    ledger.cases[number].has_expiry_begun = expired.has(number)
+    if case.step is :purge and not held.has(number) { ledger.cases[number].has_purge_begun = true }
   }
 }
 
@@ -76,7 +77,7 @@ pub fn work_cases(
     any file in files { file.place == case.place and file.owners == case.items }
   }
 
-  claim before purge(case, _, _, _) {
+  claim before purge(case, _, _) {
     case.step is :purge and every id in case.items { not (old ledger).is_under_hold(id) }
   }
 
@@ -92,6 +93,7 @@ pub fn work_cases(
   chosen = Map.of(files, file => (file.place, file.owners))
   held = ledger.held_cases()
   requested = ledger.requested_calls()
+  is_complete = ledger.is_covered_by(survey)
   var done = List<Case>()
   for number, case in copy ledger.cases {
     if not survey.folders.has(case.place.folder) { continue }
@@ -109,11 +111,25 @@ pub fn work_cases(
           }
         }
         :wait => if expired.has(number) {
-          purge(case, is_in_cell, roots, survey)
+          purge(case, roots, survey) catch e {
+            // A failing disk may have done it all the same.
+            ledger.cases[number].has_expiry_begun = e.reason is :other
+            fail e
+          }
+
+          purge_description(case, roots, survey)
+          done.push(case)
+        } else if case.has_expiry_begun
+            and not is_in_cell
+            and is_complete
+            and not held.has(number) {
+          // An earlier pass got only as far as the file.
+          purge_description(case, roots, survey)
           done.push(case)
         }
         :purge => if not held.has(number) and not is_held_up_by_folder(case, ledger) {
-          purge(case, is_in_cell, roots, survey)
+          if is_in_cell { purge(case, roots, survey) }
+          purge_description(case, roots, survey)
           done.push(case)
         }
         // A request may have come since the decision. A file that's back already is past stopping.
@@ -145,7 +161,8 @@ pub fn work_cases(
 
 // Closing a lost case would record its items as not found.
 fn is_held_up_by_folder(case: Case, ledger: Ledger) -> Bool {
-  not case.has_purge_begun and case.items.any(id => ledger.subfolders.has(id))
+  not (case.has_purge_begun or case.has_expiry_begun)
+    and case.items.any(id => ledger.subfolders.has(id))
 }
 
 // A file there that the survey couldn't read may well be the case's own.
@@ -169,16 +186,18 @@ fn take_in(case: Case, roots: Roots, survey: Survey) -> Bool {
   true
 }
 
+fn purge(case: Case, roots: Roots, survey: Survey) {
+  claim before Roots.remove(_, place) { place == case.cell() }
+
+  roots.check_is(case.cell(), survey.files.get(case.cell())?.stat)
+  roots.remove(case.cell())
+}
+
 // The description stayed behind so that it would catch the job's next try too, and now it goes.
-fn purge(case: Case, is_in_cell: Bool, roots: Roots, survey: Survey) {
-  claim before Roots.remove(_, place) { place == case.cell() or place == case.place.sidecar() }
+fn purge_description(case: Case, roots: Roots, survey: Survey) {
+  claim before Roots.remove(_, place) { place == case.place.sidecar() }
   claim before Roots.remove_description(_, place, seen) {
     seen.sidecars.get(place)?.description is some(found) and case.items.has(found.id)
-  }
-
-  if is_in_cell {
-    roots.check_is(case.cell(), survey.files.get(case.cell())?.stat)
-    roots.remove(case.cell())
   }
 
   sidecar = survey.sidecars.get(case.place) else return
@@ -219,7 +238,10 @@ fn record_step(edit ledger: Ledger, case: Case, now: Moment) {
         for id in case.items { ledger.items[id].fingerprints.push_unique(fingerprint) }
       }
 
-      if case.has_purge_begun or case.step is :wait {
+      // A person may have closed the case since, but wasn't the cause of its file's going.
+      if case.has_expiry_begun {
+        ledger.note_case(now, :purged, Case { ..case, decided_by: none })
+      } else if case.has_purge_begun {
         ledger.note_case(now, :purged, case)
       } else {
         for id in case.items { ledger.items[id].has_erasure_begun = false }

@@ -20,7 +20,7 @@ pub fn expired_cases(ledger: Ledger, survey: Survey, purge_after: Duration?) -> 
 }
 
 // When each case that nobody has answered was quarantined.
-fn waiting_since(ledger: Ledger) -> Map<Int, Moment> {
+pub fn waiting_since(ledger: Ledger) -> Map<Int, Moment> {
   var starts = Map<Int, Moment>()
   for entry in ledger.record {
     if entry.event is :quarantined

@@ -1,5 +1,7 @@
 import file_details
-import server/scenarios { count_files_containing, power_loss, read_file, start_command, wait }
+import server/scenarios {
+  HostProcess, main_host, count_files_containing, power_loss, read_file, start_command, wait,
+}
 import ./scenes {
   account, back_up, delete, describe, dmd, events, files_in, on_disk, pending, put, put_item,
   put_transcript, timeless, try_dmd, unpack, with_two_calls,
@@ -151,7 +153,8 @@ test "the pass in which a case expires can complete a request" {
 test "a period has to be a duration of at least a second" {
   with_case(() => {
     wait(2s)
-    expect try_dmd(expiring(each("0s", "999ms", "soon"))).exit_code == 2
+    (command, period) = (each("sweep", "watch"), each("0s", "999ms", "soon"))
+    expect try_dmd("{command} calls texts work --purge-after {period}").exit_code == 2
     expect_first_case_stays()
   })
 }
@@ -387,5 +390,63 @@ test "a reinstate that's given as its case expires is either obeyed or refused" 
     } else {
       expect_purged_by_nobody()
     }
+  })
+}
+
+fn start_watcher(options: Str) -> HostProcess {
+  start_command("--state state watch calls texts work {options}")
+}
+
+test "the watcher purges each case when its period ends, with no change to wake it" {
+  with_case(() => {
+    watcher = start_watcher("--purge-after 3s")
+    wait(2500ms)
+    expect_first_case_stays()
+    wait(2s)
+    expect events(watcher.stdout()) == "purged t1"
+    put_transcript(1)
+    wait(3s)
+    expect cases() == ["case 2: t1 is in quarantine"]
+    wait(3s)
+    expect events(watcher.stdout()) == "purged t1, reappeared t1, quarantined t1, purged t1"
+  })
+}
+
+test "it keeps to both a grace period and a case's period, whichever ends first" {
+  with_case(() => {
+    (grace, period) = each((10s, 20s), (20s, 10s))
+    delete("calls/2.wav")
+    watcher = start_watcher("--grace {grace} --purge-after {period}")
+    wait(13s)
+    expect events(watcher.stdout())
+      == if grace < period { "missing c2, deleted c2, erased t2" } else { "missing c2, purged t1" }
+    wait(10s)
+    expect pending() == []
+  })
+}
+
+test "a watcher without the option purges nothing, though an earlier one had it" {
+  with_case(() => {
+    first = start_watcher("--purge-after 10s")
+    wait(5s)
+    first.signal(:term)
+    expect first.wait_for_exit(5s) == 0
+    _ = start_watcher("--rescan 10s")
+    wait(1m)
+    expect_first_case_stays()
+  })
+}
+
+test "a watcher rests while an overdue case is held, and purges it on its release" {
+  with_case(() => {
+    _ = dmd("hold t1")
+    watcher = start_watcher("--purge-after 3s")
+    wait(10s)
+    changes = main_host().edit_disk(disk => disk.changes_tried)
+    wait(1m)
+    expect main_host().edit_disk(disk => disk.changes_tried) == changes
+    _ = dmd("release t1")
+    wait(2s)
+    expect events(watcher.stdout()) == "purged t1"
   })
 }

@@ -56,6 +56,7 @@ const default_grace = 72h
 data Watching {
   grace: Period = default_grace,  // how long a recording has to stay gone
   rescan: Period = 5m,            // the longest time between passes
+  purge_after: Period?,           // purge a case that nobody has answered for this long
 }
 
 data Sweep {
@@ -68,7 +69,12 @@ data Requesting {
 }
 
 Options is cli.Cli { state as "--state FOLDER", command as "COMMAND" }
-Watching is cli.Cli { grace as "--grace DURATION", rescan as "--rescan DURATION" }
+
+Watching is cli.Cli {
+  grace as "--grace DURATION",
+  rescan as "--rescan DURATION",
+  purge_after as "--purge-after DURATION"
+}
 
 Sweep is cli.Cli {
   grace as "--grace DURATION", purge_after as "--purge-after DURATION"
@@ -137,7 +143,7 @@ fn enroll(state: Path, paths: [Path]) {
 fn watch(state: Path, paths: [Path], options: Watching) {
   store = Store.open(state)
   _ = sockets.until_signal([:int, :term, :hup], 30s, () => {
-    watcher.watch(store, paths, options.grace, options.rescan)
+    watcher.watch(store, paths, options.grace, options.purge_after, options.rescan)
   })
 }
 

@@ -19,7 +19,7 @@ import ./tracking
 
 pub data Outcome {
   has_trouble: Bool,
-  next_deadline: Moment?,  // when the next grace period ends
+  next_deadline: Moment?,  // when the next grace period ends, or the next case's period
   ledger_version: io.Stat?,
 }
 
@@ -186,12 +186,17 @@ pub fn run(
   store.save(edit turn)
   Outcome {
     has_trouble: not turn.ledger.troubles.is_empty(),
-    next_deadline: next_deadline(turn.ledger, survey.started, grace),
+    next_deadline: next_deadline(turn.ledger, survey.started, grace, purge_after),
     ledger_version: store.version(),
   }
 }
 
-fn next_deadline(ledger: Ledger, after: Moment, grace: Duration) -> Moment? {
+fn next_deadline(
+  ledger: Ledger,
+  after: Moment,
+  grace: Duration,
+  purge_after: Duration?,
+) -> Moment? {
   var starts = ledger.items.filter_map((_, item) => {
     if item.stage is :missing(since) { since } else { none }
   })
@@ -200,7 +205,12 @@ fn next_deadline(ledger: Ledger, after: Moment, grace: Duration) -> Moment? {
     if request.progress is :open { starts.push(request.made_at) }
   }
 
-  starts.filter(since => after - since < grace).min().map(since => since + grace)
+  var ends = starts.map(since => since + grace)
+  if purge_after is some(period) {
+    ends += expiry.waiting_since(ledger).map((_, since) => since + period)
+  }
+
+  ends.filter(end => end > after).min()
 }
 
 fn troubles_in(ledger: Ledger, survey: Survey) -> List<Text> {

@@ -18,11 +18,17 @@ pub fn sweep(store: Store, paths: [Path], grace: Duration, purge_after: Duration
 
 // Runs passes until the task is canceled. `rescan` is for the changes that the kernel can't report,
 // such as a disk that's mounted again, or another machine's changes to a network share.
-pub fn watch(store: Store, paths: [Path], grace: Duration, rescan: Duration) {
+pub fn watch(
+  store: Store,
+  paths: [Path],
+  grace: Duration,
+  purge_after: Duration?,
+  rescan: Duration,
+) {
   _lock = store.lock_out_other_watchers()
   var surveyor = Surveyor(paths, Scanner(store.key, store.read_cache()))
   while not tasks.is_canceled() {
-    outcome = run_pass(store, edit surveyor, grace, none) catch io.Error(e) {
+    outcome = run_pass(store, edit surveyor, grace, purge_after) catch io.Error(e) {
       Log.line("dmd: the pass will be tried again: {e}")
       _ = surveyor.listen(min(rescan, 30s))
       continue

@@ -45,6 +45,7 @@ type Action =
   | retire_archive
   | request(with_second_call: Bool)
   | withdraw
+  | sweep_with_expiry(is_after_wait: Bool)
 
 // `pick` chooses among the things that the action suits. No sweep follows a hurried step.
 data Step { action: Action, pick: u8, is_hurried: Bool }
@@ -73,7 +74,13 @@ data Modeled {
 }
 
 type Decision = wait | purge | reinstate
-data Case { thing: Thing, found_at: Text, decision: Decision = :wait }
+
+data Case {
+  thing: Thing,
+  found_at: Text,
+  decision: Decision = :wait,
+  has_waited: Bool = false,  // for an hour, which is also how long a case is given
+}
 
 data Request {
   calls: List<Thing>,
@@ -161,6 +168,7 @@ fn World.act(edit self, step: Step) {
     :wait_out_grace => {
       wait(1h, jumps: 1)
       for edit request in @requests { request.has_waited = true }
+      for edit case in @cases { case.has_waited = true }
       for thing in Thing.all {
         if @things[thing].fate is :in_grace { @things[thing].fate = :past_grace }
       }
@@ -209,6 +217,10 @@ fn World.act(edit self, step: Step) {
       at = step.pick % @requests.size
       expect (try_dmd("withdraw {at + 1}").exit_code == 1) == @requests[at].is_withdrawn
       @requests[at].is_withdrawn = true
+    }
+    :sweep_with_expiry(is_after_wait) => {
+      if is_after_wait { @act(Step { ..step, action: :wait_out_grace }) }
+      @sweep(with_expiry: true)
     }
   }
 }
@@ -409,6 +421,14 @@ fn World.clear_out(edit self, thing: Thing) {
   expect read_file(path) is none
 }
 
+fn World.may_expire(self, case: Case) -> Bool {
+  if case.decision is not :wait or not case.has_waited or @has_outage { return false }
+  (fate, deleted) = (@things[case.thing].fate, @deleted_calls_of(case.thing))
+  if @is_held(case.thing) or deleted.is_empty() { return false }
+  if @calls_of(case.thing).size > 1 and fate is not :approved { return false }
+  deleted.all(call => not @is_returning(call) or (@is_requested(call) and fate is :erased | :alive))
+}
+
 fn World.is_ready(self, case: Case) -> Bool {
   @is_in_sight(case.found_at) and match case.decision {
     :wait => false
@@ -438,12 +458,21 @@ fn home_of(found_at: Str) -> Text {
   if found_at.contains("/.dmd/") { "texts/reinstated-{number_of_case(found_at)}" } else { found_at }
 }
 
-fn World.sweep(edit self) {
+fn World.sweep(edit self, with_expiry: Bool = false) {
   returning = @cases.filter(case => case.decision is :reinstate)
   homes = Map.of(returning, case => (case.found_at, home_of(case.found_at)))
-  result = try_dmd("sweep calls texts --grace 1h {if @has_outage { "" } else { "archive" }}")
+  options = if with_expiry { "--grace 1h --purge-after 1h" } else { "--grace 1h" }
+  result = try_dmd("sweep calls texts {options} {if @has_outage { "" } else { "archive" }}")
   expect result.exit_code == if @has_outage { 3 } else { 0 }
   @survey()
+  expired = @cases.filter(case => with_expiry and @may_expire(case))
+  unasked =
+    result.stdout.lines().filter(line => line.contains(`"purged"`) and not line.contains(`"user"`))
+  expect unasked.size == expired.size
+  for edit case in @cases {
+    if expired.has(case) { case.decision = :purge }
+  }
+
   for thing in Thing.all { @clear_out(thing) }
   @close_cases(homes)
   for thing in Thing.all {

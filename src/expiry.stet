@@ -4,7 +4,38 @@ import ./description { Id }
 import ./ledger { Ledger }
 import ./survey { Survey }
 
+// The run has the option, its survey was complete and saw the case's file, and nobody has answered
+// the case in a whole period.
+pub spec fn is_overdue(
+  number: Int,
+  ledger: Ledger,
+  survey: Survey,
+  purge_after: Duration?,
+) -> Bool {
+  period = purge_after else return false
+  case = ledger.cases.get(number) else return false
+  survey.faults.is_empty()
+    and (every folder, _ in ledger.folders { survey.folders.has(folder) })
+    and survey.files.has(case.cell())
+    and case.step is :wait
+    and any entry in ledger.record {
+      entry.event is :quarantined and entry.case == number and survey.started - entry.at >= period
+    }
+}
+
+// It isn't held, it has only one call unless a person has approved it, and a call of it is deleted.
+pub spec fn may_go_unasked(id: Id, ledger: Ledger) -> Bool {
+  not ledger.is_under_hold(id)
+    and (not ledger.has_several_calls(id) or ledger.stage_of(id) == :approved)
+    and any call: Id { ledger.derives_from(id, call) and ledger.was_deleted(call) }
+}
+
 pub fn expired_cases(ledger: Ledger, survey: Survey, purge_after: Duration?) -> Set<Int> {
+  claim every number in result { is_overdue(number, ledger, survey, purge_after) }
+  claim every number in result {
+    every id in ledger.cases[number].items { may_go_unasked(id, ledger) }
+  }
+
   period = purge_after else return Set()
   if not ledger.is_covered_by(survey) { return Set() }
   starts = waiting_since(ledger)
@@ -21,6 +52,12 @@ pub fn expired_cases(ledger: Ledger, survey: Survey, purge_after: Duration?) -> 
 
 // When each case that nobody has answered was quarantined.
 pub fn waiting_since(ledger: Ledger) -> Map<Int, Moment> {
+  claim every number, since in result {
+    ledger.cases.get(number)?.step == :wait and any entry in ledger.record {
+      entry.event is :quarantined and entry.case == number and entry.at == since
+    }
+  }
+
   var starts = Map<Int, Moment>()
   for entry in ledger.record {
     if entry.event is :quarantined
@@ -35,6 +72,8 @@ pub fn waiting_since(ledger: Ledger) -> Map<Int, Moment> {
 
 // Time alone removes nothing that's held, or of several calls, or of a call that isn't gone.
 fn needs_person(id: Id, ledger: Ledger, returning: Set<Id>, requested: Set<Id>) -> Bool {
+  claim result or may_go_unasked(id, ledger)
+
   (stage, calls) = (ledger.items[id].stage, ledger.calls_of(id))
   deleted = calls.filter(call => ledger.is_deleted_call(call))
 

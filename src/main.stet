@@ -206,6 +206,15 @@ fn run(state: Path, command: Command) -> u8 {
     }
   }
 
+  // No case can expire by any period but the one on this command line.
+  claim before pass.run(_, _, _, _, period) {
+    period is none or match command {
+      :watch(_, options) => period == options.purge_after
+      :sweep(_, options) => period == options.purge_after
+      else => false
+    }
+  }
+
   // Only a pass completes a request.
   claim before Store.save(_, turn) {
     command is :watch(_, _) | :sweep(_, _)

@@ -117,7 +117,24 @@ pub fn run(
   }
 
   claim before quarantine.purge(case, _, _) {
-    case.step is :purge and every id in case.items { is_free(id) }
+    every id in case.items { is_free(id) }
+  }
+
+  // A case that no person has marked is purged only if it has expired, by that ledger and survey.
+  claim before quarantine.purge(case, _, _) {
+    case.step is :purge or any planning.plan(ledger, _, seen) returned _ {
+      (every id in case.items { expiry.may_go_unasked(id, ledger) })
+        and any number, judged in ledger.cases {
+          judged.cell() == case.cell() and expiry.is_overdue(number, ledger, seen, purge_after)
+        }
+    }
+  }
+
+  // A user is named only for a purge that a person asked for, and that no expiry had carried out.
+  claim before Ledger.note_case(_, _, event, case) {
+    if event is :purged and case.decided_by is not none {
+      case.step is :purge and not case.has_expiry_begun
+    }
   }
 
   claim before Roots.remove_description(_, place, seen) {

@@ -22,6 +22,7 @@ pub fn unknown_files(ledger: Ledger, matches: [Match], survey: Survey) -> List<T
 
 // After a crash, a file may be in its place although its case is still open.
 pub fn open_cases(edit ledger: Ledger, files: [Match], roots: Roots) {
+  claim ledger.has_waiting_cases_of(old ledger)
   claim every number: Int { not ledger.has_marked_for_purge(number, old ledger) }
 
   opened = Set.of(ledger.cases.filter_map((_, case) => match case.step {
@@ -49,6 +50,7 @@ pub fn open_cases(edit ledger: Ledger, files: [Match], roots: Roots) {
 // This is saved before the files go, so that after a crash they aren't taken for lost. An earlier
 // expiry that didn't get as far as its file is forgotten.
 pub fn begin_purges(edit ledger: Ledger, expired: Set<Int>, survey: Survey) {
+  claim ledger.has_waiting_cases_of(old ledger)
   claim every number: Int { not ledger.has_marked_for_purge(number, old ledger) }
 
   held = ledger.held_cases()
@@ -78,7 +80,12 @@ pub fn work_cases(
   }
 
   claim before purge(case, _, _) {
-    case.step is :purge and every id in case.items { not (old ledger).is_under_hold(id) }
+    every id in case.items { not (old ledger).is_under_hold(id) }
+  }
+
+  claim before purge(case, _, _) {
+    case.step is :purge
+      or (case.step is :wait and any number in expired { (old ledger).cases.get(number) == case })
   }
 
   claim before Roots.remove_description(_, place, seen) {
@@ -110,7 +117,8 @@ pub fn work_cases(
             ledger.drop_case(case)
           }
         }
-        :wait => if expired.has(number) {
+        :wait if held.has(number) => {}
+        :wait if expired.has(number) => {
           purge(case, roots, survey) catch e {
             // A failing disk may have done it all the same.
             ledger.cases[number].has_expiry_begun = e.reason is :other
@@ -119,11 +127,9 @@ pub fn work_cases(
 
           purge_description(case, roots, survey)
           done.push(case)
-        } else if case.has_expiry_begun
-            and not is_in_cell
-            and is_complete
-            and not held.has(number) {
-          // An earlier pass got only as far as the file.
+        }
+        // An earlier pass may have got only as far as the file.
+        :wait => if case.has_expiry_begun and not is_in_cell and is_complete {
           purge_description(case, roots, survey)
           done.push(case)
         }
@@ -238,8 +244,8 @@ fn record_step(edit ledger: Ledger, case: Case, now: Moment) {
         for id in case.items { ledger.items[id].fingerprints.push_unique(fingerprint) }
       }
 
-      // A person may have closed the case since, but wasn't the cause of its file's going.
-      if case.has_expiry_begun {
+      // No person is named for an expiry, even one who answered the case after its file had gone.
+      if case.step is :wait or case.has_expiry_begun {
         ledger.note_case(now, :purged, Case { ..case, decided_by: none })
       } else if case.has_purge_begun {
         ledger.note_case(now, :purged, case)

@@ -126,6 +126,16 @@ pub spec fn Ledger.has_marked_for_purge(self, number: Int, earlier: Ledger) -> B
   @cases.get(number)?.step == :purge and earlier.cases.get(number)?.step != :purge
 }
 
+// Each case that nobody has answered was so in `earlier` too, with the same file and items.
+pub spec fn Ledger.has_waiting_cases_of(self, earlier: Ledger) -> Bool {
+  every number, case in @cases {
+    if case.step is :wait {
+      earlier.cases.get(number) is some(was)
+        and Case { ..was, has_expiry_begun: case.has_expiry_begun } == case
+    }
+  }
+}
+
 pub spec fn Ledger.is_requested(self, call: Id) -> Bool {
   any _, request in @requests {
     request.progress is not :withdrawn(_) and request.calls.has(call)

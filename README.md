@@ -68,8 +68,8 @@ Each begins with `dmd --state FOLDER`. Keep that folder out of the watched ones 
 | Command | What it does |
 |-|-|
 | `enroll FOLDER...` | Puts a marker in FOLDER/.dmd. Without its marker, a folder counts as unavailable |
-| `watch FOLDER...` | Runs a pass after each change, and at least every `--rescan` (5m). `--grace` is 72h unless given. Name every enrolled folder |
-| `sweep FOLDER...` | Runs one pass. It takes `--grace` too |
+| `watch FOLDER...` | Runs a pass after each change, and at least every `--rescan` (5m). `--grace` is 72h unless given, and `--purge-after` lets cases expire. Name every enrolled folder |
+| `sweep FOLDER...` | Runs one pass. It takes `--grace` and `--purge-after` too |
 | `status` | Lists the folders, trouble, holds, open and overdue requests, grace periods, questions, leftovers and quarantine cases |
 | `record` | Prints the erasure record: times, events, ids, kinds, case and request numbers, and who decided |
 | `hold ID`, `release ID` | Protects an item and all that derives from it, or stops doing so |
@@ -160,6 +160,29 @@ If a living item's described file changes to an erased item's exact contents, wh
 before, the erased item has `reappeared`. The file stays, and is trouble until those contents go or
 the living id is given to `keep`. That doesn't pause erasure either.
 
+## Letting cases expire
+A file stays in quarantine until a person answers its case, unless `watch` or `sweep` is given
+`--purge-after DURATION`, of at least 1s. This allows a week to reinstate one:
+
+```sh
+dmd --state state watch calls texts --purge-after 168h
+```
+
+A case that nobody has answered is then purged by the first complete pass that starts that long
+after its `quarantined` event, and `watch` runs a pass when the period ends. That goes for cases
+that are already open too, and the option holds only for the run that it's given to. The purge is
+like a person's, but its `purged` event has no `user`.
+
+Nothing expires while erasure is paused. These cases don't expire either, and `status` shows them as
+usual:
+- One that was given to `reinstate`, even if its file isn't back yet.
+- One whose file has gone. It's trouble until `purge` closes it.
+- One of a held item, until its release.
+- One of an item of several calls, unless an `erase` of that item is still being carried out.
+- One whose call isn't deleted, as when that call has been reinstated or is about to be.
+- One whose file may be all that's left of another item, if that's held, of several calls, or of a
+  call that isn't deleted.
+
 ## Limits
 - Overwriting a recording, even with zeros or silence, makes a new version of it, and sets nothing
   off. Only cutting it to zero bytes is taken for a possible deletion.
@@ -183,7 +206,8 @@ the living id is given to `keep`. That doesn't pause erasure either.
   that moves as it runs, though an erasure would need every scan in the grace period to miss it.
 - Run it as the files' owner, or with CAP_LEASE, so that it can tell which are still being written.
 - A hold binds only its own state folder, so don't watch a folder that's inside another state's.
-- A file that's taken away between a crash and the next pass may be recorded as `erased`.
+- A file that's taken away between a crash and the next pass may be recorded as `erased`, or as
+  `purged` if its case was expiring.
 - A requested call that's taken away once its deletion is final, or during the pass that makes it
   so, is shown as `deleted`. Only the record says `moved_out`, and only if a `watch` saw the rename.
 - Files are unlinked, not overwritten. It doesn't look inside archives, snapshots or backups.
@@ -192,7 +216,8 @@ the living id is given to `keep`. That doesn't pause erasure either.
 
 With 100,000 calls and a transcript each, a pass takes 3 to 5 s and 450 MB, and little longer if it
 erases, quarantines or refers 10,000 files (slow/large.py). New and changed files also have to be
-read. A thousand requests add about a tenth of a second (slow/large_requests.py).
+read. A thousand requests add about a tenth of a second (slow/large_requests.py), and 10,000 cases
+that expire add about half a second (slow/large_expiry.py).
 
 ## What's proved, and what's tested
 The proofs start from what a survey saw and from the ledger as it was read. They stop at the calls
@@ -246,7 +271,17 @@ period.
 - A `hold` that succeeds has been saved, only `release` lifts it, and no item ever loses a source.
 - No file of an item that derives from two calls is erased unless the item is approved. Only `erase`
   with that item's id approves it, and only `purge` with a case's number marks that case for
-  removal.
+  removal. Expiry has its own rules, below.
+
+**Expiry**
+- A case's file is purged only if a person has marked the case, or if it has expired.
+- A case expires only in a run that was given `--purge-after`, and only if nobody has answered it.
+  The survey has to be complete, to have seen a file under the case's name, and to have begun that
+  whole period after the case's `quarantined` event.
+- Each item of such a case is a deleted call or derives from one, and isn't held. If it derives from
+  two calls, it's approved.
+- A pass gives a `purged` event a user only if a person has marked the case for removal, and no
+  expiry is noted as having begun on it.
 
 **Requests**
 - A pass makes a call's deletion final for a request exactly when its survey was complete, and began
@@ -284,15 +319,19 @@ period.
 - That a request does get completed, and only by a complete pass, that `request` and `withdraw` save
   what they're given, and that `watch` wakes for a request. That a call which is restored under a
   new id, or contents that aren't reported yet, keep a request open.
+- That a case does expire, that `watch` wakes for it, and that an interrupted expiry is finished or
+  forgotten. That a case waits while its call is being reinstated, or while its file may be all
+  that's left of another item.
 - The status, accounts, receipts and events. The record's exact words are tested for every kind of
   event, with a caller's name in every file's name and contents, and no account or receipt shows it.
 
 The tests compare the whole program with a plain model, over generated lineages and histories that
-mix holds, outages, replaced folders, restores, requests and every decision. The model follows one
-file of each item outside quarantine, and every description. Other tests generate restores, copies,
-renames, overwrites and folders, inject kills, power cuts and disk faults, and move files before
-each of a sweep's file operations. The scripts in test/ use real files and inotify. Mounts, outages
-and restores like rsync's are only simulated, and no network share has been tried.
+mix holds, outages, replaced folders, restores, requests, expiry and every decision. The model
+follows one file of each item outside quarantine, and every description. Other tests generate
+restores, copies, renames, overwrites and folders, inject kills, power cuts and disk faults, and
+move files before each of a sweep's file operations. The scripts in test/ use real files and
+inotify. Mounts, outages and restores like rsync's are only simulated, and no network share has been
+tried.
 
 **Checked at run time:** each erasure and quarantine checks that the file is still the one that was
 judged, both before and after it has renamed it. A purge and the removal of a description check only

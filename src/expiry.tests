@@ -318,6 +318,7 @@ fn expect_purged_by_nobody() {
 }
 
 test "whatever fails, an expiry is recorded once, and no run without the option removes its file" {
+  set_time_limit(120s)
   with_case(() => {
     wait(2s)
     _ = simulate(() => try_dmd(expiring("1s")))

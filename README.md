@@ -220,25 +220,37 @@ read. A thousand requests add about a tenth of a second (slow/large_requests.py)
 that expire add about half a second (slow/large_expiry.py).
 
 ## What's proved, and what's tested
-The proofs start from what a survey saw and from the ledger as it was read. They stop at the calls
-that save the ledger and that move or remove a file. "Derives from" means at any depth, and
-"complete" that every enrolled folder was available and the survey had no fault.
+Each pass takes a *survey*, which is one look through the folders, and updates the *ledger*, which
+is all that `dmd` remembers. A survey is *complete* if it could read all of every enrolled folder.
+An item is *due* once it has to be erased, and "derives from" means at any depth.
+
+The proofs start from what a survey saw and from the ledger as it was read. They stop where the
+ledger is saved, or a file is moved or removed. The rules below share three gaps:
+- **They go by what the ledger has noted.** That it notes each source in a description's `from`,
+  each file's contents, and where each file was last seen is only tested.
+- **They protect a file only as the item that it's matched to.** A case keeps the items that it was
+  opened for. So a held or living item's file that's taken for an erased item can be quarantined,
+  and can expire. The checks against that are only tested, and miss some cases (REVIEWS.md).
+- **A "deleted call" includes a recording that's taken for an erased one under a new id.** It gets
+  no grace period, so it's quarantined with its dependents, and their cases can expire. Telling
+  which recordings those are is only tested, and a new call can be mistaken for one (REVIEWS.md).
 
 **Moves and outages**
 - A known recording's grace period begins or ends only in a complete survey that matched no file to
-  it. It ends no sooner than the whole period after the survey that began it.
-- A recording that can't be found goes to a person if it was seen to be renamed, or if since the
-  last complete survey its folder has been unavailable or lost reports, or any folder was replaced.
-  An incomplete survey may leave that to the next one. Replaced here means that the folder or its
-  marker has a new inode, or that its stamp has gone back. One that's already in its grace period is
-  referred if a link has taken its place, or its own folder's copy predates that period.
+  it. It ends no sooner than the whole period after the survey that began it. That a pass is given
+  the period from `--grace` is only tested.
+- A recording that can't be found is referred to a person if it was seen to be renamed. It's also
+  referred if, since the last complete survey, its folder has been unavailable or lost reports, or
+  any folder was replaced. An incomplete survey may leave that to the next one. A folder is replaced
+  here if it or its marker has a new inode, or its stamp has gone back.
+- A recording that's already in its grace period is referred if a link takes its place, or if its
+  folder is replaced by a copy from before that period.
 - No later survey turns such a referral into a deletion, unless the recording is found again first.
 - No survey takes a recording straight from being referred as emptied to a grace period or deletion.
 - Any other recording that a complete survey loses starts its grace period or goes to a person.
 
-These leave out an unseen id that was erased and has been described since. They're about what a
-survey sets off by itself, and a request can delete a call that's still there, or in its grace
-period.
+These rules are about what a survey sets off by itself. A request can delete a call that's still
+there, or in its grace period. They also leave out an unseen id that was erased and then described.
 
 **What falls due**
 - After each survey, whatever is due is a deleted call or derives from one. Nothing but a survey, a
@@ -248,17 +260,19 @@ period.
   dependent is due or erased unless a person has kept it in spite of that call.
 
 **What's removed**
-- A file is matched to an item if its description is valid, or if it has contents that the item has
-  had. Only such a file is erased. An open case's own file is left out.
+- A file with a valid description is matched to that item alone. A file with no description, and
+  with contents that some items have had, is matched to at least one of those. Only these two kinds
+  of file are erased, and any other match is *uncertain*. An open case's own file isn't matched.
 - A pass erases only the files that it has chosen, and only after it has saved the ledger. It
   chooses only files of items that are due, and none unless the survey was complete.
-- It does choose each file of a due item that isn't held, and that's approved or has one call. An
-  uncertain file is chosen for quarantine instead, as is one that's noted as having come back, and
-  each file of an erased item that isn't held. A file may wait while it's being written, while it
-  has the contents or inode of an item that stays or has been its own file, or while its item or
-  call is being reinstated. One that may be any of several items is covered only if they're all due,
-  or all erased. An unapproved item that derives from an erased, unseen id which turned out not to
-  be a recording isn't covered.
+- A complete pass does choose each file of a due item that isn't held, and that's approved or has
+  one call. It chooses quarantine instead if the match is uncertain, or the file has come back. Any
+  pass chooses quarantine for each file of an erased item that isn't held. There are exceptions:
+  - A file may wait while it's being written, or while its item or call is being reinstated.
+  - It may wait if it has the contents or inode of an item that stays, or was that item's own file.
+  - A file that may be any of several items is covered only if they're all due, or all erased.
+  - An item isn't covered if it derives from an unseen id that was erased and then turned out not to
+    be a recording, unless it's approved.
 - No file is chosen that the ledger has noted as the former own file of a living or held item.
 - A pass closes no item, as `erased` or `not_found`, if its survey saw a folder with that item's
   description beside it.
@@ -277,18 +291,20 @@ period.
 - A case's file is purged only if a person has marked the case, or if it has expired.
 - A case expires only in a run that was given `--purge-after`, and only if nobody has answered it.
   The survey has to be complete, to have seen a file under the case's name, and to have begun that
-  whole period after the case's `quarantined` event.
+  whole period after the case's `quarantined` event. That `reinstate` is noted as an answer, and
+  stays so, is only tested.
 - Each item of such a case is a deleted call or derives from one, and isn't held. If it derives from
   two calls, it's approved.
 - A pass gives a `purged` event a user only if a person has marked the case for removal, and no
   expiry is noted as having begun on it.
 
 **Requests**
-- A pass makes a call's deletion final for a request exactly when its survey was complete, and began
-  a whole grace period after a request for that call that isn't withdrawn, and the call is living,
-  missing or unseen, and isn't held. Every dependent is then due or erased, unless a person has kept
-  it in spite of that call. Whatever else falls due with it derives from a deleted call. The rules
-  above on removal, holds and several calls apply as usual.
+- A request that isn't withdrawn makes a call's deletion final at the first complete survey that
+  begins a whole grace period after it, and never sooner. It does so only once the call is living,
+  missing or unseen, and isn't held.
+- Every dependent is then due or erased, unless a person has kept it in spite of that call. Whatever
+  else falls due with it derives from a deleted call. The rules above on removal, holds and several
+  calls apply as usual.
 - In every ledger that a pass saves, each call of a complete request is erased, and so is all that
   derives from it, apart from what's noted as kept in spite of that call. None of those erased items
   has a file, described folder, case, leftover description or reported contents in a living file
@@ -302,16 +318,14 @@ period.
 - Scanning, fingerprints, inotify, noticing that reports were lost, the last pass of a `watch`,
   reading a folder's inodes and stamp, and raising the stamp.
 - That a folder's rename or link covers what's below it, and which file is an open case's own.
-- Keeping a held file that's matched to another item, as when it's moved onto that one's name.
 - Noting whose own file a renamed one was, and so that renaming never gets a living file erased.
 - Noticing erased contents in a living item's file, an emptied recording, or a leftover description.
 - Following a described folder that has lost its description, and that a lost case waits for one.
 - Noting that a file of an item that's still due has come back, and telling `erased` from
   `not_found`.
 - Saving and reading the ledger, the lock on it, and finishing the work after a crash.
-- Noticing a folder that was refilled with copies, a lookalike, a recording that was last seen
-  unfinished, or one that's imported under a new id, and matching a file whose contents have
-  changed.
+- Noticing a folder that was refilled with copies, a lookalike or a recording that was last seen
+  unfinished, and matching a file whose contents have changed.
 - That a plain deletion does become final and isn't referred, and that a hold delays it. The rule is
   proved, but not that it's given the right facts about lookalikes and holds.
 - That a chosen file does reach quarantine, that a purge or a reinstatement is carried out and what
@@ -320,8 +334,7 @@ period.
   what they're given, and that `watch` wakes for a request. That a call which is restored under a
   new id, or contents that aren't reported yet, keep a request open.
 - That a case does expire, that `watch` wakes for it, and that an interrupted expiry is finished or
-  forgotten. That a case waits while its call is being reinstated, or while its file may be all
-  that's left of another item.
+  forgotten. That a case waits while its call is being reinstated.
 - The status, accounts, receipts and events. The record's exact words are tested for every kind of
   event, with a caller's name in every file's name and contents, and no account or receipt shows it.
 

@@ -94,3 +94,114 @@ Each of these was seen, and may be deliberate.
   receipt gives no warning. If the description is a link, nothing is reported at all.
 - **A reinstated file can come back with no description.** With two cases from texts/1.txt, the
   older one's expiry removed the description in the pass that reinstated the newer.
+
+## 2027-01-09, a second review, at 2473f2b
+The code is the same, so bugs 1 to 4 stand. I read it all, and tried a release build on what the
+first review left: `keep`, `reinstate` and `retire`, what follows a move, and other shapes of
+lineage. These behaved: subfolders renamed, swapped and moved under `watch`; 3,000 recordings
+renamed out as their folders came and moved; a watched folder behind a link; a path of 6,000 bytes;
+a full standard output; retiring a folder and enrolling it again; and a folder for each of 100,000
+calls (7 s a pass). Of 59 moves to a watched folder on another disk, 57 were followed, and 2 went to
+a person.
+
+I also ran 1,000 random histories on real files, with copies, hard links, restores, outages and
+every decision but `retire`. None panicked. The 500 that never renamed one file onto another lost
+nothing living or held, and gave no false receipt. Of the other 500, 24 failed those checks. I read
+8: seven had a swapped file (see the last question below), and one an edit that no pass could know.
+I tried no mount, network share or second user.
+
+Unless it says otherwise, each input starts with calls, texts and work enrolled, and with
+calls/1.wav (c1), texts/1.txt (t1, from c1), calls/2.wav (c2) and texts/2.txt (t2, from c2)
+described and swept. The folder out is on the same disk, and isn't watched. Every run has
+`--grace 1s`.
+
+### Bug 5. Deleting a scratch copy erases the transcripts of a call that was only archived
+**Input.** Run `cp calls/1.wav work/scratch.wav`, and start `watch`. Run `mv calls/1.wav* out/`, so
+that c1 is referred. Answer `keep c1`. Later, run `rm work/scratch.wav`.
+
+**Right answer.** t1 stays, or a person is asked again. The watcher saw the recording move, a person
+said that it wasn't deleted, and it's still in out. SPEC.md: "A moved recording ... never sets off
+an erasure." With no scratch copy, t1 does stay.
+
+**What it did.** It printed `missing` and `deleted` for c1, and `erased` for t1. That needs no
+`--purge-after`, and can't be undone. Between `keep` and `rm`, `status` said nothing of c1 or the
+copy. `sweep` did the same. So did `watch` in each of these:
+- There's no copy at first. After the move, someone runs `cp out/1.wav work/listen.wav`, and deletes
+  that a few seconds later. t1 is erased whether or not `keep c1` was given.
+- c1 has a second described file in work. The first is moved to out, with no event at all, and then
+  the second is deleted.
+
+### Bug 6. Reinstating one harmless file stops the watch for every erased item that began like it
+**Input.** The job writes `pending` to each transcript, and the words later. Sweep with t1 and t2
+at each stage, and back them up. Delete both calls, so that t1 and t2 are erased. For a new call c3,
+write `pending` to texts/3.txt, and sweep before it's described. That opens case 1, for `t1 or t2`.
+Describe it as t3, run `reinstate 1`, and sweep. Now restore texts/1.txt and texts/2.txt, with their
+real words and their descriptions, and sweep.
+
+**Right answer.** Both have `reappeared`, and are quarantined (SPEC.md, and rule 6). The person put
+back one file, which had neither customer's words, and `reinstate` is the only way to do that.
+
+**What it did.** `reinstated` was printed for t1 and t2. The sweep after the restore printed nothing
+and exited with 0, both transcripts stayed, and `status` had no line for them. `request c1` was
+completed at once, with `t1 transcript: kept`, and `erase t1` was refused. When both calls had been
+requested beforehand, the receipt said `complete`, `2 kept`, and the restore didn't reopen it.
+
+### Bug 7. An unrelated file is taken for an item, just because it has a name that the item had
+**Input.** Run `cp texts/1.txt work/notes.txt`, and sweep. Delete work/notes.txt, put a new file
+there that says `rota`, and sweep. Delete calls/1.wav, and sweep until that's final. Wait 2 s, and
+sweep with `--purge-after 1s`.
+
+**Right answer.** work/notes.txt stays. It has no description, and its contents, inode and time of
+creation were never t1's. README.md: "Any other file is left alone."
+
+**What it did.** It was quarantined as t1, and then purged, with exit code 0.
+
+It can also hide a deletion. Under `watch`, run `rm calls/1.wav*; echo other > calls/1.wav`. c1 and
+its description have gone, so t1 should go, or a person be asked (rule 5). There was no event and no
+line in `status`, and t1 stayed. A later `request c1` quarantined the unrelated file.
+
+### Bug 8. A receipt says `not_found` of a transcript that the watcher saw being moved out
+**Input.** Start `watch --rescan 1s`. Rename work away. Run `mv texts/1.txt* out/`, and rename work
+back. Run `mv texts/2.txt* out/`. Leave 2 s between the steps. Then run `request c1 c2`, and read
+`receipt 1` once it's complete.
+
+**Right answer.** Both transcripts are `moved_out`, in the record and the receipt. The watcher ran
+throughout, and texts was never away. That word is the only sign that the customer's words still
+exist.
+
+**What it did.** It said `t2 transcript: moved_out`, but `t1 transcript: not_found`, and there was
+no event for t1's move. The same happens if `watch` is stopped by SIGTERM just after the move,
+though README.md says that its last pass is "to save the moves that it has seen".
+
+### Bug 9. Excerpts of one working copy of many calls make each pass take minutes
+**Input.** There are N calls with a transcript each. One working copy, such as a training set, is
+from all the transcripts, and 1,000 excerpts are from that. Sweep. Delete one call, and sweep until
+that's final, and once more.
+
+**Right answer.** A pass takes a few seconds. The description is within its 1 MiB, and these 1,001
+files add under 3% to the folders.
+
+**What it did.** Other runs shared the machine, so the times are rough.
+
+| N | Without those files | With them | The deletion | Quiet, after it |
+|-|-|-|-|-|
+| 20,000 | 0.6 s | 9 s | 44 s, 2.2 GB | 27 s, 1.2 GB |
+| 60,000 | 1.6 s | 51 s | 254 s, 6.0 GB | 159 s, 3.7 GB |
+
+At 60,000, that one deletion printed 530 MB, and took the ledger from 23 MB to 413 MB.
+
+Many files of one item are slow too. With one transcript and 40,000 undescribed files of the same
+stock words, a quiet pass took 17 s, and with 100,000 it took 106 s. Unlike bug 4, the ledger stays
+small.
+
+### For the owner to decide
+Each of these was seen, and may be deliberate.
+- **An `erase` covers calls that the person never saw.** An excerpt of c1 and c2 was approved, and
+  then held. It was given new contents and a third, living call, and was erased on its release.
+  Should a new call bring the question back?
+- **A stalled reader of the events blocks `hold`.** A sweep's output pipe was left unread, after it
+  had made 1,111 deletions final. `hold c1` still hadn't returned 25 s later, and t1 was still
+  there. Once the pipe was read, t1 was erased, and only then did the hold take effect.
+- **Two recordings that swap names, without their descriptions, swap identities with no event.**
+  When one was then deleted, the transcript of the other was erased, though that recording was still
+  in a watched folder. Should such a swap go to a person?

@@ -1,6 +1,8 @@
+import file_details
 import server/scenarios { HostProcess, read_file, start_command, wait }
 import ./scenes {
-  back_up, delete, describe, dmd, events, move, pending, put, put_item, swap_in, with_two_calls,
+  back_up, delete, describe, dmd, events, move, on_disk, pending, put, put_item, swap_in,
+  with_two_calls,
 }
 
 with scenarios
@@ -108,5 +110,102 @@ test "and once a copy has been renamed to be a working copy" {
     settle()
     remove("calls/1.wav")
     expect events(dmd("record")) == "deleted c1, erased t1, erased w"
+  })
+}
+
+// The first two have descriptions of c1, and the last two aren't watched.
+table Name | path: Str        | is_watched: Bool {
+  own      | "calls/1.wav"    | true
+  second   | "work/1.wav"     | true
+  scratch  | "work/scratch"   | true
+  loose    | "texts/loose"    | true
+  archive  | "out/1.wav"      | false
+  cold     | "out/cold/1.wav" | false
+}
+
+type Action = rename | make_copy | hard_link | remove | keep | restart
+
+// `from` chooses among the names that are in use, and `to` among the others.
+data Step { action: Action, from: u8, to: u8 }
+type History = [Step; 8]
+
+// Each file has a number, which it keeps when it's renamed.
+data Files { by_name: Map<Name, Int>, departed: Set<Int> = Set() }
+
+fn Files.names_of(self, file: Int) -> List<Name> {
+  @by_name.keys().filter(name => @by_name[name] == file)
+}
+
+fn Files.change(edit self, step: Step, new_file: Int) {
+  used = @by_name.keys().filter(name => name.is_watched or step.action is not :remove)
+  free = Name.all.filter(name => not @by_name.has(name))
+  if used.is_empty() or free.is_empty() { return }
+  (from, to) = (used[step.from % used.size], free[step.to % free.size])
+  file = @by_name[from]
+  match step.action {
+    :rename => {
+      move(from.path, to.path)
+      _ = @by_name.swap_remove(from)
+      @by_name[to] = file
+      if from.is_watched { _ = @departed.add(file) }
+    }
+    :make_copy => {
+      put(to.path, sound)
+      @by_name[to] = new_file
+    }
+    :hard_link => {
+      on_disk(disk => file_details.make_hard_link_in(disk, from.path, to.path))
+      @by_name[to] = file
+    }
+    :remove => {
+      delete(from.path)
+      _ = @by_name.swap_remove(from)
+    }
+    :keep | :restart => {}
+  }
+
+  // It's back, or never left, if it has no name outside.
+  if @names_of(file).all(name => name.is_watched) { _ = @departed.swap_remove(file) }
+  settle()
+}
+
+fn keep_if_asked() {
+  if pending().any(line => line.starts_with("decide c1:")) { _ = dmd("keep c1") }
+}
+
+test "whatever befalls its files, a call's loss erases just if none was seen to leave for good" (
+  history: History,
+) {
+  set_time_limit(120s)
+  with_two_calls(() => {
+    describe(Name.second.path, "c1")
+    put(Name.scratch.path, sound)
+    put("out/cold/readme", "old calls")
+    var watcher = start_watcher()
+    var files = Files { by_name: Map.of_pairs([(Name.own, -1), (Name.scratch, -2)]) }
+    for at, step in history {
+      match step.action {
+        :keep => keep_if_asked()
+        :restart => {
+          watcher.signal(:term)
+          expect watcher.wait_for_exit(5s) == 0
+          watcher = start_watcher()
+        }
+        else => files.change(step, at)
+      }
+
+      if not has_transcript() {
+        expect files.departed.is_empty() and not files.by_name.any((name, _) => name.is_watched)
+        return
+      }
+    }
+
+    // A copy is left as its only watched file, every question is answered, and that copy goes.
+    put_item("calls/last.wav", "c1")
+    settle()
+    for name in files.by_name.keys().filter(name => name.is_watched) { remove(name.path) }
+    keep_if_asked()
+    remove("calls/last.wav")
+    if files.departed.is_empty() { expect not has_transcript() } else { expect_question() }
   })
 }

@@ -34,10 +34,16 @@
 14. Without `--purge-after`, no file is purged unless a person says so.
 15. No case expires before its whole period has passed, or while erasure is paused.
 16. The record never names a user for a purge that no person asked for.
+17. A recording that was seen to leave the watched folders, and isn't back, never sets off an
+    erasure, whatever becomes of its copies.
 
 ## Other rules
 - A move out of the watched folders goes to a person if the watcher sees the rename. If it can't
   (README.md, Limits), nothing tells that move from a deletion, so the grace period starts.
+- A recording's file has also been seen to leave if a link takes its place, or if it's renamed while
+  it has a hard link outside the watched folders. It's back once all its hard links are inside them.
+- Swapping a watched folder for a copy doesn't count as its files leaving. Renaming them, or a
+  subfolder, out of it does, and a restored copy doesn't bring them back.
 - A restore during the grace period erases nothing, and a person is asked.
 - A grace period goes on when its folder is replaced only if it had begun when the copy was made.
   Otherwise the recording may have gone as the folder was cleared, so a person is asked.

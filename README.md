@@ -41,6 +41,10 @@ Each event but `requested` is printed as a line of JSON, and trouble goes to sta
 A file that's parted from its description is still recognized, by its contents or by its inode and
 time of creation. So is an exact copy. Any other file is left alone.
 
+Once `watch` has seen any file of a recording renamed to somewhere unwatched, even a copy, losing
+its last watched file goes to a person, even after `keep`. That ends when the moved file itself is
+back, and a copy of it won't do. A request still deletes such a call.
+
 A recording that has had contents is referred to a person once every file that it still has is empty
 and closed. The question lapses if it has contents again, and after `keep` it isn't asked again
 while the recording stays empty.
@@ -196,7 +200,8 @@ usual:
   it removes counts as deleted. So does what a pass saw go earlier, unless .dmd is restored too.
 - Only a running `watch` can see a recording being renamed to somewhere *unwatched*. Such a move
   looks like a deletion if it's to another disk, is made by another machine, or comes while `watch`
-  is stopped or just before it's killed. So enroll every folder that recordings may go to.
+  is stopped or just before it's killed. So enroll every folder that recordings may go to. A move
+  that only an older dmd saw isn't remembered once its question has ended.
 - If inotify's reports on a folder are lost, every recording that has just left it goes to a person,
   even if it was deleted. Set `fs.inotify.max_queued_events` above your largest batch of changes.
 - A living item's file is kept under a due item's name only if it was renamed there, and hasn't

@@ -209,3 +209,34 @@ test "whatever befalls its files, a call's loss erases just if none was seen to 
     if files.departed.is_empty() { expect not has_transcript() } else { expect_question() }
   })
 }
+
+test "an archiver's link counts as such a move, even one that comes during the grace period" {
+  with_two_calls(() => {
+    sweep = "sweep calls texts work --grace 1h"
+    move("calls/1.wav", "out/1.wav")
+    if each(false, true) { expect events(dmd(sweep)) == "missing c1" }
+    on_disk(disk => file_details.make_symlink_below(disk, "calls/1.wav", "../out/1.wav"))
+    expect events(dmd(sweep)) == "referred c1"
+    _ = dmd("keep c1")
+    put("work/listen.wav", sound)
+    expect dmd(sweep) == ""
+    delete("work/listen.wav")
+    expect events(dmd(sweep)) == "referred c1"
+  })
+}
+
+test "so does a move out by way of another item's name" {
+  with_two_calls(() => {
+    put("work/scratch.wav", sound)
+    describe("work/w.wav", "w", ["c1"])
+    _ = start_watcher()
+    for (from, to) in [("calls/1.wav", "work/w.wav"), ("work/w.wav", "out/1.wav")] {
+      move(from, to)
+      settle()
+    }
+
+    _ = dmd("keep c1")
+    remove("work/scratch.wav")
+    expect_question()
+  })
+}

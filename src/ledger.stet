@@ -38,6 +38,11 @@ pub fn Item.is_recording(self) -> Bool { @kind is :recording }
 pub fn Item.is_call(self) -> Bool { @is_recording() or @is_presumed }
 pub fn Item.is_condemned(self) -> Bool { @stage is :due | :approved | :erased }
 
+// Whether it's a recording whose own spots are only where it used to be.
+pub fn Item.is_lost(self) -> Bool {
+  @stage is :missing(_) | :unclear(:moved_away | :copy_remains)
+}
+
 // An older dmd noted only the versions.
 pub fn Item.has_had_contents(self) -> Bool { @had_contents else (not @fingerprints.is_empty()) }
 
@@ -101,6 +106,7 @@ pub data Ledger {
   stamp: Int = 1,  // goes up whenever a recording comes or goes, and is copied to each folder
   items: Map<Id, Item> = Map(),
   former_owners: Map<Mark, List<Id>> = Map(),  // of each file that has left its name, oldest first
+  departed: Map<Id, List<Contents>> = Map(),   // a recording's files that left, and aren't back
   relics: Map<Place, Relic> = Map(),
   subfolders: Map<Id, List<Subfolder>> = Map(),  // only of the items that have any
   lone_descriptions: Map<Place, Id> = Map(),     // of erased items, by the place that they describe

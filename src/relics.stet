@@ -86,8 +86,7 @@ pub fn unanswered(ledger: Ledger) -> Set<Fingerprint> {
 
   var found = Set.of(ledger.relics.map((_, relic) => relic.fingerprint))
   for _, item in ledger.items {
-    // A lost recording's spots are only where it used to be.
-    if item.stage is :missing(_) | :unclear(:moved_away | :copy_remains) { continue }
+    if item.is_lost() { continue }
     for spot in item.spots {
       fingerprint = spot.contents.fingerprint else continue
       if is_new_to(item, fingerprint) { _ = found.add(fingerprint) }

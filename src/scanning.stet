@@ -117,7 +117,7 @@ fn Scanner.visit_file(
   }
 
   contents = @contents_of(parent, name, stat, Version.of(place.folder, details))
-  survey.files[place] = Sighting { stat, contents }
+  survey.files[place] = Sighting { stat, contents, names: details.links }
 }
 
 fn Scanner.contents_of(

@@ -54,7 +54,11 @@ pub fn Contents.mark(self) -> Mark? {
   Mark { inode, created: @identity?.created, fingerprint: @fingerprint }
 }
 
-pub data Sighting { stat: io.Stat, contents: Contents }
+pub data Sighting {
+  stat: io.Stat,
+  contents: Contents,
+  names: Int = 1,  // how many hard links it has, in the watched folders or anywhere else
+}
 
 // A description file, whose description is none if it isn't valid.
 pub data Sidecar { stat: io.Stat, description: Description? }

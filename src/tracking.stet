@@ -1,6 +1,7 @@
 // Brings the ledger up to date with a survey.
 part proofs/tracking
 
+import ./departures
 import ./description { Id }
 import ./editions
 import ./ledger { Item, Ledger, Spot, derives_from_itself, is_learned, is_plain_recording }
@@ -87,7 +88,14 @@ pub fn track(edit ledger: Ledger, survey: Survey, grace: Duration) -> List<Match
     }
   }
 
-  // Nor does one take a recording that was referred as emptied for deleted, even if it then goes.
+  // No grace period begins or ends while a file of the recording is known to be elsewhere.
+  claim every id, item in was.items {
+    if is_plain_recording(item) and ledger.departed.has(id) {
+      ledger.items.get(id) is some(now) and not is_set_off(item.stage, now.stage)
+    }
+  }
+
+  // No survey takes a recording that was referred as emptied for deleted, even if it then goes.
   claim every id, item in was.items {
     if is_plain_recording(item) and item.stage is :unclear(:emptied) {
       ledger.stage_of(id) is some(:live | :unclear(_))
@@ -99,6 +107,7 @@ pub fn track(edit ledger: Ledger, survey: Survey, grace: Duration) -> List<Match
   subfolders.note_subfolders(edit ledger, survey)
   matches = matching.match_files(ledger, survey)
   files = Files.of(matches)
+  departures.note_departures(edit ledger, matches, survey)
   renames.note_renames(edit ledger, matches, survey)
   recognize_imports(edit ledger, files)
   returned = relics.note_relics(edit ledger, matches, survey)
@@ -455,6 +464,10 @@ fn follow_all(
     }
   }
 
+  claim every id, before in was.items {
+    if was.departed.has(id) { not is_set_off(before.stage, ledger.items[id].stage) }
+  }
+
   claim is_complete_for(was, survey) or identical(ledger.outages, was.outages)
 
   is_complete = ledger.is_covered_by(survey)
@@ -503,6 +516,8 @@ fn follow(
       and heeds_evidence(before, after, files.has(id), is_complete, was.outages, replaced, survey)
   }
 
+  claim if was.departed.has(id) { not is_set_off(was.items[id].stage, ledger.items[id].stage) }
+
   item = ledger.items[id]
   own_before = item.spots.filter(spot => not spot.is_spare)
   found = files.spots_of(id, item.spots)
@@ -516,6 +531,7 @@ fn follow(
   is_followed = item.is_recording() and not item.is_condemned() and not own_before.is_empty()
 
   if is_followed {
+    is_elsewhere = is_complete and ledger.departed.has(id)
     seen = Evidence {
       is_found,
       is_new_file: not found.any(spot => not spot.is_spare and was_known(spot, item.spots)),
@@ -523,12 +539,13 @@ fn follow(
       is_emptied: item.has_had_contents()
         and not has_contents
         and not found.any(spot => spot.contents.is_being_written),
-      was_moved: not is_found and own_before.any(spot => if item.stage is :missing(_) {
-        // An archiver's link may come late. A later rename can't have taken what was already gone.
-        spot.place.is_within(survey.links) or may_have_been_cleared(item, spot, replaced)
-      } else {
-        may_have_moved(spot, ledger, survey)
-      }),
+      was_moved: not is_found
+        and (is_elsewhere or own_before.any(spot => {
+          if item.stage is not :missing(_) { return may_have_moved(spot, ledger, survey) }
+
+          // An archiver's link may come late. A later rename can't have taken what had gone.
+          spot.place.is_within(survey.links) or may_have_been_cleared(item, spot, replaced)
+        })),
       has_lookalike: not is_found
         and (not found.is_empty() or own_before.any(spot => files.has_lookalike(ledger, id, spot))),
       is_held: ledger.is_held(id),

@@ -4,7 +4,7 @@ import server/scenarios {
 }
 import ./scenes {
   account, back_up, delete, describe, dmd, events, files_in, on_disk, pending, put, put_item,
-  put_transcript, timeless, try_dmd, unpack, with_two_calls,
+  put_transcript, timeless, try_dmd, unpack, with_two_calls, overwrite, while_open,
 }
 
 with scenarios
@@ -17,6 +17,11 @@ fn sweep() -> Text { events(dmd(sweep_command)) }
 fn expiring(period: Str) -> Text { "{sweep_command} --purge-after {period}" }
 
 fn expire(period: Str) -> Text { events(dmd(expiring(period))) }
+
+fn lapse() -> Text {
+  wait(2s)
+  expire("1s")
+}
 
 fn cases() -> List<Text> { pending().filter(line => line.starts_with("case ")) }
 
@@ -449,5 +454,41 @@ test "a watcher rests while an overdue case is held, and purges it on its releas
     _ = dmd("release t1")
     wait(2s)
     expect events(watcher.stdout()) == "purged t1"
+  })
+}
+
+// The deleted call c1 was a hang-up, so its file was only what every call's begins with.
+const header = "the words of c1"
+
+fn with_hang_up_deleted(scene: fn()) {
+  with_two_calls(() => {
+    _ = delete_first_call()
+    scene()
+  })
+}
+
+test "a new call isn't judged while it's still being recorded" {
+  with_hang_up_deleted(() => {
+    describe("calls/3.wav", "c3")
+    put("calls/3.wav", header)
+    while_open("calls/3.wav", () => { expect sweep() == "" })
+    overwrite("calls/3.wav", "{header}, and more")
+    put_transcript(3)
+    expect sweep() == "" and lapse() == ""
+    expect files_in("calls") == "2.wav 3.wav" and files_in("texts") == "2.txt 3.txt"
+  })
+}
+
+test "a closed one with an erased call's contents is quarantined, and waits for a person" {
+  with_hang_up_deleted(() => {
+    describe("calls/9.wav", "c9")
+    put("calls/9.wav", header)
+    put_transcript(9)
+    expect sweep() == "reappeared c9, reappeared t9, quarantined c9, quarantined t9"
+    expect lapse() == "" and cases().size == 2
+    for case in [1, 2] { _ = dmd("reinstate {case}") }
+    expect sweep() == "reinstated c9, reinstated t9" and sweep() == ""
+    expect files_in("calls") == "2.wav 9.wav" and files_in("texts") == "2.txt 9.txt"
+    expect account("c1") == "c1 deleted, t1 erased"
   })
 }

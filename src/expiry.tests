@@ -492,3 +492,44 @@ test "a closed one with an erased call's contents is quarantined, and waits for 
     expect account("c1") == "c1 deleted, t1 erased"
   })
 }
+
+// What a recorder and its jobs do for the new call c3, and what a person does with its own case.
+type Recording = write(is_whole: Bool, is_open: Bool) | transcribe | clip | purge_call
+type Recordings = [Recording; 6]
+
+test "a call that nobody has deleted is judged by its first closed file, and none of it expires" (
+  steps: Recordings,
+) {
+  set_time_limit(120s)
+  with_hang_up_deleted(() => {
+    describe("calls/3.wav", "c3")
+    var is_taken_for_c1: Bool? = none, printed = ""
+    for step in steps {
+      match step {
+        :write(is_whole, is_open) => {
+          if is_taken_for_c1 is not none { continue }
+          overwrite("calls/3.wav", if is_whole { "{header}, and more" } else { header })
+          if is_open {
+            while_open("calls/3.wav", () => { expect lapse() == "" })
+            overwrite("calls/3.wav", "")
+            continue
+          }
+
+          is_taken_for_c1 = not is_whole
+        }
+        :transcribe => put_transcript(3)
+        :clip => put_item("work/clip", "clip", ["t3", "c3"])
+        :purge_call => if cases().first() == "case 1: c3 is in quarantine" {
+          _ = dmd("purge 1")
+          expect sweep() == "purged c3"
+        }
+      }
+
+      printed += lapse()
+    }
+
+    printed += lapse()
+    expect not printed.contains("purged")
+    expect if is_taken_for_c1 == true { printed.contains("quarantined c3") } else { printed == "" }
+  })
+}

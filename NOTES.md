@@ -98,8 +98,9 @@
 - Another call's file that's renamed onto an item's name doesn't count as a version of that item,
   unless it's the item's first. So it has reappeared once its own item is erased.
 - A file that's open for writing is dealt with once it's closed.
-- An erased recording's exact contents under a new recording's id are quarantined, with what
-  derives from them.
+- A new recording that's still open reopens no request, whatever it holds so far.
+- A recording that was only taken for an erased one is like any other once it has been reinstated,
+  so its dependents' cases can expire when it's then deleted.
 - A question about a recording that may only have been moved lapses when it's found, even if it had
   been deleted and has been restored.
 - A due item that's then given a second call waits for a person, with no `referred` event.

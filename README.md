@@ -184,6 +184,7 @@ usual:
 - One of a held item, until its release.
 - One of an item of several calls, unless an `erase` of that item is still being carried out.
 - One whose call isn't deleted, as when that call has been reinstated or is about to be.
+- One of a recording that was only taken for an erased one, or of anything that derives from it.
 - One whose file may be all that's left of another item, if that's held, of several calls, or of a
   call that isn't deleted.
 
@@ -193,6 +194,9 @@ usual:
 - A new item's first contents are taken at its description's word, since two calls can have the same
   words. So erased words that are restored under a new id aren't reported, unless it's a
   recording's.
+- A new recording is judged once its file is closed. If it then has an erased call's exact contents,
+  as a second hang-up may, nothing tells it from a restore. So it's quarantined with all that
+  derives from it, and those cases wait for a person and don't expire.
 - A restore in place looks like deletion if it leaves .dmd as it is, and either leaves some other
   file untouched or brings none back. `rsync --delete --exclude .dmd` is one, and so is the restore
   of one subfolder. A disk that keeps no times of creation always needs .dmd to tell.

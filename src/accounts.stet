@@ -153,11 +153,7 @@ fn trace_imports(edit traces: Map<Id, Trace>, ledger: Ledger) {
   claim every id, _ in old traces { traces.has(id) }
 
   if traces.is_empty() { return }
-  var deleted = Set<Id>()
-  for entry in ledger.record {
-    if entry.event is :deleted { _ = deleted.add(entry.item) }
-  }
-
+  deleted = ledger.recorded_as(:deleted)
   var imported = Map<Fingerprint, Trace>()
   for id, trace in traces {
     for call in ledger.ancestry(id) {

@@ -24,10 +24,19 @@ pub spec fn is_overdue(
 }
 
 // It isn't held, it has only one call unless a person has approved it, and a call of it is deleted.
-pub spec fn may_go_unasked(id: Id, ledger: Ledger) -> Bool {
+spec fn has_to_go(id: Id, ledger: Ledger) -> Bool {
   not ledger.is_under_hold(id)
     and (not ledger.has_several_calls(id) or ledger.stage_of(id) == :approved)
     and any call: Id { ledger.derives_from(id, call) and ledger.was_deleted(call) }
+}
+
+// And none of its calls was only taken for a deleted one.
+pub spec fn may_go_unasked(id: Id, ledger: Ledger) -> Bool {
+  has_to_go(id, ledger) and every call: Id {
+    if ledger.derives_from(id, call) and ledger.was_deleted(call) {
+      ledger.has_recorded(:deleted, call)
+    }
+  }
 }
 
 pub fn expired_cases(ledger: Ledger, survey: Survey, purge_after: Duration?) -> Set<Int> {
@@ -46,8 +55,19 @@ pub fn expired_cases(ledger: Ledger, survey: Survey, purge_after: Duration?) -> 
 
   if ripe.is_empty() { return Set() }
   (returning, requested) = (ledger.returning(), ledger.requested_calls())
-  exempt = ledger.cases_that_may_be(id => needs_person(id, ledger, returning, requested))
-  Set.of(ripe.filter(number => not exempt.has(number)))
+  (deleted, quarantined) = (ledger.recorded_as(:deleted), ledger.recorded_as(:quarantined))
+
+  // An import always has an erased call's contents. Once it has had a case of its own, that's no
+  // reason for the other's to wait.
+  exempt = ledger.cases_that_may_be(id => {
+    needs_person(id, ledger, returning, requested)
+      or (not quarantined.has(id) and is_imported(id, ledger, deleted))
+  })
+
+  Set.of(ripe.filter(number => {
+    not exempt.has(number)
+      and not ledger.cases[number].items.any(id => is_imported(id, ledger, deleted))
+  }))
 }
 
 // When each case that nobody has answered was quarantined.
@@ -72,7 +92,7 @@ pub fn waiting_since(ledger: Ledger) -> Map<Int, Moment> {
 
 // Time alone removes nothing that's held, or of several calls, or of a call that isn't gone.
 fn needs_person(id: Id, ledger: Ledger, returning: Set<Id>, requested: Set<Id>) -> Bool {
-  claim result or may_go_unasked(id, ledger)
+  claim result or has_to_go(id, ledger)
 
   (stage, calls) = (ledger.items[id].stage, ledger.calls_of(id))
   deleted = calls.filter(call => ledger.is_deleted_call(call))
@@ -86,4 +106,9 @@ fn needs_person(id: Id, ledger: Ledger, returning: Set<Id>, requested: Set<Id>) 
     or (calls.size > 1 and stage is not :approved)
     or deleted.is_empty()
     or may_return
+}
+
+// Whether a call of it only has an erased one's contents, and was never deleted. It may be new.
+fn is_imported(id: Id, ledger: Ledger, deleted: Set<Id>) -> Bool {
+  ledger.deleted_calls_of(id).any(call => not deleted.has(call))
 }

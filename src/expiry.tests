@@ -291,14 +291,17 @@ test "reinstating one case of a transcript doesn't answer another" {
   })
 }
 
-test "a restored call expires, even under a new id" {
+test "a restored call expires, but not under a new id" {
   with_case(() => {
-    id = each("c1", "c3")
-    put("calls/again.wav", "the words of c1")
-    describe("calls/again.wav", id)
+    ids: List<Str> = each(["c1"], ["c3"], ["c1", "c3"])
+    for id in ids {
+      put("calls/{id}.wav", "the words of c1")
+      describe("calls/{id}.wav", id)
+    }
+
     _ = sweep()
-    wait(2s)
-    expect expire("1s") == "purged t1, purged {id}" and count_files_containing("words of c1") == 0
+    expect lapse() == if ids.has("c1") { "purged t1, purged c1" } else { "purged t1" }
+    expect count_files_containing("words of c1") == ids.count(id => id == "c3")
   })
 }
 
@@ -503,19 +506,14 @@ test "a call that nobody has deleted is judged by its first closed file, and non
   set_time_limit(120s)
   with_hang_up_deleted(() => {
     describe("calls/3.wav", "c3")
-    var is_taken_for_c1: Bool? = none, printed = ""
+    var is_taken_for_c1: Bool? = none, is_recording = false, printed = ""
     for step in steps {
       match step {
         :write(is_whole, is_open) => {
           if is_taken_for_c1 is not none { continue }
           overwrite("calls/3.wav", if is_whole { "{header}, and more" } else { header })
-          if is_open {
-            while_open("calls/3.wav", () => { expect lapse() == "" })
-            overwrite("calls/3.wav", "")
-            continue
-          }
-
-          is_taken_for_c1 = not is_whole
+          is_recording = is_open
+          if not is_open { is_taken_for_c1 = not is_whole }
         }
         :transcribe => put_transcript(3)
         :clip => put_item("work/clip", "clip", ["t3", "c3"])
@@ -525,11 +523,36 @@ test "a call that nobody has deleted is judged by its first closed file, and non
         }
       }
 
-      printed += lapse()
+      for _ in 0..2 {
+        if is_recording {
+          while_open("calls/3.wav", () => { printed += lapse() })
+        } else {
+          printed += lapse()
+        }
+      }
     }
 
-    printed += lapse()
     expect not printed.contains("purged")
-    expect if is_taken_for_c1 == true { printed.contains("quarantined c3") } else { printed == "" }
+    if is_taken_for_c1 == true {
+      expect printed.count("reappeared c3") == 1 and printed.contains("quarantined c3")
+    } else {
+      expect printed == ""
+    }
+  })
+}
+
+test "an import is judged when it's closed, and its cases expire once it has really been deleted" {
+  with_hang_up_deleted(() => {
+    describe("calls/9.wav", "c9")
+    put("calls/9.wav", header)
+    put_transcript(9)
+    while_open("calls/9.wav", () => { expect sweep() == "" })
+    expect sweep() == "reappeared c9, quarantined c9, quarantined t9"
+    _ = dmd("reinstate 1")
+    expect lapse() == "reinstated c9"
+    delete("calls/9.wav")
+    expect lapse() == "missing c9"
+    wait(1h, jumps: 1)
+    expect lapse() == "deleted c9, purged t9"
   })
 }

@@ -501,6 +501,13 @@ pub fn Ledger.requested_calls(self) -> Set<Id> {
   Set.of(@requests.values().filter(request => request.stands()).flat_map(request => request.calls))
 }
 
+// The items that the record has such an event for.
+pub fn Ledger.recorded_as(self, event: Event) -> Set<Id> {
+  claim every id in result { @has_recorded(event, id) }
+
+  Set.of(@record.filter_map(entry => if entry.event == event { entry.item } else { none }))
+}
+
 pub fn Ledger.name_of(self, place: Place) -> Text { "{@folders[place.folder]}/{place.path}" }
 
 pub fn Ledger.entry(self, at: Moment, event: Event, id: Id) -> Entry {

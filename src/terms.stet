@@ -77,6 +77,10 @@ pub spec fn Ledger.is_bereft(self, id: Id) -> Bool {
   }
 }
 
+pub spec fn Ledger.has_recorded(self, event: Event, id: Id) -> Bool {
+  any entry in @record { entry.event == event and entry.item == id }
+}
+
 pub spec fn Ledger.is_returning(self, id: Id) -> Bool {
   any _, case in @cases { case.step is :put_back and case.items.has(id) }
 }

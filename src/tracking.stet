@@ -109,7 +109,7 @@ pub fn track(edit ledger: Ledger, survey: Survey, grace: Duration) -> List<Match
   files = Files.of(matches)
   departures.note_departures(edit ledger, matches, survey)
   renames.note_renames(edit ledger, matches, survey)
-  recognize_imports(edit ledger, files)
+  imports = recognize_imports(edit ledger, files)
   returned = relics.note_relics(edit ledger, matches, survey)
   learn_versions(edit ledger, matches)
   spec learned = ledger
@@ -118,7 +118,7 @@ pub fn track(edit ledger: Ledger, survey: Survey, grace: Duration) -> List<Match
   mark_late(edit ledger)
   spec marked = ledger
   follow_all(edit ledger, files, survey, replaced, grace)
-  relics.report(edit ledger, returned, survey.ended)
+  relics.report(edit ledger, returned.union(imports), survey.ended)
   spec followed = ledger
   ledger.condemn_orphans(survey.ended)
 
@@ -625,8 +625,9 @@ fn learn_versions(edit ledger: Ledger, matches: [Match]) {
   }
 }
 
-// A restore may import an erased recording under a new id.
-fn recognize_imports(edit ledger: Ledger, files: Files) {
+// A restore may import an erased recording under a new id. One that's still being written may only
+// begin like it, so an import may have been seen before. Returns the new imports.
+fn recognize_imports(edit ledger: Ledger, files: Files) -> Set<Id> {
   spec was = old ledger
 
   claim ledger.has_history_of(was)
@@ -643,16 +644,18 @@ fn recognize_imports(edit ledger: Ledger, files: Files) {
     if item.is_recording() and item.is_condemned() { erased.extend(item.fingerprints) }
   }
 
+  var imports = Set<Id>()
   for file in files.all {
-    if file.basis is not :described or not erased.has(file.contents.fingerprint else continue) {
-      continue
-    }
-
+    if file.basis is not :described or file.contents.is_being_written { continue }
+    if not erased.has(file.contents.fingerprint else continue) { continue }
     for id in file.owners {
       edit item = ledger.items[id]
       if item.is_recording() and item.stage is :live and item.fingerprints.is_empty() {
         item.stage = :erased
+        _ = imports.add(id)
       }
     }
   }
+
+  imports
 }

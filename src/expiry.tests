@@ -4,7 +4,7 @@ import server/scenarios {
 }
 import ./scenes {
   account, back_up, delete, describe, dmd, events, files_in, on_disk, pending, put, put_item,
-  put_transcript, timeless, try_dmd, unpack, with_two_calls, overwrite, while_open,
+  put_transcript, timeless, try_dmd, unpack, with_two_calls, overwrite, while_open, move,
 }
 
 with scenarios
@@ -554,5 +554,84 @@ test "an import is judged when it's closed, and its cases expire once it has rea
     expect lapse() == "missing c9"
     wait(1h, jumps: 1)
     expect lapse() == "deleted c9, purged t9"
+  })
+}
+
+const stock_words = "[no speech]"
+
+// The held call c3 has a transcript with no description yet, which is taken for t1 as case 1.
+fn with_transcript_mistaken(scene: fn()) {
+  with_two_calls(() => {
+    put("texts/1.txt", stock_words)
+    _ = delete_first_call()
+    put_item("calls/3.wav", "c3")
+    _ = sweep()
+    _ = dmd("hold c3")
+    put("texts/3.txt", stock_words)
+    expect sweep() == "reappeared t1, quarantined t1"
+    scene()
+  })
+}
+
+test "a case waits if another item is then described at its name, and has no file" {
+  with_transcript_mistaken(() => {
+    describe("texts/3.txt", "t3", ["c3"])
+    if each(false, true) { _ = sweep() }
+    expect lapse() == "" and cases() == ["case 1: t1 is in quarantine"]
+    _ = dmd("purge 1")
+    expect sweep() == "purged t1"
+  })
+}
+
+test "it expires once that item has a file" {
+  with_transcript_mistaken(() => {
+    describe("texts/3.txt", "t3", ["c3"])
+    _ = sweep()
+    put_transcript(3)
+    expect lapse() == "purged t1" and read_file("texts/3.txt") == "the words of t3"
+  })
+}
+
+test "a case waits if a living item's own file was edited, and renamed to its name" {
+  with_case(() => {
+    overwrite("texts/2.txt", "the words of t2, corrected")
+    move("texts/2.txt", "texts/1.txt")
+    expect sweep() == "reappeared t1, quarantined t1"
+    if each(false, true) { _ = dmd("hold c2") }
+    expect lapse() == "purged t1" and cases() == ["case 2: t1 is in quarantine"]
+  })
+}
+
+fn troubled(command: Str) -> Text {
+  result = try_dmd(command)
+  expect result.exit_code == 3
+  events(result.stdout)
+}
+
+test "a case waits if its file had an invalid description, while the others expire" {
+  with_two_calls(() => {
+    put_item("work/e", "e", ["t1"])
+    _ = sweep()
+    _ = dmd("hold c2")
+    put("work/e.lineage.json", `{"id":"e","kind":"excerpt","from":["t1","t2"],"author":"Ann"}`)
+    delete("calls/1.wav")
+    _ = troubled(sweep_command)
+    wait(1h, jumps: 1)
+    expect troubled(sweep_command) == "deleted c1, quarantined e, erased t1"
+    put_transcript(1)
+    expect troubled(sweep_command) == "reappeared t1, quarantined t1"
+    wait(2s)
+    expect troubled(expiring("1s")) == "purged t1" and cases() == ["case 1: e is in quarantine"]
+    _ = dmd("purge 1")
+    expect troubled(sweep_command) == "purged e, erased e"
+  })
+}
+
+test "so does one whose file had no description, and contents that its item never had" {
+  with_two_calls(() => {
+    delete("texts/1.txt.lineage.json")
+    put("texts/1.txt", "something new")
+    expect delete_first_call() == "deleted c1, quarantined t1"
+    expect lapse() == "" and read_file(first_cell) == "something new"
   })
 }

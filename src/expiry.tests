@@ -635,3 +635,67 @@ test "so does one whose file had no description, and contents that its item neve
     expect lapse() == "" and read_file(first_cell) == "something new"
   })
 }
+
+// How the only file of the living item x comes to a name where it may be taken for t1.
+table Arrival        | words: Str                  | was_seen_before: Bool {
+  stock_words        | "[no speech]"               | false
+  new_words          | "the words of x"            | false
+  edited_and_renamed | "the words of x, corrected" | true
+  from_another_disk  | "the words of x"            | true
+}
+
+type Label = nothing | invalid | erased | own
+type Sequel = label(Label) | hold | sweep | lapse
+type Sequels = [Sequel; 5]
+
+fn apply_label(label: Label) {
+  match label {
+    :nothing => delete("work/file.lineage.json")
+    :invalid => put("work/file.lineage.json", `{"id":"x","from":["c2"],"hold":true}`)
+    :erased => describe("work/file", "t1", ["c1"])
+    :own => describe("work/file", "x", ["c2"])
+  }
+}
+
+test "a living item's last file expires in another's case only if no pass had a sign of that" (
+  sequels: Sequels,
+) {
+  set_time_limit(120s)
+  with_two_calls(() => {
+    (arrival, first) = (each(Arrival.all), each(Label.all))
+    put("texts/1.txt", stock_words)
+    if arrival.was_seen_before { put_item("texts/x", "x", ["c2"]) }
+    _ = delete_first_call()
+    if arrival is :edited_and_renamed {
+      overwrite("texts/x", arrival.words)
+      move("texts/x", "work/file")
+    } else {
+      put("work/file", arrival.words)
+      delete("texts/x")
+    }
+
+    apply_label(first)
+    _ = try_dmd(sweep_command)
+    var label = first, is_there = true
+    var has_sign =
+      read_file("work/file") is not none or arrival.was_seen_before or first is :invalid
+    for sequel in sequels[..] + [Sequel.lapse] {
+      match sequel {
+        :label(next) => if read_file("work/file") is none {
+          apply_label(next)
+          label = next
+        }
+        :hold => _ = try_dmd("hold c2")
+        :sweep => _ = try_dmd(sweep_command)
+        :lapse => {
+          wait(2s)
+          _ = try_dmd(expiring("1s"))
+        }
+      }
+
+      if sequel is :sweep | :lapse and label is :own { has_sign = true }
+      if sequel is :lapse and not has_sign and label is not :invalid { is_there = false }
+      expect count_files_containing(arrival.words) == if is_there { 1 } else { 0 }
+    }
+  })
+}

@@ -1,15 +1,5 @@
 # Notes
 
-## Open questions about the spec
-- **Should a case of an item of several calls expire?** The ticket on `--purge-after` makes no
-  exception, but rule 4 outranks it, so the case waits for `purge`. It expires only while a person's
-  `erase` of that item is still being carried out. An `erase` that's over doesn't count.
-- **Should a case expire once its call has been reinstated?** That recording isn't gone, so by rule
-  2 we take it not. The case waits for a person, or until the call's next deletion is final. It also
-  waits from the moment of `reinstate`, unless its item is erased and a request names that call.
-- **What if a case's file may be all that's left of another item?** It may have been taken for the
-  case's item by mistake. So it expires only if a case of that other item would too.
-
 ## Rules that must always hold
 1. A recording that was moved, whose folder is unavailable, or that went because its folder was
    replaced, never sets off an erasure.
@@ -36,6 +26,7 @@
 16. The record never names a user for a purge that no person asked for.
 17. A recording that was seen to leave the watched folders, and isn't back, never sets off an
     erasure, whatever becomes of its copies.
+18. No case expires while its file may be all that's left of a held or living item.
 
 ## Other rules
 - A move out of the watched folders goes to a person if the watcher sees the rename. If it can't
@@ -58,6 +49,14 @@
 - The grace period is 72 hours by default. It's measured by the system's clock, so setting that
   forward shortens it.
 - A file stays in quarantine until a person purges or reinstates it, or its case expires.
+- A case of an item of several calls waits for `purge`. It expires only while a person's `erase` of
+  that item is still being carried out. An `erase` that's over doesn't count.
+- A case whose call has been reinstated waits for a person, or until the call's next deletion is
+  final. It also waits from the moment of `reinstate`, unless its item is erased and a request names
+  that call.
+- A case whose file may be all that's left of another item expires only if a case of that item would
+  too. One that was described at the case's name still counts once that description has gone, until
+  it has a file of its own that isn't empty.
 - A hold doesn't restart a case's period, and nor does the loss of its file. So a case may expire in
   the first complete pass after its release, or after its file has come back.
 - A case's period is measured by the system's clock too.

@@ -184,9 +184,13 @@ usual:
 - One of a held item, until its release.
 - One of an item of several calls, unless an `erase` of that item is still being carried out.
 - One whose call isn't deleted, as when that call has been reinstated or is about to be.
+- One of an item that a person has kept or reinstated, if that has no other file of its own.
 - One of a recording that was only taken for an erased one, or of anything that derives from it.
-- One whose file may be all that's left of another item, if that's held, of several calls, or of a
-  call that isn't deleted.
+- One whose file was quarantined with an invalid description, or with none and with contents that
+  its item had never had. Any other waits too while the description at its name is invalid.
+- One whose file may be all that's left of another item, if that's held, kept, of several calls,
+  or of a call that isn't deleted. That's an item with no file that once had those contents, or has
+  since been described at that name, or whose own file was edited and renamed there.
 
 ## Limits
 - Overwriting a recording, even with zeros or silence, makes a new version of it, and sets nothing
@@ -211,6 +215,11 @@ usual:
 - A living item's file is kept under a due item's name only if it was renamed there, and hasn't
   changed since a pass saw it. Equal contents aren't enough, so a move from another disk isn't
   covered. On a disk that keeps no times of creation, a pass by an older dmd doesn't count.
+- An edited file is known as another item's only by its inode, so not if the edit made a new file.
+  On a disk that keeps no times of creation, a reused inode can keep a case from expiring, and a
+  file that has the first contents of its case's item isn't known that way at all.
+- An older dmd didn't note why it opened a case. Such a case can expire once its invalid description
+  has been mended or removed, if its item had had those contents.
 - On a network share, other machines' changes are only seen by scanning. A scan can miss a recording
   that moves as it runs, though an erasure would need every scan in the grace period to miss it.
 - Run it as the files' owner, or with CAP_LEASE, so that it can tell which are still being written.

@@ -1,7 +1,7 @@
 // Chooses the quarantine cases that have gone unanswered for so long that a pass purges them. No
 // case is marked for that, so that a later run without `--purge-after` leaves its file alone.
 import ./description { Id }
-import ./ledger { Ledger }
+import ./ledger { Case, Item, Ledger }
 import ./survey { Survey }
 
 // The run has the option, its survey was complete and saw the case's file, and nobody has answered
@@ -39,11 +39,30 @@ pub spec fn may_go_unasked(id: Id, ledger: Ledger) -> Bool {
   }
 }
 
+// Nothing left it open whose file this is, and each other item that it may be has a file of its
+// own, or may go too.
+pub spec fn is_nobody_elses(number: Int, ledger: Ledger, survey: Survey) -> Bool {
+  case = ledger.cases.get(number) else return false
+  case.is_certain != false
+    and (if survey.sidecars.get(case.home()) is some(sidecar) {
+      sidecar.description is some(found) and ledger.accepts(found)
+    })
+    and (if ledger.claimants.get(number) is some(ids) {
+      every id in ids {
+        may_go_unasked(id, ledger)
+          or (ledger.items.get(id) is some(item)
+            and any spot in item.spots { spot.contents.fingerprint is not none })
+      }
+    })
+}
+
 pub fn expired_cases(ledger: Ledger, survey: Survey, purge_after: Duration?) -> Set<Int> {
   claim every number in result { is_overdue(number, ledger, survey, purge_after) }
   claim every number in result {
     every id in ledger.cases[number].items { may_go_unasked(id, ledger) }
   }
+
+  claim every number in result { is_nobody_elses(number, ledger, survey) }
 
   period = purge_after else return Set()
   if not ledger.is_covered_by(survey) { return Set() }
@@ -65,8 +84,12 @@ pub fn expired_cases(ledger: Ledger, survey: Survey, purge_after: Duration?) -> 
   })
 
   Set.of(ripe.filter(number => {
+    case = ledger.cases[number]
+    others = (ledger.claimants.get(number) else []).filter(id => not has_own_file(ledger.items[id]))
     not exempt.has(number)
-      and not ledger.cases[number].items.any(id => is_imported(id, ledger, deleted))
+      and not is_in_doubt(case, ledger, survey)
+      and not others.any(id => needs_person(id, ledger, returning, requested))
+      and not (case.items + others).any(id => is_imported(id, ledger, deleted))
   }))
 }
 
@@ -90,7 +113,8 @@ pub fn waiting_since(ledger: Ledger) -> Map<Int, Moment> {
   starts
 }
 
-// Time alone removes nothing that's held, or of several calls, or of a call that isn't gone.
+// Time alone removes nothing that's held, or of several calls, or of a call that isn't gone. Nor
+// does it remove the last of what a person has kept.
 fn needs_person(id: Id, ledger: Ledger, returning: Set<Id>, requested: Set<Id>) -> Bool {
   claim result or has_to_go(id, ledger)
 
@@ -106,9 +130,23 @@ fn needs_person(id: Id, ledger: Ledger, returning: Set<Id>, requested: Set<Id>) 
     or (calls.size > 1 and stage is not :approved)
     or deleted.is_empty()
     or may_return
+    or (stage is :live and not has_own_file(ledger.items[id]))
 }
 
 // Whether a call of it only has an erased one's contents, and was never deleted. It may be new.
 fn is_imported(id: Id, ledger: Ledger, deleted: Set<Id>) -> Bool {
   ledger.deleted_calls_of(id).any(call => not deleted.has(call))
+}
+
+// Whether a case's file was only probably its item's, or has a description that may name any other.
+// An older dmd didn't note the first, so its cases go by their contents.
+fn is_in_doubt(case: Case, ledger: Ledger, survey: Survey) -> Bool {
+  is_version = survey.files[case.cell()].contents.fingerprint is some(fingerprint)
+    and case.items.all(id => ledger.items[id].fingerprints.has(fingerprint))
+  not (case.is_certain else is_version) or ledger.is_misdescribed(case.home(), survey)
+}
+
+fn has_own_file(item: Item) -> Bool {
+  not item.is_lost()
+    and item.spots.any(spot => not spot.is_spare and spot.contents.fingerprint is not none)
 }

@@ -5,6 +5,7 @@ import server/scenarios {
 import ./scenes {
   account, back_up, delete, describe, dmd, events, files_in, on_disk, pending, put, put_item,
   put_transcript, timeless, try_dmd, unpack, with_two_calls, overwrite, while_open, move,
+  edit_ledger,
 }
 
 with scenarios
@@ -21,6 +22,12 @@ fn expire(period: Str) -> Text { events(dmd(expiring(period))) }
 fn lapse() -> Text {
   wait(2s)
   expire("1s")
+}
+
+fn troubled(command: Str) -> Text {
+  result = try_dmd(command)
+  expect result.exit_code == 3
+  events(result.stdout)
 }
 
 fn cases() -> List<Text> { pending().filter(line => line.starts_with("case ")) }
@@ -164,12 +171,23 @@ test "a period has to be a duration of at least a second" {
   })
 }
 
-// An edited file of t1 is case 1, so t1 is still due.
+// A described folder keeps an item due until a new file of it is case 1, which then does so.
+fn interrupt_erasure(path: Str, id: Str, from: [Str]) {
+  put("work/folder/notes", "a rota")
+  describe("work/folder", id, from)
+  _ = troubled(sweep_command)
+  put(path, "something new")
+  on_disk(disk => disk.remove_tree("work/folder"))
+  delete("work/folder.lineage.json")
+  expect sweep() == "reappeared {id}, quarantined {id}"
+}
+
 fn with_erasure_unfinished(scene: fn()) {
   with_two_calls(() => {
-    delete("texts/1.txt.lineage.json")
-    put("texts/1.txt", "something new")
-    expect delete_first_call() == "deleted c1, quarantined t1"
+    delete("calls/1.wav")
+    _ = sweep()
+    wait(1h, jumps: 1)
+    interrupt_erasure("texts/1.txt", "t1", ["c1"])
     scene()
   })
 }
@@ -210,10 +228,8 @@ test "an erase of such an item counts only until it has been carried out" {
   with_two_calls(() => {
     put_item("work/mix", "mix", ["c1", "c2"])
     _ = delete_first_call()
-    delete("work/mix.lineage.json")
-    put("work/mix", "something new")
     _ = dmd("erase mix")
-    expect sweep() == "quarantined mix"
+    interrupt_erasure("work/mix", "mix", ["c1", "c2"])
     wait(2s)
     expect expire("1s") == "purged mix, erased mix"
     put_item("work/mix", "mix", ["c1", "c2"])
@@ -288,6 +304,17 @@ test "reinstating one case of a transcript doesn't answer another" {
     wait(2s)
     expect expire("1s").ends_with("purged t1") and pending() == []
     expect read_file("texts/1.txt") == "the words of t1" and files_in("work") == ""
+  })
+}
+
+test "but that one waits if it's then all that's left of the transcript" {
+  with_case(() => {
+    put("work/again", "the words of t1")
+    _ = sweep()
+    _ = dmd("reinstate 1")
+    _ = sweep()
+    delete("texts/1.txt")
+    expect lapse() == "" and cases() == ["case 2: t1 is in quarantine"]
   })
 }
 
@@ -602,12 +629,6 @@ test "a case waits if a living item's own file was edited, and renamed to its na
   })
 }
 
-fn troubled(command: Str) -> Text {
-  result = try_dmd(command)
-  expect result.exit_code == 3
-  events(result.stdout)
-}
-
 test "a case waits if its file had an invalid description, while the others expire" {
   with_two_calls(() => {
     put_item("work/e", "e", ["t1"])
@@ -697,5 +718,40 @@ test "a living item's last file expires in another's case only if no pass had a 
       if sequel is :lapse and not has_sign and label is not :invalid { is_there = false }
       expect count_files_containing(arrival.words) == if is_there { 1 } else { 0 }
     }
+  })
+}
+
+test "a case that an older dmd opened expires only if its item had had those contents" {
+  with_two_calls(() => {
+    delete("texts/1.txt.lineage.json")
+    put("texts/1.txt", "something new")
+    _ = delete_first_call()
+    put("work/again", "the words of t1")
+    _ = sweep()
+    edit_ledger(ledger => for _, edit case in ledger.cases { case.is_certain = none })
+    expect lapse() == "purged t1" and read_file(first_cell) == "something new"
+  })
+}
+
+test "a case waits if its file's description became invalid before it could be moved" {
+  with_hang_up_deleted(() => {
+    put("texts/.dmd/quarantine", "")  // It's in the way of the folder.
+    put_transcript(1)
+    _ = troubled(sweep_command)
+    delete("texts/.dmd/quarantine")
+    put("texts/1.txt.lineage.json", "garbled")
+    expect troubled(sweep_command) == "quarantined t1"
+    delete("texts/1.txt.lineage.json")
+    expect lapse() == ""
+  })
+}
+
+test "a case waits if it's then described as deriving from an import" {
+  with_transcript_mistaken(() => {
+    put("calls/9.wav", header)
+    describe("calls/9.wav", "c9")
+    describe("texts/3.txt", "t9", ["c9"])
+    _ = sweep()
+    expect lapse() == "" and cases().size == 2
   })
 }

@@ -66,6 +66,7 @@ pub data Case {
   is_lost: Bool = false,           // its file wasn't in its cell at the latest look
   has_purge_begun: Bool = false,   // so if its file has gone, it's we who removed it
   has_expiry_begun: Bool = false,  // the same, for a purge that no person asked for
+  is_certain: Bool? = none,        // the match that it was opened for, if this dmd opened it
 }
 
 pub type Step = take_in | wait | purge | put_back
@@ -112,6 +113,7 @@ pub data Ledger {
   lone_descriptions: Map<Place, Id> = Map(),     // of erased items, by the place that they describe
   holds: Set<Id> = Set(),
   cases: Map<Int, Case> = Map(),
+  claimants: Map<Int, List<Id>> = Map(),  // the other items whose file each case's may be
   last_case: Int = 0,
   requests: Map<Int, Request> = Map(),  // by number, and none is ever dropped
   record: List<Entry> = [],
@@ -132,6 +134,16 @@ pub data Refusal { reason: Text }
 pub fn Ledger.accepts(self, description: Description) -> Bool {
   item = @items.get(description.id) else return true
   item.is_presumed or item.is_recording() == (description.kind is :recording)
+}
+
+// The item that a valid description names for a place.
+pub fn Ledger.described_at(self, place: Place, survey: Survey) -> Id? {
+  found = try survey.sidecars.get(place)?.description
+  if @accepts(found) { found.id } else { none }
+}
+
+pub fn Ledger.is_misdescribed(self, place: Place, survey: Survey) -> Bool {
+  survey.sidecars.has(place) and @described_at(place, survey) is none
 }
 
 // What descriptions can do to an item. A new one is live, and a recording gains no sources.

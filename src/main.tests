@@ -426,6 +426,7 @@ fn World.may_expire(self, case: Case) -> Bool {
   (fate, deleted) = (@things[case.thing].fate, @deleted_calls_of(case.thing))
   if @is_held(case.thing) or deleted.is_empty() { return false }
   if @calls_of(case.thing).size > 1 and fate is not :approved { return false }
+  if fate is :alive and @things[case.thing].seen_at.is_empty() { return false }
   deleted.all(call => not @is_returning(call) or (@is_requested(call) and fate is :erased | :alive))
 }
 

@@ -125,7 +125,9 @@ pub fn run(
     case.step is :purge or any planning.plan(ledger, _, seen) returned _ {
       (every id in case.items { expiry.may_go_unasked(id, ledger) })
         and any number, judged in ledger.cases {
-          judged.cell() == case.cell() and expiry.is_overdue(number, ledger, seen, purge_after)
+          judged.cell() == case.cell()
+            and expiry.is_overdue(number, ledger, seen, purge_after)
+            and expiry.is_nobody_elses(number, ledger, seen)
         }
     }
   }
@@ -236,8 +238,8 @@ fn troubles_in(ledger: Ledger, survey: Survey) -> List<Text> {
     if not survey.folders.has(id) { troubles.push("{pause}: {name} is unavailable") }
   }
 
-  for place, sidecar in survey.sidecars {
-    if sidecar.description is some(found) and ledger.accepts(found) { continue }
+  for place, _ in survey.sidecars {
+    if not ledger.is_misdescribed(place, survey) { continue }
     troubles.push("{ledger.name_of(place)}{description.suffix} isn't a valid description")
   }
 

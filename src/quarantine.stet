@@ -25,19 +25,26 @@ pub fn open_cases(edit ledger: Ledger, files: [Match], roots: Roots) {
   claim ledger.has_waiting_cases_of(old ledger)
   claim every number: Int { not ledger.has_marked_for_purge(number, old ledger) }
 
-  opened = Set.of(ledger.cases.filter_map((_, case) => match case.step {
-    :take_in => case.place
-    :put_back => case.home()
+  opened = Map.of_pairs(ledger.cases.filter_map((number, case) => match case.step {
+    :take_in => (case.place, number)
+    :put_back => (case.home(), number)
     :wait | :purge => none
   }))
 
   for file in files {
-    if opened.has(file.place) { continue }
+    is_certain = file.basis is not :uncertain
+    if opened.get(file.place) is some(number) {
+      edit known = ledger.cases[number]
+      if known.step is :take_in and not is_certain { known.is_certain = false }
+      continue
+    }
+
     var case = Case {
       number: ledger.last_case + 1,
       place: file.place,
       items: file.owners,
       contents: file.contents,
+      is_certain,
     }
 
     // Something else may have its number for a name. If that can't be told, the move will say why.

@@ -1,8 +1,11 @@
 // Helpers for the tests that run the real main on a simulated machine.
+import bytes
 import io
 import json
+import sha256
 import time
-import server/scenarios { CommandResult, main_host, run_command, wait }
+import server/scenarios { CommandResult, main_host, read_file_bytes, run_command, wait, write_file }
+import ./ledger { Ledger }
 import ./main
 
 pub fn try_dmd(arguments: Str) -> CommandResult { run_command("--state state {arguments}") }
@@ -61,6 +64,15 @@ pub fn on_disk(change: fn(io.Folder) fails io.Error) {
   main_host().run_function(() => {
     change(io.Folder.open_to_edit(".")) catch e { panic("the test couldn't change the disk: {e}") }
   })
+}
+
+// Makes the ledger what an older dmd would have saved.
+pub fn edit_ledger(change: fn(edit Ledger)) {
+  saved = read_file_bytes("state/ledger") else panic("it was saved")
+  var ledger = bytes.try_decode<Ledger>(saved[32..]) else panic("it's whole")
+  change(edit ledger)
+  body = bytes.encode(ledger)
+  write_file("state/ledger", concat([sha256.sha256(body), body]))
 }
 
 pub fn put(path: Str, contents: Str) {

@@ -1,6 +1,7 @@
 // Brings the ledger up to date with a survey.
 part proofs/tracking
 
+import ./claimants
 import ./departures
 import ./description { Id }
 import ./editions
@@ -109,6 +110,7 @@ pub fn track(edit ledger: Ledger, survey: Survey, grace: Duration) -> List<Match
   files = Files.of(matches)
   departures.note_departures(edit ledger, matches, survey)
   renames.note_renames(edit ledger, matches, survey)
+  claimants.note_claimants(edit ledger, survey)
   imports = recognize_imports(edit ledger, files)
   returned = relics.note_relics(edit ledger, matches, survey)
   learn_versions(edit ledger, matches)

@@ -1,7 +1,7 @@
 // Whose file a case's becomes when it's put back.
 import server/scenarios { read_file, wait }
 import ./scenes {
-  account, delete, describe, dmd, events, files_in, pending, put, put_item, put_transcript,
+  account, delete, describe, dmd, events, files_in, pending, put, put_item, put_transcript, try_dmd,
   with_two_calls,
 }
 
@@ -68,5 +68,76 @@ test "with no description, it goes back as each item that it was taken for" {
   with_placeholder_mistaken(() => {
     _ = dmd("reinstate 1")
     expect sweep() == "reinstated t1, reinstated t2" and account("c1") == "c1 deleted, t1 kept"
+  })
+}
+
+// What a case's name may be described as. The first three once said `pending`, and the last two
+// are living items that have had other contents.
+table Label | from: List<Text> | is_erased: Bool {
+  c1        | []               | true
+  t1        | ["c1"]           | true
+  t2        | ["c2"]           | true
+  t4        | ["c4"]           | true
+  late      | ["c4"]           | true
+  c3        | []               | false
+  t3        | ["c5"]           | false
+  reel      | ["c5", "c3"]     | false
+  c5        | []               | false
+  t5        | ["c5"]           | false
+}
+
+const watched: List<Label> = [:c1, :t1, :t2, :t4]
+
+// Case 1 is of c1, t1 or t2, and a person has described its name and said to reinstate it.
+fn with_file_returning(label: Label, scene: fn()) {
+  with_two_calls(() => {
+    for path in ["calls/1.wav", "texts/1.txt", "texts/2.txt"] { put(path, "pending") }
+    _ = sweep()
+    for n in [1, 2, 4, 5] {
+      put_item("calls/{n}.wav", "c{n}")
+      put_transcript(n)
+    }
+
+    _ = sweep()
+    delete_calls([1, 2, 4])
+    put("work/file", "pending")
+    expect sweep().ends_with("quarantined c1, quarantined t1, quarantined t2")
+    describe("work/file", label.name, label.from.map(id => id[..]))
+    _ = dmd("reinstate 1")
+    scene()
+  })
+}
+
+fn expect_watch_goes_on(label: Label) {
+  expect events(dmd("record")).split_text(", ").filter(event => event.starts_with("reinstated"))
+    == ["reinstated {label.name}"]
+
+  // An erased item that the case wasn't opened for gets a case of its own.
+  is_back = not label.is_erased or label is :c1 | :t1 | :t2
+  expect sweep() == if is_back { "" } else { "reappeared {label.name}, quarantined {label.name}" }
+  expect (read_file("work/file") == "pending") == is_back
+  for other in watched.filter(each => each != label) {
+    put("work/restored", "the words of {other.name}")
+    expect sweep() == "reappeared {other.name}, quarantined {other.name}"
+  }
+}
+
+test "whatever item a file goes back under, every other erased one is still watched for" {
+  set_time_limit(120s)
+  label = each(Label.all)
+  with_file_returning(label, () => {
+    _ = sweep()
+    expect_watch_goes_on(label)
+  })
+}
+
+test "whatever fails, a file goes back as a living item's, and is never taken for erased again" {
+  set_time_limit(120s)
+  label = each(Label.c3, Label.t5)
+  with_file_returning(label, () => {
+    _ = simulate(() => try_dmd(sweep_command))
+    _ = sweep()
+    expect not events(dmd("record")).contains("reappeared {label.name}")
+    expect_watch_goes_on(label)
   })
 }

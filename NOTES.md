@@ -1,5 +1,10 @@
 # Notes
 
+## Open questions about the spec
+- **May a file that was taken for a requested call be reinstated as another, living call?** It may be
+  the very recording that the customer asked to have erased, so we take it not. `reinstate` refuses
+  the case, whatever is now described at its name, until that request is withdrawn.
+
 ## Rules that must always hold
 1. A recording that was moved, whose folder is unavailable, or that went because its folder was
    replaced, never sets off an erasure.
@@ -27,6 +32,7 @@
 17. A recording that was seen to leave the watched folders, and isn't back, never sets off an
     erasure, whatever becomes of its copies.
 18. No case expires while its file may be all that's left of a held or living item.
+19. Putting a file back under one item's description never stops the watch for another.
 
 ## Other rules
 - A move out of the watched folders goes to a person if the watcher sees the rename. If it can't
@@ -110,6 +116,10 @@
   or if no contents of it were ever seen.
 - A description waits for a case, and so isn't a `leftover`, only if that case's file was found
   beside it. One beside a link or a folder has no file.
+- A file that's reinstated under a description of one of its case's items spares only that one.
+  Under that of any other erased item it spares none, and the next pass quarantines it as that item.
+- A reinstated file's contents count as a version of the living item that it goes back as. A due item
+  that it was taken for, and that had no other file, is recorded as `not_found`.
 - Reinstating a recording calls off what was still due because of it, even if a person had agreed to
   that erasure. None of those files is removed once `reinstate` returns, even if the case is stuck.
 - If a reinstated recording is deleted again, its dependents fall due again, even those that a

@@ -164,6 +164,10 @@ If a living item's described file changes to an erased item's exact contents, wh
 before, the erased item has `reappeared`. The file stays, and is trouble until those contents go or
 the living id is given to `keep`. That doesn't pause erasure either.
 
+A reinstated file goes back as the living item that the description beside its name now names.
+`reinstated` names that item alone, and the erased ones that it was taken for stay erased. So if a
+case's file is really a new item's, **describe it first, and then reinstate it.**
+
 ## Letting cases expire
 A file stays in quarantine until a person answers its case, unless `watch` or `sweep` is given
 `--purge-after DURATION`, of at least 1s. This allows a week to reinstate one:
@@ -201,6 +205,9 @@ usual:
 - A new recording is judged once its file is closed. If it then has an erased call's exact contents,
   as a second hang-up may, nothing tells it from a restore. So it's quarantined with all that
   derives from it, and those cases wait for a person and don't expire.
+- Nothing tells whose a reinstated file is if its name has no valid description. Each item that it
+  was taken for is then kept, and a restore of that item's words is no longer reported. Describe the
+  file first.
 - A restore in place looks like deletion if it leaves .dmd as it is, and either leaves some other
   file untouched or brings none back. `rsync --delete --exclude .dmd` is one, and so is the restore
   of one subfolder. A disk that keeps no times of creation always needs .dmd to tell.

@@ -67,6 +67,7 @@ pub data Case {
   has_purge_begun: Bool = false,   // so if its file has gone, it's we who removed it
   has_expiry_begun: Bool = false,  // the same, for a purge that no person asked for
   is_certain: Bool? = none,        // the match that it was opened for, if this dmd opened it
+  first_of: List<Id> = [],         // the due items whose erasure began with this file
 }
 
 pub type Step = take_in | wait | purge | put_back

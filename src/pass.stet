@@ -173,6 +173,7 @@ pub fn run(
   expired = expiry.expired_cases(turn.ledger, survey, purge_after)
   quarantine.open_cases(edit turn.ledger, plan.quarantines, roots)
   quarantine.begin_purges(edit turn.ledger, expired, survey)
+  quarantine.begin_returns(edit turn.ledger, survey)
   begun = erasing.begin_erasures(edit turn.ledger, plan.removals)
 
   // A crash mustn't leave a request complete in a ledger that shows what has come back.

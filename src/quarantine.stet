@@ -1,6 +1,7 @@
 // Moves files into their watched folder's quarantine, and out again when a person says so or their
 // cases expire. A case is saved before its file moves, and is closed after, so a crash never loses
 // track of a file.
+import ./description { Id }
 import ./folders { Roots }
 import ./ledger { Case, Ledger, Spot }
 import ./matching { Match }
@@ -65,6 +66,23 @@ pub fn begin_purges(edit ledger: Ledger, expired: Set<Int>, survey: Survey) {
     if not case.was_seen_at(case.cell(), survey) { continue }
     ledger.cases[number].has_expiry_begun = expired.has(number)
     if case.step is :purge and not held.has(number) { ledger.cases[number].has_purge_begun = true }
+  }
+}
+
+// A file that goes back as another, living item's is a version of that item. This is saved before
+// it moves, so that after a crash it isn't taken for erased contents again.
+pub fn begin_returns(edit ledger: Ledger, survey: Survey) {
+  claim ledger.dooms_nothing_since(old ledger) and ledger.has_lineage_of(old ledger)
+
+  requested = ledger.requested_calls()
+  for case in ledger.cases.values() {
+    if case.step is not :put_back { continue }
+    if survey.files.has(case.home()) or case.items.any(id => requested.has(id)) { continue }
+    id = ledger.described_at(case.home(), survey) else continue
+    fingerprint = case.contents?.fingerprint else continue
+    if not ledger.items[id].is_condemned() {
+      ledger.items[id].fingerprints.push_unique(fingerprint)
+    }
   }
 }
 
@@ -161,7 +179,7 @@ pub fn work_cases(
   done.retain(case => arrived.has(ends_of(case).1))
   left = roots.sync_parents(done.map(case => ends_of(case).0), edit troubles)
   for case in done.filter(case => left.has(ends_of(case).0)) {
-    record_step(edit ledger, case, Clock.now())
+    record_step(edit ledger, case, survey, Clock.now())
   }
 
   if done.any(case => case.step is :put_back) { ledger.reprieve() }
@@ -225,14 +243,27 @@ fn purge_description(case: Case, roots: Roots, survey: Survey) {
 fn put_back(case: Case, is_in_cell: Bool, roots: Roots, survey: Survey) {
   claim before Roots.move(_, from, to) { from == case.cell() and to == case.home() }
 
+  // Its description says whose it becomes, so that mustn't be one that the survey didn't read.
+  sidecar = case.home().sidecar()
+  if roots.has_file(sidecar) {
+    roots.check_is(sidecar, survey.sidecars.get(case.home())?.stat)
+  }
+
   if is_in_cell { return roots.move(case.cell(), case.home()) }
   if not case.was_seen_at(case.home(), survey) { fail roots.error(case.cell(), :missing) }
 }
 
-fn record_step(edit ledger: Ledger, case: Case, now: Moment) {
+fn record_step(edit ledger: Ledger, case: Case, survey: Survey, now: Moment) {
   claim every number: Int { not ledger.has_marked_for_purge(number, old ledger) }
   claim ledger.has_lineage_of(old ledger)
   claim ledger.dooms_nothing_since(old ledger)
+
+  // The harm: putting a file back under one item's description spares no other.
+  claim if (old ledger).described_at(case.home(), survey) is some(owner) {
+    every id: Id {
+      id == owner or ledger.stage_of(id) == (old ledger).stage_of(id)
+    }
+  }
 
   match case.step {
     :take_in => {
@@ -240,7 +271,10 @@ fn record_step(edit ledger: Ledger, case: Case, now: Moment) {
       for id in case.items {
         edit item = ledger.items[id]
         item.spots.retain(spot => spot.place != case.place)
-        if item.stage is :due | :approved { item.has_erasure_begun = true }
+        if item.stage is :due | :approved and not item.has_erasure_begun {
+          item.has_erasure_begun = true
+          ledger.cases[case.number].first_of.push(id)
+        }
       }
 
       ledger.note_case(now, :quarantined, case)
@@ -264,12 +298,17 @@ fn record_step(edit ledger: Ledger, case: Case, now: Moment) {
       ledger.drop_case(case)
     }
     :put_back => {
-      for id in case.items {
-        ledger.spare(id)
-        note_return(edit ledger.items[id].spots, case)
+      // A description says whose it is. If that's an erased item which the case wasn't about, no
+      // person has chosen to keep it, so the next pass quarantines the file again.
+      described = ledger.described_at(case.home(), survey)
+      owners: List<Id> = if described is some(id) { [id] } else { case.items }
+      for id in case.first_of { ledger.items[id].has_erasure_begun = false }
+      for id in owners {
+        if case.items.has(id) { ledger.spare(id) }
+        if not ledger.items[id].is_condemned() { note_return(edit ledger.items[id].spots, case) }
       }
 
-      ledger.note_case(now, :reinstated, case)
+      ledger.note_case(now, :reinstated, Case { ..case, items: owners })
       ledger.drop_case(case)
     }
   }

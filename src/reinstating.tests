@@ -1,5 +1,5 @@
 // Whose file a case's becomes when it's put back.
-import server/scenarios { read_file, wait }
+import server/scenarios { main_host, read_file, wait }
 import ./scenes {
   account, delete, describe, dmd, events, files_in, pending, put, put_item, put_transcript, try_dmd,
   with_two_calls,
@@ -139,5 +139,29 @@ test "whatever fails, a file goes back as a living item's, and is never taken fo
     _ = sweep()
     expect not events(dmd("record")).contains("reappeared {label.name}")
     expect_watch_goes_on(label)
+  })
+}
+
+test "a file waits for a description that can't be read" {
+  with_file_returning(:t3, () => {
+    main_host().edit_disk(disk => disk.denied = ["work/file.lineage.json"])
+    expect try_dmd(sweep_command).stdout == ""
+    main_host().edit_disk(disk => disk.denied = [])
+    _ = sweep()
+    expect_watch_goes_on(:t3)
+  })
+}
+
+test "a due item is recorded as erased only if a file that was really its own has gone" {
+  with_two_calls(() => {
+    has_other_file = each(false, true)
+    if has_other_file { put("work/copy", "the words of t1") }
+    delete("texts/1.txt.lineage.json")
+    put("texts/1.txt", "the words of a note")
+    delete_calls([1])
+    describe("texts/1.txt", "note", ["c2"])
+    _ = dmd("reinstate 1")
+    expect sweep() == "reinstated note, {if has_other_file { "erased" } else { "not_found" }} t1"
+    expect sweep() == "" and files_in("texts") == "1.txt 2.txt"
   })
 }

@@ -1,3 +1,4 @@
+import file_details
 import sim
 import tasks
 import time
@@ -488,5 +489,53 @@ test "so does one whose file can't be read" {
     put_transcript(1)
     main_host().edit_disk(disk => disk.denied = ["texts/1.txt"])
     expect events(try_dmd(sweep_command).stdout) == "reopened c1"
+  })
+}
+
+const unchecked = "unchecked: a description is invalid"
+
+fn troubled(command: Str) -> Text {
+  result = try_dmd(command)
+  expect result.exit_code == 3
+  events(result.stdout)
+}
+
+// Puts a link in place of a file's description, which leads to a valid one.
+fn link_description(path: Str, id: Str, from: [Str]) {
+  describe("out/{id}", id, from)
+  delete("{path}.lineage.json")
+  on_disk(disk => {
+    file_details.make_symlink_below(disk, "{path}.lineage.json", "../out/{id}.lineage.json")
+  })
+}
+
+test "a request isn't completed while a description has an extra field, or is a link" {
+  with_two_calls(() => {
+    put("work/e", "the words of e")
+    put("work/e.lineage.json", `{"id":"e","kind":"excerpt","from":["t1"],"author":"Ann"}`)
+    _ = dmd("request c1")
+    wait(1h, jumps: 1)
+    expect troubled(sweep_command) == "deleted c1, erased c1, erased t1"
+    accounts: List<Text> = ["c1 recording: erased", "t1 transcript: erased"]
+    expect printed_receipt(1) == ["request 1: open until TIME"] + accounts + [unchecked]
+    link_description("work/e", "e", ["t1"])
+    expect troubled(sweep_command) == ""
+    expect printed_receipt(1) == ["request 1: open until TIME"] + accounts + [unchecked]
+    for path in ["work/e", "work/e.lineage.json"] { delete(path) }
+    expect sweep() == "completed c1"
+    expect printed_receipt(1) == ["request 1: complete at TIME"] + accounts
+  })
+}
+
+test "a file whose description is a link is quarantined when it's due, and doesn't expire" {
+  with_two_calls(() => {
+    link_description("texts/1.txt", "t1", ["c1"])
+    _ = dmd("request c1")
+    wait(1h, jumps: 1)
+    expect troubled(sweep_command) == "deleted c1, quarantined t1, erased c1"
+    expect pending()[0] == "trouble: texts/1.txt.lineage.json isn't a valid description"
+    delete("texts/1.txt.lineage.json")
+    wait(2s)
+    expect dmd("{sweep_command} --purge-after 1s") == ""
   })
 }

@@ -539,3 +539,69 @@ test "a file whose description is a link is quarantined when it's due, and doesn
     expect dmd("{sweep_command} --purge-after 1s") == ""
   })
 }
+
+// What may stand where the description of an excerpt of c1 belongs.
+type Flaw = extra_field | garbled | empty | too_large | changed_kind | link | broken_link
+
+fn spoil(path: Str, flaw: Flaw) {
+  sidecar = "{path}.lineage.json"
+  delete(sidecar)
+  match flaw {
+    :extra_field => put(sidecar, `{"id":"e","kind":"excerpt","from":["t1"],"author":"Ann"}`)
+    :garbled => put(sidecar, `{"id":"e","kind":`)
+    :empty => put(sidecar, "")
+    :too_large => put(sidecar, `{"id":"e","kind":"excerpt","from":["t1"]}` + " ".repeat(1 << 20))
+    :changed_kind => describe(path, "c2", ["t1"])
+    :link => link_description(path, "e", ["t1"])
+    :broken_link => on_disk(disk => file_details.make_symlink_below(disk, sidecar, "nowhere"))
+  }
+}
+
+// Each step is followed by a sweep, which leaves work out unless it's complete.
+type Upset = spoil(Flaw, is_in_work: Bool) | clear(is_in_work: Bool) | request | nothing
+data Turn { upset: Upset, is_complete: Bool }
+type Turns = [Turn; 8]
+
+test "no request is completed, and each receipt warns, until every description is seen to be valid" (
+  turns: Turns,
+) {
+  set_time_limit(120s)
+  with_two_calls(() => {
+    _ = dmd("request c1")
+    wait(1h, jumps: 1)
+    var spoiled = Set<Bool>(), completed: List<Bool> = [false], is_unchecked = false
+    var is_erased = false
+    for Turn { upset, is_complete: is_whole } in turns {
+      match upset {
+        :spoil(flaw, is_in_work) => {
+          spoil(if is_in_work { "work/e" } else { "texts/e" }, flaw)
+          _ = spoiled.add(is_in_work)
+        }
+        :clear(is_in_work) => {
+          delete(if is_in_work { "work/e.lineage.json" } else { "texts/e.lineage.json" })
+          _ = spoiled.swap_remove(is_in_work)
+        }
+        :request => {
+          _ = dmd("request c1")
+          completed.push(false)
+        }
+        :nothing => {}
+      }
+
+      result = try_dmd(if is_whole { sweep_command } else { "sweep calls texts --grace 1h" })
+      is_sound = is_whole and spoiled.is_empty()
+      expect result.exit_code == (if is_sound { 0 } else { 3 })
+      is_unchecked = if is_whole { not is_sound } else { is_unchecked or spoiled.has(false) }
+      is_erased = is_erased or is_whole
+      var warnings = List<Text>()
+      if is_unchecked { warnings.push(unchecked) }
+      if not is_whole { warnings.push("unchecked: erasure is paused") }
+      for at, was_complete in copy completed {
+        completed[at] = was_complete or is_sound
+        receipt = printed_receipt(at + 1)
+        expect receipt[0].contains("complete") == completed[at] and receipt[3..] == warnings
+        expect receipt[2].ends_with("erased") == is_erased
+      }
+    }
+  })
+}

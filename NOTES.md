@@ -33,6 +33,7 @@
     erasure, whatever becomes of its copies.
 18. No case expires while its file may be all that's left of a held or living item.
 19. Putting a file back under one item's description never stops the watch for another.
+20. No pass that sees an invalid description completes a request.
 
 ## Other rules
 - A move out of the watched folders goes to a person if the watcher sees the rename. If it can't
@@ -71,8 +72,8 @@
 - One unavailable folder, or one unreadable file, pauses all erasure. Quarantining goes on.
 - A mount inside a watched folder pauses erasure until it's enrolled and watched too.
 - Links aren't followed, and a lost+found that can't be read is ignored.
-- A description is invalid if it has an unknown field, is over 1 MiB, or changes whether an id is a
-  recording. It's reported as trouble.
+- A description is invalid if it's a link, has an unknown field, is over 1 MiB, or changes whether an
+  id is a recording. It's reported as trouble, and holds up requests even with no file beside it.
 - An item derives from every source that any of its descriptions has ever named. A source that
   nothing describes counts as another call.
 - A recording with several described files is deleted only when all of them are gone.

@@ -123,6 +123,11 @@ t2 transcript: erased
 backups, or of a file that was moved elsewhere. If that pass was incomplete, the receipt ends with
 `unchecked: erasure is paused`.
 
+A file whose description is invalid, or is a link, may derive from any call. So a pass that sees any
+such description completes no request. Until a complete pass sees none, every receipt has
+`unchecked: a description is invalid` straight after its accounts. That alone reopens no request,
+and pauses no erasure.
+
 Each id has to be a recording or an unseen id. The first complete pass that starts a whole grace
 period after the request makes each call's deletion final, and its own files go with its dependents.
 A held call waits for its release, and one with a `decide` line waits for `erase`. An item of

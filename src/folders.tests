@@ -1,8 +1,8 @@
 import file_details
 import server/scenarios { count_files_containing, wait }
 import ./scenes {
-  delete, describe, sweep_command, try_dmd, dmd, move, on_disk, pending, put, sweep, sweep_after,
-  with_center,
+  troubled_sweep_after, delete, describe, sweep_command, try_dmd, dmd, move, on_disk, pending, put,
+  sweep, sweep_after, with_center,
 }
 
 with scenarios
@@ -85,7 +85,13 @@ test "whatever a file's name, and whatever takes its place, its erasure and its 
     _ = try_dmd(sweep_command)
     squat(squatter, path)
     _ = dmd("purge 1")
-    expect sweep() == "purged a-text" and pending() == []
+    if name == ".lineage.json" and squatter is :link {
+      expect troubled_sweep_after(1s) == "purged a-text"
+      expect pending() == ["trouble: {path} isn't a valid description"]
+    } else {
+      expect sweep() == "purged a-text" and pending() == []
+    }
+
     expect count_files_containing("words of a") == 0 and count_files_containing(`"a-text"`) == 0
   })
 }

@@ -117,6 +117,7 @@ pub data Ledger {
   claimants: Map<Int, List<Id>> = Map(),  // the other items whose file each case's may be
   last_case: Int = 0,
   requests: Map<Int, Request> = Map(),  // by number, and none is ever dropped
+  saw_invalid: Bool? = none,  // a description, since the last complete survey that saw none
   record: List<Entry> = [],
   troubles: List<Text> = [],  // what the latest pass couldn't see or do
   news: List<Entry> = [],     // to be printed once the ledger is saved
@@ -465,6 +466,19 @@ pub fn Ledger.is_covered_by(self, survey: Survey) -> Bool {
 pub const pause = "erasure is paused"
 
 pub fn Ledger.is_paused(self) -> Bool { @troubles.any(trouble => trouble.starts_with("{pause}: ")) }
+
+// How each trouble ends that's about a description.
+pub const invalid = "isn't a valid description"
+
+// Whether some file may derive from any call, unknown to us. An older dmd noted only the trouble.
+pub fn Ledger.has_invalid_description(self) -> Bool {
+  @saw_invalid else @troubles.any(trouble => trouble.ends_with(invalid))
+}
+
+pub fn Ledger.note_invalid_descriptions(edit self, survey: Survey) {
+  @saw_invalid = survey.sidecars.any((place, _) => @is_misdescribed(place, survey))
+    or (@has_invalid_description() and not @is_covered_by(survey))
+}
 
 // The places where a survey saw the open cases' files.
 pub fn Ledger.occupied_cells(self, survey: Survey) -> Set<Place> {

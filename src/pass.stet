@@ -6,7 +6,7 @@ import ./editions
 import ./erasing
 import ./expiry
 import ./folders { Roots }
-import ./ledger { Ledger, pause }
+import ./ledger { Ledger, invalid, pause }
 import ./leftovers
 import ./planning
 import ./quarantine
@@ -82,6 +82,15 @@ pub fn run(
   claim before requests.review(ledger, may_complete, _) {
     not may_complete or any tracking.track(_, seen, _) returned _ {
       seen.faults.is_empty() and every id, _ in ledger.folders { seen.folders.has(id) }
+    }
+  }
+
+  // Nor does one that saw an invalid description, since its file may derive from any call.
+  claim before requests.review(_, may_complete, _) {
+    not may_complete or any planning.plan(ledger, _, seen) returned _ {
+      every _, sidecar in seen.sidecars {
+        sidecar.description is some(found) and ledger.accepts(found)
+      }
     }
   }
 
@@ -171,6 +180,7 @@ pub fn run(
   troubles += subfolders.troubles(turn.ledger, survey)
   troubles += quarantine.unknown_files(turn.ledger, matches, survey)
   expired = expiry.expired_cases(turn.ledger, survey, purge_after)
+  turn.ledger.note_invalid_descriptions(survey)
   quarantine.open_cases(edit turn.ledger, plan.quarantines, roots)
   quarantine.begin_purges(edit turn.ledger, expired, survey)
   quarantine.begin_returns(edit turn.ledger, survey)
@@ -196,7 +206,8 @@ pub fn run(
   }
 
   leftovers.note_descriptions(edit turn.ledger, roots, survey)
-  requests.review(edit turn.ledger, turn.ledger.is_covered_by(survey), Clock.now())
+  may_complete = turn.ledger.is_covered_by(survey) and not turn.ledger.has_invalid_description()
+  requests.review(edit turn.ledger, may_complete, Clock.now())
   known = Set.of(turn.ledger.troubles)
   for trouble in troubles {
     if not known.has(trouble) { Log.line("dmd: {system.unquoted_line(trouble)}") }
@@ -241,7 +252,7 @@ fn troubles_in(ledger: Ledger, survey: Survey) -> List<Text> {
 
   for place, _ in survey.sidecars {
     if not ledger.is_misdescribed(place, survey) { continue }
-    troubles.push("{ledger.name_of(place)}{description.suffix} isn't a valid description")
+    troubles.push("{ledger.name_of(place)}{description.suffix} {invalid}")
   }
 
   troubles

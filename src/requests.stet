@@ -197,6 +197,7 @@ pub fn receipt(ledger: Ledger, number: Int, now: Moment) -> List<Text> {
   kept = Set.of(lines.filter(line => line.state is :kept).map(line => line.id))
   if request.progress is :complete(_) and not kept.is_empty() { all[0].add(", {kept.size} kept") }
   for line in lines { all.push(line.text()) }
+  if ledger.has_invalid_description() { all.push("unchecked: a description is invalid") }
   if ledger.is_paused() { all.push("unchecked: {pause}") }
   all
 }

@@ -5,7 +5,7 @@ import time
 import server/scenarios { checkpoint, main_host, power_loss, read_file, start_command, wait }
 import ./scenes {
   overwrite, while_open, account, delete, describe, files_in, move, dmd, events, on_disk, pending,
-  put, put_item, refused, states, try_dmd, put_transcript, timeless, with_two_calls,
+  put, put_item, refused, states, try_dmd, put_transcript, timeless, with_two_calls, edit_ledger,
 }
 
 with scenarios
@@ -102,7 +102,7 @@ test "a receipt says when the last pass was incomplete" {
     _ = dmd("request c1")
     expect printed_receipt(1).last() == "unchecked: erasure is paused"
     put("texts/odd.lineage.json", "This is trouble, but it pauses nothing.")
-    expect try_dmd(sweep_command).exit_code == 3 and printed_receipt(1).size == 3
+    expect try_dmd(sweep_command).exit_code == 3 and printed_receipt(1)[3..] == [unchecked]
   })
 }
 
@@ -603,5 +603,16 @@ test "no request is completed, and each receipt warns, until every description i
         expect receipt[2].ends_with("erased") == is_erased
       }
     }
+  })
+}
+
+test "a receipt warns of an invalid description that an older dmd saw" {
+  with_request_complete(() => {
+    spoil("work/e", :garbled)
+    _ = troubled(sweep_command)
+    edit_ledger(ledger => { ledger.saw_invalid = none })
+    expect printed_receipt(1).last() == unchecked
+    _ = troubled("sweep calls texts")
+    expect printed_receipt(1)[3] == unchecked and is_complete(1)
   })
 }

@@ -44,10 +44,14 @@ fn Scanner.visit(
       :folder => @visit_folder(scope, parent.subfolder(name), place, edit survey)
       :file => @visit_file(parent, name, details, place, edit survey)
 
-      // A link is what an archiver leaves in place of something that it has moved.
+      // A link is what an archiver leaves in place of something that it has moved. It isn't
+      // followed, so it's no valid description.
       :link => {
         _ = survey.departures.add(place)
         _ = survey.links.add(place)
+        if place.described() is some(beside) {
+          survey.sidecars[beside] = Sidecar { stat: stat_of(details), description: none }
+        }
       }
       :pipe | :socket | :char_device | :block_device | :unknown => {}
     }
@@ -106,11 +110,10 @@ fn Scanner.visit_file(
   place: Place,
   edit survey: Survey,
 ) {
-  Metadata { kind, size, modified, device, inode, .. } = details
-  stat = io.Stat { kind, size, modified, device, inode }
-  if place.path.strip_suffix(description.suffix) is some(path) {
+  stat = stat_of(details)
+  if place.described() is some(beside) {
     parsed = read_description(parent, name)
-    survey.sidecars[Place { ..place, path }] = Sidecar { stat, description: parsed }
+    survey.sidecars[beside] = Sidecar { stat, description: parsed }
 
     // If it's no description, it may be a recording that was given such a name.
     if parsed is not none { return }
@@ -118,6 +121,11 @@ fn Scanner.visit_file(
 
   contents = @contents_of(parent, name, stat, Version.of(place.folder, details))
   survey.files[place] = Sighting { stat, contents, names: details.links }
+}
+
+fn stat_of(details: Metadata) -> io.Stat {
+  Metadata { kind, size, modified, device, inode, .. } = details
+  io.Stat { kind, size, modified, device, inode }
 }
 
 fn Scanner.contents_of(

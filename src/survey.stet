@@ -6,6 +6,11 @@ pub data Place { folder: Text, path: Text }  // a folder's id, and a path below 
 
 pub fn Place.sidecar(self) -> Place { Place { ..self, path: @path + description.suffix } }
 
+// The place that this is the sidecar of, if it has such a name.
+pub fn Place.described(self) -> Place? {
+  Place { ..self, path: try @path.strip_suffix(description.suffix) }
+}
+
 pub const quarantine_folder = ".dmd/quarantine"
 
 pub fn Place.is_in_quarantine(self) -> Bool { @path.starts_with("{quarantine_folder}/") }

@@ -30,13 +30,17 @@ spec fn has_to_go(id: Id, ledger: Ledger) -> Bool {
     and any call: Id { ledger.derives_from(id, call) and ledger.was_deleted(call) }
 }
 
-// And none of its calls was only taken for a deleted one.
-pub spec fn may_go_unasked(id: Id, ledger: Ledger) -> Bool {
-  has_to_go(id, ledger) and every call: Id {
+// None of its calls was only taken for a deleted one.
+spec fn has_real_deletions(id: Id, ledger: Ledger) -> Bool {
+  every call: Id {
     if ledger.derives_from(id, call) and ledger.was_deleted(call) {
       ledger.has_recorded(:deleted, call)
     }
   }
+}
+
+pub spec fn may_go_unasked(id: Id, ledger: Ledger) -> Bool {
+  has_to_go(id, ledger) and has_real_deletions(id, ledger)
 }
 
 // Nothing left it open whose file this is, and each other item that it may be has a file of its
@@ -73,24 +77,50 @@ pub fn expired_cases(ledger: Ledger, survey: Survey, purge_after: Duration?) -> 
   })
 
   if ripe.is_empty() { return Set() }
-  (returning, requested) = (ledger.returning(), ledger.requested_calls())
-  (deleted, quarantined) = (ledger.recorded_as(:deleted), ledger.recorded_as(:quarantined))
+  known = Lookups.of(ledger)
 
   // An import always has an erased call's contents. Once it has had a case of its own, that's no
   // reason for the other's to wait.
+  quarantined = ledger.recorded_as(:quarantined)
   exempt = ledger.cases_that_may_be(id => {
-    needs_person(id, ledger, returning, requested)
-      or (not quarantined.has(id) and is_imported(id, ledger, deleted))
+    needs_person(id, ledger, known) or (not quarantined.has(id) and is_imported(id, ledger, known))
   })
 
-  Set.of(ripe.filter(number => {
-    case = ledger.cases[number]
-    others = (ledger.claimants.get(number) else []).filter(id => not has_own_file(ledger.items[id]))
-    not exempt.has(number)
-      and not is_in_doubt(case, ledger, survey)
-      and not others.any(id => needs_person(id, ledger, returning, requested))
-      and not (case.items + others).any(id => is_imported(id, ledger, deleted))
-  }))
+  Set.of(
+    ripe.filter(number => not exempt.has(number) and is_settled(number, ledger, survey, known))
+  )
+}
+
+// What takes too long to work out for each case.
+type Lookups { returning: Set<Id>, requested: Set<Id>, deleted: Set<Id> }
+
+fn Lookups.of(ledger: Ledger) -> Lookups {
+  Lookups {
+    returning: ledger.returning(),
+    requested: ledger.requested_calls(),
+    deleted: ledger.recorded_as(:deleted),
+  }
+}
+
+spec fn Lookups.are_of(self, ledger: Ledger) -> Bool {
+  every id in @deleted { ledger.has_recorded(:deleted, id) }
+}
+
+// Whether nothing suggests that a case's file is a new call's, or another item's that has to stay.
+fn is_settled(number: Int, ledger: Ledger, survey: Survey, known: Lookups) -> Bool {
+  claim if result and known.are_of(ledger) {
+    is_nobody_elses(number, ledger, survey)
+      and every id in ledger.cases[number].items { has_real_deletions(id, ledger) }
+  }
+
+  case = ledger.cases[number]
+  if is_in_doubt(case, ledger, survey) { return false }
+  if case.items.any(id => is_imported(id, ledger, known)) { return false }
+  others = ledger.claimants.get(number) else return true
+  others.all(id => {
+    has_own_file(ledger.items[id])
+      or not (needs_person(id, ledger, known) or is_imported(id, ledger, known))
+  })
 }
 
 // When each case that nobody has answered was quarantined.
@@ -115,7 +145,7 @@ pub fn waiting_since(ledger: Ledger) -> Map<Int, Moment> {
 
 // Time alone removes nothing that's held, or of several calls, or of a call that isn't gone. Nor
 // does it remove the last of what a person has kept.
-fn needs_person(id: Id, ledger: Ledger, returning: Set<Id>, requested: Set<Id>) -> Bool {
+fn needs_person(id: Id, ledger: Ledger, known: Lookups) -> Bool {
   claim result or has_to_go(id, ledger)
 
   (stage, calls) = (ledger.items[id].stage, ledger.calls_of(id))
@@ -123,7 +153,7 @@ fn needs_person(id: Id, ledger: Ledger, returning: Set<Id>, requested: Set<Id>) 
 
   // A request holds a reinstatement back, and with it only what that would call off.
   may_return = deleted.any(call => {
-    returning.has(call) and (stage is :due | :approved or not requested.has(call))
+    known.returning.has(call) and (stage is :due | :approved or not known.requested.has(call))
   })
 
   ledger.is_held(id)
@@ -134,8 +164,10 @@ fn needs_person(id: Id, ledger: Ledger, returning: Set<Id>, requested: Set<Id>) 
 }
 
 // Whether a call of it only has an erased one's contents, and was never deleted. It may be new.
-fn is_imported(id: Id, ledger: Ledger, deleted: Set<Id>) -> Bool {
-  ledger.deleted_calls_of(id).any(call => not deleted.has(call))
+fn is_imported(id: Id, ledger: Ledger, known: Lookups) -> Bool {
+  claim if not result and known.are_of(ledger) { has_real_deletions(id, ledger) }
+
+  ledger.deleted_calls_of(id).any(call => not known.deleted.has(call))
 }
 
 // Whether a case's file was only probably its item's, or has a description that may name any other.

@@ -185,6 +185,7 @@ pub fn run(
   quarantine.begin_purges(edit turn.ledger, expired, survey)
   quarantine.begin_returns(edit turn.ledger, survey)
   begun = erasing.begin_erasures(edit turn.ledger, plan.removals)
+  prove turn.ledger.has_lineage_of(planned)
 
   // A crash mustn't leave a request complete in a ledger that shows what has come back.
   if turn.ledger.requests.any((_, request) => request.progress is :complete(_)) {

@@ -38,8 +38,9 @@
 ## Other rules
 - A move out of the watched folders goes to a person if the watcher sees the rename. If it can't
   (README.md, Limits), nothing tells that move from a deletion, so the grace period starts.
-- A recording's file has also been seen to leave if a link takes its place, or if it's renamed while
-  it has a hard link outside the watched folders. It's back once all its hard links are inside them.
+- A recording's file has also been seen to leave if it's renamed while it has a hard link outside
+  the watched folders, or if a link takes its place and the recording has no described file left.
+  It's back once all its hard links are inside them.
 - Swapping a watched folder for a copy doesn't count as its files leaving. Renaming them, or a
   subfolder, out of it does, and a restored copy doesn't bring them back.
 - A restore during the grace period erases nothing, and a person is asked.

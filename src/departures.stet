@@ -1,27 +1,20 @@
 // Remembers each file of a recording that was seen to leave the watched folders, until that very
 // file is back. Its copies come and go, and say nothing of whether the call was deleted.
 import ./description { Id }
-import ./ledger { Item, Ledger, Spot }
+import ./ledger { Ledger }
 import ./matching { Match }
 import ./survey { Contents, Survey }
 
 // The ledger's spots have to be those from before this survey.
 pub fn note_departures(edit ledger: Ledger, matches: [Match], survey: Survey) {
-  // A rename doesn't say where it led, so a file counts as having left unless it's then found.
-  var departed = ledger.departed
-  for id, item in ledger.items {
-    for spot in item.spots {
-      if not was_moved(spot, item, survey) { continue }
-      for owner in [id] + ledger.former_owners_of(spot.contents) {
-        if not ledger.items[owner].is_recording() { continue }
-        departed.get_or_insert(owner, []).push_unique(spot.contents)
-      }
-    }
+  // A move doesn't say where it led, so a file counts as having left unless it's then found.
+  for (id, file) in moved_files(ledger, matches, survey) {
+    ledger.departed.get_or_insert(id, []).push_unique(file)
   }
 
-  if departed.is_empty() { return }
+  if ledger.departed.is_empty() { return }
   var by_inode = Map<Int, List<Match>>()
-  for _, files in departed {
+  for _, files in ledger.departed {
     for mark in files.filter_map(file => file.mark()) { by_inode[mark.inode] = [] }
   }
 
@@ -29,19 +22,37 @@ pub fn note_departures(edit ledger: Ledger, matches: [Match], survey: Survey) {
     if edit by_inode.get(survey.files[file.place].stat.inode) is some(same) { same.push(file) }
   }
 
-  for id, edit files in departed {
+  for id, edit files in ledger.departed {
     files.retain(file => not is_in_sight(file, id, by_inode, survey))
   }
 
-  departed.retain((_, files) => not files.is_empty())
-  ledger.departed = departed
+  ledger.departed.retain((_, files) => not files.is_empty())
 }
 
-// A later rename can't have taken a file that was already lost, but an archiver's link may be late.
-fn was_moved(spot: Spot, item: Item, survey: Survey) -> Bool {
-  if survey.departures.is_empty() { return false }
-  if item.is_lost() and not spot.is_spare { return spot.place.is_within(survey.links) }
-  spot.place.is_within(survey.departures)
+// Returns each recording's files that have been renamed, or have a link in their place.
+fn moved_files(ledger: Ledger, matches: [Match], survey: Survey) -> List<(Id, Contents)> {
+  if survey.departures.is_empty() { return [] }
+  var moved = List<(Id, Contents)>(), linked = Map<Id, List<Contents>>()
+  for id, item in ledger.items {
+    for spot in item.spots {
+      // A later rename can't have taken a file that was already lost, but a link may come late.
+      if spot.place.is_within(survey.renames) and (spot.is_spare or not item.is_lost()) {
+        for owner in [id] + ledger.former_owners_of(spot.contents) {
+          moved.push((owner, spot.contents))
+        }
+      } else if spot.place.is_within(survey.links) {
+        linked.get_or_insert(id, []).push(spot.contents)
+      }
+    }
+  }
+
+  // A link may lead to a watched folder on another disk, where the recording is a new file.
+  for file in matches {
+    if file.basis is :described { _ = linked.swap_remove(file.owners[0]) }
+  }
+
+  for id, files in linked { moved.append(files.map(file => (id, file))) }
+  moved.filter(((id, _)) => ledger.items[id].is_recording())
 }
 
 // Whether the survey saw a recording's file under every name that it has, since a hard link is no

@@ -240,3 +240,16 @@ test "so does a move out by way of another item's name" {
     expect_question()
   })
 }
+
+test "a link isn't a way out if the call was moved to a watched folder on another disk" {
+  with_two_calls(() => {
+    watcher = start_watcher()
+    is_renamed = each(false, true)
+    put_item("work/1.wav", "c1")
+    if is_renamed { move("calls/1.wav", "out/1.wav") } else { delete("calls/1.wav") }
+    on_disk(disk => file_details.make_symlink_below(disk, "calls/1.wav", "../work/1.wav"))
+    settle()
+    remove("work/1.wav")
+    expect events(watcher.stdout()).ends_with(if is_renamed { "referred c1" } else { "erased t1" })
+  })
+}

@@ -92,6 +92,7 @@ pub data Survey {
   sidecars: Map<Place, Sidecar> = Map(),  // by the place that they describe, which may be empty
   subfolders: Map<Place, Identity?> = Map(),
   departures: Set<Place> = Set(),  // files and folders that are known to have been moved
+  renames: Set<Place> = Set(),     // the departures that a lookout heard of
   links: Set<Place> = Set(),       // the departures that have left a link in their place
   unheard: Set<Text> = Set(),      // folders that may have had departures with no report
   nested: Set<Place> = Set(),      // where one watched folder lies inside another

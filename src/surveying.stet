@@ -38,13 +38,14 @@ pub fn Surveyor.take_survey(edit self) -> (Roots, Survey) {
     }
   }
 
-  survey.departures.add_all(@departures)
+  survey.renames = @departures
   survey.unheard = @unheard
   for lookout in @lookouts {
-    survey.departures.extend(lookout.departures())
+    survey.renames.extend(lookout.departures())
     if lookout.was_deaf { _ = survey.unheard.add(lookout.folder) }
   }
 
+  survey.departures.add_all(survey.renames)
   survey.ended = Clock.now()
   (roots, survey)
 }

@@ -175,7 +175,8 @@ fn is_imported(id: Id, ledger: Ledger, known: Lookups) -> Bool {
 fn is_in_doubt(case: Case, ledger: Ledger, survey: Survey) -> Bool {
   is_version = survey.files[case.cell()].contents.fingerprint is some(fingerprint)
     and case.items.all(id => ledger.items[id].fingerprints.has(fingerprint))
-  not (case.is_certain else is_version) or ledger.is_misdescribed(case.home(), survey)
+  not (case.is_certain else is_version)
+    or (survey.sidecars.get(case.home()) is some(sidecar) and ledger.rejects(sidecar))
 }
 
 fn has_own_file(item: Item) -> Bool {

@@ -5,7 +5,9 @@ import bytes { Bytes }
 import ./description { Description, Id, Kind }
 import ./record { Entry, Event, Signature }
 import ./rules { Stage, Standing, Verdict }
-import ./survey { Contents, Edition, Fingerprint, Identity, Mark, Place, Survey, quarantine_folder }
+import ./survey {
+  Contents, Edition, Fingerprint, Identity, Mark, Place, Sidecar, Survey, quarantine_folder,
+}
 
 // One of an item's files, as it was last seen.
 pub data Spot {
@@ -144,8 +146,8 @@ pub fn Ledger.described_at(self, place: Place, survey: Survey) -> Id? {
   if @accepts(found) { found.id } else { none }
 }
 
-pub fn Ledger.is_misdescribed(self, place: Place, survey: Survey) -> Bool {
-  survey.sidecars.has(place) and @described_at(place, survey) is none
+pub fn Ledger.rejects(self, sidecar: Sidecar) -> Bool {
+  not (sidecar.description is some(found) and @accepts(found))
 }
 
 // What descriptions can do to an item. A new one is live, and a recording gains no sources.
@@ -476,7 +478,7 @@ pub fn Ledger.has_invalid_description(self) -> Bool {
 }
 
 pub fn Ledger.note_invalid_descriptions(edit self, survey: Survey) {
-  @saw_invalid = survey.sidecars.any((place, _) => @is_misdescribed(place, survey))
+  @saw_invalid = survey.sidecars.any((_, sidecar) => @rejects(sidecar))
     or (@has_invalid_description() and not @is_covered_by(survey))
 }
 

@@ -251,8 +251,8 @@ fn troubles_in(ledger: Ledger, survey: Survey) -> List<Text> {
     if not survey.folders.has(id) { troubles.push("{pause}: {name} is unavailable") }
   }
 
-  for place, _ in survey.sidecars {
-    if not ledger.is_misdescribed(place, survey) { continue }
+  for place, sidecar in survey.sidecars {
+    if not ledger.rejects(sidecar) { continue }
     troubles.push("{ledger.name_of(place)}{description.suffix} {invalid}")
   }
 

@@ -78,7 +78,7 @@ Each begins with `dmd --state FOLDER`. Keep that folder out of the watched ones 
 | `record` | Prints the erasure record: times, events, ids, kinds, case and request numbers, and who decided |
 | `hold ID`, `release ID` | Protects an item and all that derives from it, or stops doing so |
 | `erase ID`, `keep ID` | Answers a `decide` line: an item of several calls, an unclear deletion or an emptied recording. `erase` also answers an `unseen` line, and `keep` accepts erased contents in a living item's file |
-| `purge CASE`, `reinstate CASE` | Removes a file from FOLDER/.dmd/quarantine, or puts it back |
+| `purge CASE`, `reinstate CASE` | Removes a file from FOLDER/.dmd/quarantine, or puts it back as the item that's described at its name |
 | `request CALL...` | Asks for calls to be erased, and prints the request's number. Its deadline is `--within` (30d) from now |
 | `withdraw N` | Ends a request, so that it deletes no more calls. It undoes nothing |
 | `account CALL` | Says what has become of a call, and of all that derives from it |
@@ -259,11 +259,11 @@ ledger is saved, or a file is moved or removed. The rules below share three gaps
 - **They go by what the ledger has noted.** That it notes each source in a description's `from`,
   each file's contents, and where each file was last seen is only tested.
 - **They protect a file only as the item that it's matched to.** A case keeps the items that it was
-  opened for. So a held or living item's file that's taken for an erased item can be quarantined,
-  and can expire. The checks against that are only tested, and miss some cases (REVIEWS.md).
+  opened for. So a held or living item's file that's taken for an erased item can be quarantined.
+  Noticing that it may be another item's, so that it doesn't expire, is only tested.
 - **A "deleted call" includes a recording that's taken for an erased one under a new id.** It gets
-  no grace period, so it's quarantined with its dependents, and their cases can expire. Telling
-  which recordings those are is only tested, and a new call can be mistaken for one (REVIEWS.md).
+  no grace period, so it's quarantined with its dependents, though their cases don't expire. Telling
+  which recordings those are, and waiting until their files are closed, is only tested.
 
 **Moves and outages**
 - A known recording's grace period begins or ends only in a complete survey that matched no file to
@@ -276,6 +276,8 @@ ledger is saved, or a file is moved or removed. The rules below share three gaps
 - A recording that's already in its grace period is referred if a link takes its place, or if its
   folder is replaced by a copy from before that period.
 - No later survey turns such a referral into a deletion, unless the recording is found again first.
+- No grace period begins or ends for a recording while the ledger notes a file of it as having left
+  the watched folders. Noting that, and that the file is back, is only tested.
 - No survey takes a recording straight from being referred as emptied to a grace period or deletion.
 - Any other recording that a complete survey loses starts its grace period or goes to a person.
 
@@ -324,7 +326,12 @@ there, or in its grace period. They also leave out an unseen id that was erased 
   whole period after the case's `quarantined` event. That `reinstate` is noted as an answer, and
   stays so, is only tested.
 - Each item of such a case is a deleted call or derives from one, and isn't held. If it derives from
-  two calls, it's approved.
+  two calls, it's approved. Each of its deleted calls has a `deleted` event in the record, and so
+  wasn't just taken for an erased one.
+- The case isn't noted as opened for an uncertain match, and the survey saw no invalid description
+  at its name. Each other item that's noted as its file's possible owner meets the rule above too,
+  or has a file that isn't empty. Finding an owner by the file's contents is only tested, and so is
+  the wait for a kept item.
 - A pass gives a `purged` event a user only if a person has marked the case for removal, and no
   expiry is noted as having begun on it.
 
@@ -339,8 +346,8 @@ there, or in its grace period. They also leave out an unseen id that was erased 
   derives from it, apart from what's noted as kept in spite of that call. None of those erased items
   has a file, described folder, case, leftover description or reported contents in a living file
   noted against it. Noting those things is only tested.
-- Only a pass completes a request. No pass changes a request's calls or times, or undoes its
-  withdrawal.
+- Only a pass completes a request, and none does if its survey saw an invalid description. No pass
+  changes a request's calls or times, or undoes its withdrawal.
 - While a request names a call, `keep` and `reinstate` refuse it, and no pass takes it out of
   quarantine to reinstate it.
 
@@ -360,6 +367,9 @@ there, or in its grace period. They also leave out an unseen id that was erased 
   proved, but not that it's given the right facts about lookalikes and holds.
 - That a chosen file does reach quarantine, that a purge or a reinstatement is carried out and what
   a reinstatement calls off, that descriptions do go, and that a valid decision is accepted.
+- That a file which goes back under one item's description spares no other. It's proved only of the
+  step that closes its case.
+- That a link counts as an invalid description, and how long receipts warn of one.
 - That a request does get completed, and only by a complete pass, that `request` and `withdraw` save
   what they're given, and that `watch` wakes for a request. That a call which is restored under a
   new id, or contents that aren't reported yet, keep a request open.
@@ -371,10 +381,10 @@ there, or in its grace period. They also leave out an unseen id that was erased 
 The tests compare the whole program with a plain model, over generated lineages and histories that
 mix holds, outages, replaced folders, restores, requests, expiry and every decision. The model
 follows one file of each item outside quarantine, and every description. Other tests generate
-restores, copies, renames, overwrites and folders, inject kills, power cuts and disk faults, and
-move files before each of a sweep's file operations. The scripts in test/ use real files and
-inotify. Mounts, outages and restores like rsync's are only simulated, and no network share has been
-tried.
+restores, copies, renames, moves out, overwrites, folders and invalid descriptions, inject kills,
+power cuts and disk faults, and move files before each of a sweep's file operations. The scripts in
+test/ use real files and inotify. Mounts, outages and restores like rsync's are only simulated, and
+no network share has been tried.
 
 **Checked at run time:** each erasure and quarantine checks that the file is still the one that was
 judged, both before and after it has renamed it. A purge and the removal of a description check only

@@ -1,4 +1,6 @@
 # Reviews
+Bugs 1, 2, 5 and 6 have since been fixed. The owner has answered the questions about a new call with
+an erased call's contents, and about a receipt beside an invalid description. The rest stand.
 
 ## 2027-01-09, at 7c83dbc
 I read all the code, and ran a release build on real files, by `sweep` and under `watch`. These

@@ -112,7 +112,6 @@ fn traces_in(ledger: Ledger) -> Map<Id, Trace> {
 
   var traces = Map<Id, Trace>()
   for _, id in ledger.lone_descriptions { traces[id] = :description }
-  prove every _, id in ledger.lone_descriptions { traces.has(id) }
   unanswered = relics.unanswered(ledger)
   for id, item in ledger.items {
     invariant every _, each in ledger.lone_descriptions { traces.has(each) }

@@ -5,6 +5,7 @@ import tasks
 import ./pass { Outcome }
 import ./scanning { Scanner }
 import ./store { Store }
+import ./survey { Survey }
 import ./surveying { Surveyor }
 
 const tick = 1s
@@ -59,7 +60,13 @@ fn run_pass(
 ) -> Outcome? {
   (roots, survey) = surveyor.take_survey()
   if tasks.is_canceled() { return none }
-  outcome = tasks.uncanceled(forever, () => pass.run(store, roots, survey, grace, purge_after))
+
+  // A closure would otherwise copy the survey, which may be a fifth of a pass's memory.
+  var unused: Survey? = survey
+  outcome = tasks.uncanceled(forever, () => {
+    pass.run(store, roots, unused.take() else panic("it's called once"), grace, purge_after)
+  })
+
   surveyor.acknowledge()
   if surveyor.scanner.cache.has_grown { store.save_cache(surveyor.scanner.cache) }
   outcome

@@ -1,9 +1,9 @@
 # Notes
 
 ## Open questions about the spec
-- **May a file that was taken for a requested call be reinstated as another, living call?** It may be
-  the very recording that the customer asked to have erased, so we take it not. `reinstate` refuses
-  the case, whatever is now described at its name, until that request is withdrawn.
+- **May a file that was taken for a requested call be reinstated as another, living call?** It may
+  be the very recording that the customer asked to have erased, so we take it not. `reinstate`
+  refuses the case, whatever is now described at its name, until that request is withdrawn.
 
 ## Rules that must always hold
 1. A recording that was moved, whose folder is unavailable, or that went because its folder was
@@ -73,8 +73,8 @@
 - One unavailable folder, or one unreadable file, pauses all erasure. Quarantining goes on.
 - A mount inside a watched folder pauses erasure until it's enrolled and watched too.
 - Links aren't followed, and a lost+found that can't be read is ignored.
-- A description is invalid if it's a link, has an unknown field, is over 1 MiB, or changes whether an
-  id is a recording. It's reported as trouble, and holds up requests even with no file beside it.
+- A description is invalid if it's a link, has an unknown field, is over 1 MiB, or changes whether
+  an id is a recording. It's reported as trouble, and holds up requests even with no file beside it.
 - An item derives from every source that any of its descriptions has ever named. A source that
   nothing describes counts as another call.
 - A recording with several described files is deleted only when all of them are gone.
@@ -120,8 +120,8 @@
   beside it. One beside a link or a folder has no file.
 - A file that's reinstated under a description of one of its case's items spares only that one.
   Under that of any other erased item it spares none, and the next pass quarantines it as that item.
-- A reinstated file's contents count as a version of the living item that it goes back as. A due item
-  that it was taken for, and that had no other file, is recorded as `not_found`.
+- A reinstated file's contents count as a version of the living item that it goes back as. A due
+  item that it was taken for, and that had no other file, is recorded as `not_found`.
 - Reinstating a recording calls off what was still due because of it, even if a person had agreed to
   that erasure. None of those files is removed once `reinstate` returns, even if the case is stuck.
 - If a reinstated recording is deleted again, its dependents fall due again, even those that a

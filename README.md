@@ -199,7 +199,7 @@ usual:
   its item had never had. Any other waits too while the description at its name is invalid.
 - One whose file may be all that's left of another item, if that's held, kept, of several calls,
   or of a call that isn't deleted. That's an item with no file that once had those contents, or has
-  since been described at that name, or whose own file was edited and renamed there.
+  since been described at that name, or whose own file it was before an edit or a rename.
 
 ## Limits
 - Overwriting a recording, even with zeros or silence, makes a new version of it, and sets nothing

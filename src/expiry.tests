@@ -629,6 +629,15 @@ test "a case waits if a living item's own file was edited, and renamed to its na
   })
 }
 
+test "so does one whose file lost its description, and was given erased words where it lay" {
+  with_transcript_mistaken(() => {
+    delete("texts/2.txt.lineage.json")
+    overwrite("texts/2.txt", stock_words)
+    expect sweep() == "reappeared t1, quarantined t1"
+    expect lapse() == "purged t1" and cases() == ["case 2: t1 is in quarantine"]
+  })
+}
+
 test "a case waits if its file had an invalid description, while the others expire" {
   with_two_calls(() => {
     put_item("work/e", "e", ["t1"])

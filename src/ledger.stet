@@ -109,7 +109,7 @@ pub data Ledger {
   editions: Map<Text, Edition> = Map(),  // each folder as last seen, with a stamp that's durable
   stamp: Int = 1,  // goes up whenever a recording comes or goes, and is copied to each folder
   items: Map<Id, Item> = Map(),
-  former_owners: Map<Mark, List<Id>> = Map(),  // of each file that has left its name, oldest first
+  former_owners: Map<Mark, List<Id>> = Map(),  // of each file that has left its item, oldest first
   departed: Map<Id, List<Contents>> = Map(),   // a recording's files that left, and aren't back
   relics: Map<Place, Relic> = Map(),
   subfolders: Map<Id, List<Subfolder>> = Map(),  // only of the items that have any

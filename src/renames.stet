@@ -7,6 +7,10 @@ import ./survey { Mark, Survey }
 // The ledger's spots have to be those from before this survey.
 pub fn note_renames(edit ledger: Ledger, matches: [Match], survey: Survey) {
   var superseded = Map<Mark, Id>()
+  lookalikes = Map.of_pairs(matches.filter_map(file => {
+    if file.basis is :same_bytes { (file.place, file.owners) } else { none }
+  }))
+
   for id, item in ledger.items {
     for spot in item.spots {
       mark = spot.contents.mark() else continue
@@ -19,6 +23,11 @@ pub fn note_renames(edit ledger: Ledger, matches: [Match], survey: Survey) {
         if seen is some(file) and file.contents.fingerprint == mark.fingerprint {
           superseded[mark] = id
         }
+      } else if not spot.is_spare
+          and lookalikes.get(spot.place)?.has(id) == false
+          and seen?.contents.fingerprint != mark.fingerprint {
+        // It has no description, and has been given another item's contents.
+        ledger.former_owners.get_or_insert(mark, []).push_unique(id)
       } else if ledger.former_owners.get(mark)?.has(id) == false
           and survey.sidecars.get(spot.place)?.description is some(found)
           and found.id != id {

@@ -562,7 +562,7 @@ type Upset = spoil(Flaw, is_in_work: Bool) | clear(is_in_work: Bool) | request |
 data Turn { upset: Upset, is_complete: Bool }
 type Turns = [Turn; 8]
 
-test "no request is completed, and each receipt warns, until every description is seen to be valid" (
+test "no request is completed, and each receipt warns, until no description is invalid" (
   turns: Turns,
 ) {
   set_time_limit(120s)

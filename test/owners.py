@@ -1,5 +1,5 @@
 #!/usr/bin/env python3
-"""Checks whose file is whose where that rests on real inodes, times of creation, leases and links."""
+"""Checks whose file is whose, with real inodes, times of creation, leases and links."""
 import contextlib
 import json
 import os

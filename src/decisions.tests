@@ -1,9 +1,9 @@
 import sim
 import tasks
-import server/scenarios { CommandResult, power_loss, read_file, wait }
+import server/scenarios { power_loss, read_file, wait }
 import ./scenes {
   delete, describe, dmd, events, files_in, move, pending, put, put_item, refused, sweep,
-  sweep_after, sweep_command, troubled_sweep_after, try_dmd, with_center,
+  sweep_after, troubled_sweep_after, try_dmd, with_center,
 }
 
 with scenarios

@@ -1,19 +1,13 @@
 import file_details
-import server/scenarios { HostProcess, read_file, start_command, wait }
+import server/scenarios { read_file, wait }
 import ./scenes {
-  back_up, delete, describe, dmd, events, move, on_disk, pending, put, put_item, swap_in,
-  with_two_calls,
+  back_up, delete, describe, dmd, events, move, on_disk, pending, put, put_item, settled_watcher,
+  swap_in, sweep, with_two_calls,
 }
 
 with scenarios
 
 const sound = "the words of c1"
-
-fn start_watcher() -> HostProcess {
-  watcher = start_command("--state state watch calls texts work --grace 1s")
-  wait(2s)
-  watcher
-}
 
 // Leaves the watcher time to see a change, and to end any grace period that it starts.
 fn settle() { wait(5s) }
@@ -37,7 +31,7 @@ fn expect_question() {
 test "deleting a scratch copy of an archived call goes to a person, even after keep" {
   with_two_calls(() => {
     put("work/scratch.wav", sound)
-    watcher = start_watcher()
+    watcher = settled_watcher("--grace 1s")
     move_both("calls/1.wav", "out/1.wav")
     expect events(watcher.stdout()) == "referred c1"
     _ = dmd("keep c1")
@@ -52,7 +46,7 @@ test "deleting a scratch copy of an archived call goes to a person, even after k
 
 test "so does deleting a copy that was brought back, but not the moved file itself" {
   with_two_calls(() => {
-    _ = start_watcher()
+    _ = settled_watcher("--grace 1s")
     for n in [1, 2] { move_both("calls/{n}.wav", "out/{n}.wav") }
     if each(true, false) {
       for n in [1, 2] { _ = dmd("keep c{n}") }
@@ -72,7 +66,7 @@ test "so does deleting the second of two described files" {
   with_two_calls(() => {
     put("work/1.opus", "compressed")
     describe("work/1.opus", "c1")
-    watcher = start_watcher()
+    watcher = settled_watcher("--grace 1s")
     move_both("calls/1.wav", "out/1.wav")
     expect watcher.stdout() == ""
     remove("work/1.opus")
@@ -83,7 +77,7 @@ test "so does deleting the second of two described files" {
 test "a request still deletes an archived call that was kept" {
   with_two_calls(() => {
     put("work/scratch.wav", sound)
-    _ = start_watcher()
+    _ = settled_watcher("--grace 1s")
     move_both("calls/1.wav", "out/1.wav")
     for command in ["keep c1", "request c1"] { _ = dmd(command) }
     settle()
@@ -93,7 +87,7 @@ test "a request still deletes an archived call that was kept" {
 
 test "a deletion counts as usual once a copy of the watched folder has been swapped in" {
   with_two_calls(() => {
-    _ = start_watcher()
+    _ = settled_watcher("--grace 1s")
     swap_in(back_up("calls"), "calls")
     wait(6m)
     remove("calls/1.wav")
@@ -104,7 +98,7 @@ test "a deletion counts as usual once a copy of the watched folder has been swap
 test "and once a copy has been renamed to be a working copy" {
   with_two_calls(() => {
     put("work/scratch.wav", sound)
-    _ = start_watcher()
+    _ = settled_watcher("--grace 1s")
     describe("work/w.wav", "w", ["c1"])
     move("work/scratch.wav", "work/w.wav")
     settle()
@@ -181,7 +175,7 @@ test "whatever befalls its files, a call's loss erases just if none was seen to 
     describe(Name.second.path, "c1")
     put(Name.scratch.path, sound)
     put("out/cold/readme", "old calls")
-    var watcher = start_watcher()
+    var watcher = settled_watcher("--grace 1s")
     var files = Files { by_name: Map.of_pairs([(Name.own, -1), (Name.scratch, -2)]) }
     for at, step in history {
       match step.action {
@@ -189,7 +183,7 @@ test "whatever befalls its files, a call's loss erases just if none was seen to 
         :restart => {
           watcher.signal(:term)
           expect watcher.wait_for_exit(5s) == 0
-          watcher = start_watcher()
+          watcher = settled_watcher("--grace 1s")
         }
         else => files.change(step, at)
       }
@@ -212,16 +206,15 @@ test "whatever befalls its files, a call's loss erases just if none was seen to 
 
 test "an archiver's link counts as such a move, even one that comes during the grace period" {
   with_two_calls(() => {
-    sweep = "sweep calls texts work --grace 1h"
     move("calls/1.wav", "out/1.wav")
-    if each(false, true) { expect events(dmd(sweep)) == "missing c1" }
+    if each(false, true) { expect sweep() == "missing c1" }
     on_disk(disk => file_details.make_symlink_below(disk, "calls/1.wav", "../out/1.wav"))
-    expect events(dmd(sweep)) == "referred c1"
+    expect sweep() == "referred c1"
     _ = dmd("keep c1")
     put("work/listen.wav", sound)
-    expect dmd(sweep) == ""
+    expect sweep() == ""
     delete("work/listen.wav")
-    expect events(dmd(sweep)) == "referred c1"
+    expect sweep() == "referred c1"
   })
 }
 
@@ -229,7 +222,7 @@ test "so does a move out by way of another item's name" {
   with_two_calls(() => {
     put("work/scratch.wav", sound)
     describe("work/w.wav", "w", ["c1"])
-    _ = start_watcher()
+    _ = settled_watcher("--grace 1s")
     for (from, to) in [("calls/1.wav", "work/w.wav"), ("work/w.wav", "out/1.wav")] {
       move(from, to)
       settle()
@@ -243,7 +236,7 @@ test "so does a move out by way of another item's name" {
 
 test "a link isn't a way out if the call was moved to a watched folder on another disk" {
   with_two_calls(() => {
-    watcher = start_watcher()
+    watcher = settled_watcher("--grace 1s")
     is_renamed = each(false, true)
     put_item("work/1.wav", "c1")
     if is_renamed { move("calls/1.wav", "out/1.wav") } else { delete("calls/1.wav") }

@@ -175,10 +175,10 @@ fn expect_one_restore_despite(faults: fn()) {
 }
 
 test "whatever fails, a restore is noticed, and the next deletion isn't taken for one" {
-  expect_one_restore_despite(() => { _ = simulate(() => try_dmd(sweep_command)) })
+  expect_one_restore_despite(() => { _ = simulate(() => try_dmd(sweep_command())) })
 }
 
 test "a power cut that undoes an unsynced stamp isn't taken for a restore" {
   faults = "error(Disk.sync_yielding, 4, failed(other)), late_power_loss(after_failed_sync, 1)"
-  expect_one_restore_despite(() => { _ = simulate(replay: faults, () => try_dmd(sweep_command)) })
+  expect_one_restore_despite(() => { _ = simulate(replay: faults, () => try_dmd(sweep_command())) })
 }

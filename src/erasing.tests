@@ -88,7 +88,7 @@ test "whatever fails, an erasure is finished and recorded once" {
     delete("calls/a.wav")
     _ = sweep()
     scenarios.wait(1h, jumps: 1)
-    _ = simulate(() => try_dmd(sweep_command))
+    _ = simulate(() => try_dmd(sweep_command()))
     _ = sweep_after(24h * 400)
     power_loss()
     expect files_in("texts") == "b.txt" and files_in("calls") == "b.wav"
@@ -226,7 +226,7 @@ test "an item is recorded as erased only if the program has removed a file of it
     for step in history {
       obstacles.act(step)
       before = count_notes()
-      printed = events(try_dmd(sweep_command).stdout)
+      printed = events(try_dmd(sweep_command()).stdout)
       has_removed = has_removed or count_notes() < before
       expect has_removed or not printed.contains("erased note")
     }
@@ -244,7 +244,7 @@ test "once an erasure has begun, whatever comes back is reported and kept for a 
       had_file = [0, 1, 2].map(slot => read_file(path_of(slot)) is not none)
       obstacles.act(step)
       before = count_notes()
-      printed = events(try_dmd(sweep_command).stdout)
+      printed = events(try_dmd(sweep_command()).stdout)
       is_known = step is :write(_, _) or given.has_edited_file
       if has_begun and is_known and step is :write(slot, _) | :write_edited(slot) {
         if not had_file[slot] and not obstacles.is_locked {

@@ -1,33 +1,24 @@
 import file_details
 import server/scenarios {
-  HostProcess, main_host, count_files_containing, power_loss, read_file, start_command, wait,
+  main_host, count_files_containing, power_loss, read_file, start_command, wait,
 }
 import ./scenes {
-  account, back_up, delete, describe, dmd, events, files_in, on_disk, pending, put, put_item,
-  put_transcript, timeless, try_dmd, unpack, with_two_calls, overwrite, while_open, move,
-  edit_ledger,
+  account, back_up, delete, describe, dmd, edit_ledger, events, files_in, move, on_disk, overwrite,
+  pending, put, put_item, put_transcript, start_watcher, sweep, sweep_command, timeless, troubled,
+  try_dmd, unpack, while_open, with_two_calls,
 }
 
 with scenarios
 
-const sweep_command = "sweep calls texts work --grace 1h"
 const first_cell = "texts/.dmd/quarantine/1"
 
-fn sweep() -> Text { events(dmd(sweep_command)) }
-
-fn expiring(period: Str) -> Text { "{sweep_command} --purge-after {period}" }
+fn expiring(period: Str) -> Text { "{sweep_command()} --purge-after {period}" }
 
 fn expire(period: Str) -> Text { events(dmd(expiring(period))) }
 
 fn lapse() -> Text {
   wait(2s)
   expire("1s")
-}
-
-fn troubled(command: Str) -> Text {
-  result = try_dmd(command)
-  expect result.exit_code == 3
-  events(result.stdout)
 }
 
 fn cases() -> List<Text> { pending().filter(line => line.starts_with("case ")) }
@@ -175,7 +166,7 @@ test "a period has to be a duration of at least a second" {
 fn interrupt_erasure(path: Str, id: Str, from: [Str]) {
   put("work/folder/notes", "a rota")
   describe("work/folder", id, from)
-  _ = troubled(sweep_command)
+  _ = troubled(sweep_command())
   put(path, "something new")
   on_disk(disk => disk.remove_tree("work/folder"))
   delete("work/folder.lineage.json")
@@ -393,7 +384,7 @@ test "an expiry that has removed its file names no user, whoever answers the cas
     expire_in_vain("texts")
     if each(false, true) {
       _ = dmd("reinstate 1")
-      expect try_dmd(sweep_command).exit_code == 3
+      expect try_dmd(sweep_command()).exit_code == 3
     }
 
     _ = dmd("purge 1")
@@ -407,7 +398,8 @@ test "the rest of that expiry waits for a complete pass, and for a hold" {
     expire_in_vain("texts")
     expect try_dmd("sweep calls texts --purge-after 1s").stdout == ""
     _ = dmd("hold c1")
-    expect try_dmd(sweep_command).stdout == "" and read_file("texts/1.txt.lineage.json") is not none
+    expect try_dmd(sweep_command()).stdout == ""
+      and read_file("texts/1.txt.lineage.json") is not none
     _ = dmd("release c1")
     expect sweep() == "purged t1" and read_file("texts/1.txt.lineage.json") is none
   })
@@ -427,10 +419,6 @@ test "a reinstate that's given as its case expires is either obeyed or refused" 
       expect_purged_by_nobody()
     }
   })
-}
-
-fn start_watcher(options: Str) -> HostProcess {
-  start_command("--state state watch calls texts work {options}")
 }
 
 test "the watcher purges each case when its period ends, with no change to wake it" {
@@ -645,15 +633,15 @@ test "a case waits if its file had an invalid description, while the others expi
     _ = dmd("hold c2")
     put("work/e.lineage.json", `{"id":"e","kind":"excerpt","from":["t1","t2"],"author":"Ann"}`)
     delete("calls/1.wav")
-    _ = troubled(sweep_command)
+    _ = troubled(sweep_command())
     wait(1h, jumps: 1)
-    expect troubled(sweep_command) == "deleted c1, quarantined e, erased t1"
+    expect troubled(sweep_command()) == "deleted c1, quarantined e, erased t1"
     put_transcript(1)
-    expect troubled(sweep_command) == "reappeared t1, quarantined t1"
+    expect troubled(sweep_command()) == "reappeared t1, quarantined t1"
     wait(2s)
     expect troubled(expiring("1s")) == "purged t1" and cases() == ["case 1: e is in quarantine"]
     _ = dmd("purge 1")
-    expect troubled(sweep_command) == "purged e, erased e"
+    expect troubled(sweep_command()) == "purged e, erased e"
   })
 }
 
@@ -705,7 +693,7 @@ test "a living item's last file expires in another's case only if no pass had a 
     }
 
     apply_label(first)
-    _ = try_dmd(sweep_command)
+    _ = try_dmd(sweep_command())
     var label = first, is_there = true
     var has_sign =
       read_file("work/file") is not none or arrival.was_seen_before or first is :invalid
@@ -716,7 +704,7 @@ test "a living item's last file expires in another's case only if no pass had a 
           label = next
         }
         :hold => _ = try_dmd("hold c2")
-        :sweep => _ = try_dmd(sweep_command)
+        :sweep => _ = try_dmd(sweep_command())
         :lapse => {
           wait(2s)
           _ = try_dmd(expiring("1s"))
@@ -746,10 +734,10 @@ test "a case waits if its file's description became invalid before it could be m
   with_hang_up_deleted(() => {
     put("texts/.dmd/quarantine", "")  // It's in the way of the folder.
     put_transcript(1)
-    _ = troubled(sweep_command)
+    _ = troubled(sweep_command())
     delete("texts/.dmd/quarantine")
     put("texts/1.txt.lineage.json", "garbled")
-    expect troubled(sweep_command) == "quarantined t1"
+    expect troubled(sweep_command()) == "quarantined t1"
     delete("texts/1.txt.lineage.json")
     expect lapse() == ""
   })

@@ -65,14 +65,14 @@ test "whatever a file's name, and whatever takes its place, its erasure and its 
     squatter = each(Squatter.all)
     path = "texts/odd/deep/{name}"
     put(path, "the words of a-text")
-    _ = try_dmd(sweep_command)
+    _ = try_dmd(sweep_command())
     for bare in ["", ".", ".."] { describe("texts/clips/{bare}", "a-text", ["a"]) }
     delete("texts/a.txt")
     if squatter is :link | :folder { squat(squatter, "texts/a.txt") }
     delete("calls/a.wav")
-    _ = try_dmd(sweep_command)
+    _ = try_dmd(sweep_command())
     wait(1h, jumps: 1)
-    _ = try_dmd(sweep_command)
+    _ = try_dmd(sweep_command())
     expect count_files_containing("words of a") == 0
     if squatter is :folder {
       // It has a description, so the erasure waits for it.
@@ -82,7 +82,7 @@ test "whatever a file's name, and whatever takes its place, its erasure and its 
     }
 
     put(path, "the words of a-text")
-    _ = try_dmd(sweep_command)
+    _ = try_dmd(sweep_command())
     squat(squatter, path)
     _ = dmd("purge 1")
     if name == ".lineage.json" and squatter is :link {

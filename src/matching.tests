@@ -1,6 +1,6 @@
 import io
 import system { FileTime }
-import ./description { Description }
+import ./description
 import ./ledger { Item, Spot }
 import ./survey { Sidecar, Sighting }
 

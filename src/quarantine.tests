@@ -172,11 +172,11 @@ test "a file that's only probably a dependent is quarantined, and not removed" {
     }
 
     delete("calls/a.wav")
-    _ = try_dmd(sweep_command)
+    _ = try_dmd(sweep_command())
     scenarios.wait(1h, jumps: 1)
-    expect events(try_dmd(sweep_command).stdout) == "deleted a, quarantined a-text, erased a-clip"
+    expect events(try_dmd(sweep_command()).stdout) == "deleted a, quarantined a-text, erased a-clip"
     _ = dmd("purge 1")
-    expect events(try_dmd(sweep_command).stdout) == "purged a-text, erased a-text"
+    expect events(try_dmd(sweep_command()).stdout) == "purged a-text, erased a-text"
   })
 }
 
@@ -222,7 +222,7 @@ test "reinstating a file never replaces another" {
 test "whatever fails, a restore is quarantined and recorded once" {
   after_erasure(() => {
     put_item("calls/a.wav", "a")
-    _ = simulate(() => try_dmd(sweep_command))
+    _ = simulate(() => try_dmd(sweep_command()))
     _ = sweep()
     power_loss()
     expect files_in("calls") == "b.wav" and count_files_containing("words of a") == 1
@@ -235,7 +235,7 @@ test "whatever fails, a reinstated file comes back and stays" {
     put_item("texts/a.txt", "a-text", ["a"])
     _ = sweep()
     _ = dmd("reinstate 1")
-    _ = simulate(() => try_dmd(sweep_command))
+    _ = simulate(() => try_dmd(sweep_command()))
     _ = sweep()
     power_loss()
     expect sweep() == "" and read_file("texts/a.txt") == "the words of a-text" and pending() == []
@@ -290,7 +290,7 @@ test "nothing is erased on account of a recording whose reinstatement is stuck" 
 
 test "whatever fails, nothing is erased on account of a recording that's being reinstated" {
   with_dependents_due(() => {
-    _ = simulate(() => try_dmd(sweep_command))
+    _ = simulate(() => try_dmd(sweep_command()))
     _ = sweep()
   })
 }
@@ -427,7 +427,7 @@ test "a file that was found in the quarantine is reinstated at the top, and repl
     put("texts/1", "a rota")
     _ = sweep()
     _ = dmd("reinstate 2")
-    _ = simulate(() => try_dmd(sweep_command))
+    _ = simulate(() => try_dmd(sweep_command()))
     _ = sweep()
     expect sweep() == "" and pending() == [] and files_in("texts") == "1 b.txt reinstated-2"
     expect read_file("texts/reinstated-2") == "the words of a-text"
@@ -451,7 +451,7 @@ test "a file that takes the name of a case's file is neither purged nor reinstat
     _ = dmd("hold b")
     move("texts/b.txt", "texts/.dmd/quarantine/1")
     _ = dmd(each("purge 1", "reinstate 1"))
-    _ = try_dmd(sweep_command)
+    _ = try_dmd(sweep_command())
     expect read_file("texts/.dmd/quarantine/1") == "the words of b-text"
   })
 }
@@ -513,7 +513,7 @@ test "whatever fails, a purge is recorded as one" {
     put_item("calls/a.wav", "a")
     _ = sweep()
     _ = dmd("purge 1")
-    _ = simulate(() => try_dmd(sweep_command))
+    _ = simulate(() => try_dmd(sweep_command()))
     _ = sweep()
     power_loss()
     expect count_files_containing("words of a") == 0
@@ -548,7 +548,7 @@ fn count_erased_copies() -> Int { copies_of(:transcript).size + copies_of(:clip)
 // Sweeps, and checks the status and the events against what's really on the disk.
 fn expect_true_account() {
   (rotas, copies) = (copies_of(:rota), count_erased_copies())
-  printed = events(try_dmd(sweep_command).stdout)
+  printed = events(try_dmd(sweep_command()).stdout)
   expect printed.count("purged") == copies - count_erased_copies() and copies_of(:rota) == rotas
 
   status = pending()
@@ -614,7 +614,7 @@ test "whatever name a file takes, once it's held it's neither moved nor purged" 
           path = "texts/{name.name}"
         }
         :hold => is_held = try_dmd("hold b").exit_code == 0
-        :sweep => _ = try_dmd(sweep_command)
+        :sweep => _ = try_dmd(sweep_command())
         :purge(number) => _ = try_dmd("purge {number}")
       }
 

@@ -1,8 +1,8 @@
 import file_details
 import time
-import server/scenarios { count_files_containing, wait }
+import server/scenarios { wait }
 import ./main
-import ./scenes { delete, describe, dmd, move, on_disk, put, try_dmd }
+import ./scenes { delete, describe, dmd, move, on_disk, put }
 
 with scenarios
 

@@ -1,15 +1,11 @@
 // Whose file a case's becomes when it's put back.
 import server/scenarios { main_host, read_file, wait }
 import ./scenes {
-  account, delete, describe, dmd, events, files_in, pending, put, put_item, put_transcript, try_dmd,
-  with_two_calls,
+  account, delete, describe, dmd, events, files_in, pending, put, put_item, put_transcript, sweep,
+  sweep_command, try_dmd, with_two_calls,
 }
 
 with scenarios
-
-const sweep_command = "sweep calls texts work --grace 1h"
-
-fn sweep() -> Text { events(dmd(sweep_command)) }
 
 fn delete_calls(numbers: [Int]) {
   for n in numbers { delete("calls/{n}.wav") }
@@ -55,9 +51,9 @@ test "a held call's transcript that was taken for an erased one waits, and goes 
     describe("texts/3.txt", "t3", ["c3"])
     _ = sweep()
     wait(2s)
-    expect dmd("{sweep_command} --purge-after 1s") == ""
+    expect dmd("{sweep_command()} --purge-after 1s") == ""
     _ = dmd("reinstate 1")
-    printed = dmd(sweep_command)
+    printed = dmd(sweep_command())
     expect events(printed) == "reinstated t3" and printed.contains(`"case":1`)
     expect read_file("texts/3.txt") == "[no speech]" and account("c1") == "c1 deleted, t1 erased"
     expect sweep() == "" and pending() == ["hold c3"]
@@ -135,7 +131,7 @@ test "whatever fails, a file goes back as a living item's, and is never taken fo
   set_time_limit(120s)
   label = each(Label.c3, Label.t5)
   with_file_returning(label, () => {
-    _ = simulate(() => try_dmd(sweep_command))
+    _ = simulate(() => try_dmd(sweep_command()))
     _ = sweep()
     expect not events(dmd("record")).contains("reappeared {label.name}")
     expect_watch_goes_on(label)
@@ -145,7 +141,7 @@ test "whatever fails, a file goes back as a living item's, and is never taken fo
 test "a file waits for a description that can't be read" {
   with_file_returning(:t3, () => {
     main_host().edit_disk(disk => disk.denied = ["work/file.lineage.json"])
-    expect try_dmd(sweep_command).stdout == ""
+    expect try_dmd(sweep_command()).stdout == ""
     main_host().edit_disk(disk => disk.denied = [])
     _ = sweep()
     expect_watch_goes_on(:t3)

@@ -130,9 +130,9 @@ test "whatever a living file is given, erased words in it are reported once, and
 
       var printed = ""
       match step {
-        :write(_) => printed = try_dmd(sweep_command).stdout
+        :write(_) => printed = try_dmd(sweep_command()).stdout
         :begin_writing(_) =>
-          while_open("texts/b.txt", () => { printed = try_dmd(sweep_command).stdout })
+          while_open("texts/b.txt", () => { printed = try_dmd(sweep_command()).stdout })
         :keep => {
           expect (try_dmd("keep b-text").exit_code == 0) == is_shown
           if is_shown { _ = accepted.add(words) }
@@ -186,7 +186,7 @@ test "whatever fails, an erased recording that's restored over a living one is r
   after_erasure(() => {
     put("calls/b.wav", "the words of a")
     if each(false, true) { _ = troubled_sweep_after(1s) }
-    _ = simulate(() => try_dmd(sweep_command))
+    _ = simulate(() => try_dmd(sweep_command()))
     _ = troubled_sweep_after(1s)
     expect events(dmd("record")).ends_with("erased a-clip, reappeared a")
   })

@@ -141,7 +141,7 @@ test "whatever names a living item's file takes, it stays, and goes only with it
         }
         :rewrite_own => if at is not :own { put(Name.own.path, "a later version") }
         :make_copy => put("texts/copy", words)
-        :sweep => _ = try_dmd(sweep_command)
+        :sweep => _ = try_dmd(sweep_command())
         :sweep_without_calls => _ = try_dmd("sweep texts --grace 1h")
         :wait => wait(1h, jumps: 1)
       }

@@ -2,22 +2,14 @@ import file_details
 import sim
 import tasks
 import time
-import server/scenarios { checkpoint, main_host, power_loss, read_file, start_command, wait }
+import server/scenarios { checkpoint, main_host, power_loss, read_file, wait }
 import ./scenes {
-  overwrite, while_open, account, delete, describe, files_in, move, dmd, events, on_disk, pending,
-  put, put_item, refused, states, try_dmd, put_transcript, timeless, with_two_calls, edit_ledger,
+  account, delete, describe, dmd, edit_ledger, events, files_in, move, on_disk, overwrite, pending,
+  put, put_item, put_transcript, refused, settled_watcher, states, sweep, sweep_after,
+  sweep_command, timeless, troubled, try_dmd, while_open, with_two_calls,
 }
 
 with scenarios
-
-const sweep_command = "sweep calls texts work --grace 1h"
-
-fn sweep() -> Text { events(dmd(sweep_command)) }
-
-fn later() -> Text {
-  wait(1h, jumps: 1)
-  sweep()
-}
 
 fn files() -> Text { ["calls", "texts", "work"].map(files_in).join(" ").trim() }
 
@@ -102,7 +94,7 @@ test "a receipt says when the last pass was incomplete" {
     _ = dmd("request c1")
     expect printed_receipt(1).last() == "unchecked: erasure is paused"
     put("texts/odd.lineage.json", "This is trouble, but it pauses nothing.")
-    expect try_dmd(sweep_command).exit_code == 3 and printed_receipt(1)[3..] == [unchecked]
+    expect try_dmd(sweep_command()).exit_code == 3 and printed_receipt(1)[3..] == [unchecked]
   })
 }
 
@@ -125,14 +117,14 @@ test "a requested call goes with its dependents once the grace period is over, w
         `"event":"completed","item":"c1","kind":"recording","calls":["c1"],"request":1}`,
       ]
     receipt = dmd("receipt 1")
-    expect later() == "" and dmd("receipt 1") == receipt
+    expect sweep_after(1h) == "" and dmd("receipt 1") == receipt
   })
 }
 
 test "a withdrawn request deletes nothing, and doesn't save a call from another" {
   with_two_calls(() => {
     for command in ["request c1 c2", "request c2", "withdraw 1"] { _ = dmd(command) }
-    _ = later()
+    _ = sweep_after(1h)
     expect files() == "1.wav 1.txt" and printed_receipt(2)[0] == "request 2: complete at TIME"
     expect try_dmd("withdraw 1").exit_code == 1
     expect printed_receipt(1)[0] == "request 1: withdrawn at TIME"
@@ -142,7 +134,7 @@ test "a withdrawn request deletes nothing, and doesn't save a call from another"
 test "withdrawing a request doesn't call off a deletion that's already final" {
   with_two_calls(() => {
     for command in ["hold t1", "request c1"] { _ = dmd(command) }
-    expect later() == "deleted c1, erased c1"
+    expect sweep_after(1h) == "deleted c1, erased c1"
     for command in ["withdraw 1", "release t1"] { _ = dmd(command) }
     expect sweep() == "erased t1"
   })
@@ -151,7 +143,7 @@ test "withdrawing a request doesn't call off a deletion that's already final" {
 test "a held call waits for its release, and being overdue is no trouble" {
   with_two_calls(() => {
     for command in ["hold c1", "request c1 --within 1s"] { _ = dmd(command) }
-    expect later() == "" and files() == all_files
+    expect sweep_after(1h) == "" and files() == all_files
     expect pending().map(timeless) == ["hold c1", "request 1: overdue since TIME"]
     expect account("c1") == "c1 held, t1 held"
     _ = dmd("release c1")
@@ -164,7 +156,8 @@ test "an item of several calls goes to a person, though the request names them a
     put_item("work/m", "m", ["t1", "t2"])
     _ = sweep()
     _ = dmd("request c1 c2")
-    expect later().starts_with("deleted c1, deleted c2, referred m, erased") and files() == "m"
+    expect sweep_after(1h).starts_with("deleted c1, deleted c2, referred m, erased")
+      and files() == "m"
     expect states(dmd("receipt 1").lines()[1..])
       == "c1 erased, m decide, t1 erased, c2 erased, m decide, t2 erased"
     expect printed_receipt(1)[0] == "request 1: open until TIME"
@@ -180,7 +173,7 @@ test "a request waits for a complete pass" {
     _ = dmd("request c1")
     on_disk(disk => disk.rename("work", "away"))
     wait(1h, jumps: 1)
-    expect try_dmd(sweep_command).stdout == ""
+    expect try_dmd(sweep_command()).stdout == ""
     expect printed_receipt(1) == [
       "request 1: open until TIME",
       "c1 recording: remains",
@@ -211,7 +204,7 @@ test "an unseen call is deleted too, and a dependent that has only just come is 
     _ = sweep()
     _ = dmd("request x")
     put_item("work/clip", "x-clip", ["x-text"])
-    expect later() == "deleted x, erased x-text, erased x-clip, completed x"
+    expect sweep_after(1h) == "deleted x, erased x-text, erased x-clip, completed x"
     expect files() == all_files
     put_item("calls/x.wav", "x")
     expect sweep() == "reappeared x, reopened x, quarantined x"
@@ -224,15 +217,14 @@ test "an unseen id that turns out to be part of another call isn't deleted" {
     _ = sweep()
     _ = dmd("request x")
     put_item("work/x", "x", ["c2"])
-    expect later() == "" and files() == "{all_files} clip x"
+    expect sweep_after(1h) == "" and files() == "{all_files} clip x"
     expect states(dmd("receipt 1").lines()[1..]) == "x remains, clip remains"
   })
 }
 
 test "the watcher wakes for a request, and a call that may be elsewhere waits for erase" {
   with_two_calls(() => {
-    watcher = start_command("--state state watch calls texts work --grace 2s")
-    wait(2s)
+    watcher = settled_watcher("--grace 2s")
     move("calls/1.wav", "outside/1.wav")
     move("texts/2.txt", "outside/2.txt")
     wait(5s)
@@ -251,7 +243,7 @@ test "the watcher wakes for a request, and a call that may be elsewhere waits fo
 fn with_request_complete(scene: fn()) {
   with_two_calls(() => {
     _ = dmd("request c1")
-    _ = later()
+    _ = sweep_after(1h)
     expect is_complete(1)
     scene()
   })
@@ -266,7 +258,7 @@ test "a restore reopens a request with its old deadline, until all of it has gon
   with_two_calls(() => {
     _ = dmd("request c1")
     open = pending()[0]
-    _ = later()
+    _ = sweep_after(1h)
     put_item("calls/1.wav", "c1")
     expect sweep() == "reappeared c1, reopened c1, quarantined c1"
     expect dmd("receipt 1") == "{open}\nc1 recording: quarantined\nt1 transcript: erased\n"
@@ -312,7 +304,7 @@ test "whatever fails, a requested call is erased, and its request is completed o
   with_two_calls(() => {
     _ = dmd("request c1")
     wait(1h, jumps: 1)
-    _ = simulate(() => try_dmd(sweep_command))
+    _ = simulate(() => try_dmd(sweep_command()))
     power_loss()
     if is_complete(1) { expect files() == "2.wav 2.txt" }
     wait(24h * 400, jumps: 1)  // The clock may have been set back.
@@ -329,7 +321,7 @@ test "whatever fails, a request isn't complete once anything is known to have co
   set_time_limit(120s)
   with_request_complete(() => {
     if each(false, true) { put_transcript(1) } else { describe("work/late", "late", ["t1"]) }
-    _ = simulate(() => try_dmd(sweep_command))
+    _ = simulate(() => try_dmd(sweep_command()))
 
     receipt = dmd("receipt 1")
     shown = states(receipt.trim_suffix("unchecked: erasure is paused\n").lines()[1..])
@@ -397,7 +389,7 @@ test "a reinstatement that a request overtakes waits for a purge or a withdrawal
     put_item("calls/1.wav", "c1")
     _ = sweep()
     for command in ["withdraw 1", "reinstate 1", "request c1"] { _ = dmd(command) }
-    expect later() == "" and account("c1") == "c1 quarantined, t1 erased"
+    expect sweep_after(1h) == "" and account("c1") == "c1 quarantined, t1 erased"
     expect pending()[1] == "case 1: c1 can't be reinstated while it's requested"
     (command, outcome) =
       each(("purge 1", "purged c1, completed c1"), ("withdraw 2", "reinstated c1"))
@@ -410,9 +402,9 @@ test "a request isn't completed while a dependent's file is under a living item'
   with_two_calls(() => {
     _ = dmd("request c1")
     move("texts/1.txt", "texts/2.txt")
-    expect later() == "deleted c1, erased c1, not_found t1"
+    expect sweep_after(1h) == "deleted c1, erased c1, not_found t1"
     expect account("c1") == "c1 erased, t1 remains"
-    expect events(try_dmd(sweep_command).stdout) == "reappeared t1"
+    expect events(try_dmd(sweep_command()).stdout) == "reappeared t1"
     _ = dmd("keep t2")
     expect sweep() == "completed c1"
   })
@@ -423,8 +415,8 @@ test "nor while that file is in quarantine as another call's" {
     restore_description()
     move("texts/2.txt", "texts/1.txt")
     _ = dmd("request c2")
-    _ = try_dmd(sweep_command)
-    expect later().ends_with("quarantined t1, erased c2, not_found t2")
+    _ = try_dmd(sweep_command())
+    expect sweep_after(1h).ends_with("quarantined t1, erased c2, not_found t2")
     expect account("c2") == "c2 erased, t2 remains"
     _ = dmd("purge 1")
     expect sweep() == "purged t1, completed c1, completed c2"
@@ -435,7 +427,7 @@ test "erased contents in a living file reopen a request even while it's open, un
   with_request_complete(() => {
     overwrite("calls/2.wav", "the words of c1")
     while_open("calls/2.wav", () => { expect sweep() == "reopened c1" })
-    expect events(try_dmd(sweep_command).stdout) == "reappeared c1"
+    expect events(try_dmd(sweep_command()).stdout) == "reappeared c1"
     delete("calls/2.wav")
     expect sweep() == "missing c2, completed c1"
   })
@@ -461,7 +453,7 @@ test "another call that always had the same contents has an account of its own" 
     put("calls/2.wav", "the words of c1")
     for command in ["request c1", "request c2"] { _ = dmd(command) }
     _ = sweep()
-    _ = later()
+    _ = sweep_after(1h)
     put("calls/2.wav", "the words of c1")
     describe("calls/2.wav", "c2")
     expect sweep() == "reappeared c2, reopened c2, quarantined c2" and is_complete(1)
@@ -475,7 +467,7 @@ test "a slow job's description reopens a request, whenever in the pass its file 
     (_, written) = sim.pause_at_file_operation(
       1 + 2 * each(0..69),
       5s,
-      () => try_dmd(sweep_command),
+      () => try_dmd(sweep_command()),
       _ => put("texts/1.txt", "a slow job's output"),
     )
 
@@ -488,17 +480,11 @@ test "so does one whose file can't be read" {
   with_request_complete(() => {
     put_transcript(1)
     main_host().edit_disk(disk => disk.denied = ["texts/1.txt"])
-    expect events(try_dmd(sweep_command).stdout) == "reopened c1"
+    expect events(try_dmd(sweep_command()).stdout) == "reopened c1"
   })
 }
 
 const unchecked = "unchecked: a description is invalid"
-
-fn troubled(command: Str) -> Text {
-  result = try_dmd(command)
-  expect result.exit_code == 3
-  events(result.stdout)
-}
 
 // Puts a link in place of a file's description, which leads to a valid one.
 fn link_description(path: Str, id: Str, from: [Str]) {
@@ -515,11 +501,11 @@ test "a request isn't completed while a description has an extra field, or is a 
     put("work/e.lineage.json", `{"id":"e","kind":"excerpt","from":["t1"],"author":"Ann"}`)
     _ = dmd("request c1")
     wait(1h, jumps: 1)
-    expect troubled(sweep_command) == "deleted c1, erased c1, erased t1"
+    expect troubled(sweep_command()) == "deleted c1, erased c1, erased t1"
     accounts: List<Text> = ["c1 recording: erased", "t1 transcript: erased"]
     expect printed_receipt(1) == ["request 1: open until TIME"] + accounts + [unchecked]
     link_description("work/e", "e", ["t1"])
-    expect troubled(sweep_command) == ""
+    expect troubled(sweep_command()) == ""
     expect printed_receipt(1) == ["request 1: open until TIME"] + accounts + [unchecked]
     for path in ["work/e", "work/e.lineage.json"] { delete(path) }
     expect sweep() == "completed c1"
@@ -532,11 +518,11 @@ test "a file whose description is a link is quarantined when it's due, and doesn
     link_description("texts/1.txt", "t1", ["c1"])
     _ = dmd("request c1")
     wait(1h, jumps: 1)
-    expect troubled(sweep_command) == "deleted c1, quarantined t1, erased c1"
+    expect troubled(sweep_command()) == "deleted c1, quarantined t1, erased c1"
     expect pending()[0] == "trouble: texts/1.txt.lineage.json isn't a valid description"
     delete("texts/1.txt.lineage.json")
     wait(2s)
-    expect dmd("{sweep_command} --purge-after 1s") == ""
+    expect dmd("{sweep_command()} --purge-after 1s") == ""
   })
 }
 
@@ -588,7 +574,7 @@ test "no request is completed, and each receipt warns, until no description is i
         :nothing => {}
       }
 
-      result = try_dmd(if is_whole { sweep_command } else { "sweep calls texts --grace 1h" })
+      result = try_dmd(if is_whole { sweep_command() } else { "sweep calls texts --grace 1h" })
       is_sound = is_whole and spoiled.is_empty()
       expect result.exit_code == (if is_sound { 0 } else { 3 })
       is_unchecked = if is_whole { not is_sound } else { is_unchecked or spoiled.has(false) }
@@ -609,7 +595,7 @@ test "no request is completed, and each receipt warns, until no description is i
 test "a receipt warns of an invalid description that an older dmd saw" {
   with_request_complete(() => {
     spoil("work/e", :garbled)
-    _ = troubled(sweep_command)
+    _ = troubled(sweep_command())
     edit_ledger(ledger => { ledger.saw_invalid = none })
     expect printed_receipt(1).last() == unchecked
     _ = troubled("sweep calls texts")

@@ -4,7 +4,10 @@ import io
 import json
 import sha256
 import time
-import server/scenarios { CommandResult, main_host, read_file_bytes, run_command, wait, write_file }
+import server/scenarios {
+  CommandResult, HostProcess, main_host, read_file, read_file_bytes, run_command, start_command,
+  wait, write_file,
+}
 import ./ledger { Ledger }
 import ./main
 
@@ -31,21 +34,46 @@ pub fn events(printed: Str) -> Text {
     .join(", ")
 }
 
-pub const sweep_command = "sweep calls texts --grace 1h"
+// Enrolls a scene's folders, and leaves a note of them for the helpers that sweep and watch.
+pub fn enroll(folders: Str) {
+  _ = dmd("enroll {folders}")
+  write_file("enrolled", folders)
+}
 
-pub fn sweep() -> Text { events(dmd(sweep_command)) }
+fn enrolled() -> Text {
+  read_file("enrolled") else panic("the scene has called enroll")
+}
+
+pub fn sweep_command() -> Text { "sweep {enrolled()} --grace 1h" }
+
+pub fn sweep() -> Text { events(dmd(sweep_command())) }
 
 pub fn sweep_after(time: Duration) -> Text {
   wait(time, jumps: 1)
   sweep()
 }
 
-// Runs a sweep that has to meet trouble.
-pub fn troubled_sweep_after(time: Duration) -> Text {
-  wait(time, jumps: 1)
-  result = try_dmd(sweep_command)
+// Runs a command that has to meet trouble, and returns its events.
+pub fn troubled(command: Str) -> Text {
+  result = try_dmd(command)
   expect result.exit_code == 3
   events(result.stdout)
+}
+
+pub fn troubled_sweep_after(time: Duration) -> Text {
+  wait(time, jumps: 1)
+  troubled(sweep_command())
+}
+
+pub fn start_watcher(options: Str) -> HostProcess {
+  start_command("--state state watch {enrolled()} {options}")
+}
+
+// Starts a watcher, and leaves it time for its first pass.
+pub fn settled_watcher(options: Str) -> HostProcess {
+  watcher = start_watcher(options)
+  wait(2s)
+  watcher
 }
 
 // The status, without its list of folders.
@@ -167,7 +195,7 @@ fn set_up_center() {
   put_item("texts/a.txt", "a-text", ["a"])
   put_item("texts/b.txt", "b-text", ["b"])
   put_item("texts/clips/a.txt", "a-clip", ["a-text"])
-  _ = dmd("enroll calls texts")
+  enroll("calls texts")
   expect sweep() == ""
 }
 
@@ -194,7 +222,7 @@ pub fn with_two_calls(scene: fn()) {
     }
 
     on_disk(disk => disk.make_folders("work"))
-    _ = dmd("enroll calls texts work")
+    enroll("calls texts work")
     expect dmd("sweep calls texts work") == ""
     scene()
   })

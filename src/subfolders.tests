@@ -88,7 +88,7 @@ test "an item is closed only once its described folder has gone, and the folder 
 
       is_described = read_file("texts/work.lineage.json") is not none
       was_described = is_folder and (was_described or is_described)
-      result = try_dmd(sweep_command)
+      result = try_dmd(sweep_command())
       if was_described {
         printed = events(result.stdout)
         expect not printed.contains("erased work") and not printed.contains("not_found work")

@@ -1,8 +1,8 @@
 import sim
 import server/scenarios { read_file, wait }
 import ./scenes {
-  back_up, delete, dmd, events, files_in, move, put, put_item, sweep, sweep_after, sweep_command,
-  try_dmd, unpack, with_center,
+  back_up, delete, dmd, events, move, put, put_item, sweep, sweep_after, sweep_command, try_dmd,
+  unpack, with_center,
 }
 
 with scenarios
@@ -13,7 +13,7 @@ const max_operations = 260
 fn sweep_interrupted_by(change: concurrent fn()) -> Text {
   operation = each(1..=max_operations)
   (result, changed) =
-    sim.pause_at_file_operation(operation, 5s, () => try_dmd(sweep_command), _ => change())
+    sim.pause_at_file_operation(operation, 5s, () => try_dmd(sweep_command()), _ => change())
   if operation == max_operations { expect changed is none }
   if changed is none { change() }  // The sweep had fewer operations, so the change comes after it.
   events(result.stdout)

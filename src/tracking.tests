@@ -1,10 +1,11 @@
 import file_details
 import io
 import system { FileTime }
-import server/scenarios { main_host, start_command, wait }
+import server/scenarios { main_host, wait }
 import ./scenes {
-  delete, describe, move, on_disk, pending, put, put_item, sweep, sweep_after, troubled_sweep_after,
-  with_center, back_up, dmd, events, try_dmd, unpack, files_in, overwrite, while_open,
+  back_up, delete, describe, dmd, events, files_in, move, on_disk, overwrite, pending, put,
+  put_item, start_watcher, sweep, sweep_after, troubled_sweep_after, try_dmd, unpack, while_open,
+  with_center,
 }
 import ./description { Description }
 import ./survey { Contents, Edition, Inode, Place, Sidecar, Sighting }
@@ -104,7 +105,7 @@ test "a recording goes to a person if an archiver's link comes during its grace 
 test "renaming the folder that a deleted recording was in doesn't end its grace period" {
   with_center(() => {
     move("calls/a.wav", "calls/today/a.wav")
-    _ = start_command("--state state watch calls texts --grace 20s")
+    _ = start_watcher("--grace 20s")
     wait(2s)
     delete("calls/today/a.wav")
     wait(5s)

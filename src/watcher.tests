@@ -1,21 +1,15 @@
 import sim
-import server/scenarios { HostProcess, main_host, move_clock, set_disk_fault, start_command, wait }
+import server/scenarios { HostProcess, main_host, move_clock, set_disk_fault, wait }
 import ./scenes {
-  back_up, delete, dmd, events, files_in, move, pending, put_item, refused, swap_in, sweep_command,
-  try_dmd, with_center,
+  back_up, delete, dmd, events, files_in, move, pending, put_item, refused, settled_watcher,
+  swap_in, sweep_command, try_dmd, with_center,
 }
 
 with scenarios
 
-fn start_watcher() -> HostProcess {
-  watcher = start_command("--state state watch calls texts --grace 20s")
-  wait(2s)
-  watcher
-}
-
 test "the watcher erases when the grace period ends, and catches a restore" {
   with_center(() => {
-    watcher = start_watcher()
+    watcher = settled_watcher("--grace 20s")
     delete("calls/a.wav")
     wait(20s)
     expect events(watcher.stdout()) == "missing a"
@@ -32,11 +26,11 @@ test "the watcher erases when the grace period ends, and catches a restore" {
 
 test "a restart neither shortens the grace period nor starts it again" {
   with_center(() => {
-    first = start_watcher()
+    first = settled_watcher("--grace 20s")
     delete("calls/a.wav")
     wait(15s)
     first.signal(:kill)
-    _ = start_watcher()
+    _ = settled_watcher("--grace 20s")
     expect files_in("texts") == "a.txt b.txt clips/a.txt"
     wait(7s)
     expect files_in("texts") == "b.txt"
@@ -46,7 +40,7 @@ test "a restart neither shortens the grace period nor starts it again" {
 test "a recording that's moved out of the watched folders goes to a person" {
   with_center(() => {
     move("calls/a.wav", "calls/may/a.wav")
-    watcher = start_watcher()
+    watcher = settled_watcher("--grace 20s")
     move(each("calls/may", "calls/may/a.wav"), "elsewhere/it")
     wait(1m)
     expect events(watcher.stdout()) == "moved a, referred a"
@@ -64,7 +58,7 @@ test "a recording that a swapped-in copy of its folder lacks goes to a person" {
     backup = back_up("calls")
     put_item("calls/c.wav", "c")
     put_item("texts/c.txt", "c-text", ["c"])
-    watcher = start_watcher()
+    watcher = settled_watcher("--grace 20s")
     swap_in(backup, "calls")
     wait(6m)
     expect events(watcher.stdout()) == "referred c" and files_in("texts").contains("c.txt")
@@ -76,7 +70,7 @@ test "a recording that a swapped-in copy of its folder lacks goes to a person" {
 
 test "the record doesn't call a dependent erased if it was taken away" {
   with_center(() => {
-    _ = start_watcher()
+    _ = settled_watcher("--grace 20s")
     move("texts/a.txt", "elsewhere/a.txt")
     delete("calls/a.wav")
     wait(30s)
@@ -86,7 +80,7 @@ test "the record doesn't call a dependent erased if it was taken away" {
 
 test "a move is remembered through a pass that couldn't be saved" {
   with_center(() => {
-    watcher = start_watcher()
+    watcher = settled_watcher("--grace 20s")
     move("calls/a.wav", "elsewhere/a.wav")
     set_disk_fault(:full)
     wait(70s)
@@ -98,11 +92,11 @@ test "a move is remembered through a pass that couldn't be saved" {
 
 test "a move that comes just before the watcher is stopped isn't forgotten" {
   with_center(() => {
-    watcher = start_watcher()
+    watcher = settled_watcher("--grace 20s")
     move("calls/a.wav", "elsewhere/a.wav")
     watcher.signal(:term)
     expect watcher.wait_for_exit(5s) == 0
-    _ = start_watcher()
+    _ = settled_watcher("--grace 20s")
     wait(1m)
     expect events(dmd("record")) == "referred a"
   })
@@ -123,14 +117,14 @@ fn befall(watcher: HostProcess, mishap: Mishap) {
 fn recover(watcher: HostProcess) {
   main_host().edit_disk(disk => (disk.max_watches, disk.denied) = (none, []))
   set_disk_fault(:ok)
-  if watcher.exit_code() is not none { _ = start_watcher() }
+  if watcher.exit_code() is not none { _ = settled_watcher("--grace 20s") }
 }
 
 test "whatever befalls a watcher, a recording that's renamed away as it runs goes to a person" {
   set_time_limit(120s)
   with_center(() => {
     put_item("elsewhere/new/c.wav", "c")
-    watcher = start_watcher()
+    watcher = settled_watcher("--grace 20s")
     mishap = each(Mishap.all)
     is_moved_first = mishap is :stop or each(false, true)
     (_, befallen) = sim.pause_at_file_operation(
@@ -162,7 +156,7 @@ test "whatever befalls a watcher, a recording that's renamed away as it runs goe
 
 test "a watcher that's stopped at any point hides no deletion, and erases nothing as it stops" {
   with_center(() => {
-    watcher = start_watcher()
+    watcher = settled_watcher("--grace 20s")
     delete("calls/b.wav")
     wait(3s)
     _ = sim.pause_at_file_operation(
@@ -180,7 +174,7 @@ test "a watcher that's stopped at any point hides no deletion, and erases nothin
 
     expect watcher.wait_for_exit(5s) == 0 and events(watcher.stdout()) == "missing b"
     delete("calls/a.wav")
-    expect events(start_watcher().stdout()) == "missing a, deleted b, erased b-text"
+    expect events(settled_watcher("--grace 20s").stdout()) == "missing a, deleted b, erased b-text"
   })
 }
 
@@ -188,7 +182,7 @@ test "a folder that can't be watched pauses erasure" {
   with_center(() => {
     delete("calls/a.wav")
     main_host().edit_disk(disk => disk.max_watches = 1)
-    watcher = start_watcher()
+    watcher = settled_watcher("--grace 20s")
     expect watcher.stdout() == ""
       and watcher.stderr().contains("erasure is paused: can't watch calls")
   })
@@ -196,7 +190,7 @@ test "a folder that can't be watched pauses erasure" {
 
 test "only one run surveys at a time" {
   with_center(() => {
-    _ = start_watcher()
-    expect try_dmd(sweep_command) == refused("another watch or sweep is using state")
+    _ = settled_watcher("--grace 20s")
+    expect try_dmd(sweep_command()) == refused("another watch or sweep is using state")
   })
 }

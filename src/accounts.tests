@@ -1,17 +1,11 @@
 import file_details
 import server/scenarios { read_file_bytes }
 import ./scenes {
-  account, delete, describe, dmd, on_disk, put, put_item, refused, sweep, sweep_after,
-  troubled_sweep_after, try_dmd, with_center,
+  account, delete, delete_for_good, describe, dmd, on_disk, put, put_item, refused, sweep,
+  sweep_after, troubled_sweep_after, try_dmd, with_center,
 }
 
 with scenarios
-
-fn erase_call() {
-  delete("calls/a.wav")
-  _ = sweep()
-  _ = sweep_after(1h)
-}
 
 test "an account has the call and then its dependents in order of id, and changes nothing" {
   with_center(() => {
@@ -39,7 +33,7 @@ test "what's gone has the record's last word for it" {
     _ = sweep()
     for path in ["texts/note.txt", "texts/taken.txt"] { delete(path) }
     on_disk(disk => file_details.make_symlink_below(disk, "texts/taken.txt", "../cold"))
-    erase_call()
+    _ = delete_for_good(["calls/a.wav"])
     put_item("texts/a.txt", "a-text", ["a"])
     _ = sweep()
     expect account("a").ends_with("a-text quarantined")
@@ -53,7 +47,7 @@ test "what's gone has the record's last word for it" {
 test "a held excerpt and a restored transcript are both in their call's account" {
   with_center(() => {
     _ = dmd("hold a-clip")
-    erase_call()
+    _ = delete_for_good(["calls/a.wav"])
     put_item("texts/a.txt", "a-text", ["a"])
     _ = sweep()
     expect account("a") == "a deleted, a-clip held, a-text quarantined"
@@ -67,7 +61,7 @@ test "a held excerpt and a restored transcript are both in their call's account"
 test "an item is kept only in spite of the calls that it was kept from, and until it's erased" {
   with_center(() => {
     put_item("texts/reel.txt", "reel", ["a", "b"])
-    erase_call()
+    _ = delete_for_good(["calls/a.wav"])
     expect account("a").ends_with("reel decide")
     _ = dmd("keep reel")
     expect account("a").ends_with("reel kept") and account("b").ends_with("reel remains")
@@ -86,7 +80,7 @@ test "an item is kept only in spite of the calls that it was kept from, and unti
 
 test "a reinstated call is a living one again" {
   with_center(() => {
-    erase_call()
+    _ = delete_for_good(["calls/a.wav"])
     put_item("calls/a.wav", "a")
     _ = sweep()
     _ = dmd("reinstate 1")
@@ -97,7 +91,7 @@ test "a reinstated call is a living one again" {
 
 test "a late item that only had a description is a leftover, and then isn't found" {
   with_center(() => {
-    erase_call()
+    _ = delete_for_good(["calls/a.wav"])
     describe("texts/late.txt", "late", ["a-clip"])
     expect sweep() == "" and account("a").ends_with("late leftover")
     delete("texts/late.txt.lineage.json")
@@ -107,7 +101,7 @@ test "a late item that only had a description is a leftover, and then isn't foun
 
 test "an erased item remains while it has a described folder, or its words are in a living file" {
   with_center(() => {
-    erase_call()
+    _ = delete_for_good(["calls/a.wav"])
     describe("texts/a.txt", "a-text", ["a"])
     if each(false, true) {
       put("texts/a.txt/1", "a clip")
@@ -127,7 +121,7 @@ test "stock words in a living file count for every erased item that had them, un
       describe("texts/n{n}", "n{n}", ["a"])
     }
 
-    erase_call()
+    _ = delete_for_good(["calls/a.wav"])
     put("texts/b.txt", "[no speech]")
     _ = troubled_sweep_after(1s)
     expect account("a").count("remains") == 12

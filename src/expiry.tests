@@ -3,9 +3,9 @@ import server/scenarios {
   main_host, count_files_containing, power_loss, read_file, start_command, wait,
 }
 import ./scenes {
-  account, back_up, delete, describe, dmd, edit_ledger, events, files_in, move, on_disk, overwrite,
-  pending, put, put_item, put_transcript, start_watcher, sweep, sweep_command, timeless, troubled,
-  try_dmd, unpack, while_open, with_two_calls,
+  account, back_up, delete, delete_for_good, describe, dmd, edit_ledger, events, files_in, move,
+  on_disk, overwrite, pending, put, put_item, put_transcript, start_watcher, sweep, sweep_command,
+  timeless, troubled, try_dmd, unpack, while_open, with_two_calls,
 }
 
 with scenarios
@@ -23,18 +23,10 @@ fn lapse() -> Text {
 
 fn cases() -> List<Text> { pending().filter(line => line.starts_with("case ")) }
 
-// Deletes the first call, and returns the events of the pass that makes that final.
-fn delete_first_call() -> Text {
-  delete("calls/1.wav")
-  _ = sweep()
-  wait(1h, jumps: 1)
-  sweep()
-}
-
 // The transcript t1 has been erased and restored, and is case 1.
 fn with_case(scene: fn()) {
   with_two_calls(() => {
-    expect delete_first_call() == "deleted c1, erased t1"
+    expect delete_for_good(["calls/1.wav"]) == "deleted c1, erased t1"
     put_transcript(1)
     expect sweep() == "reappeared t1, quarantined t1"
     scene()
@@ -173,7 +165,7 @@ fn interrupt_erasure(path: Str, id: Str, from: [Str]) {
   expect sweep() == "reappeared {id}, quarantined {id}"
 }
 
-fn with_erasure_unfinished(scene: fn()) {
+fn with_erasure_interrupted(scene: fn()) {
   with_two_calls(() => {
     delete("calls/1.wav")
     _ = sweep()
@@ -184,7 +176,7 @@ fn with_erasure_unfinished(scene: fn()) {
 }
 
 test "an expiry finishes an erasure, and its contents are recognized if they come back" {
-  with_erasure_unfinished(() => {
+  with_erasure_interrupted(() => {
     wait(2s)
     expect expire("1s") == "purged t1, erased t1" and account("c1") == "c1 deleted, t1 erased"
     put("work/restored", "something new")
@@ -218,7 +210,7 @@ test "a case of several calls waits for a person, while the others expire" {
 test "an erase of such an item counts only until it has been carried out" {
   with_two_calls(() => {
     put_item("work/mix", "mix", ["c1", "c2"])
-    _ = delete_first_call()
+    _ = delete_for_good(["calls/1.wav"])
     _ = dmd("erase mix")
     interrupt_erasure("work/mix", "mix", ["c1", "c2"])
     wait(2s)
@@ -255,7 +247,7 @@ fn reinstate_first_call() {
 }
 
 fn with_either_case(scene: fn()) {
-  if each(false, true) { with_case(scene) } else { with_erasure_unfinished(scene) }
+  if each(false, true) { with_case(scene) } else { with_erasure_interrupted(scene) }
 }
 
 test "a reinstated call's transcript doesn't expire until the call's next deletion is final" {
@@ -279,7 +271,7 @@ test "an erased transcript expires if a request holds its call's reinstatement b
 }
 
 test "one whose erasure that reinstatement would call off doesn't" {
-  with_erasure_unfinished(() => {
+  with_erasure_interrupted(() => {
     reinstate_first_call()
     _ = dmd("request c1")
     expect expire("1s") == "" and read_file(first_cell) == "something new"
@@ -480,7 +472,7 @@ const header = "the words of c1"
 
 fn with_hang_up_deleted(scene: fn()) {
   with_two_calls(() => {
-    _ = delete_first_call()
+    _ = delete_for_good(["calls/1.wav"])
     scene()
   })
 }
@@ -578,7 +570,7 @@ const stock_words = "[no speech]"
 fn with_transcript_mistaken(scene: fn()) {
   with_two_calls(() => {
     put("texts/1.txt", stock_words)
-    _ = delete_first_call()
+    _ = delete_for_good(["calls/1.wav"])
     put_item("calls/3.wav", "c3")
     _ = sweep()
     _ = dmd("hold c3")
@@ -649,7 +641,7 @@ test "so does one whose file had no description, and contents that its item neve
   with_two_calls(() => {
     delete("texts/1.txt.lineage.json")
     put("texts/1.txt", "something new")
-    expect delete_first_call() == "deleted c1, quarantined t1"
+    expect delete_for_good(["calls/1.wav"]) == "deleted c1, quarantined t1"
     expect lapse() == "" and read_file(first_cell) == "something new"
   })
 }
@@ -683,7 +675,7 @@ test "a living item's last file expires in another's case only if no pass had a 
     (arrival, first) = (each(Arrival.all), each(Label.all))
     put("texts/1.txt", stock_words)
     if arrival.was_seen_before { put_item("texts/x", "x", ["c2"]) }
-    _ = delete_first_call()
+    _ = delete_for_good(["calls/1.wav"])
     if arrival is :edited_and_renamed {
       overwrite("texts/x", arrival.words)
       move("texts/x", "work/file")
@@ -722,7 +714,7 @@ test "a case that an older dmd opened expires only if its item had had those con
   with_two_calls(() => {
     delete("texts/1.txt.lineage.json")
     put("texts/1.txt", "something new")
-    _ = delete_first_call()
+    _ = delete_for_good(["calls/1.wav"])
     put("work/again", "the words of t1")
     _ = sweep()
     edit_ledger(ledger => for _, edit case in ledger.cases { case.is_certain = none })

@@ -1,7 +1,7 @@
 import server/scenarios
 import ./scenes {
-  delete, describe, dmd, on_disk, pending, put, put_item, sweep, sweep_after, troubled_sweep_after,
-  with_center,
+  delete, delete_for_good, describe, dmd, on_disk, pending, put, put_item, sweep,
+  troubled_sweep_after, with_center,
 }
 
 with scenarios
@@ -11,12 +11,6 @@ fn shown(id: Str, paths: [Str]) -> List<Text> {
     + paths.map(path => "  seen at {path}.lineage.json")
 }
 
-fn delete_call() {
-  delete("calls/a.wav")
-  _ = sweep()
-  _ = sweep_after(1h)
-}
-
 test "the description of an item that was taken away while it waited is shown until it goes" {
   with_center(() => {
     is_held = each(true, false)
@@ -24,7 +18,7 @@ test "the description of an item that was taken away while it waited is shown un
     put_item("texts/smith.txt", "e", sources)
     _ = sweep()
     if is_held { _ = dmd("hold e") }
-    delete_call()
+    _ = delete_for_good(["calls/a.wav"])
     delete("texts/smith.txt")
     expect sweep() == "not_found e"
     if is_held { _ = dmd("release e") }
@@ -36,7 +30,7 @@ test "the description of an item that was taken away while it waited is shown un
 
 test "so is each one that's restored alone, unless it waits for a case" {
   with_center(() => {
-    delete_call()
+    _ = delete_for_good(["calls/a.wav"])
     for path in ["texts/1", "texts/2"] { describe(path, "a-text", ["a"]) }
     expect sweep() == "" and pending() == shown("a-text", ["texts/1", "texts/2"])
     put("texts/1", "a slow job's output")
@@ -49,7 +43,7 @@ test "so is each one that's restored alone, unless it waits for a case" {
 
 test "one is still shown while its folder is away" {
   with_center(() => {
-    delete_call()
+    _ = delete_for_good(["calls/a.wav"])
     describe("calls/a.wav", "a")
     _ = sweep()
     on_disk(disk => disk.rename("calls", "unmounted"))

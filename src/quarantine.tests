@@ -1,23 +1,23 @@
 import server/scenarios { count_files_containing, power_loss, read_file }
 import ./scenes {
-  Backup, back_up, delete, describe, dmd, events, files_in, move, on_disk, pending, put, put_item,
-  refused, sweep, sweep_after, sweep_command, troubled_sweep_after, try_dmd, unpack, with_center,
+  Backup, back_up, delete, delete_for_good, describe, dmd, events, files_in, move, on_disk, pending,
+  put, put_item, refused, sweep, sweep_after, sweep_command, troubled_sweep_after, try_dmd, unpack,
+  with_center,
 }
 
 with scenarios
 
-fn after_erasure(scene: fn()) {
+// The call a is erased, and so is a-text, which had two versions.
+fn with_versions_erased(scene: fn()) {
   with_center(() => {
     put("texts/a.txt", "a corrected transcript")
-    delete("calls/a.wav")
-    _ = sweep()
-    expect sweep_after(1h) == "deleted a, erased a-text, erased a-clip"
+    expect delete_for_good(["calls/a.wav"]) == "deleted a, erased a-text, erased a-clip"
     scene()
   })
 }
 
 test "a restore is quarantined, and purged only when a person says so" {
-  after_erasure(() => {
+  with_versions_erased(() => {
     put_item("calls/a.wav", "a")
     expect sweep() == "reappeared a, quarantined a" and sweep_after(24h * 365) == ""
     expect files_in("calls") == "b.wav" and read_file("calls/.dmd/quarantine/1") == "the words of a"
@@ -35,7 +35,7 @@ test "a restore is quarantined, and purged only when a person says so" {
 }
 
 test "an old version is caught under any name, without its description, each time that it comes" {
-  after_erasure(() => {
+  with_versions_erased(() => {
     for _ in 0..2 {
       put("calls/restored/0001", "the words of a-text")
       expect sweep() == "reappeared a-text, quarantined a-text" and files_in("calls") == "b.wav"
@@ -44,7 +44,7 @@ test "an old version is caught under any name, without its description, each tim
 }
 
 test "a slow job's output is caught, whichever of its two files comes first" {
-  after_erasure(() => {
+  with_versions_erased(() => {
     is_described_first = each(false, true)
     sources: List<Str> = if each(false, true) { ["a-clip"] } else { ["a", "b"] }
     if is_described_first {
@@ -76,7 +76,7 @@ test "a job that described its output before the erasure is caught when it write
 }
 
 test "an erased recording is caught under a new id, along with its new transcript" {
-  after_erasure(() => {
+  with_versions_erased(() => {
     put("calls/c.wav", "the words of a")
     describe("calls/c.wav", "c")
     put_item("texts/c.txt", "c-text", ["c"])
@@ -85,7 +85,7 @@ test "an erased recording is caught under a new id, along with its new transcrip
 }
 
 test "a held item that reappears is reported, and stays where it is until its release" {
-  after_erasure(() => {
+  with_versions_erased(() => {
     _ = dmd("hold a")
     put_item("texts/a.txt", "a-text", ["a"])
     expect sweep() == "reappeared a-text" and sweep() == "" and files_in("texts") == "a.txt b.txt"
@@ -97,7 +97,7 @@ test "a held item that reappears is reported, and stays where it is until its re
 }
 
 test "a hold stops a move into quarantine, even one that was already begun" {
-  after_erasure(() => {
+  with_versions_erased(() => {
     put("calls/.dmd/quarantine", "")  // It's in the way of the folder.
     put_item("calls/a.wav", "a")
     expect troubled_sweep_after(1s) == "reappeared a"
@@ -110,7 +110,7 @@ test "a hold stops a move into quarantine, even one that was already begun" {
 }
 
 test "a hold stops a purge, even one that was already asked for" {
-  after_erasure(() => {
+  with_versions_erased(() => {
     put_item("calls/a.wav", "a")
     _ = sweep()
     _ = dmd("purge 1")
@@ -121,7 +121,7 @@ test "a hold stops a purge, even one that was already asked for" {
 }
 
 test "a hold stops the purge of its item's only file, though the case is another item's" {
-  after_erasure(() => {
+  with_versions_erased(() => {
     describe("texts/a.txt", "a-text", ["a"])
     put("texts/a.txt", "the words of b-text")  // It's moved there from another disk.
     delete("texts/b.txt")
@@ -135,7 +135,7 @@ test "a hold stops the purge of its item's only file, though the case is another
 }
 
 test "two cases that share a description can be purged in one pass" {
-  after_erasure(() => {
+  with_versions_erased(() => {
     for _ in 0..2 {
       put_item("calls/a.wav", "a")
       _ = sweep()
@@ -147,7 +147,7 @@ test "two cases that share a description can be purged in one pass" {
 }
 
 test "a purge that takes a due item's description with it is no trouble" {
-  after_erasure(() => {
+  with_versions_erased(() => {
     for folder in ["calls", "texts"] {
       put_item("{folder}/a.wav", "a")
       _ = sweep()
@@ -181,19 +181,17 @@ test "a file that's only probably a dependent is quarantined, and not removed" {
 }
 
 // An edited file of a-text is case 1, so a-text is still due.
-fn with_erasure_unfinished(scene: fn()) {
+fn with_edit_quarantined(scene: fn()) {
   with_center(() => {
     delete("texts/a.txt.lineage.json")
     put("texts/a.txt", "something new")
-    delete("calls/a.wav")
-    _ = sweep()
-    expect sweep_after(1h) == "deleted a, quarantined a-text, erased a-clip"
+    expect delete_for_good(["calls/a.wav"]) == "deleted a, quarantined a-text, erased a-clip"
     scene()
   })
 }
 
 test "a restore is quarantined and reported while an earlier case is still open" {
-  with_erasure_unfinished(() => {
+  with_edit_quarantined(() => {
     put_item("texts/a.txt", "a-text", ["a"])
     expect sweep() == "reappeared a-text, quarantined a-text" and sweep() == ""
     expect read_file("texts/.dmd/quarantine/2") == "the words of a-text"
@@ -203,14 +201,14 @@ test "a restore is quarantined and reported while an earlier case is still open"
 }
 
 test "a copy of a quarantined file is caught, even if no description ever vouched for it" {
-  with_erasure_unfinished(() => {
+  with_edit_quarantined(() => {
     put("calls/restored", "something new")
     expect sweep() == "reappeared a-text, quarantined a-text"
   })
 }
 
 test "reinstating a file never replaces another" {
-  after_erasure(() => {
+  with_versions_erased(() => {
     put_item("texts/a.txt", "a-text", ["a"])
     _ = sweep()
     put_item("texts/a.txt", "b-note", ["b"])
@@ -220,7 +218,7 @@ test "reinstating a file never replaces another" {
 }
 
 test "whatever fails, a restore is quarantined and recorded once" {
-  after_erasure(() => {
+  with_versions_erased(() => {
     put_item("calls/a.wav", "a")
     _ = simulate(() => try_dmd(sweep_command()))
     _ = sweep()
@@ -231,7 +229,7 @@ test "whatever fails, a restore is quarantined and recorded once" {
 }
 
 test "whatever fails, a reinstated file comes back and stays" {
-  after_erasure(() => {
+  with_versions_erased(() => {
     put_item("texts/a.txt", "a-text", ["a"])
     _ = sweep()
     _ = dmd("reinstate 1")
@@ -296,7 +294,7 @@ test "whatever fails, nothing is erased on account of a recording that's being r
 }
 
 test "a transcript that was reinstated before its call goes when that call is deleted again" {
-  after_erasure(() => {
+  with_versions_erased(() => {
     put_item("texts/a.txt", "a-text", ["a"])
     _ = sweep()
     put_item("calls/a.wav", "a")
@@ -309,7 +307,7 @@ test "a transcript that was reinstated before its call goes when that call is de
 }
 
 test "a reinstated recording that's deleted before the next pass goes missing" {
-  after_erasure(() => {
+  with_versions_erased(() => {
     put_item("calls/a.wav", "a")
     put_item("texts/a.txt", "a-text", ["a"])
     _ = sweep()
@@ -321,7 +319,7 @@ test "a reinstated recording that's deleted before the next pass goes missing" {
 }
 
 test "a reinstated recording that goes with a restore before the next pass goes to a person" {
-  after_erasure(() => {
+  with_versions_erased(() => {
     backup = back_up("calls")
     put_item("calls/a.wav", "a")
     _ = sweep()
@@ -351,7 +349,7 @@ test "a reinstated file is still followed if no description ever vouched for it"
 
 // A backup of texts is taken while a-text is case 1, which is then purged.
 fn after_purge(scene: fn(Backup)) {
-  after_erasure(() => {
+  with_versions_erased(() => {
     put_item("texts/a.txt", "a-text", ["a"])
     _ = sweep()
     backup = back_up("texts")
@@ -401,7 +399,7 @@ test "an unknown file in the quarantine is left alone and reported, and erasure 
 }
 
 test "a case whose file has gone is trouble, and isn't recorded as purged" {
-  after_erasure(() => {
+  with_versions_erased(() => {
     put_item("texts/a.txt", "a-text", ["a"])
     _ = sweep()
     delete("texts/.dmd/quarantine/1")
@@ -445,7 +443,7 @@ test "a living item's copy in the quarantine goes when that item does" {
 }
 
 test "a file that takes the name of a case's file is neither purged nor reinstated" {
-  after_erasure(() => {
+  with_versions_erased(() => {
     put_item("texts/a.txt", "a-text", ["a"])
     _ = sweep()
     _ = dmd("hold b")
@@ -457,7 +455,7 @@ test "a file that takes the name of a case's file is neither purged nor reinstat
 }
 
 test "a lost file isn't recorded as reinstated because another has its old name" {
-  after_erasure(() => {
+  with_versions_erased(() => {
     put_item("texts/a.txt", "a-text", ["a"])
     _ = sweep()
     delete("texts/.dmd/quarantine/1")
@@ -470,7 +468,7 @@ test "a lost file isn't recorded as reinstated because another has its old name"
 }
 
 test "a case stops being trouble when a restore brings its file back" {
-  after_erasure(() => {
+  with_versions_erased(() => {
     put_item("texts/a.txt", "a-text", ["a"])
     _ = sweep()
     backup = back_up("texts")
@@ -509,7 +507,7 @@ test "a purged file is caught when it's restored, even if no description ever vo
 }
 
 test "whatever fails, a purge is recorded as one" {
-  after_erasure(() => {
+  with_versions_erased(() => {
     put_item("calls/a.wav", "a")
     _ = sweep()
     _ = dmd("purge 1")
@@ -567,7 +565,7 @@ test "whatever befalls the quarantine, each erased file has a case, and no other
   history: History,
 ) {
   set_time_limit(120s)
-  after_erasure(() => {
+  with_versions_erased(() => {
     put_item("texts/a.txt", "a-text", ["a"])
     _ = sweep()
     var backup = back_up("texts")

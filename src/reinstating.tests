@@ -1,18 +1,11 @@
 // Whose file a case's becomes when it's put back.
 import server/scenarios { main_host, read_file, wait }
 import ./scenes {
-  account, delete, describe, dmd, events, files_in, pending, put, put_item, put_transcript, sweep,
-  sweep_command, try_dmd, with_two_calls,
+  account, delete, delete_for_good, describe, dmd, events, files_in, pending, put, put_item,
+  put_transcript, sweep, sweep_command, try_dmd, with_two_calls,
 }
 
 with scenarios
-
-fn delete_calls(numbers: [Int]) {
-  for n in numbers { delete("calls/{n}.wav") }
-  _ = sweep()
-  wait(1h, jumps: 1)
-  _ = sweep()
-}
 
 // The erased t1 and t2 once said `pending`, and so does texts/3.txt, which is case 1.
 fn with_placeholder_mistaken(scene: fn()) {
@@ -20,7 +13,7 @@ fn with_placeholder_mistaken(scene: fn()) {
     for n in [1, 2] { put("texts/{n}.txt", "pending") }
     _ = sweep()
     for n in [1, 2] { put_transcript(n) }
-    delete_calls([1, 2])
+    _ = delete_for_good(["calls/1.wav", "calls/2.wav"])
     put_item("calls/3.wav", "c3")
     put("texts/3.txt", "pending")
     expect sweep() == "reappeared t1, reappeared t2, quarantined t1, quarantined t2"
@@ -42,7 +35,7 @@ test "a file goes back as the living item that's described at its name, and othe
 test "a held call's transcript that was taken for an erased one waits, and goes back as itself" {
   with_two_calls(() => {
     put("texts/1.txt", "[no speech]")
-    delete_calls([1])
+    _ = delete_for_good(["calls/1.wav"])
     put_item("calls/3.wav", "c3")
     _ = sweep()
     _ = dmd("hold c3")
@@ -95,7 +88,7 @@ fn with_file_returning(label: Label, scene: fn()) {
     }
 
     _ = sweep()
-    delete_calls([1, 2, 4])
+    _ = delete_for_good(["calls/1.wav", "calls/2.wav", "calls/4.wav"])
     put("work/file", "pending")
     expect sweep().ends_with("quarantined c1, quarantined t1, quarantined t2")
     describe("work/file", label.name, label.from.map(id => id[..]))
@@ -154,7 +147,7 @@ test "a due item is recorded as erased only if a file that was really its own ha
     if has_other_file { put("work/copy", "the words of t1") }
     delete("texts/1.txt.lineage.json")
     put("texts/1.txt", "the words of a note")
-    delete_calls([1])
+    _ = delete_for_good(["calls/1.wav"])
     describe("texts/1.txt", "note", ["c2"])
     _ = dmd("reinstate 1")
     expect sweep() == "reinstated note, {if has_other_file { "erased" } else { "not_found" }} t1"

@@ -1,24 +1,22 @@
 import server/scenarios { main_host, read_file }
 import ./scenes {
-  delete, describe, dmd, events, files_in, move, overwrite, pending, put, refused, sweep,
-  sweep_after, troubled_sweep_after, try_dmd, with_center, sweep_command, while_open,
+  delete, delete_for_good, describe, dmd, events, files_in, move, overwrite, pending, put, refused,
+  sweep, sweep_after, sweep_command, troubled_sweep_after, try_dmd, while_open, with_center,
 }
 
 with scenarios
 
 const erased_words = "the words of a-text"
 
-fn after_erasure(scene: fn()) {
+fn with_first_call_erased(scene: fn()) {
   with_center(() => {
-    delete("calls/a.wav")
-    _ = sweep()
-    _ = sweep_after(1h)
+    _ = delete_for_good(["calls/a.wav"])
     scene()
   })
 }
 
 fn with_words_restored(scene: fn()) {
-  after_erasure(() => {
+  with_first_call_erased(() => {
     is_in_place = each(false, true)
     if is_in_place {
       overwrite("texts/b.txt", erased_words)
@@ -60,7 +58,7 @@ test "they don't pause erasure, or save another copy from quarantine" {
 }
 
 test "a new item's first contents are taken at its description's word" {
-  after_erasure(() => {
+  with_first_call_erased(() => {
     for path in ["texts/c.txt", "texts/d.txt"] {
       put(path, erased_words)
       describe(path, "b-note", ["b"])
@@ -88,7 +86,7 @@ test "stock words are reported once for each erased item, however many files get
 }
 
 test "they're reported once though a pass can't read the description beside them" {
-  after_erasure(() => {
+  with_first_call_erased(() => {
     put("texts/b.txt", erased_words)
     if each(false, true) { _ = troubled_sweep_after(1s) }
     main_host().edit_disk(disk => disk.denied = ["texts/b.txt.lineage.json"])
@@ -183,7 +181,7 @@ test "words that were renamed onto a living name are reported once they're erase
 
 test "whatever fails, an erased recording that's restored over a living one is recorded once" {
   set_time_limit(120s)
-  after_erasure(() => {
+  with_first_call_erased(() => {
     put("calls/b.wav", "the words of a")
     if each(false, true) { _ = troubled_sweep_after(1s) }
     _ = simulate(() => try_dmd(sweep_command()))

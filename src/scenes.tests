@@ -137,6 +137,13 @@ pub fn move(from: Str, to: Str) {
 
 pub fn delete(path: Str) { on_disk(disk => disk.remove(path)) }
 
+// Deletes recordings, and returns the events of the pass that makes that final.
+pub fn delete_for_good(paths: [Str]) -> Text {
+  for path in paths { delete(path) }
+  _ = sweep()
+  sweep_after(1h)
+}
+
 pub fn describe(path: Str, id: Str, from: [Str] = []) {
   kind = if from.is_empty() { "recording" } else { "excerpt" }
   sources = from.map(source => json.quote(source)).join(",")

@@ -1,49 +1,17 @@
 #!/usr/bin/env python3
 """Times the expiry of 10,000 cases among 100,000 calls. Usage: large_expiry.py PROGRAM"""
-import json
 import os
-import subprocess
-import sys
-import tempfile
 import time
 
-program = os.path.abspath(sys.argv[1])
+from center import enrolled_center, put_transcript, recording, sweep
+
 calls = 100_000
 deleted = range(0, calls, 10)
 
-
-def put(path, **description):
-    os.makedirs(os.path.dirname(path), exist_ok=True)
-    with open(path, "w") as file:
-        file.write("the contents of " + path)
-    with open(path + ".lineage.json", "w") as file:
-        json.dump(description, file)
-
-
-def put_transcript(n):
-    put(f"texts/{n // 1000}/{n}.txt", id=f"text-{n}", kind="transcript", **{"from": [f"call-{n}"]})
-
-
-def dmd(*arguments):
-    return subprocess.check_output([program, "--state", "state", *arguments], text=True)
-
-
-def sweep(title, *options):
-    began = time.monotonic()
-    printed = dmd("sweep", "calls", "texts", "--grace", "1s", *options)
-    print(f"{title}: {time.monotonic() - began:.1f} s", flush=True)
-    return printed
-
-
-with tempfile.TemporaryDirectory() as top:
-    os.chdir(top)
-    for n in range(calls):
-        put(f"calls/{n // 1000}/{n}.wav", id=f"call-{n}", kind="recording")
-        put_transcript(n)
-    dmd("enroll", "calls", "texts")
+with enrolled_center(calls):
     sweep("first sweep")
     for n in deleted:
-        os.remove(f"calls/{n // 1000}/{n}.wav")
+        os.remove(recording(n))
     sweep("noticing a tenth gone")
     time.sleep(1)
     sweep("erasing them")

@@ -1,61 +1,22 @@
 #!/usr/bin/env python3
 """Times 1,000 requests among 100,000 calls. Usage: large_requests.py PROGRAM [CALLS-IN-EACH]"""
-import json
-import os
-import subprocess
 import sys
-import tempfile
-import time
 
-program = os.path.abspath(sys.argv[1])
+from center import dmd, enrolled_center, put_calls, put_transcript, sweep
+
 each = int(sys.argv[2]) if len(sys.argv) > 2 else 10
 calls, requests = 100_000, 1_000
 requested = requests * each
 
-
-def put(path, **description):
-    os.makedirs(os.path.dirname(path), exist_ok=True)
-    with open(path, "w") as file:
-        file.write("the contents of " + path)
-    with open(path + ".lineage.json", "w") as file:
-        json.dump(description, file)
-
-
-def put_transcript(n):
-    put(f"texts/{n // 1000}/{n}.txt", id=f"text-{n}", kind="transcript", **{"from": [f"call-{n}"]})
-
-
-def put_calls(numbers):
-    for n in numbers:
-        put(f"calls/{n // 1000}/{n}.wav", id=f"call-{n}", kind="recording")
-        put_transcript(n)
-
-
-def dmd(title, *arguments):
-    began = time.monotonic()
-    printed = subprocess.check_output([program, "--state", "state", *arguments], text=True)
-    if title:
-        print(f"{title}: {time.monotonic() - began:.1f} s", flush=True)
-    return printed
-
-
-def sweep(title, grace="1s"):
-    return dmd(title, "sweep", "calls", "texts", "--grace", grace)
-
-
-with tempfile.TemporaryDirectory() as top:
-    os.chdir(top)
-
-    # Each request rewrites the ledger, so they're made before the other calls come.
-    put_calls(range(requested))
-    dmd(None, "enroll", "calls", "texts")
+# Each request rewrites the ledger, so they're made before the other calls come.
+with enrolled_center(requested):
     sweep(None)
     for first in range(0, requested, each):
         dmd(None, "request", *(f"call-{n}" for n in range(first, first + each)))
     put_calls(range(requested, calls))
-    sweep(None, "1h")
+    sweep(None, grace="1h")
 
-    assert sweep("all open", "1h") == ""
+    assert sweep("all open", grace="1h") == ""
     assert dmd("status", "status").count(": open until ") == requests
     assert sweep("carrying them out").count('"completed"') == requested
     assert sweep("all complete") == ""
@@ -70,4 +31,4 @@ with tempfile.TemporaryDirectory() as top:
     half = [f"call-{n}" for n in range(calls // 2)]
     assert dmd("a request for half the calls", "request", *half) == f"request {requests + 1}\n"
     assert len(dmd("its receipt", "receipt", str(requests + 1)).splitlines()) == 1 + calls
-    assert sweep("with that open too", "1h") == ""
+    assert sweep("with that open too", grace="1h") == ""

@@ -2,7 +2,7 @@ import file_details
 import server/scenarios { read_file_bytes }
 import ./scenes {
   account, delete, delete_for_good, describe, dmd, on_disk, put, put_item, refused, sweep,
-  sweep_after, troubled_sweep_after, try_dmd, with_center,
+  sweep_after, troubled_sweep_after, try_dmd, with_center, with_two_calls,
 }
 
 with scenarios
@@ -127,5 +127,21 @@ test "stock words in a living file count for every erased item that had them, un
     expect account("a").count("remains") == 12
     _ = dmd("keep b-text")
     expect account("a").count("remains") == 0
+  })
+}
+
+test "items that derive from each other go with their call, and each has one line" {
+  with_two_calls(() => {
+    put_item("work/a", "a", ["t1", "b"])
+    put("work/b", "the words of b")
+    put("work/b.lineage.json", `{"id":"b","kind":"working_copy","from":["a"]}`)
+    _ = sweep()
+    _ = delete_for_good(["calls/1.wav"])
+    expect dmd("account c1").lines() == [
+      "c1 recording: deleted",
+      "a excerpt: erased",
+      "b working_copy: erased",
+      "t1 transcript: erased",
+    ]
   })
 }

@@ -3,7 +3,7 @@ import tasks
 import server/scenarios { power_loss, read_file, wait }
 import ./scenes {
   delete, describe, dmd, events, files_in, move, pending, put, put_item, refused, sweep,
-  sweep_after, troubled_sweep_after, try_dmd, with_center,
+  sweep_after, troubled_sweep_after, try_dmd, with_center, with_two_calls,
 }
 
 with scenarios
@@ -160,6 +160,13 @@ test "retiring a folder lets erasure go on, and sets none off" {
     expect try_dmd("sweep calls texts old").stderr == "dmd: erasure is paused: old isn't enrolled\n"
     delete("calls/b.wav")
     expect sweep() == "missing b" and sweep_after(1h) == "deleted b, erased b-text"
+  })
+}
+
+test "a folder that isn't enrolled can't be retired" {
+  with_two_calls(() => {
+    expect try_dmd("retire nowhere") == refused("no enrolled folder has the id nowhere")
+    expect dmd("record") == ""
   })
 }
 

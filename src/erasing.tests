@@ -2,7 +2,8 @@ import file_details
 import server/scenarios { count_files_containing, power_loss, read_file }
 import ./scenes {
   delete, describe, dmd, events, files_in, move, on_disk, pending, put, put_item, sweep,
-  sweep_after, sweep_command, troubled_sweep_after, try_dmd, with_center,
+  sweep_after, sweep_command, troubled_sweep_after, try_dmd, while_open, with_center,
+  with_two_calls,
 }
 
 with scenarios
@@ -255,5 +256,22 @@ test "once an erasure has begun, whatever comes back is reported and kept for a 
 
       has_begun = has_begun or count_notes() < before or printed.contains("quarantined note")
     }
+  })
+}
+
+test "a due file that's open for writing is trouble, and goes once it's closed" {
+  with_two_calls(() => {
+    while_open("texts/1.txt", () => {
+      delete("calls/1.wav")
+      _ = sweep()
+      expect troubled_sweep_after(1h) == "deleted c1"
+      expect pending() == [
+        "trouble: texts/1.txt has to go, but it's still being written",
+        "due t1: it's waiting to be erased",
+        "  seen at texts/1.txt",
+      ]
+    })
+
+    expect sweep() == "erased t1"
   })
 }

@@ -2,7 +2,7 @@
 import server/scenarios { main_host, read_file, wait }
 import ./scenes {
   account, delete, delete_for_good, describe, dmd, events, files_in, pending, put, put_item,
-  put_transcript, sweep, sweep_command, try_dmd, with_two_calls,
+  put_transcript, refused, sweep, sweep_command, try_dmd, with_two_calls,
 }
 
 with scenarios
@@ -152,5 +152,19 @@ test "a due item is recorded as erased only if a file that was really its own ha
     _ = dmd("reinstate 1")
     expect sweep() == "reinstated note, {if has_other_file { "erased" } else { "not_found" }} t1"
     expect sweep() == "" and files_in("texts") == "1.txt 2.txt"
+  })
+}
+
+test "a requested call's case can't go back as another call until the request is withdrawn" {
+  with_two_calls(() => {
+    _ = delete_for_good(["calls/1.wav"])
+    put_item("calls/1.wav", "c1")
+    expect sweep() == "reappeared c1, quarantined c1"
+    _ = dmd("request c1")
+    describe("calls/1.wav", "c3")
+    _ = sweep()
+    expect try_dmd("reinstate 1") == refused("a request names c1")
+    for command in ["withdraw 1", "reinstate 1"] { _ = dmd(command) }
+    expect sweep() == "reinstated c3"
   })
 }

@@ -1,6 +1,9 @@
 import server/scenarios { read_file_bytes, remove_file, run_command, write_file }
 import ./main
-import ./scenes { delete, dmd, put_item, refused, sweep, sweep_after, try_dmd, with_center }
+import ./scenes {
+  delete, delete_for_good, dmd, put_item, refused, sweep, sweep_after, try_dmd, with_center,
+  with_two_calls,
+}
 
 with scenarios
 
@@ -68,5 +71,13 @@ test "an enrollment that was interrupted can be repeated" {
     _ = simulate(() => try_dmd("enroll calls texts"))
     _ = dmd("enroll calls texts")
     expect dmd("status").lines().size == 2
+  })
+}
+
+test "a damaged cache changes no answer" {
+  with_two_calls(() => {
+    write_file("state/cache", "junk")
+    expect sweep() == ""
+    expect delete_for_good(["calls/1.wav"]) == "deleted c1, erased t1"
   })
 }

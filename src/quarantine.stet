@@ -5,6 +5,7 @@ import ./description { Id }
 import ./folders { Roots }
 import ./ledger { Case, Ledger, Spot }
 import ./matching { Match }
+import ./record { Event }
 import ./survey { Place, Survey }
 
 // Returns a line of trouble for each file in a quarantine that's neither a case's nor an item's.
@@ -86,6 +87,46 @@ pub fn begin_returns(edit ledger: Ledger, survey: Survey) {
   }
 }
 
+// What a pass makes of a case. It says both what's done with the file and what's recorded.
+type Fate =
+  | quarantined
+  | expired
+  | expired_earlier  // an earlier pass got only as far as removing its file
+  | purged           // on a person's word
+  | not_found        // a person said to purge it, but something else had taken its file
+  | reinstated
+
+data CaseFacts {
+  is_in_cell: Bool,
+  is_held: Bool,
+  has_expired: Bool,   // in this pass
+  is_requested: Bool,  // a request names one of its items
+  has_folder: Bool,    // one of its items has a described folder
+  is_complete: Bool,
+}
+
+// Returns none if the case has to wait.
+fn fate_of(case: Case, facts: CaseFacts) -> Fate? {
+  match case.step {
+    :take_in => :quarantined
+    :wait | :purge if facts.is_held => none
+    :wait if facts.has_expired => :expired
+    :wait if case.has_expiry_begun and not facts.is_in_cell and facts.is_complete =>
+      :expired_earlier
+    :wait => none
+
+    // No person is named for an expiry, even one who answered the case after its file had gone.
+    :purge if case.has_expiry_begun => :expired_earlier
+    :purge if case.has_purge_begun => :purged
+
+    // The record can't say that an item wasn't found while it has a folder.
+    :purge => if facts.has_folder { none } else { :not_found }
+
+    // A request may have come since the decision. A file that's back already is past stopping.
+    :put_back => if facts.is_requested and facts.is_in_cell { none } else { :reinstated }
+  }
+}
+
 // Takes the next step of each case whose folder is available. `files` are those that this pass
 // has chosen to quarantine, and `expired` the cases that it has chosen to purge.
 pub fn work_cases(
@@ -126,24 +167,31 @@ pub fn work_cases(
   held = ledger.held_cases()
   requested = ledger.requested_calls()
   is_complete = ledger.is_covered_by(survey)
-  var done = List<Case>()
+  var done = List<(Case, Fate)>()
   for number, case in copy ledger.cases {
     if not survey.folders.has(case.place.folder) { continue }
     {
       is_in_cell = is_file_in_cell(case, roots, survey)
       ledger.cases[case.number].is_lost = case.step is not :take_in and not is_in_cell
-      match case.step {
+      fate = fate_of(case, CaseFacts {
+        is_in_cell,
+        is_held: held.has(number),
+        has_expired: expired.has(number),
+        is_requested: case.items.any(id => requested.has(id)),
+        has_folder: case.items.any(id => ledger.subfolders.has(id)),
+        is_complete,
+      }) else continue
+
+      match fate {
         // A case from before a crash may have had its file moved already, or held since.
-        :take_in => {
+        :quarantined => {
           is_chosen = chosen.get(case.place) == case.items and case.was_seen_at(case.place, survey)
-          if (is_chosen and take_in(case, roots, survey)) or is_in_cell {
-            done.push(case)
-          } else {
+          if not ((is_chosen and take_in(case, roots, survey)) or is_in_cell) {
             ledger.drop_case(case)
+            continue
           }
         }
-        :wait if held.has(number) => {}
-        :wait if expired.has(number) => {
+        :expired => {
           purge(case, roots, survey) catch e {
             // A failing disk may have done it all the same.
             ledger.cases[number].has_expiry_begun = e.reason is :other
@@ -151,49 +199,34 @@ pub fn work_cases(
           }
 
           purge_description(case, roots, survey)
-          done.push(case)
         }
-        // An earlier pass may have got only as far as the file.
-        :wait => if case.has_expiry_begun and not is_in_cell and is_complete {
-          purge_description(case, roots, survey)
-          done.push(case)
-        }
-        :purge => if not held.has(number) and not is_held_up_by_folder(case, ledger) {
+        :expired_earlier | :purged | :not_found => {
           if is_in_cell { purge(case, roots, survey) }
           purge_description(case, roots, survey)
-          done.push(case)
         }
-        // A request may have come since the decision. A file that's back already is past stopping.
-        :put_back => if not (is_in_cell and case.items.any(id => requested.has(id))) {
-          put_back(case, is_in_cell, roots, survey)
-          done.push(case)
-        }
+        :reinstated => put_back(case, is_in_cell, roots, survey)
       }
+
+      done.push((case, fate))
     } catch e {
       troubles.push("case {case.number} is stuck: {e.unquoted()}")
     }
   }
 
   // A file's new name is made durable before the loss of its old one.
-  arrived = roots.sync_parents(done.map(case => ends_of(case).1), edit troubles)
-  done.retain(case => arrived.has(ends_of(case).1))
-  left = roots.sync_parents(done.map(case => ends_of(case).0), edit troubles)
-  for case in done.filter(case => left.has(ends_of(case).0)) {
-    record_step(edit ledger, case, survey, Clock.now())
+  arrived = roots.sync_parents(done.map(((case, _)) => ends_of(case).1), edit troubles)
+  done.retain(((case, _)) => arrived.has(ends_of(case).1))
+  left = roots.sync_parents(done.map(((case, _)) => ends_of(case).0), edit troubles)
+  for (case, fate) in done {
+    if left.has(ends_of(case).0) { record_fate(edit ledger, case, fate, survey, Clock.now()) }
   }
 
-  if done.any(case => case.step is :put_back) { ledger.reprieve() }
+  if done.any(((_, fate)) => fate is :reinstated) { ledger.reprieve() }
   for number, case in ledger.cases {
     if case.is_lost {
       troubles.push("case {number} has lost its file, {ledger.name_of(case.cell())}")
     }
   }
-}
-
-// Closing a lost case would record its items as not found.
-fn is_held_up_by_folder(case: Case, ledger: Ledger) -> Bool {
-  not (case.has_purge_begun or case.has_expiry_begun)
-    and case.items.any(id => ledger.subfolders.has(id))
 }
 
 // A file there that the survey couldn't read may well be the case's own.
@@ -253,65 +286,68 @@ fn put_back(case: Case, is_in_cell: Bool, roots: Roots, survey: Survey) {
   if not case.was_seen_at(case.home(), survey) { fail roots.error(case.cell(), :missing) }
 }
 
-fn record_step(edit ledger: Ledger, case: Case, survey: Survey, now: Moment) {
+fn record_fate(edit ledger: Ledger, case: Case, fate: Fate, survey: Survey, now: Moment) {
   claim every number: Int { not ledger.has_marked_for_purge(number, old ledger) }
   claim ledger.has_lineage_of(old ledger)
   claim ledger.dooms_nothing_since(old ledger)
 
-  // The harm: putting a file back under one item's description spares no other.
+  // The harm: putting a file back under one item's description lets no other stay.
   claim if (old ledger).described_at(case.home(), survey) is some(owner) {
     every id: Id {
       id == owner or ledger.stage_of(id) == (old ledger).stage_of(id)
     }
   }
 
-  match case.step {
-    :take_in => {
-      ledger.cases[case.number].step = :wait
-      for id in case.items {
-        edit item = ledger.items[id]
-        item.spots.retain(spot => spot.place != case.place)
-        if item.stage is :due | :approved and not item.has_erasure_begun {
-          item.has_erasure_begun = true
-          ledger.cases[case.number].first_of.push(id)
-        }
-      }
-
-      ledger.note_case(now, :quarantined, case)
+  match fate {
+    :quarantined => record_arrival(edit ledger, case, now)
+    :expired | :expired_earlier =>
+      record_loss(edit ledger, Case { ..case, decided_by: none }, :purged, now)
+    :purged => record_loss(edit ledger, case, :purged, now)
+    :not_found => {
+      for id in case.items { ledger.items[id].has_erasure_begun = false }
+      record_loss(edit ledger, case, :not_found, now)
     }
-    :wait | :purge => {
-      // A restore may bring it back, and no description need ever have vouched for these contents.
-      if case.contents?.fingerprint is some(fingerprint) {
-        for id in case.items { ledger.items[id].fingerprints.push_unique(fingerprint) }
-      }
+    :reinstated => record_return(edit ledger, case, survey, now)
+  }
+}
 
-      // No person is named for an expiry, even one who answered the case after its file had gone.
-      if case.step is :wait or case.has_expiry_begun {
-        ledger.note_case(now, :purged, Case { ..case, decided_by: none })
-      } else if case.has_purge_begun {
-        ledger.note_case(now, :purged, case)
-      } else {
-        for id in case.items { ledger.items[id].has_erasure_begun = false }
-        ledger.note_case(now, :not_found, case)
-      }
-
-      ledger.drop_case(case)
-    }
-    :put_back => {
-      // A description says whose it is. If that's an erased item which the case wasn't about, no
-      // person has chosen to keep it, so the next pass quarantines the file again.
-      described = ledger.described_at(case.home(), survey)
-      owners: List<Id> = if described is some(id) { [id] } else { case.items }
-      for id in case.first_of { ledger.items[id].has_erasure_begun = false }
-      for id in owners {
-        if case.items.has(id) { ledger.spare(id) }
-        if not ledger.items[id].is_condemned() { note_return(edit ledger.items[id].spots, case) }
-      }
-
-      ledger.note_case(now, :reinstated, Case { ..case, items: owners })
-      ledger.drop_case(case)
+fn record_arrival(edit ledger: Ledger, case: Case, now: Moment) {
+  ledger.cases[case.number].step = :wait
+  for id in case.items {
+    edit item = ledger.items[id]
+    item.spots.retain(spot => spot.place != case.place)
+    if item.stage is :due | :approved and not item.has_erasure_begun {
+      item.has_erasure_begun = true
+      ledger.cases[case.number].first_of.push(id)
     }
   }
+
+  ledger.note_case(now, :quarantined, case)
+}
+
+// A restore may bring the file back, and no description need ever have vouched for its contents.
+fn record_loss(edit ledger: Ledger, case: Case, event: Event, now: Moment) {
+  if case.contents?.fingerprint is some(fingerprint) {
+    for id in case.items { ledger.items[id].fingerprints.push_unique(fingerprint) }
+  }
+
+  ledger.note_case(now, event, case)
+  ledger.drop_case(case)
+}
+
+// A description says whose the file is. If that's an erased item which the case wasn't about, no
+// person has chosen to keep it, so the next pass quarantines the file again.
+fn record_return(edit ledger: Ledger, case: Case, survey: Survey, now: Moment) {
+  described = ledger.described_at(case.home(), survey)
+  owners: List<Id> = if described is some(id) { [id] } else { case.items }
+  for id in case.first_of { ledger.items[id].has_erasure_begun = false }
+  for id in owners {
+    if case.items.has(id) { ledger.spare(id) }
+    if not ledger.items[id].is_condemned() { note_return(edit ledger.items[id].spots, case) }
+  }
+
+  ledger.note_case(now, :reinstated, Case { ..case, items: owners })
+  ledger.drop_case(case)
 }
 
 // The file may be deleted before the next survey, which then has to miss it.

@@ -1,6 +1,7 @@
 // Says what has become of a call, and of each thing that was made from it. An account has no field
 // that could hold a file's name or contents.
 import ./description { Id, Kind }
+import ./imports
 import ./ledger { Ledger, Refusal, derives_from_nothing_else }
 import ./relics
 import ./survey { Fingerprint }
@@ -146,31 +147,28 @@ fn traces_in(ledger: Ledger) -> Map<Id, Trace> {
   traces
 }
 
-// A restore may import an erased recording under a new id. What's left of that one, or of its
-// dependents, is also left of the call whose contents it has.
+// What's left of an import, or of its dependents, is also left of the call whose contents it has.
 fn trace_imports(edit traces: Map<Id, Trace>, ledger: Ledger) {
   claim every id, _ in old traces { traces.has(id) }
 
   if traces.is_empty() { return }
-  deleted = ledger.recorded_as(:deleted)
-  var imported = Map<Fingerprint, Trace>()
+  imported = imports.all_in(ledger)
+  if imported.is_empty() { return }
+  var by_contents = Map<Fingerprint, Trace>()
   for id, trace in traces {
     for call in ledger.ancestry(id) {
-      item = ledger.items.get(call) else continue
-
-      // Only an import is an erased recording that was never deleted.
-      is_import = item.is_recording() and item.stage is :erased and not deleted.has(call)
-      if not is_import or is_kept_despite(id, call, ledger) { continue }
+      if not imported.has(call) or is_kept_despite(id, call, ledger) { continue }
+      item = ledger.items[call]
       for version in item.fingerprints + item.spots.filter_map(spot => spot.contents.fingerprint) {
-        add_trace(edit imported, version, trace)
+        add_trace(edit by_contents, version, trace)
       }
     }
   }
 
-  for call in deleted {
+  for call in ledger.recorded_as(:deleted) {
     if ledger.items[call].stage is not :erased { continue }
     for version in ledger.items[call].fingerprints {
-      add_trace(edit traces, call, imported.get(version) else continue)
+      add_trace(edit traces, call, by_contents.get(version) else continue)
     }
   }
 }

@@ -1,6 +1,7 @@
 // Chooses the quarantine cases that have gone unanswered for so long that a pass purges them. No
 // case is marked for that, so that a later run without `--purge-after` leaves its file alone.
 import ./description { Id }
+import ./imports
 import ./ledger { Case, Item, Ledger }
 import ./survey { Survey }
 
@@ -92,18 +93,20 @@ pub fn expired_cases(ledger: Ledger, survey: Survey, purge_after: Duration?) -> 
 }
 
 // What takes too long to work out for each case.
-type Lookups { returning: Set<Id>, requested: Set<Id>, deleted: Set<Id> }
+type Lookups { returning: Set<Id>, requested: Set<Id>, imported: Set<Id> }
 
 fn Lookups.of(ledger: Ledger) -> Lookups {
   Lookups {
     returning: ledger.returning(),
     requested: ledger.requested_calls(),
-    deleted: ledger.recorded_as(:deleted),
+    imported: imports.all_in(ledger),
   }
 }
 
 spec fn Lookups.are_of(self, ledger: Ledger) -> Bool {
-  every id in @deleted { ledger.has_recorded(:deleted, id) }
+  every call: Id {
+    if ledger.was_deleted(call) and not @imported.has(call) { ledger.has_recorded(:deleted, call) }
+  }
 }
 
 // Whether nothing suggests that a case's file is a new call's, or another item's that has to stay.
@@ -167,7 +170,7 @@ fn needs_person(id: Id, ledger: Ledger, known: Lookups) -> Bool {
 fn is_imported(id: Id, ledger: Ledger, known: Lookups) -> Bool {
   claim if not result and known.are_of(ledger) { has_real_deletions(id, ledger) }
 
-  ledger.deleted_calls_of(id).any(call => not known.deleted.has(call))
+  ledger.deleted_calls_of(id).any(call => known.imported.has(call))
 }
 
 // Whether a case's file was only probably its item's, or has a description that may name any other.

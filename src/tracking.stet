@@ -5,6 +5,7 @@ import ./claimants
 import ./departures
 import ./description { Id }
 import ./editions
+import ./imports
 import ./ledger { Item, Ledger, Spot, derives_from_itself, is_learned, is_plain_recording }
 import ./matching { Match, has_file }
 import ./relics
@@ -111,7 +112,7 @@ pub fn track(edit ledger: Ledger, survey: Survey, grace: Duration) -> List<Match
   departures.note_departures(edit ledger, matches, survey)
   renames.note_renames(edit ledger, matches, survey)
   claimants.note_claimants(edit ledger, survey)
-  imports = recognize_imports(edit ledger, files)
+  imported = imports.recognize(edit ledger, matches)
   returned = relics.note_relics(edit ledger, matches, survey)
   learn_versions(edit ledger, matches)
   spec learned = ledger
@@ -120,7 +121,7 @@ pub fn track(edit ledger: Ledger, survey: Survey, grace: Duration) -> List<Match
   mark_late(edit ledger)
   spec marked = ledger
   follow_all(edit ledger, files, survey, replaced, grace)
-  relics.report(edit ledger, returned.union(imports), survey.ended)
+  relics.report(edit ledger, returned.union(imported), survey.ended)
   spec followed = ledger
   ledger.condemn_orphans(survey.ended)
 
@@ -625,39 +626,4 @@ fn learn_versions(edit ledger: Ledger, matches: [Match]) {
       ledger.items[id].fingerprints.push_unique(fingerprint)
     }
   }
-}
-
-// A restore may import an erased recording under a new id. One that's still being written may only
-// begin like it, so an import may have been seen before. Returns the new imports.
-fn recognize_imports(edit ledger: Ledger, files: Files) -> Set<Id> {
-  spec was = old ledger
-
-  claim ledger.has_history_of(was)
-  claim every id: Id {
-    ledger.stage_of(id) == was.stage_of(id)
-      or (was.stage_of(id) == :live
-        and has_file(files.all, id)
-        and ledger.stage_of(id) == :erased
-        and was.items.get(id)?.kind == :recording)
-  }
-
-  var erased = Set<Fingerprint>()
-  for _, item in ledger.items {
-    if item.is_recording() and item.is_condemned() { erased.extend(item.fingerprints) }
-  }
-
-  var imports = Set<Id>()
-  for file in files.all {
-    if file.basis is not :described or file.contents.is_being_written { continue }
-    if not erased.has(file.contents.fingerprint else continue) { continue }
-    for id in file.owners {
-      edit item = ledger.items[id]
-      if item.is_recording() and item.stage is :live and item.fingerprints.is_empty() {
-        item.stage = :erased
-        _ = imports.add(id)
-      }
-    }
-  }
-
-  imports
 }

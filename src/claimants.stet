@@ -1,10 +1,25 @@
-// Notes the other items that a case's file may really belong to, though they never had its
-// contents. They're remembered, since the sign of one may be gone by the time that the case is due.
+// Finds the other items that a case's file may really belong to, since it may have been taken for
+// its own item by mistake. What that means for the case is up to expiry.stet and quarantine.stet.
 import ./description { Id }
 import ./ledger { Case, Ledger }
-import ./survey { Mark, Survey }
+import ./survey { Fingerprint, Mark, Survey }
 
-// The ledger's former owners have to be up to date with this survey.
+// Returns the contents in quarantine that such an item once had, if it has no file now.
+pub fn contents_claimed_by(ledger: Ledger, is_such: fn(Id) -> Bool) -> Set<Fingerprint> {
+  quarantined = Set.of(ledger.cases.filter_map((_, case) => case.contents?.fingerprint))
+  var claimed = Set<Fingerprint>()
+  for id, item in ledger.items {
+    if not item.spots.is_empty() and item.stage is not :missing(_) | :unclear(_) { continue }
+    versions = item.fingerprints.filter(version => quarantined.has(version))
+    if not versions.is_empty() and is_such(id) { claimed.extend(versions) }
+  }
+
+  claimed
+}
+
+// Notes the items that are described at a case's name, or whose own file it was. They're
+// remembered, since that sign may be gone by the time that the case is overdue. The ledger's former
+// owners have to be up to date with this survey.
 pub fn note_claimants(edit ledger: Ledger, survey: Survey) {
   var owners = Map<(Int, Int?), List<Id>>()
   for _, case in ledger.cases {

@@ -1,6 +1,7 @@
 // What a person can decide. These change only the ledger, and the next pass acts on it.
 import ./description { Id }
 import ./ledger { Case, Item, Ledger, Refusal, Spot }
+import ./quarantine
 import ./record { Signature }
 import ./relics
 import ./subfolders
@@ -119,7 +120,7 @@ fn case_numbered(ledger: Ledger, number: Int) -> Case {
 pub fn purge(edit ledger: Ledger, number: Int, by: Signature) {
   case = case_numbered(ledger, number)
   for id in case.items { refuse_if_held(ledger, id) }
-  if ledger.held_cases().has(number) {
+  if quarantine.held_cases(ledger).has(number) {
     fail Refusal { reason: "case {number} may be all that's left of a held item" }
   }
 

@@ -1,9 +1,10 @@
 // Chooses the quarantine cases that have gone unanswered for so long that a pass purges them. No
 // case is marked for that, so that a later run without `--purge-after` leaves its file alone.
+import ./claimants
 import ./description { Id }
 import ./imports
 import ./ledger { Case, Item, Ledger }
-import ./survey { Survey }
+import ./survey { Fingerprint, Survey }
 
 // The run has the option, its survey was complete and saw the case's file, and nobody has answered
 // the case in a whole period.
@@ -72,58 +73,15 @@ pub fn expired_cases(ledger: Ledger, survey: Survey, purge_after: Duration?) -> 
   period = purge_after else return Set()
   if not ledger.is_covered_by(survey) { return Set() }
   starts = waiting_since(ledger)
-  ripe = starts.keys().filter(number => {
+  overdue = starts.keys().filter(number => {
     case = ledger.cases[number]
     survey.started - starts[number] >= period and case.was_seen_at(case.cell(), survey)
   })
 
-  if ripe.is_empty() { return Set() }
+  if overdue.is_empty() { return Set() }
   known = Lookups.of(ledger)
-
-  // An import always has an erased call's contents. Once it has had a case of its own, that's no
-  // reason for the other's to wait.
-  quarantined = ledger.recorded_as(:quarantined)
-  exempt = ledger.cases_that_may_be(id => {
-    needs_person(id, ledger, known) or (not quarantined.has(id) and is_imported(id, ledger, known))
-  })
-
-  Set.of(
-    ripe.filter(number => not exempt.has(number) and is_settled(number, ledger, survey, known))
-  )
-}
-
-// What takes too long to work out for each case.
-type Lookups { returning: Set<Id>, requested: Set<Id>, imported: Set<Id> }
-
-fn Lookups.of(ledger: Ledger) -> Lookups {
-  Lookups {
-    returning: ledger.returning(),
-    requested: ledger.requested_calls(),
-    imported: imports.all_in(ledger),
-  }
-}
-
-spec fn Lookups.are_of(self, ledger: Ledger) -> Bool {
-  every call: Id {
-    if ledger.was_deleted(call) and not @imported.has(call) { ledger.has_recorded(:deleted, call) }
-  }
-}
-
-// Whether nothing suggests that a case's file is a new call's, or another item's that has to stay.
-fn is_settled(number: Int, ledger: Ledger, survey: Survey, known: Lookups) -> Bool {
-  claim if result and known.are_of(ledger) {
-    is_nobody_elses(number, ledger, survey)
-      and every id in ledger.cases[number].items { has_real_deletions(id, ledger) }
-  }
-
-  case = ledger.cases[number]
-  if is_in_doubt(case, ledger, survey) { return false }
-  if case.items.any(id => is_imported(id, ledger, known)) { return false }
-  others = ledger.claimants.get(number) else return true
-  others.all(id => {
-    has_own_file(ledger.items[id])
-      or not (needs_person(id, ledger, known) or is_imported(id, ledger, known))
-  })
+  wanted = wanted_contents(ledger, known)
+  Set.of(overdue.filter(number => case_exemption(number, ledger, survey, known, wanted) is none))
 }
 
 // When each case that nobody has answered was quarantined.
@@ -146,10 +104,48 @@ pub fn waiting_since(ledger: Ledger) -> Map<Int, Moment> {
   starts
 }
 
-// Time alone removes nothing that's held, or of several calls, or of a call that isn't gone. Nor
-// does it remove the last of what a person has kept.
-fn needs_person(id: Id, ledger: Ledger, known: Lookups) -> Bool {
-  claim result or has_to_go(id, ledger)
+// Every reason for an overdue case to go on waiting, in the order that README.md lists them. All
+// but the last two are about one of its items.
+type Exemption =
+  | held
+  | several_calls
+  | call_not_deleted
+  | last_of_kept
+  | imported
+  | in_doubt
+  | may_be_anothers
+
+fn case_exemption(
+  number: Int,
+  ledger: Ledger,
+  survey: Survey,
+  known: Lookups,
+  wanted: Set<Fingerprint>,
+) -> Exemption? {
+  claim if result is none and known.are_of(ledger) {
+    is_nobody_elses(number, ledger, survey)
+      and every id in ledger.cases[number].items { may_go_unasked(id, ledger) }
+  }
+
+  case = ledger.cases[number]
+  for id in case.items {
+    if item_exemption(id, ledger, known) is some(exemption) { return exemption }
+  }
+
+  if is_in_doubt(case, ledger, survey) { return :in_doubt }
+  if case.has_any_of(wanted) { return :may_be_anothers }
+  for id in ledger.claimants.get(number) else [] {
+    if not has_own_file(ledger.items[id]) and item_exemption(id, ledger, known) is not none {
+      return :may_be_anothers
+    }
+  }
+
+  none
+}
+
+// Why time alone can't remove a file of this item.
+fn item_exemption(id: Id, ledger: Ledger, known: Lookups) -> Exemption? {
+  claim if result is none and known.are_of(ledger) { may_go_unasked(id, ledger) }
 
   (stage, calls) = (ledger.items[id].stage, ledger.calls_of(id))
   deleted = calls.filter(call => ledger.is_deleted_call(call))
@@ -159,18 +155,12 @@ fn needs_person(id: Id, ledger: Ledger, known: Lookups) -> Bool {
     known.returning.has(call) and (stage is :due | :approved or not known.requested.has(call))
   })
 
-  ledger.is_held(id)
-    or (calls.size > 1 and stage is not :approved)
-    or deleted.is_empty()
-    or may_return
-    or (stage is :live and not has_own_file(ledger.items[id]))
-}
-
-// Whether a call of it only has an erased one's contents, and was never deleted. It may be new.
-fn is_imported(id: Id, ledger: Ledger, known: Lookups) -> Bool {
-  claim if not result and known.are_of(ledger) { has_real_deletions(id, ledger) }
-
-  ledger.deleted_calls_of(id).any(call => known.imported.has(call))
+  if ledger.is_held(id) { return :held }
+  if calls.size > 1 and stage is not :approved { return :several_calls }
+  if deleted.is_empty() or may_return { return :call_not_deleted }
+  if stage is :live and not has_own_file(ledger.items[id]) { return :last_of_kept }
+  if ledger.deleted_calls_of(id).any(call => known.imported.has(call)) { return :imported }
+  none
 }
 
 // Whether a case's file was only probably its item's, or has a description that may name any other.
@@ -182,7 +172,36 @@ fn is_in_doubt(case: Case, ledger: Ledger, survey: Survey) -> Bool {
     or (survey.sidecars.get(case.home()) is some(sidecar) and ledger.rejects(sidecar))
 }
 
+// The contents in quarantine that may be all that's left of an exempt item.
+fn wanted_contents(ledger: Ledger, known: Lookups) -> Set<Fingerprint> {
+  quarantined = ledger.recorded_as(:quarantined)
+  claimants.contents_claimed_by(ledger, id => match item_exemption(id, ledger, known) {
+    // An import always has an erased call's contents. Once it has had a case of its own, that's no
+    // reason for the other's to wait.
+    some(:imported) => not quarantined.has(id)
+    some(_) => true
+    none => false
+  })
+}
+
 fn has_own_file(item: Item) -> Bool {
   not item.is_lost()
     and item.spots.any(spot => not spot.is_spare and spot.contents.fingerprint is not none)
+}
+
+// What takes too long to work out for each case.
+type Lookups { returning: Set<Id>, requested: Set<Id>, imported: Set<Id> }
+
+fn Lookups.of(ledger: Ledger) -> Lookups {
+  Lookups {
+    returning: ledger.returning(),
+    requested: ledger.requested_calls(),
+    imported: imports.all_in(ledger),
+  }
+}
+
+spec fn Lookups.are_of(self, ledger: Ledger) -> Bool {
+  every call: Id {
+    if ledger.was_deleted(call) and not @imported.has(call) { ledger.has_recorded(:deleted, call) }
+  }
 }

@@ -89,6 +89,10 @@ pub fn Case.was_seen_at(self, place: Place, survey: Survey) -> Bool {
   own.fingerprint == seen.contents.fingerprint
 }
 
+pub fn Case.has_any_of(self, fingerprints: Set<Fingerprint>) -> Bool {
+  @contents?.fingerprint is some(fingerprint) and fingerprints.has(fingerprint)
+}
+
 // A file that's described as `holder`, and has changed to the contents of erased items, which
 // include `items`.
 pub data Relic { fingerprint: Fingerprint, holder: Id, items: List<Id> }
@@ -486,33 +490,6 @@ pub fn Ledger.note_invalid_descriptions(edit self, survey: Survey) {
 pub fn Ledger.occupied_cells(self, survey: Survey) -> Set<Place> {
   Set.of(@cases.filter_map((_, case) => {
     if case.was_seen_at(case.cell(), survey) { case.cell() } else { none }
-  }))
-}
-
-// The cases that can't be purged.
-pub fn Ledger.held_cases(self) -> Set<Int> {
-  claim every number, case in @cases {
-    if case.items.any(id => @is_under_hold(id)) { result.has(number) }
-  }
-
-  @cases_that_may_be(id => @is_held(id))
-}
-
-// The cases whose file may be of such an item. A case's file may have been taken for its own item
-// by mistake, and be all that's left of another.
-pub fn Ledger.cases_that_may_be(self, is_such: fn(Id) -> Bool) -> Set<Int> {
-  quarantined = Set.of(@cases.filter_map((_, case) => case.contents?.fingerprint))
-  var last_copies = Set<Fingerprint>()
-  for id, item in @items {
-    if not item.spots.is_empty() and item.stage is not :missing(_) | :unclear(_) { continue }
-    versions = item.fingerprints.filter(version => quarantined.has(version))
-    if not versions.is_empty() and is_such(id) { last_copies.extend(versions) }
-  }
-
-  Set.of(@cases.keys().filter(number => {
-    case = @cases[number]
-    case.items.any(id => is_such(id))
-      or (case.contents?.fingerprint is some(fingerprint) and last_copies.has(fingerprint))
   }))
 }
 

@@ -1,6 +1,7 @@
 // Moves files into their watched folder's quarantine, and out again when a person says so or their
 // cases expire. A case is saved before its file moves, and is closed after, so a crash never loses
 // track of a file.
+import ./claimants
 import ./description { Id }
 import ./folders { Roots }
 import ./ledger { Case, Ledger, Spot }
@@ -20,6 +21,20 @@ pub fn unknown_files(ledger: Ledger, matches: [Match], survey: Survey) -> List<T
   } else {
     none
   })
+}
+
+// The cases that can't be purged, since their file is a held item's or may be all that's left of
+// one.
+pub fn held_cases(ledger: Ledger) -> Set<Int> {
+  claim every number, case in ledger.cases {
+    if case.items.any(id => ledger.is_under_hold(id)) { result.has(number) }
+  }
+
+  claimed = claimants.contents_claimed_by(ledger, id => ledger.is_held(id))
+  Set.of(ledger.cases.keys().filter(number => {
+    case = ledger.cases[number]
+    case.items.any(id => ledger.is_held(id)) or case.has_any_of(claimed)
+  }))
 }
 
 // After a crash, a file may be in its place although its case is still open.
@@ -62,7 +77,7 @@ pub fn begin_purges(edit ledger: Ledger, expired: Set<Int>, survey: Survey) {
   claim ledger.has_waiting_cases_of(old ledger)
   claim every number: Int { not ledger.has_marked_for_purge(number, old ledger) }
 
-  held = ledger.held_cases()
+  held = held_cases(ledger)
   for number, case in copy ledger.cases {
     if not case.was_seen_at(case.cell(), survey) { continue }
     ledger.cases[number].has_expiry_begun = expired.has(number)
@@ -164,7 +179,7 @@ pub fn work_cases(
   }
 
   chosen = Map.of(files, file => (file.place, file.owners))
-  held = ledger.held_cases()
+  held = held_cases(ledger)
   requested = ledger.requested_calls()
   is_complete = ledger.is_covered_by(survey)
   var done = List<(Case, Fate)>()

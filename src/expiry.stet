@@ -3,7 +3,7 @@
 import ./claimants
 import ./description { Id }
 import ./imports
-import ./ledger { Case, Item, Ledger }
+import ./ledger { Case, Item, Ledger, is_complete_for }
 import ./survey { Fingerprint, Survey }
 
 // The run has the option, its survey was complete and saw the case's file, and nobody has answered
@@ -16,8 +16,7 @@ pub spec fn is_overdue(
 ) -> Bool {
   period = purge_after else return false
   case = ledger.cases.get(number) else return false
-  survey.faults.is_empty()
-    and (every folder, _ in ledger.folders { survey.folders.has(folder) })
+  is_complete_for(ledger, survey)
     and survey.files.has(case.cell())
     and case.step is :wait
     and any entry in ledger.record {

@@ -6,7 +6,7 @@ import ./editions
 import ./erasing
 import ./expiry
 import ./folders { Roots }
-import ./ledger { Ledger, invalid, pause }
+import ./ledger { Ledger, invalid, is_complete_for, pause }
 import ./leftovers
 import ./planning
 import ./quarantine
@@ -80,9 +80,7 @@ pub fn run(
   }
 
   claim before requests.review(ledger, may_complete, _) {
-    not may_complete or any tracking.track(_, seen, _) returned _ {
-      seen.faults.is_empty() and every id, _ in ledger.folders { seen.folders.has(id) }
-    }
+    not may_complete or any tracking.track(_, seen, _) returned _ { is_complete_for(ledger, seen) }
   }
 
   // Nor does one that saw an invalid description, since its file may derive from any call.

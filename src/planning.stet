@@ -1,6 +1,6 @@
 // Chooses what to do with each file that belongs to an item.
 import ./description { Id }
-import ./ledger { Ledger }
+import ./ledger { Ledger, is_complete_for }
 import ./matching { Match }
 import ./rules { FileFacts }
 import ./survey { Fingerprint, Identity, Survey }
@@ -13,12 +13,9 @@ pub data Plan {
 
 // The survey saw everything, and each item that this file may be has to go.
 spec fn is_due(file: Match, ledger: Ledger, survey: Survey) -> Bool {
-  survey.faults.is_empty()
-    and (every folder, _ in ledger.folders { survey.folders.has(folder) })
-    and not file.owners.is_empty()
-    and every id in file.owners {
-      ledger.is_cleared_to_go(id) and not may_be_reprieved(id, ledger)
-    }
+  is_complete_for(ledger, survey) and not file.owners.is_empty() and every id in file.owners {
+    ledger.is_cleared_to_go(id) and not may_be_reprieved(id, ledger)
+  }
 }
 
 spec fn may_be_reprieved(id: Id, ledger: Ledger) -> Bool {
@@ -84,9 +81,7 @@ spec fn is_dealt_with(file: Match, chosen: Plan, ledger: Ledger, survey: Survey)
 }
 
 pub fn plan(ledger: Ledger, matches: [Match], survey: Survey) -> Plan {
-  claim if not result.removals.is_empty() {
-    survey.faults.is_empty() and every id, _ in ledger.folders { survey.folders.has(id) }
-  }
+  claim if not result.removals.is_empty() { is_complete_for(ledger, survey) }
 
   claim every file in result.removals {
     not file.owners.is_empty() and every id in file.owners { ledger.verdict(id) is :remove }

@@ -1,7 +1,7 @@
 // A customer's request that some calls be erased, and the receipt that says how far it has got.
 import ./accounts
 import ./description { Id }
-import ./ledger { Item, Ledger, Refusal, Request, pause }
+import ./ledger { Item, Ledger, Refusal, Request, is_complete_for, pause }
 import ./record { Entry, Event, Signature }
 import ./survey { Survey }
 
@@ -51,8 +51,7 @@ spec fn has_waited(call: Id, ledger: Ledger, now: Moment, grace: Duration) -> Bo
 }
 
 spec fn is_to_delete(call: Id, ledger: Ledger, survey: Survey, grace: Duration) -> Bool {
-  survey.faults.is_empty()
-    and (every folder, _ in ledger.folders { survey.folders.has(folder) })
+  is_complete_for(ledger, survey)
     and has_waited(call, ledger, survey.started, grace)
     and ledger.may_be_call(call)
     and ledger.stage_of(call) is none | some(:live | :missing(_))

@@ -50,6 +50,11 @@ pub spec fn Ledger.has_history_of(self, other: Ledger) -> Bool {
   }
 }
 
+// Whether a survey could read all of every enrolled folder.
+pub spec fn is_complete_for(ledger: Ledger, survey: Survey) -> Bool {
+  survey.faults.is_empty() and every folder, _ in ledger.folders { survey.folders.has(folder) }
+}
+
 pub spec fn Ledger.is_under_hold(self, id: Id) -> Bool {
   any held: Id { @holds.has(held) and @derives_from(id, held) }
 }

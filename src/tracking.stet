@@ -6,7 +6,9 @@ import ./departures
 import ./description { Id }
 import ./editions
 import ./imports
-import ./ledger { Item, Ledger, Spot, derives_from_itself, is_learned, is_plain_recording }
+import ./ledger {
+  Item, Ledger, Spot, derives_from_itself, is_complete_for, is_learned, is_plain_recording,
+}
 import ./matching { Match, has_file }
 import ./relics
 import ./renames
@@ -207,10 +209,6 @@ spec fn is_set_off(before: Stage, after: Stage) -> Bool {
 
 spec fn is_behind_link(item: Item, survey: Survey) -> Bool {
   any spot in item.spots { not spot.is_spare and spot.place.is_within(survey.links) }
-}
-
-spec fn is_complete_for(ledger: Ledger, survey: Survey) -> Bool {
-  survey.faults.is_empty() and every folder, _ in ledger.folders { survey.folders.has(folder) }
 }
 
 // Whether a folder is away or unheard, or any is replaced, or that has been so since the last

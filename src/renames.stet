@@ -58,11 +58,3 @@ pub fn note_renames(edit ledger: Ledger, matches: [Match], survey: Survey) {
 
   ledger.former_owners.retain((_, owners) => not owners.is_empty())
 }
-
-// Whether a file that's described as this item is really another call's, and so is no version of
-// it. An item's first contents are taken at its description's word.
-pub fn is_foreign(file: Match, id: Id, ledger: Ledger) -> Bool {
-  not ledger.items[id].fingerprints.is_empty()
-    and ledger.former_owners_of(file.contents)
-      .any(former => not ledger.ancestry(id).has_all(Set.of(ledger.calls_of(former))))
-}

@@ -14,7 +14,9 @@ import ./relics
 import ./renames
 import ./rules { Evidence, Stage }
 import ./subfolders
-import ./survey { Fingerprint, Identity, Survey }
+import ./survey { Survey }
+import ./versions
+import ./whereabouts { Files }
 
 // Returns the survey's files that belong to an item.
 pub fn track(edit ledger: Ledger, survey: Survey, grace: Duration) -> List<Match> {
@@ -116,7 +118,7 @@ pub fn track(edit ledger: Ledger, survey: Survey, grace: Duration) -> List<Match
   claimants.note_claimants(edit ledger, survey)
   imported = imports.recognize(edit ledger, matches)
   returned = relics.note_relics(edit ledger, matches, survey)
-  learn_versions(edit ledger, matches)
+  versions.learn_versions(edit ledger, matches)
   spec learned = ledger
   ledger.reprieve()
   spec reprieved = ledger
@@ -327,93 +329,12 @@ fn mark_late(edit ledger: Ledger) {
   }
 }
 
-// The matched files, with their positions by each thing that they're looked up by.
-type Files {
-  all: [Match],
-  by_owner: Map<Id, List<Size>> = Map(),
-  by_fingerprint: Map<Fingerprint, List<Size>> = Map(),
-  identities: Set<Identity> = Set(),
-}
-
-spec fn Files.has(self, id: Id) -> Bool {
-  @by_owner.get(id) is some(positions) and not positions.is_empty()
-}
-
-fn Files.of(all: [Match]) -> Files {
-  claim result.all == all
-  claim every id: Id { result.has(id) == has_file(all, id) }
-
-  var files = Files { all }
-  for at, file in all {
-    invariant every id: Id { files.has(id) == has_file(all[..at], id) }
-
-    for done, id in file.owners {
-      invariant every each: Id {
-        files.has(each) == (has_file(all[..at], each) or file.owners[..done].has(each))
-      }
-
-      files.by_owner.get_or_insert(id, []).push(at)
-    }
-
-    if file.contents.identity is some(identity) { _ = files.identities.add(identity) }
-    if file.contents.fingerprint is some(fingerprint) {
-      files.by_fingerprint.get_or_insert(fingerprint, []).push(at)
-    }
-  }
-
-  files
-}
-
-// Returns where an item is now. An undescribed copy is the item itself only if it appears as the
-// item's own file goes. Otherwise a working copy would make every deletion look like a move.
-fn Files.spots_of(self, id: Id, before: [Spot]) -> List<Spot> {
-  claim result.is_empty() == not @has(id)
-
-  positions = @by_owner.get(id) else return []
-  best = positions.map(at => rank(@all[at], before)).max()
-  positions.map(at => {
-    file = @all[at]
-    own = rank(file, before)
-    Spot { place: file.place, contents: file.contents, is_spare: own != best or own == 0 }
-  })
-}
-
-// How good a file's claim to be the item itself is. A known spare has none.
-fn rank(file: Match, before: [Spot]) -> Int {
-  if file.basis is :described { return 3 }
-  if before.any(spot => not spot.is_spare and is_at(file, spot)) { return 2 }
-  if before.any(spot => is_at(file, spot)) { 0 } else { 1 }
-}
-
-fn is_at(file: Match, spot: Spot) -> Bool {
-  file.place == spot.place
-    or (file.contents.identity is not none and file.contents.identity == spot.contents.identity)
-}
-
 // A restore may fill a lost file's place, so only its inode vouches for that one.
 fn was_known(spot: Spot, before: [Spot]) -> Bool {
   before.any(
     known => (known.is_spare and known.place == spot.place)
       or (known.contents.identity is not none and known.contents.identity == spot.contents.identity)
   )
-}
-
-// Whether a recording that wasn't found may have been moved onto a name that's described as
-// something else. A working copy that's described as one has its contents too, and doesn't count.
-fn Files.has_lookalike(self, ledger: Ledger, id: Id, spot: Spot) -> Bool {
-  if spot.contents.identity is some(identity) and @identities.has(identity) { return true }
-  fingerprint = spot.contents.fingerprint else return false
-  positions = @by_fingerprint.get(fingerprint) else return false
-  positions.any(at => @all[at].owners.any(owner => not ledger.ancestry(owner).has(id)))
-}
-
-// Whether a file that wasn't found is still there, taken for another item. One that has stayed
-// where it was, with a new description, was overwritten.
-fn Files.has_displaced(self, spot: Spot, survey: Survey) -> Bool {
-  identity = spot.contents.identity else return false
-  @identities.has(identity)
-    and not (survey.sidecars.has(spot.place)
-      and survey.files.get(spot.place)?.contents.identity == identity)
 }
 
 // Whether a file that can't be found may have gone in some other way than by deletion.
@@ -608,20 +529,5 @@ fn advance(edit ledger: Ledger, id: Id, stage: Stage, now: Moment) {
     :unclear(_) => ledger.note(now, :referred, id)
     :due => ledger.note(now, :deleted, id)
     :live | :approved | :erased => {}
-  }
-}
-
-// The start of a file, such as a bare header, is no version of it: other files begin the same way.
-fn learn_versions(edit ledger: Ledger, matches: [Match]) {
-  claim ledger.has_history_of(old ledger)
-  claim every id: Id { ledger.stage_of(id) == (old ledger).stage_of(id) }
-
-  for file in matches {
-    if file.basis is not :described or file.contents.is_being_written { continue }
-    fingerprint = file.contents.fingerprint else continue
-    for id in file.owners {
-      if ledger.relics.has(file.place) or renames.is_foreign(file, id, ledger) { continue }
-      ledger.items[id].fingerprints.push_unique(fingerprint)
-    }
   }
 }

@@ -8,7 +8,7 @@ import ./scenes {
   with_center,
 }
 import ./description { Description }
-import ./survey { Contents, Edition, Inode, Place, Sidecar, Sighting }
+import ./survey { Contents, Edition, Identity, Inode, Place, Sidecar, Sighting }
 
 with scenarios
 

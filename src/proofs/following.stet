@@ -1,4 +1,4 @@
-part of tracking
+part of following
 
 // What following an item can do to it.
 spec fn is_fair_step(was: Item, item: Item, survey: Survey, grace: Duration) -> Bool {
@@ -15,7 +15,8 @@ spec fn is_fair_step(was: Item, item: Item, survey: Survey, grace: Duration) -> 
         }))
 }
 
-// What following a recording does with the evidence. `is_lost_rightly` says the same of a survey.
+// What following a recording does with the evidence. `tracking.is_lost_rightly` says the same of a
+// survey.
 spec fn heeds_evidence(
   item: Item,
   after: Item,

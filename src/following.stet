@@ -1,0 +1,233 @@
+// Follows each item from where it was last seen to where a survey found it, and takes a recording
+// to its next stage on that evidence.
+part proofs/following
+
+import ./description { Id }
+import ./ledger { Item, Ledger, Spot, is_complete_for }
+import ./rules { Evidence, Stage }
+import ./survey { Survey }
+import ./whereabouts { Files }
+
+// Whether a recording at this stage has been missing for the whole grace period.
+pub spec fn has_waited(stage: Stage?, survey: Survey, grace: Duration) -> Bool {
+  stage is some(:missing(since)) and survey.started - since >= grace
+}
+
+// Whether a grace period has begun or ended.
+pub spec fn is_set_off(before: Stage, after: Stage) -> Bool {
+  after != before and after is :missing(_) | :due
+}
+
+pub spec fn is_behind_link(item: Item, survey: Survey) -> Bool {
+  any spot in item.spots { not spot.is_spare and spot.place.is_within(survey.links) }
+}
+
+// While a recording can't be found, a referral of it stands, and so does where it was last seen.
+pub spec fn is_remembered(item: Item, after: Item) -> Bool {
+  (item.stage is not :unclear(:moved_away | :copy_remains) or after.stage == item.stage)
+    and (after.stage is :due | :approved | :erased
+      or every spot in item.spots { spot.is_spare or after.spots.has(spot) })
+}
+
+pub fn follow_all(
+  edit ledger: Ledger,
+  files: Files,
+  survey: Survey,
+  replaced: Map<Text, Int>,
+  grace: Duration,
+) {
+  spec was = old ledger
+
+  claim ledger.has_items_of(was)
+  claim every id: Id {
+    if was.items.get(id) is some(before) and ledger.items.get(id) is some(item) {
+      is_fair_step(before, item, survey, grace)
+    }
+  }
+
+  claim every id: Id {
+    if was.items.get(id) is some(before) and ledger.items.get(id) is some(item) {
+      heeds_evidence(
+        before,
+        item,
+        files.has(id),
+        is_complete_for(was, survey),
+        was.outages,
+        replaced,
+        survey,
+      )
+    }
+  }
+
+  claim every id, before in was.items {
+    if was.departed.has(id) { not is_set_off(before.stage, ledger.items[id].stage) }
+  }
+
+  claim is_complete_for(was, survey) or identical(ledger.outages, was.outages)
+
+  is_complete = ledger.is_covered_by(survey)
+  prove is_complete == is_complete_for(was, survey)
+  ids = ledger.items.keys()
+  for at, id in ids {
+    invariant every each: Id {
+      if not ids[..at].has(each) { identical(ledger.items.get(each), was.items.get(each)) }
+    }
+
+    invariant every each in ids[..at] {
+      if was.items.get(each) is some(before) and ledger.items.get(each) is some(item) {
+        heeds_evidence(before, item, files.has(each), is_complete, was.outages, replaced, survey)
+      }
+    }
+
+    follow(edit ledger, id, files, survey, replaced, is_complete, grace)
+  }
+
+  if is_complete { ledger.outages = Set() }
+}
+
+fn follow(
+  edit ledger: Ledger,
+  id: Id,
+  files: Files,
+  survey: Survey,
+  replaced: Map<Text, Int>,
+  is_complete: Bool,
+  grace: Duration,
+) {
+  spec was = old ledger
+
+  claim ledger.has_items_of(was)
+  claim every other: Id {
+    other == id or identical(ledger.items.get(other), was.items.get(other))
+  }
+
+  claim was.items.get(id) is some(before)
+    and ledger.items.get(id) is some(after)
+    and is_fair_step(before, after, survey, grace)
+
+  claim if is_complete == is_complete_for(was, survey) {
+    was.items.get(id) is some(before)
+      and ledger.items.get(id) is some(after)
+      and heeds_evidence(before, after, files.has(id), is_complete, was.outages, replaced, survey)
+  }
+
+  claim if was.departed.has(id) { not is_set_off(was.items[id].stage, ledger.items[id].stage) }
+
+  item = ledger.items[id]
+  own_before = item.spots.filter(spot => not spot.is_spare)
+  found = files.spots_of(id, item.spots)
+  is_found = found.any(spot => not spot.is_spare)
+  has_contents = found.any(spot => spot.contents.fingerprint is not none)
+  is_in_new_place =
+    found.any(spot => not spot.is_spare and not own_before.any(other => other.place == spot.place))
+  if item.is_recording() and is_in_new_place { ledger.stamp += 1 }
+
+  // A recording that has been described, but never seen, can't have been deleted.
+  is_followed = item.is_recording() and not item.is_condemned() and not own_before.is_empty()
+
+  if is_followed {
+    is_elsewhere = is_complete and ledger.departed.has(id)
+    seen = Evidence {
+      is_found,
+      is_new_file: not found.any(spot => not spot.is_spare and was_known(spot, item.spots)),
+      has_contents,
+      is_emptied: item.has_had_contents()
+        and not has_contents
+        and not found.any(spot => spot.contents.is_being_written),
+      was_moved: not is_found
+        and (is_elsewhere or own_before.any(spot => {
+          if item.stage is not :missing(_) { return may_have_moved(spot, ledger, survey) }
+
+          // An archiver's link may come late. A later rename can't have taken what had gone.
+          spot.place.is_within(survey.links) or may_have_been_cleared(item, spot, replaced)
+        })),
+      has_lookalike: not is_found
+        and (not found.is_empty() or own_before.any(spot => files.has_lookalike(ledger, id, spot))),
+      is_held: ledger.is_held(id),
+      is_complete,
+      started: survey.started,
+      ended: survey.ended,
+    }
+
+    stage = rules.next_stage(item.stage, seen, grace)
+    if is_found and not own_before.any(spot => found.any(other => other.place == spot.place)) {
+      ledger.note(survey.ended, :moved, id)
+    }
+
+    advance(edit ledger, id, stage, survey.ended)
+  } else if is_complete
+      and not is_found
+      and own_before.any(spot => spot.place.is_within(survey.departures)) {
+    ledger.note(survey.ended, :moved_out, id)
+  }
+
+  if has_contents { ledger.items[id].had_contents = true }
+  if has_reappeared(item, found) and not found.all(spot => ledger.relics.has(spot.place)) {
+    ledger.note(survey.ended, :reappeared, id)
+  }
+
+  // Remember what may only be out of sight, and what a lost recording was like.
+  is_sought = is_followed and not is_found and not ledger.items[id].is_condemned()
+  ledger.items[id].spots = found + item.spots.filter(spot => {
+    is_displaced = not is_found and files.has_displaced(spot, survey) and ledger.is_precious(id)
+    (not is_complete or ((is_sought or is_displaced) and not spot.is_spare))
+      and not found.any(other => other.place == spot.place)
+  })
+}
+
+// Whether a file that can't be found may have gone in some other way than by deletion.
+fn may_have_moved(spot: Spot, ledger: Ledger, survey: Survey) -> Bool {
+  claim if spot.place.is_within(survey.departures) { result }
+  claim if is_complete_for(ledger, survey) and ledger.outages.has(spot.place.folder) { result }
+
+  if spot.place.is_within(survey.departures) { return true }
+
+  // A file that was never seen whole can't be recognized elsewhere, and a folder that was away may
+  // have come back as an old or partial copy of itself.
+  is_unfinished = spot.contents.is_being_written or spot.contents.fingerprint is none
+  ledger.is_covered_by(survey) and (is_unfinished or ledger.outages.has(spot.place.folder))
+}
+
+// A pass may see a recording go as its folder is cleared for a restore. So a grace period outlasts
+// a restore only if it had begun when the copy was made.
+fn may_have_been_cleared(item: Item, spot: Spot, replaced: Map<Text, Int>) -> Bool {
+  replaced.get(spot.place.folder) is some(copied_at) and copied_at < item.missing_at
+}
+
+// A restore may fill a lost file's place, so only its inode vouches for that one.
+fn was_known(spot: Spot, before: [Spot]) -> Bool {
+  before.any(
+    known => (known.is_spare and known.place == spot.place)
+      or (known.contents.identity is not none and known.contents.identity == spot.contents.identity)
+  )
+}
+
+fn has_reappeared(item: Item, found: [Spot]) -> Bool {
+  if item.stage is :erased { return item.spots.is_empty() and not found.is_empty() }
+  found.any(spot => {
+    item.has_returned_to(spot.place) and not item.spots.any(known => known.place == spot.place)
+  })
+}
+
+fn advance(edit ledger: Ledger, id: Id, stage: Stage, now: Moment) {
+  claim every other: Id {
+    other == id or identical(ledger.items.get(other), (old ledger).items.get(other))
+  }
+
+  claim (old ledger).items.get(id) is some(before)
+    and ledger.items.get(id) is some(item)
+    and identical(item, Item { ..before, stage, missing_at: item.missing_at })
+
+  if ledger.items[id].stage == stage { return }
+  ledger.items[id].stage = stage
+  ledger.stamp += 1
+  match stage {
+    :missing(_) => {
+      ledger.items[id].missing_at = ledger.stamp
+      ledger.note(now, :missing, id)
+    }
+    :unclear(_) => ledger.note(now, :referred, id)
+    :due => ledger.note(now, :deleted, id)
+    :live | :approved | :erased => {}
+  }
+}

@@ -4,9 +4,10 @@ part proofs/following
 
 import ./description { Id }
 import ./ledger { Item, Ledger, Spot, is_complete_for }
+import ./matching { Match, has_file }
 import ./rules { Evidence, Stage }
 import ./survey { Survey }
-import ./whereabouts { Files }
+import ./whereabouts { Files, Whereabouts }
 
 // Whether a recording at this stage has been missing for the whole grace period.
 pub spec fn has_waited(stage: Stage?, survey: Survey, grace: Duration) -> Bool {
@@ -29,9 +30,17 @@ pub spec fn is_remembered(item: Item, after: Item) -> Bool {
       or every spot in item.spots { spot.is_spare or after.spots.has(spot) })
 }
 
+// What a survey has shown, in the forms that following an item needs.
+data Findings {
+  survey: read Survey,
+  files: Files,
+  replaced: Map<Text, Int>,  // the folders that are now copies, each with its copy's stamp
+  is_complete: Bool,
+}
+
 pub fn follow_all(
   edit ledger: Ledger,
-  files: Files,
+  matches: [Match],
   survey: Survey,
   replaced: Map<Text, Int>,
   grace: Duration,
@@ -50,7 +59,7 @@ pub fn follow_all(
       heeds_evidence(
         before,
         item,
-        files.has(id),
+        has_file(matches, id),
         is_complete_for(was, survey),
         was.outages,
         replaced,
@@ -67,6 +76,7 @@ pub fn follow_all(
 
   is_complete = ledger.is_covered_by(survey)
   prove is_complete == is_complete_for(was, survey)
+  findings = Findings { survey, files: Files.of(matches), replaced, is_complete }
   ids = ledger.items.keys()
   for at, id in ids {
     invariant every each: Id {
@@ -75,25 +85,18 @@ pub fn follow_all(
 
     invariant every each in ids[..at] {
       if was.items.get(each) is some(before) and ledger.items.get(each) is some(item) {
-        heeds_evidence(before, item, files.has(each), is_complete, was.outages, replaced, survey)
+        is_matched = findings.files.has(each)
+        heeds_evidence(before, item, is_matched, is_complete, was.outages, replaced, survey)
       }
     }
 
-    follow(edit ledger, id, files, survey, replaced, is_complete, grace)
+    follow(edit ledger, id, findings, grace)
   }
 
   if is_complete { ledger.outages = Set() }
 }
 
-fn follow(
-  edit ledger: Ledger,
-  id: Id,
-  files: Files,
-  survey: Survey,
-  replaced: Map<Text, Int>,
-  is_complete: Bool,
-  grace: Duration,
-) {
+fn follow(edit ledger: Ledger, id: Id, findings: Findings, grace: Duration) {
   spec was = old ledger
 
   claim ledger.has_items_of(was)
@@ -103,76 +106,82 @@ fn follow(
 
   claim was.items.get(id) is some(before)
     and ledger.items.get(id) is some(after)
-    and is_fair_step(before, after, survey, grace)
+    and is_fair_step(before, after, findings.survey, grace)
 
-  claim if is_complete == is_complete_for(was, survey) {
+  claim if findings.is_complete == is_complete_for(was, findings.survey) {
     was.items.get(id) is some(before)
       and ledger.items.get(id) is some(after)
-      and heeds_evidence(before, after, files.has(id), is_complete, was.outages, replaced, survey)
+      and heeds_evidence(
+        before,
+        after,
+        findings.files.has(id),
+        findings.is_complete,
+        was.outages,
+        findings.replaced,
+        findings.survey,
+      )
   }
 
   claim if was.departed.has(id) { not is_set_off(was.items[id].stage, ledger.items[id].stage) }
 
-  item = ledger.items[id]
-  own_before = item.spots.filter(spot => not spot.is_spare)
-  found = files.spots_of(id, item.spots)
-  is_found = found.any(spot => not spot.is_spare)
-  has_contents = found.any(spot => spot.contents.fingerprint is not none)
-  is_in_new_place =
-    found.any(spot => not spot.is_spare and not own_before.any(other => other.place == spot.place))
-  if item.is_recording() and is_in_new_place { ledger.stamp += 1 }
+  seen = findings.files.whereabouts_of(id, ledger.items[id].spots)
+  if ledger.items[id].is_recording() {
+    follow_recording(edit ledger, id, seen, findings, grace)
+  } else {
+    report_move_out(edit ledger, id, seen, findings)
+  }
+
+  report_return(edit ledger, id, seen.found, findings.survey.ended)
+  unseen = spots_to_remember(ledger, id, seen, findings)
+  edit item = ledger.items[id]
+  if seen.has_contents() { item.had_contents = true }
+  item.spots = seen.found + unseen
+}
+
+fn follow_recording(
+  edit ledger: Ledger,
+  id: Id,
+  seen: Whereabouts,
+  findings: Findings,
+  grace: Duration,
+) {
+  if seen.has_new_place() { ledger.stamp += 1 }
+  if ledger.items[id].is_condemned() { return report_move_out(edit ledger, id, seen, findings) }
 
   // A recording that has been described, but never seen, can't have been deleted.
-  is_followed = item.is_recording() and not item.is_condemned() and not own_before.is_empty()
+  if seen.own_before.is_empty() { return }
+  stage = rules.next_stage(ledger.items[id].stage, evidence_of(ledger, id, seen, findings), grace)
+  if seen.has_moved() { ledger.note(findings.survey.ended, :moved, id) }
+  advance(edit ledger, id, stage, findings.survey.ended)
+}
 
-  if is_followed {
-    is_elsewhere = is_complete and ledger.departed.has(id)
-    seen = Evidence {
-      is_found,
-      is_new_file: not found.any(spot => not spot.is_spare and was_known(spot, item.spots)),
-      has_contents,
-      is_emptied: item.has_had_contents()
-        and not has_contents
-        and not found.any(spot => spot.contents.is_being_written),
-      was_moved: not is_found
-        and (is_elsewhere or own_before.any(spot => {
-          if item.stage is not :missing(_) { return may_have_moved(spot, ledger, survey) }
+fn evidence_of(ledger: Ledger, id: Id, seen: Whereabouts, findings: Findings) -> Evidence {
+  item = ledger.items[id]
+  (is_found, has_contents) = (seen.is_found(), seen.has_contents())
+  is_elsewhere = findings.is_complete and ledger.departed.has(id)
+  Evidence {
+    is_found,
+    is_new_file: not seen.found.any(spot => not spot.is_spare and was_known(spot, item.spots)),
+    has_contents,
+    is_emptied: item.has_had_contents()
+      and not has_contents
+      and not seen.found.any(spot => spot.contents.is_being_written),
+    was_moved: not is_found
+      and (is_elsewhere or seen.own_before.any(spot => {
+        if item.stage is not :missing(_) { return may_have_moved(spot, ledger, findings.survey) }
 
-          // An archiver's link may come late. A later rename can't have taken what had gone.
-          spot.place.is_within(survey.links) or may_have_been_cleared(item, spot, replaced)
-        })),
-      has_lookalike: not is_found
-        and (not found.is_empty() or own_before.any(spot => files.has_lookalike(ledger, id, spot))),
-      is_held: ledger.is_held(id),
-      is_complete,
-      started: survey.started,
-      ended: survey.ended,
-    }
-
-    stage = rules.next_stage(item.stage, seen, grace)
-    if is_found and not own_before.any(spot => found.any(other => other.place == spot.place)) {
-      ledger.note(survey.ended, :moved, id)
-    }
-
-    advance(edit ledger, id, stage, survey.ended)
-  } else if is_complete
-      and not is_found
-      and own_before.any(spot => spot.place.is_within(survey.departures)) {
-    ledger.note(survey.ended, :moved_out, id)
+        // An archiver's link may come late. A later rename can't have taken what had gone.
+        spot.place.is_within(findings.survey.links)
+          or may_have_been_cleared(item, spot, findings.replaced)
+      })),
+    has_lookalike: not is_found
+      and (not seen.found.is_empty()
+        or seen.own_before.any(spot => findings.files.has_lookalike(ledger, id, spot))),
+    is_held: ledger.is_held(id),
+    is_complete: findings.is_complete,
+    started: findings.survey.started,
+    ended: findings.survey.ended,
   }
-
-  if has_contents { ledger.items[id].had_contents = true }
-  if has_reappeared(item, found) and not found.all(spot => ledger.relics.has(spot.place)) {
-    ledger.note(survey.ended, :reappeared, id)
-  }
-
-  // Remember what may only be out of sight, and what a lost recording was like.
-  is_sought = is_followed and not is_found and not ledger.items[id].is_condemned()
-  ledger.items[id].spots = found + item.spots.filter(spot => {
-    is_displaced = not is_found and files.has_displaced(spot, survey) and ledger.is_precious(id)
-    (not is_complete or ((is_sought or is_displaced) and not spot.is_spare))
-      and not found.any(other => other.place == spot.place)
-  })
 }
 
 // Whether a file that can't be found may have gone in some other way than by deletion.
@@ -202,13 +211,6 @@ fn was_known(spot: Spot, before: [Spot]) -> Bool {
   )
 }
 
-fn has_reappeared(item: Item, found: [Spot]) -> Bool {
-  if item.stage is :erased { return item.spots.is_empty() and not found.is_empty() }
-  found.any(spot => {
-    item.has_returned_to(spot.place) and not item.spots.any(known => known.place == spot.place)
-  })
-}
-
 fn advance(edit ledger: Ledger, id: Id, stage: Stage, now: Moment) {
   claim every other: Id {
     other == id or identical(ledger.items.get(other), (old ledger).items.get(other))
@@ -230,4 +232,41 @@ fn advance(edit ledger: Ledger, id: Id, stage: Stage, now: Moment) {
     :due => ledger.note(now, :deleted, id)
     :live | :approved | :erased => {}
   }
+}
+
+// No erasure can reach a file that has left the watched folders, so the record says that it has.
+fn report_move_out(edit ledger: Ledger, id: Id, seen: Whereabouts, findings: Findings) {
+  if findings.is_complete
+      and not seen.is_found()
+      and seen.own_before.any(spot => spot.place.is_within(findings.survey.departures)) {
+    ledger.note(findings.survey.ended, :moved_out, id)
+  }
+}
+
+// A file that's known as a relic has been reported as one.
+fn report_return(edit ledger: Ledger, id: Id, found: [Spot], now: Moment) {
+  if has_reappeared(ledger.items[id], found)
+      and not found.all(spot => ledger.relics.has(spot.place)) {
+    ledger.note(now, :reappeared, id)
+  }
+}
+
+fn has_reappeared(item: Item, found: [Spot]) -> Bool {
+  if item.stage is :erased { return item.spots.is_empty() and not found.is_empty() }
+  found.any(spot => {
+    item.has_returned_to(spot.place) and not item.spots.any(known => known.place == spot.place)
+  })
+}
+
+// Returns the earlier spots that still count, though the item has no file there now. They may only
+// be out of sight, or say what a lost recording or a displaced file was like.
+fn spots_to_remember(ledger: Ledger, id: Id, seen: Whereabouts, findings: Findings) -> List<Spot> {
+  item = ledger.items[id]
+  is_sought = item.is_recording() and not item.is_condemned()
+  item.spots.filter(spot => {
+    if seen.has_file_at(spot.place) { return false }
+    if not findings.is_complete { return true }
+    if spot.is_spare or seen.is_found() { return false }
+    is_sought or (findings.files.has_displaced(spot, findings.survey) and ledger.is_precious(id))
+  })
 }

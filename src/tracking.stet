@@ -15,7 +15,6 @@ import ./rules { Stage }
 import ./subfolders
 import ./survey { Survey }
 import ./versions
-import ./whereabouts { Files }
 
 // Returns the survey's files that belong to an item.
 pub fn track(edit ledger: Ledger, survey: Survey, grace: Duration) -> List<Match> {
@@ -111,7 +110,6 @@ pub fn track(edit ledger: Ledger, survey: Survey, grace: Duration) -> List<Match
   learn_descriptions(edit ledger, survey)
   subfolders.note_subfolders(edit ledger, survey)
   matches = matching.match_files(ledger, survey)
-  files = Files.of(matches)
   departures.note_departures(edit ledger, matches, survey)
   renames.note_renames(edit ledger, matches, survey)
   claimants.note_claimants(edit ledger, survey)
@@ -123,7 +121,7 @@ pub fn track(edit ledger: Ledger, survey: Survey, grace: Duration) -> List<Match
   spec reprieved = ledger
   mark_late(edit ledger)
   spec marked = ledger
-  following.follow_all(edit ledger, files, survey, replaced, grace)
+  following.follow_all(edit ledger, matches, survey, replaced, grace)
   relics.report(edit ledger, returned.union(imported), survey.ended)
   spec followed = ledger
   ledger.condemn_orphans(survey.ended)

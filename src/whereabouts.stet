@@ -2,7 +2,30 @@
 import ./description { Id }
 import ./ledger { Ledger, Spot }
 import ./matching { Match, has_file }
-import ./survey { Fingerprint, Identity, Survey }
+import ./survey { Fingerprint, Identity, Place, Survey }
+
+// Where one item's own files were before a survey, and where any file of it is now.
+pub data Whereabouts { own_before: List<Spot>, found: List<Spot> }
+
+pub fn Whereabouts.is_found(self) -> Bool { @found.any(spot => not spot.is_spare) }
+
+pub fn Whereabouts.has_contents(self) -> Bool {
+  @found.any(spot => spot.contents.fingerprint is not none)
+}
+
+pub fn Whereabouts.has_file_at(self, place: Place) -> Bool {
+  @found.any(spot => spot.place == place)
+}
+
+// Whether it has an own file in a place where it had none.
+pub fn Whereabouts.has_new_place(self) -> Bool {
+  @found.any(spot => not spot.is_spare and not @own_before.any(other => other.place == spot.place))
+}
+
+// Whether it's found, but in none of the places where it was.
+pub fn Whereabouts.has_moved(self) -> Bool {
+  @is_found() and not @own_before.any(spot => @has_file_at(spot.place))
+}
 
 // The matched files, with their positions by each thing that they're looked up by.
 pub type Files {
@@ -41,9 +64,13 @@ pub fn Files.of(all: [Match]) -> Files {
   files
 }
 
+pub fn Files.whereabouts_of(self, id: Id, before: [Spot]) -> Whereabouts {
+  Whereabouts { own_before: before.filter(spot => not spot.is_spare), found: @spots_of(id, before) }
+}
+
 // Returns where an item is now. An undescribed copy is the item itself only if it appears as the
 // item's own file goes. Otherwise a working copy would make every deletion look like a move.
-pub fn Files.spots_of(self, id: Id, before: [Spot]) -> List<Spot> {
+fn Files.spots_of(self, id: Id, before: [Spot]) -> List<Spot> {
   claim result.is_empty() == not @has(id)
 
   positions = @by_owner.get(id) else return []

@@ -18,8 +18,7 @@ pub fn contents_claimed_by(ledger: Ledger, is_such: fn(Id) -> Bool) -> Set<Finge
 }
 
 // Notes the items that are described at a case's name, or whose own file it was. They're
-// remembered, since that sign may be gone by the time that the case is overdue. The ledger's former
-// owners have to be up to date with this survey.
+// remembered, since that sign may be gone by the time that the case is overdue.
 pub fn note_claimants(edit ledger: Ledger, survey: Survey) {
   var owners = Map<(Int, Int?), List<Id>>()
   for _, case in ledger.cases {

@@ -5,7 +5,6 @@ import ./ledger { Ledger }
 import ./matching { Match }
 import ./survey { Contents, Survey }
 
-// The ledger's spots have to be those from before this survey.
 pub fn note_departures(edit ledger: Ledger, matches: [Match], survey: Survey) {
   // A move doesn't say where it led, so a file counts as having left unless it's then found.
   for (id, file) in moved_files(ledger, matches, survey) {

@@ -9,8 +9,7 @@ import ./survey { Fingerprint, Place, Survey }
 // a line of trouble names only the first few.
 const max_named = 10
 
-// Returns the erased items whose contents have just come back. It has to run before this survey's
-// contents become versions.
+// Returns the erased items whose contents have just come back.
 pub fn note_relics(edit ledger: Ledger, matches: [Match], survey: Survey) -> Set<Id> {
   changed = Map.of_pairs(matches.filter_map(file => (file.place, try as_new_version(file, ledger))))
   erased = erased_owners(ledger, changed.map((_, relic) => relic.fingerprint))

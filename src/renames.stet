@@ -4,7 +4,6 @@ import ./ledger { Ledger }
 import ./matching { Match }
 import ./survey { Mark, Survey }
 
-// The ledger's spots have to be those from before this survey.
 pub fn note_renames(edit ledger: Ledger, matches: [Match], survey: Survey) {
   var superseded = Map<Mark, Id>()
   lookalikes = Map.of_pairs(matches.filter_map(file => {

@@ -1,4 +1,5 @@
-// Brings the ledger up to date with a survey.
+// Brings the ledger up to date with a survey. Other modules do most of the steps, and this one
+// gives their order and the reasons for it.
 import ./claimants
 import ./departures
 import ./description { Id }
@@ -106,24 +107,31 @@ pub fn track(edit ledger: Ledger, survey: Survey, grace: Duration) -> List<Match
     }
   }
 
+  // Matching needs the items that this survey describes.
   replaced = note_folders(edit ledger, survey)
   learn_descriptions(edit ledger, survey)
   subfolders.note_subfolders(edit ledger, survey)
   matches = matching.match_files(ledger, survey)
-  departures.note_departures(edit ledger, matches, survey)
-  renames.note_renames(edit ledger, matches, survey)
-  claimants.note_claimants(edit ledger, survey)
-  imported = imports.recognize(edit ledger, matches)
-  returned = relics.note_relics(edit ledger, matches, survey)
-  versions.learn_versions(edit ledger, matches)
+
+  // Both compare the matches with where the items were last seen, which following them replaces.
+  // Moves come first, since a file that was renamed onto an item's name may be no version of it.
+  note_moves(edit ledger, matches, survey)
+  returned = judge_contents(edit ledger, matches, survey)
   spec learned = ledger
+
+  // These go by the calls that count as deleted so far, before this survey ends any grace period.
+  // Otherwise a deletion's own dependents would be taken for late, and quarantined.
   ledger.reprieve()
   spec reprieved = ledger
   mark_late(edit ledger)
   spec marked = ledger
+
+  // Following reports most returns, so the rest come after it, and no item is reported twice.
   following.follow_all(edit ledger, matches, survey, replaced, grace)
-  relics.report(edit ledger, returned.union(imported), survey.ended)
+  relics.report(edit ledger, returned, survey.ended)
   spec followed = ledger
+
+  // Any orphan that's left is of a deletion that has only just become final.
   ledger.condemn_orphans(survey.ended)
 
   proof {
@@ -281,6 +289,23 @@ fn learn_descriptions(edit ledger: Ledger, survey: Survey) {
   for _, sidecar in survey.sidecars {
     if sidecar.description is some(description) { ledger.learn(description) }
   }
+}
+
+// Noting renames changes each file's former owners. A departure counts for the owners from before
+// that, and a case's claimants are those from after it.
+fn note_moves(edit ledger: Ledger, matches: [Match], survey: Survey) {
+  departures.note_departures(edit ledger, matches, survey)
+  renames.note_renames(edit ledger, matches, survey)
+  claimants.note_claimants(edit ledger, survey)
+}
+
+// Returns the items whose contents have come back, as an import or in a living item's file. Both
+// are known by contents that aren't yet versions of their items, so versions are learned last.
+fn judge_contents(edit ledger: Ledger, matches: [Match], survey: Survey) -> Set<Id> {
+  imported = imports.recognize(edit ledger, matches)
+  returned = relics.note_relics(edit ledger, matches, survey)
+  versions.learn_versions(edit ledger, matches)
+  returned.union(imported)
 }
 
 // What derives from a recording that was deleted before this survey has come too late.

@@ -30,7 +30,7 @@ pub fn note_departures(edit ledger: Ledger, matches: [Match], survey: Survey) {
 
 // Returns each recording's files that have been renamed, or have a link in their place.
 fn moved_files(ledger: Ledger, matches: [Match], survey: Survey) -> List<(Id, Contents)> {
-  if survey.departures.is_empty() { return [] }
+  if survey.renames.is_empty() and survey.links.is_empty() { return [] }
   var moved = List<(Id, Contents)>(), linked = Map<Id, List<Contents>>()
   for id, item in ledger.items {
     for spot in item.spots {

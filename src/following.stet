@@ -19,6 +19,10 @@ pub spec fn is_set_off(before: Stage, after: Stage) -> Bool {
   after != before and after is :missing(_) | :due
 }
 
+pub spec fn was_seen_to_move(spot: Spot, survey: Survey) -> Bool {
+  spot.place.is_within(survey.renames) or spot.place.is_within(survey.links)
+}
+
 pub spec fn is_behind_link(item: Item, survey: Survey) -> Bool {
   any spot in item.spots { not spot.is_spare and spot.place.is_within(survey.links) }
 }
@@ -186,10 +190,10 @@ fn evidence_of(ledger: Ledger, id: Id, seen: Whereabouts, findings: Findings) ->
 
 // Whether a file that can't be found may have gone in some other way than by deletion.
 fn may_have_moved(spot: Spot, ledger: Ledger, survey: Survey) -> Bool {
-  claim if spot.place.is_within(survey.departures) { result }
+  claim if was_seen_to_move(spot, survey) { result }
   claim if is_complete_for(ledger, survey) and ledger.outages.has(spot.place.folder) { result }
 
-  if spot.place.is_within(survey.departures) { return true }
+  if survey.has_move_from(spot.place) { return true }
 
   // A file that was never seen whole can't be recognized elsewhere, and a folder that was away may
   // have come back as an old or partial copy of itself.
@@ -238,7 +242,7 @@ fn advance(edit ledger: Ledger, id: Id, stage: Stage, now: Moment) {
 fn report_move_out(edit ledger: Ledger, id: Id, seen: Whereabouts, findings: Findings) {
   if findings.is_complete
       and not seen.is_found()
-      and seen.own_before.any(spot => spot.place.is_within(findings.survey.departures)) {
+      and seen.own_before.any(spot => findings.survey.has_move_from(spot.place)) {
     ledger.note(findings.survey.ended, :moved_out, id)
   }
 }

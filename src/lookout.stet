@@ -52,12 +52,12 @@ pub type Lookout {
   news: News = News {},
   trails: Trails = Trails {},
   pub readonly has_changed: Bool = false,  // since `reset`
-  pub readonly was_deaf: Bool = false,     // since `reset`, so there may be other departures
+  pub readonly was_deaf: Bool = false,     // since `reset`, so there may be other renames
 }
 
 pub fn Lookout.new(folder: Str) -> Lookout { Lookout { folder } }
 
-pub fn Lookout.departures(self) -> List<Place> {
+pub fn Lookout.renames(self) -> List<Place> {
   @trails.names().map(path => Place { folder: @folder, path })
 }
 

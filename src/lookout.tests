@@ -1,6 +1,6 @@
 import unix { ChangeKind }
 
-fn departures_after(changes: [(ChangeKind, Int, Str)], is_folder: Bool = false) -> Text {
+fn renames_after(changes: [(ChangeKind, Int, Str)], is_folder: Bool = false) -> Text {
   var trails = Trails {}
   for (kind, move_id, path) in changes {
     trails.follow(Change { id: 0, kind, move_id, is_folder }, path)
@@ -10,7 +10,7 @@ fn departures_after(changes: [(ChangeKind, Int, Str)], is_folder: Bool = false) 
 }
 
 test "every name on a file's way out is a departure" {
-  expect departures_after([(:moved_away, 1, "a"), (:moved_here, 1, "b"), (:moved_away, 2, "b")])
+  expect renames_after([(:moved_away, 1, "a"), (:moved_here, 1, "b"), (:moved_away, 2, "b")])
     == "a b"
 }
 
@@ -20,9 +20,9 @@ test "a file that's renamed and then deleted hasn't departed, but a folder has" 
     (:moved_here, 1, "0"),
     (:removed, 0, "0"),
   ]
-  expect departures_after(changes) == "" and departures_after(changes, is_folder: true) == "a"
+  expect renames_after(changes) == "" and renames_after(changes, is_folder: true) == "a"
 }
 
 test "deleting the next file of that name doesn't undo a departure" {
-  expect departures_after([(:moved_away, 1, "a"), (:created, 0, "a"), (:removed, 0, "a")]) == "a"
+  expect renames_after([(:moved_away, 1, "a"), (:created, 0, "a"), (:removed, 0, "a")]) == "a"
 }

@@ -97,7 +97,7 @@ pub fn run(
     (survey.faults.is_empty() or not seen.faults.is_empty())
       and (every id, _ in seen.folders { survey.folders.has(id) })
       and (seen.started, seen.ended) == (survey.started, survey.ended)
-      and identical(seen.departures, survey.departures)
+      and identical(seen.renames, survey.renames)
       and identical(seen.links, survey.links)
       and identical(seen.unheard, survey.unheard)
   }

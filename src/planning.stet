@@ -187,7 +187,7 @@ fn last_copies(
 
   for file in matches {
     // A file that moved during the survey may have been seen in both places.
-    if file.place.is_within(survey.departures) { continue }
+    if survey.has_move_from(file.place) { continue }
     edit ids = holders.get(file.contents.fingerprint else continue) else continue
     ids.extend(file.owners)
   }
@@ -219,7 +219,7 @@ fn displaced_inodes(
   }
 
   for file in matches {
-    if file.place.is_within(survey.departures) { continue }
+    if survey.has_move_from(file.place) { continue }
     edit ids = holders.get(file.contents.identity else continue) else continue
     ids.extend(file.owners)
   }

@@ -16,7 +16,7 @@ pub fn note_renames(edit ledger: Ledger, matches: [Match], survey: Survey) {
 
       // A file that moved during the survey may have been seen in both places.
       seen = survey.files.get(spot.place)
-      if seen?.stat.inode != mark.inode or spot.place.is_within(survey.departures) {
+      if seen?.stat.inode != mark.inode or survey.has_move_from(spot.place) {
         if spot.is_spare { continue }
         ledger.former_owners.get_or_insert(mark, []).push_unique(id)
         if seen is some(file) and file.contents.fingerprint == mark.fingerprint {
@@ -42,7 +42,7 @@ pub fn note_renames(edit ledger: Ledger, matches: [Match], survey: Survey) {
     mark = file.contents.mark() else continue
     edit owners = ledger.former_owners.get(mark) else continue
     _ = superseded.swap_remove(mark)
-    if file.place.is_within(survey.departures) { continue }
+    if survey.has_move_from(file.place) { continue }
     if file.basis is :described and owners == file.owners { owners.clear() }
     if owners.find_last_where(id => file.owners.has(id)) is some(at) { owners.truncate(at + 1) }
   }

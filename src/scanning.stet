@@ -47,7 +47,6 @@ fn Scanner.visit(
       // A link is what an archiver leaves in place of something that it has moved. It isn't
       // followed, so it's no valid description.
       :link => {
-        _ = survey.departures.add(place)
         _ = survey.links.add(place)
         if place.described() is some(beside) {
           survey.sidecars[beside] = Sidecar { stat: stat_of(details), description: none }

@@ -43,8 +43,8 @@ test "a fingerprint depends on the contents and the key" {
 
 test "a link isn't followed" {
   file_details.make_symlink("may", "calls/june")
-  expect scanned().files.size == 3 and scanned().departures.keys() == [at("june")]
-  expect scanned().links.keys() == [at("june")]
+  expect scanned().files.size == 3 and scanned().has_move_from(at("june"))
+  expect scanned().links.keys() == [at("june")] and scanned().renames.is_empty()
 }
 
 test "what can't be read is a fault" {

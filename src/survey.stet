@@ -34,7 +34,7 @@ pub fn Place.child(self, name: Str) -> Place {
 
 // Whether this place, or a folder above it, is one of `places`.
 pub fn Place.is_within(self, places: Set<Place>) -> Bool {
-  @path != "" and (places.has(self) or @parent().is_within(places))
+  not places.is_empty() and @path != "" and (places.has(self) or @parent().is_within(places))
 }
 
 // A keyed hash of a file's contents.
@@ -91,12 +91,16 @@ pub data Survey {
   files: Map<Place, Sighting> = Map(),
   sidecars: Map<Place, Sidecar> = Map(),  // by the place that they describe, which may be empty
   subfolders: Map<Place, Identity?> = Map(),
-  departures: Set<Place> = Set(),  // files and folders that are known to have been moved
-  renames: Set<Place> = Set(),     // the departures that a lookout heard of
-  links: Set<Place> = Set(),       // the departures that have left a link in their place
-  unheard: Set<Text> = Set(),      // folders that may have had departures with no report
-  nested: Set<Place> = Set(),      // where one watched folder lies inside another
-  faults: List<Text> = [],         // what couldn't be seen, and why
+  renames: Set<Place> = Set(),  // the files and folders that a lookout heard being renamed
+  links: Set<Place> = Set(),    // each may have been left in place of something that was moved
+  unheard: Set<Text> = Set(),   // folders that may have had renames with no report
+  nested: Set<Place> = Set(),   // where one watched folder lies inside another
+  faults: List<Text> = [],      // what couldn't be seen, and why
+}
+
+// Whether what was at this place was renamed or has left a link, by itself or with its folder.
+pub fn Survey.has_move_from(self, place: Place) -> Bool {
+  place.is_within(@renames) or place.is_within(@links)
 }
 
 // Leaves out a folder that turns out not to be ours.

@@ -13,7 +13,7 @@ pub type Surveyor {
   lookouts: List<Lookout> = [],
 
   // These are from before the latest survey, and are kept until it's been acted on.
-  departures: Set<Place> = Set(),
+  renames: Set<Place> = Set(),
   unheard: Set<Text> = Set(),
 }
 
@@ -38,14 +38,13 @@ pub fn Surveyor.take_survey(edit self) -> (Roots, Survey) {
     }
   }
 
-  survey.renames = @departures
+  survey.renames = @renames
   survey.unheard = @unheard
   for lookout in @lookouts {
-    survey.renames.extend(lookout.departures())
+    survey.renames.extend(lookout.renames())
     if lookout.was_deaf { _ = survey.unheard.add(lookout.folder) }
   }
 
-  survey.departures.add_all(survey.renames)
   survey.ended = Clock.now()
   (roots, survey)
 }
@@ -53,14 +52,14 @@ pub fn Surveyor.take_survey(edit self) -> (Roots, Survey) {
 // Says that the ledger has taken in the latest survey. The moves made during that survey count for
 // the next one too, since it may have seen those files before they left.
 pub fn Surveyor.acknowledge(edit self) {
-  @departures = Set()
+  @renames = Set()
   @unheard = Set()
 }
 
 // Whether something may have been moved that the ledger hasn't been told of.
 pub fn Surveyor.has_news_of_moves(self) -> Bool {
-  not (@departures.is_empty() and @unheard.is_empty())
-    or @lookouts.any(lookout => lookout.was_deaf or not lookout.departures().is_empty())
+  not (@renames.is_empty() and @unheard.is_empty())
+    or @lookouts.any(lookout => lookout.was_deaf or not lookout.renames().is_empty())
 }
 
 // Listens for this long, and returns whether anything has changed since the latest survey began.
@@ -89,7 +88,7 @@ fn Surveyor.open_folders(edit self, edit survey: Survey) -> Roots {
   }
 
   for edit lookout in @lookouts {
-    @departures.extend(lookout.departures())
+    @renames.extend(lookout.renames())
     if lookout.was_deaf { _ = @unheard.add(lookout.folder) }
     lookout.reset()
     root = roots.by_id.get(lookout.folder) else continue

@@ -4,7 +4,7 @@ import ./claimants
 import ./departures
 import ./description { Id }
 import ./editions
-import ./following { has_waited, is_behind_link, is_remembered, is_set_off }
+import ./following { has_waited, is_behind_link, is_remembered, is_set_off, was_seen_to_move }
 import ./imports
 import ./ledger {
   Item, Ledger, derives_from_itself, is_complete_for, is_learned, is_plain_recording,
@@ -225,7 +225,7 @@ spec fn is_lost_rightly(item: Item, after: Item, was: Ledger, now: Ledger, surve
     and every spot in item.spots {
       folder = spot.place.folder
       spot.is_spare or match item.stage {
-        :live | :unclear(:came_back) => if spot.place.is_within(survey.departures) {
+        :live | :unclear(:came_back) => if was_seen_to_move(spot, survey) {
           is_referred
         } else if not is_suspect(folder, was, survey) {
           is_referred

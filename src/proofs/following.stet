@@ -34,7 +34,7 @@ spec fn heeds_evidence(
     })
     and (is_matched or item.kind is not :recording or every spot in item.spots {
       spot.is_spare or match item.stage {
-        :live | :unclear(:came_back) => if spot.place.is_within(survey.departures)
+        :live | :unclear(:came_back) => if was_seen_to_move(spot, survey)
             or (is_complete and outages.has(spot.place.folder)) {
           is_referred
         } else if is_complete {

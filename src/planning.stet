@@ -1,9 +1,9 @@
 // Chooses what to do with each file that belongs to an item.
 import ./description { Id }
-import ./ledger { Ledger, is_complete_for }
+import ./ledger { Item, Ledger, is_complete_for }
 import ./matching { Match }
 import ./rules { FileFacts }
-import ./survey { Fingerprint, Identity, Survey }
+import ./survey { Contents, Fingerprint, Identity, Survey }
 
 pub data Plan {
   removals: List<Match> = [],
@@ -115,8 +115,7 @@ pub fn plan(ledger: Ledger, matches: [Match], survey: Survey) -> Plan {
 
   is_complete = ledger.is_covered_by(survey)
   candidates = matches.filter(file => file.owners.any(id => ledger.items[id].is_condemned()))
-  protected = last_copies(ledger, matches, candidates, survey)
-  displaced = displaced_inodes(ledger, matches, candidates, survey)
+  last_files = LastFiles.among(candidates, ledger, matches, survey)
   returning = ledger.returning()
   var chosen = Plan {}
   for at, file in candidates {
@@ -135,9 +134,7 @@ pub fn plan(ledger: Ledger, matches: [Match], survey: Survey) -> Plan {
     facts = FileFacts {
       is_certain: file.basis is not :uncertain
         and not file.owners.any(id => ledger.items[id].has_returned_to(file.place)),
-      may_be_last_copy: (file.contents.fingerprint is some(fingerprint)
-          and protected.has(fingerprint))
-        or (file.contents.identity is some(identity) and displaced.has(identity))
+      may_be_last_copy: last_files.has(file.contents)
         or ledger.former_owners_of(file.contents).any(id => ledger.is_kept(id)),
       is_being_written: file.contents.is_being_written,
       may_be_reprieved: file.owners.any(
@@ -170,66 +167,62 @@ pub fn plan(ledger: Ledger, matches: [Match], survey: Survey) -> Plan {
   chosen
 }
 
-// Returns the candidates' contents that something precious once had, and has no file for now. Its
-// file may have been moved onto a name that's described as something else.
-fn last_copies(
+// The files that may be the last of something precious, moved onto a name that's described as
+// something else. One that was edited as well is known only by its inode.
+type LastFiles { fingerprints: Set<Fingerprint>, identities: Set<Identity> }
+
+fn LastFiles.among(
+  candidates: [Match],
+  ledger: Ledger,
+  matches: [Match],
+  survey: Survey,
+) -> LastFiles {
+  claim every fingerprint in result.fingerprints { is_wanted(fingerprint, ledger) }
+  claim every identity in result.identities { is_wanted_inode(identity, ledger) }
+
+  LastFiles {
+    fingerprints: missed_keys(
+      ledger,
+      matches,
+      candidates,
+      survey,
+      file => file.fingerprint,
+      item => item.fingerprints,
+    ),
+    identities: missed_keys(ledger, matches, candidates, survey, file => file.identity, _ => []),
+  }
+}
+
+fn LastFiles.has(self, file: Contents) -> Bool {
+  (file.fingerprint is some(fingerprint) and @fingerprints.has(fingerprint))
+    or (file.identity is some(identity) and @identities.has(identity))
+}
+
+// Returns the candidates' keys that something precious once had, and has no file for now.
+// `earlier_keys` gives those that an item's spots may no longer show.
+fn missed_keys<K: Key + Copy + Owned>(
   ledger: Ledger,
   matches: [Match],
   candidates: [Match],
   survey: Survey,
-) -> Set<Fingerprint> {
-  claim every fingerprint in result { is_wanted(fingerprint, ledger) }
-
-  var holders = Map<Fingerprint, Set<Id>>()
-  for fingerprint in candidates.filter_map(file => file.contents.fingerprint) {
-    holders[fingerprint] = Set()
-  }
-
+  key_of: fn(Contents) -> K?,
+  earlier_keys: fn(Item) -> List<K>,
+) -> Set<K> {
+  if candidates.is_empty() { return Set() }
+  var holders = Map<K, Set<Id>>()
+  for key in candidates.filter_map(file => key_of(file.contents)) { holders[key] = Set() }
   for file in matches {
     // A file that moved during the survey may have been seen in both places.
     if survey.has_move_from(file.place) { continue }
-    edit ids = holders.get(file.contents.fingerprint else continue) else continue
+    edit ids = holders.get(key_of(file.contents) else continue) else continue
     ids.extend(file.owners)
   }
 
-  var protected = Set<Fingerprint>()
+  var protected = Set<K>()
   for id, item in ledger.items {
-    for version in item.fingerprints + item.spots.filter_map(spot => spot.contents.fingerprint) {
-      if holders.get(version) is some(ids) and not ids.has(id) and ledger.is_precious(id) {
-        _ = protected.add(version)
-      }
-    }
-  }
-
-  protected
-}
-
-// The same for a file that was edited as well as moved, and so is known only by its inode.
-fn displaced_inodes(
-  ledger: Ledger,
-  matches: [Match],
-  candidates: [Match],
-  survey: Survey,
-) -> Set<Identity> {
-  claim every identity in result { is_wanted_inode(identity, ledger) }
-
-  var holders = Map<Identity, Set<Id>>()
-  for identity in candidates.filter_map(file => file.contents.identity) {
-    holders[identity] = Set()
-  }
-
-  for file in matches {
-    if survey.has_move_from(file.place) { continue }
-    edit ids = holders.get(file.contents.identity else continue) else continue
-    ids.extend(file.owners)
-  }
-
-  var protected = Set<Identity>()
-  for id, item in ledger.items {
-    for spot in item.spots {
-      identity = spot.contents.identity else continue
-      if holders.get(identity) is some(ids) and not ids.has(id) and ledger.is_precious(id) {
-        _ = protected.add(identity)
+    for key in earlier_keys(item) + item.spots.filter_map(spot => key_of(spot.contents)) {
+      if holders.get(key) is some(ids) and not ids.has(id) and ledger.is_precious(id) {
+        _ = protected.add(key)
       }
     }
   }

@@ -12,17 +12,17 @@ pub fn note_departures(edit ledger: Ledger, matches: [Match], survey: Survey) {
   }
 
   if ledger.departed.is_empty() { return }
-  var by_inode = Map<Int, List<Match>>()
+  var by_number = Map<Int, List<Match>>()
   for _, files in ledger.departed {
-    for mark in files.filter_map(file => file.mark()) { by_inode[mark.inode] = [] }
+    for inode in files.filter_map(file => file.inode) { by_number[inode.number] = [] }
   }
 
   for file in matches {
-    if edit by_inode.get(survey.files[file.place].stat.inode) is some(same) { same.push(file) }
+    if edit by_number.get(survey.files[file.place].stat.inode) is some(same) { same.push(file) }
   }
 
   for id, edit files in ledger.departed {
-    files.retain(file => not is_in_sight(file, id, by_inode, survey))
+    files.retain(file => not is_in_sight(file, id, by_number, survey))
   }
 
   ledger.departed.retain((_, files) => not files.is_empty())
@@ -56,11 +56,11 @@ fn moved_files(ledger: Ledger, matches: [Match], survey: Survey) -> List<(Id, Co
 
 // Whether the survey saw a recording's file under every name that it has, since a hard link is no
 // more than a copy. With no time of creation, an inode number counts only if more agrees.
-fn is_in_sight(file: Contents, id: Id, by_inode: Map<Int, List<Match>>, survey: Survey) -> Bool {
-  mark = file.mark() else return false
-  names = by_inode[mark.inode].filter(seen => {
-    seen.contents.identity == file.identity
-      and (file.identity is not none
+fn is_in_sight(file: Contents, id: Id, by_number: Map<Int, List<Match>>, survey: Survey) -> Bool {
+  inode = file.inode else return false
+  names = by_number[inode.number].filter(seen => {
+    seen.contents.identity() == file.identity()
+      and (file.identity() is not none
         or seen.contents.fingerprint == file.fingerprint
         or seen.owners.has(id))
   })

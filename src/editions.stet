@@ -49,7 +49,7 @@ fn refilled_folders(ledger: Ledger, survey: Survey) -> Set<Text> {
     for spot in item.spots {
       if with_original.has(spot.place.folder) { continue }
       seen = survey.files.get(spot.place)?.contents else continue
-      if seen.identity == spot.contents.identity {
+      if seen.identity() == spot.contents.identity() {
         _ = with_original.add(spot.place.folder)
       } else if seen.fingerprint == spot.contents.fingerprint {
         _ = with_copy.add(spot.place.folder)

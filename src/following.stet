@@ -211,7 +211,8 @@ fn may_have_been_cleared(item: Item, spot: Spot, replaced: Map<Text, Int>) -> Bo
 fn was_known(spot: Spot, before: [Spot]) -> Bool {
   before.any(
     known => (known.is_spare and known.place == spot.place)
-      or (known.contents.identity is not none and known.contents.identity == spot.contents.identity)
+      or (known.contents.identity() is not none
+        and known.contents.identity() == spot.contents.identity())
   )
 }
 

@@ -3,10 +3,11 @@ part terms, proofs/ledger
 
 import bytes { Bytes }
 import ./description { Description, Id, Kind }
+import ./older
 import ./record { Entry, Event, Signature }
 import ./rules { Stage, Standing, Verdict }
 import ./survey {
-  Contents, Edition, Fingerprint, Identity, Mark, Place, Sidecar, Survey, quarantine_folder,
+  Contents, Edition, Fingerprint, Inode, Mark, Place, Sidecar, Survey, quarantine_folder,
 }
 
 // One of an item's files, as it was last seen.
@@ -31,7 +32,10 @@ pub data Item {
   had_contents: Bool? = none,  // since a person last kept it empty
 }
 
-pub Item is Bytes { removed = ["had_files"] }
+pub Item is Bytes {
+  is_saved = true
+  removed = ["had_files"]
+}
 
 // An unseen call has no file to remove, so any that's described as it later has come too late.
 pub fn Item.erased_unseen() -> Item { Item { kind: :recording, stage: :erased, is_presumed: true } }
@@ -98,7 +102,12 @@ pub fn Case.has_any_of(self, fingerprints: Set<Fingerprint>) -> Bool {
 pub data Relic { fingerprint: Fingerprint, holder: Id, items: List<Id> }
 
 // A folder that has been described as an item, as it was last seen.
-pub data Subfolder { place: Place, identity: Identity? }
+pub data Subfolder { place: Place, identity: Inode? }
+
+pub Subfolder is Bytes {
+  version = 2
+  fn upgrade(take old: older.SubfolderV1) -> Subfolder { old.upgraded() }
+}
 
 // A person's request that some calls be erased, with all that was made from them.
 pub data Request { calls: List<Id>, made_at: Moment, deadline: Moment, progress: Progress = :open }

@@ -1,7 +1,7 @@
 // Works out which item each file is, even when it has been parted from its description.
 import ./description { Id }
 import ./ledger { Ledger }
-import ./survey { Contents, Fingerprint, Identity, Place, Survey }
+import ./survey { Contents, Fingerprint, Inode, Place, Survey }
 
 pub type Basis =
   | described   // the description beside it names the item
@@ -21,7 +21,7 @@ pub spec fn has_file(matches: [Match], id: Id) -> Bool {
 
 type Index {
   versions: Map<Fingerprint, List<Id>> = Map(),
-  identities: Map<Identity, List<Id>> = Map(),
+  identities: Map<Inode, List<Id>> = Map(),
   last_contents: Map<Fingerprint, List<Id>> = Map(),
   places: Map<Place, List<Id>> = Map(),
 }
@@ -45,7 +45,7 @@ fn Index.of(ledger: Ledger, wanted: [(Place, Contents)]) -> Index {
     invariant every _, ids in index.versions { ids.is_empty() }
 
     index.places[place] = []
-    if contents.identity is some(identity) { index.identities[identity] = [] }
+    if contents.identity() is some(identity) { index.identities[identity] = [] }
     if contents.fingerprint is some(fingerprint) {
       index.versions[fingerprint] = []
       index.last_contents[fingerprint] = []
@@ -74,7 +74,7 @@ fn Index.of(ledger: Ledger, wanted: [(Place, Contents)]) -> Index {
 
     for spot in item.spots {
       enter(edit index.places, spot.place, id)
-      if spot.contents.identity is some(identity) { enter(edit index.identities, identity, id) }
+      if spot.contents.identity() is some(identity) { enter(edit index.identities, identity, id) }
       if spot.contents.fingerprint is some(last) { enter(edit index.last_contents, last, id) }
     }
   }
@@ -109,7 +109,7 @@ fn Index.recognize(self, ledger: Ledger, place: Place, contents: Contents) -> (B
   }
 
   var same_file = List<Id>()
-  if contents.identity is some(identity) { same_file = @identities[identity] }
+  if contents.identity() is some(identity) { same_file = @identities[identity] }
   if contents.fingerprint is some(fingerprint) {
     unchanged = same_file.filter(id => ledger.items[id].fingerprints.has(fingerprint))
     if not unchanged.is_empty() { return (:same_bytes, unchanged) }

@@ -9,7 +9,7 @@ fn at(path: Str) -> Place { Place { folder: "one", path } }
 fn contents_of(bytes: u8, inode: Int) -> Contents {
   Contents {
     fingerprint: [bytes; 32],
-    identity: Identity { inode, created: 0 },
+    inode: Inode { number: inode, created: 0 },
     is_being_written: false,
   }
 }

@@ -3,7 +3,7 @@ import ./description { Id }
 import ./ledger { Item, Ledger, is_complete_for }
 import ./matching { Match }
 import ./rules { FileFacts }
-import ./survey { Contents, Fingerprint, Identity, Survey }
+import ./survey { Contents, Fingerprint, Inode, Survey }
 
 pub data Plan {
   removals: List<Match> = [],
@@ -39,7 +39,7 @@ spec fn has_returned(file: Match, ledger: Ledger) -> Bool {
 spec fn has_to_wait(file: Match, ledger: Ledger) -> Bool {
   file.contents.is_being_written
     or (file.contents.fingerprint is some(fingerprint) and is_wanted(fingerprint, ledger))
-    or (file.contents.identity is some(identity) and is_wanted_inode(identity, ledger))
+    or (file.contents.inode is some(inode) and is_wanted_inode(inode, ledger))
     or any id in ledger.former_owners_of(file.contents) { stays(id, ledger) }
 }
 
@@ -58,9 +58,9 @@ spec fn is_wanted(fingerprint: Fingerprint, ledger: Ledger) -> Bool {
   }
 }
 
-spec fn is_wanted_inode(identity: Identity, ledger: Ledger) -> Bool {
-  any id, item in ledger.items {
-    item.spots.any(spot => spot.contents.identity == identity) and stays(id, ledger)
+spec fn is_wanted_inode(inode: Inode, ledger: Ledger) -> Bool {
+  inode.created is not none and any id, item in ledger.items {
+    item.spots.any(spot => spot.contents.inode == inode) and stays(id, ledger)
   }
 }
 
@@ -169,7 +169,7 @@ pub fn plan(ledger: Ledger, matches: [Match], survey: Survey) -> Plan {
 
 // The files that may be the last of something precious, moved onto a name that's described as
 // something else. One that was edited as well is known only by its inode.
-type LastFiles { fingerprints: Set<Fingerprint>, identities: Set<Identity> }
+type LastFiles { fingerprints: Set<Fingerprint>, identities: Set<Inode> }
 
 fn LastFiles.among(
   candidates: [Match],
@@ -189,13 +189,13 @@ fn LastFiles.among(
       file => file.fingerprint,
       item => item.fingerprints,
     ),
-    identities: missed_keys(ledger, matches, candidates, survey, file => file.identity, _ => []),
+    identities: missed_keys(ledger, matches, candidates, survey, file => file.identity(), _ => []),
   }
 }
 
 fn LastFiles.has(self, file: Contents) -> Bool {
   (file.fingerprint is some(fingerprint) and @fingerprints.has(fingerprint))
-    or (file.identity is some(identity) and @identities.has(identity))
+    or (file.identity() is some(identity) and @identities.has(identity))
 }
 
 // Returns the candidates' keys that something precious once had, and has no file for now.

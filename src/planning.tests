@@ -2,7 +2,7 @@
 import io
 import system { FileTime }
 import ./description { Description }
-import ./survey { Contents, Identity, Place, Sidecar, Sighting }
+import ./survey { Contents, Inode, Place, Sidecar, Sighting }
 import ./tracking
 
 // Each name but `loose` has a description. The call a is deleted, and b and c aren't.
@@ -31,8 +31,8 @@ fn survey_of(file: File, precious: Precious) -> Survey {
   var survey = Survey { started: Moment.epoch(), ended: Moment.epoch() }
   survey.folders["one"] = "texts"
   stat = io.Stat { kind: :file, size: 1, modified: FileTime.from_seconds(0), device: 0, inode }
-  identity = Identity { inode, created: 0 }
-  contents = Contents { fingerprint: [bytes; 32], identity, is_being_written: false }
+  identity = Inode { number: inode, created: 0 }
+  contents = Contents { fingerprint: [bytes; 32], inode: identity, is_being_written: false }
   survey.files[Place { folder: "one", path: name.name }] = Sighting { stat, contents }
   for each in Name.all {
     description = description_of(each, precious) else continue

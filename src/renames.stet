@@ -16,7 +16,7 @@ pub fn note_renames(edit ledger: Ledger, matches: [Match], survey: Survey) {
 
       // A file that moved during the survey may have been seen in both places.
       seen = survey.files.get(spot.place)
-      if seen?.stat.inode != mark.inode or survey.has_move_from(spot.place) {
+      if seen?.stat.inode != mark.inode.number or survey.has_move_from(spot.place) {
         if spot.is_spare { continue }
         ledger.former_owners.get_or_insert(mark, []).push_unique(id)
         if seen is some(file) and file.contents.fingerprint == mark.fingerprint {

@@ -8,7 +8,7 @@ import unix { Metadata }
 import ./cache { Cache, Version }
 import ./description
 import ./folders { Root }
-import ./survey { Contents, Identity, Place, Sidecar, Sighting, Survey }
+import ./survey { Contents, Inode, Place, Sidecar, Sighting, Survey }
 
 pub type Scanner { key: List<u8>, pub cache: Cache }
 
@@ -71,7 +71,7 @@ fn Scanner.visit_folder(
 ) fails io.Error {
   if place.path != "" {
     stat = folder.stat() else return
-    survey.subfolders[place] = identity_of(folder.handle, stat, folder, "")
+    survey.subfolders[place] = inode_of(folder.handle, stat, folder, "").as_identity()
     if scope.tops.any(top => top.is_same_file(stat)) {
       _ = survey.nested.add(place)
       return
@@ -134,7 +134,11 @@ fn Scanner.contents_of(
   stat: io.Stat,
   version: Version,
 ) -> Contents {
-  if @cache.get(version) is some(known) { return Contents { ..known, inode: stat.inode } }
+  if @cache.get(version) is some(known) {
+    // An older dmd cached no inode unless it had a time of creation.
+    return Contents { ..known, inode: Inode { number: stat.inode, created: known.inode?.created } }
+  }
+
   read_at = Clock.now()
   contents = @read_contents(parent, name, stat)
   @cache.offer(version, contents, read_at)
@@ -150,21 +154,19 @@ fn read_description(parent: io.Folder, name: Str) -> description.Description? {
   description.parse(text)
 }
 
-fn identity_of(file: OpenFile, stat: io.Stat, parent: io.Folder, name: Str) -> Identity? {
-  folders.time_of_creation(file, parent, name)
-    .map(created => Identity { inode: stat.inode, created })
+fn inode_of(file: OpenFile, stat: io.Stat, parent: io.Folder, name: Str) -> Inode {
+  Inode { number: stat.inode, created: folders.time_of_creation(file, parent, name) }
 }
 
 fn Scanner.read_contents(self, parent: io.Folder, name: Str, stat: io.Stat) -> Contents {
   has_writer = parent.is_open_for_writing(name) == true
   file = parent.open(name)
-  identity = identity_of(file.handle, stat, parent, name)
+  inode = inode_of(file.handle, stat, parent, name)
   var hash = sha256.Hmac.new(@key)
   file.read_with(chunk => hash.add(chunk))
   Contents {
     fingerprint: if stat.size == 0 { none } else { hash.digest().to_send() },
-    identity,
+    inode,
     is_being_written: has_writer or file.stat() != stat,
-    inode: stat.inode,
   }
 }

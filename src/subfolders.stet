@@ -2,7 +2,7 @@
 // says what's in them, so their items can't be closed until a person has dealt with them.
 import ./description { Id }
 import ./ledger { Ledger, Subfolder }
-import ./survey { Identity, Place, Survey }
+import ./survey { Inode, Place, Survey }
 
 spec fn is_noted(place: Place, folders: Map<Id, List<Subfolder>>, survey: Survey) -> Bool {
   if survey.sidecars.get(place)?.description is some(found) { folders.has(found.id) }
@@ -12,7 +12,7 @@ spec fn is_noted(place: Place, folders: Map<Id, List<Subfolder>>, survey: Survey
 pub fn note_subfolders(edit ledger: Ledger, survey: Survey) {
   claim every place, _ in survey.subfolders { is_noted(place, ledger.subfolders, survey) }
 
-  var folders = Map<Id, List<Subfolder>>(), places = Map<Identity, Place>()
+  var folders = Map<Id, List<Subfolder>>(), places = Map<Inode, Place>()
   for place, identity in survey.subfolders {
     invariant every done, _ in survey.subfolders {
       _rest.has(done) or is_noted(done, folders, survey)

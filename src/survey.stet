@@ -1,6 +1,8 @@
 // What one look through the watched folders found.
+import bytes { Bytes }
 import io
 import ./description { Description }
+import ./older
 
 pub data Place { folder: Text, path: Text }  // a folder's id, and a path below it
 
@@ -40,24 +42,41 @@ pub fn Place.is_within(self, places: Set<Place>) -> Bool {
 // A keyed hash of a file's contents.
 pub type Fingerprint = [u8; 32]
 
-// What a file keeps when it's renamed or edited. An inode number alone is soon used again.
-pub data Identity { inode: Int, created: Int }
+// Which file or folder something is. It keeps this when it's renamed or edited.
+pub data Inode {
+  number: Int,
+  created: Int?,  // none if the disk keeps no times of creation
+}
+
+// A number alone is soon used again, so an inode serves as an identity only with a time of
+// creation.
+pub fn Inode.as_identity(self) -> Inode? {
+  if @created is none { none } else { self }
+}
 
 pub data Contents {
   fingerprint: Fingerprint?,  // none for an empty file, which could be anything
-  identity: Identity?,        // none if the disk keeps no times of creation
+  inode: Inode?,              // none if an older dmd saw it, on a disk with no times of creation
   is_being_written: Bool,
-  inode: Int? = none,  // none if an older dmd saw it
 }
+
+pub Contents is Bytes {
+  version = 2
+  fn upgrade(take old: older.ContentsV1) -> Contents { old.upgraded() }
+}
+
+pub fn Contents.identity(self) -> Inode? { @inode?.as_identity() }
 
 // Tells one file, while it's unchanged, from its copies. The contents make up for a disk that keeps
 // no times of creation.
-pub data Mark { inode: Int, created: Int?, fingerprint: Fingerprint? }
+pub data Mark { inode: Inode, fingerprint: Fingerprint? }
 
-pub fn Contents.mark(self) -> Mark? {
-  inode = try (@identity?.inode else @inode)
-  Mark { inode, created: @identity?.created, fingerprint: @fingerprint }
+pub Mark is Bytes {
+  version = 2
+  fn upgrade(take old: older.MarkV1) -> Mark { old.upgraded() }
 }
+
+pub fn Contents.mark(self) -> Mark? { Mark { inode: try @inode, fingerprint: @fingerprint } }
 
 pub data Sighting {
   stat: io.Stat,
@@ -76,8 +95,6 @@ pub data Edition {
   stamp: Int,  // the number in its stamp file, which a restore turns back
 }
 
-pub data Inode { number: Int, created: Int? }
-
 // A run that was killed may have written a stamp that it didn't live to record.
 pub fn Edition.continues(self, earlier: Edition) -> Bool {
   @top == earlier.top and @marker == earlier.marker and @stamp >= earlier.stamp
@@ -90,12 +107,12 @@ pub data Survey {
   editions: Map<Text, Edition> = Map(),  // of each of those, as the survey began
   files: Map<Place, Sighting> = Map(),
   sidecars: Map<Place, Sidecar> = Map(),  // by the place that they describe, which may be empty
-  subfolders: Map<Place, Identity?> = Map(),
+  subfolders: Map<Place, Inode?> = Map(),  // each with its identity, if it has one
   renames: Set<Place> = Set(),  // the files and folders that a lookout heard being renamed
-  links: Set<Place> = Set(),    // each may have been left in place of something that was moved
-  unheard: Set<Text> = Set(),   // folders that may have had renames with no report
-  nested: Set<Place> = Set(),   // where one watched folder lies inside another
-  faults: List<Text> = [],      // what couldn't be seen, and why
+  links: Set<Place> = Set(),  // each may have been left in place of something that was moved
+  unheard: Set<Text> = Set(),  // folders that may have had renames with no report
+  nested: Set<Place> = Set(),  // where one watched folder lies inside another
+  faults: List<Text> = [],  // what couldn't be seen, and why
 }
 
 // Whether what was at this place was renamed or has left a link, by itself or with its folder.

@@ -8,7 +8,7 @@ import ./scenes {
   with_center,
 }
 import ./description { Description }
-import ./survey { Contents, Edition, Identity, Inode, Place, Sidecar, Sighting }
+import ./survey { Contents, Edition, Inode, Place, Sidecar, Sighting }
 
 with scenarios
 
@@ -352,8 +352,8 @@ fn survey_of(files: [Seen]) -> Survey {
   for Seen { id, inode, bytes, is_being_written } in files {
     place = Place { folder: "one", path: id }
     stat = io.Stat { kind: :file, size: 1, modified: FileTime.from_seconds(0), device: 0, inode }
-    identity = Identity { inode, created: 0 }
-    contents = Contents { fingerprint: [bytes; 32], identity, is_being_written }
+    identity = Inode { number: inode, created: 0 }
+    contents = Contents { fingerprint: [bytes; 32], inode: identity, is_being_written }
     survey.files[place] = Sighting { stat, contents }
     survey.sidecars[place] = Sidecar { stat, description: Description { id, kind: :recording } }
   }

@@ -2,7 +2,7 @@
 import ./description { Id }
 import ./ledger { Ledger, Spot }
 import ./matching { Match, has_file }
-import ./survey { Fingerprint, Identity, Place, Survey }
+import ./survey { Fingerprint, Inode, Place, Survey }
 
 // Where one item's own files were before a survey, and where any file of it is now.
 pub data Whereabouts { own_before: List<Spot>, found: List<Spot> }
@@ -32,7 +32,7 @@ pub type Files {
   all: [Match],
   by_owner: Map<Id, List<Size>> = Map(),
   by_fingerprint: Map<Fingerprint, List<Size>> = Map(),
-  identities: Set<Identity> = Set(),
+  identities: Set<Inode> = Set(),
 }
 
 pub spec fn Files.has(self, id: Id) -> Bool {
@@ -55,7 +55,7 @@ pub fn Files.of(all: [Match]) -> Files {
       files.by_owner.get_or_insert(id, []).push(at)
     }
 
-    if file.contents.identity is some(identity) { _ = files.identities.add(identity) }
+    if file.contents.identity() is some(identity) { _ = files.identities.add(identity) }
     if file.contents.fingerprint is some(fingerprint) {
       files.by_fingerprint.get_or_insert(fingerprint, []).push(at)
     }
@@ -91,13 +91,14 @@ fn rank(file: Match, before: [Spot]) -> Int {
 
 fn is_at(file: Match, spot: Spot) -> Bool {
   file.place == spot.place
-    or (file.contents.identity is not none and file.contents.identity == spot.contents.identity)
+    or (file.contents.identity() is not none
+      and file.contents.identity() == spot.contents.identity())
 }
 
 // Whether a recording that wasn't found may have been moved onto a name that's described as
 // something else. A working copy that's described as one has its contents too, and doesn't count.
 pub fn Files.has_lookalike(self, ledger: Ledger, id: Id, spot: Spot) -> Bool {
-  if spot.contents.identity is some(identity) and @identities.has(identity) { return true }
+  if spot.contents.identity() is some(identity) and @identities.has(identity) { return true }
   fingerprint = spot.contents.fingerprint else return false
   positions = @by_fingerprint.get(fingerprint) else return false
   positions.any(at => @all[at].owners.any(owner => not ledger.ancestry(owner).has(id)))
@@ -106,8 +107,8 @@ pub fn Files.has_lookalike(self, ledger: Ledger, id: Id, spot: Spot) -> Bool {
 // Whether a file that wasn't found is still there, taken for another item. One that has stayed
 // where it was, with a new description, was overwritten.
 pub fn Files.has_displaced(self, spot: Spot, survey: Survey) -> Bool {
-  identity = spot.contents.identity else return false
+  identity = spot.contents.identity() else return false
   @identities.has(identity)
     and not (survey.sidecars.has(spot.place)
-      and survey.files.get(spot.place)?.contents.identity == identity)
+      and survey.files.get(spot.place)?.contents.identity() == identity)
 }

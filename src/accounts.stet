@@ -112,10 +112,10 @@ fn traces_in(ledger: Ledger) -> Map<Id, Trace> {
   }
 
   var traces = Map<Id, Trace>()
-  for _, id in ledger.lone_descriptions { traces[id] = :description }
+  for _, id in ledger.leftovers { traces[id] = :description }
   unanswered = relics.unanswered(ledger)
   for id, item in ledger.items {
-    invariant every _, each in ledger.lone_descriptions { traces.has(each) }
+    invariant every _, each in ledger.leftovers { traces.has(each) }
     invariant every each, done in ledger.items {
       _rest.has(each)
         or traces.has(each)

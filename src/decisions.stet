@@ -108,7 +108,7 @@ pub fn keep(edit ledger: Ledger, id: Id, by: Signature) {
   }
 
   if item.is_empty() { ledger.items[id].had_contents = false }
-  ledger.spare(id)
+  ledger.let_stay(id)
   ledger.note_decision(by, :kept, id)
 }
 
@@ -171,7 +171,7 @@ pub fn retire(edit ledger: Ledger, folder: Str, by: Signature) {
   }
 
   subfolders.forget(edit ledger.subfolders, folder)
-  ledger.lone_descriptions.retain((place, _) => place.folder != folder)
+  ledger.leftovers.retain((place, _) => place.folder != folder)
   ledger.relics.retain((place, _) => place.folder != folder)
   ledger.folders.retain((id, _) => id != folder)
   ledger.editions.retain((id, _) => id != folder)

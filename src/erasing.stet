@@ -99,7 +99,7 @@ pub fn close_items(
 
 // An item may stay due for months, because of a case or a file that can't go yet. This notes what's
 // left of it, so that a restore in that time isn't taken for more of the same.
-pub fn note_leftovers(edit ledger: Ledger, emptied: Set<Place>) {
+pub fn note_remaining_files(edit ledger: Ledger, emptied: Set<Place>) {
   claim ledger.dooms_nothing_since(old ledger) and ledger.has_lineage_of(old ledger)
 
   for id in ledger.items.keys() {
@@ -109,7 +109,7 @@ pub fn note_leftovers(edit ledger: Ledger, emptied: Set<Place>) {
     if not item.has_erasure_begun and not item.spots.is_empty() { continue }
     item.spots.retain(spot => not emptied.has(spot.place))
     places = item.spots.map(spot => spot.place)
-    item.leftovers = places.filter(place => not item.has_returned_to(place))
+    item.remaining_files = places.filter(place => not item.has_returned_to(place))
   }
 }
 

@@ -28,12 +28,13 @@ pub data Item {
   missing_at: Int = 0,  // the ledger's stamp when its grace period began
   is_presumed: Bool = false,  // a person erased it as a call, before anything had described it
   was_shared: Bool = false,  // it derived from several calls when it fell due
-  leftovers: List<Place>? = none,  // if its erasure is done but for these files and its cases
+  remaining_files: List<Place>? = none,  // if its erasure is done but for these and its cases
   had_contents: Bool? = none,  // since a person last kept it empty
 }
 
 pub Item is Bytes {
   is_saved = true
+  remaining_files as "leftovers"
   removed = ["had_files"]
 }
 
@@ -58,7 +59,7 @@ pub fn Item.is_empty(self) -> Bool {
 
 // Whether a file of an item that's still due has come since the others were erased.
 pub fn Item.has_returned_to(self, place: Place) -> Bool {
-  @leftovers is some(places) and not places.has(place) and not place.is_set_aside()
+  @remaining_files is some(places) and not places.has(place) and not place.is_set_aside()
 }
 
 // A file in quarantine, or on its way in or out.
@@ -126,7 +127,7 @@ pub data Ledger {
   departed: Map<Id, List<Contents>> = Map(),   // a recording's files that left, and aren't back
   relics: Map<Place, Relic> = Map(),
   subfolders: Map<Id, List<Subfolder>> = Map(),  // only of the items that have any
-  lone_descriptions: Map<Place, Id> = Map(),     // of erased items, by the place that they describe
+  leftovers: Map<Place, Id> = Map(),  // erased items' descriptions, by the place that they describe
   holds: Set<Id> = Set(),
   cases: Map<Int, Case> = Map(),
   claimants: Map<Int, List<Id>> = Map(),  // the other items whose file each case's may be
@@ -140,6 +141,7 @@ pub data Ledger {
 
 pub Ledger is Bytes {
   is_saved = true
+  leftovers as "lone_descriptions"
   skip news
 }
 
@@ -333,7 +335,7 @@ pub fn Ledger.former_owners_of(self, contents: Contents) -> [Id] {
 }
 
 // Whether an item's files are left where they are, at least for now.
-pub fn Ledger.is_kept(self, id: Id) -> Bool { @verdict(id) is :leave | :hold | :ask }
+pub fn Ledger.is_left_in_place(self, id: Id) -> Bool { @verdict(id) is :leave | :hold | :ask }
 
 // The live items that derive from a deleted recording, and that nobody has chosen to keep.
 pub fn Ledger.orphans(self) -> List<Id> {
@@ -387,7 +389,7 @@ pub fn Ledger.condemn_orphans(edit self, now: Moment) {
 }
 
 // Lets an item stay until another of its calls is deleted.
-pub fn Ledger.spare(edit self, id: Id) {
+pub fn Ledger.let_stay(edit self, id: Id) {
   claim @has_lineage_of(old self)
   claim every other: Id {
     other == id or identical(@items.get(other), (old self).items.get(other))
@@ -402,7 +404,7 @@ pub fn Ledger.spare(edit self, id: Id) {
 
   @items[id].stage = :live
   @items[id].has_erasure_begun = false
-  @items[id].leftovers = none
+  @items[id].remaining_files = none
   @items[id].is_presumed = false
   @items[id].outlives = @deleted_calls_of(id)
 }
@@ -446,7 +448,7 @@ pub fn Ledger.reprieve(edit self) {
     if @items[id].stage is :due | :approved
         and not @items[id].is_call()
         and not @has_lost_call(id) {
-      @spare(id)
+      @let_stay(id)
     }
 
     prove every each: Id { @was_deleted(each) == was.was_deleted(each) }
@@ -469,7 +471,13 @@ pub fn Ledger.close(edit self, id: Id, now: Moment) {
     @note(now, :not_found, id)
   }
 
-  @items[id] = Item { ..item, stage: :erased, spots: [], has_erasure_begun: false, leftovers: none }
+  @items[id] = Item {
+    ..item,
+    stage: :erased,
+    spots: [],
+    has_erasure_begun: false,
+    remaining_files: none,
+  }
 }
 
 // Whether a survey saw every file in every enrolled folder.

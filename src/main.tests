@@ -282,7 +282,7 @@ fn World.keep(edit self, pick: u8) {
   }) else return
 
   if @things[thing].fate is :referred { @things[thing].seen_at = [] }
-  @spare(thing)
+  @let_stay(thing)
 }
 
 fn World.decide_case(edit self, pick: u8, decision: Decision) {
@@ -327,7 +327,7 @@ fn World.retire_archive(edit self) {
   }
 }
 
-fn World.spare(edit self, thing: Thing) {
+fn World.let_stay(edit self, thing: Thing) {
   @things[thing].fate = :alive
   @things[thing].is_cleared = false
   @things[thing].kept_despite = @deleted_calls_of(thing)
@@ -443,7 +443,7 @@ fn World.close_cases(edit self, homes: Map<Text, Text>) {
   for case in @cases.filter(each => @is_ready(each)) {
     @cases.retain(each => each != case)
     if case.decision is :purge { continue }
-    @spare(case.thing)
+    @let_stay(case.thing)
     @things[case.thing].path = homes[case.found_at]
     @things[case.thing].seen_at.push_unique(homes[case.found_at])
   }
@@ -451,7 +451,7 @@ fn World.close_cases(edit self, homes: Map<Text, Text>) {
   for thing in Thing.all {
     deleted = @deleted_calls_of(thing)
     @things[thing].kept_despite.retain(call => deleted.has(call))
-    if @things[thing].fate is :doomed | :approved and not @has_lost_call(thing) { @spare(thing) }
+    if @things[thing].fate is :doomed | :approved and not @has_lost_call(thing) { @let_stay(thing) }
   }
 }
 

@@ -187,7 +187,7 @@ pub fn run(
 
   // A crash mustn't leave a request complete in a ledger that shows what has come back.
   if turn.ledger.requests.any((_, request) => request.progress is :complete(_)) {
-    leftovers.note_descriptions(edit turn.ledger, roots, survey)
+    leftovers.note_leftovers(edit turn.ledger, roots, survey)
     requests.review(edit turn.ledger, false, survey.ended)
   }
 
@@ -201,10 +201,10 @@ pub fn run(
   if turn.ledger.is_covered_by(survey) {
     prove every id: Id { turn.ledger.is_under_hold(id) == planned.is_under_hold(id) }
     erasing.close_items(edit turn.ledger, removal.emptied, roots, survey, edit troubles)
-    erasing.note_leftovers(edit turn.ledger, removal.emptied)
+    erasing.note_remaining_files(edit turn.ledger, removal.emptied)
   }
 
-  leftovers.note_descriptions(edit turn.ledger, roots, survey)
+  leftovers.note_leftovers(edit turn.ledger, roots, survey)
   may_complete = turn.ledger.is_covered_by(survey) and not turn.ledger.has_invalid_description()
   requests.review(edit turn.ledger, may_complete, Clock.now())
   known = Set.of(turn.ledger.troubles)

@@ -135,7 +135,7 @@ pub fn plan(ledger: Ledger, matches: [Match], survey: Survey) -> Plan {
       is_certain: file.basis is not :uncertain
         and not file.owners.any(id => ledger.items[id].has_returned_to(file.place)),
       may_be_last_copy: last_files.has(file.contents)
-        or ledger.former_owners_of(file.contents).any(id => ledger.is_kept(id)),
+        or ledger.former_owners_of(file.contents).any(id => ledger.is_left_in_place(id)),
       is_being_written: file.contents.is_being_written,
       may_be_reprieved: file.owners.any(
         id => returning.has(id) or ledger.deleted_calls_of(id).any(call => returning.has(call))

@@ -357,7 +357,7 @@ fn record_return(edit ledger: Ledger, case: Case, survey: Survey, now: Moment) {
   owners: List<Id> = if described is some(id) { [id] } else { case.items }
   for id in case.first_of { ledger.items[id].has_erasure_begun = false }
   for id in owners {
-    if case.items.has(id) { ledger.spare(id) }
+    if case.items.has(id) { ledger.let_stay(id) }
     if not ledger.items[id].is_condemned() { note_return(edit ledger.items[id].spots, case) }
   }
 

@@ -47,7 +47,7 @@ fn as_new_version(file: Match, ledger: Ledger) -> Relic? {
   (holder, fingerprint) = (file.owners[0], try file.contents.fingerprint)
   item = ledger.items[holder]
   if not is_new_to(item, fingerprint) { return none }
-  if is_erased(item) or not ledger.is_kept(holder) { return none }
+  if has_begun_to_go(item) or not ledger.is_left_in_place(holder) { return none }
   Relic { fingerprint, holder, items: [] }
 }
 
@@ -57,14 +57,14 @@ fn is_new_to(item: Item, fingerprint: Fingerprint) -> Bool {
 
 // An item counts as erased once its files have begun to go, since a case can keep it due for
 // months.
-fn is_erased(item: Item) -> Bool {
-  item.stage is :erased or item.has_erasure_begun or item.leftovers is not none
+fn has_begun_to_go(item: Item) -> Bool {
+  item.stage is :erased or item.has_erasure_begun or item.remaining_files is not none
 }
 
 fn erased_owners(ledger: Ledger, wanted: [Fingerprint]) -> Map<Fingerprint, List<Id>> {
   var owners = Map.of(wanted, fingerprint => (fingerprint, Set<Id>()))
   for id, item in ledger.items {
-    if not is_erased(item) { continue }
+    if not has_begun_to_go(item) { continue }
     for version in item.fingerprints {
       if edit owners.get(version) is some(ids) { _ = ids.add(id) }
     }
@@ -109,7 +109,7 @@ pub fn report(edit ledger: Ledger, returned: Set<Id>, now: Moment) {
 // A file that's about to go with its own item is no trouble.
 pub fn troubles(ledger: Ledger) -> List<Text> {
   ledger.relics.keys()
-    .filter(place => ledger.is_kept(ledger.relics[place].holder))
+    .filter(place => ledger.is_left_in_place(ledger.relics[place].holder))
     .map(place => trouble_at(place, ledger))
 }
 
@@ -125,7 +125,7 @@ pub fn accept(edit ledger: Ledger, id: Id) -> Bool {
   claim every each: Id { ledger.stage_of(each) == (old ledger).stage_of(each) }
 
   places = ledger.relics.keys().filter(place => ledger.relics[place].holder == id)
-  if places.is_empty() or not ledger.is_kept(id) { return false }
+  if places.is_empty() or not ledger.is_left_in_place(id) { return false }
   ended = places.map(place => trouble_at(place, ledger))
   ledger.troubles.retain(trouble => not ended.has(trouble))
   for place in places {

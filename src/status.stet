@@ -43,8 +43,7 @@ pub fn lines(ledger: Ledger, now: Moment) -> List<Text> {
     }
   }
 
-  lone = ledger.lone_descriptions
-  for id, places in lone.keys().group_by(place => lone[place]) {
+  for id, places in ledger.leftovers.keys().group_by(place => ledger.leftovers[place]) {
     all.push("leftover {id}: its description is still there")
     for place in places { all.push("  seen at {ledger.name_of(place.sidecar())}") }
   }

@@ -53,7 +53,7 @@ pub fn troubles(ledger: Ledger, survey: Survey) -> List<Text> {
   var all = described.map(place => "{ledger.name_of(place)} is described, but it's a folder")
   for id, folders in ledger.subfolders {
     for folder in folders {
-      if survey.sidecars.has(folder.place) or ledger.is_kept(id) { continue }
+      if survey.sidecars.has(folder.place) or ledger.is_left_in_place(id) { continue }
       all.push("{ledger.name_of(folder.place)} has to go with {id}, but it's a folder")
     }
   }

@@ -172,7 +172,7 @@ pub spec fn Ledger.has_nothing_of(self, id: Id) -> Bool {
     and item.spots.is_empty()
     and not @subfolders.has(id)
     and (every _, case in @cases { not case.items.has(id) })
-    and (every _, described in @lone_descriptions { described != id })
+    and (every _, described in @leftovers { described != id })
     and (every _, relic in @relics { not item.fingerprints.has(relic.fingerprint) })
 }
 

@@ -62,9 +62,9 @@ fn run_pass(
   if tasks.is_canceled() { return none }
 
   // A closure would otherwise copy the survey, which may be a fifth of a pass's memory.
-  var unused: Survey? = survey
+  var handover: Survey? = survey
   outcome = tasks.uncanceled(forever, () => {
-    pass.run(store, roots, unused.take() else panic("it's called once"), grace, purge_after)
+    pass.run(store, roots, handover.take() else panic("it's called once"), grace, purge_after)
   })
 
   surveyor.acknowledge()

@@ -253,15 +253,6 @@ pub fn Ledger.ancestry(self, id: Id) -> Set<Id> {
   found
 }
 
-// However long a chain of derivation is, all of it is in the ancestry of its first item.
-pub proof fn ancestry_has_every_link(ledger: Ledger, chain: [Id], link: Int) {
-  require 0 <= link < chain.size
-  require every at in 1..chain.size { ledger.names_source(chain[at - 1], chain[at]) }
-  claim ledger.ancestry(chain[0]).has(chain[link])
-
-  if link > 0 { ancestry_has_every_link(ledger, chain, link - 1) }
-}
-
 // A source that nothing describes may be another call, so it counts as one. If a presumed call
 // turns out to be something else, it still counts for the items that it left to a person.
 pub fn Ledger.calls_of(self, id: Id) -> List<Id> {

@@ -134,6 +134,7 @@ pub data Ledger {
   last_case: Int = 0,
   requests: Map<Int, Request> = Map(),  // by number, and none is ever dropped
   saw_invalid: Bool? = none,  // a description, since the last complete survey that saw none
+  was_incomplete: Bool? = none,  // the latest pass
   record: List<Entry> = [],
   troubles: List<Text> = [],  // what the latest pass couldn't see or do
   news: List<Entry> = [],     // to be printed once the ledger is saved
@@ -476,17 +477,12 @@ pub fn Ledger.is_covered_by(self, survey: Survey) -> Bool {
   survey.faults.is_empty() and @folders.all((id, _) => survey.folders.has(id))
 }
 
-// How each trouble begins that has made a pass incomplete.
-pub const pause = "erasure is paused"
+// Whether the latest pass was incomplete.
+pub fn Ledger.is_paused(self) -> Bool { @was_incomplete else older.says_paused(@troubles) }
 
-pub fn Ledger.is_paused(self) -> Bool { @troubles.any(trouble => trouble.starts_with("{pause}: ")) }
-
-// How each trouble ends that's about a description.
-pub const invalid = "isn't a valid description"
-
-// Whether some file may derive from any call, unknown to us. An older dmd noted only the trouble.
+// Whether some file may derive from any call, unknown to us.
 pub fn Ledger.has_invalid_description(self) -> Bool {
-  @saw_invalid else @troubles.any(trouble => trouble.ends_with(invalid))
+  @saw_invalid else older.says_invalid(@troubles)
 }
 
 pub fn Ledger.note_invalid_descriptions(edit self, survey: Survey) {

@@ -1,8 +1,18 @@
-// Reads the records that an older dmd saved, when it had several ways to write an inode.
+// Reads what an older dmd saved. The wordings and the types here must stay as it had them.
 import bytes { Bytes }
 import ./ledger { Subfolder }
 import ./survey { Contents, Fingerprint, Inode, Mark, Place }
 
+// It noted these two facts only as lines of trouble.
+pub fn says_paused(troubles: [Text]) -> Bool {
+  troubles.any(trouble => trouble.starts_with("erasure is paused: "))
+}
+
+pub fn says_invalid(troubles: [Text]) -> Bool {
+  troubles.any(trouble => trouble.ends_with("isn't a valid description"))
+}
+
+// It had three ways to write an inode, which are all an Inode now.
 pub data Identity { inode: Int, created: Int }
 
 fn Identity.as_inode(self) -> Inode { Inode { number: @inode, created: @created } }

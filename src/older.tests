@@ -52,6 +52,11 @@ test "an older ledger still knows each file and folder by its inode" {
   expect decoded<Ledger>(codec.base64(bytes.encode(ledger))) == ledger
 }
 
+test "it still has its due item's remaining files, and says that erasure is paused" {
+  ledger = decoded<Ledger>(saved_ledger)
+  expect ledger.items["t"].remaining_files == [] and ledger.is_paused()
+}
+
 test "an older cache still opens" {
   expect bytes.encode(decoded<Cache>(saved_cache)).size > bytes.encode(Cache()).size
 }

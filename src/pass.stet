@@ -6,7 +6,7 @@ import ./editions
 import ./erasing
 import ./expiry
 import ./folders { Roots }
-import ./ledger { Ledger, invalid, is_complete_for, pause }
+import ./ledger { Ledger, is_complete_for }
 import ./leftovers
 import ./planning
 import ./quarantine
@@ -213,6 +213,7 @@ pub fn run(
   }
 
   turn.ledger.troubles = troubles
+  turn.ledger.was_incomplete = not turn.ledger.is_covered_by(survey)
   store.save(edit turn)
   Outcome {
     has_trouble: not turn.ledger.troubles.is_empty(),
@@ -244,14 +245,14 @@ fn next_deadline(
 }
 
 fn troubles_in(ledger: Ledger, survey: Survey) -> List<Text> {
-  var troubles = survey.faults.map(fault => "{pause}: {fault}")
+  var troubles = survey.faults.map(fault => "erasure is paused: {fault}")
   for id, name in ledger.folders {
-    if not survey.folders.has(id) { troubles.push("{pause}: {name} is unavailable") }
+    if not survey.folders.has(id) { troubles.push("erasure is paused: {name} is unavailable") }
   }
 
   for place, sidecar in survey.sidecars {
     if not ledger.rejects(sidecar) { continue }
-    troubles.push("{ledger.name_of(place)}{description.suffix} {invalid}")
+    troubles.push("{ledger.name_of(place)}{description.suffix} isn't a valid description")
   }
 
   troubles

@@ -1,7 +1,7 @@
 // A customer's request that some calls be erased, and the receipt that says how far it has got.
 import ./accounts
 import ./description { Id }
-import ./ledger { Item, Ledger, Refusal, Request, is_complete_for, pause }
+import ./ledger { Item, Ledger, Refusal, Request, is_complete_for }
 import ./record { Entry, Event, Signature }
 import ./survey { Survey }
 
@@ -197,6 +197,6 @@ pub fn receipt(ledger: Ledger, number: Int, now: Moment) -> List<Text> {
   if request.progress is :complete(_) and not kept.is_empty() { all[0].add(", {kept.size} kept") }
   for line in lines { all.push(line.text()) }
   if ledger.has_invalid_description() { all.push("unchecked: a description is invalid") }
-  if ledger.is_paused() { all.push("unchecked: {pause}") }
+  if ledger.is_paused() { all.push("unchecked: erasure is paused") }
   all
 }

@@ -98,6 +98,15 @@ test "a receipt says when the last pass was incomplete" {
   })
 }
 
+test "it says so whatever the wording of that pass's trouble" {
+  with_two_calls(() => {
+    _ = troubled("sweep calls texts")
+    _ = dmd("request c1")
+    edit_ledger(ledger => { ledger.troubles = ["work is away"] })
+    expect printed_receipt(1).last() == "unchecked: erasure is paused"
+  })
+}
+
 test "a requested call goes with its dependents once the grace period is over, wherever it is" {
   with_two_calls(() => {
     expect account("c1") == "c1 remains, t1 remains" and dmd("request c1") == "request 1\n"

@@ -18,12 +18,9 @@ pub fn Store.create(path: Path) -> Store {
   _lock = folder.lock()
 
   // The key comes last and only joins an empty ledger, so neither is made again if it's lost.
-  if not folder.exists("key") {
-    empty = encode(Ledger {})
-    if not folder.exists("ledger") or folder.read("ledger") == empty {
-      folder.save("ledger", empty)
-      folder.save("key", Random.bytes(key_bytes))
-    }
+  if not folder.exists("key") and (not folder.exists("ledger") or is_empty(folder.read("ledger"))) {
+    folder.save("ledger", encode(Ledger {}))
+    folder.save("key", Random.bytes(key_bytes))
   }
 
   Store.open(path)
@@ -57,6 +54,11 @@ fn unsealed(saved: [u8]) -> [u8]? {
 }
 
 fn encode(ledger: Ledger) -> List<u8> { sealed(bytes.encode(ledger)) }
+
+// An older dmd wrote an empty ledger as other bytes.
+fn is_empty(saved: [u8]) -> Bool {
+  unsealed(saved) is some(body) and bytes.try_decode<Ledger>(body) == Ledger {}
+}
 
 fn Store.decode(self, saved: [u8]) -> Ledger {
   name = @folder.name_of("ledger")

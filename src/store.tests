@@ -74,6 +74,14 @@ test "an enrollment that was interrupted can be repeated" {
   })
 }
 
+test "so can one that an older dmd began" {
+  with_folders(() => {
+    older = "kvwB9gnGDVoY8BsZKn48bT23cFV3RIDyhP6k88k908rcNOmi92BgAWBgYGDgYGAAYGBgYGBgYA=="
+    write_file("state/ledger", sealed(codec.from_base64(older) else panic("it's base64")))
+    expect dmd("enroll calls texts") == "" and dmd("sweep calls texts") == ""
+  })
+}
+
 test "a damaged cache changes no answer" {
   with_two_calls(() => {
     write_file("state/cache", "junk")

@@ -184,6 +184,10 @@ pub fn work_cases(
   is_complete = ledger.is_covered_by(survey)
   var done = List<(Case, Fate)>()
   for number, case in copy ledger.cases {
+    invariant every pair in done {
+      if pair.1 is :purged { pair.0.step is :purge and not pair.0.has_expiry_begun }
+    }
+
     if not survey.folders.has(case.place.folder) { continue }
     {
       is_in_cell = is_file_in_cell(case, roots, survey)

@@ -8,6 +8,7 @@ import ./following { has_waited, is_behind_link, is_remembered, is_set_off, was_
 import ./imports
 import ./ledger {
   Item, Ledger, derives_from_itself, is_complete_for, is_learned, is_plain_recording,
+  recordings_stay_plain,
 }
 import ./matching { Match, has_file }
 import ./relics
@@ -112,6 +113,7 @@ pub fn track(edit ledger: Ledger, survey: Survey, grace: Duration) -> List<Match
   learn_descriptions(edit ledger, survey)
   subfolders.note_subfolders(edit ledger, survey)
   matches = matching.match_files(ledger, survey)
+  spec described = ledger
 
   // Both compare the matches with where the items were last seen, which following them replaces.
   // Moves come first, since a file that was renamed onto an item's name may be no version of it.
@@ -175,6 +177,8 @@ pub fn track(edit ledger: Ledger, survey: Survey, grace: Duration) -> List<Match
       if reprieved.is_bereft(id) { has_earlier_deletion(ledger, id, was) }
     }
 
+    recordings_stay_plain(described, learned)
+    recordings_stay_plain(learned, reprieved)
     prove every id, item in was.items {
       if is_plain_recording(item) {
         reprieved.items.get(id) is some(before)

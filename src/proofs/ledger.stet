@@ -53,3 +53,13 @@ pub proof fn derives_from_nothing_else(ledger: Ledger, id: Id) {
     if ledger.derives_from(id, origin) { origin == id }
   }
 }
+
+pub proof fn recordings_stay_plain(was: Ledger, now: Ledger) {
+  require now.has_items_of(was)
+
+  claim every id, item in was.items {
+    if is_plain_recording(item) {
+      now.items.get(id) is some(later) and is_plain_recording(later)
+    }
+  }
+}

@@ -32,7 +32,7 @@ README.md's Limits say where the program can't keep one of these, or doesn't yet
 These are the rules that a user would notice, and that neither SPEC.md nor README.md gives.
 
 ### Folders and descriptions
-- One unavailable folder, or one unreadable file, pauses all erasure. Quarantining goes on.
+- Quarantining goes on while erasure is paused.
 - A mount inside a watched folder pauses erasure until it's enrolled and watched too.
 - Links aren't followed, and a lost+found that can't be read is ignored.
 - The rest of .dmd is surveyed like any folder, but a change there waits for the next pass.
